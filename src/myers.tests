@@ -1,0 +1,38 @@
+import random
+import ./plain { Short }
+
+// Returns how many lines the search removes or adds, once it has checked its changes.
+fn lines_changed(before: [Int], after: [Int]) -> Int {
+  var search = Search.new(), found = List<Change>()
+  search.solve(before, after, Change.whole(before.size, after.size), edit found)
+  plain.expect_to_rebuild(before, after, found)
+  found.sum(change => change.size())
+}
+
+test "a small gap gets the fewest changes" (old_bytes: Short, new_bytes: Short, kinds: u8) {
+  before = old_bytes.map(byte => Int(byte) % (Int(kinds) % 6 + 1))
+  after = new_bytes.map(byte => Int(byte) % (Int(kinds) % 6 + 1))
+  expect lines_changed(before, after) == plain.edit_distance(before, after)
+}
+
+test "a gap that takes several rounds is still solved, and nearly as well" {
+  var rng = random.new(each(1, 2))
+  kinds = each(2, 30)
+  before = List.filled_by(900, _ => rng.below(kinds))
+  after = List.filled_by(each(10, 1000), _ => rng.below(kinds))
+  fewest = plain.edit_distance(before, after)
+  expect fewest <= lines_changed(before, after) <= fewest * 11 / 10
+}
+
+test "it finds its way past a removed block that's longer than a round" {
+  before = List.filled_by(3000, i => i)
+  after = before[..100] + before[1100..2900] + [-5]
+  expect lines_changed(before, after) == 1101
+  expect lines_changed(after, before) == 1101
+}
+
+test "long stretches of one line end a round early, and the changes stay few" {
+  before = List.filled_by(60_000, i => Int(i % 1000 == 0))
+  after = List.filled_by(60_000, i => Int(i % 1000 == 500))
+  expect lines_changed(before, after) <= 240
+}
