@@ -28,6 +28,13 @@ pub inline fn of_bytes(bytes: [u8], seed: u64) -> u64 {
   mix(mix(first ^ key, second ^ state), golden)
 }
 
+pub inline fn of_labels(labels: [Int], seed: u64) -> u64 {
+  key = mix(seed, golden) ^ pi_bits
+  var state = key
+  for label in labels { state = mix(state ^ u64.wrap(label), golden) }
+  mix(state, key)
+}
+
 test "each byte of a line affects its hash, and so does its length" (seed: u64) {
   var seen = Set<u64>()
   for size in 0..50 {

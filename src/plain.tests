@@ -35,3 +35,43 @@ pub fn expect_to_rebuild(before: [Int], after: [Int], found: [Change]) {
   rebuilt.extend(before[at..])
   expect rebuilt == after
 }
+
+// Returns the position of each line's first copy, in `before` followed by `after`.
+pub fn labels(before: [Int], after: [Int]) -> List<Int> {
+  var first_copies = Map<Int, Int>(), result = List<Int>()
+  for at, line in before + after { result.push(first_copies.get_or_insert(line, at)) }
+  result
+}
+
+// A way to make a new file from an old one. Positions and sizes are fitted to the file.
+pub type Edit =
+  | remove(at: u16, size: u8)
+  | add_new_lines(at: u16, size: u8)
+  | repeat_block(at: u16, size: u8)
+  | move_block(at: u16, size: u8, distance: u8)
+
+pub type Edits = List<Edit> where it.size <= 30
+
+// New lines are negative, so that they're unlike any in `before`.
+pub fn edited(before: [Int], edits: [Edit]) -> List<Int> {
+  var lines = copy before, next_new = -1
+  for change in edits {
+    (:remove(place, size)
+      | :add_new_lines(place, size)
+      | :repeat_block(place, size)
+      | :move_block(place, size, _)) = change
+    at = Int(place) * 37 % (lines.size + 1)
+    end = min(at + Int(size), lines.size)
+    match change {
+      :remove(_, _) => lines.remove_range(at, end)
+      :add_new_lines(_, _) => lines.replace_range(at, at, List.filled_by(size, i => next_new - i))
+      :repeat_block(_, _) => lines.replace_range(at, at, copy lines[at..end])
+      :move_block(_, _, distance) =>
+        lines[at..min(end + distance, lines.size)].rotate_left(end - at)
+    }
+
+    next_new -= size
+  }
+
+  lines
+}

@@ -1,0 +1,184 @@
+// Compares two labeled files: anchors cut them into gaps, and the gaps are solved on all cores.
+//
+// What happens to a gap depends only on its lines, and the answers are put in order at the end. So
+// it doesn't matter how many threads there are, or which finishes first.
+import parallel
+import ./anchors { Run }
+import ./changes { Change }
+import ./hashing
+import ./labels
+import ./myers
+
+// A gap with more lines than this is divided again, at lines that are unique within it.
+const max_small_gap = myers.max_edits
+
+// A file can be made so that each division peels off one line. This keeps the time linear.
+const max_divisions = 16
+
+// Small gaps are too quick to hand out one by one, so a job has this many lines of them.
+const bundle_lines = 1 << 14
+
+// A job covers one stretch of the files, which no other job touches.
+type Job = small(List<Change>) | large(gap: Change, divisions: Int)
+
+type Outcome = solved(List<Change>) | divided(List<Job>)
+
+// `waiting` has each job with the size of its biggest gap.
+type Agenda { waiting: Heap<(Int, Job)> = Heap(), solved: List<List<Change>> = [] }
+
+// The labels of each file's lines.
+type Files { before: [Int], after: [Int], seed: u64 }
+
+// Returns the changes, in order. `line_labels` is for the old file's lines and then the new one's.
+pub fn compare(line_labels: [Int], old_count: Size, seed: u64, threads: Int) -> List<Change> {
+  files = Files { before: line_labels[..old_count], after: line_labels[old_count..], seed }
+  whole = Change.whole(files.before.size, files.after.size)
+  var start = Agenda {}
+  start.record(:divided(jobs_between(anchors.find(line_labels, old_count), whole, 0)))
+  var agenda = parallel.work_through(
+    start,
+    at_once: threads,
+    next: (edit agenda) => agenda.take_biggest(),
+    run: (take job) => files.run(job),
+    finish: (edit agenda, take outcome) => agenda.record(outcome),
+  )
+
+  // An anchor lies between any two gaps, so no two jobs' changes start at the same old line.
+  agenda.solved.sort_by_int(found => found[0].old_at)
+  agenda.solved.flatten()
+}
+
+fn is_bigger(a: (Int, Job), b: (Int, Job)) -> Bool { a.0 > b.0 }
+
+fn Agenda.take_biggest(edit self) -> Job? {
+  (_, job) = try @waiting.pop(is_bigger)
+  job
+}
+
+fn Agenda.record(edit self, take outcome: Outcome) {
+  match take outcome {
+    :solved(found) => if not found.is_empty() { @solved.push(found) }
+    :divided(jobs) => for job in take jobs { @waiting.push((job.biggest_gap(), job), is_bigger) }
+  }
+}
+
+fn Job.biggest_gap(self) -> Int {
+  match self {
+    :small(gaps) => gaps.max_by(gap => gap.size())?.size() else 0
+    :large(gap, _) => gap.size()
+  }
+}
+
+// Returns jobs for all that the anchors leave of `outer`. Their positions count from its start.
+fn jobs_between(runs: [Run], outer: Change, divisions: Int) -> List<Job> {
+  var jobs = List<Job>(), bundle = List<Change>(), bundled_lines = 0, rest = outer
+  for index in 0..=runs.size {
+    var gap = rest
+    if runs.get(index) is some(run) {
+      (gap.old_end, gap.new_end) = (outer.old_at + run.old_at, outer.new_at + run.new_at)
+      (rest.old_at, rest.new_at) = (gap.old_end + run.size, gap.new_end + run.size)
+    }
+
+    is_large = gap.size() > max_small_gap
+    if not bundle.is_empty() and (is_large or bundled_lines >= bundle_lines) {
+      jobs.push(:small(bundle.take()))
+      bundled_lines = 0
+    }
+
+    if is_large {
+      jobs.push(:large(gap, divisions))
+    } else if gap.size() > 0 {
+      bundle.push(gap)
+      bundled_lines += gap.size()
+    }
+  }
+
+  if not bundle.is_empty() { jobs.push(:small(bundle)) }
+  jobs
+}
+
+fn Files.run(self, job: Job) -> Outcome {
+  match job {
+    :small(gaps) => @search(gaps)
+    :large(gap, divisions) => @divide(@trimmed(gap), divisions)
+  }
+}
+
+fn Files.search(self, gaps: [Change]) -> Outcome {
+  var search = myers.Search.new(), found = List<Change>()
+  for gap in gaps { search.solve(@before, @after, @trimmed(gap), edit found) }
+  :solved(found)
+}
+
+// Returns the gap without the lines that both sides start or end with.
+fn Files.trimmed(self, gap: Change) -> Change {
+  (before, after) = (@before[gap.old_at..gap.old_end], @after[gap.new_at..gap.new_end])
+  head = before.common_prefix(after).size
+  tail = before[head..].common_suffix(after[head..]).size
+  Change {
+    old_at: gap.old_at + head,
+    old_end: gap.old_end - tail,
+    new_at: gap.new_at + head,
+    new_end: gap.new_end - tail,
+  }
+}
+
+fn Files.divide(self, gap: Change, divisions: Int) -> Outcome {
+  if gap.size() <= max_small_gap or gap.removed() == 0 or gap.added() == 0 { return @search([gap]) }
+  local_labels = @labels_within(gap)
+  if divisions < max_divisions {
+    runs = anchors.find(local_labels, gap.removed())
+    if not runs.is_empty() { return :divided(jobs_between(runs, gap, divisions + 1)) }
+  }
+
+  :solved(search_shared_lines(local_labels, gap))
+}
+
+// Labels the gap's lines as if its two sides were whole files.
+fn Files.labels_within(self, gap: Change) -> List<Int> {
+  (before, after) = (@before[gap.old_at..gap.old_end], @after[gap.new_at..gap.new_end])
+  labels.assign(
+    gap.size(),
+    i => if i < before.size {
+      before[i..i + 1]
+    } else {
+      after[i - before.size..i - before.size + 1]
+    },
+    window => hashing.of_labels(window, @seed),
+  )
+}
+
+// Solves a large gap that can't be divided. A line that's only on one side is sure to be a change,
+// so the search leaves those out, and spends its edits on the others.
+fn search_shared_lines(local_labels: [Int], gap: Change) -> List<Change> {
+  old_count = gap.removed()
+  var is_shared = List.filled(local_labels.size, false)
+  for label in local_labels[old_count..] { is_shared[label] = label < old_count }
+  var positions = List<Int>()
+  for at, label in local_labels {
+    if is_shared[label] { positions.push(at) }
+  }
+
+  split = positions.partition_point(at => at < old_count)
+  shared_lines = positions.map(at => local_labels[at])
+  whole = Change.whole(split, positions.size - split)
+  var search = myers.Search.new(), steps = List<Change>()
+  search.solve(shared_lines[..split], shared_lines[split..], whole, edit steps)
+
+  // The lines that the search kept are put back in their places, and all between them is changed.
+  steps.push(Change { ..whole, old_at: whole.old_end, new_at: whole.new_end })
+  var found = List<Change>(), rest = gap, kept_from = 0
+  for step in steps {
+    for kept in kept_from..step.old_at {
+      old_at = gap.old_at + positions[kept]
+      new_at = gap.new_at + positions[split + kept + step.new_at - step.old_at] - old_count
+      changes.append(edit found, Change { ..rest, old_end: old_at, new_end: new_at })
+      (rest.old_at, rest.new_at) = (old_at + 1, new_at + 1)
+    }
+
+    kept_from = step.old_end
+  }
+
+  changes.append(edit found, rest)
+  found
+}

@@ -1,0 +1,80 @@
+import random
+import ./plain { Edits, Short }
+
+fn checked_changes(before: [Int], after: [Int], seed: u64 = 1, threads: Int = 1) -> List<Change> {
+  found = compare(plain.labels(before, after), before.size, seed, threads)
+  plain.expect_to_rebuild(before, after, found)
+  found
+}
+
+fn lines_changed(before: [Int], after: [Int]) -> Int {
+  checked_changes(before, after).sum(change => change.size())
+}
+
+fn counting(from: Int, to: Int) -> List<Int> { List.filled_by(to - from, i => from + i) }
+
+test "the changes rebuild a small file" (before: Short, after: Short) {
+  _ = checked_changes(before.map(line => Int(line) % 12), after.map(line => Int(line) % 12))
+}
+
+table Variety | kinds: Int {
+  one         | 1
+  two         | 2
+  a_few       | 20
+  many        | 400
+  nearly_all  | 1_000_000
+}
+
+test "they rebuild a longer one, keep every anchor, and don't depend on the seed" (
+  variety: Variety,
+  edits: Edits,
+  seed: u64,
+) {
+  var rng = random.new(1)
+  before = List.filled_by(700, _ => rng.below(variety.kinds))
+  after = plain.edited(before, edits)
+  found = checked_changes(before, after)
+  expect checked_changes(before, after, seed, threads: 4) == found
+  for run in anchors.find(plain.labels(before, after), before.size) {
+    expect found.all(change => change.old_end <= run.old_at or run.old_end() <= change.old_at)
+  }
+}
+
+test "a large gap is divided at lines that are unique within it" {
+  // Every line but the middle one is in both halves. Without anchors, the search would lose its
+  // way.
+  half = counting(0, 2000)
+  edited_half = half[600..1000] + half[..600] + half[1500..] + half[1000..1500]
+  expect lines_changed(half + [-1] + half, edited_half + [-1] + edited_half) == 2 * (800 + 1000)
+}
+
+test "lines that are only on one side don't hide those that are on both" {
+  before = List.filled_by(4000, i => if i % 400 == 7 { 0 } else { i + 1 })
+  after = List.filled_by(1000, i => if i % 100 == 50 { 0 } else { -i - 1 })
+  expect lines_changed(before, after) == 5000 - 2 * 10
+}
+
+test "a file that peels off one anchor at a time stops being divided" {
+  // Each number's second copy comes just after the next number's first.
+  var before = List<Int>(), after = List<Int>()
+  for i in 0..300 {
+    before.extend([i + 1, 1000 + i, i, 2000 + i])
+    after.extend([i + 1, 3000 + i, i, 4000 + i])
+  }
+
+  expect lines_changed(before, after) == 4 * 300
+}
+
+test "small gaps are bundled, without mixing up their order" {
+  before = counting(0, 30_000)
+  after = before.map(line => if line % 2 == 0 or 9000 < line < 9500 { -line - 1 } else { line })
+  expect checked_changes(before, after).size == 15_000 - 250
+}
+
+test "the biggest gap is taken first" {
+  runs = [Run { old_at: 150, new_at: 150, size: 1 }, Run { old_at: 152, new_at: 153, size: 1 }]
+  var agenda = Agenda {}, sizes = List<Int>()
+  agenda.record(:divided(jobs_between(runs, Change.whole(653, 654), 0)))
+  while agenda.take_biggest() is some(job) { sizes.push(job.biggest_gap()) }
+  expect sizes == [1000, 300, 3]
+}
