@@ -1,0 +1,47 @@
+fn report_of(before: Str, after: Str, context: Size) -> Text {
+  var text = List<u8>()
+  options = Options { old_name: copy "a".bytes, new_name: copy "b".bytes, context }
+  write(Comparison.new(before, after, 1, 1), options, piece => text.extend(piece))
+  text.utf8_lossy()
+}
+
+fn hunks_of(before: Str, after: Str, context: Size = 3) -> Text {
+  report_of(before, after, context).cut_text("+++ b\n").1 else panic("the report has no header")
+}
+
+test "files that are the same have no report" {
+  text = each("", "a", "a\nb\n")
+  expect report_of(text, text, 3) == ""
+}
+
+test "context stops at the ends of the file" {
+  expect hunks_of("1\n2\n3\n", "1\nx\n3\n") == "@@ -1,3 +1,3 @@\n 1\n-2\n+x\n 3\n"
+  expect hunks_of("1\n2\n", "1\nx\n", context: 1 << 56) == "@@ -1,2 +1,2 @@\n 1\n-2\n+x\n"
+}
+
+test "changes share a hunk just when their context touches" {
+  expect hunks_of("a\n1\n2\nb\n", "1\n2\n", context: 1) == "@@ -1,4 +1,2 @@\n-a\n 1\n 2\n-b\n"
+  expect hunks_of("a\n1\n2\n3\nb\n", "1\n2\n3\n", context: 1)
+    == "@@ -1,2 +1 @@\n-a\n 1\n@@ -4,2 +3 @@\n 3\n-b\n"
+}
+
+test "an empty range is named by the line before it" {
+  expect hunks_of("", "a\n") == "@@ -0,0 +1 @@\n+a\n"
+  expect hunks_of("a\nb\nc\n", "a\nc\n", context: 0) == "@@ -2 +1,0 @@\n-b\n"
+}
+
+test "line endings count" {
+  expect hunks_of("a\r\n", "a\n") == "@@ -1 +1 @@\n-a\r\n+a\n"
+  expect hunks_of("a", "a\n") == "@@ -1 +1 @@\n-a\n\\ No newline at end of file\n+a\n"
+  expect hunks_of("a\nz", "z") == "@@ -1,2 +1 @@\n-a\n z\n\\ No newline at end of file\n"
+}
+
+test "a long report comes in pieces, and none is lost" {
+  line = "{"x".repeat(999)}\n"
+  expect hunks_of("", line.repeat(600)) == "@@ -0,0 +1,600 @@\n{"+{line}".repeat(600)}"
+}
+
+test "an unusual name is quoted" {
+  expect quoted("dir/café.csv") == "dir/café.csv".bytes
+  expect quoted("a b\n\"\\") == `"a b\012\042\134"`.bytes
+}
