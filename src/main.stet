@@ -1,4 +1,5 @@
 // giantdiff diff OLD NEW
+// giantdiff apply OLD REPORT
 //
 // Reads the command line and the files, and prints the result. No other module reads or writes.
 import cli
@@ -6,6 +7,7 @@ import cores
 import io
 import system
 import ./comparison { Comparison }
+import ./patch
 import ./report
 
 // Compares very large files. Exits with 1 if they differ, and with 2 for any trouble.
@@ -15,26 +17,33 @@ data Options {
 }
 
 type Command =
-  // print the changes from OLD to NEW
-  | diff(old: cli.FileOrDash, new: cli.FileOrDash, DiffOptions)
+  | diff(old: Input, new: Input, DiffOptions)       // print the changes from OLD to NEW
+  | apply(old: Input, report: Input, ApplyOptions)  // make NEW from OLD and what diff printed
+
+type Input = cli.FileOrDash
 
 data DiffOptions {
   context: Size = 3,  // show N unchanged lines around each change
+}
+
+data ApplyOptions {
+  out: cli.File?,  // save NEW to this file, which may be OLD, and don't print it
 }
 
 type Threads = Int where it >= 1
 
 Options is cli.Cli { threads as "-j --threads N", command as "COMMAND" }
 DiffOptions is cli.Cli { context as "-U --context N" }
+ApplyOptions is cli.Cli { out as "-o --out FILE" }
 
-const exit_same: u8 = 0
+const exit_ok: u8 = 0
 const exit_different: u8 = 1
 const exit_trouble: u8 = 2
 
 type Trouble { message: Text }
 
 // Reads two files at once, and returns their contents in order.
-fn read_both(first: cli.FileOrDash, second: cli.FileOrDash) -> List<List<u8>> {
+fn read_both(first: Input, second: Input) -> List<List<u8>> {
   match (first.path(), second.path()) {
     (some(a), some(b)) => cores.map([a, b], path => io.read(path))
     (some(a), none) => [io.read(a), io.read_stdin()]
@@ -43,9 +52,9 @@ fn read_both(first: cli.FileOrDash, second: cli.FileOrDash) -> List<List<u8>> {
   }
 }
 
-fn diff(old_file: cli.FileOrDash, new_file: cli.FileOrDash, options: DiffOptions) -> u8 {
+fn diff(old_file: Input, new_file: Input, options: DiffOptions) -> u8 {
   contents = read_both(old_file, new_file)
-  if contents[0] == contents[1] { return exit_same }
+  if contents[0] == contents[1] { return exit_ok }
   seed = u64(Random.below(Int.max_value()))
   compared = Comparison.new(contents[0], contents[1], seed, cores.count())
   layout = report.Options {
@@ -58,9 +67,25 @@ fn diff(old_file: cli.FileOrDash, new_file: cli.FileOrDash, options: DiffOptions
   exit_different
 }
 
+fn apply(old_file: Input, report_file: Input, out: Path?) -> u8 {
+  if out is some(to) and report_file.path() is some(from) and io.is_same_file(from, to) {
+    fail Trouble { message: "--out would overwrite the report" }
+  }
+
+  contents = read_both(old_file, report_file)
+  new_bytes = patch.apply(contents[0], contents[1]) catch refusal {
+    line = refusal.line_number(contents[1])
+    fail Trouble { message: "{report_file.text()}:{line}: {refusal.problem.message}" }
+  }
+
+  io.save_or_print(out, write => write(new_bytes))
+  exit_ok
+}
+
 fn run(command: Command) -> u8 {
   match command {
     :diff(old_file, new_file, options) => diff(old_file, new_file, options)
+    :apply(old_file, report_file, options) => apply(old_file, report_file, options.out?.path())
   }
 }
 

@@ -1,5 +1,7 @@
 // These tests run the real main on a simulated machine.
-import server/scenarios { CommandResult, run_command, start_command }
+import server/scenarios {
+  CommandResult, check_all_or_nothing, read_file, run_command, start_command, write_file,
+}
 
 fn with_tool(scene: fn()) {
   files = [("old", "a\nb\nc\n"), ("new", "a\nx\nc\n")]
@@ -45,5 +47,37 @@ test "a reader that goes away ends the tool with 141" with scenarios {
     process = start_command("diff old new")
     process.close_output()
     expect process.wait_for_exit(1m) == 141
+  })
+}
+
+fn save_report() { write_file("report", run_command("diff old new").stdout) }
+
+test "apply prints the new file, or saves it" with scenarios {
+  with_tool(() => {
+    save_report()
+    expect run_command("apply old report") == CommandResult { stdout: "a\nx\nc\n" }
+    expect run_command("apply old -", input: run_command("diff old new").stdout).stdout
+      == "a\nx\nc\n"
+    expect run_command("apply old report -o old") == CommandResult {}
+    expect read_file("old") == "a\nx\nc\n"
+  })
+}
+
+test "a refused report writes nothing" with scenarios {
+  with_tool(() => {
+    save_report()
+    refused = trouble("report:5: the old file doesn't have this line here")
+    expect run_command("apply new report") == refused
+    expect run_command("apply new report -o old") == refused
+    expect read_file("old") == "a\nb\nc\n"
+    expect run_command("apply old report -o ./report")
+      == trouble("--out would overwrite the report")
+  })
+}
+
+test "whatever fails, applying in place leaves the old file or the new one" with scenarios {
+  with_tool(() => {
+    save_report()
+    check_all_or_nothing("apply old report -o old")
   })
 }

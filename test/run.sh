@@ -24,6 +24,8 @@ expect_exit 0 "$PROGRAM" diff old old
 expect_exit 1 "$PROGRAM" diff old new
 expect_text out '@@ -1,3 +1,3 @@'
 mv out report
+expect_exit 0 "$PROGRAM" apply old report -o rebuilt
+cmp new rebuilt
 
 # An input may be a pipe.
 cat new | expect_exit 1 "$PROGRAM" diff old /dev/stdin

@@ -1,0 +1,123 @@
+// Applies a report to the old file. It's strict: every hunk has to fit exactly where it says.
+import ./report
+
+pub table Problem | message: LogLine {
+  not_a_report    | "this isn't a report from giantdiff"
+  bad_header      | "expected the start of a hunk, such as @@ -1,2 +1,3 @@"
+  bad_line        | "the hunk's lines don't agree with its header"
+  cut_short       | "the report is cut short"
+  misplaced       | "the hunk is out of order, or past the end of the old file"
+  does_not_fit    | "the old file doesn't have this line here"
+}
+
+// `at` is the position in the report of the line that has the problem.
+pub data Refusal { problem: Problem, at: Size }
+
+// Returns the number of that line, counting from 1.
+pub fn Refusal.line_number(self, report_bytes: [u8]) -> Int {
+  report_bytes.first_items(@at).count(byte => byte == '\n') + 1
+}
+
+// Returns the new file.
+pub fn apply(old_bytes: [u8], report_bytes: [u8]) -> List<u8> {
+  claim never panics
+
+  if report_bytes.is_empty() { return copy old_bytes }
+  var reader = Reader { bytes: report_bytes }
+  for prefix in ["--- ", "+++ "] {
+    if not reader.next_line().starts_with(prefix) { fail reader.refusal(:not_a_report) }
+  }
+
+  var files = Files { old_rest: old_bytes }
+  while not reader.is_at_end() { files.apply_hunk(edit reader) }
+  files.new_bytes.extend(files.old_rest)
+  take files.new_bytes
+}
+
+// `line_at` is where the latest line starts, and `at` is where the next one does.
+type Reader { bytes: [u8], line_at: Size = 0, at: Size = 0 } where at <= bytes.size
+
+fn Reader.is_at_end(self) -> Bool { @at == @bytes.size }
+
+fn Reader.refusal(self, problem: Problem) -> Refusal { Refusal { problem, at: @line_at } }
+
+// Returns the next line, with its LF.
+fn Reader.next_line(edit self) -> [u8] {
+  @line_at = @at
+  rest = @bytes[@at..]
+  end = rest.find('\n') else fail @refusal(:cut_short)
+  @at += end + 1
+  rest[..end + 1]
+}
+
+// Returns the mark on a hunk's next line, and the line as it is in its file.
+fn Reader.next_marked_line(edit self) -> (u8, [u8]) {
+  line = @next_line()
+  if line.size < 2 { fail @refusal(:bad_line) }
+  if not @bytes[@at..].starts_with(report.no_newline_mark) { return (line[0], line[1..]) }
+  @at += report.no_newline_mark.size
+  (line[0], line[1..line.size - 1])
+}
+
+// `size` lines, the first of which has `at` lines before it.
+type Range { at: Size, size: Size }
+
+fn parse_range(text: [u8]) -> Range? {
+  (first, size_digits) = text.cut(',')
+  number = try first.parse_digits(10)
+  size = if size_digits is some(digits) { try digits.parse_digits(10) } else { 1 }
+  Range { at: try Size.of(if size == 0 { number } else { number - 1 }), size: try Size.of(size) }
+}
+
+fn parse_hunk_header(line: [u8]) -> (Range, Range)? {
+  ranges = try (try line.strip_prefix("@@ -")).strip_suffix(" @@\n")
+  (old_range, new_range) = ranges.cut_bytes(" +")
+  (try parse_range(old_range), try parse_range(try new_range))
+}
+
+// What's left of the old file and what's been made of the new one, with the lines done in each.
+type Files { old_rest: [u8], new_bytes: List<u8> = [], old_lines: Size = 0, new_lines: Size = 0 }
+
+fn Files.apply_hunk(edit self, edit reader: Reader) {
+  (old_range, new_range) =
+    parse_hunk_header(reader.next_line()) else fail reader.refusal(:bad_header)
+  unchanged = old_range.at - @old_lines
+  if unchanged < 0 or new_range.at - @new_lines != unchanged { fail reader.refusal(:misplaced) }
+  kept = first_lines(@old_rest, unchanged) else fail reader.refusal(:misplaced)
+  @new_bytes.extend(kept)
+  @old_rest = @old_rest[kept.size..]
+  @old_lines = Size.of(old_range.at + old_range.size) else fail reader.refusal(:bad_header)
+  @new_lines = Size.of(new_range.at + new_range.size) else fail reader.refusal(:bad_header)
+
+  var old_left = old_range.size, new_left = new_range.size
+  while old_left > 0 or new_left > 0 {
+    (mark, line) = reader.next_marked_line()
+    if mark is not (' ' | '-' | '+') { fail reader.refusal(:bad_line) }
+    if mark != '+' {
+      if old_left == 0 { fail reader.refusal(:bad_line) }
+      old_left -= 1
+      @old_rest = after_line(@old_rest, line) else fail reader.refusal(:does_not_fit)
+    }
+
+    if mark != '-' {
+      if new_left == 0 { fail reader.refusal(:bad_line) }
+      new_left -= 1
+      @new_bytes.extend(line)
+    }
+  }
+}
+
+// Returns none if fewer than `count` lines end in an LF.
+fn first_lines(bytes: [u8], count: Int) -> [u8]? {
+  var end: Size = 0
+  for _ in 0..count { end += (try bytes[end..].find('\n')) + 1 }
+  bytes[..end]
+}
+
+// Returns what follows the first line of `bytes`, or none if that isn't `line`.
+fn after_line(bytes: [u8], line: [u8]) -> [u8]? {
+  from bytes
+
+  rest = try bytes.strip_prefix(line)
+  if line.ends_with("\n") or rest.is_empty() { rest } else { none }
+}

@@ -1,0 +1,64 @@
+import ./comparison { Comparison }
+
+fn report_of(before: [u8], after: [u8], context: Size = 3) -> List<u8> {
+  var bytes = List<u8>()
+  options = report.Options { old_name: copy "a".bytes, new_name: copy "b\n@@".bytes, context }
+  report.write(Comparison.new(before, after, 1, 1), options, piece => bytes.extend(piece))
+  bytes
+}
+
+// Lines are built from few pieces, so that they often match, and often look like a report's own.
+table Piece  | text: Str {
+  newline    | "\n"
+  a_line     | "a\n"
+  b_line     | "b\n"
+  letter     | "a"
+  cr         | "\r"
+  nul        | "\u{0}"
+  minus      | "-- a"
+  plus       | "+"
+  header     | "@@ -1 +1 @@\n"
+  no_newline | "\\ No newline at end of file\n"
+}
+
+fn joined(pieces: [Piece]) -> List<u8> { pieces.flat_map(piece => copy piece.text.bytes) }
+
+test "applying a report gives the new file" (before: List<Piece>, after: List<Piece>, context: u8) {
+  (old_bytes, new_bytes) = (joined(before), joined(after))
+  expect apply(old_bytes, report_of(old_bytes, new_bytes, context % 5)) == new_bytes
+}
+
+test "the same for any bytes" (before: List<u8>, after: List<u8>) {
+  expect apply(before, report_of(before, after)) == after
+}
+
+// Returns the problem, and its line counted from the first hunk's header.
+fn refusal_of(hunks: Str) -> (Problem, Int)? {
+  report_bytes = concat(["--- a\n+++ b\n", hunks])
+  _ = apply("a\nb\nc\n", report_bytes) catch refusal {
+    return (refusal.problem, refusal.line_number(report_bytes) - 2)
+  }
+
+  none
+}
+
+test "a hunk that's malformed or doesn't fit is refused, at its line" {
+  expect refusal_of("@@ -2 +2 @@\n-b\n+x\n") is none
+  expect refusal_of("@@ -2 +2 @@\n-c\n+x\n") == (:does_not_fit, 2)
+  expect refusal_of("@@ -2 +2 @@\n-b\n\\ No newline at end of file\n+x\n") == (:does_not_fit, 2)
+  expect refusal_of("@@ -2 +2 @@\n-b\n+x") == (:cut_short, 3)
+  expect refusal_of("@@ -2 +2 @@\n-b\n") == (:cut_short, 3)
+  expect refusal_of("@@ -2 +2 @@\n-b\n-c\n") == (:bad_line, 3)
+  expect refusal_of("@@ -2 +2 @@\n+x\n+y\n") == (:bad_line, 3)
+  expect refusal_of("@@ -2 +2 @@\n*b\n") == (:bad_line, 2)
+  expect refusal_of("@@ -2 +2 @@\n-b\n+x\n+y\n") == (:bad_header, 4)
+  expect refusal_of("@@ -0 +1 @@\n") == (:bad_header, 1)
+  expect refusal_of("@@ -1,99999999999999999999 +1 @@\n") == (:bad_header, 1)
+  expect refusal_of("@@ -2 +3 @@\n-b\n+x\n") == (:misplaced, 1)
+  expect refusal_of("@@ -9000000000000 +9000000000000 @@\n-b\n+x\n") == (:misplaced, 1)
+  expect refusal_of("@@ -2 +2 @@\n-b\n+x\n@@ -1 +1 @@\n-a\n+y\n") == (:misplaced, 4)
+}
+
+test "something else isn't taken for a report" {
+  expect apply("a\n", "hello\n") fails Refusal { problem: :not_a_report, at: 0 }
+}
