@@ -54,7 +54,6 @@ fn read_both(first: Input, second: Input) -> List<List<u8>> {
 
 fn diff(old_file: Input, new_file: Input, options: DiffOptions) -> u8 {
   contents = read_both(old_file, new_file)
-  if contents[0] == contents[1] { return exit_ok }
   seed = u64(Random.below(Int.max_value()))
   compared = Comparison.new(contents[0], contents[1], seed, cores.count())
   layout = report.Options {
@@ -64,7 +63,7 @@ fn diff(old_file: Input, new_file: Input, options: DiffOptions) -> u8 {
   }
 
   io.with_stdout(print => report.write(compared, layout, print))
-  exit_different
+  if compared.changes.is_empty() { exit_ok } else { exit_different }
 }
 
 fn apply(old_file: Input, report_file: Input, out: Path?) -> u8 {

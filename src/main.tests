@@ -14,12 +14,16 @@ fn trouble(message: Str) -> CommandResult {
 
 test "diff exits with 1 for a difference, and with 0 for none" with scenarios {
   with_tool(() => {
+    (old_sum, new_sum) =
+      ("6 bytes, checksum b846b6ecc8b5b125\n", "6 bytes, checksum c0b942e5e4a02650\n")
+    changes = "--- old\n+++ new\n@@ -1,3 +1,3 @@\n a\n-b\n+x\n c\n"
     expect run_command("diff old new") == CommandResult {
       exit_code: 1,
-      stdout: "--- old\n+++ new\n@@ -1,3 +1,3 @@\n a\n-b\n+x\n c\n",
+      stdout: "# old file: {old_sum}# new file: {new_sum}{changes}",
     }
 
-    expect run_command("diff old old") == CommandResult {}
+    expect run_command("diff old old")
+      == CommandResult { stdout: "# old file: {old_sum}# new file: {old_sum}" }
   })
 }
 
@@ -66,7 +70,7 @@ test "apply prints the new file, or saves it" with scenarios {
 test "a refused report writes nothing" with scenarios {
   with_tool(() => {
     save_report()
-    refused = trouble("report:5: the old file doesn't have this line here")
+    refused = trouble("report:1: the report was made from a different old file")
     expect run_command("apply new report") == refused
     expect run_command("apply new report -o old") == refused
     expect read_file("old") == "a\nb\nc\n"

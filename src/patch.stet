@@ -1,4 +1,5 @@
 // Applies a report to the old file. It's strict: every hunk has to fit exactly where it says.
+import ./checksum
 import ./report
 
 pub table Problem | message: LogLine {
@@ -8,6 +9,8 @@ pub table Problem | message: LogLine {
   cut_short       | "the report is cut short"
   misplaced       | "the hunk is out of order, or past the end of the old file"
   does_not_fit    | "the old file doesn't have this line here"
+  wrong_old_file  | "the report was made from a different old file"
+  wrong_result    | "the result doesn't have this checksum, so the report is damaged or cut short"
 }
 
 // `at` is the position in the report of the line that has the problem.
@@ -22,8 +25,24 @@ pub fn Refusal.line_number(self, report_bytes: [u8]) -> Int {
 pub fn apply(old_bytes: [u8], report_bytes: [u8]) -> List<u8> {
   claim never panics
 
-  if report_bytes.is_empty() { return copy old_bytes }
+  if not report_bytes.starts_with(checksum.old_prefix) {
+    fail Refusal { problem: :not_a_report, at: 0 }
+  }
+
   var reader = Reader { bytes: report_bytes }
+  if reader.next_line() != checksum.line(checksum.old_prefix, old_bytes).bytes {
+    fail reader.refusal(:wrong_old_file)
+  }
+
+  new_checksum = reader.next_line()
+  wrong_result = reader.refusal(:wrong_result)
+  new_bytes = apply_hunks(old_bytes, edit reader)
+  if new_checksum != checksum.line(checksum.new_prefix, new_bytes).bytes { fail wrong_result }
+  new_bytes
+}
+
+fn apply_hunks(old_bytes: [u8], edit reader: Reader) -> List<u8> {
+  if reader.is_at_end() { return copy old_bytes }
   for prefix in ["--- ", "+++ "] {
     if not reader.next_line().starts_with(prefix) { fail reader.refusal(:not_a_report) }
   }
@@ -79,6 +98,8 @@ fn parse_hunk_header(line: [u8]) -> (Range, Range)? {
 type Files { old_rest: [u8], new_bytes: List<u8> = [], old_lines: Size = 0, new_lines: Size = 0 }
 
 fn Files.apply_hunk(edit self, edit reader: Reader) {
+  from constants
+
   (old_range, new_range) =
     parse_hunk_header(reader.next_line()) else fail reader.refusal(:bad_header)
   unchanged = old_range.at - @old_lines

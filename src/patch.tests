@@ -34,9 +34,14 @@ test "the same for any bytes" (before: List<u8>, after: List<u8>) {
 
 // Returns the problem, and its line counted from the first hunk's header.
 fn refusal_of(hunks: Str) -> (Problem, Int)? {
-  report_bytes = concat(["--- a\n+++ b\n", hunks])
+  report_bytes = concat([
+    checksum.line(checksum.old_prefix, "a\nb\nc\n"),
+    checksum.line(checksum.new_prefix, "a\nx\nc\n"),
+    "--- a\n+++ b\n",
+    hunks,
+  ])
   _ = apply("a\nb\nc\n", report_bytes) catch refusal {
-    return (refusal.problem, refusal.line_number(report_bytes) - 2)
+    return (refusal.problem, refusal.line_number(report_bytes) - 4)
   }
 
   none
@@ -60,5 +65,34 @@ test "a hunk that's malformed or doesn't fit is refused, at its line" {
 }
 
 test "something else isn't taken for a report" {
-  expect apply("a\n", "hello\n") fails Refusal { problem: :not_a_report, at: 0 }
+  text = each("", "hello\n", "--- a\n+++ b\n@@ -1 +1 @@\n-a\n+b\n")
+  expect apply("a\n", text) fails Refusal { problem: :not_a_report, at: 0 }
+}
+
+const sample_old = "1\n2\n3\n4\n5\n6\n7\n8\n9"
+const sample_new = "0\n1\n2\n3\n4\n5\n6\n7\n8\nnine"
+
+test "an old file that differs far from any change is refused" {
+  report_bytes = report_of(sample_old, sample_new, context: 1)
+  expect apply(sample_old.replace("5", "x"), report_bytes) fails Refusal {
+    problem: :wrong_old_file,
+    at: 0,
+  }
+}
+
+test "a report that's cut short anywhere is refused" {
+  report_bytes = report_of(sample_old, sample_new, context: 1)
+  for size in 0..report_bytes.size {
+    expect apply(sample_old, report_bytes[..size]) fails Refusal { .. }
+  }
+}
+
+test "a damaged byte never gives a wrong file" (byte: u8) {
+  report_bytes = report_of(sample_old, sample_new, context: 1)
+  for at in 0..report_bytes.size {
+    var damaged = copy report_bytes
+    damaged[at] = byte
+    result = apply(sample_old, damaged) catch _ { continue }
+    expect result == sample_new.bytes
+  }
 }

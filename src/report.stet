@@ -1,5 +1,7 @@
-// Writes a comparison as a unified diff.
+// Writes a comparison as a unified diff. It starts with lines of its own, which begin with # and
+// which other programs pass over.
 import ./changes { Change }
+import ./checksum
 import ./comparison { Comparison }
 import ./lines { Lines }
 
@@ -11,8 +13,11 @@ const buffer_size = 1 << 18
 // `context` is how many unchanged lines to show on each side of a change.
 pub data Options { old_name: List<u8>, new_name: List<u8>, context: Size }
 
-// Passes the report to `output` in pieces. Files that are the same have an empty report.
+// Passes the report to `output` in pieces. Even files that are the same get their checksums, so
+// that the empty output of a run that was killed can't pass for a report of no changes.
 pub fn write<E>(compared: Comparison, options: Options, output: fn([u8]) fails E) {
+  output(checksum.line(checksum.old_prefix, compared.before.bytes))
+  output(checksum.line(checksum.new_prefix, compared.after.bytes))
   if compared.changes.is_empty() { return }
   var buffer = concat(["--- ", quoted(options.old_name), "\n+++ ", quoted(options.new_name), "\n"])
   var rest = compared.changes[..]

@@ -9,9 +9,10 @@ fn hunks_of(before: Str, after: Str, context: Size = 3) -> Text {
   report_of(before, after, context).cut_text("+++ b\n").1 else panic("the report has no header")
 }
 
-test "files that are the same have no report" {
+test "files that are the same have only their checksums" {
   text = each("", "a", "a\nb\n")
-  expect report_of(text, text, 3) == ""
+  expect report_of(text, text, 3)
+    == checksum.line("# old file: ", text) + checksum.line("# new file: ", text)
 }
 
 test "context stops at the ends of the file" {
