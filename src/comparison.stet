@@ -1,15 +1,19 @@
 // Compares two files, by running each stage in turn.
+import ./anchors { Run }
 import ./changes { Change }
 import ./gaps
 import ./hashing
 import ./labels
 import ./lines { Lines }
+import ./moves
 
-// The changes are in order, with at least one unchanged line between any two.
+// The changes are in order, with at least one unchanged line between any two. The moved blocks are
+// among their lines.
 pub type Comparison {
   pub readonly before: Lines,
   pub readonly after: Lines,
   pub readonly changes: List<Change>,
+  pub readonly moved: List<Run>,
 }
 
 // `seed` and `threads` only affect how long it takes.
@@ -22,5 +26,5 @@ pub fn Comparison.new(old_bytes: [u8], new_bytes: [u8], seed: u64, threads: Int)
     line => hashing.of_bytes(line, seed),
   )
   changes = gaps.compare(line_labels, old_count, seed, threads)
-  Comparison { before, after, changes }
+  Comparison { before, after, changes, moved: moves.find(line_labels, old_count, changes, seed) }
 }

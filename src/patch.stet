@@ -43,6 +43,9 @@ pub fn apply(old_bytes: [u8], report_bytes: [u8]) -> List<u8> {
 
 fn apply_hunks(old_bytes: [u8], edit reader: Reader) -> List<u8> {
   if reader.is_at_end() { return copy old_bytes }
+
+  // The hunks have a moved block's lines, so the list of moves is only for people to read.
+  while reader.next_starts_with(report.moved_prefix) { _ = reader.next_line() }
   for prefix in ["--- ", "+++ "] {
     if not reader.next_line().starts_with(prefix) { fail reader.refusal(:not_a_report) }
   }
@@ -57,6 +60,8 @@ fn apply_hunks(old_bytes: [u8], edit reader: Reader) -> List<u8> {
 type Reader { bytes: [u8], line_at: Size = 0, at: Size = 0 } where at <= bytes.size
 
 fn Reader.is_at_end(self) -> Bool { @at == @bytes.size }
+
+fn Reader.next_starts_with(self, prefix: [u8]) -> Bool { @bytes[@at..].starts_with(prefix) }
 
 fn Reader.refusal(self, problem: Problem) -> Refusal { Refusal { problem, at: @line_at } }
 
@@ -73,7 +78,7 @@ fn Reader.next_line(edit self) -> [u8] {
 fn Reader.next_marked_line(edit self) -> (u8, [u8]) {
   line = @next_line()
   if line.size < 2 { fail @refusal(:bad_line) }
-  if not @bytes[@at..].starts_with(report.no_newline_mark) { return (line[0], line[1..]) }
+  if not @next_starts_with(report.no_newline_mark) { return (line[0], line[1..]) }
   @at += report.no_newline_mark.size
   (line[0], line[1..line.size - 1])
 }

@@ -1,4 +1,5 @@
 import ./comparison { Comparison }
+import ./plain { Edits }
 
 fn report_of(before: [u8], after: [u8], context: Size = 3) -> List<u8> {
   var bytes = List<u8>()
@@ -30,6 +31,13 @@ test "applying a report gives the new file" (before: List<Piece>, after: List<Pi
 
 test "the same for any bytes" (before: List<u8>, after: List<u8>) {
   expect apply(before, report_of(before, after)) == after
+}
+
+test "the same for a longer file, with moved blocks" (edits: Edits, context: u8) {
+  before = List.filled_by(400, i => i % 350)
+  old_text = before.map(line => "{line}\n").join("")
+  new_text = plain.edited(before, edits).map(line => "{line}\n").join("")
+  expect apply(old_text, report_of(old_text, new_text, context % 5)) == new_text.bytes
 }
 
 // Returns the problem, and its line counted from the first hunk's header.

@@ -1,5 +1,6 @@
 // Writes a comparison as a unified diff. It starts with lines of its own, which begin with # and
 // which other programs pass over.
+import ./anchors { Run }
 import ./changes { Change }
 import ./checksum
 import ./comparison { Comparison }
@@ -7,6 +8,8 @@ import ./lines { Lines }
 
 // Follows a line that has no LF in its file, and is given one in the report.
 pub const no_newline_mark = "\\ No newline at end of file\n"
+
+pub const moved_prefix = "# moved "
 
 const buffer_size = 1 << 18
 
@@ -19,6 +22,7 @@ pub fn write<E>(compared: Comparison, options: Options, output: fn([u8]) fails E
   output(checksum.line(checksum.old_prefix, compared.before.bytes))
   output(checksum.line(checksum.new_prefix, compared.after.bytes))
   if compared.changes.is_empty() { return }
+  for block in compared.moved { output(moved_line(block)) }
   var buffer = concat(["--- ", quoted(options.old_name), "\n+++ ", quoted(options.new_name), "\n"])
   var rest = compared.changes[..]
   while not rest.is_empty() {
@@ -28,6 +32,12 @@ pub fn write<E>(compared: Comparison, options: Options, output: fn([u8]) fails E
   }
 
   output(buffer)
+}
+
+fn moved_line(block: Run) -> Text {
+  from_lines = "{block.old_at + 1}-{block.old_end()}"
+  to_lines = "{block.new_at + 1}-{block.new_end()}"
+  "{moved_prefix}{block.size} lines: old {from_lines} to new {to_lines}\n"
 }
 
 // Changes share a hunk if their context would touch or overlap.

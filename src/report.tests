@@ -37,6 +37,12 @@ test "line endings count" {
   expect hunks_of("a\nz", "z") == "@@ -1,2 +1 @@\n-a\n z\n\\ No newline at end of file\n"
 }
 
+test "a moved block is listed before the hunks" {
+  text = report_of("a\nb\nc\n1\n2\n3\n4\n", "1\n2\n3\n4\na\nb\nc\n", context: 0)
+  expect text.lines()[2..].join("|")
+    == "# moved 3 lines: old 1-3 to new 5-7|--- a|+++ b|@@ -1,3 +0,0 @@|-a|-b|-c|@@ -7,0 +5,3 @@|+a|+b|+c"
+}
+
 test "a long report comes in pieces, and none is lost" {
   line = "{"x".repeat(999)}\n"
   expect hunks_of("", line.repeat(600)) == "@@ -0,0 +1,600 @@\n{"+{line}".repeat(600)}"
