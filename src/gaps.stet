@@ -12,6 +12,14 @@ import ./myers
 // A gap with more lines than this is divided again, at lines that are unique within it.
 const max_small_gap = myers.max_edits
 
+// Where every line is repeated, this many in a row are usually still unique, even if there are only
+// two kinds of line. Such a window's first line is then an anchor.
+const window_lines = 32
+
+// Windows that are sparser than this probably match by chance, and would pull the sides out of
+// line.
+const max_lines_per_window = 16
+
 // A file can be made so that each division peels off one line. This keeps the time linear.
 const max_divisions = 16
 
@@ -125,25 +133,33 @@ fn Files.trimmed(self, gap: Change) -> Change {
 
 fn Files.divide(self, gap: Change, divisions: Int) -> Outcome {
   if gap.size() <= max_small_gap or gap.removed() == 0 or gap.added() == 0 { return @search([gap]) }
-  local_labels = @labels_within(gap)
-  if divisions < max_divisions {
+  local_labels = @label_windows(gap, 1)
+  may_divide = divisions < max_divisions
+  if may_divide {
     runs = anchors.find(local_labels, gap.removed())
     if not runs.is_empty() { return :divided(jobs_between(runs, gap, divisions + 1)) }
+  }
+
+  // No line is unique. If the changes are few, they can be found without windows.
+  if myers.fewest_changes(@before, @after, gap) is some(found) { return :solved(found) }
+  shorter_side = min(gap.removed(), gap.added())
+  if may_divide and shorter_side >= window_lines {
+    runs = anchors.find(@label_windows(gap, window_lines), gap.removed() - window_lines + 1)
+    if runs.sum(run => run.size) * max_lines_per_window >= shorter_side {
+      return :divided(jobs_between(runs, gap, divisions + 1))
+    }
   }
 
   :solved(search_shared_lines(local_labels, gap))
 }
 
-// Labels the gap's lines as if its two sides were whole files.
-fn Files.labels_within(self, gap: Change) -> List<Int> {
-  (before, after) = (@before[gap.old_at..gap.old_end], @after[gap.new_at..gap.new_end])
+// Labels each window of `width` lines in the gap, as if its two sides were whole files.
+fn Files.label_windows(self, gap: Change, width: Int) -> List<Int> {
+  (old_count, new_count) = (gap.removed() - width + 1, gap.added() - width + 1)
+  (before, after) = (@before[gap.old_at..], @after[gap.new_at..])
   labels.assign(
-    gap.size(),
-    i => if i < before.size {
-      before[i..i + 1]
-    } else {
-      after[i - before.size..i - before.size + 1]
-    },
+    old_count + new_count,
+    i => if i < old_count { before[i..][..width] } else { after[i - old_count..][..width] },
     window => hashing.of_labels(window, @seed),
   )
 }

@@ -48,6 +48,30 @@ test "a large gap is divided at lines that are unique within it" {
   expect lines_changed(half + [-1] + half, edited_half + [-1] + edited_half) == 2 * (800 + 1000)
 }
 
+test "a file with no unique line is divided at unique windows" {
+  var rng = random.new(1)
+  kinds = each(2, 50)
+  before = List.filled_by(8000, _ => rng.below(kinds))
+  after = before[..500] + before[1500..7000] + before[500..1500] + before[7000..]
+  expect lines_changed(before, after) == 2000
+}
+
+test "a lone unique window doesn't mislead it" {
+  pattern = [1, 2, 3].repeat(500)
+  before = [1, 2, 3].repeat(20) + [2, 2] + pattern
+  after = pattern + [2, 2] + [1, 2, 3].repeat(20)
+  expect lines_changed(before, after) == 4
+}
+
+test "nor does one among more changes than a round can find" {
+  // All but about 400 of the lines are zeros. The marker is the only other thing on both sides.
+  var before = List.filled_by(20_000, i => Int(i % 100 == 50))
+  var after = List.filled_by(20_000, i => 2 * Int(i % 100 == 50))
+  (before[100], after[19_900]) = (3, 3)
+  (before[101], after[19_901]) = (3, 3)
+  expect lines_changed(before, after) <= 2 * 202
+}
+
 test "lines that are only on one side don't hide those that are on both" {
   before = List.filled_by(4000, i => if i % 400 == 7 { 0 } else { i + 1 })
   after = List.filled_by(1000, i => if i % 100 == 50 { 0 } else { -i - 1 })

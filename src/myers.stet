@@ -34,6 +34,13 @@ pub fn Search.solve(edit self, before: [Int], after: [Int], gap: Change, edit fo
   changes.append(edit found, rest)
 }
 
+// Returns the fewest changes within `gap`, or none if one round can't find them.
+pub fn fewest_changes(before: [Int], after: [Int], gap: Change) -> List<Change>? {
+  var search = Search.new(), found = List<Change>()
+  rest = search.round(before, after, gap, edit found)
+  if rest.size() == 0 { found } else { none }
+}
+
 // Appends the changes in the first part of `gap`, and returns the rest of it.
 fn Search.round(
   edit self,
