@@ -1,12 +1,19 @@
 // Myers' search for the fewest changes, cut into rounds so that its time stays linear.
 //
 // A round tries every way to spend 0, 1, 2, ... edits, where an edit removes or adds one line. If
-// it reaches the end, its changes are the fewest possible. Otherwise it keeps the way that got
-// furthest, and the next round starts from there.
+// it reaches the end, its changes are the fewest possible. Otherwise it keeps the most promising
+// way, and the next round starts from there.
 import ./changes { Change }
 
 // A round spends at most this many edits, so a gap with no more lines than this is solved exactly.
 pub const max_edits = 256
+
+// A round's cost is the square of its edits, which is wasted on sides that have little in common.
+// So each way that's tried costs one credit, each line that's covered earns a few, and rounds are
+// short while there's too little for a full one.
+const initial_credit = 1 << 24
+const credit_per_line = 4
+const short_round_edits = 24
 
 // In a long stretch of one repeated line, every way passes over the same lines. So a round also
 // ends once it has passed over each line this many times.
@@ -29,15 +36,21 @@ inline fn Way.new_lines(self, old_lines: Int) -> Int { old_lines + @edits - 2 * 
 
 // Appends the changes within `gap` to `found`. `before` and `after` are the labels of whole files.
 pub fn Search.solve(edit self, before: [Int], after: [Int], gap: Change, edit found: List<Change>) {
-  var rest = gap
-  while rest.removed() > 0 and rest.added() > 0 { rest = @round(before, after, rest, edit found) }
+  var rest = gap, credit = initial_credit
+  while rest.removed() > 0 and rest.added() > 0 {
+    edits = if credit >= max_edits * max_edits / 2 { max_edits } else { short_round_edits }
+    next = @round(before, after, rest, edits, edit found)
+    credit = max(credit + credit_per_line * (rest.size() - next.size()) - @reach.size, 0)
+    rest = next
+  }
+
   changes.append(edit found, rest)
 }
 
 // Returns the fewest changes within `gap`, or none if one round can't find them.
 pub fn fewest_changes(before: [Int], after: [Int], gap: Change) -> List<Change>? {
   var search = Search.new(), found = List<Change>()
-  rest = search.round(before, after, gap, edit found)
+  rest = search.round(before, after, gap, max_edits, edit found)
   if rest.size() == 0 { found } else { none }
 }
 
@@ -47,9 +60,10 @@ fn Search.round(
   before: [Int],
   after: [Int],
   gap: Change,
+  edit_limit: Int,
   edit found: List<Change>,
 ) -> Change {
-  best = @explore(before[gap.old_at..gap.old_end], after[gap.new_at..gap.new_end])
+  best = @explore(before[gap.old_at..gap.old_end], after[gap.new_at..gap.new_end], edit_limit)
   var steps = List<Change>(), way = best
   while way.edits > 0 {
     (by_removing, by_adding) = @starts(way, gap.removed(), gap.added())
@@ -71,12 +85,12 @@ fn Search.round(
 }
 
 // Fills in `reach`, and returns the way that reached the end, or else the most promising one.
-fn Search.explore(edit self, before: [Int], after: [Int]) -> Way {
+fn Search.explore(edit self, before: [Int], after: [Int], edit_limit: Int) -> Way {
   @reach.clear()
   @reach.push(before.common_prefix(after).size)
   var best = Way { edits: 0, removals: 0 }, passed = 0
   var least_left = work_left(before.size - @reach[0], after.size - @reach[0])
-  for edits in 1..=max_edits {
+  for edits in 1..=edit_limit {
     if least_left == 0 or passed > max_edits * max_edits + max_passes * @reach[best.index()] {
       break
     }

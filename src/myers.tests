@@ -36,3 +36,11 @@ test "long stretches of one line end a round early, and the changes stay few" {
   after = List.filled_by(60_000, i => Int(i % 1000 == 500))
   expect lines_changed(before, after) <= 240
 }
+
+test "a long stretch with nothing in common uses up the credit, and what follows is still matched" {
+  set_time_limit(120s)
+  shared_tail = List.filled_by(1000, i => i)
+  before = List.filled(70_000, -1) + shared_tail
+  after = List.filled(70_000, -2) + shared_tail
+  expect lines_changed(before, after) == 140_000
+}
