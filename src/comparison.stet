@@ -6,6 +6,7 @@ import ./hashing
 import ./labels
 import ./lines { Lines }
 import ./moves
+import ./verify
 
 // The changes are in order, with at least one unchanged line between any two. The moved blocks are
 // among their lines.
@@ -18,6 +19,10 @@ pub type Comparison {
 
 // `seed` and `threads` only affect how long it takes.
 pub fn Comparison.new(old_bytes: [u8], new_bytes: [u8], seed: u64, threads: Int) -> Comparison {
+  claim result.before.bytes == old_bytes, result.after.bytes == new_bytes
+  claim verify.applied(old_bytes, new_bytes, in_bytes(result.changes, result.before, result.after))
+    == new_bytes
+
   (before, after) = (Lines.new(old_bytes), Lines.new(new_bytes))
   old_count = before.count()
   line_labels = labels.assign(
@@ -26,5 +31,19 @@ pub fn Comparison.new(old_bytes: [u8], new_bytes: [u8], seed: u64, threads: Int)
     line => hashing.of_bytes(line, seed),
   )
   changes = gaps.compare(line_labels, old_count, seed, threads)
+  if not verify.rebuilds(old_bytes, new_bytes, in_bytes(changes, before, after)) {
+    panic("the changes that were found don't turn the old file into the new one")
+  }
+
   Comparison { before, after, changes, moved: moves.find(line_labels, old_count, changes, seed) }
+}
+
+// Turns the changes' line positions into byte positions.
+pub fn in_bytes(all: [Change], before: Lines, after: Lines) -> List<Change> {
+  all.map(change => Change {
+    old_at: before.starts[change.old_at],
+    old_end: before.starts[change.old_end],
+    new_at: after.starts[change.new_at],
+    new_end: after.starts[change.new_end],
+  })
 }
