@@ -67,6 +67,11 @@ fn diff(old_file: Input, new_file: Input, options: DiffOptions) -> u8 {
 }
 
 fn apply(old_file: Input, report_file: Input, out: Path?) -> u8 {
+  // A refused report writes nothing.
+  claim before io.save_or_print(_, _) { patch.apply returned _ }
+  claim never uses files except [files.read, io.save_or_print]
+  claim never uses Stdout except [io.save_or_print]
+
   if out is some(to) and report_file.path() is some(from) and io.is_same_file(from, to) {
     fail Trouble { message: "--out would overwrite the report" }
   }

@@ -25,6 +25,13 @@ pub fn Refusal.line_number(self, report_bytes: [u8]) -> Int {
 pub fn apply(old_bytes: [u8], report_bytes: [u8]) -> List<u8> {
   claim never panics
 
+  // The report begins with the checksums of this old file and of the result.
+  claim if succeeds {
+    old_line = checksum.line(checksum.old_prefix, old_bytes)
+    new_line = checksum.line(checksum.new_prefix, result)
+    report_bytes.starts_with(old_line) and report_bytes[old_line.size..].starts_with(new_line)
+  }
+
   if not report_bytes.starts_with(checksum.old_prefix) {
     fail Refusal { problem: :not_a_report, at: 0 }
   }

@@ -1,0 +1,94 @@
+#!/usr/bin/env python3
+# Runs the built program on files of millions of lines. Only here does it use real threads.
+# To try another size, give the number of lines as an argument.
+import filecmp
+import os
+import random
+import shutil
+import subprocess
+import sys
+import time
+
+PROGRAM = os.environ["PROGRAM"]
+LINES = int(sys.argv[1]) if len(sys.argv) > 1 else 2_000_000
+EDITS = 1000
+BLOCK = 20_000
+rng = random.Random(1)
+
+
+def with_edits(lines, count, make_line):
+    """Replaces `count` lines, each by none, one or two others."""
+    result, at = [], 0
+    for place in sorted(rng.sample(range(len(lines)), count)):
+        result += lines[at:place] + [make_line() for _ in range(rng.randrange(3))]
+        at = place + 1
+    return result + lines[at:]
+
+
+def with_moved_block(lines):
+    end = LINES // 2
+    return lines[:100] + lines[100 + BLOCK : end] + lines[100 : 100 + BLOCK] + lines[end:]
+
+
+def run(arguments, output, exit_code):
+    start = time.monotonic()
+    with open(output, "wb") as file:
+        ended = subprocess.run([PROGRAM] + arguments, stdout=file, timeout=300)
+    assert ended.returncode == exit_code, (arguments, ended.returncode)
+    return time.monotonic() - start
+
+
+def check(name, old, new, most_changed=None):
+    """Checks the round trip and the thread counts, and returns the report's lines."""
+    for path, lines in [("old", old), ("new", new)]:
+        with open(path, "wb") as file:
+            file.write(b"".join(lines))
+
+    diff_time = run(["diff", "old", "new"], "report", 1)
+    for threads in ["1", "3"]:
+        run(["diff", "old", "new", "--threads", threads], "again", 1)
+        assert filecmp.cmp("report", "again", shallow=False), f"{name}: {threads} threads differ"
+        filecmp.clear_cache()
+
+    apply_time = run(["apply", "old", "report"], "rebuilt", 0)
+    assert filecmp.cmp("new", "rebuilt", shallow=False), f"{name}: the new file wasn't rebuilt"
+    with open("report", "rb") as file:
+        report = file.readlines()
+    changed = sum(line[0] in b"+-" for line in report) - 2
+    print(f"{name}: {changed} lines changed, diff {diff_time:.2f} s, apply {apply_time:.2f} s")
+    assert most_changed is None or changed <= most_changed, f"{name}: the report is too long"
+    return report
+
+
+def new_row():
+    return b"new row %d\n" % rng.getrandbits(60)
+
+
+rows = [b"%d,customer-%x,%d\n" % (i, rng.getrandbits(32), i % 97) for i in range(LINES)]
+most_changed = 3 * EDITS + 2 * BLOCK
+
+edited = with_edits(rows[LINES // 2 :], EDITS, new_row)
+report = check("export", rows, with_moved_block(rows[: LINES // 2] + edited), most_changed)
+to = LINES // 2 - BLOCK
+moved = f"# moved {BLOCK} lines: old 101-{100 + BLOCK} to new {to + 1}-{to + BLOCK}\n"
+assert [line for line in report if line.startswith(b"# moved")] == [moved.encode()]
+
+# Someone else's program reads the report too.
+if shutil.which("patch"):
+    subprocess.run(["patch", "--silent", "--fuzz=0", "-o", "patched", "old", "report"], check=True)
+    assert filecmp.cmp("new", "patched", shallow=False)
+
+check("many small gaps", rows, with_edits(rows, LINES // 10, new_row), 3 * (LINES // 10))
+check("shuffled", rows, rng.sample(rows, LINES))
+
+# Each section repeats the same lines, so it's a large gap that has to be divided again.
+sections = [[b"section %d\n" % i] + rows[:5000] for i in range(LINES // 5000)]
+old = [line for section in sections for line in section]
+new = [line for s in sections for line in s[:1000] + s[1400:4000] + s[1000:1400] + s[4000:]]
+check("many large gaps", old, new, 800 * len(sections))
+
+values = [b"yes\n", b"no\n"]
+old = rng.choices(values, k=LINES)
+new = with_moved_block(with_edits(old, EDITS, lambda: rng.choice(values)))
+check("no unique lines", old, new, most_changed)
+check("no unique lines, and unrelated", old, rng.choices(values, k=LINES))
