@@ -12,7 +12,7 @@ import ./report
 
 // Compares very large files. Exits with 1 if they differ, and with 2 for any trouble.
 data Options {
-  threads: Threads?,  // use at most N threads (default: one for each core)
+  threads: Threads?,  // use at most N threads, in place of one for each core
   command: Command,
 }
 
