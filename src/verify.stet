@@ -107,8 +107,5 @@ proof fn rebuilds_start(before: [u8], after: [u8], all: [Change], count: Int) {
   decreases count
   claim applied_through(before, after, all, count) == part(after, 0, new_after(all, count))
 
-  if count > 0 {
-    rebuilds_start(before, after, all, count - 1)
-    prove is_kept(before, after, all, count - 1) and is_kept(before, after, all, count)
-  }
+  if count > 0 { rebuilds_start(before, after, all, count - 1) }
 }
