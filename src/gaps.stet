@@ -39,10 +39,16 @@ type Files { before: [Int], after: [Int], seed: u64 }
 
 // Returns the changes, in order. `line_labels` is for the old file's lines and then the new one's.
 pub fn compare(line_labels: [Int], old_count: Size, seed: u64, threads: Int) -> List<Change> {
-  files = Files { before: line_labels[..old_count], after: line_labels[old_count..], seed }
-  whole = Change.whole(files.before.size, files.after.size)
+  (before, after) = (line_labels[..old_count], line_labels[old_count..])
+  whole = Change.whole(before.size, after.size)
+  solve(before, after, between(anchors.find(line_labels, old_count), whole), seed, threads)
+}
+
+// Returns the changes within some gaps, which are in order and have a line between any two.
+pub fn solve(before: [Int], after: [Int], all: [Change], seed: u64, threads: Int) -> List<Change> {
+  files = Files { before, after, seed }
   var start = Agenda {}
-  start.record(:divided(jobs_between(anchors.find(line_labels, old_count), whole, 0)))
+  start.record(:divided(jobs_for(all, 0)))
   var agenda = parallel.work_through(
     start,
     at_once: threads,
@@ -77,16 +83,22 @@ fn Job.biggest_gap(self) -> Int {
   }
 }
 
-// Returns jobs for all that the anchors leave of `outer`. Their positions count from its start.
-fn jobs_between(runs: [Run], outer: Change, divisions: Int) -> List<Job> {
-  var jobs = List<Job>(), bundle = List<Change>(), bundled_lines = 0, rest = outer
-  for index in 0..=runs.size {
-    var gap = rest
-    if runs.get(index) is some(run) {
-      (gap.old_end, gap.new_end) = (outer.old_at + run.old_at, outer.new_at + run.new_at)
-      (rest.old_at, rest.new_at) = (gap.old_end + run.size, gap.new_end + run.size)
-    }
+// Returns all that the anchors leave of `outer`. Their positions count from its start.
+fn between(runs: [Run], outer: Change) -> List<Change> {
+  var found = List<Change>(), rest = outer
+  for run in runs {
+    gap = Change { ..rest, old_end: outer.old_at + run.old_at, new_end: outer.new_at + run.new_at }
+    changes.append(edit found, gap)
+    (rest.old_at, rest.new_at) = (gap.old_end + run.size, gap.new_end + run.size)
+  }
 
+  changes.append(edit found, rest)
+  found
+}
+
+fn jobs_for(all: [Change], divisions: Int) -> List<Job> {
+  var jobs = List<Job>(), bundle = List<Change>(), bundled_lines = 0
+  for gap in all {
     is_large = gap.size() > max_small_gap
     if not bundle.is_empty() and (is_large or bundled_lines >= bundle_lines) {
       jobs.push(:small(bundle.take()))
@@ -137,7 +149,7 @@ fn Files.divide(self, gap: Change, divisions: Int) -> Outcome {
   may_divide = divisions < max_divisions
   if may_divide {
     runs = anchors.find(local_labels, gap.removed())
-    if not runs.is_empty() { return :divided(jobs_between(runs, gap, divisions + 1)) }
+    if not runs.is_empty() { return :divided(jobs_for(between(runs, gap), divisions + 1)) }
   }
 
   // No line is unique. If the changes are few, they can be found without windows.
@@ -146,7 +158,7 @@ fn Files.divide(self, gap: Change, divisions: Int) -> Outcome {
   if may_divide and shorter_side >= window_lines {
     runs = anchors.find(@label_windows(gap, window_lines), gap.removed() - window_lines + 1)
     if runs.sum(run => run.size) * max_lines_per_window >= shorter_side {
-      return :divided(jobs_between(runs, gap, divisions + 1))
+      return :divided(jobs_for(between(runs, gap), divisions + 1))
     }
   }
 

@@ -98,7 +98,7 @@ test "small gaps are bundled, without mixing up their order" {
 test "the biggest gap is taken first" {
   runs = [Run { old_at: 150, new_at: 150, size: 1 }, Run { old_at: 152, new_at: 153, size: 1 }]
   var agenda = Agenda {}, sizes = List<Int>()
-  agenda.record(:divided(jobs_between(runs, Change.whole(653, 654), 0)))
+  agenda.record(:divided(jobs_for(between(runs, Change.whole(653, 654)), 0)))
   while agenda.take_biggest() is some(job) { sizes.push(job.biggest_gap()) }
   expect sizes == [1000, 300, 3]
 }

@@ -1,4 +1,6 @@
-fn report_of(before: Str, after: Str, context: Size) -> Text {
+import ./plain_diff { Pair }
+
+fn report_of(before: [u8], after: [u8], context: Size) -> Text {
   var text = List<u8>()
   options = Options { old_name: copy "a".bytes, new_name: copy "b".bytes, context }
   write(Comparison.new(before, after, 1, 1), options, piece => text.extend(piece))
@@ -51,4 +53,10 @@ test "a long report comes in pieces, and none is lost" {
 test "an unusual name is quoted" {
   expect quoted("dir/café.csv") == "dir/café.csv".bytes
   expect quoted("a b\n\"\\") == `"a b\012\042\134"`.bytes
+}
+
+test "the report is the plain version's" (pair: Pair, context: u8) {
+  (before, after) = pair.files()
+  expect report_of(before, after, context % 5).bytes
+    == plain_diff.report(before, after, context % 5)
 }
