@@ -1,5 +1,6 @@
 // Slow and obvious versions, which the tests compare the real code with.
 import ./changes { Change }
+import ./tuning { Tuning }
 
 // Few enough lines for a test to take quadratic time.
 pub type Short = List<u8> where it.size <= 120
@@ -74,4 +75,15 @@ pub fn edited(before: [Int], edits: [Edit]) -> List<Int> {
   }
 
   lines
+}
+
+// Cuts even a short file into many batches, chunks and jobs.
+pub data SmallSizes { batch: u8, chunk: u8, job: u8 }
+
+pub fn SmallSizes.tuning(self) -> Tuning {
+  Tuning {
+    batch_bytes: 5 + 23 * Int(@batch),
+    chunk_bytes: 1 + 7 * Int(@chunk),
+    job_bytes: 1 + 3 * Int(@job),
+  }
 }

@@ -1,0 +1,69 @@
+// Finds LFs, 64 bytes at a time.
+import masks
+
+// Bit k says whether the byte at `at + k` is `byte`. Those past the end aren't.
+pub inline fn mask_of(bytes: [u8], at: Size, byte: u8) -> u64 {
+  if at + 64 <= bytes.size {
+    masks.bitmask_x64(k => bytes[at + k] == byte)
+  } else {
+    short_mask(bytes[at..], byte)
+  }
+}
+
+fn short_mask(bytes: [u8], byte: u8) -> u64 {
+  var block = [~byte; 64]
+  block[..bytes.size].copy_from(bytes)
+  masks.bitmask_x64(k => block[k] == byte)
+}
+
+// Returns the position of the set bit that has `rank` others below it.
+pub inline fn select(mask: u64, rank: Int) -> Int {
+  var rest = mask
+  for _ in 0..rank { rest = masks.clear_first_set_bit(rest) }
+  rest.trailing_zeros()
+}
+
+pub simd fn count(bytes: [u8]) -> Int {
+  var total = 0
+  for at in 0..bytes.size by 64 { total += mask_of(bytes, at, '\n').count_ones() }
+  total
+}
+
+// Returns the size of the first `lines` lines, or none if fewer than that end in an LF.
+pub simd fn size_of(bytes: [u8], lines: Int) -> Size? {
+  if lines == 0 { return 0 }
+  var left = lines
+  for at in 0..bytes.size by 64 {
+    mask = mask_of(bytes, at, '\n')
+    if mask.count_ones() >= left { return at + select(mask, left - 1) + 1 }
+    left -= mask.count_ones()
+  }
+
+  none
+}
+
+// Returns where the line that's at `start` ends, which is after its LF if it has one.
+pub inline fn line_end(bytes: [u8], start: Size) -> Size {
+  for at in start..bytes.size by 64 {
+    mask = mask_of(bytes, at, '\n')
+    if mask != 0 { return at + mask.trailing_zeros() + 1 }
+  }
+
+  bytes.size
+}
+
+test "they agree with splitting the bytes into lines" (lengths: List<u8>, tail: u8) {
+  var bytes = List<u8>(), ends: List<Int> = [0]
+  for length in lengths {
+    bytes.grow_by(length, 'x')
+    bytes.push('\n')
+    ends.push(bytes.size)
+  }
+
+  bytes.grow_by(tail, 'x')
+  expect count(bytes) == lengths.size and size_of(bytes, ends.size) is none
+  for lines, end in ends {
+    expect size_of(bytes, lines) == end
+    expect line_end(bytes, end) == (ends.get(lines + 1) else bytes.size)
+  }
+}

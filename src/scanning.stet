@@ -1,0 +1,158 @@
+// Reads a file once, a batch on each core, and keeps just enough to find any of its lines again.
+//
+// A line includes its LF, and only a file's last line can lack one. So the lines joined together
+// are the file, and a CR or a missing final LF is a difference like any other.
+import cores
+import io
+import ./checksum
+import ./newlines
+import ./source { Source, Window }
+import ./tuning { Tuning }
+
+const lines_per_mark = 16
+
+// The lines that start in one stretch of a file, which take up its bytes in `start..end`. `marks`
+// says how far in every 16th one starts. `sums` is for the checksum's pieces that start there.
+pub data Batch { start: Int, end: Int, count: Int = 0, marks: List<u32> = [], sums: List<u64> = [] }
+
+// Reads a batch, and passes its text to `visit` in chunks of whole lines.
+pub fn scan(source: Source, number: Size, tuning: Tuning, visit: fn([u8]) fails io.Error) -> Batch {
+  from_byte = number * tuning.batch_bytes
+  limit = min(from_byte + tuning.batch_bytes, source.size())
+  var window = Window.new(source), sums = checksum.Sums.starting_in(from_byte, limit, source.size())
+  start = first_line_start(edit window, from_byte, limit)
+  var batch = Batch { start, end: start }, reach: Int = tuning.chunk_bytes
+  while sums.at < min(start, sums.end) {
+    sums.add(window.read(sums.at, min(sums.at + tuning.chunk_bytes, start)))
+  }
+
+  while batch.end < limit {
+    chunk = window.read(batch.end, min(batch.end + reach, source.size()))
+    text = whole_lines(chunk, limit - batch.end, batch.end + chunk.size == source.size())
+    if batch.end <= sums.at < batch.end + text.size { sums.add(text[sums.at - batch.end..]) }
+    batch.add(text)
+    visit(text)
+    wanted = min(tuning.chunk_bytes, limit - batch.end + usual_line_bytes)
+    reach = if text.is_empty() { 2 * reach } else { wanted }
+  }
+
+  while sums.at < sums.end {
+    sums.add(window.read(sums.at, min(sums.at + tuning.chunk_bytes, sums.end)))
+  }
+
+  batch.marks.shrink_to_fit()
+  batch.sums = sums.finish()
+  batch
+}
+
+// How much to read in the hope of reaching an LF.
+const usual_line_bytes = 1 << 12
+
+// Returns `limit` if no line starts before it.
+fn first_line_start(edit window: Window, from_byte: Int, limit: Int) -> Int {
+  if from_byte == 0 { return 0 }
+  for at in from_byte - 1..limit by usual_line_bytes {
+    if window.read(at, min(at + usual_line_bytes, limit)).find('\n') is some(found) {
+      return at + found + 1
+    }
+  }
+
+  limit
+}
+
+// Returns the lines that start before `limit` and end within the chunk.
+fn whole_lines(chunk: [u8], limit: Int, ends_file: Bool) -> [u8] {
+  if limit <= chunk.size and chunk[limit - 1..].find('\n') is some(found) {
+    return chunk[..limit + found]
+  }
+
+  if ends_file { chunk } else { chunk[..(chunk.find_last('\n') else -1) + 1] }
+}
+
+simd fn Batch.add(edit self, text: [u8]) {
+  if text.is_empty() { return }
+  offset = @end - @start
+  if @count % lines_per_mark == 0 { @marks.push(u32(offset)) }
+
+  // The last byte is left out, since no line starts after it.
+  inner = text[..text.size - 1]
+  var until_mark = lines_per_mark - @count % lines_per_mark
+  for at in 0..inner.size by 64 {
+    mask = newlines.mask_of(inner, at, '\n')
+    while until_mark <= mask.count_ones() {
+      @marks.push(u32(offset + at + newlines.select(mask, until_mark - 1) + 1))
+      until_mark += lines_per_mark
+    }
+
+    until_mark -= mask.count_ones()
+  }
+
+  @count = @marks.size * lines_per_mark - until_mark + 1
+  @end += text.size
+}
+
+// A file's batches so far. Batch k has the lines in `firsts[k]..firsts[k + 1]`.
+pub type Scanned {
+  pub readonly source: read Source,
+  pub readonly batches: List<Batch> = [],
+  pub readonly firsts: List<Int> = [0],
+}
+
+pub fn Scanned.new(source: Source) -> Scanned { Scanned { source } }
+
+pub fn Scanned.count(self) -> Size { @firsts[@batches.size] }
+
+pub fn Scanned.push(edit self, take batch: Batch) {
+  @firsts.push(@count() + batch.count)
+  @batches.push(batch)
+}
+
+// Returns the numbers of the batches that haven't been read.
+pub fn Scanned.unread(self, tuning: Tuning) -> List<Size> {
+  total = @source.size().ceil_div(tuning.batch_bytes)
+  List.filled_by(total - @batches.size, k => @batches.size + k)
+}
+
+pub fn Scanned.read_more(edit self, batches: Size, tuning: Tuning) {
+  found = cores.map(@unread(tuning).first_items(batches), k => scan(@source, k, tuning, _ => {}))
+  for batch in take found { @push(batch) }
+}
+
+pub fn Scanned.checksum_line(self, prefix: Str) -> Text {
+  checksum.line_of_sums(prefix, @source.size(), @batches.flat_map(batch => copy batch.sums))
+}
+
+// Reads lines by their positions. It's quickest if those go up.
+pub type LineReader { file: read Scanned, window: Window, batch: Size = 0 }
+
+pub fn Scanned.reader(self) -> LineReader { LineReader { file: self, window: Window.new(@source) } }
+
+// Returns text that starts with the lines in `first..end`, and may go on after them.
+pub fn LineReader.reaching(edit self, first: Int, end: Int) -> edit [u8] fails io.Error {
+  require first < end
+
+  place = @seek(first)
+  batch = @file.batches[@batch]
+  start = batch.start + batch.marks[place / lines_per_mark]
+  next_mark = @seek(end - 1) / lines_per_mark + 1
+  last = @file.batches[@batch]
+  limit = if last.marks.get(next_mark) is some(mark) { last.start + mark } else { last.end }
+  edit text = @window.reaching(start, limit)
+
+  // Lines are only missing if the file has changed, which `check_unchanged` then reports.
+  text[(newlines.size_of(text, place % lines_per_mark) else text.size)..]
+}
+
+pub fn LineReader.text(edit self, first: Int, end: Int) -> edit [u8] fails io.Error {
+  edit text = @reaching(first, end)
+  text[..(newlines.size_of(text, end - first) else text.size)]
+}
+
+// Moves to the line's batch, and returns the line's position in it.
+inline fn LineReader.seek(edit self, line: Int) -> Size {
+  if not @file.firsts[@batch] <= line < @file.firsts[@batch + 1] {
+    @batch = @file.firsts.partition_point(first => first <= line) - 1
+  }
+
+  line - @file.firsts[@batch]
+}

@@ -1,0 +1,12 @@
+// How work is cut up. No result depends on any of this, and tests make the sizes tiny.
+pub data Tuning {
+  batch_bytes: BatchBytes = max_batch_bytes,  // what a thread takes of a file at a time
+  chunk_bytes: Positive = 1 << 17,            // what it reads at a time, which stays in its cache
+  job_bytes: Positive = 1 << 19,              // about how much output it makes at a time
+}
+
+pub const batch_bits = 22
+const max_batch_bytes = 1 << batch_bits
+
+type BatchBytes = Int where 0 < it <= max_batch_bytes
+type Positive = Size where it > 0
