@@ -91,7 +91,7 @@ fn Reader.next_marked_line(edit self) -> (u8, [u8]) {
 }
 
 // `size` lines, the first of which has `at` lines before it.
-type Range { at: Size, size: Size }
+pub data Range { at: Size, size: Size }
 
 fn parse_range(text: [u8]) -> Range? {
   (first, size_digits) = text.cut(',')
@@ -100,7 +100,7 @@ fn parse_range(text: [u8]) -> Range? {
   Range { at: try Size.of(if size == 0 { number } else { number - 1 }), size: try Size.of(size) }
 }
 
-fn parse_hunk_header(line: [u8]) -> (Range, Range)? {
+pub fn parse_hunk_header(line: [u8]) -> (Range, Range)? {
   ranges = try (try line.strip_prefix("@@ -")).strip_suffix(" @@\n")
   (old_range, new_range) = ranges.cut_bytes(" +")
   (try parse_range(old_range), try parse_range(try new_range))

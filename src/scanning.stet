@@ -49,7 +49,7 @@ pub fn scan(source: Source, number: Size, tuning: Tuning, visit: fn([u8]) fails 
 const usual_line_bytes = 1 << 12
 
 // Returns `limit` if no line starts before it.
-fn first_line_start(edit window: Window, from_byte: Int, limit: Int) -> Int {
+pub fn first_line_start(edit window: Window, from_byte: Int, limit: Int) -> Int {
   if from_byte == 0 { return 0 }
   for at in from_byte - 1..limit by usual_line_bytes {
     if window.read(at, min(at + usual_line_bytes, limit)).find('\n') is some(found) {

@@ -1,0 +1,191 @@
+// Cuts a report and the old file into parts that can be applied on separate cores.
+//
+// It only skims the report, so a cut is a guess. Applying a part checks that it leads exactly from
+// its first cut to its second.
+import cores
+import ./newlines
+import ./patch
+import ./scanning
+import ./source { Source, Window }
+
+// The report is damaged or isn't for this old file, or at least it isn't as diff would write it.
+pub data Unfit {}
+
+// How far applying has got. In a hunk, `old_left` and `new_left` count the lines still to come.
+pub data Cut { report_at: Int, old_line: Int, new_line: Int, old_left: Int = 0, new_left: Int = 0 }
+
+pub data Part { start: Cut, end: Cut }
+
+// A place where we may cut. The old lines from `kept_from` up to it are in no hunk, so we may also
+// cut between any of those.
+type Stop { cut: Cut, kept_from: Int }
+
+// `skimmed` is where the report has been read to, and `taken` is where the last part ended.
+pub type Cutter {
+  report: read Source,
+  part_bytes: Size,
+  skimmed: Cut,
+  stops: Deque<Stop> = Deque(),
+  pub readonly taken: Cut,
+}
+
+// The first hunk starts at `report_at`.
+pub fn Cutter.new(report: Source, report_at: Int, part_bytes: Size) -> Cutter {
+  start = Cut { report_at, old_line: 0, new_line: 0 }
+  Cutter { report, part_bytes, skimmed: start, taken: start }
+}
+
+pub fn Cutter.has_skimmed_all(self) -> Bool { @skimmed.report_at == @report.size() }
+
+// Skims about `bytes` more of the report, on all cores. A part should have about `part_lines` old
+// lines.
+pub fn Cutter.skim(edit self, bytes: Int, part_lines: Int) {
+  at = @skimmed.report_at
+  count = min(bytes, @report.size() - at).ceil_div(@part_bytes)
+  outlines = cores.map(List.filled_by(count, k => at + k * @part_bytes), start => {
+    outline(@report, start, min(start + @part_bytes, @report.size()), part_lines)
+  })
+
+  for found in outlines {
+    if found is some(stretch) { @add(stretch) }
+  }
+}
+
+// What skimming some whole lines of the report found. `old_lines` and `new_lines` count those after
+// the last header, or all of them if there's none.
+type Outline {
+  end: Int,
+  can_cut_before: Bool,
+  stops: List<Stop>,
+  last_header: Cut?,
+  old_lines: Int,
+  new_lines: Int,
+}
+
+fn Cutter.add(edit self, stretch: Outline) {
+  if stretch.can_cut_before {
+    @stops.push_back(Stop { cut: @skimmed, kept_from: @skimmed.old_line })
+  }
+
+  hunk_end = @skimmed.old_line + @skimmed.old_left
+  for stop in stretch.stops {
+    @stops.push_back(Stop { ..stop, kept_from: max(stop.kept_from, hunk_end) })
+  }
+
+  base = stretch.last_header else @skimmed
+  @skimmed = Cut {
+    report_at: stretch.end,
+    old_line: base.old_line + stretch.old_lines,
+    new_line: base.new_line + stretch.new_lines,
+    old_left: base.old_left - stretch.old_lines,
+    new_left: base.new_left - stretch.new_lines,
+  }
+}
+
+// Skims the lines that start in `from_byte..limit`, or returns none if there aren't any.
+fn outline(report: Source, from_byte: Int, limit: Int, part_lines: Int) -> Outline? {
+  var window = Window.new(report)
+  start = scanning.first_line_start(edit window, from_byte, limit)
+  if start == limit { return none }
+  end = scanning.first_line_start(edit window, limit, report.size())
+  outline_text(window.read(start, end), start, part_lines)
+}
+
+simd fn outline_text(text: [u8], start: Int, part_lines: Int) -> Outline {
+  var stops = List<Stop>(), last_header: Cut? = none, kept_from = 0, next_stop = 0
+  var body_at: Size = 0, carry = u64(1)
+  for at in 0..text.size by 64 {
+    var headers = line_starts(text, at, edit carry) & newlines.mask_of(text, at, '@')
+    while headers != 0 {
+      header_at = at + headers.trailing_zeros()
+      body_at = newlines.line_end(text, header_at)
+      hunk = parse_header(text[header_at..body_at], start + header_at)
+      if hunk.old_line >= next_stop {
+        stops.push(Stop { cut: Cut { ..hunk, old_left: 0, new_left: 0 }, kept_from })
+        next_stop = hunk.old_line + part_lines / 8
+      }
+
+      (last_header, kept_from) = (hunk, hunk.old_line + hunk.old_left)
+      headers &= headers - 1
+    }
+  }
+
+  var old_lines = 0, new_lines = 0
+  carry = 1
+  for at in body_at..text.size by 64 {
+    starts = line_starts(text, at, edit carry)
+    kept = newlines.mask_of(text, at, ' ')
+    old_lines += (starts & (kept | newlines.mask_of(text, at, '-'))).count_ones()
+    new_lines += (starts & (kept | newlines.mask_of(text, at, '+'))).count_ones()
+  }
+
+  // The mark for a missing LF has to stay with the line before it.
+  can_cut_before = text[0] != '\\'
+  Outline { end: start + text.size, can_cut_before, stops, last_header, old_lines, new_lines }
+}
+
+// Returns a mask of the bytes that follow an LF. `carry` is 1 if the one at `at` does.
+inline fn line_starts(text: [u8], at: Size, edit carry: u64) -> u64 {
+  ends = newlines.mask_of(text, at, '\n')
+  (ends <<% 1) | replace(edit carry, ends >> 63)
+}
+
+// Returns the state that a hunk's header leads to.
+pub fn parse_header(line: [u8], report_at: Int) -> Cut {
+  (before, after) = patch.parse_hunk_header(line) else fail Unfit {}
+  Cut {
+    report_at,
+    old_line: before.at,
+    new_line: after.at,
+    old_left: before.size,
+    new_left: after.size,
+  }
+}
+
+// Returns the next parts that need no more than the old file's first `known_lines`.
+pub fn Cutter.take_parts(edit self, known_lines: Int, part_lines: Int) -> List<Part> {
+  var parts = List<Part>()
+  while @stops.first() is some(first) {
+    stop = first
+    @cut_kept_lines(stop, known_lines, part_lines, edit parts)
+    if stop.cut.old_line > known_lines { return parts }
+    if stop.cut.old_line - @taken.old_line >= part_lines
+        or 2 * (stop.cut.report_at - @taken.report_at) >= @part_bytes {
+      @cut_at(stop.cut, edit parts)
+    }
+
+    _ = @stops.pop_front()
+  }
+
+  if @has_skimmed_all() and @skimmed.old_line <= known_lines {
+    end = Stop { cut: @skimmed.moved_to(known_lines), kept_from: @skimmed.old_line }
+    @cut_kept_lines(end, known_lines, part_lines, edit parts)
+    @cut_at(end.cut, edit parts)
+  }
+
+  parts
+}
+
+// Returns the cut at another line between the same two hunks.
+fn Cut.moved_to(self, old_line: Int) -> Cut {
+  Cut { ..self, old_line, new_line: @new_line + old_line - @old_line }
+}
+
+fn Cutter.cut_kept_lines(
+  edit self,
+  stop: Stop,
+  known_lines: Int,
+  part_lines: Int,
+  edit parts: List<Part>,
+) {
+  var line = max(@taken.old_line + part_lines, stop.kept_from)
+  while line < min(stop.cut.old_line, known_lines) {
+    @cut_at(stop.cut.moved_to(line), edit parts)
+    line += part_lines
+  }
+}
+
+fn Cutter.cut_at(edit self, end: Cut, edit parts: List<Part>) {
+  if end.old_line < @taken.old_line { fail Unfit {} }
+  parts.push(Part { start: replace(edit @taken, end), end })
+}
