@@ -35,6 +35,8 @@ pub fn Sums.starting_in(at: Int, end: Int, size: Int) -> Sums {
   Sums { at: min(at.round_up(piece_size), size), end: min(end.round_up(piece_size), size) }
 }
 
+pub fn Sums.of_whole_file() -> Sums { Sums { at: 0, end: Int.max_value() } }
+
 // Takes the file's bytes from `at`, and ignores any that it doesn't need.
 pub fn Sums.add(edit self, bytes: [u8]) {
   var rest = bytes.first_items(@end - @at)

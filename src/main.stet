@@ -4,11 +4,16 @@
 // Reads the command line and the files, and prints the result. No other module reads or writes.
 import cli
 import cores
+import file_changes
 import io
 import system
 import ./comparison { Comparison }
+import ./cuts { Unfit }
 import ./patch
+import ./rebuild
 import ./report
+import ./source { Source }
+import ./tuning { Tuning }
 
 // Compares very large files. Exits with 1 if they differ, and with 2 for any trouble.
 data Options {
@@ -66,25 +71,82 @@ fn diff(old_file: Input, new_file: Input, options: DiffOptions) -> u8 {
   if compared.changes.is_empty() { exit_ok } else { exit_different }
 }
 
-fn apply(old_file: Input, report_file: Input, out: Path?) -> u8 {
+fn open_both(first: Input, second: Input) -> (Source, Source) {
+  if first.path() is none and second.path() is none {
+    fail Trouble { message: "only one file can be standard input" }
+  }
+
+  source.open_both(first.path(), second.path())
+}
+
+fn apply(old_name: Input, report_name: Input, out: Path?) -> u8 {
+  if out is some(to) and report_name.path() is some(from) and io.is_same_file(from, to) {
+    fail Trouble { message: "--out would overwrite the report" }
+  }
+
+  (old_file, report_file) = open_both(old_name, report_name)
+  is_done = (out is some(path) and try_saving(old_file, report_file, path))
+    or try_printing(old_file, report_file, out)
+  if not is_done {
+    apply_in_memory(old_file.into_bytes(), report_file.into_bytes(), report_name.text(), out)
+  }
+
+  exit_ok
+}
+
+// Fills a temporary file while the report is checked. Returns false if that was thrown away.
+fn try_saving(old_file: Source, report_file: Source, path: Path) -> Bool {
+  var is_accepted = false
+  {
+    if io.stat(path) is some(stat) and stat.kind is not :file { return false }
+    file_changes.save_by_writer(path, (edit writer) => {
+      writer = rebuild.draft(
+        old_file,
+        report_file,
+        Tuning {},
+        writer.take(),
+        (edit to, made) => to.add(made),
+      )
+      is_accepted = true
+    })
+  } catch e {
+    if is_accepted and e is io.Error(error) { fail error }
+  }
+
+  is_accepted
+}
+
+// What's printed can't be taken back, so the report is checked first. Returns false if it's unfit.
+fn try_printing(old_file: Source, report_file: Source, out: Path?) -> Bool {
+  checked = rebuild.check(old_file, report_file, Tuning {}) catch Unfit(_) { return false }
+  {
+    if out is none {
+      _ = checked.write(false, (edit _, made) => print(made))
+    } else {
+      io.save_or_print(out, write => checked.write_here(write))
+    }
+  } catch Unfit(_) {
+    fail Trouble { message: "an input changed while it was being read" }
+  }
+
+  true
+}
+
+fn apply_in_memory(old_bytes: [u8], report_bytes: [u8], report_name: Str, out: Path?) {
   // A refused report writes nothing.
   claim before io.save_or_print(_, _) { patch.apply returned _ }
   claim never uses files except [files.read, io.save_or_print]
   claim never uses Stdout except [io.save_or_print]
 
-  if out is some(to) and report_file.path() is some(from) and io.is_same_file(from, to) {
-    fail Trouble { message: "--out would overwrite the report" }
-  }
-
-  contents = read_both(old_file, report_file)
-  new_bytes = patch.apply(contents[0], contents[1]) catch refusal {
-    line = refusal.line_number(contents[1])
-    fail Trouble { message: "{report_file.text()}:{line}: {refusal.problem.message}" }
+  new_bytes = patch.apply(old_bytes, report_bytes) catch refusal {
+    line = refusal.line_number(report_bytes)
+    fail Trouble { message: "{report_name}:{line}: {refusal.problem.message}" }
   }
 
   io.save_or_print(out, write => write(new_bytes))
-  exit_ok
 }
+
+fn print(bytes: [u8]) { io.with_stdout(add => add(bytes)) }
 
 fn run(command: Command) -> u8 {
   match command {

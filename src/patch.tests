@@ -1,5 +1,6 @@
 import ./comparison { Comparison }
 import ./plain { Edits }
+import ./plain_diff { Piece, joined }
 
 fn report_of(before: [u8], after: [u8], context: Size = 3) -> List<u8> {
   var bytes = List<u8>()
@@ -7,22 +8,6 @@ fn report_of(before: [u8], after: [u8], context: Size = 3) -> List<u8> {
   report.write(Comparison.new(before, after, 1, 1), options, piece => bytes.extend(piece))
   bytes
 }
-
-// Lines are built from few pieces, so that they often match, and often look like a report's own.
-table Piece  | text: Str {
-  newline    | "\n"
-  a_line     | "a\n"
-  b_line     | "b\n"
-  letter     | "a"
-  cr         | "\r"
-  nul        | "\u{0}"
-  minus      | "-- a"
-  plus       | "+"
-  header     | "@@ -1 +1 @@\n"
-  no_newline | "\\ No newline at end of file\n"
-}
-
-fn joined(pieces: [Piece]) -> List<u8> { pieces.flat_map(piece => copy piece.text.bytes) }
 
 test "applying a report gives the new file" (before: List<Piece>, after: List<Piece>, context: u8) {
   (old_bytes, new_bytes) = (joined(before), joined(after))

@@ -184,3 +184,19 @@ fn Pair.text(self, lines: [Int], lacks_last_newline: Bool) -> List<u8> {
   if lacks_last_newline { bytes.pop() }
   bytes
 }
+
+// Lines are built from few pieces, so that they often match, and often look like a report's own.
+pub table Piece | text: Str {
+  newline       | "\n"
+  a_line        | "a\n"
+  b_line        | "b\n"
+  letter        | "a"
+  cr            | "\r"
+  nul           | "\u{0}"
+  minus         | "-- a"
+  plus          | "+"
+  header        | "@@ -1 +1 @@\n"
+  no_newline    | "\\ No newline at end of file\n"
+}
+
+pub fn joined(pieces: [Piece]) -> List<u8> { pieces.flat_map(piece => copy piece.text.bytes) }

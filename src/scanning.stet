@@ -118,6 +118,12 @@ pub fn Scanned.read_more(edit self, batches: Size, tuning: Tuning) {
   for batch in take found { @push(batch) }
 }
 
+// Returns about how many lines take up `bytes`, and at least 1.
+pub fn Scanned.lines_in(self, bytes: Int) -> Int {
+  line_size = (@batches.last()?.end else 0) / max(@count(), 1)
+  max(bytes / (line_size + 1), 1)
+}
+
 pub fn Scanned.checksum_line(self, prefix: Str) -> Text {
   checksum.line_of_sums(prefix, @source.size(), @batches.flat_map(batch => copy batch.sums))
 }

@@ -1,5 +1,6 @@
 // An input, which is read a part at a time and may be read again. A large file stays where it is,
 // since reading it twice costs less than finding memory for it.
+import cores
 import io
 
 // Smaller files are read whole. That includes those in /proc and /sys, whose sizes are wrong.
@@ -9,12 +10,23 @@ pub type Source = held(List<u8>) | on_disk(DiskFile)
 
 type DiskFile { file: io.File, opened_as: io.Stat }
 
-// Reads standard input if there's no path.
-pub fn open(path: Path?) -> Source {
+// No path means standard input.
+pub fn open_both(first: Path?, second: Path?) -> (Source, Source) {
+  // One program may be writing both pipes, so neither can wait for the other.
+  if first is some(a) and second is some(b) and is_pipe(a) and is_pipe(b) {
+    var contents = cores.map([a, b], path => io.read(path))
+    return (:held(contents[0].take()), :held(contents[1].take()))
+  }
+
+  (open(first), open(second))
+}
+
+fn is_pipe(path: Path) -> Bool { io.stat(path)?.kind == :pipe }
+
+fn open(path: Path?) -> Source {
   name = path else return :held(io.read_stdin())
-  stat = io.stat(name) else return :held(io.read(name))
-  if stat.kind is not :file or stat.size <= max_held_bytes { return :held(io.read(name)) }
-  on_disk(name)
+  is_large = io.stat(name) is some(stat) and stat.kind is :file and stat.size > max_held_bytes
+  if is_large { on_disk(name) } else { :held(io.read(name)) }
 }
 
 pub fn on_disk(path: Path) -> Source {
@@ -27,6 +39,13 @@ pub fn Source.size(self) -> Size {
   match self {
     :held(bytes) => bytes.size
     :on_disk(disk) => disk.opened_as.size
+  }
+}
+
+pub fn Source.into_bytes(take self) -> List<u8> {
+  match take self {
+    :held(bytes) => bytes
+    :on_disk(disk) => disk.file.read_all()
   }
 }
 

@@ -1,0 +1,81 @@
+import system { Disk, FakeDisk, Fs }
+import unix { FileControl, FileInfo }
+import ./patch
+import ./plain { SmallSizes }
+import ./plain_diff { Pair, Piece }
+
+with Fs, Disk, FileInfo, FileControl = FakeDisk.new()
+
+fn rebuilt(before: [u8], text: [u8], tuning: Tuning) -> List<u8>? {
+  (old_file, report_file) = (Source.held(copy before), Source.held(copy text))
+  draft(
+    old_file,
+    report_file,
+    tuning,
+    List<u8>(),
+    (edit all, made) => all.extend(made),
+  ) catch Unfit(_) {
+    return none
+  }
+}
+
+test "a report is drafted, or checked and then written" (
+  pair: Pair,
+  context: u8,
+  sizes: SmallSizes,
+) {
+  (before, after) = pair.files()
+  text = plain_diff.report(before, after, context % 5)
+  expect rebuilt(before, text, sizes.tuning()) == after
+
+  (old_file, report_file) = (Source.held(before), Source.held(text))
+  checked = check(old_file, report_file, sizes.tuning())
+  var written = checked.write(List<u8>(), (edit all, made) => all.extend(made))
+  checked.write_here(made => written.extend(made))
+  expect written == after + after
+}
+
+test "so is one whose lines look like a report's own" (
+  before: List<Piece>,
+  after: List<Piece>,
+  context: u8,
+  sizes: SmallSizes,
+) {
+  (old_bytes, new_bytes) = (plain_diff.joined(before), plain_diff.joined(after))
+  text = plain_diff.report(old_bytes, new_bytes, context % 5)
+  expect rebuilt(old_bytes, text, sizes.tuning()) == new_bytes
+}
+
+type Damage = cut_short | remove_line | repeat_line | set_byte(u8) | add(Piece)
+
+test "a damaged report is only accepted if the plain version accepts it" (
+  damage: Damage,
+  sizes: SmallSizes,
+) {
+  (before, after) = ("1\n2\n3\n4\n5\n6\n7\n8\n9", "0\n1\n2\n3\n5\n6\n7\n8\nnine")
+  text = plain_diff.report(before, after, context: 1)
+  expect rebuilt(before.replace("7", "x"), text, sizes.tuning()) is none
+  for at in 0..text.size {
+    end = at + text[at..].find_or_end('\n') + 1
+    damaged = match damage {
+      :cut_short => copy text[..at]
+      :remove_line => concat([text[..at], text[end..]])
+      :repeat_line => concat([text[..end], text[at..]])
+      :set_byte(byte) => concat([text[..at], [byte], text[at + 1..]])
+      :add(piece) => concat([text[..at], piece.text, text[at..]])
+    }
+
+    if rebuilt(before, damaged, sizes.tuning()) is some(made) {
+      expect made == after.bytes and patch.apply(before, damaged) == made
+    }
+  }
+}
+
+test "nothing wrong is written if the old file changes after the check" {
+  Fs.files["old"] = copy "a\nb\nc\n".bytes
+  old_file = source.on_disk("old")
+  report_file = Source.held(plain_diff.report("a\nb\nc\n", "a\nb\nx\n", context: 0))
+  checked = check(old_file, report_file, Tuning {})
+  io.open_to_write("old").write_at(0, "z")
+  expect checked.write_here(_ => panic("it was written")) fails Unfit {}
+}
