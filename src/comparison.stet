@@ -6,23 +6,25 @@ import ./hashing
 import ./labels
 import ./lines { Lines }
 import ./moves
+import ./scanning { Scanned }
+import ./source { Source, Window }
+import ./tuning { Tuning }
 import ./verify
 
 // The changes are in order, with at least one unchanged line between any two. The moved blocks are
 // among their lines.
 pub type Comparison {
-  pub readonly before: Lines,
-  pub readonly after: Lines,
+  pub readonly before: Scanned,
+  pub readonly after: Scanned,
   pub readonly changes: List<Change>,
   pub readonly moved: List<Run>,
 }
 
-// `seed` and `threads` only affect how long it takes.
-pub fn Comparison.new(old_bytes: [u8], new_bytes: [u8], seed: u64, threads: Int) -> Comparison {
-  claim result.before.bytes == old_bytes, result.after.bytes == new_bytes
-  claim verify.applied(old_bytes, new_bytes, in_bytes(result.changes, result.before, result.after))
-    == new_bytes
-
+pub fn Comparison.new(old_file: Source, new_file: Source, tuning: Tuning) -> Comparison {
+  (seed, threads) = (tuning.seed, tuning.threads)
+  var old_window = Window.new(old_file), new_window = Window.new(new_file)
+  old_bytes = old_window.read(0, old_file.size())
+  new_bytes = new_window.read(0, new_file.size())
   (before, after) = (Lines.new(old_bytes), Lines.new(new_bytes))
   old_count = before.count()
   line_labels = labels.assign(
@@ -35,7 +37,12 @@ pub fn Comparison.new(old_bytes: [u8], new_bytes: [u8], seed: u64, threads: Int)
     panic("the changes that were found don't turn the old file into the new one")
   }
 
-  Comparison { before, after, changes, moved: moves.find(line_labels, old_count, changes, seed) }
+  Comparison {
+    before: Scanned.whole(old_file, tuning),
+    after: Scanned.whole(new_file, tuning),
+    changes,
+    moved: moves.find(line_labels, old_count, changes, seed),
+  }
 }
 
 // Turns the changes' line positions into byte positions.

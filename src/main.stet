@@ -1,7 +1,7 @@
 // giantdiff diff OLD NEW
 // giantdiff apply OLD REPORT
 //
-// Reads the command line and the files, and prints the result. No other module reads or writes.
+// Reads the command line, and prints or saves the result. No other module writes.
 import cli
 import cores
 import file_changes
@@ -47,36 +47,28 @@ const exit_trouble: u8 = 2
 
 type Trouble { message: Text }
 
-// Reads two files at once, and returns their contents in order.
-fn read_both(first: Input, second: Input) -> List<List<u8>> {
-  match (first.path(), second.path()) {
-    (some(a), some(b)) => cores.map([a, b], path => io.read(path))
-    (some(a), none) => [io.read(a), io.read_stdin()]
-    (none, some(b)) => [io.read_stdin(), io.read(b)]
-    (none, none) => fail Trouble { message: "only one file can be standard input" }
-  }
-}
-
-fn diff(old_file: Input, new_file: Input, options: DiffOptions) -> u8 {
-  contents = read_both(old_file, new_file)
-  seed = u64(Random.below(Int.max_value()))
-  compared = Comparison.new(contents[0], contents[1], seed, cores.count())
-  layout = report.Options {
-    old_name: system.raw_name_bytes(old_file.text()),
-    new_name: system.raw_name_bytes(new_file.text()),
-    context: options.context,
-  }
-
-  io.with_stdout(print => report.write(compared, layout, print))
-  if compared.changes.is_empty() { exit_ok } else { exit_different }
-}
-
 fn open_both(first: Input, second: Input) -> (Source, Source) {
   if first.path() is none and second.path() is none {
     fail Trouble { message: "only one file can be standard input" }
   }
 
   source.open_both(first.path(), second.path())
+}
+
+fn diff(old_name: Input, new_name: Input, options: DiffOptions) -> u8 {
+  (old_file, new_file) = open_both(old_name, new_name)
+  tuning = Tuning { threads: cores.count(), seed: u64(Random.below(Int.max_value())) }
+  compared = Comparison.new(old_file, new_file, tuning)
+  layout = report.Options {
+    old_name: system.raw_name_bytes(old_name.text()),
+    new_name: system.raw_name_bytes(new_name.text()),
+    context: options.context,
+  }
+
+  _ = report.write(compared, layout, tuning, false, (edit _, text) => print(text))
+  old_file.check_unchanged()
+  new_file.check_unchanged()
+  if compared.changes.is_empty() { exit_ok } else { exit_different }
 }
 
 fn apply(old_name: Input, report_name: Input, out: Path?) -> u8 {

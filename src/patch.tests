@@ -1,12 +1,13 @@
-import ./comparison { Comparison }
+import system { Disk, FakeDisk, Fs }
+import unix { FileControl, FileInfo }
 import ./plain { Edits }
 import ./plain_diff { Piece, joined }
+import ./reports
+
+with Fs, Disk, FileInfo, FileControl = FakeDisk.new()
 
 fn report_of(before: [u8], after: [u8], context: Size = 3) -> List<u8> {
-  var bytes = List<u8>()
-  options = report.Options { old_name: copy "a".bytes, new_name: copy "b\n@@".bytes, context }
-  report.write(Comparison.new(before, after, 1, 1), options, piece => bytes.extend(piece))
-  bytes
+  reports.of(before, after, context, new_name: "b\n@@")
 }
 
 test "applying a report gives the new file" (before: List<Piece>, after: List<Piece>, context: u8) {

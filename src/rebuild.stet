@@ -70,7 +70,6 @@ fn make(old_lines: Scanned, report_file: Source, part: Part) -> List<u8> {
   var window = Window.new(report_file), reader = old_lines.reader()
   hunks = window.read(start.report_at, end.report_at)
   ends_report = end.report_at == report_file.size()
-  if start.old_line == end.old_line { return parts.apply(part, "", hunks, ends_report) }
   parts.apply(part, reader.text(start.old_line, end.old_line), hunks, ends_report)
 }
 

@@ -1,10 +1,13 @@
+import system { Disk, FakeDisk, Fs }
+import unix { FileControl, FileInfo }
+import ./plain { SmallSizes }
 import ./plain_diff { Pair }
+import ./reports
+
+with Fs, Disk, FileInfo, FileControl = FakeDisk.new()
 
 fn report_of(before: [u8], after: [u8], context: Size) -> Text {
-  var text = List<u8>()
-  options = Options { old_name: copy "a".bytes, new_name: copy "b".bytes, context }
-  write(Comparison.new(before, after, 1, 1), options, piece => text.extend(piece))
-  text.utf8_lossy()
+  reports.of(before, after, context).utf8_lossy()
 }
 
 fn hunks_of(before: Str, after: Str, context: Size = 3) -> Text {
@@ -55,8 +58,9 @@ test "an unusual name is quoted" {
   expect quoted("a b\n\"\\") == `"a b\012\042\134"`.bytes
 }
 
-test "the report is the plain version's" (pair: Pair, context: u8) {
+test "the report is the plain version's" (pair: Pair, context: u8, sizes: SmallSizes) {
   (before, after) = pair.files()
-  expect report_of(before, after, context % 5).bytes
-    == plain_diff.report(before, after, context % 5)
+  expected = plain_diff.report(before, after, context % 5)
+  expect reports.of(before, after, context % 5) == expected
+  expect reports.of(before, after, context % 5, sizes.tuning()) == expected
 }

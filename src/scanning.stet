@@ -100,6 +100,12 @@ pub type Scanned {
 
 pub fn Scanned.new(source: Source) -> Scanned { Scanned { source } }
 
+pub fn Scanned.whole(source: Source, tuning: Tuning) -> Scanned {
+  var file = Scanned { source }
+  file.read_more(source.size(), tuning)
+  file
+}
+
 pub fn Scanned.count(self) -> Size { @firsts[@batches.size] }
 
 pub fn Scanned.push(edit self, take batch: Batch) {
@@ -135,8 +141,7 @@ pub fn Scanned.reader(self) -> LineReader { LineReader { file: self, window: Win
 
 // Returns text that starts with the lines in `first..end`, and may go on after them.
 pub fn LineReader.reaching(edit self, first: Int, end: Int) -> edit [u8] fails io.Error {
-  require first < end
-
+  if first == end { return @window.nothing() }
   place = @seek(first)
   batch = @file.batches[@batch]
   start = batch.start + batch.marks[place / lines_per_mark]

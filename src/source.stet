@@ -75,6 +75,8 @@ pub inline fn Window.read(edit self, at: Int, end: Int) -> edit [u8] fails io.Er
   @reaching(at, end)[..end - at]
 }
 
+pub fn Window.nothing(edit self) -> edit [u8] { @buffer[..0] }
+
 fn Window.load(edit self, at: Int, end: Int) {
   size = max(end, min(at + min_read, @source.size())) - at
   @buffer.grow_to(size, 0)

@@ -1,0 +1,18 @@
+// Runs the real diff on bytes, for the tests.
+import ./comparison { Comparison }
+import ./report
+import ./source { Source }
+import ./tuning { Tuning }
+
+pub fn of(
+  before: [u8],
+  after: [u8],
+  context: Size,
+  tuning: Tuning = Tuning {},
+  new_name: Str = "b",
+) -> List<u8> {
+  (old_file, new_file) = (Source.held(copy before), Source.held(copy after))
+  options = report.Options { old_name: copy "a".bytes, new_name: copy new_name.bytes, context }
+  compared = Comparison.new(old_file, new_file, tuning)
+  report.write(compared, options, tuning, List<u8>(), (edit all, text) => all.extend(text))
+}
