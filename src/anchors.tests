@@ -1,3 +1,5 @@
+import ./plain_diff
+
 // Returns the old and new position of each anchor.
 fn anchor_pairs(before: [u8], after: [u8]) -> List<(Int, Int)> {
   both = concat([before, after])
@@ -39,6 +41,7 @@ fn expect_best_anchors(before: [u8], after: [u8]) {
   }
 
   expect pairs.size == most_anchors(before, after)
+  expect pairs == plain_diff.anchor_pairs(before.map(c => Int(c)), after.map(c => Int(c)))
 }
 
 test "a line that's repeated on either side is no anchor" {
