@@ -27,10 +27,11 @@ pub fn Comparison.new(old_file: Source, new_file: Source, tuning: Tuning) -> Com
   new_bytes = new_window.read(0, new_file.size())
   (before, after) = (Lines.new(old_bytes), Lines.new(new_bytes))
   old_count = before.count()
+  hasher = hashing.LineHasher.new(seed)
   line_labels = labels.assign(
     old_count + after.count(),
     i => if i < old_count { before.line(i) } else { after.line(i - old_count) },
-    line => hashing.of_bytes(line, seed),
+    line => hasher.of(line),
   )
   changes = gaps.compare(line_labels, old_count, seed, threads)
   if not verify.rebuilds(old_bytes, new_bytes, in_bytes(changes, before, after)) {

@@ -13,7 +13,7 @@ type Hash = real(seed: u64) | constant(u64) | by_length
 
 fn Hash.of(self, bytes: [u8]) -> u64 {
   match self {
-    :real(seed) => hashing.of_bytes(bytes, seed)
+    :real(seed) => hashing.LineHasher.new(seed).of(bytes)
     :constant(hash) => hash
     :by_length => u64(bytes.size)
   }
@@ -30,6 +30,6 @@ test "a label is the first equal item's position, however bad the hash is" (
 
 test "more batches than there can be shards" {
   items = List.filled_by(5000, i => "{i % 1700}")
-  labels = assign(items.size, i => items[i].bytes, bytes => hashing.of_bytes(bytes, 7), 2)
+  labels = assign(items.size, i => items[i].bytes, bytes => hashing.LineHasher.new(7).of(bytes), 2)
   expect labels == List.filled_by(5000, i => i % 1700)
 }

@@ -57,7 +57,7 @@ fn open_both(first: Input, second: Input) -> (Source, Source) {
 
 fn diff(old_name: Input, new_name: Input, options: DiffOptions) -> u8 {
   (old_file, new_file) = open_both(old_name, new_name)
-  tuning = Tuning { threads: cores.count(), seed: u64(Random.below(Int.max_value())) }
+  tuning = Tuning { threads: cores.count(), seed: u64(Random.below(Int.max_value())) | 1 }
   compared = Comparison.new(old_file, new_file, tuning)
   layout = report.Options {
     old_name: system.raw_name_bytes(old_name.text()),

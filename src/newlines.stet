@@ -23,10 +23,32 @@ pub inline fn select(mask: u64, rank: Int) -> Int {
   rest.trailing_zeros()
 }
 
-pub simd fn count(bytes: [u8]) -> Int {
-  var total = 0
-  for at in 0..bytes.size by 64 { total += mask_of(bytes, at, '\n').count_ones() }
-  total
+// Stores the position after each LF, and returns how many there are. `ends` needs 8 spare items,
+// since storing a fixed number of them is quicker than a branch for each.
+pub inline fn find_ends(bytes: [u8], edit ends: [u16]) -> Size {
+  require bytes.size <= 1 << 15, bytes.size + 8 <= ends.size
+
+  var found: Size = 0
+  for at in 0..bytes.size by 64 {
+    var mask = mask_of(bytes, at, '\n')
+    count = mask.count_ones()
+    if count <= 2 {
+      store_ends(edit mask, at, edit ends[found..found + 2])
+    } else {
+      for done in 0..count by 8 { store_ends(edit mask, at, edit ends[found + done..][..8]) }
+    }
+
+    found += count
+  }
+
+  found
+}
+
+inline fn store_ends(edit mask: u64, at: Int, edit ends: [u16]) {
+  for edit end in ends {
+    end = u16(at + mask.trailing_zeros() + 1)
+    mask = masks.clear_first_set_bit(mask)
+  }
 }
 
 // Returns the size of the first `lines` lines, or none if fewer than that end in an LF.
@@ -61,7 +83,10 @@ test "they agree with splitting the bytes into lines" (lengths: List<u8>, tail: 
   }
 
   bytes.grow_by(tail, 'x')
-  expect count(bytes) == lengths.size and size_of(bytes, ends.size) is none
+  expect size_of(bytes, ends.size) is none
+  var stored = [u16(0); 1008]
+  found = find_ends(bytes.first_items(1000), edit stored)
+  expect stored[..found].map(end => Int(end)) == ends[1..].filter(end => end <= 1000)
   for lines, end in ends {
     expect size_of(bytes, lines) == end
     expect line_end(bytes, end) == (ends.get(lines + 1) else bytes.size)

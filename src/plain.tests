@@ -77,13 +77,16 @@ pub fn edited(before: [Int], edits: [Edit]) -> List<Int> {
   lines
 }
 
-// Cuts even a short file into many batches, chunks and jobs.
-pub data SmallSizes { batch: u8, chunk: u8, job: u8 }
+// Cuts even a short file into many batches, chunks and jobs. With a seed of 0, all hashes are
+// equal.
+pub data SmallSizes { batch: u8, chunk: u8, job: u8, landmarks: u8, seed: u8 }
 
 pub fn SmallSizes.tuning(self) -> Tuning {
   Tuning {
     batch_bytes: 5 + 23 * Int(@batch),
     chunk_bytes: 1 + 7 * Int(@chunk),
     job_bytes: 1 + 3 * Int(@job),
+    landmark_shards: 4 * Int(@landmarks),
+    seed: @seed % 4,
   }
 }

@@ -142,21 +142,36 @@ pub fn Scanned.reader(self) -> LineReader { LineReader { file: self, window: Win
 // Returns text that starts with the lines in `first..end`, and may go on after them.
 pub fn LineReader.reaching(edit self, first: Int, end: Int) -> edit [u8] fails io.Error {
   if first == end { return @window.nothing() }
+  (start, limit, skipped) = @locate(first, end)
+  edit text = @window.reaching(start, limit)
+  text[size_of_lines(text, skipped)..]
+}
+
+pub fn LineReader.text(edit self, first: Int, end: Int) -> edit [u8] fails io.Error {
+  edit text = @reaching(first, end)
+  text[..size_of_lines(text, end - first)]
+}
+
+// Returns the position in the file of the byte after a line.
+pub fn LineReader.end_of(edit self, line: Int) -> Int {
+  (start, limit, skipped) = @locate(line, line + 1)
+  start + size_of_lines(@window.reaching(start, limit), skipped + 1)
+}
+
+// Lines are only missing if the file has changed, which `check_unchanged` then reports.
+inline fn size_of_lines(text: [u8], lines: Int) -> Size {
+  newlines.size_of(text, lines) else text.size
+}
+
+// Returns the marks on either side of some lines, and how many others come after the first mark.
+inline fn LineReader.locate(edit self, first: Int, end: Int) -> (Int, Int, Int) {
   place = @seek(first)
   batch = @file.batches[@batch]
   start = batch.start + batch.marks[place / lines_per_mark]
   next_mark = @seek(end - 1) / lines_per_mark + 1
   last = @file.batches[@batch]
   limit = if last.marks.get(next_mark) is some(mark) { last.start + mark } else { last.end }
-  edit text = @window.reaching(start, limit)
-
-  // Lines are only missing if the file has changed, which `check_unchanged` then reports.
-  text[(newlines.size_of(text, place % lines_per_mark) else text.size)..]
-}
-
-pub fn LineReader.text(edit self, first: Int, end: Int) -> edit [u8] fails io.Error {
-  edit text = @reaching(first, end)
-  text[..(newlines.size_of(text, end - first) else text.size)]
+  (start, limit, place % lines_per_mark)
 }
 
 // Moves to the line's batch, and returns the line's position in it.

@@ -58,12 +58,18 @@ pub fn Source.check_unchanged(self) {
 }
 
 // One thread's view of a source. The buffer starts with the file's bytes from `at` up to `end`.
-pub type Window { source: read Source, buffer: List<u8> = [], at: Int = 0, end: Int = 0 }
+pub type Window {
+  source: read Source,
+  min_read: Size,
+  buffer: List<u8> = [],
+  at: Int = 0,
+  end: Int = 0,
+}
 
-// A shorter read takes nearly as long.
-const min_read = 1 << 13
-
-pub fn Window.new(source: Source) -> Window { Window { source } }
+// It reads at least `min_read` bytes at a time, since a shorter read takes nearly as long.
+pub fn Window.new(source: Source, min_read: Size = 1 << 13) -> Window {
+  Window { source, min_read }
+}
 
 // Returns the bytes from `at`, as far as `end` or further.
 pub inline fn Window.reaching(edit self, at: Int, end: Int) -> edit [u8] fails io.Error {
@@ -78,7 +84,7 @@ pub inline fn Window.read(edit self, at: Int, end: Int) -> edit [u8] fails io.Er
 pub fn Window.nothing(edit self) -> edit [u8] { @buffer[..0] }
 
 fn Window.load(edit self, at: Int, end: Int) {
-  size = max(end, min(at + min_read, @source.size())) - at
+  size = max(end, min(at + @min_read, @source.size())) - at
   @buffer.grow_to(size, 0)
   edit into = @buffer[..size]
   match @source {

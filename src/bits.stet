@@ -1,0 +1,108 @@
+// A bit for each line of a file. Unlike lib/bitset's, every search stops at the end of a range.
+pub type Bits { words: List<u64> }
+
+pub fn Bits.new(lines: Size) -> Bits { Bits { words: List.filled(lines / 64 + 1, u64(0)) } }
+
+pub inline fn Bits.has(self, line: Int) -> Bool { (@words[line >> 6] >> (line & 63)) & 1 != 0 }
+
+pub inline fn Bits.add(edit self, line: Int) { @words[line >> 6] |= u64(1) << (line & 63) }
+
+// Calls `visit` with each word that `at..end` touches, and a mask of its bits in that range.
+inline fn each_word(at: Int, end: Int, visit: fn(Int, u64)) {
+  var mask = u64.max_value() <<% (at & 63)
+  for word in at >> 6..end >> 6 {
+    visit(word, mask)
+    mask = u64.max_value()
+  }
+
+  visit(end >> 6, mask & ~(u64.max_value() <<% (end & 63)))
+}
+
+pub inline fn Bits.add_range(edit self, at: Int, end: Int) {
+  each_word(at, end, (word, mask) => { @words[word] |= mask })
+}
+
+pub fn Bits.remove_range(edit self, at: Int, end: Int) {
+  each_word(at, end, (word, mask) => { @words[word] &= ~mask })
+}
+
+// Also adds to `again` those that were there already.
+pub inline fn Bits.add_range_noting(edit self, at: Int, end: Int, edit again: Bits) {
+  each_word(at, end, (word, mask) => {
+    if @words[word] & mask != 0 { again.words[word] |= @words[word] & mask }
+    @words[word] |= mask
+  })
+}
+
+// Adds line `at + k` for each bit k of the mask.
+pub inline fn Bits.add_mask(edit self, at: Int, mask: u64) {
+  @words[at >> 6] |= mask <<% (at & 63)
+  rest = (mask >> 1) >> (63 - (at & 63))
+  if rest != 0 { @words[(at >> 6) + 1] |= rest }
+}
+
+pub simd fn Bits.add_all(edit self, other: Bits) {
+  for i, word in other.words { @words[i] |= word }
+}
+
+pub simd fn Bits.add_all_noting(edit self, other: Bits, edit again: Bits) {
+  for i, word in other.words { again.words[i] |= @words[i] & word }
+  @add_all(other)
+}
+
+pub simd fn Bits.remove_all(edit self, other: Bits) {
+  for i, word in other.words { @words[i] &= ~word }
+}
+
+pub inline fn Bits.count_in(self, at: Int, end: Int) -> Int {
+  var count = 0
+  each_word(at, end, (word, mask) => { count += (@words[word] & mask).count_ones() })
+  count
+}
+
+// Returns `end` if there's none.
+pub inline fn Bits.first_in(self, at: Int, end: Int) -> Int {
+  var line = at
+  while line < end {
+    rest = @words[line >> 6] >> (line & 63)
+    if rest != 0 { return min(line + rest.trailing_zeros(), end) }
+    line = (line | 63) + 1
+  }
+
+  end
+}
+
+// There has to be one.
+pub inline fn Bits.last_before(self, end: Int) -> Int {
+  var line = end - 1
+  loop {
+    rest = @words[line >> 6] <<% (63 - (line & 63))
+    if rest != 0 { return line - rest.leading_zeros() }
+    line = (line & ~63) - 1
+  }
+}
+
+test "it agrees with a list of counts" (ranges: List<(u8, u8)>, asked: (u8, u8), mask: u64) {
+  var bits = Bits.new(400), again = Bits.new(400), counts = List.filled(400, 0)
+  bits.add_mask(asked.1, mask)
+  for k in 0..64 { counts[Int(asked.1) + k] = Int((mask >> k) & 1) }
+  for (at, size) in ranges {
+    end = Int(at) + size / 2
+    bits.add_range_noting(at, end, edit again)
+    for edit count in counts[at..end] { count += 1 }
+  }
+
+  for line, count in counts {
+    expect (bits.has(line), again.has(line)) == (count > 0, count > 1)
+  }
+
+  (at, end) = (Int(asked.0), Int(asked.0) + asked.1 / 2)
+  expect bits.count_in(at, end) == counts[at..end].count(n => n > 0)
+  expect bits.first_in(at, end) == at + (counts[at..end].find_where(n => n > 0) else (end - at))
+  if counts[..end].find_last_where(n => n > 0) is some(last) {
+    expect bits.last_before(end) == last
+  }
+
+  bits.remove_range(at, end)
+  expect bits.count_in(0, 400) == (counts[..at] + counts[end..]).count(n => n > 0)
+}

@@ -1,0 +1,149 @@
+// Reads a batch of the new file beside the old file, for as long as their bytes agree. A line
+// that's the same as an old one has that line's hash, so only the others are hashed.
+//
+// It makes no difference to the report which equal lines are found here.
+import masks
+import ./hashed { Collector, Hashed }
+import ./newlines
+import ./scanning { LineReader, Scanned }
+import ./source { Window }
+import ./spans { Spans }
+import ./tuning { Tuning }
+
+// The old lines that are in the first few shards, by hash. They let a follower find its place.
+pub type Landmarks { shards: Int, lines: Map<Int, Int> }
+
+pub fn Landmarks.new(file: Scanned, batches: [Hashed], shards: Int) -> Landmarks {
+  var lines = Map<Int, Int>()
+  for k, batch in batches {
+    for entry in batch.entries[..batch.shard_starts[shards]] {
+      _ = lines.get_or_insert(hashed.key(entry), file.firsts[k] + hashed.position(entry))
+    }
+  }
+
+  Landmarks { shards, lines }
+}
+
+// After this many lines in a row that aren't found nearby, a follower has lost its place.
+const max_misses = 16
+
+// After an edit, the files have to agree for this many bytes. Fewer often agree by chance.
+const convincing_bytes = 64
+
+// How much of the old file is searched after an edit.
+const nearby_bytes = 1 << 12
+
+pub type Follower {
+  landmarks: read Landmarks,
+  reader: LineReader,
+  window: Window,
+  old_size: Size,
+  old_byte: Int = 0,
+  old_line: Int = 0,
+  misses: Int,
+  last_landmark: (Int, Int)? = none,  // its old line and its new one
+  spans: Spans = Spans.new(),
+  unmatched: Collector,
+}
+
+pub fn Follower.new(
+  before: Scanned,
+  landmarks: Landmarks,
+  batch: Size,
+  tuning: Tuning,
+) -> Follower {
+  Follower {
+    landmarks,
+    reader: before.reader(),
+    window: Window.new(before.source, tuning.chunk_bytes),
+    old_size: before.source.size(),
+    misses: if batch == 0 { 0 } else { max_misses },
+    unmatched: Collector.new(tuning.seed, batch),
+  }
+}
+
+// Takes the batch's next lines.
+pub simd fn Follower.add(edit self, text: [u8]) {
+  var at: Size = 0
+  while at < text.size {
+    end = newlines.line_end(text, at)
+    if @misses < max_misses and @follow(text[at..], end - at) is some(size) {
+      at += size
+      continue
+    }
+
+    if @unmatched.add(text, at, end) is some(hash)
+        and @misses >= max_misses
+        and hashed.shard_of(hash) < @landmarks.shards {
+      @try_landmark(hash)
+    }
+
+    @spans.add(:unmatched, 0, 1)
+    @misses += 1
+    at = end
+  }
+}
+
+// Returns the batch's spans, and the hashes of the lines in those that are unmatched.
+pub fn Follower.finish(take self) -> (Spans, Hashed) {
+  @spans.shrink_to_fit()
+  (take @spans, (take @unmatched).finish())
+}
+
+// Looks for the start of `text` in the next few old lines, and returns how many bytes it matched.
+inline fn Follower.follow(edit self, text: [u8], line_size: Int) -> Size? {
+  old_text = @window.reaching(@old_byte, min(@old_byte + line_size + nearby_bytes, @old_size))
+  var at: Size = 0
+  for skipped in 0..5 + 2 * @misses {
+    same = agreement(text, old_text[at..])
+    if same.lines > 0
+        and (same.bytes >= min(convincing_bytes, text.size) or skipped + @misses == 0) {
+      @spans.add(:compared, @old_line + skipped, same.lines)
+      @old_line += skipped + same.lines
+      @old_byte += at + same.line_bytes
+      @misses = 0
+      return same.line_bytes
+    }
+
+    at = newlines.line_end(old_text, at)
+    if at == old_text.size { break }
+  }
+
+  none
+}
+
+// Two texts start with the same `bytes`. Those have `lines` whole lines, of `line_bytes` in all.
+type Agreement { bytes: Size, lines: Int, line_bytes: Size }
+
+inline fn agreement(a: [u8], b: [u8]) -> Agreement {
+  var at: Size = 0, lines = 0, line_bytes: Size = 0
+  while at + 64 <= a.size and at + 64 <= b.size {
+    differences = ~masks.bitmask_x64(k => a[at + k] == b[at + k])
+    ends = newlines.mask_of(a, at, '\n') & (differences -% 1) & ~differences
+    lines += ends.count_ones()
+    line_bytes = max(line_bytes, (at + ends.bit_width()) * Int(ends != 0))
+    if differences != 0 {
+      return Agreement { bytes: at + differences.trailing_zeros(), lines, line_bytes }
+    }
+
+    at += 64
+  }
+
+  while at < a.size and at < b.size and a[at] == b[at] {
+    at += 1
+    if a[at - 1] == '\n' { (lines, line_bytes) = (lines + 1, at) }
+  }
+
+  Agreement { bytes: at, lines, line_bytes }
+}
+
+// Moves to the old line after this one, if this landmark and the last are about as far apart in
+// both files. In a shuffled file, going by just one would be a wasted read.
+fn Follower.try_landmark(edit self, hash: u64) {
+  line = @landmarks.lines.get(hashed.key(hash)) else return
+  (last_old, last_new) = replace(edit @last_landmark, (line, @spans.count)) else return
+  distance = @spans.count - last_new
+  if (line - last_old - distance).abs() > max_misses + distance / 4 { return }
+  @old_byte = @reader.end_of(line)
+  (@old_line, @misses) = (line + 1, 0)
+}

@@ -1,0 +1,45 @@
+import system { Disk, FakeDisk, Fs }
+import unix { FileControl, FileInfo }
+import ./plain { SmallSizes }
+import ./plain_diff { Pair }
+import ./source { Source }
+
+with Fs, Disk, FileInfo, FileControl = FakeDisk.new()
+
+// Returns how many lines had to be hashed, once it has checked the spans.
+fn lines_hashed(before: [u8], after: [u8], tuning: Tuning) -> Int {
+  (old_file, new_file) = (Source.held(copy before), Source.held(copy after))
+  (file, batches) = hashed.read_file(old_file, tuning)
+  landmarks = Landmarks.new(file, batches, tuning.landmark_shards)
+  (old_lines, new_lines) = (before.split_inclusive('\n'), after.split_inclusive('\n'))
+  var first = 0, total = 0
+  for k in Scanned.new(new_file).unread(tuning) {
+    var follower = Follower.new(file, landmarks, k, tuning), compared = 0
+    batch = scanning.scan(new_file, k, tuning, text => follower.add(text))
+    (found, unmatched) = follower.finish()
+    for index in 0..found.size() {
+      if found.kind(index) is :unmatched { continue }
+      run = found.run(index)
+      expect old_lines[run.old_at..run.old_end()] == new_lines[first + run.new_at..][..run.size]
+      compared += run.size
+    }
+
+    expect found.count == batch.count and compared + unmatched.count == batch.count
+    (first, total) = (first + batch.count, total + unmatched.count)
+  }
+
+  total
+}
+
+test "the lines in a span are the old file's" (pair: Pair, sizes: SmallSizes) {
+  (before, after) = pair.files()
+  _ = lines_hashed(before, after, sizes.tuning())
+}
+
+test "it keeps its place through an edit, and finds it again after a move" {
+  rows = List.filled_by(400, i => "{"x".repeat(70)}{i}\n")
+  edited = rows[..50] + ["new\n"] + rows[53..]
+  tuning = Tuning { landmark_shards: hashed.shard_count }
+  expect lines_hashed(rows.join(""), edited.join(""), tuning) == 1
+  expect lines_hashed(rows.join(""), (rows[200..] + rows[..200]).join(""), tuning) == 36
+}

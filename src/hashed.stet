@@ -1,0 +1,167 @@
+// Hashes a batch's lines, and sorts them into shards by hash. Each shard can then be searched for
+// equal lines in a table that fits in the cache.
+//
+// A line that keeps coming up in the batch, such as a closing brace, becomes a *common line*. Its
+// later copies are compared with it at once, and go in no shard.
+import cores
+import ./hashing { LineHasher, Words }
+import ./newlines
+import ./scanning { Scanned }
+import ./source { Source }
+import ./tuning { Tuning, batch_bits }
+
+pub const shard_count = 1 << 10
+
+// An entry has a line's position among those that were hashed, and the top of its hash above that.
+// The shard comes from the hash's low bits, which the entry leaves out.
+const position_mask: u64 = (1 << batch_bits) - 1
+
+pub inline fn position(entry: u64) -> Int { Int(entry & position_mask) }
+
+pub inline fn key(entry_or_hash: u64) -> Int { Int(entry_or_hash >> batch_bits) }
+
+pub inline fn shard_of(hash: u64) -> Int { Int(hash % shard_count) }
+
+// If `numbers[i]` is n and not 0, line i is a copy of the line at `originals[n - 1]`. The list
+// stops at the last such line, or soon after it. A common line with no copies has no original.
+pub data Copies { numbers: List<u16> = [], originals: List<Int?> = [] }
+
+pub data Hashed { count: Int, entries: List<u64>, shard_starts: List<u32>, copies: Copies }
+
+pub inline fn Hashed.shard(self, shard: Int) -> [u64] {
+  @entries[@shard_starts[shard]..@shard_starts[shard + 1]]
+}
+
+// Scans a file and hashes all of its lines, on all cores.
+pub fn read_file(source: Source, tuning: Tuning) -> (Scanned, List<Hashed>) {
+  var file = Scanned.new(source), batches = List<Hashed>()
+  found = cores.map(file.unread(tuning), k => {
+    var collector = Collector.new(tuning.seed, k)
+    batch = scanning.scan(source, k, tuning, text => collector.add_all(text))
+    (batch, collector.finish())
+  })
+
+  for (batch, lines) in take found {
+    file.push(batch)
+    batches.push(lines)
+  }
+
+  (file, batches)
+}
+
+const max_common_lines = 1 << 13
+const common_slots = 4 * max_common_lines
+const recent_slots = 1 << 11
+
+type CommonLine { hash: u64, words: Words, text: List<u8>, at: Int, has_copies: Bool = false }
+
+// `hashes` has an item for each line that isn't a copy. `recent` has some of the latest of them,
+// and `slots` is a hash table of the common lines' numbers.
+pub type Collector {
+  hasher: LineHasher,
+  recent_shift: Int where 0 <= it < 48,
+  count: Size = 0,
+  hashes: List<u64> = [],
+  recent: [u64; recent_slots] = [1; recent_slots],
+  slots: List<u16> = [],
+  common: List<CommonLine> = [],
+  numbers: List<u16> = [],
+}
+
+// Two lines that keep pushing each other out of `recent` in one batch won't do so in the next.
+pub fn Collector.new(seed: u64, batch: Size) -> Collector {
+  Collector { hasher: LineHasher.new(seed), recent_shift: batch * 11 % 48 }
+}
+
+// Finding a block's line ends before hashing them keeps the branches of each loop predictable.
+const block_bytes = 1 << 12
+
+pub simd fn Collector.add_all(edit self, text: [u8]) {
+  var ends = [u16(0); block_bytes + 8], start: Size = 0
+  for block_at in 0..text.size by block_bytes {
+    found = newlines.find_ends(text[block_at..].first_items(block_bytes), edit ends)
+    for end in ends[..found] {
+      _ = @add(text, start, block_at + end)
+      start = block_at + end
+    }
+  }
+
+  if start < text.size { _ = @add(text, start, text.size) }
+}
+
+// Adds the line in `text[at..end]`, and returns its hash unless it's a copy of a common line.
+pub inline fn Collector.add(edit self, text: [u8], at: Size, end: Size) -> u64? {
+  line = text[at..end]
+  var hash = u64(0)
+  if line.size > hashing.max_short_line {
+    hash = @hasher.of_long(line)
+    if @add_copy(hash, common => common.text == line) { return none }
+  } else {
+    words = hashing.first_words(text, at, end)
+    hash = @hasher.of_short(words)
+    if @add_copy(hash, common => common.words == words and common.text.size == line.size) {
+      return none
+    }
+  }
+
+  if replace(edit @recent[Int((hash >> @recent_shift) % recent_slots)], hash) == hash {
+    @make_common(hash, line)
+  }
+
+  @hashes.push(hash)
+  @count += 1
+  hash
+}
+
+// Returns the slot that has this hash, or the empty one where it would go.
+inline fn Collector.slot(self, hash: u64) -> Int {
+  var slot = key(hash) % common_slots
+  while @slots[slot] != 0 and @common[Int(@slots[slot]) - 1].hash != hash {
+    slot = (slot + 1) % common_slots
+  }
+
+  slot
+}
+
+inline fn Collector.add_copy(edit self, hash: u64, is_same: fn(CommonLine) -> Bool) -> Bool {
+  if @slots.is_empty() { return false }
+  number = @slots[@slot(hash)]
+  if number == 0 { return false }
+  edit common = @common[Int(number) - 1]
+  if not is_same(common) { return false }
+  common.has_copies = true
+  if @numbers.size <= @count { @numbers.grow_to(@count + block_bytes, 0) }
+  @numbers[@count] = number
+  @count += 1
+  true
+}
+
+fn Collector.make_common(edit self, hash: u64, line: [u8]) {
+  if @common.size == max_common_lines { return }
+  @slots.grow_to(common_slots, 0)
+  slot = @slot(hash)
+  if @slots[slot] != 0 { return }
+  words = hashing.first_words(line, 0, line.size)
+  @common.push(CommonLine { hash, words, text: copy line, at: @count })
+  @slots[slot] = u16(@common.size)
+}
+
+pub fn Collector.finish(take self) -> Hashed {
+  var next = [u32(0); shard_count + 1]
+  for hash in @hashes { next[shard_of(hash) + 1] += 1 }
+  for shard in 0..shard_count { next[shard + 1] += next[shard] }
+  shard_starts = next.list()
+
+  var entries = List.filled(@hashes.size, u64(0)), at: Size = 0
+  for hash in @hashes {
+    while at < @numbers.size and @numbers[at] != 0 { at += 1 }
+    edit place = next[shard_of(hash)]
+    entries[place] = (hash & ~position_mask) | u64(at)
+    place += 1
+    at += 1
+  }
+
+  originals: List<Int?> = @common.map(line => if line.has_copies { line.at } else { none })
+  copies = Copies { numbers: copy @numbers.first_items(@count), originals }
+  Hashed { count: @count, entries, shard_starts, copies }
+}

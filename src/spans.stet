@@ -1,0 +1,49 @@
+// Describes a batch of the new file as spans of lines, most of which equal spans of the old file.
+import ./anchors { Run }
+import ./tuning { batch_bits }
+
+pub type Kind =
+  | unmatched  // no equal old lines are known
+  | compared   // the bytes were found to agree
+  | presumed   // so far, only the hashes have to agree
+
+// There may be a span for every line, so each is one Int. From the top down, it has its old
+// position, its kind and its position in the batch. It ends where the next one starts.
+pub type Spans { packed: List<Int> = [], pub readonly count: Size = 0 }
+
+pub fn Spans.new() -> Spans { Spans {} }
+
+const position_mask = (1 << batch_bits) - 1
+const old_shift = batch_bits + 2
+
+pub fn Spans.size(self) -> Size { @packed.size }
+
+pub fn Spans.reserve(edit self, spans: Size) { @packed.reserve_exact(spans) }
+
+pub fn Spans.shrink_to_fit(edit self) { @packed.shrink_to_fit() }
+
+pub inline fn Spans.kind(self, index: Int) -> Kind { Kind.all[(@packed[index] >> batch_bits) & 3] }
+
+// The run's new position counts from the start of the batch.
+pub inline fn Spans.run(self, index: Int) -> Run {
+  new_at = @packed[index] & position_mask
+  end = if index + 1 < @packed.size { @packed[index + 1] & position_mask } else { @count }
+  Run { old_at: @packed[index] >> old_shift, new_at, size: end - new_at }
+}
+
+// Returns the index of the span that has this line of the batch.
+pub fn Spans.find(self, line: Int) -> Int {
+  @packed.partition_point(span => span & position_mask <= line) - 1
+}
+
+// Adds lines to the end, joining them to the last span if they continue it.
+pub inline fn Spans.add(edit self, kind: Kind, old_at: Int, lines: Int) {
+  last = @packed.size - 1
+  if last < 0
+      or @kind(last) != kind
+      or (kind is not :unmatched and @run(last).old_end() != old_at) {
+    @packed.push((old_at << old_shift) | (Int(kind) << batch_bits) | @count)
+  }
+
+  @count += lines
+}
