@@ -60,6 +60,19 @@ pub inline fn Bits.count_in(self, at: Int, end: Int) -> Int {
   count
 }
 
+pub fn Bits.list(self) -> List<Int> {
+  var lines = List<Int>()
+  for i, word in @words {
+    var rest = word
+    while rest != 0 {
+      lines.push(64 * i + rest.trailing_zeros())
+      rest &= rest - 1
+    }
+  }
+
+  lines
+}
+
 // Returns `end` if there's none.
 pub inline fn Bits.first_in(self, at: Int, end: Int) -> Int {
   var line = at

@@ -4,6 +4,8 @@
 // A line that keeps coming up in the batch, such as a closing brace, becomes a *common line*. Its
 // later copies are compared with it at once, and go in no shard.
 import cores
+import masks
+import ./bits { Bits }
 import ./hashing { LineHasher, Words }
 import ./newlines
 import ./scanning { Scanned }
@@ -25,6 +27,27 @@ pub inline fn shard_of(hash: u64) -> Int { Int(hash % shard_count) }
 // If `numbers[i]` is n and not 0, line i is a copy of the line at `originals[n - 1]`. The list
 // stops at the last such line, or soon after it. A common line with no copies has no original.
 pub data Copies { numbers: List<u16> = [], originals: List<Int?> = [] }
+
+pub fn Copies.original(self, number: u16) -> Int {
+  @originals[Int(number) - 1] else panic("a copy has an original")
+}
+
+// Adds the copies and their originals, for a batch whose first line is `first`.
+pub simd fn Copies.add_to(self, edit lines: Bits, first: Int) {
+  var at: Size = 0
+  while at + 64 <= @numbers.size {
+    lines.add_mask(first + at, masks.bitmask_x64(k => @numbers[at + k] != 0))
+    at += 64
+  }
+
+  for i in at..@numbers.size {
+    if @numbers[i] != 0 { lines.add(first + i) }
+  }
+
+  for original in @originals {
+    if original is some(place) { lines.add(first + place) }
+  }
+}
 
 pub data Hashed { count: Int, entries: List<u64>, shard_starts: List<u32>, copies: Copies }
 

@@ -87,6 +87,7 @@ pub fn SmallSizes.tuning(self) -> Tuning {
     chunk_bytes: 1 + 7 * Int(@chunk),
     job_bytes: 1 + 3 * Int(@job),
     landmark_shards: 4 * Int(@landmarks),
+    min_presumed: @seed / 4 % 3,
     seed: @seed % 4,
   }
 }

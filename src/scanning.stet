@@ -134,6 +134,15 @@ pub fn Scanned.checksum_line(self, prefix: Str) -> Text {
   checksum.line_of_sums(prefix, @source.size(), @batches.flat_map(batch => copy batch.sums))
 }
 
+// Moves `batch` to the one that has the line, and returns the line's position in it.
+pub inline fn Scanned.seek(self, line: Int, edit batch: Size) -> Size {
+  if not @firsts[batch] <= line < @firsts[batch + 1] {
+    batch = @firsts.partition_point(first => first <= line) - 1
+  }
+
+  line - @firsts[batch]
+}
+
 // Reads lines by their positions. It's quickest if those go up.
 pub type LineReader { file: read Scanned, window: Window, batch: Size = 0 }
 
@@ -165,20 +174,11 @@ inline fn size_of_lines(text: [u8], lines: Int) -> Size {
 
 // Returns the marks on either side of some lines, and how many others come after the first mark.
 inline fn LineReader.locate(edit self, first: Int, end: Int) -> (Int, Int, Int) {
-  place = @seek(first)
+  place = @file.seek(first, edit @batch)
   batch = @file.batches[@batch]
   start = batch.start + batch.marks[place / lines_per_mark]
-  next_mark = @seek(end - 1) / lines_per_mark + 1
+  next_mark = @file.seek(end - 1, edit @batch) / lines_per_mark + 1
   last = @file.batches[@batch]
   limit = if last.marks.get(next_mark) is some(mark) { last.start + mark } else { last.end }
   (start, limit, place % lines_per_mark)
-}
-
-// Moves to the line's batch, and returns the line's position in it.
-inline fn LineReader.seek(edit self, line: Int) -> Size {
-  if not @file.firsts[@batch] <= line < @file.firsts[@batch + 1] {
-    @batch = @file.firsts.partition_point(first => first <= line) - 1
-  }
-
-  line - @file.firsts[@batch]
 }

@@ -18,8 +18,6 @@ const old_shift = batch_bits + 2
 
 pub fn Spans.size(self) -> Size { @packed.size }
 
-pub fn Spans.reserve(edit self, spans: Size) { @packed.reserve_exact(spans) }
-
 pub fn Spans.shrink_to_fit(edit self) { @packed.shrink_to_fit() }
 
 pub inline fn Spans.kind(self, index: Int) -> Kind { Kind.all[(@packed[index] >> batch_bits) & 3] }
@@ -46,4 +44,25 @@ pub inline fn Spans.add(edit self, kind: Kind, old_at: Int, lines: Int) {
   }
 
   @count += lines
+}
+
+// Matches the unmatched lines, which have an item each in `partners`. A negative one means none.
+pub fn Spans.with_partners(self, partners: [Int]) -> Spans {
+  var result = Spans {}, rest = partners
+  result.packed.reserve_exact(@packed.size + partners.count(partner => partner >= 0))
+  for index in 0..@packed.size {
+    run = @run(index)
+    if @kind(index) is not :unmatched {
+      result.add(@kind(index), run.old_at, run.size)
+      continue
+    }
+
+    for partner in rest[..run.size] {
+      if partner < 0 { result.add(:unmatched, 0, 1) } else { result.add(:presumed, partner, 1) }
+    }
+
+    rest = rest[run.size..]
+  }
+
+  result
 }

@@ -4,9 +4,12 @@ pub data Tuning {
   chunk_bytes: Positive = 1 << 17,            // what it reads at a time, which stays in its cache
   job_bytes: Positive = 1 << 19,              // about how much output it makes at a time
   landmark_shards: Size = 4,                  // of 1,024, so one line in 256 is a landmark
+  min_presumed: Size = 4,                     // a shard with fewer pairs has them compared at once
   threads: Positive = 1,                      // how many gaps are solved at once
   seed: u64 = 1,                              // for the hashes of lines
 }
+
+pub fn Tuning.presuming_nothing(self) -> Tuning { Tuning { ..self, min_presumed: 1 << 56 } }
 
 pub const batch_bits = 22
 const max_batch_bytes = 1 << batch_bits

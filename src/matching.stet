@@ -1,0 +1,279 @@
+// Works out which lines of two files are equal, without holding either file.
+import cores
+import parallel
+import ./anchors { Run }
+import ./bits { Bits }
+import ./following { Follower, Landmarks }
+import ./hashed { Copies, Hashed }
+import ./hashing { LineHasher }
+import ./labels
+import ./newlines
+import ./pairing
+import ./scanning { Scanned }
+import ./source { Source }
+import ./spans { Kind, Spans }
+import ./tuning { Tuning }
+
+// `spans` covers the new file, a batch at a time. A line there is unmatched only if no old line
+// equals it. `repeated` has the old lines that occur twice or more in either file, and `unique`
+// those that occur once in each.
+//
+// All of this is exact, except that a pair of unique lines may only have been presumed equal. So
+// lines have to be compared before a report calls them the same, unless their span has been.
+pub type Matching {
+  pub readonly before: Scanned,
+  pub readonly after: Scanned,
+  pub readonly spans: List<Spans>,
+  pub readonly repeated: Bits,
+  pub readonly unique: Bits,
+  first_copies: FirstCopies,
+}
+
+// The label of a new line that isn't in the old file.
+pub const no_line = -1
+
+pub fn Matching.new(old_file: Source, new_file: Source, tuning: Tuning) -> Matching {
+  (before, old_batches) = hashed.read_file(old_file, tuning)
+  var news = follow(new_file, before, old_batches, tuning)
+  (taken, _) = matched_lines(news.spans, before.count())
+  suspects = pairing.find(old_batches, edit news.unmatched, taken, tuning.min_presumed)
+  var old_copies = List<Copies>()
+  for batch in take old_batches { old_copies.push(take batch.copies) }
+
+  (old_lines, new_places) = (suspects.before.list(), suspects.after.list())
+  found = label_lines(before, old_lines, news.file, news.lines_at(new_places), tuning.seed)
+    .map(label => old_lines.get(label) else no_line)
+  spans = news.match_rest(new_places, found[old_lines.size..])
+  first_copies = FirstCopies.new(before, old_copies, old_lines, copy found[..old_lines.size])
+
+  var (unique, repeated) = matched_lines(spans, before.count())
+  repeated.add_all(first_copies.repeated(before))
+  unique.remove_all(repeated)
+  Matching { before, after: take news.file, spans, repeated, unique, first_copies }
+}
+
+// The new file, after following. Its hashed lines are those in unmatched spans.
+type Followed { file: Scanned, spans: List<Spans> = [], unmatched: List<Hashed> = [] }
+
+fn follow(new_file: Source, before: Scanned, old_batches: [Hashed], tuning: Tuning) -> Followed {
+  from new_file
+
+  landmarks = Landmarks.new(before, old_batches, tuning.landmark_shards)
+  var followed = Followed { file: Scanned.new(new_file) }
+  found = cores.map(followed.file.unread(tuning), k => {
+    var follower = Follower.new(before, landmarks, k, tuning)
+    batch = scanning.scan(new_file, k, tuning, text => follower.add(text))
+    (batch, follower.finish())
+  })
+
+  for (batch, (spans, unmatched)) in take found {
+    followed.file.push(batch)
+    followed.spans.push(spans)
+    followed.unmatched.push(unmatched)
+  }
+
+  followed
+}
+
+// Turns rising positions among the hashed lines into positions in the file.
+fn Followed.lines_at(self, places: [Int]) -> List<Int> {
+  firsts = running_totals(@unmatched, batch => batch.count)
+  parallel
+    .filled_by(@spans.size, k => {
+      var lines = List<Int>(), index = -1, passed = firsts[k]
+      for place in places[count_below(places, firsts[k])..count_below(places, firsts[k + 1])] {
+        while passed <= place {
+          index += 1
+          if @spans[k].kind(index) is :unmatched { passed += @spans[k].run(index).size }
+        }
+
+        lines.push(@file.firsts[k] + @spans[k].run(index).new_end() - (passed - place))
+      }
+
+      lines
+    })
+    .flatten()
+}
+
+fn count_below(rising: [Int], limit: Int) -> Int { rising.partition_point(each => each < limit) }
+
+// Returns the total size of none of the items, of the first, of the first two, and so on.
+pub fn running_totals<T>(items: [T], size: fn(T) -> Int) -> List<Int> {
+  var totals: List<Int> = [0]
+  for k, item in items { totals.push(totals[k] + size(item)) }
+  totals
+}
+
+// Returns the spans, with the hashed lines matched too. `partners` is for the suspects at `places`.
+fn Followed.match_rest(edit self, places: [Int], partners: [Int]) -> List<Spans> {
+  firsts = running_totals(@unmatched, batch => batch.count)
+  var all = @spans.take(), batches = @unmatched.take()
+  parallel.each_index(all.size, k => {
+    edit batch = batches[k]
+    var old_lines = List.filled(batch.count, no_line)
+    for pair in batch.entries.take() { old_lines[hashed.position(pair)] = hashed.key(pair) }
+    for i in count_below(places, firsts[k])..count_below(places, firsts[k + 1]) {
+      old_lines[places[i] - firsts[k]] = partners[i]
+    }
+
+    for at, number in batch.copies.numbers {
+      if number != 0 { old_lines[at] = old_lines[batch.copies.original(number)] }
+    }
+
+    all[k] = all[k].with_partners(old_lines)
+  })
+
+  all
+}
+
+// Splitting the work further would take a set of bits for each further part.
+const bit_parts = 4
+
+// Returns the old lines that are in a span, and those that are in several.
+fn matched_lines(all: [Spans], old_count: Size) -> (Bits, Bits) {
+  parallel.fold(
+    all.size,
+    bit_parts,
+    (Bits.new(old_count), Bits.new(old_count)),
+    (edit sum, k) => {
+      for index in 0..all[k].size() {
+        run = all[k].run(index)
+        if all[k].kind(index) is not :unmatched {
+          sum.0.add_range_noting(run.old_at, run.old_end(), edit sum.1)
+        }
+      }
+    },
+    (edit sum, take later) => {
+      sum.0.add_all_noting(later.0, edit sum.1)
+      sum.1.add_all(later.1)
+    },
+  )
+}
+
+const group_lines = 1 << 10
+
+// Some lines' bytes. Line i is `text[starts[i]..starts[i + 1]]`.
+type Group { text: List<u8> = [], starts: List<Int> = [0] }
+
+fn read_lines(file: Scanned, lines: [Int]) -> List<Group> {
+  cores.map(lines.chunks(group_lines).list(), wanted => {
+    var reader = file.reader(), group = Group {}, done = 0
+    while done < wanted.size {
+      var count = 1
+      while wanted.get(done + count) == wanted[done] + count { count += 1 }
+      group.text.extend(reader.text(wanted[done], wanted[done] + count))
+      for i in done..done + count {
+        group.starts.push(newlines.line_end(group.text, group.starts[i]))
+      }
+
+      done += count
+    }
+
+    group
+  })
+}
+
+// Labels some old lines and then some new ones, by their bytes.
+fn label_lines(before: Scanned, olds: [Int], after: Scanned, news: [Int], seed: u64) -> List<Int> {
+  (old_groups, new_groups) = (read_lines(before, olds), read_lines(after, news))
+  hasher = LineHasher.new(seed)
+  labels.assign(
+    olds.size + news.size,
+    i => if i < olds.size { line_in(old_groups, i) } else { line_in(new_groups, i - olds.size) },
+    line => hasher.of(line),
+  )
+}
+
+inline fn line_in(groups: [Group], index: Int) -> [u8] {
+  group = groups[index / group_lines]
+  group.text[group.starts[index % group_lines]..group.starts[index % group_lines + 1]]
+}
+
+// Where the old lines' first copies are. `of_common` is for each batch's common lines, and
+// `of_suspects` for the lines in `suspects`. Any other line is its own first copy.
+type FirstCopies {
+  copies: List<Copies>,
+  of_common: List<List<Int>> = [],
+  suspects: List<Int>,
+  of_suspects: List<Int>,
+}
+
+fn FirstCopies.new(
+  file: Scanned,
+  take copies: List<Copies>,
+  take suspects: List<Int>,
+  take of_suspects: List<Int>,
+) -> FirstCopies {
+  var result = FirstCopies { copies, suspects, of_suspects }
+  result.of_common = List.filled_by(result.copies.size, k => result.copies[k].originals.map(at => {
+    if at is some(place) { result.of_suspect(file.firsts[k] + place) } else { no_line }
+  }))
+
+  result
+}
+
+fn FirstCopies.of_suspect(self, line: Int) -> Int {
+  index = count_below(@suspects, line)
+  if @suspects.get(index) == line { @of_suspects[index] } else { line }
+}
+
+// Returns the lines that have a copy in the old file.
+fn FirstCopies.repeated(self, file: Scanned) -> Bits {
+  var lines = parallel.fold(
+    @copies.size,
+    bit_parts,
+    Bits.new(file.count()),
+    (edit sum, k) => @copies[k].add_to(edit sum, file.firsts[k]),
+    (edit sum, take later) => sum.add_all(later),
+  )
+  for i, line in @suspects {
+    if @of_suspects[i] != line {
+      lines.add(line)
+      lines.add(@of_suspects[i])
+    }
+  }
+
+  lines
+}
+
+// Gives old lines their labels, which are the positions of their first copies.
+pub type Labeler { matching: read Matching, batch: Size = 0 }
+
+pub fn Matching.labeler(self) -> Labeler { Labeler { matching: self } }
+
+pub inline fn Labeler.label(edit self, line: Int) -> Int {
+  if line == no_line or not @matching.repeated.has(line) { return line }
+  place = @matching.before.seek(line, edit @batch)
+  known = @matching.first_copies
+  if known.copies[@batch].numbers.get(place) is some(number) and number != 0 {
+    return known.of_common[@batch][Int(number) - 1]
+  }
+
+  known.of_suspect(line)
+}
+
+// Visits the parts of spans that make up the new lines in `at..end`.
+pub inline fn Matching.each_span(self, at: Int, end: Int, visit: fn(Kind, Run)) {
+  var line = at, batch: Size = 0
+  while line < end {
+    place = @after.seek(line, edit batch)
+    (spans, first) = (@spans[batch], @after.firsts[batch])
+    var index = spans.find(place)
+    while line < end and index < spans.size() {
+      run = spans.run(index)
+      size = min(first + run.new_end(), end) - line
+      old_at = run.old_at + line - first - run.new_at
+      visit(spans.kind(index), Run { old_at, new_at: line, size })
+      (line, index) = (line + size, index + 1)
+    }
+  }
+}
+
+// Fills in an equal old line, or `no_line`, for each new line from `at` on.
+pub fn Matching.find_partners(self, at: Int, edit partners: [Int]) {
+  @each_span(at, at + partners.size, (kind, run) => {
+    for i, edit partner in partners[run.new_at - at..run.new_end() - at] {
+      partner = if kind is :unmatched { no_line } else { run.old_at + i }
+    }
+  })
+}
