@@ -12,6 +12,10 @@ pub fn Change.added(self) -> Int { @new_end - @new_at }
 
 pub fn Change.size(self) -> Int { @removed() + @added() }
 
+pub fn Change.moved_to(self, old_at: Int, new_at: Int) -> Change {
+  Change { old_at, old_end: old_at + @removed(), new_at, new_end: new_at + @added() }
+}
+
 // Adds a change that comes after all those in the list, and joins it to the last if they touch.
 pub fn append(edit changes: List<Change>, change: Change) {
   if change.size() == 0 { return }

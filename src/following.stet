@@ -17,7 +17,7 @@ pub fn Landmarks.new(file: Scanned, batches: [Hashed], shards: Int) -> Landmarks
   var lines = Map<Int, Int>()
   for k, batch in batches {
     for entry in batch.entries[..batch.shard_starts[shards]] {
-      _ = lines.get_or_insert(hashed.key(entry), file.firsts[k] + hashed.position(entry))
+      _ = lines.get_or_insert(hashed.key(entry), file.lines.firsts[k] + hashed.position(entry))
     }
   }
 

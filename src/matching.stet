@@ -9,7 +9,7 @@ import ./hashing { LineHasher }
 import ./labels
 import ./newlines
 import ./pairing
-import ./scanning { Scanned }
+import ./scanning { Numbering, Scanned }
 import ./source { Source }
 import ./spans { Kind, Spans }
 import ./tuning { Tuning }
@@ -21,8 +21,8 @@ import ./tuning { Tuning }
 // All of this is exact, except that a pair of unique lines may only have been presumed equal. So
 // lines have to be compared before a report calls them the same, unless their span has been.
 pub type Matching {
-  pub readonly before: Scanned,
-  pub readonly after: Scanned,
+  pub readonly before: Numbering,
+  pub readonly after: Numbering,
   pub readonly spans: List<Spans>,
   pub readonly repeated: Bits,
   pub readonly unique: Bits,
@@ -32,7 +32,8 @@ pub type Matching {
 // The label of a new line that isn't in the old file.
 pub const no_line = -1
 
-pub fn Matching.new(old_file: Source, new_file: Source, tuning: Tuning) -> Matching {
+// Also returns the old and new files, so that their lines can be read again.
+pub fn read(old_file: Source, new_file: Source, tuning: Tuning) -> (Matching, Scanned, Scanned) {
   (before, old_batches) = hashed.read_file(old_file, tuning)
   var news = follow(new_file, before, old_batches, tuning)
   (taken, _) = matched_lines(news.spans, before.count())
@@ -49,7 +50,16 @@ pub fn Matching.new(old_file: Source, new_file: Source, tuning: Tuning) -> Match
   var (unique, repeated) = matched_lines(spans, before.count())
   repeated.add_all(first_copies.repeated(before))
   unique.remove_all(repeated)
-  Matching { before, after: take news.file, spans, repeated, unique, first_copies }
+  lines = Matching {
+    before: before.lines,
+    after: news.file.lines,
+    spans,
+    repeated,
+    unique,
+    first_copies,
+  }
+
+  (lines, before, take news.file)
 }
 
 // The new file, after following. Its hashed lines are those in unmatched spans.
@@ -87,7 +97,7 @@ fn Followed.lines_at(self, places: [Int]) -> List<Int> {
           if @spans[k].kind(index) is :unmatched { passed += @spans[k].run(index).size }
         }
 
-        lines.push(@file.firsts[k] + @spans[k].run(index).new_end() - (passed - place))
+        lines.push(@file.lines.firsts[k] + @spans[k].run(index).new_end() - (passed - place))
       }
 
       lines
@@ -206,7 +216,7 @@ fn FirstCopies.new(
 ) -> FirstCopies {
   var result = FirstCopies { copies, suspects, of_suspects }
   result.of_common = List.filled_by(result.copies.size, k => result.copies[k].originals.map(at => {
-    if at is some(place) { result.of_suspect(file.firsts[k] + place) } else { no_line }
+    if at is some(place) { result.of_suspect(file.lines.firsts[k] + place) } else { no_line }
   }))
 
   result
@@ -223,7 +233,7 @@ fn FirstCopies.repeated(self, file: Scanned) -> Bits {
     @copies.size,
     bit_parts,
     Bits.new(file.count()),
-    (edit sum, k) => @copies[k].add_to(edit sum, file.firsts[k]),
+    (edit sum, k) => @copies[k].add_to(edit sum, file.lines.firsts[k]),
     (edit sum, take later) => sum.add_all(later),
   )
   for i, line in @suspects {

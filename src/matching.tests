@@ -12,7 +12,7 @@ test "with nothing presumed, it's exact, even if all lines have one hash" (
   (before, after) = pair.files()
   (old_lines, new_lines) = (before.split_inclusive('\n'), after.split_inclusive('\n'))
   (old_file, new_file) = (Source.held(copy before), Source.held(copy after))
-  found = Matching.new(old_file, new_file, sizes.tuning().presuming_nothing())
+  found = read(old_file, new_file, sizes.tuning().presuming_nothing()).0
   var labeler = found.labeler(), partners = List.filled(new_lines.size, 0)
   for at, line in old_lines {
     counts = (old_lines.count(other => other == line), new_lines.count(other => other == line))

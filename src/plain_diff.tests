@@ -102,12 +102,19 @@ fn add_lines(edit text: List<u8>, mark: u8, lines: [[u8]]) {
   }
 }
 
-// The files are called a and b.
-pub fn report(old_bytes: [u8], new_bytes: [u8], context: Size = 3) -> List<u8> {
+// Gives equal lines the same number.
+pub fn numbered(old_bytes: [u8], new_bytes: [u8]) -> (List<Int>, List<Int>) {
   (old_lines, new_lines) = (old_bytes.split_inclusive('\n'), new_bytes.split_inclusive('\n'))
   var numbers = Map<List<u8>, Int>()
   before = old_lines.map(line => numbers.get_or_insert(copy line, numbers.size))
   after = new_lines.map(line => numbers.get_or_insert(copy line, numbers.size))
+  (before, after)
+}
+
+// The files are called a and b.
+pub fn report(old_bytes: [u8], new_bytes: [u8], context: Size = 3) -> List<u8> {
+  (old_lines, new_lines) = (old_bytes.split_inclusive('\n'), new_bytes.split_inclusive('\n'))
+  (before, after) = numbered(old_bytes, new_bytes)
   all = changes_between(before, after)
   var text =
     concat([checksum_line("# old file: ", old_bytes), checksum_line("# new file: ", new_bytes)])

@@ -91,11 +91,25 @@ simd fn Batch.add(edit self, text: [u8]) {
   @end += text.size
 }
 
-// A file's batches so far. Batch k has the lines in `firsts[k]..firsts[k + 1]`.
+// Batch k has the lines in `firsts[k]..firsts[k + 1]`.
+pub type Numbering { pub readonly firsts: List<Int> = [0] }
+
+pub fn Numbering.count(self) -> Size { @firsts[@firsts.size - 1] }
+
+// Moves `batch` to the one that has the line, and returns the line's position in it.
+pub inline fn Numbering.seek(self, line: Int, edit batch: Size) -> Size {
+  if not @firsts[batch] <= line < @firsts[batch + 1] {
+    batch = @firsts.partition_point(first => first <= line) - 1
+  }
+
+  line - @firsts[batch]
+}
+
+// A file's batches so far.
 pub type Scanned {
   pub readonly source: read Source,
   pub readonly batches: List<Batch> = [],
-  pub readonly firsts: List<Int> = [0],
+  pub readonly lines: Numbering = Numbering {},
 }
 
 pub fn Scanned.new(source: Source) -> Scanned { Scanned { source } }
@@ -106,10 +120,10 @@ pub fn Scanned.whole(source: Source, tuning: Tuning) -> Scanned {
   file
 }
 
-pub fn Scanned.count(self) -> Size { @firsts[@batches.size] }
+pub fn Scanned.count(self) -> Size { @lines.count() }
 
 pub fn Scanned.push(edit self, take batch: Batch) {
-  @firsts.push(@count() + batch.count)
+  @lines.firsts.push(@count() + batch.count)
   @batches.push(batch)
 }
 
@@ -132,15 +146,6 @@ pub fn Scanned.lines_in(self, bytes: Int) -> Int {
 
 pub fn Scanned.checksum_line(self, prefix: Str) -> Text {
   checksum.line_of_sums(prefix, @source.size(), @batches.flat_map(batch => copy batch.sums))
-}
-
-// Moves `batch` to the one that has the line, and returns the line's position in it.
-pub inline fn Scanned.seek(self, line: Int, edit batch: Size) -> Size {
-  if not @firsts[batch] <= line < @firsts[batch + 1] {
-    batch = @firsts.partition_point(first => first <= line) - 1
-  }
-
-  line - @firsts[batch]
 }
 
 // Reads lines by their positions. It's quickest if those go up.
@@ -174,10 +179,10 @@ inline fn size_of_lines(text: [u8], lines: Int) -> Size {
 
 // Returns the marks on either side of some lines, and how many others come after the first mark.
 inline fn LineReader.locate(edit self, first: Int, end: Int) -> (Int, Int, Int) {
-  place = @file.seek(first, edit @batch)
+  place = @file.lines.seek(first, edit @batch)
   batch = @file.batches[@batch]
   start = batch.start + batch.marks[place / lines_per_mark]
-  next_mark = @file.seek(end - 1, edit @batch) / lines_per_mark + 1
+  next_mark = @file.lines.seek(end - 1, edit @batch) / lines_per_mark + 1
   last = @file.batches[@batch]
   limit = if last.marks.get(next_mark) is some(mark) { last.start + mark } else { last.end }
   (start, limit, place % lines_per_mark)
