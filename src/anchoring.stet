@@ -4,7 +4,8 @@ import ./anchors { Run }
 import ./chain
 import ./changes { Change }
 import ./gaps
-import ./matching { Matching, running_totals }
+import ./lists { running_totals }
+import ./matching { Matching }
 import ./tuning { Tuning }
 
 // Returns the changes, in order.
@@ -141,10 +142,6 @@ fn with_solutions(lines: Matching, all: [Change], solved: [Change]) -> List<Chan
   found
 }
 
-// Like `flatten`, on all cores.
-fn joined(lists: [List<Change>]) -> List<Change> {
-  starts = running_totals(lists, list => list.size)
-  var all = List.filled(starts[lists.size], Change.whole(0, 0))
-  parallel.parts(edit all, starts, (k, edit part) => part.copy_from(lists[k]))
-  all
+fn joined(batches: [List<Change>]) -> List<Change> {
+  lists.joined(batches.map(batch => batch[..]), Change.whole(0, 0))
 }

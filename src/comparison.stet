@@ -1,13 +1,11 @@
 // Compares two files, by running each stage in turn.
+import ./anchoring
 import ./anchors { Run }
 import ./changes { Change }
-import ./gaps
-import ./hashing
-import ./labels
-import ./lines { Lines }
+import ./matching
 import ./moves
 import ./scanning { Scanned }
-import ./source { Source, Window }
+import ./source { Source }
 import ./tuning { Tuning }
 import ./verify
 
@@ -20,38 +18,25 @@ pub type Comparison {
   pub readonly moved: List<Run>,
 }
 
+// Two lines that were wrongly presumed equal make no difference unless they become an anchor or
+// part of a moved block. Those are compared, so we then know to start again.
 pub fn Comparison.new(old_file: Source, new_file: Source, tuning: Tuning) -> Comparison {
-  (seed, threads) = (tuning.seed, tuning.threads)
-  var old_window = Window.new(old_file), new_window = Window.new(new_file)
-  old_bytes = old_window.read(0, old_file.size())
-  new_bytes = new_window.read(0, new_file.size())
-  (before, after) = (Lines.new(old_bytes), Lines.new(new_bytes))
-  old_count = before.count()
-  hasher = hashing.LineHasher.new(seed)
-  line_labels = labels.assign(
-    old_count + after.count(),
-    i => if i < old_count { before.line(i) } else { after.line(i - old_count) },
-    line => hasher.of(line),
-  )
-  changes = gaps.compare(line_labels, old_count, seed, threads)
-  if not verify.rebuilds(old_bytes, new_bytes, in_bytes(changes, before, after)) {
-    panic("the changes that were found don't turn the old file into the new one")
+  for settings in [tuning, tuning.presuming_nothing()] {
+    found = attempt(old_file, new_file, settings)
+    old_file.check_unchanged()
+    new_file.check_unchanged()
+    if take found is some(compared) { return compared }
   }
 
-  Comparison {
-    before: Scanned.whole(old_file, tuning),
-    after: Scanned.whole(new_file, tuning),
-    changes,
-    moved: moves.find(line_labels, old_count, changes, seed),
-  }
+  panic("the changes that were found don't turn the old file into the new one")
 }
 
-// Turns the changes' line positions into byte positions.
-pub fn in_bytes(all: [Change], before: Lines, after: Lines) -> List<Change> {
-  all.map(change => Change {
-    old_at: before.starts[change.old_at],
-    old_end: before.starts[change.old_end],
-    new_at: after.starts[change.new_at],
-    new_end: after.starts[change.new_end],
-  })
+fn attempt(old_file: Source, new_file: Source, tuning: Tuning) -> Comparison? {
+  from old_file, new_file
+
+  (lines, before, after) = matching.read(old_file, new_file, tuning)
+  changes = anchoring.find_changes(lines, tuning)
+  moved = moves.find(lines, changes, tuning.seed)
+  files = verify.Files { lines, before, after }
+  if files.confirm(changes, moved) { Comparison { before, after, changes, moved } } else { none }
 }

@@ -1,4 +1,4 @@
-// Compares two labeled files: anchors cut them into gaps, and the gaps are solved on all cores.
+// Solves the gaps between anchors on all cores, and divides the large ones again.
 //
 // What happens to a gap depends only on its lines, and the answers are put in order at the end. So
 // it doesn't matter how many threads there are, or which finishes first.
@@ -36,13 +36,6 @@ type Agenda { waiting: Heap<(Int, Job)> = Heap(), solved: List<List<Change>> = [
 
 // The labels of each file's lines.
 type Files { before: [Int], after: [Int], seed: u64 }
-
-// Returns the changes, in order. `line_labels` is for the old file's lines and then the new one's.
-pub fn compare(line_labels: [Int], old_count: Size, seed: u64, threads: Int) -> List<Change> {
-  (before, after) = (line_labels[..old_count], line_labels[old_count..])
-  whole = Change.whole(before.size, after.size)
-  solve(before, after, between(anchors.find(line_labels, old_count), whole), seed, threads)
-}
 
 // Returns the changes within some gaps, which are in order and have a line between any two.
 pub fn solve(before: [Int], after: [Int], all: [Change], seed: u64, threads: Int) -> List<Change> {

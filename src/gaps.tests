@@ -2,7 +2,8 @@ import random
 import ./plain { Edits, Short }
 
 fn checked_changes(before: [Int], after: [Int], seed: u64 = 1, threads: Int = 1) -> List<Change> {
-  found = compare(plain.labels(before, after), before.size, seed, threads)
+  runs = anchors.find(plain.labels(before, after), before.size)
+  found = solve(before, after, between(runs, Change.whole(before.size, after.size)), seed, threads)
   plain.expect_to_rebuild(before, after, found)
   found
 }

@@ -57,6 +57,8 @@ pub inline fn Hashed.shard(self, shard: Int) -> [u64] {
 
 // Scans a file and hashes all of its lines, on all cores.
 pub fn read_file(source: Source, tuning: Tuning) -> (Scanned, List<Hashed>) {
+  from source
+
   var file = Scanned.new(source), batches = List<Hashed>()
   found = cores.map(file.unread(tuning), k => {
     var collector = Collector.new(tuning.seed, k)

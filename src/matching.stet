@@ -7,11 +7,12 @@ import ./following { Follower, Landmarks }
 import ./hashed { Copies, Hashed }
 import ./hashing { LineHasher }
 import ./labels
+import ./lists { running_totals }
 import ./newlines
 import ./pairing
 import ./scanning { Numbering, Scanned }
 import ./source { Source }
-import ./spans { Kind, Spans }
+import ./spans { Spans }
 import ./tuning { Tuning }
 
 // `spans` covers the new file, a batch at a time. A line there is unmatched only if no old line
@@ -34,6 +35,8 @@ pub const no_line = -1
 
 // Also returns the old and new files, so that their lines can be read again.
 pub fn read(old_file: Source, new_file: Source, tuning: Tuning) -> (Matching, Scanned, Scanned) {
+  from old_file, new_file
+
   (before, old_batches) = hashed.read_file(old_file, tuning)
   var news = follow(new_file, before, old_batches, tuning)
   (taken, _) = matched_lines(news.spans, before.count())
@@ -106,13 +109,6 @@ fn Followed.lines_at(self, places: [Int]) -> List<Int> {
 }
 
 fn count_below(rising: [Int], limit: Int) -> Int { rising.partition_point(each => each < limit) }
-
-// Returns the total size of none of the items, of the first, of the first two, and so on.
-pub fn running_totals<T>(items: [T], size: fn(T) -> Int) -> List<Int> {
-  var totals: List<Int> = [0]
-  for k, item in items { totals.push(totals[k] + size(item)) }
-  totals
-}
 
 // Returns the spans, with the hashed lines matched too. `partners` is for the suspects at `places`.
 fn Followed.match_rest(edit self, places: [Int], partners: [Int]) -> List<Spans> {
@@ -262,28 +258,32 @@ pub inline fn Labeler.label(edit self, line: Int) -> Int {
   known.of_suspect(line)
 }
 
-// Visits the parts of spans that make up the new lines in `at..end`.
-pub inline fn Matching.each_span(self, at: Int, end: Int, visit: fn(Kind, Run)) {
-  var line = at, batch: Size = 0
-  while line < end {
-    place = @after.seek(line, edit batch)
-    (spans, first) = (@spans[batch], @after.firsts[batch])
-    var index = spans.find(place)
-    while line < end and index < spans.size() {
-      run = spans.run(index)
-      size = min(first + run.new_end(), end) - line
-      old_at = run.old_at + line - first - run.new_at
-      visit(spans.kind(index), Run { old_at, new_at: line, size })
-      (line, index) = (line + size, index + 1)
-    }
-  }
+pub inline fn Labeler.are_equal(edit self, a: Int, b: Int) -> Bool {
+  a == b or (@matching.repeated.has(a) and @label(a) == @label(b))
+}
+
+// Returns the span that a new line is in, or none if it's unmatched.
+pub fn Matching.span_of(self, line: Int) -> Run? {
+  var batch: Size = 0
+  place = @after.seek(line, edit batch)
+  index = @spans[batch].find(place)
+  if @spans[batch].kind(index) is :unmatched { return none }
+  run = @spans[batch].run(index)
+  Run { ..run, new_at: @after.firsts[batch] + run.new_at }
 }
 
 // Fills in an equal old line, or `no_line`, for each new line from `at` on.
 pub fn Matching.find_partners(self, at: Int, edit partners: [Int]) {
-  @each_span(at, at + partners.size, (kind, run) => {
-    for i, edit partner in partners[run.new_at - at..run.new_end() - at] {
-      partner = if kind is :unmatched { no_line } else { run.old_at + i }
+  var done = 0, batch: Size = 0
+  while done < partners.size {
+    var place = @after.seek(at + done, edit batch)
+    spans = @spans[batch]
+    var index = spans.find(place)
+    while done < partners.size and index < spans.size() {
+      (run, is_matched) = (spans.run(index), spans.kind(index) is not :unmatched)
+      partners[done] = if is_matched { run.old_at + place - run.new_at } else { no_line }
+      (done, place) = (done + 1, place + 1)
+      index += Int(place == run.new_end())
     }
-  })
+  }
 }

@@ -2,89 +2,208 @@
 //
 // A window is `min_block` changed lines in a row. A removed window that equals an added one is the
 // seed of a block, which grows in both directions over changed lines that no other block has.
+//
+// If an added window has a line that isn't repeated, that line says where it would have been
+// removed. Only the *common* windows, whose lines are all repeated, have to be searched for.
+import parallel
 import ./anchors { Run }
+import ./bits { Bits }
 import ./changes { Change }
 import ./hashing
 import ./labels
+import ./lists
+import ./matching { Labeler, Matching, no_line }
 
 // Fewer lines than this often match by chance.
 pub const min_block = 3
 
 const no_window = -1
 
-// Positions here count the old file's lines and then the new one's, as labels do. A line is free if
-// it's changed and isn't in a block yet.
-type Blocks { line_labels: [Int], old_count: Size, is_free: List<Bool>, found: List<Run> = [] }
-
 // Returns the blocks in the old file's order. No line is in two of them.
-pub fn find(line_labels: [Int], old_count: Size, all: [Change], seed: u64) -> List<Run> {
-  var blocks = Blocks { line_labels, old_count, is_free: List.filled(line_labels.size, false) }
-  var windows = List<Int>()
-  for change in all {
-    blocks.add_changed(change.old_at, change.old_end, edit windows)
-  }
-
-  removed_count = windows.size
-  for change in all {
-    blocks.add_changed(old_count + change.new_at, old_count + change.new_end, edit windows)
-  }
-
-  window_labels = labels.assign(
-    windows.size,
-    i => line_labels[windows[i]..windows[i] + min_block],
-    window => hashing.of_labels(window, seed),
-  )
-
-  // Each label has a chain of the removed windows that may still be free.
-  var first_copy = List.filled(removed_count, no_window)
-  var next_copy = List.filled(removed_count, no_window)
-  for i in reverse 0..removed_count { next_copy[i] = replace(edit first_copy[window_labels[i]], i) }
+pub fn find(lines: Matching, all: [Change], seed: u64) -> List<Run> {
+  large = parallel.filter(all, change => max(change.removed(), change.added()) >= min_block)
+  added = parallel.filled_by(lines.after.batches(), k => added_windows(lines, large, k))
+  removed = parallel.filled_by(lines.before.batches(), k => removed_windows(lines, large, k))
+  var common = CommonWindows.new(removed, added, seed), blocks = Blocks.new(lines, large)
 
   // A window that was removed several times could be matched to the wrong copy, which would break
   // up a longer block. So those wait for a second pass.
-  for allows_repeats in [false, true] {
-    for added in removed_count..windows.size {
-      label = window_labels[added]
-      if label >= removed_count or not blocks.is_window_free(windows[added]) { continue }
-      if not allows_repeats and next_copy[label] != no_window { continue }
-      edit removed = first_copy[label]
-      while removed != no_window and not blocks.is_window_free(windows[removed]) {
-        removed = next_copy[removed]
+  var next = common.removed_count
+  for batch in added {
+    for run in batch.seeds {
+      while common.windows.get(next) is some(window) and window.at < run.new_at {
+        common.try_window(next, edit blocks, allows_repeats: false)
+        next += 1
       }
 
-      if removed != no_window { blocks.grow_from(windows[removed], windows[added]) }
+      for k in 0..run.size { blocks.try_seed(run.old_at + k, run.new_at + k) }
     }
+  }
+
+  for i in next..common.windows.size { common.try_window(i, edit blocks, allows_repeats: false) }
+  for i in common.removed_count..common.windows.size {
+    common.try_window(i, edit blocks, allows_repeats: true)
   }
 
   blocks.found.sort_by_int(block => block.old_at)
   take blocks.found
 }
 
-// Frees a range of changed lines, and lists where each of its windows starts.
-fn Blocks.add_changed(edit self, at: Int, end: Int, edit windows: List<Int>) {
-  if end - at < min_block { return }
-  @is_free[at..end].fill(true)
-  for start in at..=end - min_block { windows.push(start) }
+type Window { at: Int, labels: [Int; min_block] }
+
+// A batch's added windows. Each of `seeds` is for `size` windows in a row that equal old ones.
+type Added { seeds: List<Run> = [], common: List<Window> = [] }
+
+fn added_windows(lines: Matching, all: [Change], batch: Int) -> Added {
+  (first, limit) = (lines.after.firsts[batch], lines.after.firsts[batch + 1])
+  var found = Added {}, labeler = lines.labeler(), partners = List<Int>()
+  for change in all[all.partition_point(each => each.new_end <= first)..] {
+    if change.new_at >= limit { break }
+    (at, end) = (max(change.new_at, first), min(change.new_end, limit + min_block - 1))
+    partners.grow_to(end - at, no_line)
+    lines.find_partners(at, edit partners[..end - at])
+    for i in 0..=end - at - min_block {
+      found.add(lines, edit labeler, at + i, [partners[i], partners[i + 1], partners[i + 2]])
+    }
+  }
+
+  found
 }
 
-fn Blocks.is_window_free(self, at: Int) -> Bool { @is_free[at..at + min_block].all(free => free) }
+inline fn Added.add(
+  edit self,
+  lines: Matching,
+  edit labeler: Labeler,
+  at: Int,
+  partners: [Int; min_block],
+) {
+  if partners.any(line => line == no_line) { return }
+  single = partners.find_where(line => not lines.repeated.has(line)) else {
+    var window = Window { at, labels: partners }
+    for edit label in window.labels { label = labeler.label(label) }
+    @common.push(window)
+    return
+  }
 
-fn Blocks.can_pair(self, removed: Int, added: Int) -> Bool {
-  0 <= removed < @old_count <= added < @line_labels.size
-    and @is_free[removed]
-    and @is_free[added]
-    and @line_labels[removed] == @line_labels[added]
+  old_at = partners[single] - single
+  if old_at < 0 or old_at + min_block > lines.before.count() { return }
+  for k in 0..min_block {
+    if not labeler.are_equal(old_at + k, partners[k]) { return }
+  }
+
+  anchors.append(edit @seeds, Run { old_at, new_at: at, size: 1 })
+}
+
+// Returns the common windows that start in a batch of the old file.
+fn removed_windows(lines: Matching, all: [Change], batch: Int) -> List<Window> {
+  (first, limit) = (lines.before.firsts[batch], lines.before.firsts[batch + 1])
+  var found = List<Window>(), labeler = lines.labeler()
+  for change in all[all.partition_point(each => each.old_end <= first)..] {
+    if change.old_at >= limit { break }
+    end = min(change.old_end - min_block + 1, limit)
+    var at = lines.repeated.first_in(max(change.old_at, first), end)
+    while at < end {
+      if lines.repeated.count_in(at, at + min_block) == min_block {
+        var window = Window { at, labels: [0; min_block] }
+        for k in 0..min_block { window.labels[k] = labeler.label(at + k) }
+        found.push(window)
+      }
+
+      at = lines.repeated.first_in(at + 1, end)
+    }
+  }
+
+  found
+}
+
+// The removed windows and then the added ones. Each label has a chain of the removed windows that
+// may still be free.
+type CommonWindows {
+  windows: List<Window>,
+  removed_count: Size,
+  labels: List<Int>,
+  first_copy: List<Int>,
+  next_copy: List<Int>,
+}
+
+fn CommonWindows.new(removed: [List<Window>], added: [Added], seed: u64) -> CommonWindows {
+  removed_count = removed.sum(batch => batch.size)
+  windows = lists.joined(
+    removed.map(batch => batch[..]) + added.map(batch => batch.common[..]),
+    Window { at: 0, labels: [0; min_block] },
+  )
+  window_labels = labels.assign(
+    windows.size,
+    i => windows[i].labels[..],
+    window => hashing.of_labels(window, seed),
+  )
+  var first_copy = List.filled(removed_count, no_window)
+  var next_copy = List.filled(removed_count, no_window)
+  for i in reverse 0..removed_count { next_copy[i] = replace(edit first_copy[window_labels[i]], i) }
+  CommonWindows { windows, removed_count, labels: window_labels, first_copy, next_copy }
+}
+
+inline fn CommonWindows.try_window(
+  edit self,
+  added: Int,
+  edit blocks: Blocks,
+  allows_repeats: Bool,
+) {
+  (label, at) = (@labels[added], @windows[added].at)
+  if not is_window_in(blocks.free_new, at) or label >= @removed_count { return }
+  if not allows_repeats and @next_copy[label] != no_window { return }
+  edit removed = @first_copy[label]
+  while removed != no_window and not is_window_in(blocks.free_old, @windows[removed].at) {
+    removed = @next_copy[removed]
+  }
+
+  if removed != no_window { blocks.grow_from(@windows[removed].at, at) }
+}
+
+// A line is free if it's changed and isn't in a block yet. `span` is the last one that was needed.
+type Blocks {
+  lines: read Matching,
+  labeler: Labeler,
+  free_old: Bits,
+  free_new: Bits,
+  span: Run = Run { old_at: 0, new_at: 0, size: 0 },
+  found: List<Run> = [],
+}
+
+fn Blocks.new(lines: Matching, all: [Change]) -> Blocks {
+  var free_old = Bits.new(lines.before.count()), free_new = Bits.new(lines.after.count())
+  for change in all {
+    free_old.add_range(change.old_at, change.old_end)
+    free_new.add_range(change.new_at, change.new_end)
+  }
+
+  Blocks { lines, labeler: lines.labeler(), free_old, free_new }
+}
+
+inline fn is_window_in(free: Bits, at: Int) -> Bool {
+  free.has(at) and free.count_in(at, at + min_block) == min_block
+}
+
+inline fn Blocks.try_seed(edit self, removed: Int, added: Int) {
+  if is_window_in(@free_new, added) and is_window_in(@free_old, removed) {
+    @grow_from(removed, added)
+  }
+}
+
+inline fn Blocks.can_pair(edit self, removed: Int, added: Int) -> Bool {
+  if min(removed, added) < 0 or not (@free_old.has(removed) and @free_new.has(added)) {
+    return false
+  }
+
+  if not @span.new_at <= added < @span.new_end() { @span = @lines.span_of(added) else return false }
+  @labeler.are_equal(removed, @span.old_at + added - @span.new_at)
 }
 
 fn Blocks.grow_from(edit self, removed: Int, added: Int) {
   var above = 0, below = 0
   while @can_pair(removed - above - 1, added - above - 1) { above += 1 }
   while @can_pair(removed + below, added + below) { below += 1 }
-  @is_free[removed - above..removed + below].fill(false)
-  @is_free[added - above..added + below].fill(false)
-  @found.push(Run {
-    old_at: removed - above,
-    new_at: added - above - @old_count,
-    size: above + below,
-  })
+  @free_old.remove_range(removed - above, removed + below)
+  @free_new.remove_range(added - above, added + below)
+  @found.push(Run { old_at: removed - above, new_at: added - above, size: above + below })
 }

@@ -1,11 +1,22 @@
 import random
-import ./gaps
+import system { Disk, FakeDisk, Fs }
+import unix { FileControl, FileInfo }
 import ./plain { Edits }
+import ./plain_diff
+import ./reports
+import ./tuning { Tuning }
+
+with Fs, Disk, FileInfo, FileControl = FakeDisk.new()
+
+fn moves_among(before: [Int], after: [Int], all: [Change], seed: u64) -> List<Run> {
+  (old_file, new_file) = (reports.file_of(before), reports.file_of(after))
+  find(matching.read(old_file, new_file, Tuning { seed }.presuming_nothing()).0, all, seed)
+}
 
 // Finds the moves if every line is changed.
 fn moves_between(before: Str, after: Str) -> List<(Int, Int, Int)> {
-  line_labels = plain.labels(before.bytes.map(c => Int(c)), after.bytes.map(c => Int(c)))
-  find(line_labels, before.size, [Change.whole(before.size, after.size)], 1)
+  whole = Change.whole(before.size, after.size)
+  moves_among(before.bytes.map(c => Int(c)), after.bytes.map(c => Int(c)), [whole], 1)
     .map(block => (block.old_at, block.new_at, block.size))
 }
 
@@ -32,10 +43,9 @@ test "every block really moved, and none is missed" (edits: Edits, is_repetitive
   var rng = random.new(1)
   before = List.filled_by(300, _ => rng.below(if is_repetitive { 4 } else { 1000 }))
   after = plain.edited(before, edits)
-  line_labels = plain.labels(before, after)
-  all = gaps.compare(line_labels, before.size, 1, 1)
-  blocks = find(line_labels, before.size, all, seed)
-  expect blocks == find(line_labels, before.size, all, 1)
+  all = plain_diff.changes_between(before, after)
+  blocks = moves_among(before, after, all, seed)
+  expect blocks == plain_diff.moved_blocks(before, after, all)
 
   var removed = Set<Int>(), added = Set<Int>()
   for change in all {

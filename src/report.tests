@@ -64,3 +64,8 @@ test "the report is the plain version's" (pair: Pair, context: u8, sizes: SmallS
   expect reports.of(before, after, context % 5) == expected
   expect reports.of(before, after, context % 5, sizes.tuning()) == expected
 }
+
+test "two lines that only share a hash don't stay presumed equal" {
+  tuning = Tuning { seed: 0, min_presumed: 0 }
+  expect reports.of("a\n", "b\n", 3, tuning) == plain_diff.report("a\n", "b\n")
+}

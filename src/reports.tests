@@ -16,3 +16,8 @@ pub fn of(
   compared = Comparison.new(old_file, new_file, tuning)
   report.write(compared, options, tuning, List<u8>(), (edit all, text) => all.extend(text))
 }
+
+// Returns a file with a number on each line.
+pub fn file_of(lines: [Int]) -> Source {
+  :held(lines.map(line => "{line}\n").join("").into_bytes())
+}

@@ -94,7 +94,9 @@ simd fn Batch.add(edit self, text: [u8]) {
 // Batch k has the lines in `firsts[k]..firsts[k + 1]`.
 pub type Numbering { pub readonly firsts: List<Int> = [0] }
 
-pub fn Numbering.count(self) -> Size { @firsts[@firsts.size - 1] }
+pub fn Numbering.batches(self) -> Size { @firsts.size - 1 }
+
+pub fn Numbering.count(self) -> Size { @firsts[@batches()] }
 
 // Moves `batch` to the one that has the line, and returns the line's position in it.
 pub inline fn Numbering.seek(self, line: Int, edit batch: Size) -> Size {
@@ -113,12 +115,6 @@ pub type Scanned {
 }
 
 pub fn Scanned.new(source: Source) -> Scanned { Scanned { source } }
-
-pub fn Scanned.whole(source: Source, tuning: Tuning) -> Scanned {
-  var file = Scanned { source }
-  file.read_more(source.size(), tuning)
-  file
-}
 
 pub fn Scanned.count(self) -> Size { @lines.count() }
 

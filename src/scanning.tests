@@ -58,3 +58,8 @@ test "a file that shrinks while it's read is refused" {
   expect scan(input, 0, Tuning {}, _ => {}) fails io.Error { reason: :changed, .. }
   expect input.check_unchanged() fails io.Error { reason: :changed, .. }
 }
+
+test "a line keeps its ending, and the last needs none" {
+  text = each("a\r\n\nb", "", "\n")
+  expect_to_find_lines(saved(text), text, Tuning {})
+}

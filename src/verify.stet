@@ -1,111 +1,95 @@
-// Checks a list of changes against the files' own bytes, with no hashes, labels or anchors. So a
-// bug in the search can stop a run, but it can't leave a difference out of a report.
+// Checks that the bytes have been compared for all that a report will call the same: every line
+// outside the changes, and every moved block. So neither a hash nor a bug in the search can leave a
+// difference out of a report.
 //
-// In this module, a change's positions count bytes and not lines.
-import parallel
+// Most lines were compared as the new file was read. The others are read again here.
+import cores
+import ./anchors { Run }
 import ./changes { Change }
+import ./matching { Matching }
+import ./scanning { Scanned }
 
-const piece_size = 1 << 20
+pub data Files { lines: read Matching, before: read Scanned, after: read Scanned }
 
-// Returns true if the changes are in order, and everything between them is the same in both files.
-pub fn rebuilds(before: [u8], after: [u8], all: [Change]) -> Bool {
-  claim result == every k in 0..all.size + 1 { is_kept(before, after, all, k) }
-  claim if result { applied(before, after, all) == after }
+// How many lines are read at a time.
+const piece_lines = 1 << 11
 
-  verdicts = parallel.filled_by(all.size + 1, k => check_kept(before, after, all, k))
-  is_faithful = verdicts.all(verdict => verdict)
-  if is_faithful {
-    proof rebuilds_start(before, after, all, all.size)
+pub fn Files.confirm(self, all: [Change], moved: [Run]) -> Bool {
+  for k in 0..=all.size {
+    if kept_before(@lines, all, k) is none { return false }
   }
 
-  is_faithful
+  blocks = moved.sorted_by(block => block.new_at)
+  batches = List.filled_by(@lines.after.batches(), k => k)
+  cores.map(batches, k => @are_equal(uncompared(@lines, all, blocks, k))).all(verdict => verdict)
 }
 
-// Checks the stretch just before change k, or the one after them all if k is `all.size`.
-fn check_kept(before: [u8], after: [u8], all: [Change], k: Size) -> Bool {
-  require k <= all.size
-  claim result == is_kept(before, after, all, k)
-
-  var old_at = 0, new_at = 0, old_end = before.size, new_end = after.size
-  if k > 0 {
-    last = all[k - 1]
-    if last.old_end < last.old_at or last.new_end < last.new_at { return false }
+// Returns the lines just before change k, or after them all if k is `all.size`. It returns none if
+// the changes are out of order, or if the files have different numbers of lines there.
+inline fn kept_before(lines: Matching, all: [Change], k: Int) -> Run? {
+  var old_at = 0, new_at = 0, old_end = lines.before.count(), new_end = lines.after.count()
+  if all.get(k - 1) is some(last) {
+    if last.removed() < 0 or last.added() < 0 { return none }
     (old_at, new_at) = (last.old_end, last.new_end)
   }
 
-  if k < all.size { (old_end, new_end) = (all[k].old_at, all[k].new_at) }
-  old_bytes = before.slice(old_at, old_end) else return false
-  new_bytes = after.slice(new_at, new_end) else return false
-  are_equal(old_bytes, new_bytes)
+  if all.get(k) is some(next) { (old_end, new_end) = (next.old_at, next.new_at) }
+  size = old_end - old_at
+  if size >= 0 and new_end - new_at == size { Run { old_at, new_at, size } } else { none }
 }
 
-// One stretch may be most of a file, so a long one is shared among the cores too.
-fn are_equal(a: [u8], b: [u8]) -> Bool {
-  claim result == (a == b)
+// Returns what's still to be compared in a batch of the new file.
+fn uncompared(lines: Matching, all: [Change], blocks: [Run], batch: Int) -> List<Run> {
+  (first, limit) = (lines.after.firsts[batch], lines.after.firsts[batch + 1])
+  var found = List<Run>(), span = 0
+  for k in all.partition_point(change => change.new_at <= first)..=all.size {
+    kept = kept_before(lines, all, k) else panic("the changes were found to be in order")
+    if kept.new_at >= limit { break }
+    add_uncompared(edit found, lines, batch, kept, edit span)
+  }
 
-  if a.size <= piece_size or a.size != b.size { return a == b }
-  verdicts = parallel.filled_by(a.size.ceil_div(piece_size), k => piece(a, k) == piece(b, k))
-  for k, is_equal in verdicts {
-    invariant a.first_items(k * piece_size) == b.first_items(k * piece_size)
+  span = 0
+  for block in blocks[blocks.partition_point(each => each.new_end() <= first)..] {
+    if block.new_at >= limit { break }
+    add_uncompared(edit found, lines, batch, block, edit span)
+  }
 
-    if not is_equal { return false }
+  found
+}
+
+// Adds the parts of `run` that are in the batch, and weren't compared with just those old lines.
+// `index` is a span that doesn't come after the run's first.
+inline fn add_uncompared(
+  edit found: List<Run>,
+  lines: Matching,
+  batch: Int,
+  run: Run,
+  edit index: Int,
+) {
+  (spans, first) = (lines.spans[batch], lines.after.firsts[batch])
+  (shift, end) = (run.old_at - run.new_at, min(run.new_end(), first + spans.count))
+  var at = max(run.new_at, first)
+  while at < end {
+    while first + spans.run(index).new_end() <= at { index += 1 }
+    span = spans.run(index)
+    size = min(first + span.new_end(), end) - at
+    if spans.kind(index) is not :compared or span.old_at != first + span.new_at + shift {
+      anchors.append(edit found, Run { old_at: at + shift, new_at: at, size })
+    }
+
+    at += size
+  }
+}
+
+fn Files.are_equal(self, runs: [Run]) -> Bool {
+  var before = @before.reader(), after = @after.reader()
+  for run in runs {
+    for done in 0..run.size by piece_lines {
+      end = min(done + piece_lines, run.size)
+      old_text = before.text(run.old_at + done, run.old_at + end)
+      if old_text != after.text(run.new_at + done, run.new_at + end) { return false }
+    }
   }
 
   true
-}
-
-fn piece(bytes: [u8], k: Size) -> [u8] {
-  bytes[k * piece_size..min((k + 1) * piece_size, bytes.size)]
-}
-
-// The old file, with each change's old bytes replaced by its new ones.
-pub spec fn applied(before: [u8], after: [u8], all: [Change]) -> [u8] {
-  applied_through(before, after, all, all.size)
-    + part(before, old_after(all, all.size), before.size)
-}
-
-// The same, as far as the end of the first `count` changes.
-spec fn applied_through(before: [u8], after: [u8], all: [Change], count: Int) -> [u8] {
-  decreases count
-
-  if not 0 < count <= all.size { return [] }
-  change = all[count - 1]
-  applied_through(before, after, all, count - 1)
-    + part(before, old_after(all, count - 1), change.old_at)
-    + part(after, change.new_at, change.new_end)
-}
-
-spec fn part(bytes: [u8], at: Int, end: Int) -> [u8] {
-  if 0 <= at <= end <= bytes.size { bytes[at..end] } else { [] }
-}
-
-// Where the first `count` changes end, in each file.
-spec fn old_after(all: [Change], count: Int) -> Int {
-  if 0 < count <= all.size { all[count - 1].old_end } else { 0 }
-}
-
-spec fn new_after(all: [Change], count: Int) -> Int {
-  if 0 < count <= all.size { all[count - 1].new_end } else { 0 }
-}
-
-pub spec fn is_kept(before: [u8], after: [u8], all: [Change], k: Int) -> Bool {
-  old_end = if 0 <= k < all.size { all[k].old_at } else { before.size }
-  new_end = if 0 <= k < all.size { all[k].new_at } else { after.size }
-  (if 0 < k <= all.size {
-    all[k - 1].old_at <= all[k - 1].old_end and all[k - 1].new_at <= all[k - 1].new_end
-  } else {
-    true
-  })
-    and 0 <= old_after(all, k) <= old_end <= before.size
-    and 0 <= new_after(all, k) <= new_end <= after.size
-    and before[old_after(all, k)..old_end] == after[new_after(all, k)..new_end]
-}
-
-proof fn rebuilds_start(before: [u8], after: [u8], all: [Change], count: Int) {
-  require 0 <= count <= all.size
-  require every k in 0..all.size + 1 { is_kept(before, after, all, k) }
-  decreases count
-  claim applied_through(before, after, all, count) == part(after, 0, new_after(all, count))
-
-  if count > 0 { rebuilds_start(before, after, all, count - 1) }
 }

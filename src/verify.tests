@@ -1,5 +1,24 @@
+import system { Disk, FakeDisk, Fs }
+import unix { FileControl, FileInfo }
+import ./reports
+import ./source { Source }
+import ./tuning { Tuning }
+
+with Fs, Disk, FileInfo, FileControl = FakeDisk.new()
+
 fn change(old_at: Int, old_end: Int, new_at: Int, new_end: Int) -> Change {
   Change { old_at, old_end, new_at, new_end }
+}
+
+fn confirms(old_file: Source, new_file: Source, all: [Change], moved: [Run]) -> Bool {
+  (lines, before, after) = matching.read(old_file, new_file, Tuning {})
+  Files { lines, before, after }.confirm(all, moved)
+}
+
+// Each letter is a line.
+fn rebuilds(before: Str, after: Str, all: [Change], moved: [Run] = []) -> Bool {
+  old_file = reports.file_of(before.bytes.map(c => Int(c)))
+  confirms(old_file, reports.file_of(after.bytes.map(c => Int(c))), all, moved)
 }
 
 test "right changes pass, and wrong ones don't" {
@@ -11,10 +30,23 @@ test "right changes pass, and wrong ones don't" {
   expect not rebuilds("a", "aa", [change(1, 0, 1, 1)])
 }
 
+test "lines that were compared with other old lines are compared again" {
+  expect not rebuilds("abcd", "bcd", [change(3, 4, 3, 3)])
+  expect rebuilds("aaaa", "aaa", [change(0, 1, 0, 0)])
+}
+
+test "a moved block has to be the same at both places" {
+  block = Run { old_at: 0, new_at: 1, size: 3 }
+  expect rebuilds("abcx", "yabc", [change(0, 4, 0, 4)], [block])
+  expect not rebuilds("abcx", "yabd", [change(0, 4, 0, 4)], [block])
+}
+
 test "one byte is noticed anywhere in a long stretch" {
-  before = List.filled(2 * piece_size + 1, u8(0))
-  var after = copy before
-  expect rebuilds(before, after, [])
-  after[each(0, piece_size - 1, piece_size, 2 * piece_size)] = 1
-  expect not rebuilds(before, after, [])
+  // The first 20 lines are a change, which makes the follower lose its place.
+  size = 2 * piece_lines + 1
+  old_file = reports.file_of(List.filled(size, 0))
+  var after = List.filled(20, 2) + List.filled(size, 0)
+  expect confirms(old_file, reports.file_of(after), [change(0, 0, 0, 20)], [])
+  after[20 + each(0, piece_lines - 1, piece_lines, 2 * piece_lines)] = 1
+  expect not confirms(old_file, reports.file_of(after), [change(0, 0, 0, 20)], [])
 }
