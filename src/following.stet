@@ -3,6 +3,7 @@
 //
 // It makes no difference to the report which equal lines are found here.
 import masks
+import cpu/simd512
 import ./hashed { Collector, Hashed }
 import ./newlines
 import ./scanning { LineReader, Scanned }
@@ -64,6 +65,7 @@ pub fn Follower.new(
 
 // Takes the batch's next lines.
 pub simd fn Follower.add(edit self, text: [u8]) {
+  simd512.enable()
   var at: Size = 0
   while at < text.size {
     end = newlines.line_end(text, at)
@@ -100,9 +102,10 @@ inline fn Follower.follow(edit self, text: [u8], line_size: Int) -> Size? {
         and (same.bytes >= min(convincing_bytes, text.size) or skipped + @misses == 0) {
       @spans.add(:compared, @old_line + skipped, same.lines)
       @old_line += skipped + same.lines
-      @old_byte += at + same.line_bytes
+      size = newlines.last_line_end(text[..same.bytes])
+      @old_byte += at + size
       @misses = 0
-      return same.line_bytes
+      return size
     }
 
     at = newlines.line_end(old_text, at)
@@ -112,29 +115,25 @@ inline fn Follower.follow(edit self, text: [u8], line_size: Int) -> Size? {
   none
 }
 
-// Two texts start with the same `bytes`. Those have `lines` whole lines, of `line_bytes` in all.
-type Agreement { bytes: Size, lines: Int, line_bytes: Size }
+// Two texts start with the same `bytes`. Those have `lines` whole lines.
+type Agreement { bytes: Size, lines: Int }
 
 inline fn agreement(a: [u8], b: [u8]) -> Agreement {
-  var at: Size = 0, lines = 0, line_bytes: Size = 0
-  while at + 64 <= a.size and at + 64 <= b.size {
-    differences = ~masks.bitmask_x64(k => a[at + k] == b[at + k])
-    ends = newlines.mask_of(a, at, '\n') & (differences -% 1) & ~differences
-    lines += ends.count_ones()
-    line_bytes = max(line_bytes, (at + ends.bit_width()) * Int(ends != 0))
+  var at: Size = 0, lines = 0
+  size = min(a.size, b.size)
+  while at + 64 <= size {
+    differences = masks.bitmask_x64(k => a[at + k] != b[at + k])
+    ends = newlines.mask_of(a, at, '\n')
     if differences != 0 {
-      return Agreement { bytes: at + differences.trailing_zeros(), lines, line_bytes }
+      lines += (ends & (differences - 1) & ~differences).count_ones()
+      return Agreement { bytes: at + differences.trailing_zeros(), lines }
     }
 
-    at += 64
+    (at, lines) = (at + 64, lines + ends.count_ones())
   }
 
-  while at < a.size and at < b.size and a[at] == b[at] {
-    at += 1
-    if a[at - 1] == '\n' { (lines, line_bytes) = (lines + 1, at) }
-  }
-
-  Agreement { bytes: at, lines, line_bytes }
+  while at < size and a[at] == b[at] { (at, lines) = (at + 1, lines + Int(a[at] == '\n')) }
+  Agreement { bytes: at, lines }
 }
 
 // Moves to the old line after this one, if this landmark and the last are about as far apart in

@@ -5,6 +5,7 @@
 // later copies are compared with it at once, and go in no shard.
 import cores
 import masks
+import cpu/simd512
 import ./bits { Bits }
 import ./hashing { LineHasher, Words }
 import ./newlines
@@ -12,7 +13,7 @@ import ./scanning { Scanned }
 import ./source { Source }
 import ./tuning { Tuning, batch_bits }
 
-pub const shard_count = 1 << 10
+pub const shard_count = 1 << 9
 
 // An entry has a line's position among those that were hashed, and the top of its hash above that.
 // The shard comes from the hash's low bits, which the entry leaves out.
@@ -98,16 +99,30 @@ pub fn Collector.new(seed: u64, batch: Size) -> Collector {
   Collector { hasher: LineHasher.new(seed), recent_shift: batch * 11 % 48 }
 }
 
-// Finding a block's line ends before hashing them keeps the branches of each loop predictable.
+// A block's lines are found, hashed and stored in three loops, so that none waits for another.
 const block_bytes = 1 << 12
 
+// Until a common line turns up, only one block in this many is searched for one.
+const blocks_per_sample = 8
+
 pub simd fn Collector.add_all(edit self, text: [u8]) {
-  var ends = [u16(0); block_bytes + 8], start: Size = 0
+  simd512.enable()
+  var ends = [u16(0); block_bytes + 8], hashes = [u64(0); block_bytes], start: Size = 0
   for block_at in 0..text.size by block_bytes {
     found = newlines.find_ends(text[block_at..].first_items(block_bytes), edit ends)
-    for end in ends[..found] {
-      _ = @add(text, start, block_at + end)
-      start = block_at + end
+    var at = start
+    for i, end in ends[..found] {
+      hashes[i] = @hasher.of_line(text, replace(edit start, block_at + end), block_at + end)
+    }
+
+    if @common.is_empty() and block_at % (blocks_per_sample * block_bytes) != 0 {
+      @hashes.extend(hashes[..found])
+      @count += found
+      continue
+    }
+
+    for i, end in ends[..found] {
+      _ = @store(hashes[i], text, replace(edit at, block_at + end), block_at + end)
     }
   }
 
@@ -116,21 +131,13 @@ pub simd fn Collector.add_all(edit self, text: [u8]) {
 
 // Adds the line in `text[at..end]`, and returns its hash unless it's a copy of a common line.
 pub inline fn Collector.add(edit self, text: [u8], at: Size, end: Size) -> u64? {
-  line = text[at..end]
-  var hash = u64(0)
-  if line.size > hashing.max_short_line {
-    hash = @hasher.of_long(line)
-    if @add_copy(hash, common => common.text == line) { return none }
-  } else {
-    words = hashing.first_words(text, at, end)
-    hash = @hasher.of_short(words)
-    if @add_copy(hash, common => common.words == words and common.text.size == line.size) {
-      return none
-    }
-  }
+  @store(@hasher.of_line(text, at, end), text, at, end)
+}
 
+inline fn Collector.store(edit self, hash: u64, text: [u8], at: Size, end: Size) -> u64? {
+  if not @common.is_empty() and @add_copy(hash, text, at, end) { return none }
   if replace(edit @recent[Int((hash >> @recent_shift) % recent_slots)], hash) == hash {
-    @make_common(hash, line)
+    @make_common(hash, text[at..end])
   }
 
   @hashes.push(hash)
@@ -148,17 +155,24 @@ inline fn Collector.slot(self, hash: u64) -> Int {
   slot
 }
 
-inline fn Collector.add_copy(edit self, hash: u64, is_same: fn(CommonLine) -> Bool) -> Bool {
-  if @slots.is_empty() { return false }
+inline fn Collector.add_copy(edit self, hash: u64, text: [u8], at: Size, end: Size) -> Bool {
   number = @slots[@slot(hash)]
   if number == 0 { return false }
   edit common = @common[Int(number) - 1]
-  if not is_same(common) { return false }
-  common.has_copies = true
+  if not common.is_at(text, at, end) { return false }
+  if not common.has_copies { common.has_copies = true }
   if @numbers.size <= @count { @numbers.grow_to(@count + block_bytes, 0) }
   @numbers[@count] = number
   @count += 1
   true
+}
+
+inline fn CommonLine.is_at(self, text: [u8], at: Size, end: Size) -> Bool {
+  if end - at > hashing.max_short_line { return @text == text[at..end] }
+  words = hashing.first_words(text, at, end)
+  var differences = u64(@text.size ^ (end - at))
+  for k in 0..4 { differences |= words[k] ^ @words[k] }
+  differences == 0
 }
 
 fn Collector.make_common(edit self, hash: u64, line: [u8]) {

@@ -45,13 +45,13 @@ pub fn LineHasher.new(seed: u64) -> LineHasher {
   LineHasher { keys }
 }
 
-pub inline fn LineHasher.of_short(self, words: Words) -> u64 {
+inline fn LineHasher.of_short(self, words: Words) -> u64 {
   low = mix(words[0] ^ @keys[0], words[1] ^ @keys[1])
   high = mix(words[2] ^ @keys[2], words[3] ^ @keys[0])
   mix(low +% high, @keys[3])
 }
 
-pub inline fn LineHasher.of_long(self, line: [u8]) -> u64 {
+inline fn LineHasher.of_long(self, line: [u8]) -> u64 {
   require line.size > max_short_line
 
   var state = @keys[1] +% u64(line.size) *% @keys[2], at: Size = 0
@@ -65,9 +65,15 @@ pub inline fn LineHasher.of_long(self, line: [u8]) -> u64 {
   mix(state, @keys[3])
 }
 
-pub inline fn LineHasher.of(self, line: [u8]) -> u64 {
-  if line.size > max_short_line { @of_long(line) } else { @of_short(padded_words(line)) }
+pub inline fn LineHasher.of_line(self, text: [u8], at: Size, end: Size) -> u64 {
+  if end - at > max_short_line {
+    @of_long(text[at..end])
+  } else {
+    @of_short(first_words(text, at, end))
+  }
 }
+
+pub inline fn LineHasher.of(self, line: [u8]) -> u64 { @of_line(line, 0, line.size) }
 
 pub inline fn of_labels(labels: [Int], seed: u64) -> u64 {
   key = mix(seed, golden) ^ pi_bits

@@ -45,6 +45,9 @@ const exit_ok: u8 = 0
 const exit_different: u8 = 1
 const exit_trouble: u8 = 2
 
+// For smaller files, huge pages would only take time to clear.
+const min_huge_file = 1 << 26
+
 type Trouble { message: Text }
 
 fn open_both(first: Input, second: Input) -> (Source, Source) {
@@ -57,6 +60,7 @@ fn open_both(first: Input, second: Input) -> (Source, Source) {
 
 fn diff(old_name: Input, new_name: Input, options: DiffOptions) -> u8 {
   (old_file, new_file) = open_both(old_name, new_name)
+  if old_file.size() >= min_huge_file { cores.use_huge_pages() }
   tuning = Tuning { threads: cores.count(), seed: u64(Random.below(Int.max_value())) | 1 }
   compared = Comparison.new(old_file, new_file, tuning)
   layout = report.Options {

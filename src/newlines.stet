@@ -17,7 +17,7 @@ fn short_mask(bytes: [u8], byte: u8) -> u64 {
 }
 
 // Returns the position of the set bit that has `rank` others below it.
-pub inline fn select(mask: u64, rank: Int) -> Int {
+inline fn select(mask: u64, rank: Int) -> Int {
   var rest = mask
   for _ in 0..rank { rest = masks.clear_first_set_bit(rest) }
   rest.trailing_zeros()
@@ -51,6 +51,12 @@ inline fn store_ends(edit mask: u64, at: Int, edit ends: [u16]) {
   }
 }
 
+pub inline fn count(bytes: [u8]) -> Int {
+  var total = 0
+  for at in 0..bytes.size by 64 { total += mask_of(bytes, at, '\n').count_ones() }
+  total
+}
+
 // Returns the size of the first `lines` lines, or none if fewer than that end in an LF.
 pub simd fn size_of(bytes: [u8], lines: Int) -> Size? {
   if lines == 0 { return 0 }
@@ -74,6 +80,18 @@ pub inline fn line_end(bytes: [u8], start: Size) -> Size {
   bytes.size
 }
 
+// Returns the position after the last LF, or 0 if there's none.
+pub inline fn last_line_end(bytes: [u8]) -> Size {
+  var end = bytes.size
+  while end >= 64 {
+    end -= 64
+    mask = mask_of(bytes, end, '\n')
+    if mask != 0 { return end + mask.bit_width() }
+  }
+
+  short_mask(bytes[..end], '\n').bit_width()
+}
+
 test "they agree with splitting the bytes into lines" (lengths: List<u8>, tail: u8) {
   var bytes = List<u8>(), ends: List<Int> = [0]
   for length in lengths {
@@ -83,7 +101,8 @@ test "they agree with splitting the bytes into lines" (lengths: List<u8>, tail: 
   }
 
   bytes.grow_by(tail, 'x')
-  expect size_of(bytes, ends.size) is none
+  expect size_of(bytes, ends.size) is none and last_line_end(bytes) == ends.last()
+  expect count(bytes) == lengths.size
   var stored = [u16(0); 1008]
   found = find_ends(bytes.first_items(1000), edit stored)
   expect stored[..found].map(end => Int(end)) == ends[1..].filter(end => end <= 1000)

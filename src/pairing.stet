@@ -57,16 +57,20 @@ inline fn Found.pairs_in(self, batch: Int) -> [u64] {
   if @pairs.is_empty() { [] } else { @pairs[@starts[batch]..@starts[batch + 1]] }
 }
 
-// One side's entries in a shard, in order, with each one's position among that side's lines.
-type Gathered { entries: List<u64>, lines: List<Int> }
+// One side's entries in a shard, in order, with where each one's batch starts.
+type Gathered { entries: List<u64>, firsts: List<Int> }
+
+inline fn Gathered.line(self, index: Int) -> Int {
+  @firsts[index] + hashed.position(@entries[index])
+}
 
 const batches_ahead = 4
 
 simd fn gather(batches: [Hashed], shard: Int) -> Gathered {
   count = batches.sum(batch => batch.shard(shard).size)
-  var entries = List<u64>(), lines = List<Int>(), first = 0
+  var entries = List<u64>(), firsts = List<Int>(), first = 0
   entries.reserve_exact(count)
-  lines.reserve_exact(count)
+  firsts.reserve_exact(count)
   for k, batch in batches {
     if batches.get(k + batches_ahead) is some(later) {
       wanted = later.shard(shard)
@@ -75,11 +79,11 @@ simd fn gather(batches: [Hashed], shard: Int) -> Gathered {
 
     part = batch.shard(shard)
     entries.extend(part)
-    for entry in part { lines.push(first + hashed.position(entry)) }
+    firsts.grow_by(part.size, first)
     first += batch.count
   }
 
-  Gathered { entries, lines }
+  Gathered { entries, firsts }
 }
 
 // A hash table of the first old entry with each key. A slot has its index plus 1, or else 0.
@@ -112,8 +116,8 @@ fn search(before: [Hashed], after: [Hashed], shard: Int, taken: Bits, min_pairs:
     if first == 0 {
       table.slots[slot] = u32(i + 1)
     } else {
-      if replace(edit others[first], 2) == 0 { found.old_suspects.push(olds.lines[Int(first) - 1]) }
-      found.old_suspects.push(olds.lines[i])
+      if replace(edit others[first], 2) == 0 { found.old_suspects.push(olds.line(Int(first) - 1)) }
+      found.old_suspects.push(olds.line(i))
     }
   }
 
@@ -121,7 +125,7 @@ fn search(before: [Hashed], after: [Hashed], shard: Int, taken: Bits, min_pairs:
   firsts = news.entries.map(entry => table.slots[table.slot(entry)])
   for first in firsts {
     if first != 0 {
-      others[first] = min(others[first] + 1 + u8(Int(taken.has(olds.lines[Int(first) - 1]))), 2)
+      others[first] = min(others[first] + 1 + u8(Int(taken.has(olds.line(Int(first) - 1)))), 2)
     }
   }
 
@@ -134,12 +138,12 @@ fn search(before: [Hashed], after: [Hashed], shard: Int, taken: Bits, min_pairs:
     end = at + batch.shard(shard).size
     for i in replace(edit at, end)..end {
       if firsts[i] == 0 { continue }
-      line = olds.lines[Int(firsts[i]) - 1]
+      line = olds.line(Int(firsts[i]) - 1)
       if presumes and others[firsts[i]] == 1 {
         found.pairs.push(u64((line << batch_bits) | hashed.position(news.entries[i])))
       } else {
         found.old_suspects.push(line)
-        found.new_suspects.push(news.lines[i])
+        found.new_suspects.push(news.line(i))
       }
     }
 

@@ -86,7 +86,7 @@ pub fn SmallSizes.tuning(self) -> Tuning {
     batch_bytes: 5 + 23 * Int(@batch),
     chunk_bytes: 1 + 7 * Int(@chunk),
     job_bytes: 1 + 3 * Int(@job),
-    landmark_shards: 4 * Int(@landmarks),
+    landmark_shards: 2 * Int(@landmarks),
     min_presumed: @seed / 4 % 3,
     seed: @seed % 4,
   }

@@ -4,16 +4,17 @@
 // are the file, and a CR or a missing final LF is a difference like any other.
 import cores
 import io
+import masks
 import ./checksum
 import ./newlines
 import ./source { Source, Window }
 import ./tuning { Tuning }
 
-const lines_per_mark = 16
+const cell_bytes = 1 << 10
 
-// The lines that start in one stretch of a file, which take up its bytes in `start..end`. `marks`
-// says how far in every 16th one starts. `sums` is for the checksum's pieces that start there.
-pub data Batch { start: Int, end: Int, count: Int = 0, marks: List<u32> = [], sums: List<u64> = [] }
+// The lines that start in one stretch of a file, which take up its bytes in `start..end`. `cells`
+// counts their LFs up to the end of each KiB. `sums` is for the checksum's pieces that start there.
+pub data Batch { start: Int, end: Int, count: Int = 0, cells: List<u32> = [], sums: List<u64> = [] }
 
 // Reads a batch, and passes its text to `visit` in chunks of whole lines.
 pub fn scan(source: Source, number: Size, tuning: Tuning, visit: fn([u8]) fails io.Error) -> Batch {
@@ -40,7 +41,7 @@ pub fn scan(source: Source, number: Size, tuning: Tuning, visit: fn([u8]) fails 
     sums.add(window.read(sums.at, min(sums.at + tuning.chunk_bytes, sums.end)))
   }
 
-  batch.marks.shrink_to_fit()
+  batch.cells.shrink_to_fit()
   batch.sums = sums.finish()
   batch
 }
@@ -66,28 +67,23 @@ fn whole_lines(chunk: [u8], limit: Int, ends_file: Bool) -> [u8] {
     return chunk[..limit + found]
   }
 
-  if ends_file { chunk } else { chunk[..(chunk.find_last('\n') else -1) + 1] }
+  if ends_file { chunk } else { chunk[..newlines.last_line_end(chunk)] }
 }
 
 simd fn Batch.add(edit self, text: [u8]) {
-  if text.is_empty() { return }
-  offset = @end - @start
-  if @count % lines_per_mark == 0 { @marks.push(u32(offset)) }
-
-  // The last byte is left out, since no line starts after it.
-  inner = text[..text.size - 1]
-  var until_mark = lines_per_mark - @count % lines_per_mark
-  for at in 0..inner.size by 64 {
-    mask = newlines.mask_of(inner, at, '\n')
-    while until_mark <= mask.count_ones() {
-      @marks.push(u32(offset + at + newlines.select(mask, until_mark - 1) + 1))
-      until_mark += lines_per_mark
+  var rest = text, room = cell_bytes - (@end - @start) % cell_bytes, count = @count
+  while room <= rest.size {
+    count += if room == cell_bytes {
+      newlines.count(rest[..cell_bytes])
+    } else {
+      newlines.count(rest[..room])
     }
 
-    until_mark -= mask.count_ones()
+    @cells.push(u32(count))
+    (rest, room) = (rest[room..], cell_bytes)
   }
 
-  @count = @marks.size * lines_per_mark - until_mark + 1
+  @count = count + newlines.count(rest) + Int(not text.is_empty() and not text.ends_with("\n"))
   @end += text.size
 }
 
@@ -145,12 +141,12 @@ pub fn Scanned.checksum_line(self, prefix: Str) -> Text {
 }
 
 // Reads lines by their positions. It's quickest if those go up.
-pub type LineReader { file: read Scanned, window: Window, batch: Size = 0 }
+pub type LineReader { file: read Scanned, window: Window, batch: Size = 0, cell: Size = 0 }
 
 pub fn Scanned.reader(self) -> LineReader { LineReader { file: self, window: Window.new(@source) } }
 
 // Returns text that starts with the lines in `first..end`, and may go on after them.
-pub fn LineReader.reaching(edit self, first: Int, end: Int) -> edit [u8] fails io.Error {
+pub simd fn LineReader.reaching(edit self, first: Int, end: Int) -> edit [u8] fails io.Error {
   if first == end { return @window.nothing() }
   (start, limit, skipped) = @locate(first, end)
   edit text = @window.reaching(start, limit)
@@ -173,13 +169,28 @@ inline fn size_of_lines(text: [u8], lines: Int) -> Size {
   newlines.size_of(text, lines) else text.size
 }
 
-// Returns the marks on either side of some lines, and how many others come after the first mark.
+// Returns a range of bytes that has these lines, and how many LFs it has before them.
 inline fn LineReader.locate(edit self, first: Int, end: Int) -> (Int, Int, Int) {
   place = @file.lines.seek(first, edit @batch)
   batch = @file.batches[@batch]
-  start = batch.start + batch.marks[place / lines_per_mark]
-  next_mark = @file.lines.seek(end - 1, edit @batch) / lines_per_mark + 1
+  @cell = cell_reaching(batch.cells, place, @cell)
+  start = batch.start + @cell * cell_bytes
+  skipped = place - Int(batch.cells.get(@cell - 1) else 0)
+
+  last_place = @file.lines.seek(end - 1, edit @batch)
   last = @file.batches[@batch]
-  limit = if last.marks.get(next_mark) is some(mark) { last.start + mark } else { last.end }
-  (start, limit, place % lines_per_mark)
+  @cell = cell_reaching(last.cells, last_place + 1, @cell)
+  (start, min(last.start + (@cell + 1) * cell_bytes, last.end), skipped)
+}
+
+// Returns the first cell by whose end there are `count` LFs. It's often soon after `guess`.
+inline fn cell_reaching(cells: [u32], count: Int, guess: Size) -> Size {
+  wanted = u32(count)
+  if 0 < guess and guess + 15 <= cells.size {
+    near = cells[guess - 1..guess + 15]
+    below = masks.bitmask_x16(k => near[k] < wanted).count_ones()
+    if 0 < below < 16 { return guess - 1 + below }
+  }
+
+  cells.partition_point(total => total < wanted)
 }
