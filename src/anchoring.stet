@@ -1,6 +1,7 @@
 // Finds the changes between two matched files: chooses the anchors, and has their gaps solved.
 import parallel
 import ./anchors { Run }
+import ./bits { Bits }
 import ./chain
 import ./changes { Change }
 import ./gaps
@@ -17,59 +18,59 @@ pub fn find_changes(lines: Matching, tuning: Tuning) -> List<Change> {
   joined(parallel.map(batches, all => with_solutions(lines, all, solved)))
 }
 
-// Visits a batch's spans that have unique lines, each from its first such line to its last. `visit`
-// also gets their number, and whether the span starts a block. A block's unique lines follow one
-// another in both files, with no other unique line between them.
-inline fn each_candidate(lines: Matching, batch: Int, visit: fn(Run, Int, Bool)) {
-  (spans, unique, old_count) = (lines.spans[batch], lines.unique, lines.before.count())
-  var next_unique = old_count
-  for index in 0..spans.size() {
-    if spans.kind(index) is :unmatched { continue }
-    span = spans.run(index)
-    old_at = unique.first_in(span.old_at, span.old_end())
-    if old_at == span.old_end() { continue }
-    end = unique.last_before(span.old_end()) + 1
-    new_at = lines.after.firsts[batch] + span.new_at + old_at - span.old_at
-    run = Run { old_at, new_at, size: end - old_at }
-    visit(run, unique.count_in(old_at, end), old_at != next_unique)
-    next_unique = unique.first_in(end, old_count)
+// Returns a span from its first unique line to its last, or none if it has no such line.
+inline fn candidate(lines: Matching, batch: Int, index: Int) -> Run? {
+  spans = lines.spans[batch]
+  if spans.kind(index) is :unmatched { return none }
+  span = spans.run(index)
+  new_at = lines.after.firsts[batch] + span.new_at
+  if lines.unique.has(span.old_at) and lines.unique.has(span.old_end() - 1) {
+    return Run { ..span, new_at }
   }
+
+  old_at = lines.unique.first_in(span.old_at, span.old_end())
+  if old_at == span.old_end() { return none }
+  end = lines.unique.last_before(span.old_end()) + 1
+  Run { old_at, new_at: new_at + old_at - span.old_at, size: end - old_at }
 }
 
-simd fn blocks_in(lines: Matching, batch: Int) -> List<Int> {
-  var blocks = List<Int>(), old_at = 0, size = 0
-  each_candidate(lines, batch, (run, count, starts_block) => {
-    if starts_block {
+// Returns a batch's blocks, and the spans that they start at. A block's unique lines follow one
+// another in both files, with no other unique line between them.
+simd fn blocks_in(lines: Matching, batch: Int) -> (List<Int>, Bits) {
+  (spans, old_count) = (lines.spans[batch], lines.before.count())
+  var blocks = List<Int>(), starts = Bits.new(spans.size()), old_at = 0, size = 0, end = old_count
+  for index in 0..spans.size() {
+    lines.unique.prefetch(spans.upcoming_line(index))
+    run = candidate(lines, batch, index) else continue
+    if lines.unique.first_in(end, old_count) != run.old_at {
       if size > 0 { blocks.push(chain.block(old_at, size)) }
       (old_at, size) = (run.old_at, 0)
+      starts.add(index)
     }
 
-    size += count
-  })
+    end = run.old_end()
+    size += if run.size == 1 { 1 } else { lines.unique.count_in(run.old_at, end) }
+  }
 
   if size > 0 { blocks.push(chain.block(old_at, size)) }
   blocks.shrink_to_fit()
-  blocks
+  starts.add(spans.size())
+  (blocks, starts)
 }
 
 // Returns the gap before each of a batch's anchors, and then one that starts after the last. Only
 // the end of the first is known. Empty gaps between those two are left out, as are the gaps within
 // a span, whose sides are the same.
-simd fn gaps_in(lines: Matching, batch: Int, chosen: [Int]) -> List<Change> {
-  var found = List<Change>(), gap = Change.whole(0, 0), block = -1, rest = chosen, is_chosen = false
-  each_candidate(lines, batch, (run, _, starts_block) => {
-    if starts_block {
-      block += 1
-      is_chosen = rest.first() == block
-      if is_chosen { rest = rest[1..] }
-    }
-
-    if is_chosen {
+fn gaps_in(lines: Matching, batch: Int, starts: [Int], chosen: [Int]) -> List<Change> {
+  var found = List<Change>(), gap = Change.whole(0, 0)
+  for block in chosen {
+    for index in starts[block]..starts[block + 1] {
+      run = candidate(lines, batch, index) else continue
       (gap.old_end, gap.new_end) = (run.old_at, run.new_at)
       if found.is_empty() or gap.size() > 0 { found.push(gap) }
       (gap.old_at, gap.new_at) = (run.old_end(), run.new_end())
     }
-  })
+  }
 
   found.push(gap)
   found.shrink_to_fit()
@@ -78,9 +79,15 @@ simd fn gaps_in(lines: Matching, batch: Int, chosen: [Int]) -> List<Change> {
 
 // Returns the gaps that aren't empty, in batches.
 fn gaps_between_anchors(lines: Matching) -> List<List<Change>> {
-  blocks = parallel.filled_by(lines.spans.size, k => blocks_in(lines, k))
+  var blocks = List<List<Int>>(), starts = List<Bits>()
+  both = parallel.filled_by(lines.spans.size, k => blocks_in(lines, k))
+  for (found, places) in take both {
+    blocks.push(found)
+    starts.push(places)
+  }
+
   chosen = chain.longest(blocks, lines.before.count())
-  var batches = parallel.filled_by(chosen.size, k => gaps_in(lines, k, chosen[k]))
+  var batches = parallel.filled_by(chosen.size, k => gaps_in(lines, k, starts[k].list(), chosen[k]))
   var rest = Change.whole(lines.before.count(), lines.after.count())
   for edit batch in batches {
     last = batch.remove(batch.size - 1)
@@ -100,20 +107,20 @@ inline fn needs_search(lines: Matching, gap: Change) -> Bool {
   lines.repeated.first_in(gap.old_at, gap.old_end) < gap.old_end and gap.added() > 0
 }
 
+const group_gaps = 1 << 8
+
 // Labels just the gaps' lines, as if there were one line between each gap and the next.
 fn solve(lines: Matching, all: [Change], tuning: Tuning) -> List<Change> {
   old_starts = running_totals(all, gap => gap.removed() + 1)
   new_starts = running_totals(all, gap => gap.added() + 1)
   var before = List.filled(old_starts[all.size], 0), after = List.filled(new_starts[all.size], 0)
-  parallel.parts(edit before, old_starts, (k, edit labels) => {
-    var labeler = lines.labeler()
-    for i in 0..all[k].removed() { labels[i] = labeler.label(all[k].old_at + i) }
+  groups = List.filled_by(all.size.ceil_div(group_gaps) + 1, k => min(k * group_gaps, all.size))
+  parallel.parts(edit before, groups.map(k => old_starts[k]), (k, edit labels) => {
+    label_removed(lines, all[groups[k]..groups[k + 1]], edit labels)
   })
 
-  parallel.parts(edit after, new_starts, (k, edit labels) => {
-    var labeler = lines.labeler()
-    lines.find_partners(all[k].new_at, edit labels[..all[k].added()])
-    for edit label in labels[..all[k].added()] { label = labeler.label(label) }
+  parallel.parts(edit after, groups.map(k => new_starts[k]), (k, edit labels) => {
+    label_added(lines, all[groups[k]..groups[k + 1]], edit labels)
   })
 
   packed = List.filled_by(all.size, k => all[k].moved_to(old_starts[k], new_starts[k]))
@@ -125,6 +132,24 @@ fn solve(lines: Matching, all: [Change], tuning: Tuning) -> List<Change> {
   }
 
   found
+}
+
+fn label_removed(lines: Matching, all: [Change], edit labels: [Int]) {
+  var labeler = lines.labeler(), at = 0
+  for gap in all {
+    for i in 0..gap.removed() { labels[at + i] = labeler.label(gap.old_at + i) }
+    at += gap.removed() + 1
+  }
+}
+
+fn label_added(lines: Matching, all: [Change], edit labels: [Int]) {
+  var labeler = lines.labeler(), at = 0
+  for gap in all {
+    edit part = labels[at..at + gap.added()]
+    labeler.find_partners(gap.new_at, edit part)
+    for edit label in part { label = labeler.label(label) }
+    at += gap.added() + 1
+  }
 }
 
 // Replaces each gap that needed a search with its changes.

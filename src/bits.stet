@@ -5,6 +5,8 @@ pub fn Bits.new(lines: Size) -> Bits { Bits { words: List.filled(lines / 64 + 1,
 
 pub inline fn Bits.has(self, line: Int) -> Bool { (@words[line >> 6] >> (line & 63)) & 1 != 0 }
 
+pub inline fn Bits.prefetch(self, line: Int) { @words.prefetch(line >> 6) }
+
 pub inline fn Bits.add(edit self, line: Int) { @words[line >> 6] |= u64(1) << (line & 63) }
 
 // Calls `visit` with each word that `at..end` touches, and a mask of its bits in that range.

@@ -73,6 +73,7 @@ fn totals_by_block(edit batches: [List<Int>]) -> Int {
 
 const hint_bits = 12
 const searched_at_once = 16
+const group_size = 32
 const no_pile = Int.max_value()
 
 // The same, by patience sorting.
@@ -81,23 +82,35 @@ simd fn totals_by_line(edit batches: [List<Int>], old_count: Size) -> Int {
   // the place of one block is a lower bound for all later and higher ones. `hints` keeps such a
   // bound for each range of old positions, and the place is then usually just after it.
   var tops = List.filled(searched_at_once, no_pile), piles = 0
-  var hints = List.filled((1 << hint_bits) + 1, 0)
+  var hints = List.filled((1 << hint_bits) + 1, 0), bounds = [0; group_size]
   shift = max(u64(old_count).bit_width() - hint_bits, 0)
   for edit batch in batches {
-    for edit packed in batch {
-      (old_at, lines) = (old_position(packed), line_count(packed))
-      hint = hints[old_at >> shift]
-      near = tops[hint..hint + searched_at_once]
-      var place = hint + masks.bitmask_x16(k => near[k] < old_at).count_ones()
-      if place == hint + searched_at_once { place = first_not_below(tops, place, old_at) }
-      hints[(old_at >> shift) + 1] = place
-      if place + lines > piles {
-        piles = place + lines
-        tops.grow_to(piles + searched_at_once, no_pile)
+    for start in 0..batch.size by group_size {
+      // These searches don't depend on each other, so the processor can overlap them.
+      edit group = batch[start..].first_items(group_size)
+      for i, packed in group {
+        (old_at, hint) = (old_position(packed), hints[old_position(packed) >> shift])
+        near = tops[hint..hint + searched_at_once]
+        bounds[i] = hint + masks.bitmask_x16(k => near[k] < old_at).count_ones()
       }
 
-      if lines == 1 { tops[place] = old_at } else { tops[place..place + lines].fill(old_at) }
-      packed = block(place + lines, lines)
+      for i, edit packed in group {
+        (old_at, lines) = (old_position(packed), line_count(packed))
+        place = if tops[bounds[i]] < old_at {
+          first_not_below(tops, bounds[i], old_at)
+        } else {
+          bounds[i]
+        }
+
+        hints[(old_at >> shift) + 1] = place
+        if place + lines > piles {
+          piles = place + lines
+          tops.grow_to(piles + searched_at_once, no_pile)
+        }
+
+        if lines == 1 { tops[place] = old_at } else { tops[place..place + lines].fill(old_at) }
+        packed = block(place + lines, lines)
+      }
     }
   }
 

@@ -34,11 +34,14 @@ const convincing_bytes = 64
 // How much of the old file is searched after an edit.
 const nearby_bytes = 1 << 12
 
+const max_search_bytes = 1 << 17
+
 pub type Follower {
   landmarks: read Landmarks,
   reader: LineReader,
   window: Window,
   old_size: Size,
+  old_count: Size,
   old_byte: Int = 0,
   old_line: Int = 0,
   misses: Int,
@@ -58,6 +61,7 @@ pub fn Follower.new(
     reader: before.reader(),
     window: Window.new(before.source, tuning.chunk_bytes),
     old_size: before.source.size(),
+    old_count: before.count(),
     misses: if batch == 0 { 0 } else { max_misses },
     unmatched: Collector.new(tuning.seed, batch),
   }
@@ -68,21 +72,19 @@ pub simd fn Follower.add(edit self, text: [u8]) {
   simd512.enable()
   var at: Size = 0
   while at < text.size {
-    end = newlines.line_end(text, at)
-    if @misses < max_misses and @follow(text[at..], end - at) is some(size) {
-      at += size
+    if @misses >= max_misses {
+      at += @search(text[at..])
       continue
     }
 
-    if @unmatched.add(text, at, end) is some(hash)
-        and @misses >= max_misses
-        and hashed.shard_of(hash) < @landmarks.shards {
-      @try_landmark(hash)
+    end = newlines.line_end(text, at)
+    if @follow(text[at..], end - at) is some(size) {
+      at += size
+    } else {
+      @unmatched.add(text, replace(edit at, end), end)
+      @spans.add(:unmatched, 0, 1)
+      @misses += 1
     }
-
-    @spans.add(:unmatched, 0, 1)
-    @misses += 1
-    at = end
   }
 }
 
@@ -136,13 +138,33 @@ inline fn agreement(a: [u8], b: [u8]) -> Agreement {
   Agreement { bytes: at, lines }
 }
 
-// Moves to the old line after this one, if this landmark and the last are about as far apart in
-// both files. In a shuffled file, going by just one would be a wasted read.
-fn Follower.try_landmark(edit self, hash: u64) {
-  line = @landmarks.lines.get(hashed.key(hash)) else return
+// Hashes some lines while it looks for its place, and returns their size. It takes more at a time
+// the longer it has been lost.
+fn Follower.search(edit self, text: [u8]) -> Size {
+  size = newlines.line_end(text, min(min(@misses * 8, max_search_bytes), text.size - 1))
+  hashed_before = @unmatched.count
+  @unmatched.add_all(text[..size])
+  lines = @unmatched.count - hashed_before
+  @spans.add(:unmatched, 0, lines)
+  @misses += lines
+  if @unmatched.latest_in(@landmarks.shards, lines) is some((hash, lines_since)) {
+    @try_landmark(hash, lines_since)
+  }
+
+  size
+}
+
+// Goes by a landmark if it and the last are about as far apart in both files. In a shuffled file,
+// going by just one would be a wasted read.
+fn Follower.try_landmark(edit self, hash: u64, lines_since: Int) {
+  landmark = @landmarks.lines.get(hashed.key(hash)) else return
+  line = landmark + lines_since
   (last_old, last_new) = replace(edit @last_landmark, (line, @spans.count)) else return
   distance = @spans.count - last_new
   if (line - last_old - distance).abs() > max_misses + distance / 4 { return }
-  @old_byte = @reader.end_of(line)
-  (@old_line, @misses) = (line + 1, 0)
+
+  // Lines may have been added since, and following only looks forward.
+  safe_line = min(max(landmark, line - max_misses / 2), @old_count - 1)
+  @old_byte = @reader.end_of(safe_line)
+  (@old_line, @misses) = (safe_line + 1, 1)
 }

@@ -41,5 +41,5 @@ test "it keeps its place through an edit, and finds it again after a move" {
   edited = rows[..50] + ["new\n"] + rows[53..]
   tuning = Tuning { landmark_shards: hashed.shard_count }
   expect lines_hashed(rows.join(""), edited.join(""), tuning) == 1
-  expect lines_hashed(rows.join(""), (rows[200..] + rows[..200]).join(""), tuning) == 36
+  expect lines_hashed(rows.join(""), (rows[200..] + rows[..200]).join(""), tuning) == 40
 }

@@ -86,7 +86,7 @@ type CommonLine { hash: u64, words: Words, text: List<u8>, at: Int, has_copies: 
 pub type Collector {
   hasher: LineHasher,
   recent_shift: Int where 0 <= it < 48,
-  count: Size = 0,
+  pub readonly count: Size = 0,
   hashes: List<u64> = [],
   recent: [u64; recent_slots] = [1; recent_slots],
   slots: List<u16> = [],
@@ -106,6 +106,15 @@ const block_bytes = 1 << 12
 const blocks_per_sample = 8
 
 pub simd fn Collector.add_all(edit self, text: [u8]) {
+  var at: Size = if text.size < block_bytes / 2 { 0 } else { @add_blocks(text) }
+  while at < text.size {
+    end = newlines.line_end(text, at)
+    @add(text, replace(edit at, end), end)
+  }
+}
+
+// Adds the lines that end in an LF, and returns their size.
+simd fn Collector.add_blocks(edit self, text: [u8]) -> Size {
   simd512.enable()
   var ends = [u16(0); block_bytes + 8], hashes = [u64(0); block_bytes], start: Size = 0
   for block_at in 0..text.size by block_bytes {
@@ -122,34 +131,46 @@ pub simd fn Collector.add_all(edit self, text: [u8]) {
     }
 
     for i, end in ends[..found] {
-      _ = @store(hashes[i], text, replace(edit at, block_at + end), block_at + end)
+      @store(hashes[i], text, replace(edit at, block_at + end), block_at + end)
     }
   }
 
-  if start < text.size { _ = @add(text, start, text.size) }
+  start
 }
 
-// Adds the line in `text[at..end]`, and returns its hash unless it's a copy of a common line.
-pub inline fn Collector.add(edit self, text: [u8], at: Size, end: Size) -> u64? {
+// Adds the line in `text[at..end]`.
+pub inline fn Collector.add(edit self, text: [u8], at: Size, end: Size) {
   @store(@hasher.of_line(text, at, end), text, at, end)
 }
 
-inline fn Collector.store(edit self, hash: u64, text: [u8], at: Size, end: Size) -> u64? {
-  if not @common.is_empty() and @add_copy(hash, text, at, end) { return none }
+inline fn Collector.store(edit self, hash: u64, text: [u8], at: Size, end: Size) {
+  if not @common.is_empty() and @add_copy(hash, text, at, end) { return }
   if replace(edit @recent[Int((hash >> @recent_shift) % recent_slots)], hash) == hash {
     @make_common(hash, text[at..end])
   }
 
   @hashes.push(hash)
   @count += 1
-  hash
+}
+
+// Looks among the last `lines` for the latest that's in one of the first `shards`. Returns its
+// hash, and how many lines came after it.
+pub fn Collector.latest_in(self, shards: Int, lines: Int) -> (u64, Int)? {
+  var index = @hashes.size
+  for since in 0..lines {
+    if (@numbers.get(@count - 1 - since) else 0) != 0 { continue }
+    index -= 1
+    if shard_of(@hashes[index]) < shards { return (@hashes[index], since) }
+  }
+
+  none
 }
 
 // Returns the slot that has this hash, or the empty one where it would go.
 inline fn Collector.slot(self, hash: u64) -> Int {
-  var slot = key(hash) % common_slots
+  var slot = key(hash) & (common_slots - 1)
   while @slots[slot] != 0 and @common[Int(@slots[slot]) - 1].hash != hash {
-    slot = (slot + 1) % common_slots
+    slot = (slot + 1) & (common_slots - 1)
   }
 
   slot

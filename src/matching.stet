@@ -12,7 +12,7 @@ import ./newlines
 import ./pairing
 import ./scanning { Numbering, Scanned }
 import ./source { Source }
-import ./spans { Spans }
+import ./spans { Spans, no_line }
 import ./tuning { Tuning }
 
 // `spans` covers the new file, a batch at a time. A line there is unmatched only if no old line
@@ -29,9 +29,6 @@ pub type Matching {
   pub readonly unique: Bits,
   first_copies: FirstCopies,
 }
-
-// The label of a new line that isn't in the old file.
-pub const no_line = -1
 
 // Also returns the old and new files, so that their lines can be read again.
 pub fn read(old_file: Source, new_file: Source, tuning: Tuning) -> (Matching, Scanned, Scanned) {
@@ -144,6 +141,7 @@ fn matched_lines(all: [Spans], old_count: Size) -> (Bits, Bits) {
     (edit sum, k) => {
       for index in 0..all[k].size() {
         run = all[k].run(index)
+        sum.0.prefetch(all[k].upcoming_line(index))
         if all[k].kind(index) is not :unmatched {
           sum.0.add_range_noting(run.old_at, run.old_end(), edit sum.1)
         }
@@ -242,8 +240,9 @@ fn FirstCopies.repeated(self, file: Scanned) -> Bits {
   lines
 }
 
-// Gives old lines their labels, which are the positions of their first copies.
-pub type Labeler { matching: read Matching, batch: Size = 0 }
+// Finds new lines' partners, and old lines' labels, which are the positions of their first copies.
+// It remembers where it last looked.
+pub type Labeler { matching: read Matching, batch: Size = 0, new_batch: Size = 0, span: Int = 0 }
 
 pub fn Matching.labeler(self) -> Labeler { Labeler { matching: self } }
 
@@ -262,28 +261,29 @@ pub inline fn Labeler.are_equal(edit self, a: Int, b: Int) -> Bool {
   a == b or (@matching.repeated.has(a) and @label(a) == @label(b))
 }
 
-// Returns the span that a new line is in, or none if it's unmatched.
-pub fn Matching.span_of(self, line: Int) -> Run? {
-  var batch: Size = 0
-  place = @after.seek(line, edit batch)
-  index = @spans[batch].find(place)
-  if @spans[batch].kind(index) is :unmatched { return none }
-  run = @spans[batch].run(index)
-  Run { ..run, new_at: @after.firsts[batch] + run.new_at }
+// Returns the span that a new line is in, and whether it's matched.
+pub inline fn Labeler.span_of(edit self, line: Int) -> (Run, Bool) {
+  place = @seek(line)
+  spans = @matching.spans[@new_batch]
+  run = spans.run(@span)
+  (Run { ..run, new_at: run.new_at + line - place }, spans.kind(@span) is not :unmatched)
 }
 
 // Fills in an equal old line, or `no_line`, for each new line from `at` on.
-pub fn Matching.find_partners(self, at: Int, edit partners: [Int]) {
-  var done = 0, batch: Size = 0
+pub fn Labeler.find_partners(edit self, at: Int, edit partners: [Int]) {
+  var done = 0
   while done < partners.size {
-    var place = @after.seek(at + done, edit batch)
-    spans = @spans[batch]
-    var index = spans.find(place)
-    while done < partners.size and index < spans.size() {
-      (run, is_matched) = (spans.run(index), spans.kind(index) is not :unmatched)
-      partners[done] = if is_matched { run.old_at + place - run.new_at } else { no_line }
-      (done, place) = (done + 1, place + 1)
-      index += Int(place == run.new_end())
-    }
+    place = @seek(at + done)
+    spans = @matching.spans[@new_batch]
+    edit part = partners[done..].first_items(spans.count - place)
+    @span = spans.find_partners(@span, place, edit part)
+    done += part.size
   }
+}
+
+// Moves to a new line's span, and returns the line's position in its batch.
+inline fn Labeler.seek(edit self, line: Int) -> Int {
+  place = @matching.after.seek(line, edit @new_batch)
+  @span = @matching.spans[@new_batch].find(place, @span)
+  place
 }

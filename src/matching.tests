@@ -21,7 +21,7 @@ test "with nothing presumed, it's exact, even if all lines have one hash" (
     expect found.repeated.has(at) == (counts.0 > 1 or counts.1 > 1)
   }
 
-  found.find_partners(0, edit partners)
+  labeler.find_partners(0, edit partners)
   for at, line in new_lines {
     expect labeler.label(partners[at]) == (old_lines.find(line) else no_line)
   }

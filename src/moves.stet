@@ -12,7 +12,8 @@ import ./changes { Change }
 import ./hashing
 import ./labels
 import ./lists
-import ./matching { Labeler, Matching, no_line }
+import ./matching { Labeler, Matching }
+import ./spans { no_line }
 
 // Fewer lines than this often match by chance.
 pub const min_block = 3
@@ -61,8 +62,9 @@ fn added_windows(lines: Matching, all: [Change], batch: Int) -> Added {
     if change.new_at >= limit { break }
     (at, end) = (max(change.new_at, first), min(change.new_end, limit + min_block - 1))
     partners.grow_to(end - at, no_line)
-    lines.find_partners(at, edit partners[..end - at])
+    labeler.find_partners(at, edit partners[..end - at])
     for i in 0..=end - at - min_block {
+      lines.repeated.prefetch(partners.get(i + 16) else 0)
       found.add(lines, edit labeler, at + i, [partners[i], partners[i + 1], partners[i + 2]])
     }
   }
@@ -162,7 +164,6 @@ inline fn CommonWindows.try_window(
 
 // A line is free if it's changed and isn't in a block yet. `span` is the last one that was needed.
 type Blocks {
-  lines: read Matching,
   labeler: Labeler,
   free_old: Bits,
   free_new: Bits,
@@ -177,7 +178,7 @@ fn Blocks.new(lines: Matching, all: [Change]) -> Blocks {
     free_new.add_range(change.new_at, change.new_end)
   }
 
-  Blocks { lines, labeler: lines.labeler(), free_old, free_new }
+  Blocks { labeler: lines.labeler(), free_old, free_new }
 }
 
 inline fn is_window_in(free: Bits, at: Int) -> Bool {
@@ -195,7 +196,11 @@ inline fn Blocks.can_pair(edit self, removed: Int, added: Int) -> Bool {
     return false
   }
 
-  if not @span.new_at <= added < @span.new_end() { @span = @lines.span_of(added) else return false }
+  if not @span.new_at <= added < @span.new_end() {
+    (span, true) = @labeler.span_of(added) else return false
+    @span = span
+  }
+
   @labeler.are_equal(removed, @span.old_at + added - @span.new_at)
 }
 

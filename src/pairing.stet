@@ -99,6 +99,10 @@ inline fn Table.slot(self, entry: u64) -> Int {
   slot
 }
 
+inline fn Table.prefetch(self, entries: [u64], index: Int) {
+  @slots.prefetch(hashed.key(entries.get(index + 12) else 0) & (@slots.size - 1))
+}
+
 fn search(before: [Hashed], after: [Hashed], shard: Int, taken: Bits, min_pairs: Size) -> Found {
   var found = Found {}
   olds = gather(before, shard)
@@ -111,6 +115,7 @@ fn search(before: [Hashed], after: [Hashed], shard: Int, taken: Bits, min_pairs:
   // For each slot's number, how many other lines have its key, as far as 2.
   var others = List.filled(olds.entries.size + 1, u8(0))
   for i, entry in olds.entries {
+    table.prefetch(olds.entries, i)
     slot = table.slot(entry)
     first = table.slots[slot]
     if first == 0 {
@@ -122,14 +127,22 @@ fn search(before: [Hashed], after: [Hashed], shard: Int, taken: Bits, min_pairs:
   }
 
   news = gather(after, shard)
-  firsts = news.entries.map(entry => table.slots[table.slot(entry)])
+  firsts = List.filled_by(news.entries.size, i => {
+    table.prefetch(news.entries, i)
+    table.slots[table.slot(news.entries[i])]
+  })
+
   for first in firsts {
-    if first != 0 {
-      others[first] = min(others[first] + 1 + u8(Int(taken.has(olds.line(Int(first) - 1)))), 2)
-    }
+    if first != 0 { others[first] = min(others[first] + 1, 2) }
   }
 
-  pair_count = firsts.count(first => others[first] == 1)
+  // In this order, `taken` is read from start to end.
+  var pair_count = 0
+  for i, edit count in others[1..] {
+    if count != 1 { continue }
+    if taken.has(olds.line(i)) { count = 2 } else { pair_count += 1 }
+  }
+
   presumes = pair_count >= min_pairs
   if presumes { found.pairs.reserve_exact(pair_count) }
   var at = 0

@@ -66,10 +66,12 @@ pub type Window {
   end: Int = 0,
 }
 
-// It reads at least `min_read` bytes at a time, since a shorter read takes nearly as long.
-pub fn Window.new(source: Source, min_read: Size = 1 << 13) -> Window {
-  Window { source, min_read }
-}
+// A call of the system takes about as long as copying this many bytes. So while reads are closer
+// together than that, it reads further and further ahead.
+const max_skipped = 1 << 13
+const max_read_ahead = 1 << 17
+
+pub fn Window.new(source: Source, min_read: Size = 0) -> Window { Window { source, min_read } }
 
 // Returns the bytes from `at`, as far as `end` or further.
 pub inline fn Window.reaching(edit self, at: Int, end: Int) -> edit [u8] fails io.Error {
@@ -84,7 +86,9 @@ pub inline fn Window.read(edit self, at: Int, end: Int) -> edit [u8] fails io.Er
 pub fn Window.nothing(edit self) -> edit [u8] { @buffer[..0] }
 
 fn Window.load(edit self, at: Int, end: Int) {
-  size = max(end, min(at + @min_read, @source.size())) - at
+  is_dense = @at < @end and @at <= at < @end + max_skipped
+  ahead = max(@min_read, if is_dense { min(2 * (@end - @at), max_read_ahead) } else { 0 })
+  size = max(end, min(at + ahead, @source.size())) - at
   @buffer.grow_to(size, 0)
   edit into = @buffer[..size]
   match @source {

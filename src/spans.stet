@@ -2,6 +2,9 @@
 import ./anchors { Run }
 import ./tuning { batch_bits }
 
+// The partner, and the label, of a new line that isn't in the old file.
+pub const no_line = -1
+
 pub type Kind =
   | unmatched  // no equal old lines are known
   | compared   // the bytes were found to agree
@@ -29,9 +32,31 @@ pub inline fn Spans.run(self, index: Int) -> Run {
   Run { old_at: @packed[index] >> old_shift, new_at, size: end - new_at }
 }
 
-// Returns the index of the span that has this line of the batch.
-pub fn Spans.find(self, line: Int) -> Int {
+// Returns the old position of a span that will soon be reached, for a prefetch.
+pub inline fn Spans.upcoming_line(self, index: Int) -> Int {
+  (@packed.get(index + 16) else 0) >> old_shift
+}
+
+// Returns the index of the span that has this line of the batch. It's often soon after `guess`.
+pub inline fn Spans.find(self, line: Int, guess: Int) -> Int {
+  for index in guess..min(guess + 8, @packed.size) {
+    if @run(index).new_at <= line < @run(index).new_end() { return index }
+  }
+
   @packed.partition_point(span => span & position_mask <= line) - 1
+}
+
+// Fills in the partners of the lines from `at` on, which is in span `first`. Returns the last span
+// that it used.
+pub fn Spans.find_partners(self, first: Int, at: Int, edit partners: [Int]) -> Int {
+  var index = first
+  for i, edit partner in partners {
+    if at + i == @run(index).new_end() { index += 1 }
+    run = @run(index)
+    partner = if @kind(index) is :unmatched { no_line } else { run.old_at + at + i - run.new_at }
+  }
+
+  index
 }
 
 // Adds lines to the end, joining them to the last span if they continue it.
@@ -46,10 +71,10 @@ pub inline fn Spans.add(edit self, kind: Kind, old_at: Int, lines: Int) {
   @count += lines
 }
 
-// Matches the unmatched lines, which have an item each in `partners`. A negative one means none.
+// Matches the unmatched lines, which have an item each in `partners`.
 pub fn Spans.with_partners(self, partners: [Int]) -> Spans {
   var result = Spans {}, rest = partners
-  result.packed.reserve_exact(@packed.size + partners.count(partner => partner >= 0))
+  result.packed.reserve_exact(@packed.size + partners.count(partner => partner != no_line))
   for index in 0..@packed.size {
     run = @run(index)
     if @kind(index) is not :unmatched {
@@ -58,7 +83,11 @@ pub fn Spans.with_partners(self, partners: [Int]) -> Spans {
     }
 
     for partner in rest[..run.size] {
-      if partner < 0 { result.add(:unmatched, 0, 1) } else { result.add(:presumed, partner, 1) }
+      if partner == no_line {
+        result.add(:unmatched, 0, 1)
+      } else {
+        result.add(:presumed, partner, 1)
+      }
     }
 
     rest = rest[run.size..]
