@@ -88,7 +88,7 @@ fn outline(report: Source, from_byte: Int, limit: Int, part_lines: Int) -> Outli
   start = scanning.first_line_start(edit window, from_byte, limit)
   if start == limit { return none }
   end = scanning.first_line_start(edit window, limit, report.size())
-  outline_text(window.read(start, end), start, part_lines)
+  outline_text(report.read(start, end), start, part_lines)
 }
 
 simd fn outline_text(text: [u8], start: Int, part_lines: Int) -> Outline {

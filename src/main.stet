@@ -96,13 +96,7 @@ fn try_saving(old_file: Source, report_file: Source, path: Path) -> Bool {
   {
     if io.stat(path) is some(stat) and stat.kind is not :file { return false }
     file_changes.save_by_writer(path, (edit writer) => {
-      writer = rebuild.draft(
-        old_file,
-        report_file,
-        Tuning {},
-        writer.take(),
-        (edit to, made) => to.add(made),
-      )
+      rebuild.draft(old_file, report_file, Tuning {}, made => writer.add(made))
       is_accepted = true
     })
   } catch e {

@@ -4,12 +4,13 @@
 // anything else, and leaves `patch.apply` to say what's wrong.
 import cores
 import io
+import parallel
 import xxh
 import ./checksum
 import ./cuts { Cutter, Part, Unfit }
 import ./parts
 import ./report
-import ./scanning { Scanned }
+import ./scanning { Excerpt, Scanned }
 import ./source { Source, Window }
 import ./tuning { Tuning }
 
@@ -17,24 +18,69 @@ import ./tuning { Tuning }
 // So the disk soon has something to write, and stays busy while the next round is read.
 const first_round_share = 64
 
+const group_parts = 16
+
 // Passes the new file to `add` as it's made. It's only right if this then returns, so a caller has
 // to be able to throw it away.
-pub fn draft<S: Owned>(
+//
+// A save only sends bytes to the disk early if it's written to outside `cores.map` and its kin. So
+// reading takes turns with writing, and the rest of the work goes on beside the writing.
+pub fn draft(
   old_file: Source,
   report_file: Source,
   tuning: Tuning,
-  take output: S,
-  add: concurrent fn(edit S, [u8]) fails io.Error,
-) -> S {
-  run(old_file, report_file, tuning, output, add).1
+  add: nonblocking fn([u8]) fails io.Error,
+) {
+  var inputs = Inputs.new(old_file, report_file, tuning), sums = checksum.Sums.of_whole_file()
+  while inputs.next_round() is some(round) {
+    var made = List<List<u8>>()
+    for first in 0..round.size + group_parts by group_parts {
+      group = round[min(first, round.size)..].first_items(group_parts)
+      texts = cores.map(group, part => inputs.read(part))
+      made = parallel.both_complete(
+        () => {
+          for piece in made { add(piece) }
+        },
+        () => parallel.both_complete(
+          () => parallel.map(texts, text => text.apply()),
+          () => {
+            for piece in made { sums.add(piece) }
+          },
+        ).0,
+      ).1
+    }
+  }
+
+  inputs.check_sums(edit sums)
 }
 
 // A report that's known to give the right file. `sums` has the hash of what each part made.
-pub type Checked { old_lines: Scanned, report_file: read Source, sums: List<(Part, u64)> }
+pub type Checked { inputs: Inputs, sums: List<(Part, u64)> }
 
 // Makes the new file without keeping any of it, to see that it has the report's checksum.
 pub fn check(old_file: Source, report_file: Source, tuning: Tuning) -> Checked {
-  run(old_file, report_file, tuning, false, (edit _, _) => {}).0
+  from old_file, report_file
+
+  var inputs = Inputs.new(old_file, report_file, tuning)
+  var sums = (checksum.Sums.of_whole_file(), List<(Part, u64)>())
+  while inputs.next_round() is some(round) {
+    sums = cores.fold(
+      round,
+      :in_order,
+      sums,
+      part => {
+        made = inputs.read(part).apply()
+        ((part, xxh.xxh64(made)), made)
+      },
+      (edit so_far, take (part_sum, made)) => {
+        so_far.0.add(made)
+        so_far.1.push(part_sum)
+      },
+    )
+  }
+
+  inputs.check_sums(edit sums.0)
+  Checked { inputs, sums: sums.1 }
 }
 
 // Makes the new file again. A part that comes out differently isn't passed on.
@@ -60,71 +106,71 @@ pub fn Checked.write_here(self, add: fn([u8]) fails io.Error) {
 }
 
 fn Checked.remake(self, part: Part, sum: u64) -> List<u8> {
-  made = make(@old_lines, @report_file, part)
+  made = @inputs.read(part).apply()
   if xxh.xxh64(made) != sum { fail Unfit {} }
   made
 }
 
-fn make(old_lines: Scanned, report_file: Source, part: Part) -> List<u8> {
-  (start, end) = (part.start, part.end)
-  var window = Window.new(report_file), reader = old_lines.reader()
-  hunks = window.read(start.report_at, end.report_at)
-  ends_report = end.report_at == report_file.size()
-  parts.apply(part, reader.text(start.old_line, end.old_line), hunks, ends_report)
+type Inputs {
+  old_lines: Scanned,
+  report_file: read Source,
+  heading: Heading,
+  cutter: Cutter,
+  tuning: Tuning,
+  rounds: Int = 0,
 }
 
-type Progress<S> { output: S, new_sums: checksum.Sums, part_sums: List<(Part, u64)> = [] }
+fn Inputs.new(old_file: Source, report_file: Source, tuning: Tuning) -> Inputs {
+  from old_file, report_file
 
-fn run<S: Owned>(
-  old_file: Source,
-  report_file: Source,
-  tuning: Tuning,
-  take output: S,
-  add: concurrent fn(edit S, [u8]) fails io.Error,
-) -> (Checked, S) {
   heading = read_heading(report_file)
-  var old_lines = Scanned.new(old_file)
-  var cutter = Cutter.new(report_file, heading.size, tuning.job_bytes)
-  var progress = Progress { output, new_sums: checksum.Sums.of_whole_file() }
-  var shares = 1, is_done = false
-  while not is_done {
-    old_bytes = round_bytes(old_file, shares, tuning)
-    old_lines.read_more(old_bytes.ceil_div(tuning.batch_bytes).round_up(cores.count()), tuning)
-    part_lines = old_lines.lines_in(tuning.job_bytes)
-    cutter.skim(round_bytes(report_file, shares, tuning), part_lines)
-    progress = cores.fold(
-      cutter.take_parts(old_lines.count(), part_lines),
-      :in_order,
-      progress,
-      part => {
-        made = make(old_lines, report_file, part)
-        ((part, xxh.xxh64(made)), made)
-      },
-      (edit so_far, take (part_sum, made)) => {
-        so_far.part_sums.push(part_sum)
-        so_far.new_sums.add(made)
-        add(edit so_far.output, made)
-      },
-    )
-    is_done = cutter.has_skimmed_all() and old_lines.unread(tuning).is_empty()
-    shares *= 2
+  cutter = Cutter.new(report_file, heading.size, tuning.job_bytes)
+  Inputs { old_lines: Scanned.new(old_file), report_file, heading, cutter, tuning }
+}
+
+// Looks through more of both files, and returns the parts that can now be applied.
+fn Inputs.next_round(edit self) -> List<Part>? {
+  if @rounds > 0 and @cutter.has_skimmed_all() and @old_lines.unread(@tuning).is_empty() {
+    return none
   }
 
-  new_size = progress.new_sums.at
-  new_line = checksum.line_of_sums(checksum.new_prefix, new_size, progress.new_sums.finish())
-  if (cutter.taken.report_at, cutter.taken.old_line) != (report_file.size(), old_lines.count())
-      or (cutter.taken.old_left, cutter.taken.new_left) != (0, 0)
-      or heading.old_line != old_lines.checksum_line(checksum.old_prefix).bytes
-      or heading.new_line != new_line.bytes {
+  batches = @round_bytes(@old_lines.source).ceil_div(@tuning.batch_bytes)
+  @old_lines.read_more(batches.round_up(cores.count()), @tuning)
+  part_lines = @old_lines.lines_in(@tuning.job_bytes)
+  @cutter.skim(@round_bytes(@report_file), part_lines)
+  @rounds += 1
+  @cutter.take_parts(@old_lines.count(), part_lines)
+}
+
+fn Inputs.round_bytes(self, file: Source) -> Size {
+  max(file.size().ceil_div(first_round_share) << @rounds, @tuning.batch_bytes)
+}
+
+// Fails unless the parts covered both files, and the checksums are the report's.
+fn Inputs.check_sums(self, edit made: checksum.Sums) {
+  new_line = checksum.line_of_sums(checksum.new_prefix, made.at, made.finish())
+  end = @cutter.taken
+  if (end.report_at, end.old_line) != (@report_file.size(), @old_lines.count())
+      or (end.old_left, end.new_left) != (0, 0)
+      or @heading.old_line != @old_lines.checksum_line(checksum.old_prefix).bytes
+      or @heading.new_line != new_line.bytes {
     fail Unfit {}
   }
-
-  (Checked { old_lines, report_file, sums: take progress.part_sums }, take progress.output)
 }
 
-fn round_bytes(file: Source, shares: Int, tuning: Tuning) -> Size {
-  max(file.size().ceil_div(first_round_share) * shares, tuning.batch_bytes)
+type PartText { part: Part, old_text: Excerpt, hunks: List<u8>, ends_report: Bool }
+
+fn Inputs.read(self, part: Part) -> PartText {
+  (start, end) = (part.start, part.end)
+  PartText {
+    part,
+    old_text: @old_lines.excerpt(start.old_line, end.old_line),
+    hunks: @report_file.read(start.report_at, end.report_at),
+    ends_report: end.report_at == @report_file.size(),
+  }
 }
+
+fn PartText.apply(self) -> List<u8> { parts.apply(@part, @old_text.text(), @hunks, @ends_report) }
 
 // The lines before a report's first hunk, which take up `size` bytes.
 type Heading { old_line: List<u8>, new_line: List<u8>, size: Int }

@@ -8,15 +8,9 @@ with Fs, Disk, FileInfo, FileControl = FakeDisk.new()
 
 fn rebuilt(before: [u8], text: [u8], tuning: Tuning) -> List<u8>? {
   (old_file, report_file) = (Source.held(copy before), Source.held(copy text))
-  draft(
-    old_file,
-    report_file,
-    tuning,
-    List<u8>(),
-    (edit all, made) => all.extend(made),
-  ) catch Unfit(_) {
-    return none
-  }
+  var all = List<u8>()
+  draft(old_file, report_file, tuning, made => all.extend(made)) catch Unfit(_) { return none }
+  all
 }
 
 test "a report is drafted, or checked and then written" (

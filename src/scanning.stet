@@ -158,6 +158,22 @@ pub fn LineReader.text(edit self, first: Int, end: Int) -> edit [u8] fails io.Er
   text[..size_of_lines(text, end - first)]
 }
 
+// Some lines' text, within the bytes that were read for it.
+pub type Excerpt { bytes: List<u8> = [], start: Size = 0, end: Size = 0 }
+
+pub fn Excerpt.text(self) -> [u8] { @bytes[@start..@end] }
+
+pub fn Scanned.excerpt(self, first: Int, end: Int) -> Excerpt {
+  if first == end { return Excerpt {} }
+  var reader = @reader()
+  (at, limit, skipped) = reader.locate(first, end)
+  bytes = @source.read(at, limit)
+  start = size_of_lines(bytes, skipped)
+  (last_at, _, before_last) = reader.locate(end - 1, end)
+  size = last_at - at + size_of_lines(bytes[last_at - at..], before_last + 1)
+  Excerpt { bytes, start: min(start, size), end: size }
+}
+
 // Returns the position in the file of the byte after a line.
 pub fn LineReader.end_of(edit self, line: Int) -> Int {
   (start, limit, skipped) = @locate(line, line + 1)

@@ -42,6 +42,13 @@ pub fn Source.size(self) -> Size {
   }
 }
 
+pub fn Source.read(self, at: Int, end: Int) -> List<u8> {
+  match self {
+    :held(bytes) => copy bytes[at..end]
+    :on_disk(disk) => disk.file.read_exact(at, end - at) else fail disk.file.error(:changed)
+  }
+}
+
 pub fn Source.into_bytes(take self) -> List<u8> {
   match take self {
     :held(bytes) => bytes
