@@ -107,20 +107,26 @@ inline fn needs_search(lines: Matching, gap: Change) -> Bool {
   lines.repeated.first_in(gap.old_at, gap.old_end) < gap.old_end and gap.added() > 0
 }
 
-const group_gaps = 1 << 8
+const chunk_labels = 1 << 12
 
 // Labels just the gaps' lines, as if there were one line between each gap and the next.
 fn solve(lines: Matching, all: [Change], tuning: Tuning) -> List<Change> {
   old_starts = running_totals(all, gap => gap.removed() + 1)
   new_starts = running_totals(all, gap => gap.added() + 1)
   var before = List.filled(old_starts[all.size], 0), after = List.filled(new_starts[all.size], 0)
-  groups = List.filled_by(all.size.ceil_div(group_gaps) + 1, k => min(k * group_gaps, all.size))
-  parallel.parts(edit before, groups.map(k => old_starts[k]), (k, edit labels) => {
-    label_removed(lines, all[groups[k]..groups[k + 1]], edit labels)
+  before.parallel_chunks(chunk_labels, (first, edit chunk) => {
+    var labeler = lines.labeler()
+    each_gap_in(old_starts, first, edit chunk, (k, skipped, edit labels) => {
+      for i, edit label in labels { label = labeler.label(all[k].old_at + skipped + i) }
+    })
   })
 
-  parallel.parts(edit after, groups.map(k => new_starts[k]), (k, edit labels) => {
-    label_added(lines, all[groups[k]..groups[k + 1]], edit labels)
+  after.parallel_chunks(chunk_labels, (first, edit chunk) => {
+    var labeler = lines.labeler()
+    each_gap_in(new_starts, first, edit chunk, (k, skipped, edit labels) => {
+      labeler.find_partners(all[k].new_at + skipped, edit labels)
+      for edit label in labels { label = labeler.label(label) }
+    })
   })
 
   packed = List.filled_by(all.size, k => all[k].moved_to(old_starts[k], new_starts[k]))
@@ -134,21 +140,19 @@ fn solve(lines: Matching, all: [Change], tuning: Tuning) -> List<Change> {
   found
 }
 
-fn label_removed(lines: Matching, all: [Change], edit labels: [Int]) {
-  var labeler = lines.labeler(), at = 0
-  for gap in all {
-    for i in 0..gap.removed() { labels[at + i] = labeler.label(gap.old_at + i) }
-    at += gap.removed() + 1
-  }
-}
-
-fn label_added(lines: Matching, all: [Change], edit labels: [Int]) {
-  var labeler = lines.labeler(), at = 0
-  for gap in all {
-    edit part = labels[at..at + gap.added()]
-    labeler.find_partners(gap.new_at, edit part)
-    for edit label in part { label = labeler.label(label) }
-    at += gap.added() + 1
+// Visits each gap's part of the chunk that begins at `first`, with the gap's number and how many of
+// its lines come before that part.
+inline fn each_gap_in(
+  starts: [Int],
+  first: Int,
+  edit chunk: [Int],
+  visit: fn(Int, Int, edit [Int]),
+) {
+  var k = starts.partition_point(start => start <= first) - 1
+  while starts[k] < first + chunk.size {
+    (at, end) = (max(starts[k], first), min(starts[k + 1] - 1, first + chunk.size))
+    visit(k, at - starts[k], edit chunk[at - first..end - first])
+    k += 1
   }
 }
 

@@ -2,6 +2,7 @@ import system { Disk, FakeDisk, Fs }
 import unix { FileControl, FileInfo }
 import ./plain { SmallSizes }
 import ./plain_diff { Pair }
+import ./reports
 import ./source { Source }
 
 with Fs, Disk, FileInfo, FileControl = FakeDisk.new()
@@ -13,5 +14,13 @@ test "the changes are the plain version's" (pair: Pair, sizes: SmallSizes) {
   tuning = sizes.tuning().presuming_nothing()
   found = find_changes(matching.read(old_file, new_file, tuning).0, tuning)
   plain.expect_to_rebuild(before, after, found)
+  expect found == plain_diff.changes_between(before, after)
+}
+
+test "so are those of a gap whose labels take several chunks" {
+  before = List.filled_by(2 * chunk_labels + 9, i => if i == 50 { 7 } else { i * i % 11 % 3 })
+  after = [1] + before[..5000] + before[5003..]
+  (old_file, new_file) = (reports.file_of(before), reports.file_of(after))
+  found = find_changes(matching.read(old_file, new_file, Tuning {}).0, Tuning {})
   expect found == plain_diff.changes_between(before, after)
 }

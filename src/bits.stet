@@ -1,4 +1,6 @@
 // A bit for each line of a file. Unlike lib/bitset's, every search stops at the end of a range.
+import ./lists
+
 pub type Bits { words: List<u64> }
 
 pub fn Bits.new(lines: Size) -> Bits { Bits { words: List.filled(lines / 64 + 1, u64(0)) } }
@@ -97,6 +99,18 @@ pub inline fn Bits.last_before(self, end: Int) -> Int {
   }
 }
 
+// Bits that can quickly say how many of them come before a line.
+pub type Ranked { bits: Bits, before_word: List<Int> }
+
+pub fn Ranked.new(take bits: Bits) -> Ranked {
+  Ranked { before_word: lists.running_totals(bits.words, word => word.count_ones()), bits }
+}
+
+// Returns none if the line isn't one of them.
+pub inline fn Ranked.rank(self, line: Int) -> Int? {
+  if @bits.has(line) { @before_word[line >> 6] + @bits.count_in(line & ~63, line) } else { none }
+}
+
 test "it agrees with a list of counts" (ranges: List<(u8, u8)>, asked: (u8, u8), mask: u64) {
   var bits = Bits.new(400), again = Bits.new(400), counts = List.filled(400, 0)
   bits.add_mask(asked.1, mask)
@@ -118,6 +132,7 @@ test "it agrees with a list of counts" (ranges: List<(u8, u8)>, asked: (u8, u8),
     expect bits.last_before(end) == last
   }
 
+  expect Ranked.new(bits).rank(at) == bits.list().find(at)
   bits.remove_range(at, end)
   expect bits.count_in(0, 400) == (counts[..at] + counts[end..]).count(n => n > 0)
 }

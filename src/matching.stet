@@ -2,7 +2,7 @@
 import cores
 import parallel
 import ./anchors { Run }
-import ./bits { Bits }
+import ./bits { Bits, Ranked }
 import ./following { Follower, Landmarks }
 import ./hashed { Copies, Hashed }
 import ./hashing { LineHasher }
@@ -45,10 +45,15 @@ pub fn read(old_file: Source, new_file: Source, tuning: Tuning) -> (Matching, Sc
   found = label_lines(before, old_lines, news.file, news.lines_at(new_places), tuning.seed)
     .map(label => old_lines.get(label) else no_line)
   spans = news.match_rest(new_places, found[old_lines.size..])
-  first_copies = FirstCopies.new(before, old_copies, old_lines, copy found[..old_lines.size])
+  first_copies = FirstCopies.new(
+    before,
+    old_copies,
+    Ranked.new(take suspects.before),
+    copy found[..old_lines.size],
+  )
 
   var (unique, repeated) = matched_lines(spans, before.count())
-  repeated.add_all(first_copies.repeated(before))
+  repeated.add_all(first_copies.repeated(before, old_lines))
   unique.remove_all(repeated)
   lines = Matching {
     before: before.lines,
@@ -198,14 +203,14 @@ inline fn line_in(groups: [Group], index: Int) -> [u8] {
 type FirstCopies {
   copies: List<Copies>,
   of_common: List<List<Int>> = [],
-  suspects: List<Int>,
+  suspects: Ranked,
   of_suspects: List<Int>,
 }
 
 fn FirstCopies.new(
   file: Scanned,
   take copies: List<Copies>,
-  take suspects: List<Int>,
+  take suspects: Ranked,
   take of_suspects: List<Int>,
 ) -> FirstCopies {
   var result = FirstCopies { copies, suspects, of_suspects }
@@ -216,13 +221,12 @@ fn FirstCopies.new(
   result
 }
 
-fn FirstCopies.of_suspect(self, line: Int) -> Int {
-  index = count_below(@suspects, line)
-  if @suspects.get(index) == line { @of_suspects[index] } else { line }
+inline fn FirstCopies.of_suspect(self, line: Int) -> Int {
+  if @suspects.rank(line) is some(index) { @of_suspects[index] } else { line }
 }
 
 // Returns the lines that have a copy in the old file.
-fn FirstCopies.repeated(self, file: Scanned) -> Bits {
+fn FirstCopies.repeated(self, file: Scanned, suspect_lines: [Int]) -> Bits {
   var lines = parallel.fold(
     @copies.size,
     bit_parts,
@@ -230,7 +234,7 @@ fn FirstCopies.repeated(self, file: Scanned) -> Bits {
     (edit sum, k) => @copies[k].add_to(edit sum, file.lines.firsts[k]),
     (edit sum, take later) => sum.add_all(later),
   )
-  for i, line in @suspects {
+  for i, line in suspect_lines {
     if @of_suspects[i] != line {
       lines.add(line)
       lines.add(@of_suspects[i])

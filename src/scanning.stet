@@ -33,8 +33,11 @@ pub fn scan(source: Source, number: Size, tuning: Tuning, visit: fn([u8]) fails 
     if batch.end <= sums.at < batch.end + text.size { sums.add(text[sums.at - batch.end..]) }
     batch.add(text)
     visit(text)
-    wanted = min(tuning.chunk_bytes, limit - batch.end + usual_line_bytes)
-    reach = if text.is_empty() { 2 * reach } else { wanted }
+    reach = if text.is_empty() {
+      first_line_start(edit window, batch.end + reach, source.size()) - batch.end
+    } else {
+      min(tuning.chunk_bytes, limit - batch.end + usual_line_bytes)
+    }
   }
 
   while sums.at < sums.end {
