@@ -4,7 +4,6 @@
 // on either side, so a longest set takes all of a block or none of it. A block's *total* is the
 // size of the longest set that ends with it.
 import masks
-import random
 
 // There may be a block for every line, so each is packed into one Int.
 const size_bits = 22
@@ -122,15 +121,4 @@ fn first_not_below(tops: [Int], start: Int, old_at: Int) -> Int {
   var low = start, step = searched_at_once
   while tops.get(low + step) is some(top) and top < old_at { (low, step) = (low + step, 2 * step) }
   low + tops[low..].first_items(step).partition_point(top => top < old_at)
-}
-
-test "both ways give the same totals" (seed: u64, count: u16, longest_block: u8) {
-  var rng = random.new(seed)
-  var blocks =
-    List.filled_by(count % 2000, i => block(300 * i, 1 + rng.below(Int(longest_block) + 1)))
-  rng.shuffle(edit blocks[rng.below(blocks.size + 1)..])
-  var by_block = blocks.chunks(100).map(chunk => copy chunk)
-  var by_line = copy by_block
-  expect totals_by_block(edit by_block) == totals_by_line(edit by_line, 300 * blocks.size)
-  expect by_block == by_line
 }

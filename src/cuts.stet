@@ -186,6 +186,6 @@ fn Cutter.cut_kept_lines(
 }
 
 fn Cutter.cut_at(edit self, end: Cut, edit parts: List<Part>) {
-  if end.old_line < @taken.old_line { fail Unfit {} }
+  if end.old_line < @taken.old_line or end.report_at < @taken.report_at { fail Unfit {} }
   parts.push(Part { start: replace(edit @taken, end), end })
 }

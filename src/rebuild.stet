@@ -18,6 +18,7 @@ import ./tuning { Tuning }
 // So the disk soon has something to write, and stays busy while the next round is read.
 const first_round_share = 64
 
+// How many parts a draft reads between its writes.
 const group_parts = 16
 
 // Passes the new file to `add` as it's made. It's only right if this then returns, so a caller has
@@ -41,17 +42,25 @@ pub fn draft(
         () => {
           for piece in made { add(piece) }
         },
-        () => parallel.both_complete(
-          () => parallel.map(texts, text => text.apply()),
-          () => {
-            for piece in made { sums.add(piece) }
-          },
-        ).0,
+        () => apply_while_hashing(texts, made, edit sums),
       ).1
     }
   }
 
   inputs.check_sums(edit sums)
+}
+
+fn apply_while_hashing(
+  texts: [PartText],
+  earlier: [List<u8>],
+  edit sums: checksum.Sums,
+) -> List<List<u8>> {
+  parallel.both_complete(
+    () => parallel.map(texts, text => text.apply()),
+    () => {
+      for piece in earlier { sums.add(piece) }
+    },
+  ).0
 }
 
 // A report that's known to give the right file. `sums` has the hash of what each part made.
@@ -124,6 +133,7 @@ fn Inputs.new(old_file: Source, report_file: Source, tuning: Tuning) -> Inputs {
   from old_file, report_file
 
   heading = read_heading(report_file)
+  if not heading.old_line.starts_with("{checksum.old_prefix}{old_file.size()} ") { fail Unfit {} }
   cutter = Cutter.new(report_file, heading.size, tuning.job_bytes)
   Inputs { old_lines: Scanned.new(old_file), report_file, heading, cutter, tuning }
 }

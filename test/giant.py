@@ -52,6 +52,8 @@ def check(name, old, new, most_changed=None):
 
     apply_time = run(["apply", "old", "report"], "rebuilt", 0)
     assert filecmp.cmp("new", "rebuilt", shallow=False), f"{name}: the new file wasn't rebuilt"
+    run(["apply", "old", "report", "--out", "saved"], "printed", 0)
+    assert filecmp.cmp("new", "saved", shallow=False), f"{name}: the new file wasn't saved"
     with open("report", "rb") as file:
         report = file.readlines()
     changed = sum(line[0] in b"+-" for line in report) - 2
@@ -78,8 +80,25 @@ if shutil.which("patch"):
     subprocess.run(["patch", "--silent", "--fuzz=0", "-o", "patched", "old", "report"], check=True)
     assert filecmp.cmp("new", "patched", shallow=False)
 
+# Only the checksum can show this damage, so it's found after all of the new file has been made.
+last_added = max(i for i, line in enumerate(report) if line.startswith(b"+new"))
+with open("damaged", "wb") as file:
+    file.write(b"".join(report[:last_added] + [b"+other\n"] + report[last_added + 1 :]))
+names = sorted(os.listdir())
+for options in [[], ["--out", "saved"], ["--out", "unused"]]:
+    run(["apply", "old", "damaged"] + options, "printed", 2)
+    assert os.path.getsize("printed") == 0 and sorted(os.listdir()) == names
+    assert filecmp.cmp("new", "saved", shallow=False)
+
+# The old file is still being read while its replacement is written.
+run(["apply", "old", "report", "--out", "old"], "printed", 0)
+assert filecmp.cmp("new", "old", shallow=False)
+
 check("many small gaps", rows, with_edits(rows, LINES // 10, new_row), 3 * (LINES // 10))
 check("shuffled", rows, rng.sample(rows, LINES))
+
+twice = rows[: LINES // 2] * 2
+check("each row twice", twice, with_edits(twice, EDITS, new_row))
 
 # Each section repeats the same lines, so it's a large gap that has to be divided again.
 sections = [[b"section %d\n" % i] + rows[:5000] for i in range(LINES // 5000)]
