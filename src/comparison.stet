@@ -33,6 +33,7 @@ pub fn Comparison.new(old_file: Source, new_file: Source, tuning: Tuning) -> Com
 
 fn attempt(old_file: Source, new_file: Source, tuning: Tuning) -> Comparison? {
   from old_file, new_file
+  claim if succeeds and result is not none { verify.Files.confirm returned true }
 
   (lines, before, after) = matching.read(old_file, new_file, tuning)
   changes = anchoring.find_changes(lines, tuning)

@@ -32,6 +32,8 @@ pub fn draft(
   tuning: Tuning,
   add: nonblocking fn([u8]) fails io.Error,
 ) {
+  claim if succeeds { Inputs.check_sums returned _ }
+
   var inputs = Inputs.new(old_file, report_file, tuning), sums = checksum.Sums.of_whole_file()
   while inputs.next_round() is some(round) {
     var made = List<List<u8>>()
@@ -69,6 +71,7 @@ pub type Checked { inputs: Inputs, sums: List<(Part, u64)> }
 // Makes the new file without keeping any of it, to see that it has the report's checksum.
 pub fn check(old_file: Source, report_file: Source, tuning: Tuning) -> Checked {
   from old_file, report_file
+  claim if succeeds { Inputs.check_sums returned _ }
 
   var inputs = Inputs.new(old_file, report_file, tuning)
   var sums = (checksum.Sums.of_whole_file(), List<(Part, u64)>())
