@@ -27,6 +27,10 @@
 - Line numbers count from 1, and a moved block's range includes both ends.
 - apply only takes reports from giantdiff, and never shifts a hunk to make it fit. It doesn't use or
   check the file names or the list of moves, so damage to just those may be accepted.
+- `--out` fills a hidden file beside its target while the report is checked, and removes it if the
+  report is refused.
+- A large input is read more than once. If it's rewritten meanwhile, the command may exit with 2
+  after some of its output. What's appended to it meanwhile is ignored.
 - `--out` can't be the report that's being applied.
 - A file name with a space, a quote, a backslash or a control character is quoted as in C.
 - A checksum is the XXH64 of the XXH64s (8 bytes each, little-endian) of a file's pieces of 1 MiB.

@@ -43,43 +43,58 @@ those, apply refuses the wrong old file, and a report that's damaged, cut short 
 
 ## How it works
 
+Neither command holds a large file in memory, unless it comes from standard input or a pipe. They
+read it in batches, and go back for the lines that they need.
+
 | File in src/ | What it does |
 |-|-|
-| lines.stet | Finds the lines, with vector instructions |
-| labels.stet | Hashes them in parallel, and gives the same number to lines whose bytes agree |
-| anchors.stet | Finds the lines that occur once in each file, and keeps the longest set that stays in order |
-| gaps.stet | Hands the gaps between anchors to threads, biggest first, and divides large ones again. Where no line is unique, it uses unique windows of 32 lines |
+| source.stet, scanning.stet | Read a file on all cores, for its checksum and a small index of its lines |
+| hashed.stet | Hashes lines in parallel, and sorts the hashes into shards |
+| following.stet | Compares the new file with the old one as it's read, so that only the lines that differ need a hash |
+| pairing.stet, labels.stet, matching.stet | Find the lines that share a hash, and work out which occur once in each file |
+| anchoring.stet, chain.stet | Keep the longest set of those that stays in order, as anchors |
+| gaps.stet, anchors.stet | Hand the gaps between anchors to threads, biggest first, and divide large ones again. Where no line is unique, they use unique windows of 32 lines |
 | myers.stet | Finds the fewest changes in a small gap, and few in one that can't be divided |
-| verify.stet | Checks the changes against the files' bytes |
 | moves.stet | Matches removed blocks with added ones |
-| report.stet, patch.stet | Write a report, and apply one |
+| verify.stet | Compares any unchanged or moved lines whose bytes haven't been compared yet |
+| report.stet | Writes the report, on all cores |
+| cuts.stet, parts.stet, rebuild.stet | Apply a report in parts, on all cores |
+| patch.stet | Applies a report in memory. It only runs if that failed, and says what's wrong |
 
-Both files are held in memory, along with about 25 to 60 bytes for each of their lines. These times
-are for two files of ten million lines, on four cores, with the files already in the page cache.
+These times are for files of twenty million lines, on four cores, with the files already in the page
+cache and the output going to a file. `slow/exports.py` makes the files and measures them.
 
-| The files | diff takes |
-|-|-|
-| 720 MB each, with 10,000 edits and a moved block | 0.9 s, and 1.8 GB of memory. GNU diff takes 8 s |
-| The same, with two million edits | 1.7 s |
-| The same, with one file shuffled | 3 s |
-| Only two different lines, with 10,000 edits and a moved block | 1 s |
-| Only two different lines, and unrelated | 3 s |
+| The files | diff | apply | apply --out |
+|-|-|-|-|
+| CSV of 1.5 GB, with a hundred edits | 0.32 s, 230 MB | 0.60 s, 26 MB | 0.70 s, 53 MB |
+| One row in a hundred edited, and thirty moved blocks | 0.55 s, 235 MB | 0.60 s, 35 MB | 0.72 s, 62 MB |
+| One row in ten edited, and such blocks | 0.66 s, 270 MB | 0.78 s, 35 MB | 0.78 s, 73 MB |
+| The rows shuffled | 1.6 s, 400 MB | 1.2 s, 39 MB | 1.2 s, 72 MB |
+| JSON of 270 MB, with one line in a hundred edited, and such blocks | 0.26 s, 170 MB | 0.13 s, 22 MB | 0.14 s, 46 MB |
+
+Some files cost more. Lines that repeat far apart are held to be compared, so five million rows drawn
+from 100,000 take diff 1.1 s and 1.4 GB. A line is always held whole, on one core. And to explain a
+refusal, apply holds the old file, the report and the result.
 
 ## What's proved, and what isn't
 
-**Checked on every run.** It's proved that neither check can be skipped.
-- diff compares everything outside the changes that it found, byte by byte, and would panic at a
-  difference. It's proved that changes which pass this check turn the old file into the new one.
-  Printing them as hunks, and reading those back, is only tested.
+**Checked on every run.** It's proved that a comparison or an application can't succeed without its
+check. What the checks themselves establish is only tested, except for patch.stet's.
+- diff has compared, byte by byte, every line outside the changes and every moved block before it
+  prints anything. If two lines had only shared a hash, it starts again, trusting no hash.
 - apply only succeeds if the old file and the result have the sizes and checksums in the report.
   The checksum is made from XXH64, so it catches accidents and not forgery.
 
-**Proved.**
-- No report or old file makes the code that applies a report panic, though it can run out of memory.
-- apply writes no file and prints no result unless the report was accepted.
+**Proved,** but only of applying in memory, which a report that fits doesn't normally reach.
+- No report or old file makes it panic, though it can run out of memory.
+- It writes no file and prints no result unless the report was accepted.
 
 **Only tested.**
 - Applying a printed report gives the new file, on generated files and on millions of lines.
+- Applying in parts doesn't panic, and only accepts what applying in memory accepts. A refused report
+  prints nothing, and leaves the `--out` file as it was.
+- The report is the same as a slow, plain version's, however the work is cut up. That version shares
+  the code that solves gaps.
 - Lines with the same hash aren't taken to be equal, even if every line has the same hash.
 - The anchors are unique, in order and as many as possible, and a small gap gets the fewest changes.
   Both are compared with slow, plain versions.
