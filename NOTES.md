@@ -29,8 +29,10 @@
   check the file names or the list of moves, so damage to just those may be accepted.
 - `--out` fills a hidden file beside its target while the report is checked, and removes it if the
   report is refused.
-- A large input is read more than once. If it's rewritten meanwhile, the command may exit with 2
-  after some of its output. What's appended to it meanwhile is ignored.
+- A large input is read more than once. If it's rewritten meanwhile, even to be longer, the command
+  may exit with 2 after some of its output, which is right as far as it goes. What's appended to it
+  meanwhile is ignored. diff can miss a rewrite that keeps both the file's size and its time, or
+  that's undone before diff has checked what it read.
 - `--out` can't be the report that's being applied.
 - A file name with a space, a quote, a backslash or a control character is quoted as in C.
 - A checksum is the XXH64 of the XXH64s (8 bytes each, little-endian) of a file's pieces of 1 MiB.

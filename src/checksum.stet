@@ -4,7 +4,7 @@ import parallel
 import xxh
 
 // Saved reports depend on this size.
-const piece_size = 1 << 20
+pub const piece_size = 1 << 20
 
 pub const old_prefix = "# old file: "
 pub const new_prefix = "# new file: "

@@ -22,10 +22,7 @@ pub type Comparison {
 // part of a moved block. Those are compared, so we then know to start again.
 pub fn Comparison.new(old_file: Source, new_file: Source, tuning: Tuning) -> Comparison {
   for settings in [tuning, tuning.presuming_nothing()] {
-    found = attempt(old_file, new_file, settings)
-    old_file.check_unchanged()
-    new_file.check_unchanged()
-    if take found is some(compared) { return compared }
+    if take attempt(old_file, new_file, settings) is some(compared) { return compared }
   }
 
   panic("the changes that were found don't turn the old file into the new one")
@@ -38,6 +35,8 @@ fn attempt(old_file: Source, new_file: Source, tuning: Tuning) -> Comparison? {
   (lines, before, after) = matching.read(old_file, new_file, tuning)
   changes = anchoring.find_changes(lines, tuning)
   moved = moves.find(lines, changes, tuning.seed)
-  files = verify.Files { lines, before, after }
-  if files.confirm(changes, moved) { Comparison { before, after, changes, moved } } else { none }
+  is_right = verify.Files { lines, before, after }.confirm(changes, moved)
+  before.check_unchanged()
+  after.check_unchanged()
+  if is_right { Comparison { before, after, changes, moved } } else { none }
 }

@@ -70,8 +70,8 @@ fn diff(old_name: Input, new_name: Input, options: DiffOptions) -> u8 {
   }
 
   _ = report.write(compared, layout, tuning, false, (edit _, text) => print(text))
-  old_file.check_unchanged()
-  new_file.check_unchanged()
+  compared.before.check_unchanged()
+  compared.after.check_unchanged()
   if compared.changes.is_empty() { exit_ok } else { exit_different }
 }
 

@@ -1,4 +1,5 @@
 // These tests run the real main on a simulated machine.
+import sim
 import server/scenarios {
   CommandResult, check_all_or_nothing, read_file, run_command, start_command, write_file,
 }
@@ -84,4 +85,70 @@ test "whatever fails, applying in place leaves the old file or the new one" with
     save_report()
     check_all_or_nothing("apply old report -o old")
   })
+}
+
+// Enough to be read from the disk more than once, and not held.
+fn rows(every_tenth: Str) -> Text {
+  List
+    .filled_by(700, i => "{i},{"x".repeat(90)},{if i % 10 == 0 { every_tenth } else { "open" }}\n")
+    .join("")
+}
+
+type Rewrite = appended | edited | longer | shorter | more_lines
+
+fn Rewrite.of(self, text: Str) -> Text {
+  edited = text.replace("paid", "void").replace("late", "lost")
+  match self {
+    :appended => text + "one more\n"
+    :edited => edited
+    :longer => edited + "one more\n"
+    :shorter => edited.first_bytes(text.size / 2)
+    :more_lines => text.replace("x", "\n") + "one more\n"
+  }
+}
+
+// Runs a command on large files, and rewrites one of them in place at each of its file operations
+// in turn. `judge` gets the result, and what the command gives on just the first or second
+// contents.
+fn with_rewrite(
+  command: Str,
+  name: Str,
+  rewrite: Rewrite,
+  judge: fn(CommandResult, [CommandResult]),
+) {
+  write_file("old", rows("late"))
+  write_file("new", rows("paid"))
+  save_report()
+  text = read_file(name) else panic("it was just written")
+  first = run_command(command)
+  write_file(name, rewrite.of(text))
+  second = run_command(command)
+  for operation in 1..1000 {
+    write_file(name, text)
+    (result, some(_)) = sim.pause_at_file_operation(
+      operation,
+      1m,
+      () => run_command(command),
+      _ => {
+        scenarios.wait(1s)
+        write_file(name, rewrite.of(text))
+      },
+    ) else return
+    judge(result, [first, second])
+  }
+
+  panic("the command never ends")
+}
+
+test "diff gives a right report or trouble, whenever an input is rewritten" with scenarios {
+  set_time_limit(120s)
+  (name, rewrite) = (each("old", "new"), each(Rewrite.all))
+  with_tool(() => with_rewrite("diff old new", name, rewrite, (result, right) => {
+    if result.exit_code == 2 and rewrite is not :appended {
+      expect result.stderr == "giantdiff: \"{name}\": it has changed since it was read\n"
+      expect right.any(report => report.stdout.starts_with(result.stdout))
+    } else {
+      expect right.has(result)
+    }
+  }))
 }

@@ -128,6 +128,9 @@ simd fn Hunks.text(self, start: Place, end: Place, tuning: Tuning) -> List<u8> {
     _ = add_lines(edit text, ' ', old_text, at, last - below)
   }
 
+  // Printing may wait for hours, so each job checks its own lines before they're passed on.
+  before.check_unchanged()
+  after.check_unchanged()
   text
 }
 

@@ -111,6 +111,7 @@ pub type Scanned {
   pub readonly source: read Source,
   pub readonly batches: List<Batch> = [],
   pub readonly lines: Numbering = Numbering {},
+  sums: List<u64> = [],
 }
 
 pub fn Scanned.new(source: Source) -> Scanned { Scanned { source } }
@@ -119,6 +120,7 @@ pub fn Scanned.count(self) -> Size { @lines.count() }
 
 pub fn Scanned.push(edit self, take batch: Batch) {
   @lines.firsts.push(@count() + batch.count)
+  @sums.append(batch.sums.take())
   @batches.push(batch)
 }
 
@@ -140,8 +142,11 @@ pub fn Scanned.lines_in(self, bytes: Int) -> Int {
 }
 
 pub fn Scanned.checksum_line(self, prefix: Str) -> Text {
-  checksum.line_of_sums(prefix, @source.size(), @batches.flat_map(batch => copy batch.sums))
+  checksum.line_of_sums(prefix, @source.size(), @sums)
 }
+
+// Fails unless the file still starts with the bytes that were scanned, which has to be all of it.
+pub fn Scanned.check_unchanged(self) { @source.check_unchanged(@sums, 0, @source.size()) }
 
 // Reads lines by their positions. It's quickest if those go up.
 pub type LineReader { file: read Scanned, window: Window, batch: Size = 0, cell: Size = 0 }
@@ -160,6 +165,9 @@ pub fn LineReader.text(edit self, first: Int, end: Int) -> edit [u8] fails io.Er
   edit text = @reaching(first, end)
   text[..size_of_lines(text, end - first)]
 }
+
+// Fails if the lines that it has read may not be those that were scanned.
+pub fn LineReader.check_unchanged(self) { @window.check_unchanged(@file.sums) }
 
 // Some lines' text, within the bytes that were read for it.
 pub type Excerpt { bytes: List<u8> = [], start: Size = 0, end: Size = 0 }

@@ -53,10 +53,24 @@ test "lines and the checksum's pieces can be longer than a batch" {
 
 test "a file that shrinks while it's read is refused" {
   input = saved("a\nb\n")
-  input.check_unchanged()
+  var file = Scanned.new(input)
+  file.read_more(1, Tuning {})
+  file.check_unchanged()
   io.open_to_write("file").resize(2)
   expect scan(input, 0, Tuning {}, _ => {}) fails io.Error { reason: :changed, .. }
-  expect input.check_unchanged() fails io.Error { reason: :changed, .. }
+  expect file.check_unchanged() fails io.Error { reason: :changed, .. }
+}
+
+test "a file that has grown is only accepted if it starts as it did" {
+  size = checksum.piece_size + 9002
+  input = saved("ab\n".repeat(size / 3))
+  var file = Scanned.new(input)
+  file.read_more(1, Tuning {})
+  writer = io.open_to_write("file")
+  writer.add("more\n")
+  file.check_unchanged()
+  writer.write_at(each(0, checksum.piece_size - 1, checksum.piece_size, size - 1), "x")
+  expect file.check_unchanged() fails io.Error { reason: :changed, .. }
 }
 
 test "a line keeps its ending, and the last needs none" {

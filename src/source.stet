@@ -2,13 +2,19 @@
 // since reading it twice costs less than finding memory for it.
 import cores
 import io
+import xxh
+import ./checksum { piece_size }
 
 // Smaller files are read whole. That includes those in /proc and /sys, whose sizes are wrong.
 const max_held_bytes = 1 << 16
 
 pub type Source = held(List<u8>) | on_disk(DiskFile)
 
-type DiskFile { file: io.File, opened_as: io.Stat }
+// `ending` has the file's last bytes when it was opened. If it's rewritten before it's scanned,
+// only they can show that its first `opened_as.size` bytes are no longer a whole file.
+type DiskFile { file: io.File, opened_as: io.Stat, ending: List<u8> }
+
+const ending_bytes = 1 << 12
 
 // No path means standard input.
 pub fn open_both(first: Path?, second: Path?) -> (Source, Source) {
@@ -31,8 +37,15 @@ fn open(path: Path?) -> Source {
 
 pub fn on_disk(path: Path) -> Source {
   file = io.open(path)
-  opened_as = file.stat()
-  :on_disk(DiskFile { file, opened_as })
+  var opened_as = file.stat(), ending = ending_of(file, opened_as.size)
+  now = file.stat()
+  if now != opened_as { (opened_as, ending) = (now, ending_of(file, now.size)) }
+  :on_disk(DiskFile { file, opened_as, ending })
+}
+
+fn ending_of(file: io.File, size: Size) -> List<u8> {
+  file.read_exact(max(size - ending_bytes, 0), min(size, ending_bytes))
+    else fail file.error(:changed)
 }
 
 pub fn Source.size(self) -> Size {
@@ -56,12 +69,21 @@ pub fn Source.into_bytes(take self) -> List<u8> {
   }
 }
 
-// Fails if two reads of one place might have differed. As in `io.read`, a file that has grown is
-// taken to have been appended to.
-pub fn Source.check_unchanged(self) {
+// Fails if the bytes in `at..end` are no longer those whose pieces had these `sums`. A file that
+// has been written to may only have been appended to, and only reading it again can tell.
+pub fn Source.check_unchanged(self, sums: [u64], at: Int, end: Int) {
   :on_disk(disk) = self else return
   now = disk.file.stat()
-  if now.size <= disk.opened_as.size and now != disk.opened_as { fail disk.file.error(:changed) }
+  if now == disk.opened_as { return }
+  if now.size < @size() or ending_of(disk.file, @size()) != disk.ending {
+    fail disk.file.error(:changed)
+  }
+
+  first = at / piece_size
+  _ = cores.map(List.filled_by(end.ceil_div(piece_size) - first, k => first + k), k => {
+    piece = @read(k * piece_size, min((k + 1) * piece_size, @size()))
+    if xxh.xxh64(piece) != sums[k] { fail disk.file.error(:changed) }
+  })
 }
 
 // One thread's view of a source. The buffer starts with the file's bytes from `at` up to `end`.
@@ -71,6 +93,7 @@ pub type Window {
   buffer: List<u8> = [],
   at: Int = 0,
   end: Int = 0,
+  extent: (Int, Int)? = none,  // all that it has read lies between these
 }
 
 // A call of the system takes about as long as copying this many bytes. So while reads are closer
@@ -104,4 +127,11 @@ fn Window.load(edit self, at: Int, end: Int) {
   }
 
   (@at, @end) = (at, at + size)
+  (lowest, highest) = @extent else (@at, @end)
+  @extent = (min(lowest, @at), max(highest, @end))
+}
+
+// Fails if what it has read has changed since the file's pieces had these `sums`.
+pub fn Window.check_unchanged(self, sums: [u64]) {
+  if @extent is some((at, end)) { @source.check_unchanged(sums, at, end) }
 }

@@ -1,0 +1,47 @@
+#!/usr/bin/env python3
+# Changes an input while the built program waits for its output to be read.
+import os
+import subprocess
+
+PROGRAM = os.environ["PROGRAM"]
+MORE = b"one more\n"
+
+
+def rows(every_tenth):
+    states = [every_tenth] + [b"open"] * 9
+    return b"".join(b"%d,customer-%d,%s\n" % (i, i, states[i % 10]) for i in range(1_000_000))
+
+
+def write_in_place(name, contents):
+    with open(os.open(name, os.O_WRONLY | os.O_CREAT), "wb") as file:
+        file.write(contents)
+        file.truncate()
+
+
+def diff_during(name, rewrites):
+    """Each rewrite follows a megabyte of the report. Returns the exit code and the report."""
+    write_in_place("old", FILES["old"])
+    write_in_place("new", FILES["new"])
+    command = [PROGRAM, "diff", "old", "new", "--threads", "2"]
+    with subprocess.Popen(command, stdout=subprocess.PIPE, stderr=subprocess.PIPE) as process:
+        report = b""
+        for contents in rewrites:
+            report += process.stdout.read(1 << 20)
+            write_in_place(name, contents)
+        report += process.stdout.read()
+        assert (process.wait() == 2) == (b"changed" in process.stderr.read())
+        return process.returncode, report
+
+
+FILES = {"old": rows(b"open"), "new": rows(b"paid")}
+VOID = rows(b"void")
+code, right = diff_during("new", [])
+assert code == 1 and right.count(b"paid") == 100_000
+
+for name, contents in FILES.items():
+    assert diff_during(name, [contents + MORE, contents + 2 * MORE]) == (1, right), name
+
+    # The last puts the first contents back before diff ends.
+    for rewrites in [[VOID + MORE], [VOID], [VOID[:-1]], [VOID + MORE] * 3 + [contents + MORE]]:
+        code, report = diff_during(name, rewrites)
+        assert code == 2 and right.startswith(report), (name, len(rewrites), code)
