@@ -1,0 +1,140 @@
+// Facts about lines.
+part of lines
+
+pub proof fn ends_step(bytes: [u8], at: Int) {
+  require 0 <= at
+  claim ends_before(bytes, at + 1) == ends_before(bytes, at) + Int(bytes.get(at) == '\n')
+}
+
+pub proof fn ends_rise(bytes: [u8], a: Int, b: Int) {
+  about ends_before(bytes, a), ends_before(bytes, b)
+
+  require a <= b
+  decreases b - a
+
+  claim 0 <= ends_before(bytes, b) - ends_before(bytes, a) <= b - a
+
+  if a < b { ends_rise(bytes, a, b - 1) }
+}
+
+// Two texts have as many LFs in a stretch where they agree.
+pub proof fn ends_alike(a: [u8], a_at: Int, b: [u8], b_at: Int, size: Int) {
+  require 0 <= size, 0 <= a_at <= a.size - size, 0 <= b_at <= b.size - size
+  require every k in 0..size { a[a_at + k] == b[b_at + k] }
+  decreases size
+  claim ends_before(a, a_at + size) - ends_before(a, a_at)
+    == ends_before(b, b_at + size) - ends_before(b, b_at)
+
+  if size > 0 {
+    ends_alike(a, a_at, b, b_at, size - 1)
+    ends_step(a, a_at + size - 1)
+    ends_step(b, b_at + size - 1)
+  }
+}
+
+pub proof fn no_ends(bytes: [u8], a: Int, b: Int) {
+  require 0 <= a <= b
+  require every k in a..b { bytes.get(k) != '\n' }
+  decreases b - a
+  claim ends_before(bytes, a) == ends_before(bytes, b)
+
+  if a < b {
+    no_ends(bytes, a, b - 1)
+    ends_step(bytes, b - 1)
+  }
+}
+
+pub proof fn end_is_first(bytes: [u8], at: Int) {
+  require 0 <= at <= bytes.size
+  decreases bytes.size - at
+  claim every k in at..end_from(bytes, at) - 1 { bytes[k] != '\n' }
+  claim end_from(bytes, at) == bytes.size or bytes[end_from(bytes, at) - 1] == '\n'
+
+  if at < bytes.size { end_is_first(bytes, at + 1) }
+}
+
+pub proof fn end_is(bytes: [u8], at: Int, end: Int) {
+  require 0 <= at <= end <= bytes.size
+  require every k in at..end - 1 { bytes[k] != '\n' }
+  require end == bytes.size or (at < end and bytes[end - 1] == '\n')
+  claim end_from(bytes, at) == end
+
+  end_is_first(bytes, at)
+}
+
+// A line starts just after as many LFs as there are lines before it, unless there are too few.
+pub proof fn start_is_after_ends(bytes: [u8], line: Int) {
+  require 0 <= line
+  decreases line
+
+  spec at = start_of(bytes, line)
+  claim (is_line_start(bytes, at) and ends_before(bytes, at) == line)
+    or (at == bytes.size and ends_before(bytes, at) < line)
+
+  if line > 0 {
+    start_is_after_ends(bytes, line - 1)
+    above = start_of(bytes, line - 1)
+    prove at == end_from(bytes, above)
+    end_is_first(bytes, above)
+    if above < bytes.size {
+      no_ends(bytes, above, at - 1)
+      ends_step(bytes, at - 1)
+    }
+  }
+}
+
+pub proof fn start_by_ends(bytes: [u8], line: Int, at: Int) {
+  require 0 <= at <= bytes.size
+  claim (start_of(bytes, line) <= at) == (line <= ends_before(bytes, at) or at == bytes.size)
+  claim if line > ends_before(bytes, at) { start_of(bytes, line) >= at }
+
+  if line > 0 {
+    start_is_after_ends(bytes, line)
+    start = start_of(bytes, line)
+    if start > 0 { ends_step(bytes, start - 1) }
+  }
+}
+
+pub proof fn starts_rise(bytes: [u8], a: Int, b: Int) {
+  about start_of(bytes, a), start_of(bytes, b)
+
+  require a <= b
+  decreases b - a
+
+  claim start_of(bytes, a) <= start_of(bytes, b)
+
+  if a < b { starts_rise(bytes, a, b - 1) }
+}
+
+pub proof fn start_at_boundary(bytes: [u8], at: Int) {
+  require is_boundary(bytes, at)
+  claim start_of(bytes, lines_before(bytes, at)) == at
+
+  line = lines_before(bytes, at)
+  start_by_ends(bytes, line, at)
+  if at > 0 {
+    start_by_ends(bytes, line, at - 1)
+    ends_step(bytes, at - 1)
+  }
+}
+
+// A slice has the file's own lines, apart from its first and its last.
+pub proof fn start_in_slice(bytes: [u8], at: Int, end: Int, lines: Int) {
+  require 0 <= at <= end <= bytes.size
+  require lines > 0 or (lines == 0 and is_line_start(bytes, at))
+  claim at + start_of(bytes[at..end], lines)
+    == min(start_of(bytes, ends_before(bytes, at) + lines), end)
+
+  (slice, line) = (bytes[at..end], ends_before(bytes, at) + lines)
+  found = start_of(slice, lines)
+  start_by_ends(slice, lines, found)
+  ends_alike(slice, 0, bytes, at, found)
+  start_by_ends(bytes, line, at + found)
+  if found > 0 {
+    start_by_ends(slice, lines, found - 1)
+    ends_alike(slice, 0, bytes, at, found - 1)
+    start_by_ends(bytes, line, at + found - 1)
+  } else if lines == 0 {
+    start_at_boundary(bytes, at)
+  }
+}
