@@ -1,5 +1,7 @@
 // A report starts with a checksum of each file. Its hunks only show the lines near a change, so
 // they can't reveal an old file that differs elsewhere, or a report that has lost its last hunks.
+part proofs/checksum
+
 import parallel
 import xxh
 
@@ -9,49 +11,157 @@ pub const piece_size = 1 << 20
 pub const old_prefix = "# old file: "
 pub const new_prefix = "# new file: "
 
+// The hash of a file's piece.
+pub spec fn piece_sum(bytes: [u8], k: Int) -> u64 {
+  opaque
+
+  xxh.xxh64_spec(bytes[(k * piece_size).clamp(0, bytes.size)..].first_items(piece_size), 0)
+}
+
+// Whether these are the hashes of the pieces that start in `at..end`.
+pub spec fn are_sums(sums: [u64], bytes: [u8], at: Int, end: Int) -> Bool {
+  sums.size == end.ceil_div(piece_size) - at.ceil_div(piece_size)
+    and every k, sum in sums { sum == piece_sum(bytes, at.ceil_div(piece_size) + k) }
+}
+
+pub spec fn sums_of(bytes: [u8]) -> [u64] {
+  opaque
+
+  claim are_sums(result, bytes, 0, bytes.size)
+
+  range_list(0, bytes.size.ceil_div(piece_size)).map(k => piece_sum(bytes, k))
+}
+
+// The line that a report has for a file.
+pub spec fn line_for(prefix: [u8], bytes: [u8]) -> [u8] {
+  opaque
+
+  spelled(prefix, bytes.size, sums_of(bytes))
+}
+
+pub spec fn spelled(prefix: [u8], size: Int, sums: [u64]) -> [u8] {
+  opaque
+
+  total = xxh.xxh64_spec(sums.flat_map(sum => sum.le_bytes()), 0)
+  prefix + signed_decimal(size) + " bytes, checksum " + total.hex(16) + "\n"
+}
+
 // Returns the line that describes a file, with its LF.
 pub fn line(prefix: Str, bytes: [u8]) -> Text {
-  sums = parallel.map(bytes.chunks(piece_size).list(), piece => xxh.xxh64(piece))
+  claim result == line_for(prefix, bytes)
+
+  sums = parallel.filled_by(bytes.size.ceil_div(piece_size), k => {
+    xxh.xxh64(bytes[k * piece_size..].first_items(piece_size))
+  })
+
+  proof sums_give_line(prefix, sums, bytes)
   line_of_sums(prefix, bytes.size, sums)
 }
 
 // The checksum is the XXH64 of each piece's XXH64, so that the pieces can be done on all cores.
 pub fn line_of_sums(prefix: Str, size: Int, sums: [u64]) -> Text {
-  var total = xxh.Xxh64.new()
-  for sum in sums { total.add(sum.le_bytes()) }
-  "{prefix}{size} bytes, checksum {total.digest().hex(16)}\n"
+  claim result == spelled(prefix, size, sums)
+
+  total = xxh.xxh64(sums.flat_map(sum => sum.le_bytes().list()))
+  "{prefix}{size} bytes, checksum {total.hex(16)}\n"
 }
 
-// Hashes pieces as their bytes go by. It still needs the file's bytes in `at..end`.
+pub proof fn sums_give_line(prefix: [u8], sums: [u64], bytes: [u8]) {
+  claim if are_sums(sums, bytes, 0, bytes.size) {
+    spelled(prefix, bytes.size, sums) == line_for(prefix, bytes)
+  }
+
+  if are_sums(sums, bytes, 0, bytes.size) { prove sums == sums_of(bytes) }
+}
+
+// Hashes pieces as their bytes go by. It still needs the file's bytes in `at..end`, and `seen` has
+// those that it took before them.
 pub type Sums {
-  pub readonly at: Int,
-  pub readonly end: Int,
+  pub readonly at: Size,
+  pub readonly end: Size,
+  pub readonly seen: ProofOnly<List<u8>> = proof_only([]),
   piece: xxh.Xxh64? = none,
   finished: List<u64> = [],
 }
+  claim @seen.size <= @at <= @end
+  claim (@at - @seen.size) % piece_size == 0 or (@seen.is_empty() and @at == @end)
+  claim @finished.size == @seen.size / piece_size
+  claim every k, sum in @finished { sum == piece_sum(@seen, k) }
+  claim is_hashing(@piece, @seen[@finished.size * piece_size..])
 
-// For the pieces that start in `at..end`, in a file of `size` bytes.
-pub fn Sums.starting_in(at: Int, end: Int, size: Int) -> Sums {
-  Sums { at: min(at.round_up(piece_size), size), end: min(end.round_up(piece_size), size) }
-}
+// Whether the hasher has been given just these bytes. There's none until there are some.
+spec fn is_hashing(hasher: xxh.Xxh64?, bytes: [u8]) -> Bool {
+  opaque
 
-pub fn Sums.of_whole_file() -> Sums { Sums { at: 0, end: Int.max_value() } }
-
-// Takes the file's bytes from `at`, and ignores any that it doesn't need.
-pub fn Sums.add(edit self, bytes: [u8]) {
-  var rest = bytes.first_items(@end - @at)
-  while not rest.is_empty() {
-    part = rest.first_items(piece_size - @at % piece_size)
-    var piece = @piece.take() else xxh.Xxh64.new()
-    piece.add(part)
-    (@at, rest) = (@at + part.size, rest[part.size..])
-    if @at % piece_size == 0 { @finished.push(piece.digest()) } else { @piece = piece }
+  if hasher is some(state) {
+    bytes.size > 0 and state.is_after_add(xxh.Xxh64.new(), bytes)
+  } else {
+    bytes.is_empty()
   }
 }
 
-pub fn Sums.finish(edit self) -> List<u64> {
-  if @piece.take() is some(piece) { @finished.push(piece.digest()) }
-  @finished.take()
+// For the pieces that start in `at..end`, in a file of `size` bytes.
+pub fn Sums.starting_in(at: Size, end: Size, size: Size) -> Sums {
+  require at <= end
+  claim result.seen.is_empty()
+  claim result.at == min(at.round_up(piece_size), size)
+  claim result.end == min(end.round_up(piece_size), size)
+
+  Sums { at: min(at.round_up(piece_size), size), end: min(end.round_up(piece_size), size) }
+}
+
+// For a file whose size isn't known yet. One that reaches `end` may have been longer.
+pub fn Sums.of_whole_file() -> Sums { Sums { at: 0, end: 1 << 56 } }
+
+// Takes the file's bytes from `at`, and ignores any that it doesn't need.
+pub fn Sums.add(edit self, bytes: [u8]) {
+  spec wanted = bytes.first_items(old @end - old @at)
+  claim @seen == old @seen + wanted and @at == old @at + wanted.size and @end == old @end
+
+  var rest = bytes.first_items(@end - @at)
+  while not rest.is_empty() {
+    invariant @seen + rest == old @seen + wanted and @at + rest.size == old @at + wanted.size
+    invariant @end == old @end
+
+    part = rest.first_items(piece_size - @at % piece_size)
+    @add_to_piece(part)
+    rest = rest[part.size..]
+  }
+}
+
+inline fn Sums.add_to_piece(edit self, part: [u8]) {
+  require 0 < part.size <= min(@end - @at, piece_size - @at % piece_size)
+  claim @seen == old @seen + part and @at == old @at + part.size and @end == old @end
+
+  spec done = @finished.size
+  spec begun = @seen[done * piece_size..]
+  var piece = hash_more(@piece.take(), part, proof_only(begun))
+  @at += part.size
+  @seen = proof_only(@seen + part)
+  proof earlier_sums_stay(old @seen, part)
+  prove @seen[done * piece_size..] == begun + part
+  proof digest_is_sum(piece, @seen, done)
+  if @at % piece_size == 0 { @finished.push(piece.digest()) } else { @piece = piece }
+}
+
+inline fn hash_more(take hasher: xxh.Xxh64?, part: [u8], begun: ProofOnly<List<u8>>) -> xxh.Xxh64 {
+  proved require is_hashing(hasher, begun) and part.size > 0
+  claim is_hashing(result, begun + part)
+
+  var state = hasher else xxh.Xxh64.new()
+  spec was = state
+  state.add(part)
+  proof if begun.size > 0 { xxh.adds_join64(xxh.Xxh64.new(), was, state, begun, part) }
+  state
+}
+
+// Returns the hashes of the pieces that it has seen.
+pub fn Sums.finish(self) -> List<u64> {
+  claim are_sums(result, @seen, 0, @seen.size)
+
+  piece = @piece else return copy @finished
+  proof digest_is_sum(piece, @seen, @finished.size)
+  @finished + [piece.digest()]
 }
 
 // XXH64's published hash of no bytes.

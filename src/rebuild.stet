@@ -49,7 +49,7 @@ pub fn draft(
     }
   }
 
-  inputs.check_sums(edit sums)
+  inputs.check_sums(sums)
 }
 
 fn apply_while_hashing(
@@ -91,7 +91,7 @@ pub fn check(old_file: Source, report_file: Source, tuning: Tuning) -> Checked {
     )
   }
 
-  inputs.check_sums(edit sums.0)
+  inputs.check_sums(sums.0)
   Checked { inputs, sums: sums.1 }
 }
 
@@ -160,7 +160,7 @@ fn Inputs.round_bytes(self, file: Source) -> Size {
 }
 
 // Fails unless the parts covered both files, and the checksums are the report's.
-fn Inputs.check_sums(self, edit made: checksum.Sums) {
+fn Inputs.check_sums(self, made: checksum.Sums) {
   new_line = checksum.line_of_sums(checksum.new_prefix, made.at, made.finish())
   end = @cutter.taken
   if (end.report_at, end.old_line) != (@report_file.size(), @old_lines.count())
