@@ -100,12 +100,16 @@ spec fn is_hashing(hasher: xxh.Xxh64?, bytes: [u8]) -> Bool {
   }
 }
 
+// Where the first piece starts that isn't before `at`, in a file of `size` bytes.
+pub spec fn next_piece(at: Int, size: Int) -> Int {
+  min(at.ceil_div(piece_size) * piece_size, size)
+}
+
 // For the pieces that start in `at..end`, in a file of `size` bytes.
 pub fn Sums.starting_in(at: Size, end: Size, size: Size) -> Sums {
   require at <= end
   claim result.seen.is_empty()
-  claim result.at == min(at.round_up(piece_size), size)
-  claim result.end == min(end.round_up(piece_size), size)
+  claim result.at == next_piece(at, size) and result.end == next_piece(end, size)
 
   Sums { at: min(at.round_up(piece_size), size), end: min(end.round_up(piece_size), size) }
 }

@@ -59,15 +59,22 @@ pub inline fn Hashed.shard(self, shard: Int) -> [u64] {
 // Scans a file and hashes all of its lines, on all cores.
 pub fn read_file(source: Source, tuning: Tuning) -> (Scanned, List<Hashed>) {
   from source
+  claim if succeeds { result.0.covers(source) }
 
   var file = Scanned.new(source), batches = List<Hashed>()
-  found = cores.map(file.unread(tuning), k => {
-    var collector = Collector.new(tuning.seed, k)
-    batch = scanning.scan(source, k, tuning, text => collector.add_all(text))
+  starts = file.unread(tuning)
+  found = cores.map(starts, at => {
+    var collector = Collector.new(tuning.seed, at / tuning.batch_bytes)
+    batch = scanning.scan(source, at, tuning, text => collector.add_all(text))
     (batch, collector.finish())
   })
 
-  for (batch, lines) in take found {
+  spec scans = found
+  prove every k, scan in scans { scanning.is_batch_at(scan.0, source, starts[k], tuning) }
+  for k, (batch, lines) in take found {
+    invariant identical(file.source, source)
+      and file.scanned_to == (starts.get(k) else source.size())
+
     file.push(batch)
     batches.push(lines)
   }

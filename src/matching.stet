@@ -75,13 +75,18 @@ fn follow(new_file: Source, before: Scanned, old_batches: [Hashed], tuning: Tuni
 
   landmarks = Landmarks.new(before, old_batches, tuning.landmark_shards)
   var followed = Followed { file: Scanned.new(new_file) }
-  found = cores.map(followed.file.unread(tuning), k => {
-    var follower = Follower.new(before, landmarks, k, tuning)
-    batch = scanning.scan(new_file, k, tuning, text => follower.add(text))
+  starts = followed.file.unread(tuning)
+  found = cores.map(starts, at => {
+    var follower = Follower.new(before, landmarks, at / tuning.batch_bytes, tuning)
+    batch = scanning.scan(new_file, at, tuning, text => follower.add(text))
     (batch, follower.finish())
   })
 
-  for (batch, (spans, unmatched)) in take found {
+  spec scans = found
+  prove every k, scan in scans { scanning.is_batch_at(scan.0, new_file, starts[k], tuning) }
+  for k, (batch, (spans, unmatched)) in take found {
+    invariant identical(followed.file.source, new_file)
+
     followed.file.push(batch)
     followed.spans.push(spans)
     followed.unmatched.push(unmatched)

@@ -143,9 +143,7 @@ fn Inputs.new(old_file: Source, report_file: Source, tuning: Tuning) -> Inputs {
 
 // Looks through more of both files, and returns the parts that can now be applied.
 fn Inputs.next_round(edit self) -> List<Part>? {
-  if @rounds > 0 and @cutter.has_skimmed_all() and @old_lines.unread(@tuning).is_empty() {
-    return none
-  }
+  if @rounds > 0 and @cutter.has_skimmed_all() and @old_lines.is_complete() { return none }
 
   batches = @round_bytes(@old_lines.source).ceil_div(@tuning.batch_bytes)
   @old_lines.read_more(batches.round_up(cores.count()), @tuning)
@@ -177,7 +175,7 @@ fn Inputs.read(self, part: Part) -> PartText {
   (start, end) = (part.start, part.end)
   PartText {
     part,
-    old_text: @old_lines.excerpt(start.old_line, end.old_line),
+    old_text: @old_lines.excerpt(start.old_line, end.old_line) else fail Unfit {},
     hunks: @report_file.read(start.report_at, end.report_at),
     ends_report: end.report_at == @report_file.size(),
   }

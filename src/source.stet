@@ -11,8 +11,8 @@ const max_held_bytes = 1 << 16
 pub type Source = held(List<u8>) | on_disk(DiskFile)
 
 // `ending` has the file's last bytes when it was opened. If it's rewritten before it's scanned,
-// only they can show that its first `opened_as.size` bytes are no longer a whole file.
-type DiskFile { file: io.File, opened_as: io.Stat, ending: List<u8> }
+// only they can show that its first `size` bytes are no longer a whole file.
+type DiskFile { file: io.File, opened_as: io.Stat, size: Size, ending: List<u8> }
 
 const ending_bytes = 1 << 12
 
@@ -40,7 +40,7 @@ pub fn on_disk(path: Path) -> Source {
   var opened_as = file.stat(), ending = ending_of(file, opened_as.size)
   now = file.stat()
   if now != opened_as { (opened_as, ending) = (now, ending_of(file, now.size)) }
-  :on_disk(DiskFile { file, opened_as, ending })
+  :on_disk(DiskFile { file, opened_as, size: opened_as.size, ending })
 }
 
 fn ending_of(file: io.File, size: Size) -> List<u8> {
@@ -51,11 +51,35 @@ fn ending_of(file: io.File, size: Size) -> List<u8> {
 pub fn Source.size(self) -> Size {
   match self {
     :held(bytes) => bytes.size
-    :on_disk(disk) => disk.opened_as.size
+    :on_disk(disk) => disk.size
+  }
+}
+
+// Claims about a source's lines are made of one that's held, since a file may change. Other modules
+// only read by `Source.read` and a `Window`, and those give the same bytes for a file that doesn't.
+pub spec fn Source.is_held(self) -> Bool { self is :held(_) }
+
+pub spec fn Source.bytes(self) -> [u8] {
+  if self is :held(bytes) { bytes } else { [] }
+}
+
+// Whether it has these contents, as far as any read has shown.
+spec fn Source.holds(self, contents: [u8]) -> Bool {
+  match self {
+    :held(bytes) => bytes == contents
+    :on_disk(disk) => disk.size == contents.size and io.holds(disk.file.name, contents)
   }
 }
 
 pub fn Source.read(self, at: Int, end: Int) -> List<u8> {
+  require 0 <= at <= end <= @size()
+  claim never uses files except [files.read]
+  claim if succeeds { result.size == end - at }
+  claim if succeeds and @is_held() { result == @bytes()[at..end] }
+  claim every contents: List<u8> {
+    if succeeds and @holds(contents) { result == contents[at..end] }
+  }
+
   match self {
     :held(bytes) => copy bytes[at..end]
     :on_disk(disk) => disk.file.read_exact(at, end - at) else fail disk.file.error(:changed)
@@ -88,13 +112,15 @@ pub fn Source.check_unchanged(self, sums: [u64], at: Int, end: Int) {
 
 // One thread's view of a source. The buffer starts with the file's bytes from `at` up to `end`.
 pub type Window {
-  source: read Source,
+  pub readonly source: read Source,
   min_read: Size,
   buffer: List<u8> = [],
-  at: Int = 0,
-  end: Int = 0,
+  pub readonly at: Size = 0,
+  pub readonly end: Size = 0,
   extent: (Int, Int)? = none,  // all that it has read lies between these
 }
+  claim @at <= @end <= @source.size() and @end - @at <= @buffer.size
+  claim if @source.is_held() { @buffer[..@end - @at] == @source.bytes()[@at..@end] }
 
 // A call of the system takes about as long as copying this many bytes. So while reads are closer
 // together than that, it reads further and further ahead.
@@ -103,19 +129,36 @@ const max_read_ahead = 1 << 17
 
 pub fn Window.new(source: Source, min_read: Size = 0) -> Window { Window { source, min_read } }
 
+// Makes sure that it has the bytes in `at..end`.
+pub inline fn Window.reach(edit self, at: Int, end: Int) {
+  claim identical(@source, old @source)
+  claim if succeeds { @at <= at and end <= @end }
+
+  if at < @at or @end < end { @load(at, end) }
+}
+
+// Returns the bytes that it has, from `at` on.
+pub inline fn Window.from(self, at: Int) -> edit [u8] { @buffer[at - @at..@end - @at] }
+
 // Returns the bytes from `at`, as far as `end` or further.
 pub inline fn Window.reaching(edit self, at: Int, end: Int) -> edit [u8] fails io.Error {
-  if at < @at or @end < end { @load(at, end) }
-  @buffer[at - @at..@end - @at]
+  @reach(at, end)
+  @from(at)
 }
 
 pub inline fn Window.read(edit self, at: Int, end: Int) -> edit [u8] fails io.Error {
   @reaching(at, end)[..end - at]
 }
 
-pub fn Window.nothing(edit self) -> edit [u8] { @buffer[..0] }
-
 fn Window.load(edit self, at: Int, end: Int) {
+  require 0 <= at <= @source.size(), end <= @source.size()
+  claim never uses files except [files.read]
+  claim identical(@source, old @source)
+  claim if succeeds { @at == at and end <= @end }
+  claim every contents: List<u8> {
+    if succeeds and @source.holds(contents) { @buffer[..@end - @at] == contents[@at..@end] }
+  }
+
   is_dense = @at < @end and @at <= at < @end + max_skipped
   ahead = max(@min_read, if is_dense { min(2 * (@end - @at), max_read_ahead) } else { 0 })
   size = max(end, min(at + ahead, @source.size())) - at

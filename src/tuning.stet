@@ -12,7 +12,7 @@ pub data Tuning {
 pub fn Tuning.presuming_nothing(self) -> Tuning { Tuning { ..self, min_presumed: 1 << 56 } }
 
 pub const batch_bits = 22
-const max_batch_bytes = 1 << batch_bits
+pub const max_batch_bytes = 1 << batch_bits
 
 type BatchBytes = Int where 0 < it <= max_batch_bytes
 type Positive = Size where it > 0

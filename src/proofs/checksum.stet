@@ -28,8 +28,7 @@ proof fn digest_is_sum(hasher: xxh.Xxh64, bytes: [u8], k: Int) {
 
 // The pieces of a stretch that's cut where pieces are, are the file's.
 pub proof fn sums_of_stretch(sums: [u64], bytes: [u8], at: Int, end: Int) {
-  spec start = min(at.ceil_div(piece_size) * piece_size, bytes.size)
-  spec stretch = bytes[start..min(end.ceil_div(piece_size) * piece_size, bytes.size)]
+  spec stretch = bytes[next_piece(at, bytes.size)..next_piece(end, bytes.size)]
 
   require 0 <= at <= end <= bytes.size
   require are_sums(sums, stretch, 0, stretch.size)

@@ -138,3 +138,40 @@ pub proof fn start_in_slice(bytes: [u8], at: Int, end: Int, lines: Int) {
     start_at_boundary(bytes, at)
   }
 }
+
+pub proof fn ends_in_slice(bytes: [u8], at: Int, end: Int, size: Int) {
+  require 0 <= at <= end <= bytes.size, 0 <= size <= end - at
+  claim ends_before(bytes[at..end], size) == ends_before(bytes, at + size) - ends_before(bytes, at)
+
+  ends_alike(bytes[at..end], 0, bytes, at, size)
+}
+
+// No line starts in `a..b`.
+pub proof fn no_starts(bytes: [u8], a: Int, b: Int) {
+  require 0 < a <= b <= bytes.size
+  require every k in a - 1..b - 1 { bytes[k] != '\n' }
+  claim lines_before(bytes, a) == lines_before(bytes, b)
+
+  no_ends(bytes, a - 1, b - 1)
+  ends_step(bytes, a - 1)
+  ends_step(bytes, b - 1)
+}
+
+pub proof fn few_lines(bytes: [u8], at: Int) {
+  require 0 <= at <= bytes.size
+  claim lines_before(bytes, at) <= at
+
+  if at > 0 { ends_step(bytes, at - 1) }
+}
+
+// A slice that begins with a line has the file's own lines, apart from its last.
+pub proof fn start_in_lines(bytes: [u8], first: Int, end: Int, lines: Int) {
+  spec at = start_of(bytes, first)
+
+  require 0 <= first, at <= end <= bytes.size, 0 <= lines
+
+  claim at + start_of(bytes[at..end], lines) == min(start_of(bytes, first + lines), end)
+
+  start_is_after_ends(bytes, first)
+  if at < bytes.size { start_in_slice(bytes, at, end, lines) }
+}
