@@ -1,8 +1,8 @@
+import io
 import system { Disk, FakeDisk, Fs }
 import unix { FileControl, FileInfo }
 import ./plain { SmallSizes }
 import ./plain_diff { Pair }
-import ./source { Source }
 
 with Fs, Disk, FileInfo, FileControl = FakeDisk.new()
 
@@ -13,10 +13,9 @@ fn lines_hashed(before: [u8], after: [u8], tuning: Tuning) -> Int {
   landmarks = Landmarks.new(file, batches, tuning.landmark_shards)
   (old_lines, new_lines) = (before.split_inclusive('\n'), after.split_inclusive('\n'))
   var first = 0, total = 0
-  for k in Scanned.new(new_file).unread(tuning) {
-    var follower = Follower.new(file, landmarks, k, tuning), compared = 0
-    batch = scanning.scan(new_file, k, tuning, text => follower.add(text))
-    (found, unmatched) = follower.finish()
+  for at in Scanned.new(new_file).unread(tuning) {
+    (batch, (found, unmatched)) = through_batch(file, landmarks, new_file, at, tuning)
+    var compared = 0
     for index in 0..found.size() {
       if found.kind(index) is :unmatched { continue }
       run = found.run(index)
@@ -42,4 +41,16 @@ test "it keeps its place through an edit, and finds it again after a move" {
   tuning = Tuning { landmark_shards: hashed.shard_count }
   expect lines_hashed(rows.join(""), edited.join(""), tuning) == 1
   expect lines_hashed(rows.join(""), (rows[200..] + rows[..200]).join(""), tuning) == 40
+}
+
+test "it stays within the old file's lines, even if that's rewritten with more" {
+  (tuning, new_file) = (Tuning {}, Source.held(List.filled(100, u8('\n'))))
+  Fs.files["old"] = copy "{"x".repeat(99)}\n".bytes
+  old_file = source.on_disk("old")
+  (file, batches) = hashed.read_file(old_file, tuning)
+  io.open_to_write("old").write_at(0, "\n".repeat(100))
+  (_, (found, _)) = through_batch(file, Landmarks.new(file, batches, 2), new_file, 0, tuning)
+  for index in 0..found.size() {
+    expect found.kind(index) is :unmatched or found.run(index).old_end() <= file.count()
+  }
 }

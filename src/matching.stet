@@ -3,7 +3,7 @@ import cores
 import parallel
 import ./anchors { Run }
 import ./bits { Bits, Ranked }
-import ./following { Follower, Landmarks }
+import ./following { Landmarks }
 import ./hashed { Copies, Hashed }
 import ./hashing { LineHasher }
 import ./labels
@@ -76,12 +76,7 @@ fn follow(new_file: Source, before: Scanned, old_batches: [Hashed], tuning: Tuni
   landmarks = Landmarks.new(before, old_batches, tuning.landmark_shards)
   var followed = Followed { file: Scanned.new(new_file) }
   starts = followed.file.unread(tuning)
-  found = cores.map(starts, at => {
-    var follower = Follower.new(before, landmarks, at / tuning.batch_bytes, tuning)
-    batch = scanning.scan(new_file, at, tuning, text => follower.add(text))
-    (batch, follower.finish())
-  })
-
+  found = cores.map(starts, at => following.through_batch(before, landmarks, new_file, at, tuning))
   spec scans = found
   prove every k, scan in scans { scanning.is_batch_at(scan.0, new_file, starts[k], tuning) }
   for k, (batch, (spans, unmatched)) in take found {

@@ -88,6 +88,13 @@ pub inline fn count(bytes: [u8]) -> Int {
   total
 }
 
+// Counts a last line that has no LF too.
+pub inline fn count_lines(bytes: [u8]) -> Size {
+  claim result == lines.line_count(bytes)
+
+  count(bytes) + Int(bytes.last() is some(last) and last != '\n')
+}
+
 // Returns the size of the first `lines` lines, or none if fewer than that end in an LF.
 pub simd fn size_of(bytes: [u8], lines: Int) -> Size? {
   claim lines < 0 or (result is not none) == (lines <= ends_before(bytes, bytes.size))

@@ -142,7 +142,7 @@ pub fn Scanner.advance(edit self) -> Bool {
   claim if succeeds and result { @window.at <= @text_at and @batch.end <= @window.end }
   claim if succeeds and result { @batch.count == old @batch.count + line_count(@text()) }
   claim if succeeds and result and @window.source.is_held() {
-    @text() == text_of(bytes, first + old @batch.count, first + @batch.count)
+    lines.is_at_line(bytes, first + old @batch.count, @text())
   }
 
   if @batch.end >= @batch.limit { return false }

@@ -1,5 +1,6 @@
 // Describes a batch of the new file as spans of lines, most of which equal spans of the old file.
 import ./anchors { Run }
+import ./sides { Sides }
 import ./tuning { batch_bits }
 
 // The partner, and the label, of a new line that isn't in the old file.
@@ -10,11 +11,38 @@ pub type Kind =
   | compared   // the bytes were found to agree
   | presumed   // so far, only the hashes have to agree
 
+// Which batch some spans are for. `first` is its first line in the new file.
+pub spec data Origin { sides: Sides, first: Int }
+
 // There may be a span for every line, so each is one Int. From the top down, it has its old
 // position, its kind and its position in the batch. It ends where the next one starts.
-pub type Spans { packed: List<Int> = [], pub readonly count: Size = 0 }
+pub type Spans {
+  pub readonly origin: ProofOnly<Origin>,
+  packed: List<Int> = [],
+  pub readonly count: Size = 0,
+}
+  claim end_of(@packed, -1, @count) == 0
 
-pub fn Spans.new() -> Spans { Spans {} }
+  // The lines of a span that's marked as compared agree in all their bytes.
+  claim every index in 0..@packed.size {
+    is_true(@origin, @packed[index], end_of(@packed, index, @count))
+  }
+
+spec fn is_true(origin: Origin, span: Int, end: Int) -> Bool {
+  at = span & position_mask
+  (span >> batch_bits) & 3 != Int(Kind.compared) or origin.agrees(span >> old_shift, at, end - at)
+}
+
+spec fn end_of(packed: [Int], index: Int, count: Int) -> Int {
+  if packed.get(index + 1) is some(next) { next & position_mask } else { count }
+}
+
+// Whether these lines of the batch agree with the old ones from `old_at` on.
+pub spec fn Origin.agrees(self, old_at: Int, at: Int, size: Int) -> Bool {
+  @sides.agree(old_at - @first - at, @first + at, @first + at + size)
+}
+
+pub fn Spans.new(origin: ProofOnly<Origin>) -> Spans { Spans { origin } }
 
 const position_mask = (1 << batch_bits) - 1
 const old_shift = batch_bits + 2
@@ -23,10 +51,18 @@ pub fn Spans.size(self) -> Size { @packed.size }
 
 pub fn Spans.shrink_to_fit(edit self) { @packed.shrink_to_fit() }
 
-pub inline fn Spans.kind(self, index: Int) -> Kind { Kind.all[(@packed[index] >> batch_bits) & 3] }
+pub inline fn Spans.kind(self, index: Int) -> Kind {
+  match (@packed[index] >> batch_bits) & 3 {
+    0 => :unmatched
+    1 => :compared
+    else => :presumed
+  }
+}
 
 // The run's new position counts from the start of the batch.
 pub inline fn Spans.run(self, index: Int) -> Run {
+  claim if @kind(index) is :compared { @origin.agrees(result.old_at, result.new_at, result.size) }
+
   new_at = @packed[index] & position_mask
   end = if index + 1 < @packed.size { @packed[index + 1] & position_mask } else { @count }
   Run { old_at: @packed[index] >> old_shift, new_at, size: end - new_at }
@@ -61,37 +97,54 @@ pub fn Spans.find_partners(self, first: Int, at: Int, edit partners: [Int]) -> I
 
 // Adds lines to the end, joining them to the last span if they continue it.
 pub inline fn Spans.add(edit self, kind: Kind, old_at: Int, lines: Int) {
+  proved require kind is not :compared or @origin.agrees(old_at, @count, lines)
+  claim @origin == old @origin and @count == old @count + lines
+
   last = @packed.size - 1
   if last < 0
       or @kind(last) != kind
       or (kind is not :unmatched and @run(last).old_end() != old_at) {
-    @packed.push((old_at << old_shift) | (Int(kind) << batch_bits) | @count)
+    @packed.push(pack(old_at, kind, @count))
   }
 
   @count += lines
 }
 
+inline fn pack(old_at: Int, kind: Kind, at: Size) -> Int {
+  require at <= position_mask
+  claim result >> old_shift == old_at and result & position_mask == at
+  claim (result >> batch_bits) & 3 == Int(kind)
+
+  (old_at << old_shift) + (Int(kind) << batch_bits) + at
+}
+
 // Matches the unmatched lines, which have an item each in `partners`.
 pub fn Spans.with_partners(self, partners: [Int]) -> Spans {
-  var result = Spans {}, rest = partners
-  result.packed.reserve_exact(@packed.size + partners.count(partner => partner != no_line))
+  claim result.origin == @origin
+
+  var spans = Spans.new(@origin), rest = partners
+  spans.packed.reserve_exact(@packed.size + partners.count(partner => partner != no_line))
   for index in 0..@packed.size {
+    invariant spans.origin == @origin and spans.count == end_of(@packed, index - 1, @count)
+
     run = @run(index)
     if @kind(index) is not :unmatched {
-      result.add(@kind(index), run.old_at, run.size)
+      spans.add(@kind(index), run.old_at, run.size)
       continue
     }
 
-    for partner in rest[..run.size] {
+    for k, partner in rest[..run.size] {
+      invariant spans.origin == @origin and spans.count == run.new_at + k
+
       if partner == no_line {
-        result.add(:unmatched, 0, 1)
+        spans.add(:unmatched, 0, 1)
       } else {
-        result.add(:presumed, partner, 1)
+        spans.add(:presumed, partner, 1)
       }
     }
 
     rest = rest[run.size..]
   }
 
-  result
+  spans
 }

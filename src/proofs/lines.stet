@@ -175,3 +175,74 @@ pub proof fn start_in_lines(bytes: [u8], first: Int, end: Int, lines: Int) {
   start_is_after_ends(bytes, first)
   if at < bytes.size { start_in_slice(bytes, at, end, lines) }
 }
+
+pub proof fn texts_join(bytes: [u8], a: Int, b: Int, c: Int) {
+  require a <= b <= c
+  claim text_of(bytes, a, b) + text_of(bytes, b, c) == text_of(bytes, a, c)
+}
+
+pub proof fn line_in_text(bytes: [u8], first: Int, end: Int, line: Int) {
+  require 0 <= first <= line < end
+  claim line_of(text_of(bytes, first, end), line - first) == line_of(bytes, line)
+
+  start_in_lines(bytes, first, start_of(bytes, end), line - first)
+  start_in_lines(bytes, first, start_of(bytes, end), line - first + 1)
+}
+
+// Whether the file has this text at the start of a line.
+pub spec fn is_at_line(bytes: [u8], line: Int, text: [u8]) -> Bool {
+  line >= 0 and bytes[start_of(bytes, line)..].starts_with(text)
+}
+
+// If such a text is cut after an LF, its first part is some of the file's lines.
+pub proof fn lines_up_to(bytes: [u8], first: Int, text: [u8], size: Int) {
+  spec end = first + ends_before(text, size)
+
+  require is_at_line(bytes, first, text), is_line_start(text, size)
+
+  claim start_of(bytes, end) == start_of(bytes, first) + size
+  claim text_of(bytes, first, end) == text[..size]
+
+  at = start_of(bytes, first)
+  start_is_after_ends(bytes, first)
+  prove text == bytes[at..at + text.size]
+  ends_in_slice(bytes, at, at + text.size, size)
+  if size > 0 {
+    start_by_ends(bytes, first, at)
+    start_at_boundary(bytes, at + size)
+  }
+}
+
+// The rest of the text is the next lines.
+pub proof fn lines_after(bytes: [u8], first: Int, text: [u8], size: Int) {
+  spec done = lines_before(text, size)
+
+  require is_boundary(text, size)
+
+  claim line_count(text[size..]) == line_count(text) - done
+  claim if is_at_line(bytes, first, text) { is_at_line(bytes, first + done, text[size..]) }
+
+  ends_in_slice(text, size, text.size, text.size - size)
+  if size < text.size and is_at_line(bytes, first, text) { lines_up_to(bytes, first, text, size) }
+}
+
+// The line that has the byte at `at` is the last to start before its end.
+pub proof fn one_more_line(bytes: [u8], at: Int) {
+  spec end = end_from(bytes, at)
+
+  require 0 <= at < bytes.size
+
+  claim is_boundary(bytes, end) and lines_before(bytes, end) == ends_before(bytes, at) + 1
+
+  end_is_first(bytes, at)
+  no_ends(bytes, at, end - 1)
+  ends_step(bytes, end - 1)
+}
+
+pub proof fn count_in_start(bytes: [u8], size: Int) {
+  require 0 <= size <= bytes.size
+  claim line_count(bytes[..size]) == lines_before(bytes, size)
+  claim ends_before(bytes[..size], size) == ends_before(bytes, size)
+
+  ends_in_slice(bytes, 0, size, size)
+}

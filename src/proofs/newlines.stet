@@ -90,3 +90,14 @@ proof fn last_one_is_end(mask: u64, bytes: [u8], at: Int, size: Int) {
 
   lines.no_ends(bytes, at + mask.bit_width(), at + size)
 }
+
+// Counts the LFs that come before the first bit of `stops`.
+pub proof fn ends_before_stop(ends: u64, stops: u64, bytes: [u8], at: Int) {
+  require marks(ends, bytes, at, '\n'), 0 <= at <= bytes.size - 64, stops != 0
+  claim (ends & (stops - 1) & ~stops).count_ones()
+    == ends_before(bytes, at + stops.trailing_zeros()) - ends_before(bytes, at)
+
+  prove ends & (stops - 1) & ~stops == bits_below(ends, stops.trailing_zeros()) by bits
+
+  ones_are_ends(ends, bytes, at, stops.trailing_zeros())
+}

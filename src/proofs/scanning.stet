@@ -28,7 +28,7 @@ proof fn add_keeps_index(was: Batch, now: Batch, bytes: [u8], text: [u8]) {
   require is_whole(text, was.limit - was.end, now.end == bytes.size)
 
   claim now.indexes(bytes)
-  claim text == text_of(bytes, first + was.count, first + now.count)
+  claim lines.is_at_line(bytes, first + was.count, text)
 
   unfold was.indexes(bytes)
   whole_lines_fit(text, was.limit - was.end, now.end == bytes.size)
