@@ -8,7 +8,7 @@ import ./hashed { Collector, Hashed }
 import ./lines { ends_before, is_at_line, is_boundary, line_count, lines_before, start_of }
 import ./newlines
 import ./scanning { Batch, LineReader, Scanned, Scanner }
-import ./sides { Sides }
+import ./sides
 import ./source { Source, Window }
 import ./spans { Origin, Spans }
 import ./tuning { Tuning }
@@ -299,11 +299,7 @@ pub fn through_batch(
   first_byte: Size,
   tuning: Tuning,
 ) -> (Batch, (Spans, Hashed)) {
-  spec origin = Origin {
-    sides: Sides.of(before.source, new_file),
-    first: lines_before(new_file.bytes(), first_byte),
-  }
-
+  spec origin = Origin.of(before.source, new_file, first_byte)
   claim if succeeds {
     scanning.is_batch_at(result.0, new_file, first_byte, tuning) and result.1.0.origin == origin
   }

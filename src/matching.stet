@@ -11,8 +11,9 @@ import ./lists { running_totals }
 import ./newlines
 import ./pairing
 import ./scanning { Numbering, Scanned }
+import ./sides { Sides }
 import ./source { Source }
-import ./spans { Spans, no_line }
+import ./spans { Origin, Spans, no_line }
 import ./tuning { Tuning }
 
 // `spans` covers the new file, a batch at a time. A line there is unmatched only if no old line
@@ -30,9 +31,24 @@ pub type Matching {
   first_copies: FirstCopies,
 }
 
+pub spec fn Matching.is_of(self, before: Scanned, after: Scanned) -> Bool {
+  @after.firsts == after.lines.firsts
+    and are_spans_of(@spans, Sides.of(before.source, after.source), after)
+}
+
+// Whether each batch's spans know which lines they're for.
+spec fn are_spans_of(all: [Spans], files: Sides, after: Scanned) -> Bool {
+  all.size == after.lines.batches() and every k, spans in all {
+    spans.origin.sides == files
+      and (not files.are_known or spans.origin.first == after.lines.firsts[k])
+  }
+}
+
 // Also returns the old and new files, so that their lines can be read again.
 pub fn read(old_file: Source, new_file: Source, tuning: Tuning) -> (Matching, Scanned, Scanned) {
   from old_file, new_file
+  claim if succeeds { result.1.covers(old_file) and result.2.covers(new_file) }
+  claim if succeeds { result.0.is_of(result.1, result.2) }
 
   (before, old_batches) = hashed.read_file(old_file, tuning)
   var news = follow(new_file, before, old_batches, tuning)
@@ -72,15 +88,25 @@ type Followed { file: Scanned, spans: List<Spans> = [], unmatched: List<Hashed> 
 
 fn follow(new_file: Source, before: Scanned, old_batches: [Hashed], tuning: Tuning) -> Followed {
   from new_file
+  spec files = Sides.of(before.source, new_file)
+  claim if succeeds {
+    result.file.covers(new_file) and are_spans_of(result.spans, files, result.file)
+  }
 
   landmarks = Landmarks.new(before, old_batches, tuning.landmark_shards)
   var followed = Followed { file: Scanned.new(new_file) }
   starts = followed.file.unread(tuning)
   found = cores.map(starts, at => following.through_batch(before, landmarks, new_file, at, tuning))
   spec scans = found
-  prove every k, scan in scans { scanning.is_batch_at(scan.0, new_file, starts[k], tuning) }
+  prove every k, scan in scans {
+    scanning.is_batch_at(scan.0, new_file, starts[k], tuning)
+      and scan.1.0.origin == Origin.of(before.source, new_file, starts[k])
+  }
+
   for k, (batch, (spans, unmatched)) in take found {
     invariant identical(followed.file.source, new_file)
+    invariant followed.file.scanned_to == (starts.get(k) else new_file.size())
+    invariant are_spans_of(followed.spans, files, followed.file)
 
     followed.file.push(batch)
     followed.spans.push(spans)
@@ -114,9 +140,15 @@ fn count_below(rising: [Int], limit: Int) -> Int { rising.partition_point(each =
 
 // Returns the spans, with the hashed lines matched too. `partners` is for the suspects at `places`.
 fn Followed.match_rest(edit self, places: [Int], partners: [Int]) -> List<Spans> {
+  claim identical(@file, old @file) and result.size == old @spans.size
+  claim every k, spans in result { spans.origin == (old @spans)[k].origin }
+
   firsts = running_totals(@unmatched, batch => batch.count)
   var all = @spans.take(), batches = @unmatched.take()
   parallel.each_index(all.size, k => {
+    invariant all.size == old @spans.size
+      and every i, spans in all { spans.origin == (old @spans)[i].origin }
+
     edit batch = batches[k]
     var old_lines = List.filled(batch.count, no_line)
     for pair in batch.entries.take() { old_lines[hashed.position(pair)] = hashed.key(pair) }

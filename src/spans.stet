@@ -1,6 +1,8 @@
 // Describes a batch of the new file as spans of lines, most of which equal spans of the old file.
 import ./anchors { Run }
+import ./lines { lines_before }
 import ./sides { Sides }
+import ./source { Source }
 import ./tuning { batch_bits }
 
 // The partner, and the label, of a new line that isn't in the old file.
@@ -13,6 +15,10 @@ pub type Kind =
 
 // Which batch some spans are for. `first` is its first line in the new file.
 pub spec data Origin { sides: Sides, first: Int }
+
+pub spec fn Origin.of(old_file: Source, new_file: Source, first_byte: Int) -> Origin {
+  Origin { sides: Sides.of(old_file, new_file), first: lines_before(new_file.bytes(), first_byte) }
+}
 
 // There may be a span for every line, so each is one Int. From the top down, it has its old
 // position, its kind and its position in the batch. It ends where the next one starts.

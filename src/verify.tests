@@ -41,6 +41,20 @@ test "a moved block has to be the same at both places" {
   expect not rebuilds("abcx", "yabd", [change(0, 4, 0, 4)], [block])
 }
 
+test "it has to be long enough, removed, added, and apart from the others" {
+  all = [change(0, 7, 0, 7)]
+  (low, high) = (Run { old_at: 0, new_at: 4, size: 3 }, Run { old_at: 3, new_at: 0, size: 3 })
+  expect rebuilds("aaaaaaaaaa", "aaaaaaaaaa", all, [low, high])
+  wrong = each(
+    Run { ..high, size: 2 },
+    Run { ..high, old_at: 5 },
+    Run { ..high, new_at: 7 },
+    Run { ..high, old_at: 2 },
+    Run { ..high, new_at: 2 },
+  )
+  expect not rebuilds("aaaaaaaaaa", "aaaaaaaaaa", all, [low, wrong])
+}
+
 test "one byte is noticed anywhere in a long stretch" {
   // The first 20 lines are a change, which makes the follower lose its place.
   size = 2 * piece_lines + 1
