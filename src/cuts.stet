@@ -12,25 +12,37 @@ import ./source { Source, Window }
 pub data Unfit {}
 
 // How far applying has got. In a hunk, `old_left` and `new_left` count the lines still to come.
-pub data Cut { report_at: Int, old_line: Int, new_line: Int, old_left: Int = 0, new_left: Int = 0 }
+pub data Cut {
+  report_at: Size,
+  old_line: Size,
+  new_line: Size,
+  old_left: Size = 0,
+  new_left: Size = 0,
+} where old_line + old_left <= max_lines and new_line + new_left <= max_lines
+
+// No file has more.
+const max_lines = 1 << 56
 
 pub data Part { start: Cut, end: Cut }
 
 // A place where we may cut. The old lines from `kept_from` up to it are in no hunk, so we may also
 // cut between any of those.
-type Stop { cut: Cut, kept_from: Int }
+type Stop { cut: Cut, kept_from: Size }
 
 // `skimmed` is where the report has been read to, and `taken` is where the last part ended.
 pub type Cutter {
   report: read Source,
-  part_bytes: Size,
+  part_bytes: Size where it > 0,
   skimmed: Cut,
   stops: Deque<Stop> = Deque(),
   pub readonly taken: Cut,
 }
+  claim @skimmed.report_at <= @report.size()
 
 // The first hunk starts at `report_at`.
-pub fn Cutter.new(report: Source, report_at: Int, part_bytes: Size) -> Cutter {
+pub fn Cutter.new(report: Source, report_at: Size, part_bytes: Size) -> Cutter {
+  require report_at <= report.size(), part_bytes > 0
+
   start = Cut { report_at, old_line: 0, new_line: 0 }
   Cutter { report, part_bytes, skimmed: start, taken: start }
 }
@@ -39,14 +51,23 @@ pub fn Cutter.has_skimmed_all(self) -> Bool { @skimmed.report_at == @report.size
 
 // Skims about `bytes` more of the report, on all cores. A part should have about `part_lines` old
 // lines.
-pub fn Cutter.skim(edit self, bytes: Int, part_lines: Int) {
+pub fn Cutter.skim(edit self, bytes: Size, part_lines: Size) {
+  claim never panics
+  claim @taken == old @taken
+
   at = @skimmed.report_at
   count = min(bytes, @report.size() - at).ceil_div(@part_bytes)
   outlines = cores.map(List.filled_by(count, k => at + k * @part_bytes), start => {
     outline(@report, start, min(start + @part_bytes, @report.size()), part_lines)
   })
 
+  prove every found in outlines {
+    found is none or (found is some(stretch) and stretch.end <= @report.size())
+  }
+
   for found in outlines {
+    invariant @taken == old @taken and identical(@report, old @report)
+
     if found is some(stretch) { @add(stretch) }
   }
 }
@@ -54,15 +75,18 @@ pub fn Cutter.skim(edit self, bytes: Int, part_lines: Int) {
 // What skimming some whole lines of the report found. `old_lines` and `new_lines` count those after
 // the last header, or all of them if there's none.
 type Outline {
-  end: Int,
+  end: Size,
   can_cut_before: Bool,
   stops: List<Stop>,
   last_header: Cut?,
-  old_lines: Int,
-  new_lines: Int,
+  old_lines: Size,
+  new_lines: Size,
 }
 
 fn Cutter.add(edit self, stretch: Outline) {
+  require stretch.end <= @report.size()
+  claim @taken == old @taken and identical(@report, old @report)
+
   if stretch.can_cut_before {
     @stops.push_back(Stop { cut: @skimmed, kept_from: @skimmed.old_line })
   }
@@ -73,6 +97,7 @@ fn Cutter.add(edit self, stretch: Outline) {
   }
 
   base = stretch.last_header else @skimmed
+  if stretch.old_lines > base.old_left or stretch.new_lines > base.new_left { fail Unfit {} }
   @skimmed = Cut {
     report_at: stretch.end,
     old_line: base.old_line + stretch.old_lines,
@@ -83,7 +108,11 @@ fn Cutter.add(edit self, stretch: Outline) {
 }
 
 // Skims the lines that start in `from_byte..limit`, or returns none if there aren't any.
-fn outline(report: Source, from_byte: Int, limit: Int, part_lines: Int) -> Outline? {
+fn outline(report: Source, from_byte: Size, limit: Size, part_lines: Size) -> Outline? {
+  require limit <= report.size()
+  claim never panics
+  claim if succeeds and result is some(found) { found.end <= report.size() }
+
   var window = Window.new(report)
   start = scanning.first_line_start(edit window, from_byte, limit)
   if start == limit { return none }
@@ -91,12 +120,20 @@ fn outline(report: Source, from_byte: Int, limit: Int, part_lines: Int) -> Outli
   outline_text(report.read(start, end), start, part_lines)
 }
 
-simd fn outline_text(text: [u8], start: Int, part_lines: Int) -> Outline {
-  var stops = List<Stop>(), last_header: Cut? = none, kept_from = 0, next_stop = 0
+simd fn outline_text(text: [u8], start: Size, part_lines: Size) -> Outline {
+  require 0 < text.size <= (1 << 56) - start
+  claim never panics
+  claim if succeeds { result.end == start + text.size }
+
+  var stops = List<Stop>(), last_header: Cut? = none, kept_from: Size = 0, next_stop = 0
   var body_at: Size = 0, carry = u64(1)
   for at in 0..text.size by 64 {
-    var headers = line_starts(text, at, edit carry) & newlines.mask_of(text, at, '@')
+    signs = newlines.mask_of(text, at, '@')
+    var headers = line_starts(text, at, edit carry) & signs
     while headers != 0 {
+      invariant headers & ~signs == 0
+
+      prove has_bit(signs, headers.trailing_zeros()) by bits
       header_at = at + headers.trailing_zeros()
       body_at = newlines.line_end(text, header_at)
       hunk = parse_header(text[header_at..body_at], start + header_at)
@@ -113,6 +150,8 @@ simd fn outline_text(text: [u8], start: Int, part_lines: Int) -> Outline {
   var old_lines = 0, new_lines = 0
   carry = 1
   for at in body_at..text.size by 64 {
+    invariant 0 <= old_lines <= at - body_at and 0 <= new_lines <= at - body_at
+
     starts = line_starts(text, at, edit carry)
     kept = newlines.mask_of(text, at, ' ')
     old_lines += (starts & (kept | newlines.mask_of(text, at, '-'))).count_ones()
@@ -131,7 +170,7 @@ inline fn line_starts(text: [u8], at: Size, edit carry: u64) -> u64 {
 }
 
 // Returns the state that a hunk's header leads to.
-pub fn parse_header(line: [u8], report_at: Int) -> Cut {
+pub fn parse_header(line: [u8], report_at: Size) -> Cut {
   (before, after) = patch.parse_hunk_header(line) else fail Unfit {}
   Cut {
     report_at,
@@ -143,7 +182,9 @@ pub fn parse_header(line: [u8], report_at: Int) -> Cut {
 }
 
 // Returns the next parts that need no more than the old file's first `known_lines`.
-pub fn Cutter.take_parts(edit self, known_lines: Int, part_lines: Int) -> List<Part> {
+pub fn Cutter.take_parts(edit self, known_lines: Size, part_lines: Size) -> List<Part> {
+  claim never panics
+
   var parts = List<Part>()
   while @stops.first() is some(first) {
     stop = first
@@ -167,15 +208,17 @@ pub fn Cutter.take_parts(edit self, known_lines: Int, part_lines: Int) -> List<P
 }
 
 // Returns the cut at another line between the same two hunks.
-fn Cut.moved_to(self, old_line: Int) -> Cut {
-  Cut { ..self, old_line, new_line: @new_line + old_line - @old_line }
+fn Cut.moved_to(self, old_line: Size) -> Cut {
+  new_line = @new_line + old_line - @old_line
+  if new_line < 0 or max(old_line + @old_left, new_line + @new_left) > max_lines { fail Unfit {} }
+  Cut { ..self, old_line, new_line }
 }
 
 fn Cutter.cut_kept_lines(
   edit self,
   stop: Stop,
-  known_lines: Int,
-  part_lines: Int,
+  known_lines: Size,
+  part_lines: Size,
   edit parts: List<Part>,
 ) {
   var line = max(@taken.old_line + part_lines, stop.kept_from)

@@ -51,6 +51,8 @@ const min_huge_file = 1 << 26
 type Trouble { message: Text }
 
 fn open_both(first: Input, second: Input) -> (Source, Source) {
+  claim never panics
+
   if first.path() is none and second.path() is none {
     fail Trouble { message: "only one file can be standard input" }
   }
@@ -108,6 +110,8 @@ fn try_saving(old_file: Source, report_file: Source, path: Path) -> Bool {
 
 // What's printed can't be taken back, so the report is checked first. Returns false if it's unfit.
 fn try_printing(old_file: Source, report_file: Source, out: Path?) -> Bool {
+  claim never panics
+
   checked = rebuild.check(old_file, report_file, Tuning {}) catch Unfit(_) { return false }
   {
     if out is none {
@@ -123,6 +127,8 @@ fn try_printing(old_file: Source, report_file: Source, out: Path?) -> Bool {
 }
 
 fn apply_in_memory(old_bytes: [u8], report_bytes: [u8], report_name: Str, out: Path?) {
+  claim never panics
+
   // A refused report writes nothing.
   claim before io.save_or_print(_, _) { patch.apply returned _ }
   claim never uses files except [files.read, io.save_or_print]

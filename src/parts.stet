@@ -6,10 +6,14 @@ import ./report
 
 // `old_text` and `hunks` are just what lies between the part's cuts.
 pub simd fn apply(part: Part, old_text: [u8], hunks: [u8], ends_report: Bool) -> List<u8> {
+  claim never panics
+
   // The old bytes in `copied..old_at` are unchanged, and are copied together at the next change.
   var made = List<u8>(), now = part.start, at: Size = 0, copied: Size = 0, old_at: Size = 0
   made.reserve(old_text.size + hunks.size)
   while at < hunks.size {
+    invariant copied <= old_at <= old_text.size
+
     if now.old_left == 0 and now.new_left == 0 {
       end = newlines.line_end(hunks, at)
       header = cuts.parse_header(hunks[at..end], 0)

@@ -91,13 +91,14 @@ fn Reader.next_marked_line(edit self) -> (u8, [u8]) {
 }
 
 // `size` lines, the first of which has `at` lines before it.
-pub data Range { at: Size, size: Size }
+pub data Range { at: Size, size: Size } where at + size <= 1 << 56
 
 fn parse_range(text: [u8]) -> Range? {
   (first, size_digits) = text.cut(',')
   number = try first.parse_digits(10)
   size = if size_digits is some(digits) { try digits.parse_digits(10) } else { 1 }
-  Range { at: try Size.of(if size == 0 { number } else { number - 1 }), size: try Size.of(size) }
+  at = if size == 0 { number } else { number - 1 }
+  if 0 <= at <= (1 << 56) - size { Range { at, size } } else { none }
 }
 
 pub fn parse_hunk_header(line: [u8]) -> (Range, Range)? {
@@ -119,8 +120,8 @@ fn Files.apply_hunk(edit self, edit reader: Reader) {
   kept = first_lines(@old_rest, unchanged) else fail reader.refusal(:misplaced)
   @new_bytes.extend(kept)
   @old_rest = @old_rest[kept.size..]
-  @old_lines = Size.of(old_range.at + old_range.size) else fail reader.refusal(:bad_header)
-  @new_lines = Size.of(new_range.at + new_range.size) else fail reader.refusal(:bad_header)
+  @old_lines = old_range.at + old_range.size
+  @new_lines = new_range.at + new_range.size
 
   var old_left = old_range.size, new_left = new_range.size
   while old_left > 0 or new_left > 0 {

@@ -16,7 +16,8 @@ import ./tuning { Tuning }
 
 // The first round reads this share of each input, and each later round twice as much as the last.
 // So the disk soon has something to write, and stays busy while the next round is read.
-const first_round_share = 64
+const max_doublings = 6
+const first_round_share = 1 << max_doublings
 
 // How many parts a draft reads between its writes.
 const group_parts = 16
@@ -26,6 +27,9 @@ const group_parts = 16
 //
 // A save only sends bytes to the disk early if it's written to outside `cores.map` and its kin. So
 // reading takes turns with writing, and the rest of the work goes on beside the writing.
+//
+// The prover can't show that a function never panics if it writes beside other work, as this does.
+// So it has no index or arithmetic of its own, and the work is in functions that make that claim.
 pub fn draft(
   old_file: Source,
   report_file: Source,
@@ -37,19 +41,29 @@ pub fn draft(
   var inputs = Inputs.new(old_file, report_file, tuning), sums = checksum.Sums.of_whole_file()
   while inputs.next_round() is some(round) {
     var made = List<List<u8>>()
-    for first in 0..round.size + group_parts by group_parts {
-      group = round[min(first, round.size)..].first_items(group_parts)
-      texts = cores.map(group, part => inputs.read(part))
-      made = parallel.both_complete(
-        () => {
-          for piece in made { add(piece) }
-        },
-        () => apply_while_hashing(texts, made, edit sums),
-      ).1
+    for group in round.chunks(group_parts) {
+      made = apply_while_writing(inputs.read_all(group), made, edit sums, add)
     }
+
+    _ = apply_while_writing([], made, edit sums, add)
   }
 
   inputs.check_sums(sums)
+}
+
+// Returns what the parts make. Meanwhile, what the earlier ones made is hashed and passed on.
+fn apply_while_writing(
+  texts: [PartText],
+  earlier: [List<u8>],
+  edit sums: checksum.Sums,
+  add: nonblocking fn([u8]) fails io.Error,
+) -> List<List<u8>> {
+  parallel.both_complete(
+    () => {
+      for piece in earlier { add(piece) }
+    },
+    () => apply_while_hashing(texts, earlier, edit sums),
+  ).1
 }
 
 fn apply_while_hashing(
@@ -57,6 +71,8 @@ fn apply_while_hashing(
   earlier: [List<u8>],
   edit sums: checksum.Sums,
 ) -> List<List<u8>> {
+  claim never panics
+
   parallel.both_complete(
     () => parallel.map(texts, text => text.apply()),
     () => {
@@ -71,6 +87,7 @@ pub type Checked { inputs: Inputs, sums: List<(Part, u64)> }
 // Makes the new file without keeping any of it, to see that it has the report's checksum.
 pub fn check(old_file: Source, report_file: Source, tuning: Tuning) -> Checked {
   from old_file, report_file
+  claim never panics
   claim if succeeds { Inputs.check_sums returned _ }
 
   var inputs = Inputs.new(old_file, report_file, tuning)
@@ -101,6 +118,8 @@ pub fn Checked.write<S: Owned>(
   take output: S,
   add: concurrent fn(edit S, [u8]) fails io.Error,
 ) -> S {
+  claim never panics
+
   cores.fold(
     @sums,
     :in_order,
@@ -112,6 +131,8 @@ pub fn Checked.write<S: Owned>(
 
 // The same, for an `add` that has to stay on this thread.
 pub fn Checked.write_here(self, add: fn([u8]) fails io.Error) {
+  claim never panics
+
   for group in @sums.chunks(32) {
     for made in cores.map(group, ((part, sum)) => @remake(part, sum)) { add(made) }
   }
@@ -129,11 +150,12 @@ type Inputs {
   heading: Heading,
   cutter: Cutter,
   tuning: Tuning,
-  rounds: Int = 0,
+  rounds: Size = 0,
 }
 
 fn Inputs.new(old_file: Source, report_file: Source, tuning: Tuning) -> Inputs {
   from old_file, report_file
+  claim never panics
 
   heading = read_heading(report_file)
   if not heading.old_line.starts_with("{checksum.old_prefix}{old_file.size()} ") { fail Unfit {} }
@@ -143,7 +165,12 @@ fn Inputs.new(old_file: Source, report_file: Source, tuning: Tuning) -> Inputs {
 
 // Looks through more of both files, and returns the parts that can now be applied.
 fn Inputs.next_round(edit self) -> List<Part>? {
+  claim never panics
+
   if @rounds > 0 and @cutter.has_skimmed_all() and @old_lines.is_complete() { return none }
+
+  // By now it has asked for all of both, so the report has been changing.
+  if @rounds > max_doublings { fail Unfit {} }
 
   batches = @round_bytes(@old_lines.source).ceil_div(@tuning.batch_bytes)
   @old_lines.read_more(batches.round_up(cores.count()), @tuning)
@@ -154,11 +181,15 @@ fn Inputs.next_round(edit self) -> List<Part>? {
 }
 
 fn Inputs.round_bytes(self, file: Source) -> Size {
+  require @rounds <= max_doublings
+
   max(file.size().ceil_div(first_round_share) << @rounds, @tuning.batch_bytes)
 }
 
 // Fails unless the parts covered both files, and the checksums are the report's.
 fn Inputs.check_sums(self, made: checksum.Sums) {
+  claim never panics
+
   new_line = checksum.line_of_sums(checksum.new_prefix, made.at, made.finish())
   end = @cutter.taken
   if (end.report_at, end.old_line) != (@report_file.size(), @old_lines.count())
@@ -171,8 +202,18 @@ fn Inputs.check_sums(self, made: checksum.Sums) {
 
 type PartText { part: Part, old_text: Excerpt, hunks: List<u8>, ends_report: Bool }
 
+fn Inputs.read_all(self, group: [Part]) -> List<PartText> {
+  claim never panics
+
+  cores.map(group, part => @read(part))
+}
+
 fn Inputs.read(self, part: Part) -> PartText {
+  claim never panics
+
   (start, end) = (part.start, part.end)
+  if not start.old_line <= end.old_line <= @old_lines.count() { fail Unfit {} }
+  if not start.report_at <= end.report_at <= @report_file.size() { fail Unfit {} }
   PartText {
     part,
     old_text: @old_lines.excerpt(start.old_line, end.old_line) else fail Unfit {},
@@ -184,27 +225,36 @@ fn Inputs.read(self, part: Part) -> PartText {
 fn PartText.apply(self) -> List<u8> { parts.apply(@part, @old_text.text(), @hunks, @ends_report) }
 
 // The lines before a report's first hunk, which take up `size` bytes.
-type Heading { old_line: List<u8>, new_line: List<u8>, size: Int }
+type Heading { old_line: List<u8>, new_line: List<u8>, size: Size }
 
 fn read_heading(file: Source) -> Heading {
-  var window = Window.new(file), at = 0
-  old_line = next_line(edit window, edit at, file.size())
-  new_line = next_line(edit window, edit at, file.size())
+  claim never panics
+  claim if succeeds { result.size <= file.size() }
+
+  var window = Window.new(file), at: Size = 0
+  old_line = next_line(edit window, edit at)
+  new_line = next_line(edit window, edit at)
   if at < file.size() {
-    var line = next_line(edit window, edit at, file.size())
+    var line = next_line(edit window, edit at)
     while line.starts_with(report.moved_prefix) {
-      line = next_line(edit window, edit at, file.size())
+      invariant identical(window.source, file) and at <= file.size()
+
+      line = next_line(edit window, edit at)
     }
 
     if not line.starts_with("--- ") { fail Unfit {} }
-    if not next_line(edit window, edit at, file.size()).starts_with("+++ ") { fail Unfit {} }
+    if not next_line(edit window, edit at).starts_with("+++ ") { fail Unfit {} }
   }
 
   Heading { old_line, new_line, size: at }
 }
 
-fn next_line(edit window: Window, edit at: Int, size: Int) -> List<u8> {
-  end = scanning.first_line_start(edit window, at + 1, size)
+fn next_line(edit window: Window, edit at: Size) -> List<u8> {
+  require at <= window.source.size()
+  claim never panics
+  claim identical(window.source, old window.source) and at <= window.source.size()
+
+  end = scanning.first_line_start(edit window, at + 1, window.source.size())
   line = copy window.read(replace(edit at, end), end)
   if not line.ends_with("\n") { fail Unfit {} }
   line

@@ -117,6 +117,7 @@ pub spec fn Scanner.is_at(self, source: Source, from_byte: Int, tuning: Tuning) 
 pub fn Scanner.new(source: Source, from_byte: Size, tuning: Tuning) -> Scanner {
   from source
   require from_byte <= source.size()
+  claim never panics
   claim if succeeds {
     result.is_at(source, from_byte, tuning) and result.batch.count == 0
   }
@@ -133,6 +134,7 @@ pub fn Scanner.new(source: Source, from_byte: Size, tuning: Tuning) -> Scanner {
 pub fn Scanner.advance(edit self) -> Bool {
   spec bytes = (old @window).source.bytes()
   spec first = lines_before(bytes, old @batch.from_byte)
+  claim never panics
   claim identical(@window.source, old @window.source)
   claim @batch.from_byte == old @batch.from_byte and @batch.limit == old @batch.limit
   claim if succeeds and not result {
@@ -212,6 +214,7 @@ const usual_line_bytes = 1 << 12
 pub fn first_line_start(edit window: Window, from_byte: Int, limit: Size) -> Size {
   spec input = old window.source
   require 0 <= from_byte, limit <= window.source.size()
+  claim never panics
   claim identical(window.source, input)
   claim if succeeds { min(from_byte, limit) <= result <= limit }
   claim if succeeds and input.is_held() and from_byte <= limit {
@@ -279,6 +282,9 @@ fn whole_lines(chunk: [u8], room: Size, ends_file: Bool) -> Size {
 simd fn Batch.add(edit self, text: [u8]) {
   spec done = old @end - old @start
   proved require @start <= @end and @cells.size == (@end - @start) / cell_bytes
+  require text.size <= (1 << 56) - @end
+  proved require @count + line_count(text) <= max_batch_bytes
+  claim never panics
   claim @is_after_add(old self, text)
 
   var at: Size = 0, room = cell_bytes - (@end - @start) % cell_bytes, count = @count
@@ -394,7 +400,9 @@ pub spec fn are_batch_starts(starts: [Size], at: Int, size: Int, tuning: Tuning)
   }
 }
 
-pub fn Scanned.read_more(edit self, batches: Size, tuning: Tuning) {
+pub fn Scanned.read_more(edit self, batches: Int, tuning: Tuning) {
+  require batches >= 0
+  claim never panics
   claim identical(@source, old @source) and @count() >= old @count()
 
   all = @unread(tuning)
@@ -517,6 +525,7 @@ pub fn Excerpt.text(self) -> [u8] { @bytes[@start..@end] }
 // Returns none if the file has changed so much that the lines can't be found.
 pub fn Scanned.excerpt(self, first: Int, end: Int) -> Excerpt? {
   require 0 <= first <= end <= @count()
+  claim never panics
   claim if succeeds and @source.is_held() {
     result is some(found) and found.text() == text_of(@source.bytes(), first, end)
   }

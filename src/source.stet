@@ -37,10 +37,15 @@ fn open(path: Path?) -> Source {
 
 pub fn on_disk(path: Path) -> Source {
   file = io.open(path)
-  var opened_as = file.stat(), ending = ending_of(file, opened_as.size)
-  now = file.stat()
-  if now != opened_as { (opened_as, ending) = (now, ending_of(file, now.size)) }
-  :on_disk(DiskFile { file, opened_as, size: opened_as.size, ending })
+  var (opened_as, size, ending) = look_at(file)
+  if file.stat() != opened_as { (opened_as, size, ending) = look_at(file) }
+  :on_disk(DiskFile { file, opened_as, size, ending })
+}
+
+fn look_at(file: io.File) -> (io.Stat, Size, List<u8>) {
+  stat = file.stat()
+  size = Size.of(stat.size) else fail file.error(:too_large)
+  (stat, size, ending_of(file, size))
 }
 
 fn ending_of(file: io.File, size: Size) -> List<u8> {
@@ -87,6 +92,8 @@ pub fn Source.read(self, at: Int, end: Int) -> List<u8> {
 }
 
 pub fn Source.into_bytes(take self) -> List<u8> {
+  claim never panics
+
   match take self {
     :held(bytes) => bytes
     :on_disk(disk) => disk.file.read_all()
@@ -152,6 +159,7 @@ pub inline fn Window.read(edit self, at: Int, end: Int) -> edit [u8] fails io.Er
 
 fn Window.load(edit self, at: Int, end: Int) {
   require 0 <= at <= @source.size(), end <= @source.size()
+  claim never panics
   claim never uses files except [files.read]
   claim identical(@source, old @source)
   claim if succeeds { @at == at and end <= @end }
