@@ -46,6 +46,11 @@ pub spec fn spelled(prefix: [u8], size: Int, sums: [u64]) -> [u8] {
   prefix + signed_decimal(size) + " bytes, checksum " + total.hex(16) + "\n"
 }
 
+// Whether a report begins with the checksums of these two files.
+pub spec fn begin(report: [u8], before: [u8], after: [u8]) -> Bool {
+  report.starts_with(line_for(old_prefix, before) + line_for(new_prefix, after))
+}
+
 // Returns the line that describes a file, with its LF.
 pub fn line(prefix: Str, bytes: [u8]) -> Text {
   claim result == line_for(prefix, bytes)
@@ -117,10 +122,20 @@ pub fn Sums.starting_in(at: Size, end: Size, size: Size) -> Sums {
 // For a file whose size isn't known yet. One that reaches `end` may have been longer.
 pub fn Sums.of_whole_file() -> Sums { Sums { at: 0, end: 1 << 56 } }
 
+// Whether it has had all of a file so far, which is these bytes, or else has reached its end.
+pub spec fn Sums.has_seen(self, bytes: [u8]) -> Bool {
+  @at == @seen.size and (@at == @end or @seen == bytes)
+}
+
+pub spec fn Sums.is_after_add(self, was: Sums, bytes: [u8]) -> Bool {
+  wanted = bytes.first_items(was.end - was.at)
+  @seen == was.seen + wanted and @at == was.at + wanted.size and @end == was.end
+}
+
 // Takes the file's bytes from `at`, and ignores any that it doesn't need.
 pub fn Sums.add(edit self, bytes: [u8]) {
   spec wanted = bytes.first_items(old @end - old @at)
-  claim @seen == old @seen + wanted and @at == old @at + wanted.size and @end == old @end
+  claim @is_after_add(old self, bytes)
 
   var rest = bytes.first_items(@end - @at)
   while not rest.is_empty() {

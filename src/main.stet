@@ -78,6 +78,17 @@ fn diff(old_name: Input, new_name: Input, options: DiffOptions) -> u8 {
 }
 
 fn apply(old_name: Input, report_name: Input, out: Path?) -> u8 {
+  // Nothing is printed, or replaces a file, until the report has been accepted.
+  claim before print(_) { rebuild.check returned _ }
+  claim before io.save_or_print(_, _) { rebuild.check returned _ or patch.apply returned _ }
+  claim never uses Stdout except [print, io.save_or_print]
+  claim never uses files except [files.read, io.save_or_print, try_saving]
+
+  // A report is only refused if nothing has been written.
+  claim before apply_in_memory(_, _, _, _) {
+    try_printing returned false and try_saving never returned true and try_saving never failed _
+  }
+
   if out is some(to) and report_name.path() is some(from) and io.is_same_file(from, to) {
     fail Trouble { message: "--out would overwrite the report" }
   }
@@ -94,22 +105,38 @@ fn apply(old_name: Input, report_name: Input, out: Path?) -> u8 {
 
 // Fills a temporary file while the report is checked. Returns false if that was thrown away.
 fn try_saving(old_file: Source, report_file: Source, path: Path) -> Bool {
+  claim not file_changes.save_by_writer returned _ or rebuild.draft returned _
+  claim never uses files except [files.read, file_changes.save_by_writer, file_changes.Writer.add]
+  claim if succeeds { result == file_changes.save_by_writer returned _ }
+
   var is_accepted = false
   {
     if io.stat(path) is some(stat) and stat.kind is not :file { return false }
     file_changes.save_by_writer(path, (edit writer) => {
-      rebuild.draft(old_file, report_file, Tuning {}, made => writer.add(made))
+      // The save only replaces the file if this succeeds.
+      claim if succeeds { rebuild.draft returned _ }
+
+      _ = rebuild.draft(old_file, report_file, Tuning {}, made => {
+        claim if succeeds {
+          file_changes.Writer.add(data: made) returned _ and file_changes.Writer.add.calls.size == 1
+        }
+
+        writer.add(made)
+      })
+
       is_accepted = true
     })
   } catch e {
     if is_accepted and e is io.Error(error) { fail error }
+    return false
   }
 
-  is_accepted
+  true
 }
 
 // What's printed can't be taken back, so the report is checked first. Returns false if it's unfit.
 fn try_printing(old_file: Source, report_file: Source, out: Path?) -> Bool {
+  claim if succeeds and not result { print never called and io.save_or_print never called }
   claim never panics
 
   checked = rebuild.check(old_file, report_file, Tuning {}) catch Unfit(_) { return false }
@@ -117,7 +144,7 @@ fn try_printing(old_file: Source, report_file: Source, out: Path?) -> Bool {
     if out is none {
       _ = checked.write(false, (edit _, made) => print(made))
     } else {
-      io.save_or_print(out, write => checked.write_here(write))
+      io.save_or_print(out, write => { _ = checked.write_here(write) })
     }
   } catch Unfit(_) {
     fail Trouble { message: "an input changed while it was being read" }
@@ -129,20 +156,31 @@ fn try_printing(old_file: Source, report_file: Source, out: Path?) -> Bool {
 fn apply_in_memory(old_bytes: [u8], report_bytes: [u8], report_name: Str, out: Path?) {
   claim never panics
 
-  // A refused report writes nothing.
+  // A refused report writes nothing, and an accepted one writes just its result.
   claim before io.save_or_print(_, _) { patch.apply returned _ }
+  claim before write_whole(bytes, to) {
+    to == out and any patch.apply(_, _) returned made { made == bytes }
+  }
+
   claim never uses files except [files.read, io.save_or_print]
   claim never uses Stdout except [io.save_or_print]
+  claim never uses io.save_or_print except [write_whole]
 
   new_bytes = patch.apply(old_bytes, report_bytes) catch refusal {
     line = refusal.line_number(report_bytes)
     fail Trouble { message: "{report_name}:{line}: {refusal.problem.message}" }
   }
 
-  io.save_or_print(out, write => write(new_bytes))
+  write_whole(new_bytes, out)
 }
 
-fn print(bytes: [u8]) { io.with_stdout(add => add(bytes)) }
+fn write_whole(bytes: [u8], out: Path?) { io.save_or_print(out, write => write(bytes)) }
+
+fn print(bytes: [u8]) {
+  claim if succeeds { io.printed() == bytes }
+
+  io.with_stdout(add => add(bytes))
+}
 
 fn run(command: Command) -> u8 {
   match command {

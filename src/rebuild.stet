@@ -6,11 +6,12 @@ import cores
 import io
 import parallel
 import xxh
-import ./checksum
+import ./checksum { Sums }
 import ./cuts { Cutter, Part, Unfit }
 import ./parts
 import ./report
 import ./scanning { Excerpt, Scanned }
+import ./sent { Sent, joined }
 import ./source { Source, Window }
 import ./tuning { Tuning }
 
@@ -35,113 +36,197 @@ pub fn draft(
   report_file: Source,
   tuning: Tuning,
   add: nonblocking fn([u8]) fails io.Error,
-) {
-  claim if succeeds { Inputs.check_sums returned _ }
+) -> Sent {
+  claim if succeeds { is_accepted(old_file, report_file, result.bytes()) }
 
-  var inputs = Inputs.new(old_file, report_file, tuning), sums = checksum.Sums.of_whole_file()
+  var inputs = Inputs.new(old_file, report_file, tuning), output = Draft {}
+  spec heading = inputs.heading
   while inputs.next_round() is some(round) {
+    invariant inputs.are(old_file, report_file) and inputs.heading == heading
+
     var made = List<List<u8>>()
     for group in round.chunks(group_parts) {
-      made = apply_while_writing(inputs.read_all(group), made, edit sums, add)
+      made = output.add_while_applying(made, inputs.read_all(group), add)
     }
 
-    _ = apply_while_writing([], made, edit sums, add)
+    _ = output.add_while_applying(made, [], add)
   }
 
-  inputs.check_sums(sums)
+  inputs.check_sums(output.sums)
+  output.sent
 }
 
-// Returns what the parts make. Meanwhile, what the earlier ones made is hashed and passed on.
-fn apply_while_writing(
-  texts: [PartText],
-  earlier: [List<u8>],
-  edit sums: checksum.Sums,
+// Whether these bytes have the checksum that was read from the report, even if the inputs changed
+// meanwhile. If they didn't, the report begins with the checksums of this old file and these bytes.
+spec fn is_accepted(old_file: Source, report_file: Source, made: [u8]) -> Bool {
+  (any read_heading(_) returned heading {
+    heading.new_line == checksum.line_for(checksum.new_prefix, made)
+  })
+    and (not (old_file.is_held() and report_file.is_held())
+      or checksum.begin(report_file.bytes(), old_file.bytes(), made))
+}
+
+// What has been passed on so far, and its checksum.
+type Draft { sent: Sent = Sent.new(), sums: Sums = Sums.of_whole_file() }
+  claim @sums.has_seen(@sent.bytes())
+
+// Hashes some pieces and passes them on. Returns what the next parts make meanwhile.
+fn Draft.add_while_applying(
+  edit self,
+  pieces: [List<u8>],
+  next: [PartText],
   add: nonblocking fn([u8]) fails io.Error,
 ) -> List<List<u8>> {
-  parallel.both_complete(
-    () => {
-      for piece in earlier { add(piece) }
-    },
-    () => apply_while_hashing(texts, earlier, edit sums),
+  claim if succeeds { @sent.pieces == old @sent.pieces + pieces }
+
+  // The two fields are out of step if a write fails, so they're taken out meanwhile.
+  var Draft { sent, sums } = replace(edit self, Draft {})
+  made = parallel.both_complete(
+    () => pass_all(edit sent, pieces, add),
+    () => apply_while_hashing(next, pieces, edit sums),
   ).1
+  self = Draft { sent, sums }
+  made
 }
 
-fn apply_while_hashing(
-  texts: [PartText],
-  earlier: [List<u8>],
-  edit sums: checksum.Sums,
-) -> List<List<u8>> {
+fn pass_all(edit sent: Sent, pieces: [List<u8>], add: nonblocking fn([u8]) fails io.Error) {
   claim never panics
+  claim if succeeds { sent.pieces == old sent.pieces + pieces }
+
+  for piece in pieces { sent.pass(piece, add) }
+}
+
+fn apply_while_hashing(texts: [PartText], earlier: [List<u8>], edit sums: Sums) -> List<List<u8>> {
+  claim never panics
+  claim if succeeds { sums.is_after_add(old sums, joined(earlier)) }
 
   parallel.both_complete(
     () => parallel.map(texts, text => text.apply()),
-    () => {
-      for piece in earlier { sums.add(piece) }
-    },
+    () => hash_all(edit sums, earlier),
   ).0
 }
 
-// A report that's known to give the right file. `sums` has the hash of what each part made.
-pub type Checked { inputs: Inputs, sums: List<(Part, u64)> }
+fn hash_all(edit sums: Sums, pieces: [List<u8>]) {
+  claim sums.is_after_add(old sums, joined(pieces))
+
+  for k, piece in pieces {
+    invariant sums.is_after_add(old sums, joined(pieces[..k]))
+
+    sums.add(piece)
+  }
+}
+
+// A report that's known to give the right file, which is `made`, a piece for each part.
+pub type Checked {
+  inputs: Inputs,
+  parts: List<HashedPart>,
+  pub readonly made: ProofOnly<List<List<u8>>>,
+}
+  claim are_hashes(@parts, @made)
+
+type HashedPart { part: Part, sum: u64 }
+
+spec fn are_hashes(parts: [HashedPart], pieces: [List<u8>]) -> Bool {
+  parts.size == pieces.size
+    and every k, piece in pieces { xxh.xxh64_spec(piece, 0) == parts[k].sum }
+}
+
+// What the parts have made so far, and its checksum.
+type Tally {
+  parts: List<HashedPart> = [],
+  made: ProofOnly<List<List<u8>>> = proof_only([]),
+  sums: Sums = Sums.of_whole_file(),
+}
+  claim are_hashes(@parts, @made) and @sums.has_seen(joined(@made))
+
+type Made { hashed: HashedPart, bytes: List<u8> }
+  claim @hashed.sum == xxh.xxh64_spec(@bytes, 0)
+
+fn Tally.add(edit self, made: Made) {
+  claim @parts == old @parts + [made.hashed] and @made == old @made + [made.bytes]
+
+  @sums.add(made.bytes)
+  @parts.push(made.hashed)
+  @made = proof_only(@made + [made.bytes])
+}
 
 // Makes the new file without keeping any of it, to see that it has the report's checksum.
 pub fn check(old_file: Source, report_file: Source, tuning: Tuning) -> Checked {
   from old_file, report_file
   claim never panics
-  claim if succeeds { Inputs.check_sums returned _ }
+  claim if succeeds { is_accepted(old_file, report_file, joined(result.made)) }
 
-  var inputs = Inputs.new(old_file, report_file, tuning)
-  var sums = (checksum.Sums.of_whole_file(), List<(Part, u64)>())
+  var inputs = Inputs.new(old_file, report_file, tuning), tally = Tally {}
+  spec heading = inputs.heading
   while inputs.next_round() is some(round) {
-    sums = cores.fold(
+    invariant inputs.are(old_file, report_file) and inputs.heading == heading
+
+    tally = cores.fold(
       round,
       :in_order,
-      sums,
-      part => {
-        made = inputs.read(part).apply()
-        ((part, xxh.xxh64(made)), made)
-      },
-      (edit so_far, take (part_sum, made)) => {
-        so_far.0.add(made)
-        so_far.1.push(part_sum)
-      },
+      tally,
+      part => inputs.make(part),
+      (edit so_far, take made) => so_far.add(made),
     )
   }
 
-  inputs.check_sums(sums.0)
-  Checked { inputs, sums: sums.1 }
+  inputs.check_sums(tally.sums)
+  Checked { inputs, parts: tally.parts, made: tally.made }
 }
+
+// Whether each piece has the hash of the one that was checked, even if the inputs have changed.
+spec fn Checked.is_same_as(self, pieces: [List<u8>]) -> Bool { are_hashes(@parts, pieces) }
 
 // Makes the new file again. A part that comes out differently isn't passed on.
 pub fn Checked.write<S: Owned>(
   self,
   take output: S,
   add: concurrent fn(edit S, [u8]) fails io.Error,
-) -> S {
+) -> (S, Sent) {
   claim never panics
+  claim if succeeds { @is_same_as(result.1.pieces) }
 
   cores.fold(
-    @sums,
+    @parts,
     :in_order,
-    output,
-    ((part, sum)) => @remake(part, sum),
-    (edit to, take made) => { add(edit to, made) },
+    (output, Sent.new()),
+    hashed => @remake(hashed),
+    (edit to, take made) => to.1.pass(made, piece => add(edit to.0, piece)),
   )
 }
 
 // The same, for an `add` that has to stay on this thread.
-pub fn Checked.write_here(self, add: fn([u8]) fails io.Error) {
+pub fn Checked.write_here(self, add: fn([u8]) fails io.Error) -> Sent {
   claim never panics
+  claim if succeeds { @is_same_as(result.pieces) }
 
-  for group in @sums.chunks(32) {
-    for made in cores.map(group, ((part, sum)) => @remake(part, sum)) { add(made) }
+  var sent = Sent.new(), done: Size = 0
+  while done < @parts.size {
+    invariant done <= @parts.size and are_hashes(@parts[..done], sent.pieces)
+
+    group = @parts[done..].first_items(32)
+    pieces = cores.map(group, hashed => @remake(hashed))
+    prove are_hashes(group, pieces)
+    spec earlier = sent.pieces
+    for k, piece in pieces {
+      invariant sent.pieces == earlier + pieces[..k]
+
+      sent.pass(piece, add)
+    }
+
+    done += group.size
   }
+
+  sent
 }
 
-fn Checked.remake(self, part: Part, sum: u64) -> List<u8> {
-  made = @inputs.read(part).apply()
-  if xxh.xxh64(made) != sum { fail Unfit {} }
-  made
+fn Checked.remake(self, hashed: HashedPart) -> List<u8> {
+  claim never panics
+  claim if succeeds { xxh.xxh64_spec(result, 0) == hashed.sum }
+
+  made = @inputs.make(hashed.part)
+  if made.hashed.sum != hashed.sum { fail Unfit {} }
+  take made.bytes
 }
 
 type Inputs {
@@ -152,9 +237,18 @@ type Inputs {
   tuning: Tuning,
   rounds: Size = 0,
 }
+  claim @heading.is_of(@report_file)
+
+spec fn Inputs.are(self, old_file: Source, report_file: Source) -> Bool {
+  identical(@old_lines.source, old_file) and identical(@report_file, report_file)
+}
 
 fn Inputs.new(old_file: Source, report_file: Source, tuning: Tuning) -> Inputs {
   from old_file, report_file
+  claim if succeeds {
+    result.are(old_file, report_file) and read_heading returned result.heading
+  }
+
   claim never panics
 
   heading = read_heading(report_file)
@@ -165,6 +259,7 @@ fn Inputs.new(old_file: Source, report_file: Source, tuning: Tuning) -> Inputs {
 
 // Looks through more of both files, and returns the parts that can now be applied.
 fn Inputs.next_round(edit self) -> List<Part>? {
+  claim @are((old @old_lines).source, old @report_file) and @heading == old @heading
   claim never panics
 
   if @rounds > 0 and @cutter.has_skimmed_all() and @old_lines.is_complete() { return none }
@@ -187,10 +282,22 @@ fn Inputs.round_bytes(self, file: Source) -> Size {
 }
 
 // Fails unless the parts covered both files, and the checksums are the report's.
-fn Inputs.check_sums(self, made: checksum.Sums) {
+fn Inputs.check_sums(self, made: Sums) {
+  proved require made.at == made.seen.size
+  claim if succeeds {
+    made.at < made.end and @heading.new_line == checksum.line_for(checksum.new_prefix, made.seen)
+  }
+
+  claim if succeeds and @old_lines.source.is_held() {
+    @heading.old_line == checksum.line_for(checksum.old_prefix, @old_lines.source.bytes())
+  }
+
   claim never panics
 
-  new_line = checksum.line_of_sums(checksum.new_prefix, made.at, made.finish())
+  if not @old_lines.is_complete() or made.at == made.end { fail Unfit {} }
+  sums = made.finish()
+  proof checksum.sums_give_line(checksum.new_prefix, sums, made.seen)
+  new_line = checksum.line_of_sums(checksum.new_prefix, made.at, sums)
   end = @cutter.taken
   if (end.report_at, end.old_line) != (@report_file.size(), @old_lines.count())
       or (end.old_left, end.new_left) != (0, 0)
@@ -201,6 +308,14 @@ fn Inputs.check_sums(self, made: checksum.Sums) {
 }
 
 type PartText { part: Part, old_text: Excerpt, hunks: List<u8>, ends_report: Bool }
+
+fn Inputs.make(self, part: Part) -> Made {
+  claim never panics
+  claim if succeeds { result.hashed.part == part }
+
+  bytes = @read(part).apply()
+  Made { hashed: HashedPart { part, sum: xxh.xxh64(bytes) }, bytes }
+}
 
 fn Inputs.read_all(self, group: [Part]) -> List<PartText> {
   claim never panics
@@ -227,9 +342,13 @@ fn PartText.apply(self) -> List<u8> { parts.apply(@part, @old_text.text(), @hunk
 // The lines before a report's first hunk, which take up `size` bytes.
 type Heading { old_line: List<u8>, new_line: List<u8>, size: Size }
 
+spec fn Heading.is_of(self, file: Source) -> Bool {
+  not file.is_held() or file.bytes().starts_with(@old_line + @new_line)
+}
+
 fn read_heading(file: Source) -> Heading {
   claim never panics
-  claim if succeeds { result.size <= file.size() }
+  claim if succeeds { result.size <= file.size() and result.is_of(file) }
 
   var window = Window.new(file), at: Size = 0
   old_line = next_line(edit window, edit at)
@@ -253,6 +372,9 @@ fn next_line(edit window: Window, edit at: Size) -> List<u8> {
   require at <= window.source.size()
   claim never panics
   claim identical(window.source, old window.source) and at <= window.source.size()
+  claim if succeeds and window.source.is_held() {
+    old at < at and result == window.source.bytes()[old at..at]
+  }
 
   end = scanning.first_line_start(edit window, at + 1, window.source.size())
   line = copy window.read(replace(edit at, end), end)

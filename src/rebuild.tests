@@ -9,7 +9,7 @@ with Fs, Disk, FileInfo, FileControl = FakeDisk.new()
 fn rebuilt(before: [u8], text: [u8], tuning: Tuning) -> List<u8>? {
   (old_file, report_file) = (Source.held(copy before), Source.held(copy text))
   var all = List<u8>()
-  draft(old_file, report_file, tuning, made => all.extend(made)) catch Unfit(_) { return none }
+  _ = draft(old_file, report_file, tuning, made => all.extend(made)) catch Unfit(_) { return none }
   all
 }
 
@@ -24,8 +24,8 @@ test "a report is drafted, or checked and then written" (
 
   (old_file, report_file) = (Source.held(before), Source.held(text))
   checked = check(old_file, report_file, sizes.tuning())
-  var written = checked.write(List<u8>(), (edit all, made) => all.extend(made))
-  checked.write_here(made => written.extend(made))
+  var written = checked.write(List<u8>(), (edit all, made) => all.extend(made)).0
+  _ = checked.write_here(made => written.extend(made))
   expect written == after + after
 }
 
