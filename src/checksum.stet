@@ -4,6 +4,7 @@ part proofs/checksum
 
 import parallel
 import xxh
+import ./lines
 
 // Saved reports depend on this size.
 pub const piece_size = 1 << 20

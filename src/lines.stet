@@ -57,3 +57,8 @@ pub spec fn is_line_start(bytes: [u8], at: Int) -> Bool {
 pub spec fn is_boundary(bytes: [u8], at: Int) -> Bool {
   is_line_start(bytes, at) or at == bytes.size
 }
+
+// Whether the text isn't empty, and has no LF before its last byte.
+pub spec fn is_line(text: [u8]) -> Bool {
+  text.size > 0 and every k in 0..text.size - 1 { text[k] != '\n' }
+}

@@ -39,3 +39,14 @@ pub proof fn sums_of_stretch(sums: [u64], bytes: [u8], at: Int, end: Int) {
     same_piece(stretch, k, bytes, at.ceil_div(piece_size) + k)
   }
 }
+
+pub proof fn is_one_line(prefix: [u8], bytes: [u8]) {
+  spec line = line_for(prefix, bytes)
+
+  require prefix == old_prefix or prefix == new_prefix
+
+  claim line.starts_with(prefix) and lines.is_line(line) and line.ends_with("\n")
+
+  unfold line_for(prefix, bytes)
+  unfold spelled(prefix, bytes.size, sums_of(bytes))
+}

@@ -246,3 +246,63 @@ pub proof fn count_in_start(bytes: [u8], size: Int) {
 
   ends_in_slice(bytes, 0, size, size)
 }
+
+pub proof fn end_in_slice(bytes: [u8], at: Int, end: Int) {
+  require 0 <= at <= end <= bytes.size
+  claim at + end_from(bytes[at..end], 0) == min(end_from(bytes, at), end)
+
+  end_is_first(bytes, at)
+  end_is(bytes[at..end], 0, min(end_from(bytes, at), end) - at)
+}
+
+// What a line looks like. Only the last can lack an LF, and those after it are empty.
+pub proof fn line_shape(bytes: [u8], line: Int) {
+  spec text = line_of(bytes, line)
+
+  require line >= 0
+
+  claim text.is_empty() == (line >= line_count(bytes)) and (text.is_empty() or is_line(text))
+  claim text.ends_with("\n") == (line < ends_before(bytes, bytes.size))
+  claim text.ends_with("\n") or start_of(bytes, line + 1) == bytes.size
+  claim bytes[start_of(bytes, line)..] == text + bytes[start_of(bytes, line + 1)..]
+
+  (at, end) = (start_of(bytes, line), start_of(bytes, line + 1))
+  prove end == end_from(bytes, at)
+  end_is_first(bytes, at)
+  start_is_after_ends(bytes, line)
+  start_is_after_ends(bytes, line + 1)
+  start_at_boundary(bytes, bytes.size)
+  if at < bytes.size { one_more_line(bytes, at) }
+  if bytes.size > 0 { ends_step(bytes, bytes.size - 1) }
+}
+
+// A text that starts where a line does is that line, if it ends as one.
+pub proof fn line_is(bytes: [u8], line: Int, text: [u8]) {
+  require is_at_line(bytes, line, text), text.is_empty() or is_line(text)
+  require text.ends_with("\n") or start_of(bytes, line) + text.size == bytes.size
+  claim line_of(bytes, line) == text
+    and start_of(bytes, line + 1) == start_of(bytes, line) + text.size
+
+  at = start_of(bytes, line)
+  prove start_of(bytes, line + 1) == end_from(bytes, at)
+  prove text == bytes[at..at + text.size]
+  end_is(bytes, at, at + text.size)
+}
+
+// A slice that begins with a line has `count` whole lines just if the file has them there.
+pub proof fn skip_lines(bytes: [u8], first: Int, end: Int, count: Int) {
+  spec at = start_of(bytes, first)
+  spec has_them = count <= ends_before(bytes[at..end], end - at)
+
+  require 0 <= first, at <= end <= bytes.size, 0 <= count
+
+  claim has_them == (count == 0 or first + count <= ends_before(bytes, end))
+  claim if has_them {
+    at + start_of(bytes[at..end], count) == start_of(bytes, first + count)
+  }
+
+  start_is_after_ends(bytes, first)
+  ends_in_slice(bytes, at, end, end - at)
+  start_in_lines(bytes, first, end, count)
+  start_by_ends(bytes, first + count, end)
+}
