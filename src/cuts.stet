@@ -3,6 +3,7 @@
 // It only skims the report, so a cut is a guess. Applying a part checks that it leads exactly from
 // its first cut to its second.
 import cores
+import ./format { Progress }
 import ./newlines
 import ./patch
 import ./scanning
@@ -23,7 +24,17 @@ pub data Cut {
 // No file has more.
 const max_lines = 1 << 56
 
+pub spec fn Cut.progress(self) -> Progress {
+  Progress { old_line: @old_line, new_line: @new_line, old_left: @old_left, new_left: @new_left }
+}
+
 pub data Part { start: Cut, end: Cut }
+
+// Whether the parts follow one another, from one cut to the other.
+pub spec fn are_chained(parts: [Part], start: Cut, end: Cut) -> Bool {
+  (parts.first()?.start else end) == start
+    and every k, part in parts { part.end == (parts.get(k + 1)?.start else end) }
+}
 
 // A place where we may cut. The old lines from `kept_from` up to it are in no hunk, so we may also
 // cut between any of those.
@@ -171,6 +182,8 @@ inline fn line_starts(text: [u8], at: Size, edit carry: u64) -> u64 {
 
 // Returns the state that a hunk's header leads to.
 pub fn parse_header(line: [u8], report_at: Size) -> Cut {
+  claim if succeeds { format.header_of(line) == some(result.progress()) }
+
   (before, after) = patch.parse_hunk_header(line) else fail Unfit {}
   Cut {
     report_at,
@@ -183,10 +196,13 @@ pub fn parse_header(line: [u8], report_at: Size) -> Cut {
 
 // Returns the next parts that need no more than the old file's first `known_lines`.
 pub fn Cutter.take_parts(edit self, known_lines: Size, part_lines: Size) -> List<Part> {
+  claim if succeeds { are_chained(result, old @taken, @taken) }
   claim never panics
 
   var parts = List<Part>()
   while @stops.first() is some(first) {
+    invariant are_chained(parts, old @taken, @taken)
+
     stop = first
     @cut_kept_lines(stop, known_lines, part_lines, edit parts)
     if stop.cut.old_line > known_lines { return parts }
@@ -221,8 +237,14 @@ fn Cutter.cut_kept_lines(
   part_lines: Size,
   edit parts: List<Part>,
 ) {
+  spec start = (old parts).first()?.start else old @taken
+  proved require are_chained(parts, start, @taken)
+  claim are_chained(parts, start, @taken)
+
   var line = max(@taken.old_line + part_lines, stop.kept_from)
   while line < min(stop.cut.old_line, known_lines) {
+    invariant are_chained(parts, start, @taken)
+
     @cut_at(stop.cut.moved_to(line), edit parts)
     line += part_lines
   }

@@ -2,9 +2,18 @@ import system { Disk, FakeDisk, Fs }
 import unix { FileControl, FileInfo }
 import ./cuts { Cutter }
 import ./plain_diff { Pair }
-import ./source { Source }
 
 with Fs, Disk, FileInfo, FileControl = FakeDisk.new()
+
+fn applied(part: Part, old_text: [u8], hunks: [u8], ends_report: Bool) -> List<u8> {
+  apply(
+    part,
+    old_text,
+    hunks,
+    ends_report,
+    proof_only(Texts { are_known: false, before: [], report: [] }),
+  )
+}
 
 test "a report's parts make the new file, however small they are" (
   pair: Pair,
@@ -23,7 +32,7 @@ test "a report's parts make the new file, however small they are" (
     (start, end) = (part.start, part.end)
     old_text = concat(lines[start.old_line..end.old_line])
     ends_report = end.report_at == hunks.size
-    made.extend(apply(part, old_text, hunks[start.report_at..end.report_at], ends_report))
+    made.extend(applied(part, old_text, hunks[start.report_at..end.report_at], ends_report))
   }
 
   expect made == after
@@ -32,7 +41,7 @@ test "a report's parts make the new file, however small they are" (
 test "a part that doesn't lead to its second cut is refused" {
   start = Cut { report_at: 0, old_line: 0, new_line: 0 }
   end = Cut { report_at: 0, old_line: 2, new_line: 1, new_left: 1 }
-  expect apply(Part { start, end }, "a\nb\n", "@@ -2 +2 @@\n-b\n", false) == "a\n".bytes
+  expect applied(Part { start, end }, "a\nb\n", "@@ -2 +2 @@\n-b\n", false) == "a\n".bytes
   wrong = each(Cut { ..end, new_line: 2 }, Cut { ..end, new_left: 0 }, Cut { ..end, old_left: 1 })
-  expect apply(Part { start, end: wrong }, "a\nb\n", "@@ -2 +2 @@\n-b\n", false) fails Unfit {}
+  expect applied(Part { start, end: wrong }, "a\nb\n", "@@ -2 +2 @@\n-b\n", false) fails Unfit {}
 }

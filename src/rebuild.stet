@@ -2,13 +2,17 @@
 //
 // What this accepts, `patch.apply` accepts too, with the same result. It fails with `Unfit` for
 // anything else, and leaves `patch.apply` to say what's wrong.
+part proofs/rebuild
+
 import cores
 import io
 import parallel
 import xxh
 import ./checksum { Sums }
-import ./cuts { Cutter, Part, Unfit }
-import ./parts
+import ./cuts { Cut, Cutter, Part, Unfit, are_chained }
+import ./format
+import ./lines
+import ./parts { Texts }
 import ./report
 import ./scanning { Excerpt, Scanned }
 import ./sent { Sent, joined }
@@ -40,13 +44,35 @@ pub fn draft(
   claim if succeeds { is_accepted(old_file, report_file, result.bytes()) }
 
   var inputs = Inputs.new(old_file, report_file, tuning), output = Draft {}
-  spec heading = inputs.heading
+  spec (heading, texts, start) = (inputs.heading, inputs.texts(), inputs.heading.start())
+  proof parts.lead_nowhere(texts, start)
   while inputs.next_round() is some(round) {
     invariant inputs.are(old_file, report_file) and inputs.heading == heading
+    invariant texts.lead(start, output.sent.bytes(), inputs.cutter.taken)
 
-    var made = List<List<u8>>()
-    for group in round.chunks(group_parts) {
-      made = output.add_while_applying(made, inputs.read_all(group), add)
+    var done: Size = 0, made = List<List<u8>>()
+    spec end = inputs.cutter.taken
+    while done < round.size {
+      invariant done <= round.size
+      invariant texts.lead(
+        start,
+        joined(output.sent.pieces + made),
+        round.get(done)?.start else end,
+      )
+
+      spec (so_far, first) = (joined(output.sent.pieces + made), done)
+      group = inputs.read_group(round, edit done)
+      made = output.add_while_applying(made, group, add)
+      proof parts.lead_through(
+        texts,
+        start,
+        so_far,
+        round[first].start,
+        round[first..done],
+        made,
+        round.get(done)?.start else end,
+      )
+      prove joined(output.sent.pieces + made) == so_far + joined(made)
     }
 
     _ = output.add_while_applying(made, [], add)
@@ -57,13 +83,17 @@ pub fn draft(
 }
 
 // Whether these bytes have the checksum that was read from the report, even if the inputs changed
-// meanwhile. If they didn't, the report begins with the checksums of this old file and these bytes.
+// meanwhile. If they didn't, the bytes are what the report means, and it has both files' checksums.
 spec fn is_accepted(old_file: Source, report_file: Source, made: [u8]) -> Bool {
   (any read_heading(_) returned heading {
     heading.new_line == checksum.line_for(checksum.new_prefix, made)
-  })
-    and (not (old_file.is_held() and report_file.is_held())
-      or checksum.begin(report_file.bytes(), old_file.bytes(), made))
+  }) and is_result(Texts.of(old_file, report_file), made)
+}
+
+pub spec fn is_result(texts: Texts, made: [u8]) -> Bool {
+  not texts.are_known
+    or (format.rebuilt(texts.before, texts.report) == some(made)
+      and checksum.begin(texts.report, texts.before, made))
 }
 
 // What has been passed on so far, and its checksum.
@@ -77,6 +107,7 @@ fn Draft.add_while_applying(
   next: [PartText],
   add: nonblocking fn([u8]) fails io.Error,
 ) -> List<List<u8>> {
+  claim if succeeds { are_made_from(next, result) }
   claim if succeeds { @sent.pieces == old @sent.pieces + pieces }
 
   // The two fields are out of step if a write fails, so they're taken out meanwhile.
@@ -89,6 +120,11 @@ fn Draft.add_while_applying(
   made
 }
 
+spec fn are_made_from(all: [PartText], pieces: [List<u8>]) -> Bool {
+  all.size == pieces.size
+    and every k, text in all { text.texts.lead(text.part.start, pieces[k], text.part.end) }
+}
+
 fn pass_all(edit sent: Sent, pieces: [List<u8>], add: nonblocking fn([u8]) fails io.Error) {
   claim never panics
   claim if succeeds { sent.pieces == old sent.pieces + pieces }
@@ -97,6 +133,7 @@ fn pass_all(edit sent: Sent, pieces: [List<u8>], add: nonblocking fn([u8]) fails
 }
 
 fn apply_while_hashing(texts: [PartText], earlier: [List<u8>], edit sums: Sums) -> List<List<u8>> {
+  claim if succeeds { are_made_from(texts, result) }
   claim never panics
   claim if succeeds { sums.is_after_add(old sums, joined(earlier)) }
 
@@ -116,37 +153,38 @@ fn hash_all(edit sums: Sums, pieces: [List<u8>]) {
   }
 }
 
-// A report that's known to give the right file, which is `made`, a piece for each part.
+// A report that's known to give the right file. Its parts made the pieces in `made`, which have
+// these `hashes`.
 pub type Checked {
   inputs: Inputs,
-  parts: List<HashedPart>,
+  parts: List<Part>,
+  hashes: List<u64>,
   pub readonly made: ProofOnly<List<List<u8>>>,
 }
-  claim are_hashes(@parts, @made)
+  claim @parts.size == @hashes.size and are_hashes(@hashes, @made)
+  claim are_chained(@parts, @inputs.heading.start(), @inputs.cutter.taken)
+  claim @inputs.only_lead_to(joined(@made))
 
-type HashedPart { part: Part, sum: u64 }
-
-spec fn are_hashes(parts: [HashedPart], pieces: [List<u8>]) -> Bool {
-  parts.size == pieces.size
-    and every k, piece in pieces { xxh.xxh64_spec(piece, 0) == parts[k].sum }
+spec fn are_hashes(hashes: [u64], pieces: [List<u8>]) -> Bool {
+  hashes.size == pieces.size and every k, piece in pieces { xxh.xxh64_spec(piece, 0) == hashes[k] }
 }
 
 // What the parts have made so far, and its checksum.
 type Tally {
-  parts: List<HashedPart> = [],
+  hashes: List<u64> = [],
   made: ProofOnly<List<List<u8>>> = proof_only([]),
   sums: Sums = Sums.of_whole_file(),
 }
-  claim are_hashes(@parts, @made) and @sums.has_seen(joined(@made))
+  claim are_hashes(@hashes, @made) and @sums.has_seen(joined(@made))
 
-type Made { hashed: HashedPart, bytes: List<u8> }
-  claim @hashed.sum == xxh.xxh64_spec(@bytes, 0)
+type Made { hash: u64, bytes: List<u8> }
+  claim @hash == xxh.xxh64_spec(@bytes, 0)
 
 fn Tally.add(edit self, made: Made) {
-  claim @parts == old @parts + [made.hashed] and @made == old @made + [made.bytes]
+  claim @made == old @made + [made.bytes]
 
   @sums.add(made.bytes)
-  @parts.push(made.hashed)
+  @hashes.push(made.hash)
   @made = proof_only(@made + [made.bytes])
 }
 
@@ -155,27 +193,50 @@ pub fn check(old_file: Source, report_file: Source, tuning: Tuning) -> Checked {
   from old_file, report_file
   claim never panics
   claim if succeeds { is_accepted(old_file, report_file, joined(result.made)) }
+  claim if succeeds { result.inputs.are(old_file, report_file) }
 
-  var inputs = Inputs.new(old_file, report_file, tuning), tally = Tally {}
-  spec heading = inputs.heading
+  var inputs = Inputs.new(old_file, report_file, tuning), all = List<Part>(), tally = Tally {}
+  spec (heading, texts, start) = (inputs.heading, inputs.texts(), inputs.heading.start())
   while inputs.next_round() is some(round) {
     invariant inputs.are(old_file, report_file) and inputs.heading == heading
+    invariant are_chained(all, start, inputs.cutter.taken) and texts.make(all, tally.made)
 
-    tally = cores.fold(
-      round,
-      :in_order,
-      tally,
-      part => inputs.make(part),
-      (edit so_far, take made) => so_far.add(made),
-    )
+    tally = inputs.tally(round, tally)
+    all.extend(round)
   }
 
+  proof inputs.lead_through(all, tally.made)
   inputs.check_sums(tally.sums)
-  Checked { inputs, parts: tally.parts, made: tally.made }
+  Checked { inputs, parts: all, hashes: tally.hashes, made: tally.made }
 }
 
-// Whether each piece has the hash of the one that was checked, even if the inputs have changed.
-spec fn Checked.is_same_as(self, pieces: [List<u8>]) -> Bool { are_hashes(@parts, pieces) }
+fn Inputs.tally(self, round: [Part], take tally: Tally) -> Tally {
+  claim never panics
+  claim if succeeds { result.made.size == tally.made.size + round.size }
+  claim if succeeds {
+    every k, piece in tally.made { result.made[k] == piece }
+  }
+
+  claim if succeeds {
+    every k, part in round {
+      @texts().lead(part.start, result.made[tally.made.size + k], part.end)
+    }
+  }
+
+  cores.fold(
+    round,
+    :in_order,
+    tally,
+    part => @make(part),
+    (edit so_far, take made) => so_far.add(made),
+  )
+}
+
+// Whether these pieces are those that were checked. If the inputs may have changed since, it only
+// says that each has the same hash.
+spec fn Checked.is_same_as(self, pieces: [List<u8>]) -> Bool {
+  are_hashes(@hashes, pieces) and (not @inputs.texts().are_known or joined(pieces) == joined(@made))
+}
 
 // Makes the new file again. A part that comes out differently isn't passed on.
 pub fn Checked.write<S: Owned>(
@@ -186,11 +247,27 @@ pub fn Checked.write<S: Owned>(
   claim never panics
   claim if succeeds { @is_same_as(result.1.pieces) }
 
+  written = @write_parts(output, add)
+  proof @is_same_if_made(written.1.pieces)
+  written
+}
+
+fn Checked.write_parts<S: Owned>(
+  self,
+  take output: S,
+  add: concurrent fn(edit S, [u8]) fails io.Error,
+) -> (S, Sent) {
+  claim never panics
+  claim if succeeds { result.1.pieces.size == @parts.size }
+  claim if succeeds {
+    every k in 0..@parts.size { @is_remade(k, result.1.pieces[k]) }
+  }
+
   cores.fold(
-    @parts,
+    List.filled_by(@parts.size, k => k),
     :in_order,
     (output, Sent.new()),
-    hashed => @remake(hashed),
+    k => @remake(k),
     (edit to, take made) => to.1.pass(made, piece => add(edit to.0, piece)),
   )
 }
@@ -202,11 +279,10 @@ pub fn Checked.write_here(self, add: fn([u8]) fails io.Error) -> Sent {
 
   var sent = Sent.new(), done: Size = 0
   while done < @parts.size {
-    invariant done <= @parts.size and are_hashes(@parts[..done], sent.pieces)
+    invariant sent.pieces.size == done <= @parts.size
+      and every k, piece in sent.pieces { @is_remade(k, piece) }
 
-    group = @parts[done..].first_items(32)
-    pieces = cores.map(group, hashed => @remake(hashed))
-    prove are_hashes(group, pieces)
+    pieces = @remake_group(done)
     spec earlier = sent.pieces
     for k, piece in pieces {
       invariant sent.pieces == earlier + pieces[..k]
@@ -214,18 +290,30 @@ pub fn Checked.write_here(self, add: fn([u8]) fails io.Error) -> Sent {
       sent.pass(piece, add)
     }
 
-    done += group.size
+    done += pieces.size
   }
 
+  proof @is_same_if_made(sent.pieces)
   sent
 }
 
-fn Checked.remake(self, hashed: HashedPart) -> List<u8> {
+fn Checked.remake_group(self, first: Size) -> List<List<u8>> {
+  require first <= @parts.size
   claim never panics
-  claim if succeeds { xxh.xxh64_spec(result, 0) == hashed.sum }
+  claim if succeeds {
+    first + result.size <= @parts.size and every k, piece in result { @is_remade(first + k, piece) }
+  }
 
-  made = @inputs.make(hashed.part)
-  if made.hashed.sum != hashed.sum { fail Unfit {} }
+  cores.map(List.filled_by(min(@parts.size - first, 32), k => k), k => @remake(first + k))
+}
+
+fn Checked.remake(self, k: Int) -> List<u8> {
+  require 0 <= k < @parts.size
+  claim never panics
+  claim if succeeds { @is_remade(k, result) }
+
+  made = @inputs.make(@parts[k])
+  if made.hash != @hashes[k] { fail Unfit {} }
   take made.bytes
 }
 
@@ -245,6 +333,7 @@ spec fn Inputs.are(self, old_file: Source, report_file: Source) -> Bool {
 
 fn Inputs.new(old_file: Source, report_file: Source, tuning: Tuning) -> Inputs {
   from old_file, report_file
+  claim if succeeds { result.cutter.taken == result.heading.start() }
   claim if succeeds {
     result.are(old_file, report_file) and read_heading returned result.heading
   }
@@ -259,6 +348,10 @@ fn Inputs.new(old_file: Source, report_file: Source, tuning: Tuning) -> Inputs {
 
 // Looks through more of both files, and returns the parts that can now be applied.
 fn Inputs.next_round(edit self) -> List<Part>? {
+  claim if succeeds {
+    are_chained(result else [], old @cutter.taken, @cutter.taken)
+  }
+
   claim @are((old @old_lines).source, old @report_file) and @heading == old @heading
   claim never panics
 
@@ -283,20 +376,19 @@ fn Inputs.round_bytes(self, file: Source) -> Size {
 
 // Fails unless the parts covered both files, and the checksums are the report's.
 fn Inputs.check_sums(self, made: Sums) {
-  proved require made.at == made.seen.size
-  claim if succeeds {
-    made.at < made.end and @heading.new_line == checksum.line_for(checksum.new_prefix, made.seen)
-  }
-
-  claim if succeeds and @old_lines.source.is_held() {
-    @heading.old_line == checksum.line_for(checksum.old_prefix, @old_lines.source.bytes())
-  }
-
+  spec texts = @texts()
+  spec seen = made.seen
+  proved require made.at == seen.size and (made.at == made.end or @lead(seen))
   claim never panics
+  claim if succeeds {
+    made.at < made.end and @heading.new_line == checksum.line_for(checksum.new_prefix, seen)
+  }
+
+  claim if succeeds { @only_lead_to(seen) and is_result(texts, seen) }
 
   if not @old_lines.is_complete() or made.at == made.end { fail Unfit {} }
   sums = made.finish()
-  proof checksum.sums_give_line(checksum.new_prefix, sums, made.seen)
+  proof checksum.sums_give_line(checksum.new_prefix, sums, seen)
   new_line = checksum.line_of_sums(checksum.new_prefix, made.at, sums)
   end = @cutter.taken
   if (end.report_at, end.old_line) != (@report_file.size(), @old_lines.count())
@@ -305,45 +397,81 @@ fn Inputs.check_sums(self, made: Sums) {
       or @heading.new_line != new_line.bytes {
     fail Unfit {}
   }
+
+  proof if texts.are_known {
+    format.read_end(texts.before, end.progress())
+    lines.start_at_boundary(texts.before, texts.before.size)
+    prove texts.from(end.report_at) == []
+    @lead_to_end(seen)
+    unfold format.rebuilt(texts.before, texts.report)
+  }
 }
 
-type PartText { part: Part, old_text: Excerpt, hunks: List<u8>, ends_report: Bool }
+type PartText {
+  part: Part,
+  old_text: Excerpt,
+  hunks: List<u8>,
+  ends_report: Bool,
+  texts: ProofOnly<Texts>,
+}
+  claim @texts.have(@part, @old_text.text(), @hunks, @ends_report)
 
 fn Inputs.make(self, part: Part) -> Made {
   claim never panics
-  claim if succeeds { result.hashed.part == part }
+  claim if succeeds { @texts().lead(part.start, result.bytes, part.end) }
 
   bytes = @read(part).apply()
-  Made { hashed: HashedPart { part, sum: xxh.xxh64(bytes) }, bytes }
+  Made { hash: xxh.xxh64(bytes), bytes }
 }
 
-fn Inputs.read_all(self, group: [Part]) -> List<PartText> {
+// Reads the next few of a round's parts.
+fn Inputs.read_group(self, round: [Part], edit done: Size) -> List<PartText> {
+  proved require done <= round.size
   claim never panics
+  claim if succeeds { done == old done + result.size <= round.size }
+  claim if succeeds {
+    every k, text in result { text.part == round[old done + k] and text.texts == @texts() }
+  }
 
+  group = round[done..].first_items(group_parts)
+  done += group.size
   cores.map(group, part => @read(part))
 }
 
 fn Inputs.read(self, part: Part) -> PartText {
   claim never panics
+  claim if succeeds { result.part == part and result.texts == @texts() }
 
   (start, end) = (part.start, part.end)
   if not start.old_line <= end.old_line <= @old_lines.count() { fail Unfit {} }
   if not start.report_at <= end.report_at <= @report_file.size() { fail Unfit {} }
+  proof lines.counts_rise(@old_lines.source.bytes(), @old_lines.scanned_to)
   PartText {
     part,
     old_text: @old_lines.excerpt(start.old_line, end.old_line) else fail Unfit {},
     hunks: @report_file.read(start.report_at, end.report_at),
     ends_report: end.report_at == @report_file.size(),
+    texts: proof_only(@texts()),
   }
 }
 
-fn PartText.apply(self) -> List<u8> { parts.apply(@part, @old_text.text(), @hunks, @ends_report) }
+fn PartText.apply(self) -> List<u8> {
+  claim if succeeds { @texts.lead(@part.start, result, @part.end) }
+
+  parts.apply(@part, @old_text.text(), @hunks, @ends_report, @texts)
+}
 
 // The lines before a report's first hunk, which take up `size` bytes.
 type Heading { old_line: List<u8>, new_line: List<u8>, size: Size }
 
 spec fn Heading.is_of(self, file: Source) -> Bool {
-  not file.is_held() or file.bytes().starts_with(@old_line + @new_line)
+  text = file.bytes()
+  not file.is_held()
+    or (text.starts_with(@old_line + @new_line)
+      and @size <= text.size
+      and format.after_line(text) is some(second)
+      and format.after_line(second) is some(body)
+      and format.hunks_in(body) == some(text[@size..]))
 }
 
 fn read_heading(file: Source) -> Heading {
@@ -353,31 +481,46 @@ fn read_heading(file: Source) -> Heading {
   var window = Window.new(file), at: Size = 0
   old_line = next_line(edit window, edit at)
   new_line = next_line(edit window, edit at)
-  if at < file.size() {
-    var line = next_line(edit window, edit at)
-    while line.starts_with(report.moved_prefix) {
-      invariant identical(window.source, file) and at <= file.size()
-
-      line = next_line(edit window, edit at)
-    }
-
-    if not line.starts_with("--- ") { fail Unfit {} }
-    if not next_line(edit window, edit at).starts_with("+++ ") { fail Unfit {} }
-  }
-
+  if at < file.size() { skip_names(edit window, edit at) }
   Heading { old_line, new_line, size: at }
 }
 
+fn skip_names(edit window: Window, edit at: Size) {
+  spec file = old window.source
+  require at <= window.source.size()
+  claim never panics
+  claim at <= file.size()
+  claim if succeeds and file.is_held() {
+    format.after_names(file.bytes()[old at..]) == some(file.bytes()[at..])
+  }
+
+  loop {
+    invariant identical(window.source, file) and at <= file.size()
+    invariant if file.is_held() {
+      format.after_names(file.bytes()[at..]) == format.after_names(file.bytes()[old at..])
+    }
+
+    line = next_line(edit window, edit at)
+    if line.starts_with(report.moved_prefix) { continue }
+    if line.starts_with("--- ") and next_line(edit window, edit at).starts_with("+++ ") { return }
+    fail Unfit {}
+  }
+}
+
 fn next_line(edit window: Window, edit at: Size) -> List<u8> {
+  spec text = (old window).source.bytes()
   require at <= window.source.size()
   claim never panics
   claim identical(window.source, old window.source) and at <= window.source.size()
   claim if succeeds and window.source.is_held() {
-    old at < at and result == window.source.bytes()[old at..at]
+    old at < at
+      and result == text[old at..at]
+      and format.after_line(text[old at..]) == some(text[at..])
   }
 
   end = scanning.first_line_start(edit window, at + 1, window.source.size())
   line = copy window.read(replace(edit at, end), end)
   if not line.ends_with("\n") { fail Unfit {} }
+  proof if window.source.is_held() { lines.end_is(text[old at..], 0, line.size) }
   line
 }

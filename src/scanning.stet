@@ -214,6 +214,10 @@ const usual_line_bytes = 1 << 12
 pub fn first_line_start(edit window: Window, from_byte: Int, limit: Size) -> Size {
   spec input = old window.source
   require 0 <= from_byte, limit <= window.source.size()
+  claim if succeeds and input.is_held() and from_byte > 0 {
+    every k in from_byte - 1..result - 1 { input.bytes()[k] != '\n' }
+  }
+
   claim never panics
   claim identical(window.source, input)
   claim if succeeds { min(from_byte, limit) <= result <= limit }

@@ -60,3 +60,127 @@ pub proof fn read_checksums(text: [u8], before: [u8], after: [u8]) {
   read_checksum(checksum.old_prefix, before, text)
   read_checksum(checksum.new_prefix, after, text[end_from(text, 0)..])
 }
+
+// A line as a hunk has it.
+pub spec fn marked(mark: u8, line: [u8]) -> [u8] {
+  if line.ends_with("\n") { [mark] + line } else { [mark] + line + "\n" + no_newline_mark }
+}
+
+// Whether `hunks` make `made`, and then whatever their last part `rest` does.
+pub spec fn leads(
+  before: [u8],
+  hunks: [u8],
+  now: Progress,
+  made: [u8],
+  rest: [u8],
+  next: Progress,
+) -> Bool {
+  opaque
+
+  if made_by(before, rest, next) is some(more) {
+    made_by(before, hunks, now) == some(made + more)
+  } else {
+    true
+  }
+}
+
+pub proof fn lead_nowhere(before: [u8], hunks: [u8], now: Progress) {
+  claim leads(before, hunks, now, [], hunks, now)
+
+  unfold leads(before, hunks, now, [], hunks, now)
+}
+
+pub proof fn lead_on(
+  before: [u8],
+  first: [u8],
+  a: Progress,
+  made: [u8],
+  second: [u8],
+  b: Progress,
+  more: [u8],
+  third: [u8],
+  c: Progress,
+) {
+  require leads(before, first, a, made, second, b), leads(before, second, b, more, third, c)
+  claim leads(before, first, a, made + more, third, c)
+
+  unfold leads(before, first, a, made, second, b)
+  unfold leads(before, second, b, more, third, c)
+  unfold leads(before, first, a, made + more, third, c)
+}
+
+pub proof fn lead_by_line(before: [u8], hunks: [u8], now: Progress, mark: u8, line: [u8]) {
+  spec rest = hunks[marked(mark, line).size..]
+
+  require hunks.starts_with(marked(mark, line)), lines.is_line(line)
+  require now.is_in_hunk(), now.allows(before, mark, line)
+
+  claim leads(before, hunks, now, kept_part(mark, line), rest, now.after(mark))
+
+  end = line.size + if line.ends_with("\n") { 1 } else { 2 }
+  prove hunks == marked(mark, line) + rest
+  lines.end_is(hunks, 0, end)
+  read_line(before, hunks, now)
+  if made_by(before, rest, now.after(mark)) is not none {
+    no_stray_mark(before, rest, now.after(mark))
+    prove first_marked_line(hunks) == some((line, marked(mark, line).size))
+  }
+
+  unfold leads(before, hunks, now, kept_part(mark, line), rest, now.after(mark))
+}
+
+// The mark for a missing LF can only follow a line.
+proof fn no_stray_mark(before: [u8], hunks: [u8], now: Progress) {
+  require made_by(before, hunks, now) is not none
+  claim not hunks.starts_with(no_newline_mark)
+
+  if now.is_in_hunk() {
+    read_line(before, hunks, now)
+  } else if hunks.size > 0 {
+    read_header(before, hunks, now)
+  }
+}
+
+pub proof fn lead_by_header(
+  before: [u8],
+  hunks: [u8],
+  now: Progress,
+  header: [u8],
+  next: Progress,
+) {
+  spec kept = text_of(before, now.old_line, next.old_line)
+
+  require hunks.starts_with(header), lines.is_line(header), header_of(header) == some(next)
+  require not now.is_in_hunk(), now.can_skip_to(before, next)
+
+  claim leads(before, hunks, now, kept, hunks[header.size..], next)
+
+  prove hunks[..header.size] == header
+  lines.end_is(hunks, 0, header.size)
+  read_header(before, hunks, now)
+  unfold leads(before, hunks, now, kept, hunks[header.size..], next)
+}
+
+// Unchanged lines between two hunks can be done a few at a time.
+pub proof fn lead_by_kept_lines(before: [u8], hunks: [u8], now: Progress, next: Progress) {
+  spec kept = text_of(before, now.old_line, next.old_line)
+
+  require not now.is_in_hunk(), not next.is_in_hunk()
+  require 0 <= next.old_line - now.old_line == next.new_line - now.new_line
+  require hunks.is_empty() or now.can_skip_to(before, next)
+
+  claim leads(before, hunks, now, kept, hunks, next)
+
+  if hunks.is_empty() {
+    read_end(before, now)
+    read_end(before, next)
+  } else {
+    read_header(before, hunks, now)
+    read_header(before, hunks, next)
+    if header_of(hunks[..end_from(hunks, 0)]) is some(hunk) and next.can_skip_to(before, hunk) {
+      lines.texts_join(before, now.old_line, next.old_line, hunk.old_line)
+    }
+  }
+
+  unfold leads(before, hunks, now, kept, hunks, next)
+}

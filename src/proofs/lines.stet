@@ -306,3 +306,12 @@ pub proof fn skip_lines(bytes: [u8], first: Int, end: Int, count: Int) {
   start_in_lines(bytes, first, end, count)
   start_by_ends(bytes, first + count, end)
 }
+
+pub proof fn counts_rise(bytes: [u8], at: Int) {
+  claim if 0 <= at <= bytes.size { lines_before(bytes, at) <= line_count(bytes) }
+
+  if 0 < at <= bytes.size {
+    ends_step(bytes, at - 1)
+    ends_step(bytes, bytes.size - 1)
+  }
+}
