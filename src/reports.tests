@@ -14,7 +14,7 @@ pub fn of(
   (old_file, new_file) = (Source.held(copy before), Source.held(copy after))
   options = report.Options { old_name: copy "a".bytes, new_name: copy new_name.bytes, context }
   compared = Comparison.new(old_file, new_file, tuning)
-  report.write(compared, options, tuning, List<u8>(), (edit all, text) => all.extend(text))
+  report.write(compared, options, tuning, List<u8>(), (edit all, text) => all.extend(text)).0
 }
 
 // Returns a file with a number on each line.
