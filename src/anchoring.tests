@@ -2,6 +2,7 @@ import system { Disk, FakeDisk, Fs }
 import unix { FileControl, FileInfo }
 import ./plain { SmallSizes }
 import ./plain_diff { Pair }
+import ./plain_gaps
 import ./reports
 import ./source { Source }
 
@@ -14,7 +15,7 @@ test "the changes are the plain version's" (pair: Pair, sizes: SmallSizes) {
   tuning = sizes.tuning().presuming_nothing()
   found = find_changes(matching.read(old_file, new_file, tuning).0, tuning)
   plain.expect_to_rebuild(before, after, found)
-  expect found == plain_diff.changes_between(before, after)
+  expect found == plain_gaps.changes_between(before, after)
 }
 
 test "so are those of a gap whose labels take several chunks" {
@@ -22,5 +23,5 @@ test "so are those of a gap whose labels take several chunks" {
   after = [1] + before[..5000] + before[5003..]
   (old_file, new_file) = (reports.file_of(before), reports.file_of(after))
   found = find_changes(matching.read(old_file, new_file, Tuning {}).0, Tuning {})
-  expect found == plain_diff.changes_between(before, after)
+  expect found == plain_gaps.changes_between(before, after)
 }

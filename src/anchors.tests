@@ -1,4 +1,4 @@
-import ./plain_diff
+import ./plain_gaps
 
 // Returns the old and new position of each anchor.
 fn anchor_pairs(before: [u8], after: [u8]) -> List<(Int, Int)> {
@@ -41,7 +41,7 @@ fn expect_best_anchors(before: [u8], after: [u8]) {
   }
 
   expect pairs.size == most_anchors(before, after)
-  expect pairs == plain_diff.anchor_pairs(before.map(c => Int(c)), after.map(c => Int(c)))
+  expect pairs == plain_gaps.anchor_pairs(before.map(c => Int(c)), after.map(c => Int(c)))
 }
 
 test "a line that's repeated on either side is no anchor" {

@@ -1,10 +1,12 @@
 import random
 import ./plain { Edits, Short }
+import ./plain_gaps
 
 fn checked_changes(before: [Int], after: [Int], seed: u64 = 1, threads: Int = 1) -> List<Change> {
   runs = anchors.find(plain.labels(before, after), before.size)
   found = solve(before, after, between(runs, Change.whole(before.size, after.size)), seed, threads)
   plain.expect_to_rebuild(before, after, found)
+  expect found == plain_gaps.changes_between(before, after)
   found
 }
 

@@ -3,6 +3,7 @@ import system { Disk, FakeDisk, Fs }
 import unix { FileControl, FileInfo }
 import ./plain { Edits }
 import ./plain_diff
+import ./plain_gaps
 import ./reports
 import ./tuning { Tuning }
 
@@ -43,7 +44,7 @@ test "every block really moved, and none is missed" (edits: Edits, is_repetitive
   var rng = random.new(1)
   before = List.filled_by(300, _ => rng.below(if is_repetitive { 4 } else { 1000 }))
   after = plain.edited(before, edits)
-  all = plain_diff.changes_between(before, after)
+  all = plain_gaps.changes_between(before, after)
   blocks = moves_among(before, after, all, seed)
   expect blocks == plain_diff.moved_blocks(before, after, all)
 

@@ -1,11 +1,14 @@
 import random
 import ./plain { Short }
+import ./plain_gaps
 
 // Returns how many lines the search removes or adds, once it has checked its changes.
 fn lines_changed(before: [Int], after: [Int]) -> Int {
   var search = Search.new(), found = List<Change>()
   search.solve(before, after, Change.whole(before.size, after.size), edit found)
   plain.expect_to_rebuild(before, after, found)
+  expect found
+    == plain_gaps.changes_around(plain_gaps.searched(before, after), before.size, after.size)
   found.sum(change => change.size())
 }
 

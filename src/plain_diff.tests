@@ -1,51 +1,16 @@
 // A plain version of diff, which works a line at a time and in memory. It says which of the many
-// right reports is printed. Only the solving of gaps is left to the real code.
+// right reports is printed. It calls none of the real code.
 import random
 import xxh
 import ./anchors { Run }
 import ./changes { Change }
-import ./gaps
 import ./plain
+import ./plain_gaps
 
 pub fn checksum_line(prefix: Str, bytes: [u8]) -> Text {
   var sums = List<u8>()
   for piece in bytes.chunks(1 << 20) { sums.put_le64(xxh.xxh64(piece)) }
   "{prefix}{bytes.size} bytes, checksum {xxh.xxh64(sums).hex(16)}\n"
-}
-
-// Returns the old and new position of each anchor, by the textbook's patience sorting.
-pub fn anchor_pairs(before: [Int], after: [Int]) -> List<(Int, Int)> {
-  var old_places = Map<Int, List<Int>>(), new_counts = Map<Int, Int>()
-  for at, line in before { old_places.get_or_insert(line, []).push(at) }
-  for line in after { new_counts.increment(line) }
-
-  var pairs = List<(Int, Int)>(), previous = List<Int?>(), tops = List<Int>()
-  for new_at, line in after {
-    places = old_places.get(line) else continue
-    if places.size > 1 or new_counts[line] > 1 { continue }
-    pile = tops.partition_point(top => pairs[top].0 < places[0])
-    previous.push(tops.get(pile - 1))
-    if pile == tops.size { tops.push(pairs.size) } else { tops[pile] = pairs.size }
-    pairs.push((places[0], new_at))
-  }
-
-  var chosen = List<(Int, Int)>(), next: Int? = tops.last()
-  while next is some(index) {
-    chosen.push(pairs[index])
-    next = previous[index]
-  }
-
-  chosen.reversed()
-}
-
-pub fn changes_between(before: [Int], after: [Int]) -> List<Change> {
-  var between = List<Change>(), old_at = 0, new_at = 0
-  for (old_end, new_end) in anchor_pairs(before, after) + [(before.size, after.size)] {
-    between.push(Change { old_at, old_end, new_at, new_end })
-    (old_at, new_at) = (old_end + 1, new_end + 1)
-  }
-
-  gaps.solve(before, after, between, 1, 1)
 }
 
 pub fn moved_blocks(before: [Int], after: [Int], all: [Change]) -> List<Run> {
@@ -115,7 +80,7 @@ pub fn numbered(old_bytes: [u8], new_bytes: [u8]) -> (List<Int>, List<Int>) {
 pub fn report(old_bytes: [u8], new_bytes: [u8], context: Size = 3) -> List<u8> {
   (old_lines, new_lines) = (old_bytes.split_inclusive('\n'), new_bytes.split_inclusive('\n'))
   (before, after) = numbered(old_bytes, new_bytes)
-  all = changes_between(before, after)
+  all = plain_gaps.changes_between(before, after)
   var text =
     concat([checksum_line("# old file: ", old_bytes), checksum_line("# new file: ", new_bytes)])
   if all.is_empty() { return text }
