@@ -42,7 +42,7 @@ pub fn solve(before: [Int], after: [Int], all: [Change], seed: u64, threads: Int
   files = Files { before, after, seed }
   var start = Agenda {}
   start.record(:divided(jobs_for(all, 0)))
-  var agenda = parallel.work_through(
+  agenda = parallel.work_through(
     start,
     at_once: threads,
     next: (edit agenda) => agenda.take_biggest(),
@@ -50,9 +50,13 @@ pub fn solve(before: [Int], after: [Int], all: [Change], seed: u64, threads: Int
     finish: (edit agenda, take outcome) => agenda.record(outcome),
   )
 
+  agenda.changes()
+}
+
+fn Agenda.changes(take self) -> List<Change> {
   // An anchor lies between any two gaps, so no two jobs' changes start at the same old line.
-  agenda.solved.sort_by_int(found => found[0].old_at)
-  agenda.solved.flatten()
+  @solved.sort_by_int(found => found[0].old_at)
+  @solved.flatten()
 }
 
 fn is_bigger(a: (Int, Job), b: (Int, Job)) -> Bool { a.0 > b.0 }

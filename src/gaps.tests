@@ -1,4 +1,5 @@
 import random
+import sim
 import ./plain { Edits, Short }
 import ./plain_gaps
 
@@ -104,4 +105,23 @@ test "the biggest gap is taken first" {
   agenda.record(:divided(jobs_for(between(runs, Change.whole(653, 654)), 0)))
   while agenda.take_biggest() is some(job) { sizes.push(job.biggest_gap()) }
   expect sizes == [1000, 300, 3]
+}
+
+test "the changes are the same whichever thread finishes first" (edits: Edits, threads: u8) {
+  // Each section is a large gap, and is divided again.
+  section = counting(0, 200)
+  before = List.filled_by(6, k => [1000 + k] + section).flatten()
+  after =
+    plain.edited(List.filled_by(6, k => [1000 + k] + section[9..] + section[..9]).flatten(), edits)
+  runs = anchors.find(plain.labels(before, after), before.size)
+  files = Files { before, after, seed: 1 }
+  var agenda = Agenda {}, running = List<Job>()
+  agenda.record(:divided(jobs_for(between(runs, Change.whole(before.size, after.size)), 0)))
+  loop {
+    while running.size <= threads % 8 and agenda.take_biggest() is some(job) { running.push(job) }
+    if running.is_empty() { break }
+    agenda.record(files.run(running.swap_remove(Sim.below(running.size))))
+  }
+
+  expect agenda.changes() == plain_gaps.changes_between(before, after)
 }

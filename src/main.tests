@@ -118,13 +118,16 @@ fn with_rewrite(
 ) {
   write_file("old", rows("late"))
   write_file("new", rows("paid"))
-  save_report()
+
+  // With this much context, the report is large too.
+  write_file("report", run_command("diff old new -U5").stdout)
   text = read_file(name) else panic("it was just written")
   first = run_command(command)
   write_file(name, rewrite.of(text))
   second = run_command(command)
   for operation in 1..1000 {
     write_file(name, text)
+    write_file("out", "as it was")
     (result, some(_)) = sim.pause_at_file_operation(
       operation,
       1m,
@@ -150,5 +153,25 @@ test "diff gives a right report or trouble, whenever an input is rewritten" with
     } else {
       expect right.has(result)
     }
+  }))
+}
+
+test "apply gives the new file or trouble, whenever an input is rewritten" with scenarios {
+  set_time_limit(120s)
+  (name, rewrite) = (each("old", "report"), each(Rewrite.all))
+  with_tool(() => with_rewrite("apply old report", name, rewrite, (result, right) => {
+    expect right[0] == CommandResult { stdout: rows("paid") }
+    expect rewrite is not :appended or right.has(result)
+    expect result == right[0]
+      or (result.exit_code == 2 and right[0].stdout.starts_with(result.stdout))
+  }))
+}
+
+test "so does apply --out, which then leaves the file as it was" with scenarios {
+  set_time_limit(120s)
+  (name, rewrite) = (each("old", "report"), each(Rewrite.all))
+  with_tool(() => with_rewrite("apply old report -o out", name, rewrite, (result, _) => {
+    expect result.exit_code is 0 | 2 and result.stdout == ""
+    expect read_file("out") == if result.exit_code == 0 { rows("paid") } else { "as it was" }
   }))
 }

@@ -3,6 +3,7 @@ import unix { FileControl, FileInfo }
 import ./plain { SmallSizes }
 import ./plain_diff { Pair }
 import ./reports
+import ./source
 
 with Fs, Disk, FileInfo, FileControl = FakeDisk.new()
 
@@ -63,6 +64,21 @@ test "the report is the plain version's" (pair: Pair, context: u8, sizes: SmallS
   expected = plain_diff.report(before, after, context % 5)
   expect reports.of(before, after, context % 5) == expected
   expect reports.of(before, after, context % 5, sizes.tuning()) == expected
+}
+
+test "so is one of files on disk, for any seed, whatever order the threads go in" (
+  pair: Pair,
+  sizes: SmallSizes,
+  seed: u64,
+) {
+  set_time_limit(120s)
+  (before, after) = pair.files()
+  (Fs.files["a"], Fs.files["b"]) = (before, after)
+  tuning = Tuning { ..sizes.tuning(), seed, threads: 3 }
+  expected = plain_diff.report(before, after)
+  simulate(only: [], () => {
+    expect reports.of_sources(source.on_disk("a"), source.on_disk("b"), 3, tuning) == expected
+  })
 }
 
 test "two lines that only share a hash don't stay presumed equal" {

@@ -11,7 +11,16 @@ pub fn of(
   tuning: Tuning = Tuning {},
   new_name: Str = "b",
 ) -> List<u8> {
-  (old_file, new_file) = (Source.held(copy before), Source.held(copy after))
+  of_sources(Source.held(copy before), Source.held(copy after), context, tuning, new_name)
+}
+
+pub fn of_sources(
+  old_file: Source,
+  new_file: Source,
+  context: Size,
+  tuning: Tuning,
+  new_name: Str = "b",
+) -> List<u8> {
   options = report.Options { old_name: copy "a".bytes, new_name: copy new_name.bytes, context }
   compared = Comparison.new(old_file, new_file, tuning)
   report.write(compared, options, tuning, List<u8>(), (edit all, text) => all.extend(text)).0

@@ -1,6 +1,7 @@
 #!/usr/bin/env python3
 # Runs the built program on files of millions of lines. Only here does it use real threads.
 # To try another size, give the number of lines as an argument.
+import bisect
 import filecmp
 import os
 import random
@@ -95,7 +96,15 @@ run(["apply", "old", "report", "--out", "old"], "printed", 0)
 assert filecmp.cmp("new", "old", shallow=False)
 
 check("many small gaps", rows, with_edits(rows, LINES // 10, new_row), 3 * (LINES // 10))
-check("shuffled", rows, rng.sample(rows, LINES))
+
+# Every row is unique, so just the anchors are kept. There are as many as patience sorting has piles.
+order = rng.sample(range(LINES), LINES)
+tops = []
+for number in order:
+    pile = bisect.bisect(tops, number)
+    tops[pile : pile + 1] = [number]
+report = check("shuffled", rows, [rows[number] for number in order])
+assert sum(line[0] == ord("-") for line in report) - 1 == LINES - len(tops)
 
 twice = rows[: LINES // 2] * 2
 check("each row twice", twice, with_edits(twice, EDITS, new_row))
