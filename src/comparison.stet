@@ -2,6 +2,7 @@
 import ./anchoring
 import ./anchors { Run }
 import ./changes { Change }
+import ./lines
 import ./matching
 import ./moves
 import ./scanning { Scanned }
@@ -43,10 +44,16 @@ pub fn Comparison.new(old_file: Source, new_file: Source, tuning: Tuning) -> Com
     changes.applied(old_file.bytes(), new_file.bytes(), result.changes) == new_file.bytes()
   }
 
+  // So no difference is ever missed.
+  claim if succeeds and old_file.is_held() and new_file.is_held() and result.changes.is_empty() {
+    old_file.bytes() == new_file.bytes()
+  }
+
   for settings in [tuning, tuning.presuming_nothing()] {
     if take attempt(old_file, new_file, settings) is some(compared) {
       spec files = Sides.of(old_file, new_file)
       proof if files.are_known { changes.rebuild_new_file(files, compared.changes) }
+      proof lines.start_at_boundary(files.before, files.before.size)
       return compared
     }
   }
@@ -61,10 +68,10 @@ fn attempt(old_file: Source, new_file: Source, tuning: Tuning) -> Comparison? {
     found.before.covers(old_file) and found.after.covers(new_file)
   }
 
-  (lines, before, after) = matching.read(old_file, new_file, tuning)
-  changes = anchoring.find_changes(lines, tuning)
-  moved = moves.find(lines, changes, tuning.seed)
-  is_right = verify.Files { lines, before, after }.confirm(changes, moved)
+  (matched, before, after) = matching.read(old_file, new_file, tuning)
+  changes = anchoring.find_changes(matched, tuning)
+  moved = moves.find(matched, changes, tuning.seed)
+  is_right = verify.Files { lines: matched, before, after }.confirm(changes, moved)
   before.check_unchanged()
   after.check_unchanged()
   if is_right { Comparison { before, after, changes, moved } } else { none }
