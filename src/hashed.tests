@@ -28,3 +28,11 @@ test "a line that keeps coming up takes two entries" {
   collector.add_all("{"x".repeat(each(0, 31, 32, 100))}\n".repeat(5000))
   expect collector.finish().entries.size == 2
 }
+
+test "once there are too many common lines, the rest are just hashed" {
+  var collector = Collector.new(1, 0)
+  count = max_common_lines + 10
+  for k in 0..count { collector.add_all("{k}\n".repeat(3)) }
+  found = collector.finish()
+  expect found.count == 3 * count and found.entries.size == 2 * count + 10
+}

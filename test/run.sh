@@ -31,6 +31,14 @@ cmp new rebuilt
 cat new | expect_exit 1 "$PROGRAM" diff old /dev/stdin
 expect_text out '+x'
 
+# So may both, even if one program fills the second before it opens the first.
+mkfifo first second
+seq 100000 > long
+timeout 60 sh -c 'cat long > second; sed 7d long > first' &
+expect_exit 1 timeout 60 "$PROGRAM" diff first second -U0
+wait
+expect_text out '@@ -6,0 +7 @@'
+
 expect_exit 2 "$PROGRAM" diff old missing
 expect_text err 'no such file or folder'
 
