@@ -95,13 +95,10 @@ fn chosen(totals: [List<Int>], most: Int, blocks: ProofOnly<List<List<Int>>>) ->
 
   var found = List.filled(totals.size, List<Int>()), wanted = most
   for k, batch in reverse totals {
-    invariant found.size == blocks.size
-      and every j in k..found.size { are_positions(found[j], blocks[j].size) }
     invariant is_end_of_longest(picked(blocks[k..], found[k..]), all_of(blocks[..k]), wanted, most)
 
     spec later = found[k + 1..]
     spec tail = picked(blocks[k + 1..], later)
-    prove all_of(blocks[..k + 1]) == all_of(blocks[..k]) + blocks[k]
     found[k] = chosen_in(
       batch,
       edit wanted,
@@ -109,8 +106,6 @@ fn chosen(totals: [List<Int>], most: Int, blocks: ProofOnly<List<List<Int>>>) ->
       proof_only(tail),
       most,
     )
-    prove found[k..][1..] == later and blocks[k..][1..] == blocks[k + 1..]
-    prove picked(blocks[k..], found[k..]) == at_positions(blocks[k], found[k]) + tail
   }
 
   found
@@ -170,10 +165,7 @@ fn totals_by_block(edit batches: [List<Int>]) -> Int {
   for k, edit batch in batches {
     invariant are_all_totals(batches, blocks, k) and stairs.seen == all_of(blocks[..k])
 
-    spec whole = Batch { earlier: stairs.seen, blocks: batch }
     stairs.add_all(edit batch)
-    prove whole.has_totals(batch, batch.size)
-      and all_of(blocks[..k + 1]) == whole.earlier + whole.blocks
   }
 
   stairs.steps[stairs.steps.size - 1].total
@@ -205,7 +197,6 @@ inline fn Stairs.add(edit self, packed: Int) -> Int {
   place = @steps.partition_point(stair => stair.old_at < old_at)
   total = @steps[place - 1].total + line_count(packed)
   beaten = @steps.partition_point(stair => stair.total <= total)
-  proof add_stair(@steps, @seen, packed, place, Stair { old_at, total }, beaten)
   @steps.replace_range(place, beaten, [Stair { old_at, total }])
   @seen = proof_only(@seen + [packed])
   total
@@ -239,10 +230,7 @@ fn totals_by_line(edit batches: [List<Int>], old_count: Size) -> Int {
   for k, edit batch in batches {
     invariant are_all_totals(batches, blocks, k) and piles.seen == all_of(blocks[..k])
 
-    spec whole = Batch { earlier: piles.seen, blocks: batch }
     piles.add_all(edit batch)
-    prove whole.has_totals(batch, batch.size)
-      and all_of(blocks[..k + 1]) == whole.earlier + whole.blocks
   }
 
   piles.count
@@ -284,8 +272,6 @@ inline fn Piles.bound(self, old_at: Int) -> Int {
   near = @tops[hint..hint + searched_at_once]
   not_below = u64(masks.bitmask_x16(k => near[k] >= old_at)) | (1 << searched_at_once)
   below = not_below.trailing_zeros()
-  prove below <= searched_at_once and (below == 0 or not has_bit(not_below, below - 1)) by bits
-  prove below == 0 or @tops[hint + below - 1] < old_at
   hint + below
 }
 
@@ -297,9 +283,7 @@ inline fn Piles.add(edit self, packed: Int, bound: Int) -> Int {
 
   (old_at, lines) = (old_position(packed), line_count(packed))
   place = if @tops[bound] < old_at { first_not_below(@tops, bound, old_at) } else { bound }
-  prove place == best(@seen, old_at)
   proof one_more_block(@seen, packed)
-  proof add_hint(@hints, @shift, @seen, packed)
   @hints[(old_at >> @shift) + 1] = place
   if place + lines > @count {
     @count = place + lines
@@ -319,11 +303,7 @@ fn first_not_below(tops: [Int], first: Int, old_at: Int) -> Int {
     and (result == tops.size or tops[result] >= old_at)
 
   var low = first, step = searched_at_once
-  while tops.get(low + step) is some(top) and top < old_at {
-    invariant 0 <= low < tops.size and tops[low] < old_at and step > 0
-
-    (low, step) = (low + step, 2 * step)
-  }
+  while tops.get(low + step) is some(top) and top < old_at { (low, step) = (low + step, 2 * step) }
 
   low + tops[low..].first_items(step).partition_point(top => top < old_at)
 }

@@ -159,7 +159,6 @@ inline fn Sums.add_to_piece(edit self, part: [u8]) {
   @at += part.size
   @seen = proof_only(@seen + part)
   proof earlier_sums_stay(old @seen, part)
-  prove @seen[done * piece_size..] == begun + part
   proof digest_is_sum(piece, @seen, done)
   if @at % piece_size == 0 { @finished.push(piece.digest()) } else { @piece = piece }
 }

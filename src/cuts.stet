@@ -144,7 +144,6 @@ simd fn outline_text(text: [u8], start: Size, part_lines: Size) -> Outline {
     while headers != 0 {
       invariant headers & ~signs == 0
 
-      prove has_bit(signs, headers.trailing_zeros()) by bits
       header_at = at + headers.trailing_zeros()
       body_at = newlines.line_end(text, header_at)
       hunk = parse_header(text[header_at..body_at], start + header_at)
@@ -201,8 +200,6 @@ pub fn Cutter.take_parts(edit self, known_lines: Size, part_lines: Size) -> List
 
   var parts = List<Part>()
   while @stops.first() is some(first) {
-    invariant are_chained(parts, old @taken, @taken)
-
     stop = first
     @cut_kept_lines(stop, known_lines, part_lines, edit parts)
     if stop.cut.old_line > known_lines { return parts }
@@ -243,8 +240,6 @@ fn Cutter.cut_kept_lines(
 
   var line = max(@taken.old_line + part_lines, stop.kept_from)
   while line < min(stop.cut.old_line, known_lines) {
-    invariant are_chained(parts, start, @taken)
-
     @cut_at(stop.cut.moved_to(line), edit parts)
     line += part_lines
   }

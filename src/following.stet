@@ -113,7 +113,6 @@ simd fn Follower.add(edit self, text: [u8]) {
     spec line = @spans.origin.first + @spans.count
     size = if @misses >= max_misses { @search(text[at..]) } else { @step(text, at) }
     proof lines.lines_after(@spans.origin.sides.after, line, text[at..], size)
-    prove text[at..][size..] == text[at + size..]
     at += size
   }
 }
@@ -205,7 +204,6 @@ proof fn matched(
   new_line = origin.first + count
   lines.lines_up_to(after, new_line, text, size)
   lines.lines_up_to(before, old_line, old_text, at)
-  lines.count_in_start(text, size)
   lines.lines_up_to(before, line, text[..size], size)
   sides.agree_as_text(origin.sides, line - new_line, new_line, new_line + ends_before(text, size))
 }
@@ -224,10 +222,6 @@ inline fn agreement(a: [u8], b: [u8]) -> Agreement {
 
     differences = masks.bitmask_x64(k => a[at + k] != b[at + k])
     ends = newlines.mask_of(a, at, '\n')
-    proof newlines.lowest_one(differences)
-    prove every k in at..at + differences.trailing_zeros() { a[k] == b[k] } by {
-      prove not has_bit(differences, k - at)
-    }
 
     if differences != 0 {
       proof newlines.ends_before_stop(ends, differences, a, at)
@@ -239,12 +233,7 @@ inline fn agreement(a: [u8], b: [u8]) -> Agreement {
     (at, count) = (at + 64, count + ends.count_ones())
   }
 
-  while at < size and a[at] == b[at] {
-    invariant at <= size and count == ends_before(a, at) and every k in 0..at { a[k] == b[k] }
-
-    proof lines.ends_step(a, at)
-    (at, count) = (at + 1, count + Int(a[at] == '\n'))
-  }
+  while at < size and a[at] == b[at] { (at, count) = (at + 1, count + Int(a[at] == '\n')) }
 
   Agreement { bytes: at, lines: count }
 }
@@ -258,10 +247,7 @@ simd fn Follower.search(edit self, text: [u8]) -> Size {
 
   last_byte = min(min(@misses * 8, max_search_bytes), text.size - 1)
   size = newlines.line_end(text, last_byte)
-  proof {
-    lines.one_more_line(text, last_byte)
-    lines.count_in_start(text, size)
-  }
+  proof lines.one_more_line(text, last_byte)
 
   count = newlines.count_lines(text[..size])
   @unmatched.add_all(text[..size])
@@ -307,7 +293,6 @@ pub fn through_batch(
   var scanner = Scanner.new(new_file, first_byte, tuning)
   var follower = Follower.new(before, landmarks, proof_only(origin), first_byte, tuning)
   while scanner.advance() {
-    invariant scanner.is_at(new_file, first_byte, tuning)
     invariant follower.spans.origin == origin and follower.spans.count == scanner.batch.count
 
     follower.add(scanner.text())

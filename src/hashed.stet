@@ -71,10 +71,7 @@ pub fn read_file(source: Source, tuning: Tuning) -> (Scanned, List<Hashed>) {
 
   spec scans = found
   prove every k, scan in scans { scanning.is_batch_at(scan.0, source, starts[k], tuning) }
-  for k, (batch, lines) in take found {
-    invariant identical(file.source, source)
-      and file.scanned_to == (starts.get(k) else source.size())
-
+  for (batch, lines) in take found {
     file.push(batch)
     batches.push(lines)
   }

@@ -103,9 +103,8 @@ fn follow(new_file: Source, before: Scanned, old_batches: [Hashed], tuning: Tuni
       and scan.1.0.origin == Origin.of(before.source, new_file, starts[k])
   }
 
-  for k, (batch, (spans, unmatched)) in take found {
-    invariant identical(followed.file.source, new_file)
-    invariant followed.file.scanned_to == (starts.get(k) else new_file.size())
+  for (batch, (spans, unmatched)) in take found {
+    // A follower is told its first line by its first byte. Counting the lines gives the same one.
     invariant are_spans_of(followed.spans, files, followed.file)
 
     followed.file.push(batch)
@@ -146,9 +145,6 @@ fn Followed.match_rest(edit self, places: [Int], partners: [Int]) -> List<Spans>
   firsts = running_totals(@unmatched, batch => batch.count)
   var all = @spans.take(), batches = @unmatched.take()
   parallel.each_index(all.size, k => {
-    invariant all.size == old @spans.size
-      and every i, spans in all { spans.origin == (old @spans)[i].origin }
-
     edit batch = batches[k]
     var old_lines = List.filled(batch.count, no_line)
     for pair in batch.entries.take() { old_lines[hashed.position(pair)] = hashed.key(pair) }

@@ -129,8 +129,6 @@ pub inline fn line_end(bytes: [u8], start: Size) -> Size {
   claim result == end_from(bytes, start)
 
   for at in start..bytes.size by 64 {
-    invariant end_from(bytes, start) == end_from(bytes, at)
-
     mask = mask_of(bytes, at, '\n')
     proof first_one_is_end(mask, bytes, at)
     if mask != 0 { return at + mask.trailing_zeros() + 1 }
@@ -146,8 +144,6 @@ pub inline fn last_line_end(bytes: [u8]) -> Size {
 
   var end = bytes.size
   while end >= 64 {
-    invariant end <= bytes.size and ends_before(bytes, end) == ends_before(bytes, bytes.size)
-
     end -= 64
     mask = mask_of(bytes, end, '\n')
     proof last_one_is_end(mask, bytes, end, 64)

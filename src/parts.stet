@@ -142,7 +142,6 @@ inline fn next_marked_line(hunks: [u8], edit at: Size) -> (u8, [u8]) {
 
   (start, mark) = (at, hunks[at])
   var end = newlines.line_end(hunks, at)
-  proof lines.end_is_first(hunks, at)
   if mark is not (' ' | '-' | '+') or hunks[end - 1] != '\n' { fail Unfit {} }
   at = end
   if hunks.get(at) == '\\' and hunks[at..].starts_with(report.no_newline_mark) {

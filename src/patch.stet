@@ -38,7 +38,6 @@ pub fn apply(old_bytes: [u8], report_bytes: [u8]) -> List<u8> {
     report_bytes.starts_with(old_line) and report_bytes[old_line.size..].starts_with(new_line)
   }
 
-  proof unfold format.rebuilt(old_bytes, report_bytes)
   proof format.read_checksum(checksum.old_prefix, old_bytes, report_bytes)
   if not report_bytes.starts_with(checksum.old_prefix) {
     fail Refusal { problem: :not_a_report, at: 0 }
@@ -65,7 +64,6 @@ fn apply_hunks(old_bytes: [u8], edit reader: Reader) -> List<u8> {
     made_by(old_bytes, hunks, Progress {}) == some(result)
   }
 
-  proof format.read_end(old_bytes, Progress {})
   if reader.is_at_end() { return copy old_bytes }
   reader.skip_names()
   spec whole = made_by(old_bytes, reader.rest(), Progress {})
@@ -77,7 +75,6 @@ fn apply_hunks(old_bytes: [u8], edit reader: Reader) -> List<u8> {
     files.apply_hunk(edit reader)
   }
 
-  proof format.read_end(old_bytes, files.between_hunks())
   files.new_bytes.extend(files.old_rest)
   take files.new_bytes
 }
@@ -102,7 +99,6 @@ fn Reader.next_line(edit self) -> [u8] {
   @line_at = @at
   rest = @bytes[@at..]
   end = rest.find('\n') else fail @refusal(:cut_short)
-  proof lines.end_is(rest, 0, end + 1)
   @at += end + 1
   rest[..end + 1]
 }
@@ -118,9 +114,7 @@ fn Reader.skip_names(edit self) {
     _ = @next_line()
   }
 
-  proof lines.end_is_first(@rest(), 0)
   if not @next_line().starts_with("--- ") { fail @refusal(:not_a_report) }
-  proof lines.end_is_first(@rest(), 0)
   if not @next_line().starts_with("+++ ") { fail @refusal(:not_a_report) }
 }
 
@@ -134,7 +128,6 @@ fn Reader.next_marked_line(edit self) -> (u8, [u8]) {
 
   claim if succeeds { result.1.is_empty() or lines.is_line(result.1) }
 
-  proof lines.end_is_first(text, 0)
   line = @next_line()
   if line.size < 2 { fail @refusal(:bad_line) }
   if not @rest().starts_with(report.no_newline_mark) { return (line[0], line[1..]) }

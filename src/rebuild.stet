@@ -47,13 +47,11 @@ pub fn draft(
   spec (heading, texts, start) = (inputs.heading, inputs.texts(), inputs.heading.start())
   proof parts.lead_nowhere(texts, start)
   while inputs.next_round() is some(round) {
-    invariant inputs.are(old_file, report_file) and inputs.heading == heading
     invariant texts.lead(start, output.sent.bytes(), inputs.cutter.taken)
 
     var done: Size = 0, made = List<List<u8>>()
     spec end = inputs.cutter.taken
     while done < round.size {
-      invariant done <= round.size
       invariant texts.lead(
         start,
         joined(output.sent.pieces + made),
@@ -72,7 +70,6 @@ pub fn draft(
         made,
         round.get(done)?.start else end,
       )
-      prove joined(output.sent.pieces + made) == so_far + joined(made)
     }
 
     _ = output.add_while_applying(made, [], add)
@@ -399,9 +396,7 @@ fn Inputs.check_sums(self, made: Sums) {
   }
 
   proof if texts.are_known {
-    format.read_end(texts.before, end.progress())
     lines.start_at_boundary(texts.before, texts.before.size)
-    prove texts.from(end.report_at) == []
     @lead_to_end(seen)
     unfold format.rebuilt(texts.before, texts.report)
   }
@@ -445,7 +440,6 @@ fn Inputs.read(self, part: Part) -> PartText {
   (start, end) = (part.start, part.end)
   if not start.old_line <= end.old_line <= @old_lines.count() { fail Unfit {} }
   if not start.report_at <= end.report_at <= @report_file.size() { fail Unfit {} }
-  proof lines.counts_rise(@old_lines.source.bytes(), @old_lines.scanned_to)
   PartText {
     part,
     old_text: @old_lines.excerpt(start.old_line, end.old_line) else fail Unfit {},
@@ -495,7 +489,6 @@ fn skip_names(edit window: Window, edit at: Size) {
   }
 
   loop {
-    invariant identical(window.source, file) and at <= file.size()
     invariant if file.is_held() {
       format.after_names(file.bytes()[at..]) == format.after_names(file.bytes()[old at..])
     }
@@ -521,6 +514,5 @@ fn next_line(edit window: Window, edit at: Size) -> List<u8> {
   end = scanning.first_line_start(edit window, at + 1, window.source.size())
   line = copy window.read(replace(edit at, end), end)
   if not line.ends_with("\n") { fail Unfit {} }
-  proof if window.source.is_held() { lines.end_is(text[old at..], 0, line.size) }
   line
 }

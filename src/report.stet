@@ -60,7 +60,6 @@ pub fn write<S: Owned>(
     hunks_make_new_file(hunks.layout(), joined(texts))
     report_makes_new_file(files, names, Rest { bytes: joined(texts) })
     prove written.1.pieces == [sums + names] + texts
-    prove written.1.bytes() == sums + names + joined(texts)
   }
 
   written
@@ -78,8 +77,6 @@ fn moves_and_names(moved: [Run], options: Options) -> List<u8> {
 
   var text = List<u8>()
   for block in moved {
-    invariant is_passed_over(text)
-
     line = moved_line(block)
     proof pass_over_move(text, line)
     text.extend(line)
@@ -212,7 +209,6 @@ simd fn Hunks.text(self, start: Place, end: Place, tuning: Tuning) -> List<u8> {
   spec var now = start
   proof go_nowhere(layout.files, origin)
   for k in start.change..end.change + Int(end.row > 0) {
-    invariant identical(before.file, @compared.before) and identical(after.file, @compared.after)
     invariant if is_sure {
       goes(layout.files, text, origin, layout.at(now.change, now.row))
         and now
@@ -228,11 +224,7 @@ simd fn Hunks.text(self, start: Place, end: Place, tuning: Tuning) -> List<u8> {
     rows = @rows(k)
     first = if k == start.change { start.row } else { 0 }
     last = if k == end.change { end.row } else { rows.count }
-    proof if is_sure {
-      rows_end(layout, k)
-      unfold layout.at(k, first)
-      unfold layout.at(k, last)
-    }
+    proof if is_sure { rows_end(layout, k) }
 
     if first == 0 and not @joins_previous(k) {
       spec so_far = text
@@ -315,7 +307,6 @@ inline fn Hunks.add_rows(
   below = (rows.count - rows.below).clamp(first, last)
   proof if trail.is_sure {
     rows_fit(layout, k)
-    rows_of_one_kind(layout, k, ' ', first, removed)
     rows_of_one_kind(layout, k, '-', removed, added)
     rows_of_one_kind(layout, k, '+', added, below)
     rows_of_one_kind(layout, k, ' ', below, last)
@@ -427,6 +418,7 @@ inline fn add_lines(
 
   var at = start
   for done in 0..count {
+    // Each line takes the report's reader one row further.
     invariant trail.reaches(text, after_rows(now, mark, done))
     invariant if trail.is_sure { at == start_of(file, first + done) - offset }
 
@@ -436,7 +428,6 @@ inline fn add_lines(
     text.extend(line)
     if not line.ends_with("\n") { text.extend("\n{no_newline_mark}") }
     at += line.size
-    prove text == so_far + format.marked(mark, line)
     proof if trail.is_sure {
       here = after_rows(now, mark, done)
       take_line(loaded, file, offset, first + done)
@@ -455,8 +446,6 @@ fn quoted(name: [u8]) -> List<u8> {
   if name.all(byte => byte != ' ' and not needs_escape(byte)) { return copy name }
   var text = copy "\"".bytes
   for byte in name {
-    invariant not text.has('\n')
-
     if needs_escape(byte) {
       text.extend(['\\', '0' + byte / 64, '0' + byte / 8 % 8, '0' + byte % 8])
     } else {

@@ -72,11 +72,7 @@ pub fn scan(
   claim if succeeds { is_batch_at(result, source, from_byte, tuning) }
 
   var scanner = Scanner.new(source, from_byte, tuning)
-  while scanner.advance() {
-    invariant scanner.is_at(source, from_byte, tuning)
-
-    visit(scanner.text())
-  }
+  while scanner.advance() { visit(scanner.text()) }
 
   scanner.finish()
 }
@@ -196,13 +192,6 @@ fn read_for_sums(edit window: Window, edit sums: checksum.Sums, end: Size, chunk
   }
 
   while sums.at < end {
-    invariant identical(window.source, input) and sums.end == old sums.end
-    invariant old sums.at <= sums.at <= max(end, old sums.at)
-    invariant sums.at - sums.seen.size == old sums.at - old sums.seen.size
-    invariant if input.is_held() {
-      sums.seen == old sums.seen + input.bytes()[old sums.at..sums.at]
-    }
-
     sums.add(window.read(sums.at, min(sums.at + chunk_bytes, end)))
   }
 }
@@ -228,19 +217,9 @@ pub fn first_line_start(edit window: Window, from_byte: Int, limit: Size) -> Siz
 
   if from_byte == 0 { return 0 }
   for at in from_byte - 1..limit by usual_line_bytes {
-    invariant identical(window.source, input)
-    invariant if input.is_held() {
-      every k in from_byte - 1..min(at, limit) { input.bytes()[k] != '\n' }
-    }
-
     if window.read(at, min(at + usual_line_bytes, limit)).find('\n') is some(found) {
-      proof if input.is_held() { lines.no_starts(input.bytes(), from_byte, at + found + 1) }
       return at + found + 1
     }
-  }
-
-  proof if input.is_held() and from_byte <= limit {
-    lines.no_starts(input.bytes(), from_byte, limit)
   }
 
   limit
@@ -260,8 +239,6 @@ fn load_lines(edit window: Window, at: Size, room: Size, wanted: Size) -> Size {
   size = window.source.size()
   var end = min(at + wanted, size)
   loop {
-    invariant identical(window.source, input) and at <= end <= size
-
     found = whole_lines(window.read(at, end), room, end == size)
     if found > 0 { return at + found }
     end = first_line_start(edit window, end, size)
@@ -297,10 +274,6 @@ simd fn Batch.add(edit self, text: [u8]) {
       and 0 < room <= cell_bytes
       and done + at + room == (@cells.size + 1) * cell_bytes
     invariant count == @count + ends_before(text, at)
-    invariant (old @cells).is_prefix_of(@cells)
-    invariant every k in old @cells.size..@cells.size {
-      @cells[k] == @count + ends_before(text, (k + 1) * cell_bytes - done)
-    }
 
     proof lines.ends_in_slice(text, at, at + room, room)
     count += if room == cell_bytes {
@@ -313,7 +286,6 @@ simd fn Batch.add(edit self, text: [u8]) {
     (at, room) = (at + room, cell_bytes)
   }
 
-  proof lines.ends_in_slice(text, at, text.size, text.size - at)
   @count = count + newlines.count(text[at..]) + Int(text.last() is some(last) and last != '\n')
   @end += text.size
 }
@@ -382,10 +354,7 @@ pub fn Scanned.push(edit self, take batch: Batch) {
   @lines.firsts.push(@lines.count() + batch.count)
   @scanned_to = batch.limit
   @sums.append(batch.sums.take())
-  proof if @source.is_held() {
-    unfold scanned.indexes(@source.bytes())
-    unfold batch.indexes(@source.bytes())
-  }
+  proof if @source.is_held() { unfold scanned.indexes(@source.bytes()) }
 
   @batches.push(batch)
 }
@@ -415,7 +384,6 @@ pub fn Scanned.read_more(edit self, batches: Int, tuning: Tuning) {
   spec scans = found
   prove every k, batch in scans { is_batch_at(batch, @source, all[k], tuning) }
   for k, batch in take found {
-    invariant identical(@source, old @source) and @count() >= old @count()
     invariant @scanned_to == (all.get(k) else @source.size())
 
     @push(batch)
@@ -435,7 +403,6 @@ pub fn Scanned.checksum_line(self, prefix: Str) -> Text {
     result == checksum.line_for(prefix, @source.bytes())
   }
 
-  proof checksum.sums_give_line(prefix, @sums, @source.bytes())
   checksum.line_of_sums(prefix, @source.size(), @sums)
 }
 
@@ -475,7 +442,6 @@ simd fn LineReader.load(edit self, first: Int, end: Int) -> Size {
   (start, limit, skipped) = @file.locate(first, end, edit @place)
   text = @window.reaching(start, limit)
   proof if @file.source.is_held() and first < end {
-    prove text == bytes[start..@window.end]
     lines.start_in_slice(bytes, start, @window.end, skipped)
   }
 
@@ -499,7 +465,6 @@ fn LineReader.load_exactly(edit self, first: Int, end: Int) -> (Size, Size) {
   at = @load(first, end)
   text = @window.from(at)
   proof if @file.source.is_held() and first < end {
-    prove text == bytes[at..@window.end]
     lines.start_in_lines(bytes, first, @window.end, end - first)
   }
 

@@ -32,17 +32,13 @@ pub proof fn agree_as_text(sides: Sides, shift: Int, at: Int, end: Int) {
     == (not sides.are_known
       or text_of(sides.before, at + shift, end + shift) == text_of(sides.after, at, end))
 
-  if not sides.are_known {
-    prove every line in at..end { sides.same(line + shift, line) } by {
-      unfold sides.same(line + shift, line)
-    }
-  } else if sides.agree(shift, at, end) {
+  if not sides.are_known { return }
+  if sides.agree(shift, at, end) {
     texts_from_lines(sides, shift, at, end)
   } else if text_of(sides.before, at + shift, end + shift) == text_of(sides.after, at, end) {
     prove every line in at..end { sides.same(line + shift, line) } by {
       lines.line_in_text(sides.before, at + shift, end + shift, line + shift)
       lines.line_in_text(sides.after, at, end, line)
-      unfold sides.same(line + shift, line)
     }
   }
 }
@@ -52,11 +48,5 @@ proof fn texts_from_lines(sides: Sides, shift: Int, at: Int, end: Int) {
   decreases end - at
   claim text_of(sides.before, at + shift, end + shift) == text_of(sides.after, at, end)
 
-  if at < end {
-    texts_from_lines(sides, shift, at, end - 1)
-    prove sides.same(end - 1 + shift, end - 1)
-    unfold sides.same(end - 1 + shift, end - 1)
-    lines.texts_join(sides.before, at + shift, end - 1 + shift, end + shift)
-    lines.texts_join(sides.after, at, end - 1, end)
-  }
+  if at < end { texts_from_lines(sides, shift, at, end - 1) }
 }

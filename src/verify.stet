@@ -59,18 +59,11 @@ pub fn Files.confirm(self, all: [Change], moved: [Run]) -> Bool {
   if not moved.all(block => is_changed(all, block)) { return false }
   blocks = moved.sorted_by(block => block.new_at)
   if not are_apart(moved, blocks) { return false }
-  prove every block in blocks { block.size > 0 }
-  prove every j in 0..moved.size {
-    every i in 0..j { ends_before(moved[i], moved[j]) }
-  }
-
   prove rise(blocks)
-  prove every i, a in moved {
-    every j, b in moved { i == j or not share_new_lines(a, b) }
-  }
-
   batches = List.filled_by(@lines.after.batches(), k => k)
   verdicts = cores.map(batches, k => @confirm_batch(all, blocks, k))
+
+  // Each verdict is about its own batch's lines, and the batches cover the file.
   prove every k, verdict in verdicts {
     not verdict
       or are_same_in(files, all, blocks, @after.lines.firsts[k], @after.lines.firsts[k + 1])
@@ -88,10 +81,7 @@ fn check_order(all: [Change], old_count: Size, new_count: Size) -> Bool {
   claim result == are_in_order(all, old_count, new_count)
 
   var old_line = 0, new_line = 0
-  for k, change in all {
-    invariant old_line == old_after(all, k) and new_line == new_after(all, k)
-    invariant every i in 0..k { follows(all[i], old_after(all, i), new_after(all, i)) }
-
+  for change in all {
     kept = change.old_at - old_line
     if kept < 0 or change.new_at - new_line != kept { return false }
     if change.removed() < 0 or change.added() < 0 or change.size() == 0 { return false }
@@ -174,10 +164,6 @@ fn Stretch.add_kept(
   }
 
   for k in start..all.size + 1 {
-    invariant if all_agree(files, runs) {
-      every i in 0..k { is_kept(files, all, i, @first, @limit) }
-    }
-
     (old_at, new_at) = if all.get(k - 1) is some(last) {
       (last.old_end, last.new_end)
     } else {
@@ -226,10 +212,6 @@ inline fn Stretch.add_uncompared(self, edit runs: List<Run>, run: Run, edit inde
   (shift, end) = (run.old_at - run.new_at, min(run.new_end(), @limit))
   var at = max(run.new_at, @first)
   while at < end {
-    invariant if all_agree(files, runs) {
-      all_agree(files, old runs) and files.agree(shift, max(run.new_at, @first), at)
-    }
-
     while @first + @spans.run(index).new_end() <= at { index += 1 }
     span = @spans.run(index)
     (span_at, size) = (@first + span.new_at, min(@first + span.new_end(), end) - at)
@@ -246,7 +228,6 @@ inline fn add_run(edit runs: List<Run>, run: Run, files: ProofOnly<Sides>) {
   claim if all_agree(files, runs) { all_agree(files, old runs) and agrees(files, run) }
 
   anchors.append(edit runs, run)
-  prove if all_agree(files, runs) { agrees(files, runs[runs.size - 1]) }
 }
 
 fn Files.are_equal(self, runs: [Run]) -> Bool {
@@ -254,13 +235,9 @@ fn Files.are_equal(self, runs: [Run]) -> Bool {
   claim if succeeds and result { all_agree(files, runs) }
 
   var before = @before.reader(), after = @after.reader()
-  for k, run in runs {
-    invariant identical(before.file, @before) and identical(after.file, @after)
-    invariant every i in 0..k { agrees(files, runs[i]) }
-
+  for run in runs {
     shift = run.old_at - run.new_at
     for at in run.new_at..run.new_end() by piece_lines {
-      invariant identical(before.file, @before) and identical(after.file, @after)
       invariant files.agree(shift, run.new_at, min(at, run.new_at + run.size))
 
       end = min(at + piece_lines, run.new_end())

@@ -97,7 +97,7 @@ assert filecmp.cmp("new", "old", shallow=False)
 
 check("many small gaps", rows, with_edits(rows, LINES // 10, new_row), 3 * (LINES // 10))
 
-# Every row is unique, so just the anchors are kept. There are as many as patience sorting has piles.
+# Every row is unique, so just the anchors are kept. Patience sorting has a pile for each.
 order = rng.sample(range(LINES), LINES)
 tops = []
 for number in order:

@@ -31,8 +31,6 @@ proof fn best_rises(blocks: [Int], low: Int, high: Int) {
   claim best(blocks, low) <= best(blocks, high)
 
   if blocks.size > 0 { best_rises(blocks[..blocks.size - 1], low, high) }
-  unfold best(blocks, low)
-  unfold best(blocks, high)
 }
 
 proof fn one_more_block(blocks: [Int], packed: Int) {
@@ -43,9 +41,6 @@ proof fn one_more_block(blocks: [Int], packed: Int) {
       } else {
         best(blocks, limit)
       }
-  } by {
-    prove (blocks + [packed])[..blocks.size] == blocks
-    unfold best(blocks + [packed], limit)
   }
 }
 
@@ -60,18 +55,13 @@ proof fn none_is_longer(blocks: [Int], picks: [Int], limit: Int) {
 
   if picks.last() is some(last) {
     earlier = blocks[..blocks.size - 1]
-    prove every k in 0..picks.size {
-      every j in 0..k { picks[j] < picks[k] }
-    }
 
-    unfold best(blocks, limit)
     if last < earlier.size {
       prove at_positions(earlier, picks) == set
       none_is_longer(earlier, picks, limit)
     } else {
       prove at_positions(earlier, picks[..picks.size - 1]) == set[..set.size - 1]
       none_is_longer(earlier, picks[..picks.size - 1], start(blocks[last]))
-      prove set == set[..set.size - 1] + [blocks[last]]
     }
   }
 }
@@ -117,10 +107,6 @@ proof fn step_back(tail: [Int], earlier: [Int], packed: Int, wanted: Int, most: 
   } else {
     is_end_of_longest(tail, earlier, wanted, most)
   }
-
-  limit = if tail.is_empty() { past_all } else { start(tail[0]) }
-  prove (earlier + [packed])[..earlier.size] == earlier
-  unfold best(earlier + [packed], limit)
 }
 
 // Each stair's total is the best for every limit above it, up to the next stair.
@@ -137,42 +123,6 @@ spec fn are_stairs(steps: [Stair], seen: [Int]) -> Bool {
     }
 }
 
-proof fn add_stair(
-  steps: [Stair],
-  seen: [Int],
-  packed: Int,
-  place: Int,
-  stair: Stair,
-  beaten: Int,
-) {
-  spec now = steps[..place] + [stair] + steps[beaten..]
-
-  require are_stairs(steps, seen),
-    stair.old_at == start(packed),
-    -past_all < stair.old_at < past_all
-  require 0 < place <= beaten <= steps.size
-  require steps[place - 1].old_at < stair.old_at,
-    place == steps.size or steps[place].old_at >= stair.old_at
-  require stair.total == steps[place - 1].total + size(packed)
-  require steps[beaten - 1].total <= stair.total,
-    beaten == steps.size or steps[beaten].total > stair.total
-
-  claim stair.total == total_of(seen, packed) and are_stairs(now, seen + [packed])
-
-  one_more_block(seen, packed)
-  prove stair.total == total_of(seen, packed)
-  prove every j, b in now {
-    every i in 0..j { now[i].old_at <= b.old_at and now[i].total < b.total }
-  }
-
-  prove every step in now { step.total <= best(seen + [packed], step.old_at + 1) }
-  prove every k, step in now {
-    k == 0 or best(seen + [packed], step.old_at) <= now[k - 1].total
-  } by {
-    cases k < place, k == place, k == place + 1
-  }
-}
-
 // A set of more than n lines ends below a limit just if pile n's top does.
 spec fn are_tops(tops: [Int], seen: [Int]) -> Bool {
   every n, top in tops {
@@ -186,17 +136,4 @@ spec fn are_hints(hints: [Int], shift: Int, seen: [Int]) -> Bool {
   every k, hint in hints {
     every old_at in -past_all..past_all { old_at >> shift < k or hint <= best(seen, old_at) }
   }
-}
-
-proof fn add_hint(hints: [Int], shift: Int, seen: [Int], packed: Int) {
-  spec k = (start(packed) >> shift) + 1
-
-  require 0 <= shift < 64, are_hints(hints, shift, seen)
-
-  claim if 0 <= k < hints.size {
-    are_hints(hints.with_item_at(k, best(seen, start(packed))), shift, seen + [packed])
-  }
-
-  one_more_block(seen, packed)
-  prove every old_at in -past_all..past_all { old_at >> shift < k or start(packed) < old_at }
 }

@@ -6,10 +6,7 @@ pub proof fn ends_rise(all: [Change], old_count: Int, new_count: Int, i: Int, j:
   decreases j - i
   claim old_after(all, i) <= old_after(all, j) and new_after(all, i) <= new_after(all, j)
 
-  if i < j {
-    ends_rise(all, old_count, new_count, i, j - 1)
-    prove follows(all[j - 1], old_after(all, j - 1), new_after(all, j - 1))
-  }
+  if i < j { ends_rise(all, old_count, new_count, i, j - 1) }
 }
 
 // The first k changes end within both files.
@@ -37,10 +34,7 @@ pub proof fn rebuild_new_file(files: Sides, all: [Change]) {
   (old_line, new_line) = (old_after(all, all.size), new_after(all, all.size))
   rebuild_start(files, all, all.size)
   ends_fit(all, line_count(before), line_count(after), all.size)
-  prove is_kept(files, all, all.size, 0, line_count(after))
   sides.agree_as_text(files, old_line - new_line, new_line, line_count(after))
-  lines.texts_join(after, 0, new_line, line_count(after))
-  lines.start_at_boundary(after, after.size)
 }
 
 proof fn rebuild_start(files: Sides, all: [Change], count: Int) {
@@ -56,11 +50,6 @@ proof fn rebuild_start(files: Sides, all: [Change], count: Int) {
       (old_after(all, count - 1), new_after(all, count - 1), all[count - 1])
     rebuild_start(files, all, count - 1)
     ends_fit(all, line_count(before), line_count(after), count - 1)
-    ends_fit(all, line_count(before), line_count(after), count)
-    prove follows(change, old_line, new_line)
-    prove is_kept(files, all, count - 1, 0, line_count(after))
     sides.agree_as_text(files, old_line - new_line, new_line, change.new_at)
-    lines.texts_join(after, 0, new_line, change.new_at)
-    lines.texts_join(after, 0, change.new_at, change.new_end)
   }
 }

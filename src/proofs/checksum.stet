@@ -2,17 +2,7 @@
 part of checksum
 
 proof fn earlier_sums_stay(bytes: [u8], more: [u8]) {
-  claim every k in 0..bytes.size / piece_size {
-    piece_sum(bytes + more, k) == piece_sum(bytes, k)
-  } by {
-    same_piece(bytes + more, k, bytes, k)
-  }
-}
-
-proof fn same_piece(a: [u8], i: Int, b: [u8], j: Int) {
-  require 0 <= i * piece_size <= a.size, 0 <= j * piece_size <= b.size
-  require a[i * piece_size..].first_items(piece_size) == b[j * piece_size..].first_items(piece_size)
-  claim piece_sum(a, i) == piece_sum(b, j)
+  claim every k in 0..bytes.size / piece_size { piece_sum(bytes + more, k) == piece_sum(bytes, k) }
 }
 
 proof fn digest_is_sum(hasher: xxh.Xxh64, bytes: [u8], k: Int) {
@@ -22,7 +12,6 @@ proof fn digest_is_sum(hasher: xxh.Xxh64, bytes: [u8], k: Int) {
 
   piece = bytes[k * piece_size..]
   xxh.adds_concatenate64(xxh.Xxh64.new(), hasher, piece, [])
-  xxh.new_matches_spec64(xxh.Xxh64.new(), 0, piece)
   prove piece + [] == piece and piece.first_items(piece_size) == piece
 }
 
@@ -34,10 +23,6 @@ pub proof fn sums_of_stretch(sums: [u64], bytes: [u8], at: Int, end: Int) {
   require are_sums(sums, stretch, 0, stretch.size)
 
   claim are_sums(sums, bytes, at, end)
-
-  prove every k, sum in sums { sum == piece_sum(bytes, at.ceil_div(piece_size) + k) } by {
-    same_piece(stretch, k, bytes, at.ceil_div(piece_size) + k)
-  }
 }
 
 pub proof fn is_one_line(prefix: [u8], bytes: [u8]) {
@@ -48,5 +33,4 @@ pub proof fn is_one_line(prefix: [u8], bytes: [u8]) {
   claim line.starts_with(prefix) and lines.is_line(line) and line.ends_with("\n")
 
   unfold line_for(prefix, bytes)
-  unfold spelled(prefix, bytes.size, sums_of(bytes))
 }

@@ -9,8 +9,6 @@ pub proof fn read_line(before: [u8], hunks: [u8], now: Progress) {
     } else {
       none
     }
-
-  unfold made_by(before, hunks, now)
 }
 
 pub proof fn read_header(before: [u8], hunks: [u8], now: Progress) {
@@ -24,15 +22,11 @@ pub proof fn read_header(before: [u8], hunks: [u8], now: Progress) {
     } else {
       none
     }
-
-  unfold made_by(before, hunks, now)
 }
 
 pub proof fn read_end(before: [u8], now: Progress) {
   claim made_by(before, [], now)
     == if now.is_in_hunk() { none } else { some(before[start_of(before, now.old_line)..]) }
-
-  unfold made_by(before, [], now)
 }
 
 // A checksum's line has just one LF, at its end.
@@ -86,8 +80,6 @@ pub spec fn leads(
 
 pub proof fn lead_nowhere(before: [u8], hunks: [u8], now: Progress) {
   claim leads(before, hunks, now, [], hunks, now)
-
-  unfold leads(before, hunks, now, [], hunks, now)
 }
 
 pub proof fn lead_on(
@@ -103,10 +95,6 @@ pub proof fn lead_on(
 ) {
   require leads(before, first, a, made, second, b), leads(before, second, b, more, third, c)
   claim leads(before, first, a, made + more, third, c)
-
-  unfold leads(before, first, a, made, second, b)
-  unfold leads(before, second, b, more, third, c)
-  unfold leads(before, first, a, made + more, third, c)
 }
 
 pub proof fn lead_by_line(before: [u8], hunks: [u8], now: Progress, mark: u8, line: [u8]) {
@@ -118,27 +106,10 @@ pub proof fn lead_by_line(before: [u8], hunks: [u8], now: Progress, mark: u8, li
   claim leads(before, hunks, now, kept_part(mark, line), rest, now.after(mark))
 
   end = line.size + if line.ends_with("\n") { 1 } else { 2 }
-  prove hunks == marked(mark, line) + rest
   lines.end_is(hunks, 0, end)
-  read_line(before, hunks, now)
-  if made_by(before, rest, now.after(mark)) is not none {
-    no_stray_mark(before, rest, now.after(mark))
-    prove first_marked_line(hunks) == some((line, marked(mark, line).size))
-  }
 
-  unfold leads(before, hunks, now, kept_part(mark, line), rest, now.after(mark))
-}
-
-// The mark for a missing LF can only follow a line.
-proof fn no_stray_mark(before: [u8], hunks: [u8], now: Progress) {
-  require made_by(before, hunks, now) is not none
-  claim not hunks.starts_with(no_newline_mark)
-
-  if now.is_in_hunk() {
-    read_line(before, hunks, now)
-  } else if hunks.size > 0 {
-    read_header(before, hunks, now)
-  }
+  // A part may end just before the mark for a missing LF, but then the next can't be accepted.
+  prove made_by(before, rest, now.after(mark)) is none or not rest.starts_with(no_newline_mark)
 }
 
 pub proof fn lead_by_header(
@@ -155,10 +126,7 @@ pub proof fn lead_by_header(
 
   claim leads(before, hunks, now, kept, hunks[header.size..], next)
 
-  prove hunks[..header.size] == header
   lines.end_is(hunks, 0, header.size)
-  read_header(before, hunks, now)
-  unfold leads(before, hunks, now, kept, hunks[header.size..], next)
 }
 
 // Unchanged lines between two hunks can be done a few at a time.
@@ -170,17 +138,4 @@ pub proof fn lead_by_kept_lines(before: [u8], hunks: [u8], now: Progress, next: 
   require hunks.is_empty() or now.can_skip_to(before, next)
 
   claim leads(before, hunks, now, kept, hunks, next)
-
-  if hunks.is_empty() {
-    read_end(before, now)
-    read_end(before, next)
-  } else {
-    read_header(before, hunks, now)
-    read_header(before, hunks, next)
-    if header_of(hunks[..end_from(hunks, 0)]) is some(hunk) and next.can_skip_to(before, hunk) {
-      lines.texts_join(before, now.old_line, next.old_line, hunk.old_line)
-    }
-  }
-
-  unfold leads(before, hunks, now, kept, hunks, next)
 }

@@ -25,11 +25,7 @@ pub proof fn ends_alike(a: [u8], a_at: Int, b: [u8], b_at: Int, size: Int) {
   claim ends_before(a, a_at + size) - ends_before(a, a_at)
     == ends_before(b, b_at + size) - ends_before(b, b_at)
 
-  if size > 0 {
-    ends_alike(a, a_at, b, b_at, size - 1)
-    ends_step(a, a_at + size - 1)
-    ends_step(b, b_at + size - 1)
-  }
+  if size > 0 { ends_alike(a, a_at, b, b_at, size - 1) }
 }
 
 pub proof fn no_ends(bytes: [u8], a: Int, b: Int) {
@@ -38,10 +34,7 @@ pub proof fn no_ends(bytes: [u8], a: Int, b: Int) {
   decreases b - a
   claim ends_before(bytes, a) == ends_before(bytes, b)
 
-  if a < b {
-    no_ends(bytes, a, b - 1)
-    ends_step(bytes, b - 1)
-  }
+  if a < b { no_ends(bytes, a, b - 1) }
 }
 
 pub proof fn end_is_first(bytes: [u8], at: Int) {
@@ -58,8 +51,6 @@ pub proof fn end_is(bytes: [u8], at: Int, end: Int) {
   require every k in at..end - 1 { bytes[k] != '\n' }
   require end == bytes.size or (at < end and bytes[end - 1] == '\n')
   claim end_from(bytes, at) == end
-
-  end_is_first(bytes, at)
 }
 
 // A line starts just after as many LFs as there are lines before it, unless there are too few.
@@ -74,12 +65,7 @@ pub proof fn start_is_after_ends(bytes: [u8], line: Int) {
   if line > 0 {
     start_is_after_ends(bytes, line - 1)
     above = start_of(bytes, line - 1)
-    prove at == end_from(bytes, above)
     end_is_first(bytes, above)
-    if above < bytes.size {
-      no_ends(bytes, above, at - 1)
-      ends_step(bytes, at - 1)
-    }
   }
 }
 
@@ -87,12 +73,6 @@ pub proof fn start_by_ends(bytes: [u8], line: Int, at: Int) {
   require 0 <= at <= bytes.size
   claim (start_of(bytes, line) <= at) == (line <= ends_before(bytes, at) or at == bytes.size)
   claim if line > ends_before(bytes, at) { start_of(bytes, line) >= at }
-
-  if line > 0 {
-    start_is_after_ends(bytes, line)
-    start = start_of(bytes, line)
-    if start > 0 { ends_step(bytes, start - 1) }
-  }
 }
 
 pub proof fn starts_rise(bytes: [u8], a: Int, b: Int) {
@@ -142,8 +122,6 @@ pub proof fn start_in_slice(bytes: [u8], at: Int, end: Int, lines: Int) {
 pub proof fn ends_in_slice(bytes: [u8], at: Int, end: Int, size: Int) {
   require 0 <= at <= end <= bytes.size, 0 <= size <= end - at
   claim ends_before(bytes[at..end], size) == ends_before(bytes, at + size) - ends_before(bytes, at)
-
-  ends_alike(bytes[at..end], 0, bytes, at, size)
 }
 
 // No line starts in `a..b`.
@@ -151,17 +129,11 @@ pub proof fn no_starts(bytes: [u8], a: Int, b: Int) {
   require 0 < a <= b <= bytes.size
   require every k in a - 1..b - 1 { bytes[k] != '\n' }
   claim lines_before(bytes, a) == lines_before(bytes, b)
-
-  no_ends(bytes, a - 1, b - 1)
-  ends_step(bytes, a - 1)
-  ends_step(bytes, b - 1)
 }
 
 pub proof fn few_lines(bytes: [u8], at: Int) {
   require 0 <= at <= bytes.size
   claim lines_before(bytes, at) <= at
-
-  if at > 0 { ends_step(bytes, at - 1) }
 }
 
 // A slice that begins with a line has the file's own lines, apart from its last.
@@ -205,12 +177,8 @@ pub proof fn lines_up_to(bytes: [u8], first: Int, text: [u8], size: Int) {
 
   at = start_of(bytes, first)
   start_is_after_ends(bytes, first)
-  prove text == bytes[at..at + text.size]
   ends_in_slice(bytes, at, at + text.size, size)
-  if size > 0 {
-    start_by_ends(bytes, first, at)
-    start_at_boundary(bytes, at + size)
-  }
+  if size > 0 { start_at_boundary(bytes, at + size) }
 }
 
 // The rest of the text is the next lines.
@@ -222,7 +190,6 @@ pub proof fn lines_after(bytes: [u8], first: Int, text: [u8], size: Int) {
   claim line_count(text[size..]) == line_count(text) - done
   claim if is_at_line(bytes, first, text) { is_at_line(bytes, first + done, text[size..]) }
 
-  ends_in_slice(text, size, text.size, text.size - size)
   if size < text.size and is_at_line(bytes, first, text) { lines_up_to(bytes, first, text, size) }
 }
 
@@ -233,18 +200,12 @@ pub proof fn one_more_line(bytes: [u8], at: Int) {
   require 0 <= at < bytes.size
 
   claim is_boundary(bytes, end) and lines_before(bytes, end) == ends_before(bytes, at) + 1
-
-  end_is_first(bytes, at)
-  no_ends(bytes, at, end - 1)
-  ends_step(bytes, end - 1)
 }
 
 pub proof fn count_in_start(bytes: [u8], size: Int) {
   require 0 <= size <= bytes.size
   claim line_count(bytes[..size]) == lines_before(bytes, size)
   claim ends_before(bytes[..size], size) == ends_before(bytes, size)
-
-  ends_in_slice(bytes, 0, size, size)
 }
 
 pub proof fn end_in_slice(bytes: [u8], at: Int, end: Int) {
@@ -252,7 +213,6 @@ pub proof fn end_in_slice(bytes: [u8], at: Int, end: Int) {
   claim at + end_from(bytes[at..end], 0) == min(end_from(bytes, at), end)
 
   end_is_first(bytes, at)
-  end_is(bytes[at..end], 0, min(end_from(bytes, at), end) - at)
 }
 
 // What a line looks like. Only the last can lack an LF, and those after it are empty.
@@ -268,12 +228,7 @@ pub proof fn line_shape(bytes: [u8], line: Int) {
 
   (at, end) = (start_of(bytes, line), start_of(bytes, line + 1))
   prove end == end_from(bytes, at)
-  end_is_first(bytes, at)
   start_is_after_ends(bytes, line)
-  start_is_after_ends(bytes, line + 1)
-  start_at_boundary(bytes, bytes.size)
-  if at < bytes.size { one_more_line(bytes, at) }
-  if bytes.size > 0 { ends_step(bytes, bytes.size - 1) }
 }
 
 // A text that starts where a line does is that line, if it ends as one.
@@ -282,11 +237,6 @@ pub proof fn line_is(bytes: [u8], line: Int, text: [u8]) {
   require text.ends_with("\n") or start_of(bytes, line) + text.size == bytes.size
   claim line_of(bytes, line) == text
     and start_of(bytes, line + 1) == start_of(bytes, line) + text.size
-
-  at = start_of(bytes, line)
-  prove start_of(bytes, line + 1) == end_from(bytes, at)
-  prove text == bytes[at..at + text.size]
-  end_is(bytes, at, at + text.size)
 }
 
 // A slice that begins with a line has `count` whole lines just if the file has them there.
@@ -302,16 +252,10 @@ pub proof fn skip_lines(bytes: [u8], first: Int, end: Int, count: Int) {
   }
 
   start_is_after_ends(bytes, first)
-  ends_in_slice(bytes, at, end, end - at)
   start_in_lines(bytes, first, end, count)
   start_by_ends(bytes, first + count, end)
 }
 
 pub proof fn counts_rise(bytes: [u8], at: Int) {
   claim if 0 <= at <= bytes.size { lines_before(bytes, at) <= line_count(bytes) }
-
-  if 0 < at <= bytes.size {
-    ends_step(bytes, at - 1)
-    ends_step(bytes, bytes.size - 1)
-  }
 }

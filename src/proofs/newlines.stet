@@ -27,7 +27,6 @@ pub proof fn ones_are_ends(mask: u64, bytes: [u8], at: Int, size: Int) {
   if size > 0 {
     ones_are_ends(mask, bytes, at, size - 1)
     ones_step(mask, size - 1)
-    ends_step(bytes, at + size - 1)
   }
 }
 
@@ -84,11 +83,6 @@ proof fn last_one_is_end(mask: u64, bytes: [u8], at: Int, size: Int) {
   claim ends_before(bytes, at + mask.bit_width()) == ends_before(bytes, at + size)
 
   highest_one(mask)
-  prove every k in at + mask.bit_width()..at + size { bytes.get(k) != '\n' } by {
-    prove not has_bit(mask, k - at)
-  }
-
-  lines.no_ends(bytes, at + mask.bit_width(), at + size)
 }
 
 // Counts the LFs that come before the first bit of `stops`.

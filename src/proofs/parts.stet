@@ -29,53 +29,6 @@ spec fn has_reached(
 
 proof fn start_part(texts: Texts, part: Part) {
   claim has_reached(texts, part, [], 0, 0, part.start.progress())
-
-  format.lead_nowhere(texts.before, texts.from(part.start.report_at), part.start.progress())
-  unfold has_reached(texts, part, [], 0, 0, part.start.progress())
-}
-
-// Takes one step, which makes `more`, and uses `size` bytes of the hunks and `old_size` of the old
-// text.
-proof fn step(
-  texts: Texts,
-  part: Part,
-  made: [u8],
-  at: Int,
-  old_at: Int,
-  now: Progress,
-  more: [u8],
-  size: Int,
-  old_size: Int,
-  next: Progress,
-) {
-  spec (before, start) = (texts.before, part.start)
-  spec (hunks, rest) = (texts.from(start.report_at + at), texts.from(start.report_at + at + size))
-
-  require has_reached(texts, part, made, at, old_at, now)
-  require if texts.are_known {
-    next.old_line >= 0
-      and start_of(before, next.old_line) == start_of(before, now.old_line) + old_size
-      and format.leads(before, hunks, now, more, rest, next)
-  }
-
-  claim has_reached(texts, part, made + more, at + size, old_at + old_size, next)
-
-  unfold has_reached(texts, part, made, at, old_at, now)
-  if texts.are_known {
-    format.lead_on(
-      before,
-      texts.from(start.report_at),
-      start.progress(),
-      made,
-      hunks,
-      now,
-      more,
-      rest,
-      next,
-    )
-  }
-
-  unfold has_reached(texts, part, made + more, at + size, old_at + old_size, next)
 }
 
 proof fn pass_header(
@@ -104,16 +57,12 @@ proof fn pass_header(
   if texts.are_known {
     (before, rest) = (texts.before, texts.from(part.start.report_at + at))
     old_end = start_of(before, part.end.old_line)
-    unfold has_reached(texts, part, made, at, old_at, now)
     prove old_text[old_at..] == before[start_of(before, now.old_line)..old_end]
     lines.skip_lines(before, now.old_line, old_end, count)
     lines.end_is_first(hunks, at)
     format.lead_by_header(before, rest, now, hunks[at..end], next)
     prove text_of(before, now.old_line, next.old_line) == old_text[old_at..old_at + size]
-    prove rest[end - at..] == texts.from(part.start.report_at + end)
   }
-
-  step(texts, part, made, at, old_at, now, old_text[old_at..old_at + size], end - at, size, next)
 }
 
 proof fn pass_line(
@@ -153,30 +102,10 @@ proof fn pass_line(
 
   if texts.are_known {
     (before, rest) = (texts.before, texts.from(part.start.report_at + at))
-    unfold has_reached(texts, part, made, at, old_at, now)
-    if mark != '+' {
-      lines.start_is_after_ends(before, part.end.old_line)
-      prove before[start_of(before, now.old_line)..][..line.size] == old_text[old_at..][..line.size]
-      lines.line_is(before, now.old_line, line)
-    }
+    if mark != '+' { lines.line_is(before, now.old_line, line) }
 
-    prove rest[..size] == hunks[at..at + size]
     format.lead_by_line(before, rest, now, mark, line)
-    prove rest[size..] == texts.from(part.start.report_at + at + size)
   }
-
-  step(
-    texts,
-    part,
-    made,
-    at,
-    old_at,
-    now,
-    format.kept_part(mark, line),
-    size,
-    old_size,
-    now.after(mark),
-  )
 }
 
 proof fn finish_part(
@@ -202,26 +131,10 @@ proof fn finish_part(
 
   if texts.are_known {
     (before, rest) = (texts.before, texts.from(part.end.report_at))
-    unfold has_reached(texts, part, made, hunks.size, old_at, now)
-    prove old_text[old_at..] == text_of(before, now.old_line, end.old_line)
-    if end == now {
-      format.lead_nowhere(before, rest, now)
-    } else {
+    if end != now {
       lines.start_is_after_ends(before, end.old_line)
       format.lead_by_kept_lines(before, rest, now, end)
     }
-
-    format.lead_on(
-      before,
-      texts.from(part.start.report_at),
-      part.start.progress(),
-      made,
-      rest,
-      now,
-      old_text[old_at..],
-      rest,
-      end,
-    )
   }
 }
 
@@ -255,17 +168,5 @@ pub proof fn lead_through(
   if texts.are_known and parts.last() is some(last) {
     (count, so_far) = (parts.size - 1, made + joined(pieces[..parts.size - 1]))
     lead_through(texts, start, made, middle, parts[..count], pieces[..count], last.start)
-    prove made + joined(pieces) == so_far + pieces[count]
-    format.lead_on(
-      texts.before,
-      texts.from(start.report_at),
-      start.progress(),
-      so_far,
-      texts.from(last.start.report_at),
-      last.start.progress(),
-      pieces[count],
-      texts.from(end.report_at),
-      end.progress(),
-    )
   }
 }

@@ -25,7 +25,6 @@ proof fn Inputs.lead_through(self, all: [Part], pieces: [List<u8>]) {
 
   claim @lead(joined(pieces))
 
-  parts.lead_nowhere(@texts(), start)
   parts.lead_through(@texts(), start, [], start, all, pieces, @cutter.taken)
 }
 
@@ -37,15 +36,6 @@ proof fn Inputs.lead_to_end(self, made: [u8]) {
   require format.made_by(texts.before, texts.from(end.report_at), end.progress()) == some([])
 
   claim format.made_by(texts.before, hunks, format.Progress {}) == some(made)
-
-  unfold format.leads(
-    texts.before,
-    hunks,
-    format.Progress {},
-    made,
-    texts.from(end.report_at),
-    end.progress(),
-  )
 }
 
 spec fn Checked.is_remade(self, k: Int, piece: [u8]) -> Bool {
@@ -59,5 +49,4 @@ proof fn Checked.is_same_if_made(self, pieces: [List<u8>]) {
   claim @is_same_as(pieces)
 
   @inputs.lead_through(@parts, pieces)
-  if @inputs.texts().are_known { @inputs.lead_to_end(joined(pieces)) }
 }

@@ -121,17 +121,11 @@ spec fn goes(files: Sides, text: [u8], start: Progress, end: Progress) -> Bool {
   }
 }
 
-proof fn go_nowhere(files: Sides, now: Progress) {
-  claim goes(files, [], now, now)
-
-  unfold goes(files, [], now, now)
-}
+proof fn go_nowhere(files: Sides, now: Progress) { claim goes(files, [], now, now) }
 
 proof fn go_and_finish(files: Sides, text: [u8], start: Progress, end: Progress, rest: Rest) {
   require files.are_known, goes(files, text, start, end), finish(files, rest.bytes, end)
   claim finish(files, text + rest.bytes, start)
-
-  unfold goes(files, text, start, end)
 }
 
 proof fn go_on(
@@ -154,8 +148,6 @@ proof fn go_on(
     go_and_finish(files, text, start, middle, Rest { bytes: more + rest.bytes })
     prove text + more + rest.bytes == text + (more + rest.bytes)
   }
-
-  unfold goes(files, text + more, start, end)
 }
 
 spec fn after_rows(now: Progress, mark: u8, count: Int) -> Progress {
@@ -197,28 +189,13 @@ proof fn go_by_row(files: Sides, now: Progress, mark: u8) {
   claim goes(files, text, now, now.after(mark))
 
   lines.line_shape(file_for(files, mark), line_for(now, mark))
-  lines.line_shape(files.after, now.new_line)
-  if mark == ' ' {
-    prove files.same(now.old_line, now.new_line)
-    unfold files.same(now.old_line, now.new_line)
-  }
+  if mark == ' ' { prove files.same(now.old_line, now.new_line) }
 
   prove every rest: Rest {
     if finish(files, rest.bytes, now.after(mark)) { finish(files, text + rest.bytes, now) }
   } by {
-    prove (text + rest.bytes)[text.size..] == rest.bytes
     format.lead_by_line(files.before, text + rest.bytes, now, mark, line)
-    unfold format.leads(
-      files.before,
-      text + rest.bytes,
-      now,
-      format.kept_part(mark, line),
-      rest.bytes,
-      now.after(mark),
-    )
   }
-
-  unfold goes(files, text, now, now.after(mark))
 }
 
 // Whether `loaded` has the file's bytes from `offset`, as far as `end` or further.
@@ -236,8 +213,6 @@ proof fn take_line(loaded: [u8], bytes: [u8], offset: Int, line: Int) {
   claim end_from(loaded, at) == start_of(bytes, line + 1) - offset
   claim loaded[at..end_from(loaded, at)] == line_of(bytes, line)
 
-  prove start_of(bytes, line + 1) == end_from(bytes, offset + at)
-  lines.end_is_first(bytes, offset + at)
   lines.end_is(loaded, at, start_of(bytes, line + 1) - offset)
 }
 
@@ -268,9 +243,6 @@ proof fn rows_fit(layout: Layout, k: Int) {
   claim files.agree(change.old_end - change.new_end, change.new_end, change.new_end + below)
 
   kept_after(layout, k - 1)
-  kept_after(layout, k)
-  kept_after(layout, last)
-  changes.ends_rise(layout.all, line_count(files.before), line_count(files.after), k + 1, last + 1)
 }
 
 // The same, of the lines after it.
@@ -287,11 +259,6 @@ proof fn kept_after(layout: Layout, k: Int) {
   claim files.agree(old_line - new_line, new_line, end)
 
   changes.ends_fit(all, line_count(files.before), line_count(files.after), k + 1)
-  prove changes.is_kept(files, all, k + 1, 0, line_count(files.after))
-  if k + 1 < all.size {
-    prove changes.follows(all[k + 1], old_line, new_line)
-    changes.ends_fit(all, line_count(files.before), line_count(files.after), k + 2)
-  }
 }
 
 // The rows from `first` to `last` have one mark, and a reader can take them.
@@ -326,8 +293,6 @@ proof fn rows_end(layout: Layout, k: Int) {
   claim layout.row_count(k) > 0 and layout.inside(k, layout.row_count(k)) == layout.at(k + 1, 0)
 
   rows_fit(layout, k)
-  if layout.joins(k + 1) { rows_fit(layout, k + 1) }
-  unfold layout.at(k + 1, 0)
 }
 
 spec fn range_text(at: Int, size: Int) -> [u8] {
@@ -351,13 +316,7 @@ proof fn range_reads_back(at: Int, size: Int) {
   claim format.range_of(text) == some((at, size))
   claim every byte in text { byte != ' ' and byte != '\n' }
 
-  number = if size == 0 { at } else { at + 1 }
-  number_reads_back(number, 0)
   number_reads_back(size, 0)
-  prove every byte in decimal(number) { byte is '0'..='9' }
-  prove text.cut(',').0 == decimal(number)
-  prove text.cut(',').1 == if size == 1 { none } else { some(decimal(size)) }
-  unfold format.range_of(text)
 }
 
 proof fn header_reads_back(hunk: Progress) {
@@ -374,11 +333,6 @@ proof fn header_reads_back(hunk: Progress) {
   range_reads_back(hunk.new_line, hunk.new_left)
   ranges = olds + " +" + news
   prove text.strip_prefix("@@ -") == some(ranges + " @@\n")
-  prove (ranges + " @@\n").strip_suffix(" @@\n") == some(ranges)
-  prove ranges[olds.size] == ' '
-  prove ranges.cut(' ').0 == olds and ranges.cut(' ').1 == some("+" + news)
-  prove ("+" + news).strip_prefix("+") == some(news)
-  unfold format.header_of(text)
 }
 
 proof fn go_by_header(layout: Layout, k: Int) {
@@ -390,7 +344,6 @@ proof fn go_by_header(layout: Layout, k: Int) {
   claim goes(files, text, now, hunk)
 
   rows_fit(layout, k)
-  unfold layout.at(k, 0)
   header_reads_back(hunk)
   sides.agree_as_text(files, now.old_line - now.new_line, now.new_line, hunk.new_line)
 
@@ -402,19 +355,11 @@ proof fn go_by_header(layout: Layout, k: Int) {
     lines.line_shape(files.after, hunk.new_line - 1)
   }
 
-  prove now.can_skip_to(files.before, hunk)
-  kept = text_of(files.before, now.old_line, hunk.old_line)
-  prove files.after[start_of(files.after, now.new_line)..]
-    == kept + files.after[start_of(files.after, hunk.new_line)..]
   prove every rest: Rest {
     if finish(files, rest.bytes, hunk) { finish(files, text + rest.bytes, now) }
   } by {
-    prove (text + rest.bytes)[text.size..] == rest.bytes
     format.lead_by_header(files.before, text + rest.bytes, now, text, hunk)
-    unfold format.leads(files.before, text + rest.bytes, now, kept, rest.bytes, hunk)
   }
-
-  unfold goes(files, text, now, hunk)
 }
 
 proof fn go_through(layout: Layout, jobs: [(Place, Place)], texts: [List<u8>], end: Place) {
@@ -423,11 +368,9 @@ proof fn go_through(layout: Layout, jobs: [(Place, Place)], texts: [List<u8>], e
   decreases jobs.size
   claim goes(layout.files, joined(texts), layout.at(0, 0), layout.at(end.change, end.row))
 
-  go_nowhere(layout.files, layout.at(0, 0))
   if jobs.last() is some((middle, _)) {
     count = jobs.size - 1
     go_through(layout, jobs[..count], texts[..count], middle)
-    prove joined(texts) == joined(texts[..count]) + texts[count]
     go_on(
       layout.files,
       joined(texts[..count]),
@@ -446,15 +389,10 @@ proof fn hunks_make_new_file(layout: Layout, hunks: [u8]) {
 
   claim format.made_by(files.before, hunks, Progress {}) == some(files.after)
 
-  unfold layout.at(0, 0)
-  unfold layout.at(layout.all.size, 0)
   kept_after(layout, layout.all.size - 1)
   sides.agree_as_text(files, end.old_line - end.new_line, end.new_line, line_count(files.after))
   lines.start_at_boundary(files.before, files.before.size)
   lines.start_at_boundary(files.after, files.after.size)
-  format.read_end(files.before, end)
-  go_and_finish(files, hunks, layout.at(0, 0), end, Rest { bytes: [] })
-  prove hunks + [] == hunks and layout.at(0, 0) == Progress {}
 }
 
 // Whether a reader passes over this text on its way to the names.
@@ -520,11 +458,6 @@ proof fn report_makes_new_file(files: Sides, names: [u8], hunks: Rest) {
 
   body = names + hunks.bytes
   checksum.is_one_line(checksum.old_prefix, files.before)
-  checksum.is_one_line(checksum.new_prefix, files.after)
-  prove text == old_line + (new_line + body)
   pass_line(old_line, new_line + body)
   pass_line(new_line, body)
-  prove format.hunks_in(body) == some(hunks.bytes)
-    and checksum.begin(text, files.before, files.after)
-  unfold format.rebuilt(files.before, text)
 }

@@ -15,9 +15,6 @@ spec fn Batch.is_after_add(self, was: Batch, text: [u8]) -> Bool {
 proof fn whole_lines_fit(text: [u8], room: Int, ends_file: Bool) {
   require is_whole(text, room, ends_file), room > 0
   claim line_count(text) == lines_before(text, min(room, text.size)) <= min(room, text.size)
-
-  if room < text.size { lines.no_starts(text, room, text.size) }
-  lines.few_lines(text, min(room, text.size))
 }
 
 proof fn add_keeps_index(was: Batch, now: Batch, bytes: [u8], text: [u8]) {
@@ -30,18 +27,14 @@ proof fn add_keeps_index(was: Batch, now: Batch, bytes: [u8], text: [u8]) {
   claim now.indexes(bytes)
   claim lines.is_at_line(bytes, first + was.count, text)
 
-  unfold was.indexes(bytes)
   whole_lines_fit(text, was.limit - was.end, now.end == bytes.size)
   lines.ends_in_slice(bytes, was.end, now.end, text.size)
   lines.ends_in_slice(bytes, was.end, now.end, min(was.limit, now.end) - was.end)
   lines.start_at_boundary(bytes, was.end)
-  lines.start_at_boundary(bytes, now.end)
   prove every k in was.cells.size..now.cells.size {
     now.cells[k]
       == ends_before(bytes, now.start + (k + 1) * cell_bytes) - ends_before(bytes, now.start)
   } by {
     lines.ends_in_slice(bytes, was.end, now.end, now.start + (k + 1) * cell_bytes - was.end)
   }
-
-  unfold now.indexes(bytes)
 }

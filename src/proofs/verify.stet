@@ -30,20 +30,10 @@ proof fn same_in_batches(files: Sides, all: [Change], blocks: [Run], firsts: [Si
   decreases count
   claim are_same_in(files, all, blocks, 0, firsts[count])
 
-  unfold are_same_in(files, all, blocks, 0, firsts[count])
   if count > 0 {
     (middle, limit) = (firsts[count - 1], firsts[count])
     same_in_batches(files, all, blocks, firsts, count - 1)
     prove are_same_in(files, all, blocks, middle, limit)
-    unfold are_same_in(files, all, blocks, 0, middle)
-    unfold are_same_in(files, all, blocks, middle, limit)
-    prove every k in 0..all.size + 1 { is_kept(files, all, k, 0, limit) } by {
-      prove is_kept(files, all, k, 0, middle) and is_kept(files, all, k, middle, limit)
-    }
-
-    prove every block in blocks { agrees_in(files, block, 0, limit) } by {
-      prove agrees_in(files, block, 0, middle) and agrees_in(files, block, middle, limit)
-    }
   }
 }
 
@@ -66,13 +56,7 @@ proof fn same_in_all(
 
   new_count = firsts[firsts.size - 1]
   same_in_batches(files, all, blocks, firsts, firsts.size - 1)
-  unfold are_same_in(files, all, blocks, 0, new_count)
   prove every k, change in all { 0 <= change.new_at and change.new_end <= new_count } by {
     changes.ends_fit(all, old_count, new_count, k)
-    changes.ends_fit(all, old_count, new_count, k + 1)
-  }
-
-  prove every block in moved { agrees(files, block) } by {
-    prove blocks.has(block) and agrees_in(files, block, 0, new_count)
   }
 }
