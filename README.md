@@ -60,6 +60,7 @@ read it in batches, and go back for the lines that they need.
 | report.stet | Writes the report, on all cores |
 | cuts.stet, parts.stet, rebuild.stet | Apply a report in parts, on all cores |
 | patch.stet | Applies a report in memory. It only runs if that failed, and says what's wrong |
+| lines.stet, sides.stet, format.stet, sent.stet | Say what a line, equal lines, a report and the output are, for the claims. Their lemmas are in proofs/ |
 
 These times are for files of twenty million lines, on four cores, with the files already in the page
 cache and the output going to a file. `slow/exports.py` makes the files and measures them.
@@ -78,26 +79,56 @@ refusal, apply holds the old file, the report and the result.
 
 ## What's proved, and what isn't
 
-**Checked on every run.** It's proved that a comparison or an application can't succeed without its
-check. What the checks themselves establish is only tested, except for patch.stet's.
-- diff has compared, byte by byte, every line outside the changes and every moved block before it
-  prints anything. If two lines had only shared a hash, it starts again, trusting no hash.
-- apply only succeeds if the old file and the result have the sizes and checksums in the report.
-  The checksum is made from XXH64, so it catches accidents and not forgery.
+A proof can't know that a file stays as it is. So the proofs about what the inputs contain are of
+inputs that are held in memory, of any size. A large file on disk goes through the same code, apart
+from the three functions in source.stet that fetch its bytes. Those are proved to give the same bytes,
+as long as the file doesn't change.
 
-**Proved,** but only of applying in memory, which a report that fits doesn't normally reach.
-- No report or old file makes it panic, though it can run out of memory.
-- It writes no file and prints no result unless the report was accepted.
+**Proved of diff.**
+- The report turns the old file into the new one, byte for byte, and has both files' checksums.
+  format.stet says what a report means, and the same definition is used for apply.
+- Every line outside the changes agrees with its old line in all its bytes, whatever their hashes
+  are. So if it finds no changes, the files are the same.
+- Each moved block has at least three lines, was removed at one place and added, unchanged, at the
+  other, and shares no line with another. Printing its line numbers is only tested.
+- Of the blocks of unique lines that it's given, chain.stet chooses a set that's in order, and no set
+  that's in order has more lines. Finding those blocks is only tested.
+
+The first three rest on a check that's made on every run, in verify.stet. It's proved that the check
+is enough, including the lines that it passes over as already compared. If it fails, diff starts
+again, trusting no hash, and panics if it fails again. That diff always gets as far as a report is
+only tested.
+
+**Proved of apply.**
+- What it prints or saves is what the report means, and the report has the checksums of that and of
+  the old file. The checksum is made from XXH64, so it catches accidents and not forgery.
+- Applying in memory accepts every report that means something, so it turns any report from diff into
+  the new file. That applying in parts accepts those too is only tested, but if it succeeds, it gives
+  the same file.
+
+These hold whatever the inputs are, even if they change while they're read:
+- What it saves has the checksum that it read from the report. So does what it checks before it
+  prints, and each part that it prints has the XXH64 of the part that was checked.
+- It prints nothing and replaces no file until the report has been accepted, so a refused report
+  leaves no output.
+- No report or old file makes it panic, though it can run out of memory. That's proved of all the
+  reading, applying and hashing, and of printing. It leaves out the few lines that join those up in
+  `main.apply`, and for `--out` in `try_saving` and `rebuild.draft`, where the prover can't follow
+  a write that runs beside other work. Those have no index or arithmetic.
+
+The proofs about output end where the bytes are passed to `Sent.pass` or `write_whole`. That no
+other bytes are added, and that main.stet gives these functions the right files and their bytes to
+the output, is only tested. The proofs also rely on Stet's libraries to do as they say, such as a
+save that's all or nothing, and a parallel loop that gives a plain loop's results.
 
 **Only tested.**
-- Applying a printed report gives the new file, on generated files and on millions of lines.
-- Applying in parts doesn't panic, and only accepts what applying in memory accepts. A refused report
-  prints nothing, and leaves the `--out` file as it was.
-- The report is the same as a slow, plain version's, however the work is cut up. That version shares
-  the code that solves gaps.
-- Lines with the same hash aren't taken to be equal, even if every line has the same hash.
-- The anchors are unique, in order and as many as possible, and a small gap gets the fewest changes.
-  Both are compared with slow, plain versions.
-- The report is the same on 1, 3 and all threads, and for any hash seed.
-- Each block that's listed really moved, and no three lines that moved together are left unlisted.
+- The report is the same as a slow, plain version's, which shares no code with it: in memory and on
+  disk, however the work is cut up, for any hash seed, and whichever thread finishes first. The built
+  program gives the same report on 1, 3 and all threads.
+- The anchors occur once in each file, even if every line has the same hash, and a small gap gets
+  the fewest changes. Two lines that only share a hash don't change the report.
+- No three lines that moved together are left unlisted.
+- A report from diff is applied in parts, and one that's turned down there is tried in memory.
+- An input that's rewritten at any of a command's file operations gives a right result or exit code
+  2, and one that's appended to doesn't stop diff.
 - `--out` leaves the old contents or the new ones, after a kill, a power cut or a failing disk.

@@ -80,7 +80,8 @@ pub fn draft(
 }
 
 // Whether these bytes have the checksum that was read from the report, even if the inputs changed
-// meanwhile. If they didn't, the bytes are what the report means, and it has both files' checksums.
+// meanwhile. If they're held, the bytes are what the report means, and it has both files'
+// checksums.
 spec fn is_accepted(old_file: Source, report_file: Source, made: [u8]) -> Bool {
   (any read_heading(_) returned heading {
     heading.new_line == checksum.line_for(checksum.new_prefix, made)
@@ -229,8 +230,8 @@ fn Inputs.tally(self, round: [Part], take tally: Tally) -> Tally {
   )
 }
 
-// Whether these pieces are those that were checked. If the inputs may have changed since, it only
-// says that each has the same hash.
+// Whether these pieces are those that were checked. Unless the inputs are held, it only says that
+// each has the same hash.
 spec fn Checked.is_same_as(self, pieces: [List<u8>]) -> Bool {
   are_hashes(@hashes, pieces) and (not @inputs.texts().are_known or joined(pieces) == joined(@made))
 }

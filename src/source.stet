@@ -61,7 +61,8 @@ pub fn Source.size(self) -> Size {
 }
 
 // Claims about a source's lines are made of one that's held, since a file may change. Other modules
-// only read by `Source.read` and a `Window`, and those give the same bytes for a file that doesn't.
+// only read by `read`, `into_bytes` and a `Window`, which give the same bytes for a file that
+// doesn't.
 pub spec fn Source.is_held(self) -> Bool { self is :held(_) }
 
 pub spec fn Source.bytes(self) -> [u8] {
@@ -92,6 +93,10 @@ pub fn Source.read(self, at: Int, end: Int) -> List<u8> {
 }
 
 pub fn Source.into_bytes(take self) -> List<u8> {
+  claim every contents: List<u8> {
+    if succeeds and @holds(contents) { result == contents }
+  }
+
   claim never panics
 
   match take self {
