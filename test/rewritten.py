@@ -41,7 +41,7 @@ assert code == 1 and right.count(b"paid") == 100_000
 for name, contents in FILES.items():
     assert diff_during(name, [contents + MORE, contents + 2 * MORE]) == (1, right), name
 
-    # The last puts the first contents back before diff ends.
-    for rewrites in [[VOID + MORE], [VOID], [VOID[:-1]], [VOID + MORE] * 3 + [contents + MORE]]:
+    # The last puts the first contents back before diff ends, after more than it can have had ready.
+    for rewrites in [[VOID + MORE], [VOID], [VOID[:-1]], [VOID + MORE] * 12 + [contents + MORE]]:
         code, report = diff_during(name, rewrites)
         assert code == 2 and right.startswith(report), (name, len(rewrites), code)
