@@ -39,6 +39,10 @@ expect_exit 1 timeout 60 "$PROGRAM" diff first second -U0
 wait
 expect_text out '@@ -6,0 +7 @@'
 
+# One of the two may be standard input, and there may be only one thread.
+timeout 20 tee second < long | sed 7d | expect_exit 1 timeout 20 "$PROGRAM" diff - second -U0 -j1
+expect_text out '@@ -6,0 +7 @@'
+
 expect_exit 2 "$PROGRAM" diff old missing
 expect_text err 'no such file or folder'
 
