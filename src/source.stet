@@ -2,6 +2,7 @@
 // since reading it twice costs less than finding memory for it.
 import cores
 import io
+import tasks
 import xxh
 import ./checksum { piece_size }
 
@@ -18,16 +19,18 @@ const ending_bytes = 1 << 12
 
 // No path means standard input.
 pub fn open_both(first: Path?, second: Path?) -> (Source, Source) {
-  // One program may be writing both pipes, so neither can wait for the other.
-  if first is some(a) and second is some(b) and is_pipe(a) and is_pipe(b) {
-    var contents = cores.map([a, b], path => io.read(path))
-    return (:held(contents[0].take()), :held(contents[1].take()))
+  // One program may be writing both streams, so neither can wait for the other, even on one thread.
+  if is_stream(first) and is_stream(second) {
+    return tasks.all(() => open(first), () => open(second))
   }
 
   (open(first), open(second))
 }
 
-fn is_pipe(path: Path) -> Bool { io.stat(path)?.kind == :pipe }
+fn is_stream(path: Path?) -> Bool {
+  name = path else return true
+  io.stat(name)?.kind is some(:pipe | :socket)
+}
 
 fn open(path: Path?) -> Source {
   name = path else return :held(io.read_stdin())
