@@ -43,6 +43,9 @@ expect_text out '@@ -6,0 +7 @@'
 timeout 20 tee second < long | sed 7d | expect_exit 1 timeout 20 "$PROGRAM" diff - second -U0 -j1
 expect_text out '@@ -6,0 +7 @@'
 
+# One pipe can't be both inputs, since each would get only some of its bytes.
+cat long | expect_exit 2 "$PROGRAM" diff /dev/stdin /dev/stdin
+
 expect_exit 2 "$PROGRAM" diff old missing
 expect_text err 'no such file or folder'
 
