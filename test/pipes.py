@@ -69,3 +69,21 @@ for command, ways, order, threads in itertools.product(
     writer.join()
     for pipe in pipes:
         pipe.close()
+
+# A pipe can only be read once, so it's refused as both inputs, under any two of its names.
+REFUSED = (2, b"", b"giantdiff: the two inputs are one pipe, which can only be read once\n")
+os.symlink("pipe", "link")
+for command, way in itertools.product(["diff", "apply"], ["named", "-"]):
+    pipe = Pipe(way, "pipe")
+    if way == "named":
+        names = ["pipe", "./pipe", "link"]
+    else:
+        names = ["-", "/dev/stdin", "/dev/fd/0", f"/dev/fd/{pipe.reader}"]
+        pipe.fill(b"a\n")
+    for pair in itertools.product(names, names):
+        assert pair == ("-", "-") or run([command, *pair], [pipe]) == REFUSED, (command, pair)
+    pipe.close()
+
+# Other things can be read twice.
+for name in ["old", "/dev/null"]:
+    assert run(["diff", name, name])[0] == 0, name
