@@ -33,6 +33,7 @@
   may exit with 2 after some of its output, which is right as far as it goes. What's appended to it
   meanwhile is ignored. diff can miss a rewrite that keeps both the file's size and its time, or
   that's undone before diff has checked what it read.
+- One pipe can't be both inputs, under any names.
 - `--out` can't be the report that's being applied.
 - A file name with a space, a quote, a backslash or a control character is quoted as in C.
 - A checksum is the XXH64 of the XXH64s (8 bytes each, little-endian) of a file's pieces of 1 MiB.

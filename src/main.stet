@@ -57,6 +57,10 @@ fn open_both(first: Input, second: Input) -> (Source, Source) {
     fail Trouble { message: "only one file can be standard input" }
   }
 
+  if source.is_pipe(first.path()) and source.are_same(first.path(), second.path()) {
+    fail Trouble { message: "the two inputs are one pipe, which can only be read once" }
+  }
+
   source.open_both(first.path(), second.path())
 }
 

@@ -27,10 +27,16 @@ pub fn open_both(first: Path?, second: Path?) -> (Source, Source) {
   (open(first), open(second))
 }
 
-fn is_stream(path: Path?) -> Bool {
-  name = path else return true
-  io.stat(name)?.kind is some(:pipe | :socket)
+fn is_stream(path: Path?) -> Bool { path is none or is_pipe(path) }
+
+pub fn is_pipe(path: Path?) -> Bool { stat_of(path)?.kind is some(:pipe | :socket) }
+
+// Whether they're one file or pipe, however each is named.
+pub fn are_same(first: Path?, second: Path?) -> Bool {
+  stat_of(first) is some(a) and stat_of(second) is some(b) and a.is_same_file(b)
 }
+
+fn stat_of(path: Path?) -> io.Stat? { io.stat(path else "/dev/stdin") }
 
 fn open(path: Path?) -> Source {
   name = path else return :held(io.read_stdin())
