@@ -27,6 +27,11 @@ mv out report
 expect_exit 0 "$PROGRAM" apply old report -o rebuilt
 cmp new rebuilt
 
+# The report isn't overwritten, even if it comes from standard input.
+cp report saved
+expect_exit 2 "$PROGRAM" apply old - -o saved < saved
+cmp report saved
+
 # An input may be a pipe.
 cat new | expect_exit 1 "$PROGRAM" diff old /dev/stdin
 expect_text out '+x'
