@@ -27,10 +27,22 @@ mv out report
 expect_exit 0 "$PROGRAM" apply old report -o rebuilt
 cmp new rebuilt
 
-# The report isn't overwritten, even if it comes from standard input.
+# The report isn't overwritten, under any two of its names.
 cp report saved
-expect_exit 2 "$PROGRAM" apply old - -o saved < saved
-cmp report saved
+ln saved hard
+ln -s saved soft
+for from in - /dev/stdin saved hard soft; do
+  for to in saved ./saved hard soft; do
+    expect_exit 2 "$PROGRAM" apply old "$from" -o "$to" < saved
+    expect_text err '--out would overwrite the report'
+    cmp report "$to"
+  done
+done
+
+# The old file may be, even if it comes from standard input.
+cp old saved
+expect_exit 0 "$PROGRAM" apply - report -o saved < saved
+cmp new saved
 
 # An input may be a pipe.
 cat new | expect_exit 1 "$PROGRAM" diff old /dev/stdin
