@@ -93,7 +93,7 @@ fn apply(old_name: Input, report_name: Input, out: Path?) -> u8 {
     try_printing returned false and try_saving never returned true and try_saving never failed _
   }
 
-  if out is some(to) and report_name.path() is some(from) and io.is_same_file(from, to) {
+  if out is not none and source.are_same(report_name.path(), out) {
     fail Trouble { message: "--out would overwrite the report" }
   }
 
