@@ -1,3 +1,4 @@
+import file_details
 import io
 import system { Disk, FakeDisk, Fs, OpenFile }
 import tasks
@@ -8,8 +9,11 @@ import ./tuning { Tuning }
 
 with Fs, Disk, FileInfo, FileControl = FakeDisk.new()
 
-// What another program does to a file, just before one of our reads.
-type Step { before_read: Int, contents: Text }
+// What another program does to a file. A write gives one of its rows a new state.
+type Action = write(Text) | write_keeping_time(Text) | append | set_mode
+
+// An action, and how many of our reads come before it.
+type Step = (Int, Action)
 
 shared port Reads = Counter { next }
 
@@ -23,9 +27,9 @@ type Meddler { target: read io.File, steps: [Step] }
 Meddler is Disk {
   fn read_at_yielding(self, file: OpenFile, at: Int, edit into: [u8]) -> Disk.read_at_yielding {
     number = Reads.next()
-    for step in @steps {
-      if step.before_read == number {
-        step.run(@target) catch _ { panic("the disk is sound") }
+    for (before, action) in @steps {
+      if before == number {
+        action.run(@target) catch _ { panic("the disk is sound") }
       }
     }
 
@@ -38,7 +42,18 @@ Meddler is Disk {
   forward unlink, keep_open, free_space, close, real_path
 }
 
-fn Step.run(self, file: io.File) { file.write_at(0, @contents) }
+fn Action.run(self, file: io.File) {
+  match self {
+    :write(state) => file.write_at(0, rows(state))
+    :write_keeping_time(state) => {
+      modified = file.stat().modified
+      file.write_at(0, rows(state))
+      file_details.set_metadata(file, modified: modified)
+    }
+    :append => file.add("one more\n")
+    :set_mode => file_details.set_metadata(file, mode: 0o600)
+  }
+}
 
 fn rows(state: Str) -> Text {
   List.filled_by(60, i => "{i},{"x".repeat(90)},{if i == 7 { state } else { "open" }}\n").join("")
@@ -68,12 +83,40 @@ fn diff_during(name: Path, steps: [Step], tuning: Tuning) -> (List<u8>?, Int) {
 
 test "an old file that's rewritten for a moment doesn't give a wrong report" {
   for first in 0..diff_during("a", [], Tuning {}).1 {
-    steps = [
-      Step { before_read: first, contents: rows("paid") },
-      Step { before_read: first + 1, contents: rows("late") },
-    ]
+    steps = [(first, Action.write("paid")), (first + 1, Action.write("late"))]
     if diff_during("a", steps, Tuning {}).0 is some(text) {
-      expect text.utf8_lossy() == plain_diff.report(rows("late"), rows("paid")).utf8_lossy()
+      expect text == plain_diff.report(rows("late"), rows("paid"))
     }
+  }
+}
+
+// Each file has several batches, and the report several jobs.
+const small_sizes = Tuning { batch_bytes: 2000, chunk_bytes: 700, job_bytes: 300 }
+
+// Returns the reports of the named file's contents, in its first state or the other one.
+fn right_reports(name: Str, other: Str) -> List<List<u8>> {
+  (before, after) = if name == "a" { (other, "paid") } else { ("late", other) }
+  [plain_diff.report(rows("late"), rows("paid")), plain_diff.report(rows(before), rows(after))]
+}
+
+test "a report is of one version of a file, whenever it's rewritten, or that's undone" {
+  (name, state) = each(("a", "late"), ("b", "paid"))
+  other = each("late", "paid", "\n\n\n\n")
+  right = right_reports(name, other)
+  reads = diff_during("./{name}", [], small_sizes).1
+  for first in 0..reads {
+    var all: List<List<Step>> = [[(first, :write(other))], [(first, :write_keeping_time(other))]]
+    for later in first + 1..reads { all.push([(first, :write(other)), (later, :write(state))]) }
+    for steps in all {
+      if diff_during("./{name}", steps, small_sizes).0 is some(text) { expect right.has(text) }
+    }
+  }
+}
+
+test "a file that's only appended to, or whose details change, still gets its report" {
+  (name, action) = (each("a", "b"), each(Action.append, Action.set_mode))
+  for first in 0..diff_during("./{name}", [], small_sizes).1 {
+    expect diff_during("./{name}", [(first, action)], small_sizes).0
+      == plain_diff.report(rows("late"), rows("paid"))
   }
 }
