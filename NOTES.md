@@ -7,6 +7,11 @@
   changed (and as moved). The report is still right, but long. We follow the spec.
 - **Should files that are the same print nothing?** They print their two checksum lines, unlike in
   other diffs. Otherwise the empty output of a run that was killed would apply as "no changes".
+- **Should diff stop for a file that's appended to while it runs?** It goes on, so that a growing log
+  can be compared. The price is that it can miss a rewrite that's undone before diff checks what it
+  read, if the file has also grown or its time was put back. The report may then be wrong, and apply
+  refuses it. Stopping at any change would close that. Either way, diff can't see a write that the
+  system doesn't record in the file's times, such as one through a memory map.
 
 ## Rules that must always hold
 1. Applying the report to the old file gives me the new file, byte for byte.
@@ -31,8 +36,8 @@
   report is refused.
 - A large input is read more than once. If it's rewritten meanwhile, even to be longer, the command
   may exit with 2 after some of its output, which is right as far as it goes. What's appended to it
-  meanwhile is ignored. diff can miss a rewrite that keeps both the file's size and its time, or
-  that's undone before diff has checked what it read.
+  meanwhile is ignored, as is a new name or mode. diff takes any other write as a rewrite, even
+  `touch` or one that leaves the same bytes.
 - One pipe can't be both inputs, under any names.
 - `--out` can't be the report that's being applied.
 - A file name with a space, a quote, a backslash or a control character is quoted as in C.

@@ -1,7 +1,9 @@
 // An input, which is read a part at a time and may be read again. A large file stays where it is,
 // since reading it twice costs less than finding memory for it.
 import cores
+import file_details
 import io
+import system { FileTime }
 import tasks
 import xxh
 import ./checksum { piece_size }
@@ -13,7 +15,15 @@ pub type Source = held(List<u8>) | on_disk(DiskFile)
 
 // `ending` has the file's last bytes when it was opened. If it's rewritten before it's scanned,
 // only they can show that its first `size` bytes are no longer a whole file.
-type DiskFile { file: io.File, opened_as: io.Stat, size: Size, ending: List<u8> }
+type DiskFile { file: io.File, opened_as: Stamp, size: Size, ending: List<u8> }
+
+// A writer can put `modified` back, but not `changed`. A new name or mode moves that one too.
+type Stamp { size: Int, modified: FileTime, changed: FileTime }
+
+fn Stamp.of(file: io.File) -> Stamp {
+  now = file_details.metadata_of(file)
+  Stamp { size: now.size, modified: now.modified, changed: now.changed }
+}
 
 const ending_bytes = 1 << 12
 
@@ -47,14 +57,14 @@ fn open(path: Path?) -> Source {
 pub fn on_disk(path: Path) -> Source {
   file = io.open(path)
   var (opened_as, size, ending) = look_at(file)
-  if file.stat() != opened_as { (opened_as, size, ending) = look_at(file) }
+  if Stamp.of(file) != opened_as { (opened_as, size, ending) = look_at(file) }
   :on_disk(DiskFile { file, opened_as, size, ending })
 }
 
-fn look_at(file: io.File) -> (io.Stat, Size, List<u8>) {
-  stat = file.stat()
-  size = Size.of(stat.size) else fail file.error(:too_large)
-  (stat, size, ending_of(file, size))
+fn look_at(file: io.File) -> (Stamp, Size, List<u8>) {
+  stamp = Stamp.of(file)
+  size = Size.of(stamp.size) else fail file.error(:too_large)
+  (stamp, size, ending_of(file, size))
 }
 
 fn ending_of(file: io.File, size: Size) -> List<u8> {
@@ -118,17 +128,20 @@ pub fn Source.into_bytes(take self) -> List<u8> {
 // has been written to may only have been appended to, and only reading it again can tell.
 pub fn Source.check_unchanged(self, sums: [u64], at: Int, end: Int) {
   :on_disk(disk) = self else return
-  now = disk.file.stat()
-  if now == disk.opened_as { return }
-  if now.size < @size() or ending_of(disk.file, @size()) != disk.ending {
-    fail disk.file.error(:changed)
-  }
-
+  if Stamp.of(disk.file) == disk.opened_as { return }
+  if ending_of(disk.file, @size()) != disk.ending { fail disk.file.error(:changed) }
   first = at / piece_size
   _ = cores.map(List.filled_by(end.ceil_div(piece_size) - first, k => first + k), k => {
     piece = @read(k * piece_size, min((k + 1) * piece_size, @size()))
     if xxh.xxh64(piece) != sums[k] { fail disk.file.error(:changed) }
   })
+
+  // If it's been written to but hasn't grown, it may have had other bytes when we read it. This
+  // comes last because an append sets the time just before the size.
+  now = Stamp.of(disk.file)
+  if now.modified != disk.opened_as.modified and now.size <= @size() {
+    fail disk.file.error(:changed)
+  }
 }
 
 // One thread's view of a source. The buffer starts with the file's bytes from `at` up to `end`.

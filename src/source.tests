@@ -84,9 +84,8 @@ fn diff_during(name: Path, steps: [Step], tuning: Tuning) -> (List<u8>?, Int) {
 test "an old file that's rewritten for a moment doesn't give a wrong report" {
   for first in 0..diff_during("a", [], Tuning {}).1 {
     steps = [(first, Action.write("paid")), (first + 1, Action.write("late"))]
-    if diff_during("a", steps, Tuning {}).0 is some(text) {
-      expect text == plain_diff.report(rows("late"), rows("paid"))
-    }
+    text = diff_during("a", steps, Tuning {}).0
+    expect text is none or text == plain_diff.report(rows("late"), rows("paid"))
   }
 }
 

@@ -13,17 +13,33 @@ def rows(every_tenth):
     return b"".join(b"%d,customer-%d,%s\n" % (i, i, states[i % 10]) for i in range(1_000_000))
 
 
-def write_in_place(name, contents, keeps_time=False):
+def write_in_place(name, contents):
     with open(os.open(name, os.O_WRONLY | os.O_CREAT), "wb") as file:
-        was = os.stat(name)
         file.write(contents)
         file.truncate()
-    if keeps_time:
-        os.utime(name, ns=(was.st_atime_ns, was.st_mtime_ns))
 
 
-def diff_during(name, rewrites, keeps_time=False):
-    """Each rewrite follows a megabyte of the report. Returns the exit code and the report."""
+def write_keeping_time(name, contents):
+    was = os.stat(name)
+    write_in_place(name, contents)
+    os.utime(name, ns=(was.st_atime_ns, was.st_mtime_ns))
+
+
+def append(name, contents):
+    with open(name, "ab") as file:
+        file.write(contents)
+
+
+def replace(name, contents):
+    write_in_place("next", contents)
+    os.replace("next", name)
+
+
+def diff_during(name, rewrites, write=write_in_place, at_once=False):
+    """Each rewrite follows a megabyte of the report. Returns the exit code and the report.
+
+    With `at_once`, diff is stopped meanwhile, so it never sees one that's half done.
+    """
     write_in_place("old", FILES["old"])
     write_in_place("new", FILES["new"])
     command = [PROGRAM, "diff", "old", "new", "--threads", "2"]
@@ -31,8 +47,10 @@ def diff_during(name, rewrites, keeps_time=False):
         report = b""
         for contents in rewrites:
             report += process.stdout.read(1 << 20)
-            process.send_signal(signal.SIGSTOP if keeps_time else 0)
-            write_in_place(name, contents, keeps_time)
+            if at_once:
+                process.send_signal(signal.SIGSTOP)
+                os.waitpid(process.pid, os.WUNTRACED)
+            write(name, contents)
             process.send_signal(signal.SIGCONT)
         report += process.stdout.read()
         assert (process.wait() == 2) == (b"changed" in process.stderr.read())
@@ -45,13 +63,15 @@ code, right = diff_during("new", [])
 assert code == 1 and right.count(b"paid") == 100_000
 
 for name, contents in FILES.items():
-    assert diff_during(name, [contents + MORE, contents + 2 * MORE]) == (1, right), name
+    assert diff_during(name, [MORE, MORE], append) == (1, right), name
+    assert diff_during(name, [contents + MORE, contents + 2 * MORE], at_once=True) == (1, right)
+    assert diff_during(name, [VOID], replace) == (1, right), name
 
     # The last puts the first contents back before diff ends, after more than it can have had ready.
     for rewrites in [[VOID + MORE], [VOID], [VOID[:-1]], [VOID + MORE] * 12 + [contents + MORE]]:
         code, report = diff_during(name, rewrites)
         assert code == 2 and right.startswith(report), (name, len(rewrites), code)
 
-# As `cp -p` would, from a file with the same time. diff is stopped until the time is back.
-code, report = diff_during("new", [VOID], keeps_time=True)
-assert code == 2 and right.startswith(report), (code, report.count(b"void"))
+    # As `cp -p` would, from a file with the same time.
+    code, report = diff_during(name, [VOID], write_keeping_time, at_once=True)
+    assert code == 2 and right.startswith(report), (name, code)
