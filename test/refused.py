@@ -30,4 +30,10 @@ write_rows("new", b"bb\n")
 with open("report", "wb") as file:
     assert subprocess.run([PROGRAM, "diff", "old", "new"], stdout=file).returncode == 1
 
-expect_refusal(["new", "report"], "the report was made from a different old file")
+write_rows("same_size", b"c\n")
+for options in [[], ["--out", "saved"]]:
+    for old in ["new", "same_size", "report"]:
+        expect_refusal([old, "report"] + options, "the report was made from a different old file")
+    for names in [["report", "old"], ["old", "new"], ["old", "/dev/null"]]:
+        expect_refusal(names + options, "this isn't a report from giantdiff")
+assert not os.path.exists("saved")
