@@ -59,7 +59,7 @@ read it in batches, and go back for the lines that they need.
 | verify.stet | Compares any unchanged or moved lines whose bytes haven't been compared yet |
 | report.stet | Writes the report, on all cores |
 | cuts.stet, parts.stet, rebuild.stet | Apply a report in parts, on all cores |
-| patch.stet | Applies a report in memory. It only runs if that failed, and says what's wrong |
+| patch.stet | Applies a report in memory. It only runs if that failed for the right old file, and says what's wrong |
 | lines.stet, sides.stet, format.stet, sent.stet | Say what a line, equal lines, a report and the output are, for the claims. Their lemmas are in proofs/ |
 
 These times are for files of twenty million lines, on four cores, with the files already in the page
@@ -74,8 +74,8 @@ cache and the output going to a file. `slow/exports.py` makes the files and meas
 | JSON of 270 MB, with one line in a hundred edited, and such blocks | 0.26 s, 170 MB | 0.13 s, 22 MB | 0.14 s, 46 MB |
 
 Some files cost more. Lines that repeat far apart are held to be compared, so five million rows drawn
-from 100,000 take diff 1.1 s and 1.4 GB. A line is always held whole, on one core. And to explain a
-refusal, apply holds the old file, the report and the result.
+from 100,000 take diff 1.1 s and 1.4 GB. A line is always held whole, on one core. And to say where a
+report is damaged, apply holds the old file, the report and the result.
 
 ## What's proved, and what isn't
 
@@ -103,8 +103,8 @@ only tested.
 - What it prints or saves is what the report means, and the report has the checksums of that and of
   the old file. The checksum is made from XXH64, so it catches accidents and not forgery.
 - Applying in memory accepts every report that means something, so it turns any report from diff into
-  the new file. That applying in parts accepts those too is only tested, but if it succeeds, it gives
-  the same file.
+  the new file. The check for mixed-up files, which comes before it, turns no such report down. That
+  applying in parts accepts those too is only tested, but if it succeeds, it gives the same file.
 
 These hold whatever the inputs are, even if they change while they're read:
 - What it saves has the checksum that it read from the report. So does what it checks before it

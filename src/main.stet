@@ -89,6 +89,10 @@ fn apply(old_name: Input, report_name: Input, out: Path?) -> u8 {
   claim never uses files except [files.read, io.save_or_print, try_saving]
 
   // A report is only refused if nothing has been written.
+  claim before rebuild.mix_up(_, _, _) {
+    try_printing returned false and try_saving never returned true and try_saving never failed _
+  }
+
   claim before apply_in_memory(_, _, _, _) {
     try_printing returned false and try_saving never returned true and try_saving never failed _
   }
@@ -100,11 +104,17 @@ fn apply(old_name: Input, report_name: Input, out: Path?) -> u8 {
   (old_file, report_file) = open_both(old_name, report_name)
   is_done = (out is some(path) and try_saving(old_file, report_file, path))
     or try_printing(old_file, report_file, out)
-  if not is_done {
-    apply_in_memory(old_file.into_bytes(), report_file.into_bytes(), report_name.text(), out)
+  if is_done { return exit_ok }
+  if rebuild.mix_up(old_file, report_file, Tuning {}) is some(problem) {
+    fail refused(report_name.text(), 1, problem)
   }
 
+  apply_in_memory(old_file.into_bytes(), report_file.into_bytes(), report_name.text(), out)
   exit_ok
+}
+
+fn refused(report_name: Str, line: Int, problem: patch.Problem) -> Trouble {
+  Trouble { message: "{report_name}:{line}: {problem.message}" }
 }
 
 // Fills a temporary file while the report is checked. Returns false if that was thrown away.
@@ -171,8 +181,7 @@ fn apply_in_memory(old_bytes: [u8], report_bytes: [u8], report_name: Str, out: P
   claim never uses io.save_or_print except [write_whole]
 
   new_bytes = patch.apply(old_bytes, report_bytes) catch refusal {
-    line = refusal.line_number(report_bytes)
-    fail Trouble { message: "{report_name}:{line}: {refusal.problem.message}" }
+    fail refused(report_name, refusal.line_number(report_bytes), refusal.problem)
   }
 
   write_whole(new_bytes, out)

@@ -1,6 +1,5 @@
 import system { Disk, FakeDisk, Fs }
 import unix { FileControl, FileInfo }
-import ./patch
 import ./plain { SmallSizes }
 import ./plain_diff { Pair, Piece }
 
@@ -72,4 +71,19 @@ test "nothing wrong is written if the old file changes after the check" {
   checked = check(old_file, report_file, Tuning {})
   io.open_to_write("old").write_at(0, "z")
   expect checked.write_here(_ => panic("it was written")) fails Unfit {}
+}
+
+test "a mix-up gets the words that applying in memory would give it" (sizes: SmallSizes) {
+  text = plain_diff.report("a\nb\nc\n", "a\nx\nc\n")
+  for before in ["a\nb\nc\n", "a\nx\nc\n", "a\n", ""] {
+    for size in 0..=text.size {
+      var expected: Problem? = none
+      _ = patch.apply(before, text[..size]) catch refusal {
+        if refusal.at == 0 and refusal.problem is not :cut_short { expected = refusal.problem }
+      }
+
+      (old_file, report_file) = (Source.held(copy before.bytes), Source.held(copy text[..size]))
+      expect mix_up(old_file, report_file, sizes.tuning()) == expected
+    }
+  }
 }

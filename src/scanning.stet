@@ -377,6 +377,7 @@ pub fn Scanned.read_more(edit self, batches: Int, tuning: Tuning) {
   require batches >= 0
   claim never panics
   claim identical(@source, old @source) and @count() >= old @count()
+  claim if succeeds and batches >= @source.size() { @is_complete() }
 
   all = @unread(tuning)
   starts = all.first_items(batches)
