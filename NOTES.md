@@ -7,6 +7,10 @@
   changed (and as moved). The report is still right, but long. We follow the spec.
 - **Should files that are the same print nothing?** They print their two checksum lines, unlike in
   other diffs. Otherwise the empty output of a run that was killed would apply as "no changes".
+- **How much memory may it take?** The spec gives no limit. diff takes several times the files' size
+  if their rows repeat far apart, even when they're the same, and apply holds the old file to say
+  where a report is damaged. Both can run out on files that are otherwise easy. The first could use
+  less by reading more slowly, and the second by not giving a line number. README.md has figures.
 - **Should diff stop for a file that's appended to while it runs?** It goes on, so that a growing log
   can be compared. The price is that it can miss a rewrite that's undone before diff checks what it
   read, if the file has also grown or its time was put back. The report may then be wrong, and apply
@@ -33,7 +37,7 @@
 - apply only takes reports from giantdiff, and never shifts a hunk to make it fit. It doesn't use or
   check the file names or the list of moves, so damage to just those may be accepted.
 - `--out` fills a hidden file beside its target while the report is checked, and removes it if the
-  report is refused.
+  report is refused. After a kill or Ctrl-C it stays, until the next `--out` to the same target.
 - A large input is read more than once. If it's rewritten meanwhile, even to be longer, the command
   may exit with 2 after some of its output, which is right as far as it goes. What's appended to it
   meanwhile is ignored, as is a new name or mode. diff takes any other write as a rewrite, even

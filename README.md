@@ -38,8 +38,9 @@ report.txt then has this, which `patch` can read too:
 | `-j N`, `--threads N` | both | Uses at most N threads |
 
 One of the two inputs may be `-`, for standard input. The exit code is 1 if diff finds a difference,
-2 for any trouble, and otherwise 0. Files that are the same get just the two checksum lines. With
-those, apply refuses the wrong old file, and a report that's damaged, cut short or empty.
+102 if memory runs out, 2 for any other trouble, and otherwise 0. Files that are the same get just
+the two checksum lines. With those, apply refuses the wrong old file, and a report that's damaged,
+cut short or empty.
 
 ## How it works
 
@@ -74,8 +75,10 @@ cache and the output going to a file. `slow/exports.py` makes the files and meas
 | JSON of 270 MB, with one line in a hundred edited, and such blocks | 0.26 s, 170 MB | 0.13 s, 22 MB | 0.14 s, 46 MB |
 
 Some files cost more. Lines that repeat far apart are held to be compared, so five million rows drawn
-from 100,000 take diff 1.1 s and 1.4 GB. A line is always held whole, on one core. And to say where a
-report is damaged, apply holds the old file, the report and the result.
+from 100,000 take diff 1.1 s and 1.4 GB. A stretch with no unique lines takes 25 to 110 bytes a line,
+however short they are. A line is always held whole, on one core, and so may be a stretch of lines
+that are far longer than the file's average. And to say where a report is damaged, apply holds the
+old file, the report and the result.
 
 ## What's proved, and what isn't
 
@@ -117,9 +120,12 @@ These hold whatever the inputs are, even if they change while they're read:
   a write that runs beside other work. Those have no index or arithmetic.
 
 The proofs about output end where the bytes are passed to `Sent.pass` or `write_whole`. That no
-other bytes are added, and that main.stet gives these functions the right files and their bytes to
-the output, is only tested. The proofs also rely on Stet's libraries to do as they say, such as a
-save that's all or nothing, and a parallel loop that gives a plain loop's results.
+other bytes are added, and that main.stet gives these functions the right files, their bytes to the
+output and the right exit code, is only tested. The proofs also rely on Stet's libraries to do as
+they say, such as a save that's all or nothing, and a parallel loop that gives a plain loop's results.
+
+No claim says that a report is short. One that removed every line and added the new ones, with no
+moves listed, would meet all those about the report.
 
 **Only tested.**
 - The report is the same as a slow, plain version's, which shares no code with it: in memory and on
@@ -130,5 +136,8 @@ save that's all or nothing, and a parallel loop that gives a plain loop's result
 - No three lines that moved together are left unlisted.
 - A report from diff is applied in parts, and one that's turned down there is tried in memory.
 - An input that's rewritten at any of a command's file operations gives a right result or exit code
-  2, and one that's appended to doesn't stop diff.
+  2, and one that's appended to doesn't stop diff. For diff, that includes a rewrite that keeps the
+  file's time, and one that's undone at any later read. NOTES.md says what it can still miss.
+- Two pipes are read in whatever order they're filled, on any number of threads.
+- apply refuses the wrong old file, or a file that isn't a report, without holding either.
 - `--out` leaves the old contents or the new ones, after a kill, a power cut or a failing disk.
