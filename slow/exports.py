@@ -90,7 +90,9 @@ def run(command, written, exit_code):
         os.sync()
         with open("printed", "wb") as file:
             start = time.monotonic()
-            _, status, usage = os.wait4(subprocess.Popen(command, stdout=file).pid, 0)
+            # A Popen that's dropped reaps a child that has ended, so it has to outlive the wait.
+            process = subprocess.Popen(command, stdout=file)
+            _, status, usage = os.wait4(process.pid, 0)
             times.append(time.monotonic() - start)
         assert os.waitstatus_to_exitcode(status) == exit_code, (command, status)
         peak = max(peak, usage.ru_maxrss)

@@ -18,7 +18,9 @@ def write_rows(name, last):
 def expect_refusal(arguments, message):
     with open("printed", "wb") as printed, open("errors", "wb") as errors:
         command = [PROGRAM, "apply", "--threads", "2"] + arguments
-        _, status, usage = os.wait4(subprocess.Popen(command, stdout=printed, stderr=errors).pid, 0)
+        # A Popen that's dropped reaps a child that has ended, so it has to outlive the wait.
+        process = subprocess.Popen(command, stdout=printed, stderr=errors)
+        _, status, usage = os.wait4(process.pid, 0)
     with open("errors") as errors:
         assert errors.read() == f"giantdiff: {arguments[1]}:1: {message}\n", arguments
     assert os.waitstatus_to_exitcode(status) == 2 and os.path.getsize("printed") == 0, arguments
