@@ -100,13 +100,24 @@ pub inline fn Bits.last_before(self, end: Int) -> Int {
 }
 
 // Bits that can quickly say how many of them come before a line.
-pub type Ranked { bits: Bits, before_word: List<Int> }
+pub type Ranked { pub readonly bits: Bits, before_word: List<Int> }
 
 pub fn Ranked.new(take bits: Bits) -> Ranked {
   Ranked { before_word: lists.running_totals(bits.words, word => word.count_ones()), bits }
 }
 
+// It only takes space for the lines up to the last of these.
+pub fn Ranked.of(lines: [Int]) -> Ranked {
+  var bits = Bits.new(lines.max() else 0)
+  for line in lines { bits.add(line) }
+  Ranked.new(bits)
+}
+
+pub inline fn Ranked.count_before(self, line: Int) -> Int {
+  @before_word[line >> 6] + @bits.count_in(line & ~63, line)
+}
+
 // Returns none if the line isn't one of them.
 pub inline fn Ranked.rank(self, line: Int) -> Int? {
-  if @bits.has(line) { @before_word[line >> 6] + @bits.count_in(line & ~63, line) } else { none }
+  if (line >> 6) < @bits.words.size and @bits.has(line) { @count_before(line) } else { none }
 }

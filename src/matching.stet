@@ -5,15 +5,12 @@ import ./anchors { Run }
 import ./bits { Bits, Ranked }
 import ./following { Landmarks }
 import ./hashed { Copies, Hashed }
-import ./hashing { LineHasher }
-import ./labels
-import ./lists { running_totals }
-import ./newlines
 import ./pairing
 import ./scanning { Numbering, Scanned }
 import ./sides { Sides }
 import ./source { Source }
 import ./spans { Origin, Spans, no_line }
+import ./suspects { Suspects }
 import ./tuning { Tuning }
 
 // `spans` covers the new file, a batch at a time. A line there is unmatched only if no old line
@@ -50,26 +47,22 @@ pub fn read(old_file: Source, new_file: Source, tuning: Tuning) -> (Matching, Sc
   claim if succeeds { result.1.covers(old_file) and result.2.covers(new_file) }
   claim if succeeds { result.0.is_of(result.1, result.2) }
 
-  (before, old_batches) = hashed.read_file(old_file, tuning)
+  var (before, old_batches) = hashed.read_file(old_file, tuning)
   var news = follow(new_file, before, old_batches, tuning)
   (taken, _) = matched_lines(news.spans, before.count())
-  suspects = pairing.find(old_batches, edit news.unmatched, taken, tuning.min_presumed)
-  var old_copies = List<Copies>()
+  originals = pairing.find(edit old_batches, edit news.unmatched, taken, tuning.min_presumed)
+  var all = take_suspects(edit old_batches), old_copies = List<Copies>()
   for batch in take old_batches { old_copies.push(take batch.copies) }
 
-  (old_lines, new_places) = (suspects.before.list(), suspects.after.list())
-  found = label_lines(before, old_lines, news.file, news.lines_at(new_places), tuning.seed)
-    .map(label => old_lines.get(label) else no_line)
-  spans = news.match_rest(new_places, found[old_lines.size..])
-  first_copies = FirstCopies.new(
-    before,
-    old_copies,
-    Ranked.new(take suspects.before),
-    copy found[..old_lines.size],
-  )
+  var new_suspects = take_suspects(edit news.unmatched)
+  places = renumber(edit new_suspects, news.spans)
+  all.append(new_suspects)
+  suspects.settle(before, news.file, Ranked.new(originals), edit all, tuning)
+  spans = news.match_rest(places, all.split_off(old_copies.size))
+  first_copies = FirstCopies.new(before, old_copies, all)
 
   var (unique, repeated) = matched_lines(spans, before.count())
-  repeated.add_all(first_copies.repeated(before, old_lines))
+  repeated.add_all(first_copies.repeated(before))
   unique.remove_all(repeated)
   lines = Matching {
     before: before.lines,
@@ -115,43 +108,44 @@ fn follow(new_file: Source, before: Scanned, old_batches: [Hashed], tuning: Tuni
   followed
 }
 
-// Turns rising positions among the hashed lines into positions in the file.
-fn Followed.lines_at(self, places: [Int]) -> List<Int> {
-  firsts = running_totals(@unmatched, batch => batch.count)
-  parallel
-    .filled_by(@spans.size, k => {
-      var lines = List<Int>(), index = -1, passed = firsts[k]
-      for place in places[count_below(places, firsts[k])..count_below(places, firsts[k + 1])] {
-        while passed <= place {
-          index += 1
-          if @spans[k].kind(index) is :unmatched { passed += @spans[k].run(index).size }
-        }
-
-        lines.push(@file.lines.firsts[k] + @spans[k].run(index).new_end() - (passed - place))
-      }
-
-      lines
-    })
-    .flatten()
+fn take_suspects(edit batches: [Hashed]) -> List<Suspects> {
+  bounds = List.filled_by(batches.size + 1, k => k)
+  parallel.map_parts(edit batches, bounds, (_, edit one) => pairing.take_suspects(edit one[0]))
 }
 
-fn count_below(rising: [Int], limit: Int) -> Int { rising.partition_point(each => each < limit) }
+// Turns the new suspects' positions among the hashed lines into positions in their batches. Returns
+// the ones that they had.
+fn renumber(edit all: [Suspects], spans: [Spans]) -> List<Bits> {
+  places = all.map(batch => batch.lines.bits)
+  all.parallel_each((k, edit batch) => {
+    var lines = places[k].list(), index = -1, passed = 0
+    for edit line in lines {
+      while passed <= line {
+        index += 1
+        if spans[k].kind(index) is :unmatched { passed += spans[k].run(index).size }
+      }
 
-// Returns the spans, with the hashed lines matched too. `partners` is for the suspects at `places`.
-fn Followed.match_rest(edit self, places: [Int], partners: [Int]) -> List<Spans> {
+      line += spans[k].run(index).new_end() - passed
+    }
+
+    batch.lines = Ranked.of(lines)
+  })
+
+  places
+}
+
+// Returns the spans, with the hashed lines matched too. `settled` is for the suspects at `places`.
+fn Followed.match_rest(edit self, places: [Bits], take settled: List<Suspects>) -> List<Spans> {
   claim identical(@file, old @file) and result.size == old @spans.size
   claim every k, spans in result { spans.origin == (old @spans)[k].origin }
 
-  firsts = running_totals(@unmatched, batch => batch.count)
   var all = @spans.take(), batches = @unmatched.take()
   parallel.each_index(all.size, k => {
     edit batch = batches[k]
     var old_lines = List.filled(batch.count, no_line)
     for pair in batch.entries.take() { old_lines[hashed.position(pair)] = hashed.key(pair) }
-    for i in count_below(places, firsts[k])..count_below(places, firsts[k + 1]) {
-      old_lines[places[i] - firsts[k]] = partners[i]
-    }
-
+    partners = settled[k].partners.take()
+    for i, place in places[k].list() { old_lines[place] = partners[i] }
     for at, number in batch.copies.numbers {
       if number != 0 { old_lines[at] = old_lines[batch.copies.original(number)] }
     }
@@ -187,89 +181,41 @@ fn matched_lines(all: [Spans], old_count: Size) -> (Bits, Bits) {
   )
 }
 
-const group_lines = 1 << 10
-
-// Some lines' bytes. Line i is `text[starts[i]..starts[i + 1]]`.
-type Group { text: List<u8> = [], starts: List<Int> = [0] }
-
-fn read_lines(file: Scanned, lines: [Int]) -> List<Group> {
-  cores.map(lines.chunks(group_lines).list(), wanted => {
-    var reader = file.reader(), group = Group {}, done = 0
-    while done < wanted.size {
-      var count = 1
-      while wanted.get(done + count) == wanted[done] + count { count += 1 }
-      group.text.extend(reader.text(wanted[done], wanted[done] + count))
-      for i in done..done + count {
-        group.starts.push(newlines.line_end(group.text, group.starts[i]))
-      }
-
-      done += count
-    }
-
-    group
-  })
-}
-
-// Labels some old lines and then some new ones, by their bytes.
-fn label_lines(before: Scanned, olds: [Int], after: Scanned, news: [Int], seed: u64) -> List<Int> {
-  (old_groups, new_groups) = (read_lines(before, olds), read_lines(after, news))
-  hasher = LineHasher.new(seed)
-  labels.assign(
-    olds.size + news.size,
-    i => if i < olds.size { line_in(old_groups, i) } else { line_in(new_groups, i - olds.size) },
-    line => hasher.of(line),
-  )
-}
-
-inline fn line_in(groups: [Group], index: Int) -> [u8] {
-  group = groups[index / group_lines]
-  group.text[group.starts[index % group_lines]..group.starts[index % group_lines + 1]]
-}
-
-// Where the old lines' first copies are. `of_common` is for each batch's common lines, and
-// `of_suspects` for the lines in `suspects`. Any other line is its own first copy.
-type FirstCopies {
-  copies: List<Copies>,
-  of_common: List<List<Int>> = [],
-  suspects: Ranked,
-  of_suspects: List<Int>,
-}
+// Where the old lines' first copies are, for each batch's common lines and its suspects. Any other
+// line is its own first copy.
+type FirstCopies { copies: List<Copies>, of_common: List<List<Int>>, suspects: List<Suspects> }
 
 fn FirstCopies.new(
   file: Scanned,
   take copies: List<Copies>,
-  take suspects: Ranked,
-  take of_suspects: List<Int>,
+  take settled: List<Suspects>,
 ) -> FirstCopies {
-  var result = FirstCopies { copies, suspects, of_suspects }
-  result.of_common = List.filled_by(result.copies.size, k => result.copies[k].originals.map(at => {
-    if at is some(place) { result.of_suspect(file.lines.firsts[k] + place) } else { no_line }
+  of_common = List.filled_by(copies.size, k => copies[k].originals.map(at => {
+    place = at else return no_line
+    settled[k].partner(place) else (file.lines.firsts[k] + place)
   }))
 
-  result
-}
-
-inline fn FirstCopies.of_suspect(self, line: Int) -> Int {
-  if @suspects.rank(line) is some(index) { @of_suspects[index] } else { line }
+  FirstCopies { copies, of_common, suspects: settled }
 }
 
 // Returns the lines that have a copy in the old file.
-fn FirstCopies.repeated(self, file: Scanned, suspect_lines: [Int]) -> Bits {
-  var lines = parallel.fold(
+fn FirstCopies.repeated(self, file: Scanned) -> Bits {
+  parallel.fold(
     @copies.size,
     bit_parts,
     Bits.new(file.count()),
-    (edit sum, k) => @copies[k].add_to(edit sum, file.lines.firsts[k]),
+    (edit sum, k) => {
+      (first, partners) = (file.lines.firsts[k], @suspects[k].partners[..])
+      @copies[k].add_to(edit sum, first)
+      for i, place in @suspects[k].lines.bits.list() {
+        if partners[i] != first + place {
+          sum.add(first + place)
+          sum.add(partners[i])
+        }
+      }
+    },
     (edit sum, take later) => sum.add_all(later),
   )
-  for i, line in suspect_lines {
-    if @of_suspects[i] != line {
-      lines.add(line)
-      lines.add(@of_suspects[i])
-    }
-  }
-
-  lines
 }
 
 // Finds new lines' partners, and old lines' labels, which are the positions of their first copies.
@@ -286,7 +232,7 @@ pub inline fn Labeler.label(edit self, line: Int) -> Int {
     return known.of_common[@batch][Int(number) - 1]
   }
 
-  known.of_suspect(line)
+  known.suspects[@batch].partner(place) else line
 }
 
 pub inline fn Labeler.are_equal(edit self, a: Int, b: Int) -> Bool {

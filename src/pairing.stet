@@ -1,60 +1,100 @@
 // Finds the lines that share a hash, a shard on each core.
 //
 // If just one old line and one new line have a hash, they may be *presumed* to be equal, since
-// comparing every line of a shuffled file would take longer than all the rest. Any other lines that
-// share an old line's hash are *suspects*, whose bytes have to be compared.
+// comparing every line of a shuffled file would take longer than all the rest. Any other line that
+// has an earlier old line's hash is a *suspect*, whose bytes have to be compared.
 import parallel
-import ./bits { Bits }
+import ./bits { Bits, Ranked }
 import ./hashed { Hashed, shard_count }
+import ./suspects { Suspects }
 import ./tuning { batch_bits }
 
-// Each side's positions count its hashed lines, from batch to batch.
-pub data Suspects { before: Bits, after: Bits }
+// A pair is an entry that has the first old line with its hash in place of a key. A suspect's also
+// has this bit.
+const suspect_bit: u64 = 1 << 63
+
+inline fn pair_of(entry: u64, old_line: Int) -> u64 {
+  u64((old_line << batch_bits) | hashed.position(entry))
+}
 
 // The pairs are moved into the space of used entries after this many shards.
 const shards_per_round = 64
 
-// Replaces the entries in `after` with the presumed pairs, each of which has the old line in place
-// of a key. An old line in `taken` is never in a pair, and a shard has `min_pairs` of them or none.
-pub fn find(before: [Hashed], edit after: [Hashed], taken: Bits, min_pairs: Size) -> Suspects {
-  old_count = before.sum(batch => batch.count)
-  var suspects = Suspects { before: Bits.new(old_count), after: Bits.new(after.sum(b => b.count)) }
-  var stored = List.filled(after.size, 0)
+// Replaces each side's entries with its pairs, and returns the old lines that suspects are paired
+// with. No line is presumed to equal one in `taken`, and a shard presumes `min_pairs` or none.
+pub fn find(edit before: [Hashed], edit after: [Hashed], taken: Bits, min_pairs: Size) -> Bits {
+  var originals = Bits.new(before.sum(batch => batch.count))
+  var old_stored = List.filled(before.size, 0), new_stored = List.filled(after.size, 0)
   for first in 0..shard_count by shards_per_round {
     shards = parallel.filled_by(shards_per_round, k => {
       search(before, after, first + k, taken, min_pairs)
     })
 
-    after.parallel_each((k, edit batch) => {
-      var at = stored[k]
-      for shard in shards {
-        pairs = shard.pairs_in(k)
-        batch.entries[at..at + pairs.size].copy_from(pairs)
-        at += pairs.size
-      }
-    })
-
-    for shard in shards {
-      for k in 0..shard.starts.size - 1 { stored[k] += shard.pairs_in(k).size }
-      for line in shard.old_suspects { suspects.before.add(line) }
-      for line in shard.new_suspects { suspects.after.add(line) }
+    var olds = List<Pairs>(), news = List<Pairs>()
+    for shard in take shards {
+      for line in shard.originals { originals.add(line) }
+      if not shard.before.all.is_empty() { olds.push(take shard.before) }
+      if not shard.after.all.is_empty() { news.push(take shard.after) }
     }
+
+    store(olds, edit before, edit old_stored)
+    store(news, edit after, edit new_stored)
   }
 
-  for k, edit batch in after { batch.entries.truncate(stored[k]) }
-  suspects
+  for k, edit batch in before { batch.entries.truncate(old_stored[k]) }
+  for k, edit batch in after { batch.entries.truncate(new_stored[k]) }
+  originals
 }
 
-// The pairs from new batch k begin at `starts[k]`.
-type Found {
-  pairs: List<u64> = [],
-  starts: List<Int> = [],
-  old_suspects: List<Int> = [],
-  new_suspects: List<Int> = [],
+// Adds some shards' pairs to the `stored[k]` that batch k has.
+fn store(shards: [Pairs], edit batches: [Hashed], edit stored: [Int]) {
+  if shards.is_empty() { return }
+  parallel.each_index(batches.size, k => {
+    var at = stored[k]
+    for shard in shards {
+      pairs = shard.all[shard.starts[k]..shard.starts[k + 1]]
+      batches[k].entries[at..at + pairs.size].copy_from(pairs)
+      at += pairs.size
+    }
+
+    stored[k] = at
+  })
 }
 
-inline fn Found.pairs_in(self, batch: Int) -> [u64] {
-  if @pairs.is_empty() { [] } else { @pairs[@starts[batch]..@starts[batch + 1]] }
+// Takes the suspects out of a batch's pairs. Returns their positions among its hashed lines, and
+// their old lines in that order.
+pub fn take_suspects(edit batch: Hashed) -> Suspects {
+  pairs = batch.entries.filter(pair => pair >= suspect_bit)
+  if pairs.is_empty() { return Suspects {} }
+  batch.entries.retain(pair => pair < suspect_bit)
+  batch.entries.shrink_to_fit()
+  lines = Ranked.of(pairs.map(pair => hashed.position(pair)))
+  var partners = List.filled(pairs.size, 0)
+  for pair in pairs {
+    partners[lines.count_before(hashed.position(pair))] = hashed.key(pair - suspect_bit)
+  }
+
+  Suspects { lines, partners }
+}
+
+// What a shard has on each side.
+type Found { before: Pairs = Pairs {}, after: Pairs = Pairs {}, originals: List<Int> = [] }
+
+// Those from batch k begin at `starts[k]`.
+type Pairs { all: List<u64> = [], starts: List<Int> = [0] }
+
+// Adds the pair of each of a shard's entries that has one. `pair` is given the entry's index.
+inline fn Pairs.fill(edit self, batches: [Hashed], shard: Int, pair: fn(Int) -> u64?) {
+  var at = 0
+  @starts.reserve_exact(batches.size)
+  for batch in batches {
+    end = at + batch.shard(shard).size
+    for i in replace(edit at, end)..end {
+      if pair(i) is some(found) { @all.push(found) }
+    }
+
+    @starts.push(@all.size)
+  }
 }
 
 // One side's entries in a shard, in order, with where each one's batch starts.
@@ -114,17 +154,18 @@ fn search(before: [Hashed], after: [Hashed], shard: Int, taken: Bits, min_pairs:
 
   // For each slot's number, how many other lines have its key, as far as 2.
   var others = List.filled(olds.entries.size + 1, u8(0))
-  for i, entry in olds.entries {
+  found.before.fill(before, shard, i => {
     table.prefetch(olds.entries, i)
-    slot = table.slot(entry)
+    slot = table.slot(olds.entries[i])
     first = table.slots[slot]
     if first == 0 {
       table.slots[slot] = u32(i + 1)
-    } else {
-      if replace(edit others[first], 2) == 0 { found.old_suspects.push(olds.line(Int(first) - 1)) }
-      found.old_suspects.push(olds.line(i))
+      return none
     }
-  }
+
+    others[first] = 2
+    pair_of(olds.entries[i], olds.line(Int(first) - 1)) | suspect_bit
+  })
 
   news = gather(after, shard)
   firsts = List.filled_by(news.entries.size, i => {
@@ -139,29 +180,28 @@ fn search(before: [Hashed], after: [Hashed], shard: Int, taken: Bits, min_pairs:
   // In this order, `taken` is read from start to end.
   var pair_count = 0
   for i, edit count in others[1..] {
-    if count != 1 { continue }
-    if taken.has(olds.line(i)) { count = 2 } else { pair_count += 1 }
+    if count == 0 { continue }
+    if count == 1 and not taken.has(olds.line(i)) {
+      pair_count += 1
+    } else {
+      count = 2
+      found.originals.push(olds.line(i))
+    }
   }
 
   presumes = pair_count >= min_pairs
-  if presumes { found.pairs.reserve_exact(pair_count) }
-  var at = 0
-  found.starts.push(0)
-  for batch in after {
-    end = at + batch.shard(shard).size
-    for i in replace(edit at, end)..end {
-      if firsts[i] == 0 { continue }
-      line = olds.line(Int(firsts[i]) - 1)
-      if presumes and others[firsts[i]] == 1 {
-        found.pairs.push(u64((line << batch_bits) | hashed.position(news.entries[i])))
-      } else {
-        found.old_suspects.push(line)
-        found.new_suspects.push(news.line(i))
-      }
+  if pair_count > 0 and not presumes {
+    for i, count in others[1..] {
+      if count == 1 { found.originals.push(olds.line(i)) }
     }
-
-    found.starts.push(found.pairs.size)
   }
+
+  found.after.all.reserve_exact(firsts.count(first => first != 0))
+  found.after.fill(after, shard, i => {
+    if firsts[i] == 0 { return none }
+    pair = pair_of(news.entries[i], olds.line(Int(firsts[i]) - 1))
+    if presumes and others[firsts[i]] == 1 { pair } else { pair | suspect_bit }
+  })
 
   found
 }
