@@ -142,10 +142,9 @@ fn Files.trimmed(self, gap: Change) -> Change {
 
 fn Files.divide(self, gap: Change, divisions: Int) -> Outcome {
   if gap.size() <= max_small_gap or gap.removed() == 0 or gap.added() == 0 { return @search([gap]) }
-  local_labels = @label_windows(gap, 1)
   may_divide = divisions < max_divisions
-  if may_divide {
-    runs = anchors.find(local_labels, gap.removed())
+  if may_divide and @may_have_unique_line(gap) {
+    runs = anchors.find(@label_windows(gap, 1), gap.removed())
     if not runs.is_empty() { return :divided(jobs_for(between(runs, gap), divisions + 1)) }
   }
 
@@ -159,7 +158,23 @@ fn Files.divide(self, gap: Change, divisions: Int) -> Outcome {
     }
   }
 
-  :solved(search_shared_lines(local_labels, gap))
+  :solved(search_shared_lines(@label_windows(gap, 1), gap))
+}
+
+// Labeling a giant gap takes more memory than anything else. If its lines are all repeated, a count
+// can show that with much less, unless their labels are too far apart for a table.
+fn Files.may_have_unique_line(self, gap: Change) -> Bool {
+  sides = [@before[gap.old_at..gap.old_end], @after[gap.new_at..gap.new_end]]
+  (some(lowest), some(highest)) = (sides[0].min(), sides[0].max()) else return false
+  if highest - lowest >= gap.size() { return true }
+  var counts = List.filled(highest - lowest + 1, [u8(0); 2])
+  for side, lines in sides {
+    for label in lines {
+      if edit counts.get(label - lowest) is some(count) { count[side] = min(count[side] + 1, 2) }
+    }
+  }
+
+  counts.has([1, 1])
 }
 
 // Labels each window of `width` lines in the gap, as if its two sides were whole files.

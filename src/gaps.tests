@@ -60,6 +60,18 @@ test "a file with no unique line is divided at unique windows" {
   expect lines_changed(before, after) == 2000
 }
 
+test "counting never hides a unique line, and is exact for labels that are close" (
+  olds: Short,
+  news: Short,
+) {
+  (before, after) = (olds.map(line => Int(line) % 12 + 3), news.map(line => Int(line) % 18 - 1))
+  gap = Change.whole(before.size, after.size)
+  has_one = not plain_gaps.anchor_pairs(before, after).is_empty()
+  if has_one or gap.size() >= 12 {
+    expect Files { before, after, seed: 1 }.may_have_unique_line(gap) == has_one
+  }
+}
+
 test "a lone unique window doesn't mislead it" {
   pattern = [1, 2, 3].repeat(500)
   before = [1, 2, 3].repeat(20) + [2, 2] + pattern

@@ -53,11 +53,12 @@ def shapes(count):
 
 
 def compare(old, new):
-    """Returns the peak, and the report without its checksums or what pads its rows."""
+    """Returns the peak, and the report without its checksums, its names or what pads its rows."""
     ended = run(["diff", old, new])
     assert (ended.code, ended.errors) == (int(old != new), ""), (old, new, ended)
     with open("printed", "rb", buffering=MB) as file:
-        return ended.peak_bytes, [line if line[0] in b"#@" else line[:12] for line in file][2:]
+        lines = (line for line in file if not line.startswith((b"--- ", b"+++ ")))
+        return ended.peak_bytes, [line if line[0] in b"#@" else line[:12] for line in lines][2:]
 
 
 # However rows repeat in either file, memory isn't spent on their bytes, and long rows give the same
