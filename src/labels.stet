@@ -5,8 +5,8 @@
 // are three parallel phases, each of which works on a piece that fits in the cache:
 // 1. Each batch of neighboring items is hashed, and sorted into shards by hash.
 // 2. Each shard goes through its items in order, and finds the first with each hash.
-// 3. Each batch collects those answers, and compares every item with the one that it was matched
-//    to.
+// 3. Each batch puts those answers in order, and compares every item with the one that it was
+//    matched to.
 //
 // The few items that only shared a hash are then labeled again by their contents. So the labels
 // depend on neither the hash nor the threads.
@@ -15,8 +15,14 @@ import parallel
 // More shards than this would leave too few of a batch's items in each.
 const max_shard_bits = 10
 
+// The shards' answers are moved into the space of their entries after this many shards.
+const shards_per_round = 32
+
 // An entry is a positive Int with an item's position in its low bits, and part of its hash above.
-type Layout { position_bits: Int where 0 <= it <= 57, shard_count: Size }
+// An answer has the item's place in its batch in its low bits, and its label above.
+type Layout { position_bits: Width, place_bits: Width, shard_count: Size }
+
+type Width = Int where 0 <= it <= 57
 
 const empty_slot = 0
 
@@ -37,10 +43,11 @@ pub inline fn assign<T: Key + Plain>(
   batch_count = count.ceil_div(batch_size)
   layout = Layout {
     position_bits: u64(count).bit_width(),
+    place_bits: u64(batch_size).bit_width(),
     shard_count: 1 << min(u64(count / batch_size).bit_width(), max_shard_bits),
   }
 
-  // This holds entries until the third phase replaces them with labels.
+  // This holds entries, and then answers, until the third phase replaces them with labels.
   var labels = List.filled(count, 0)
   batch_bounds = List.filled_by(batch_count + 1, batch => min(batch * batch_size, count))
   shard_bounds = parallel.map_parts(edit labels, batch_bounds, (batch, edit entries) => {
@@ -49,13 +56,20 @@ pub inline fn assign<T: Key + Plain>(
     layout.sort_into_shards(hashes, start, edit entries)
   })
 
-  shards = parallel.filled_by(layout.shard_count, shard => {
-    layout.match_hashes(labels, shard_bounds, shard)
-  })
+  for first in 0..layout.shard_count by shards_per_round {
+    shards = parallel.filled_by(min(shards_per_round, layout.shard_count), k => {
+      layout.match_hashes(labels, shard_bounds, first + k)
+    })
+
+    parallel.parts(edit labels, batch_bounds, (batch, edit part) => {
+      start = batch_bounds[batch]
+      layout.store(shards, batch, start, edit part[shard_bounds[batch][first] - start..])
+    })
+  }
 
   collisions = parallel.map_parts(edit labels, batch_bounds, (batch, edit part) => {
     start = batch_bounds[batch]
-    layout.collect(shards, batch, start, edit part)
+    layout.collect(edit part)
     var collided = List<Int>()
     for i, label in part {
       if label != start + i and item(label) != item(start + i) { collided.push(start + i) }
@@ -126,14 +140,20 @@ fn Layout.match_hashes(self, entries: [Int], shard_bounds: [List<Int>], shard: I
   Shard { firsts, batch_starts }
 }
 
-// Replaces a batch's entries with the shards' answers, in the items' own order.
-fn Layout.collect(self, shards: [Shard], batch: Int, start: Int, edit part: [Int]) {
-  entries = copy part
+// Replaces a batch's entries in these shards, which `part` starts with, by their answers.
+fn Layout.store(self, shards: [Shard], batch: Int, start: Int, edit part: [Int]) {
   var next = 0
   for shard in shards {
     for first in shard.firsts[shard.batch_starts[batch]..shard.batch_starts[batch + 1]] {
-      part[@position(entries[next]) - start] = first
+      part[next] = (first << @place_bits) + (@position(part[next]) - start)
       next += 1
     }
+  }
+}
+
+// Replaces a batch's answers with their labels, in the items' own order.
+fn Layout.collect(self, edit part: [Int]) {
+  for answer in copy part {
+    part[answer & ((1 << @place_bits) - 1)] = answer >> @place_bits
   }
 }
