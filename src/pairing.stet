@@ -64,8 +64,8 @@ fn store(shards: [Pairs], edit batches: [Hashed], edit stored: [Int]) {
 // Takes the suspects out of a batch's pairs. Returns their positions among its hashed lines, and
 // their old lines in that order.
 pub fn take_suspects(edit batch: Hashed) -> Suspects {
+  if not has_suspect(batch.entries) { return Suspects {} }
   pairs = batch.entries.filter(pair => pair >= suspect_bit)
-  if pairs.is_empty() { return Suspects {} }
   batch.entries.retain(pair => pair < suspect_bit)
   batch.entries.shrink_to_fit()
   lines = Ranked.of(pairs.map(pair => hashed.position(pair)))
@@ -75,6 +75,12 @@ pub fn take_suspects(edit batch: Hashed) -> Suspects {
   }
 
   Suspects { lines, partners }
+}
+
+simd fn has_suspect(pairs: [u64]) -> Bool {
+  var all: u64 = 0
+  for pair in pairs { all |= pair }
+  all >= suspect_bit
 }
 
 // What a shard has on each side.
@@ -173,30 +179,33 @@ fn search(before: [Hashed], after: [Hashed], shard: Int, taken: Bits, min_pairs:
     table.slots[table.slot(news.entries[i])]
   })
 
+  var paired = 0
   for first in firsts {
-    if first != 0 { others[first] = min(others[first] + 1, 2) }
+    if first == 0 { continue }
+    others[first] = min(others[first] + 1, 2)
+    paired += 1
   }
 
   // In this order, `taken` is read from start to end.
-  var pair_count = 0
+  var presumable = 0
   for i, edit count in others[1..] {
     if count == 0 { continue }
     if count == 1 and not taken.has(olds.line(i)) {
-      pair_count += 1
+      presumable += 1
     } else {
       count = 2
       found.originals.push(olds.line(i))
     }
   }
 
-  presumes = pair_count >= min_pairs
-  if pair_count > 0 and not presumes {
+  presumes = presumable >= min_pairs
+  if presumable > 0 and not presumes {
     for i, count in others[1..] {
       if count == 1 { found.originals.push(olds.line(i)) }
     }
   }
 
-  found.after.all.reserve_exact(firsts.count(first => first != 0))
+  found.after.all.reserve_exact(paired)
   found.after.fill(after, shard, i => {
     if firsts[i] == 0 { return none }
     pair = pair_of(news.entries[i], olds.line(Int(firsts[i]) - 1))
