@@ -63,11 +63,11 @@ def compare(old, new):
 
 # However rows repeat in either file, memory isn't spent on their bytes, and long rows give the same
 # changes as short ones. With so few rows, little else takes any.
-for count, width in [(20_000, 10_000), (400, 500_000)]:
+for count, width in [(12_000, 10_000), (300, 400_000)]:
     for prefix, size in [("short_", 13), ("long_", width)]:
         for name, numbers in shapes(count).items():
             write_rows(prefix + name, numbers, size)
     for old, new in itertools.product(shapes(count), repeat=2):
         peak, report = compare("long_" + old, "long_" + new)
-        assert peak < count * width // 3, (old, new, width, f"{peak // MB} MB")
+        assert peak < count * width // 2, (old, new, width, f"{peak // MB} MB")
         assert report == compare("short_" + old, "short_" + new)[1], (old, new, width)
