@@ -28,6 +28,34 @@ test "diff exits with 1 for a difference, and with 0 for none" with scenarios {
   })
 }
 
+test "rows that repeat get the same kind of report as any others" with scenarios {
+  with_tool(() => {
+    three = "north,1\nsouth,2\neast,3\n"
+    write_file("old", three.repeat(3))
+    write_file("new", "{three}{three.replace("2", "9")}{three}")
+    start = "# old file: 69 bytes, checksum 9acafe819428cfd1\n# new file: 69 bytes, checksum"
+    expect run_command("diff old old") == CommandResult { stdout: "{start} 9acafe819428cfd1\n" }
+
+    changes = "--- old\n+++ new\n@@ -4,3 +4,3 @@\n north,1\n-south,2\n+south,9\n east,3\n"
+    expect run_command("diff old new -U 1")
+      == CommandResult { exit_code: 1, stdout: "{start} c394d2f1e8037fdc\n{changes}" }
+  })
+}
+
+test "a lone unique line is an anchor, even if that makes the report long" with scenarios {
+  with_tool(() => {
+    write_file("old", "U\nx\nx\nx\nx\n")
+    write_file("new", "x\nx\nx\nx\nU\n")
+    lines = [
+      "# old file: 10 bytes, checksum 6fcafab27300a96f\n",
+      "# new file: 10 bytes, checksum 6a8aff369a3b0570\n",
+      "# moved 4 lines: old 2-5 to new 1-4\n",
+      "--- old\n+++ new\n@@ -1,5 +1,5 @@\n+x\n+x\n+x\n+x\n U\n-x\n-x\n-x\n-x\n",
+    ]
+    expect run_command("diff old new") == CommandResult { exit_code: 1, stdout: lines.join("") }
+  })
+}
+
 test "either file can be standard input, but not both" with scenarios {
   with_tool(() => {
     expect run_command("diff - new -U0 -j2", input: "a\nc\n").stdout
@@ -77,6 +105,27 @@ test "a refused report writes nothing" with scenarios {
     expect read_file("old") == "a\nb\nc\n"
     expect run_command("apply old report -o ./report")
       == trouble("--out would overwrite the report")
+  })
+}
+
+test "a damaged report is refused at its line" with scenarios {
+  (ending, message) = each(
+    ("-c\n+X\n d\n e\n", "bad:2: {patch.Problem.wrong_result.message}"),
+    ("-x\n+C\n d\n e\n", "bad:8: {patch.Problem.does_not_fit.message}"),
+    ("-c\n", "bad:9: {patch.Problem.cut_short.message}"),
+  )
+  start = [
+    "# old file: 10 bytes, checksum ec8d041a66d25949\n",
+    "# new file: 10 bytes, checksum 64c660f846b23911\n",
+    "--- old\n+++ new\n@@ -1,5 +1,5 @@\n a\n b\n",
+  ]
+  with_tool(() => {
+    write_file("old", "a\nb\nc\nd\ne\n")
+    write_file("bad", start.join("") + ending)
+    write_file("good", start.join("") + "-c\n+C\n d\n e\n")
+    expect run_command("apply old bad") == trouble(message)
+    expect run_command("apply old bad --out old") == trouble(message)
+    expect run_command("apply old good") == CommandResult { stdout: "a\nb\nC\nd\ne\n" }
   })
 }
 

@@ -2,6 +2,7 @@ import system { Disk, FakeDisk, Fs }
 import unix { FileControl, FileInfo }
 import ./plain { Edits }
 import ./plain_diff { Piece, joined }
+import ./plain_patch { Damage, Outcome }
 import ./reports
 
 with Fs, Disk, FileInfo, FileControl = FakeDisk.new()
@@ -88,5 +89,17 @@ test "a damaged byte never gives a wrong file" (byte: u8) {
     damaged[at] = byte
     result = apply(sample_old, damaged) catch _ { continue }
     expect result == sample_new.bytes
+  }
+}
+
+fn outcome(before: [u8], text: [u8]) -> Outcome {
+  :made(apply(before, text) catch e { return :refused(e.problem, e.line_number(text)) })
+}
+
+test "any damage gets the plain version's words and line" (damage: Damage) {
+  text = report_of(sample_old, "5\n6\n7\n1\n2\n3\n4\n8\nnine", context: each(0, 1))
+  for at in 0..text.size {
+    damaged = damage.done_to(text, at)
+    expect outcome(sample_old, damaged) == plain_patch.outcome(sample_old, damaged)
   }
 }

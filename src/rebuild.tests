@@ -2,6 +2,7 @@ import system { Disk, FakeDisk, Fs }
 import unix { FileControl, FileInfo }
 import ./plain { SmallSizes }
 import ./plain_diff { Pair, Piece }
+import ./plain_patch { Damage }
 
 with Fs, Disk, FileInfo, FileControl = FakeDisk.new()
 
@@ -39,8 +40,6 @@ test "so is one whose lines look like a report's own" (
   expect rebuilt(old_bytes, text, sizes.tuning()) == new_bytes
 }
 
-type Damage = cut_short | remove_line | repeat_line | set_byte(u8) | add(Piece)
-
 test "a damaged report is only accepted if the plain version accepts it" (
   damage: Damage,
   sizes: SmallSizes,
@@ -49,15 +48,7 @@ test "a damaged report is only accepted if the plain version accepts it" (
   text = plain_diff.report(before, after, context: 1)
   expect rebuilt(before.replace("7", "x"), text, sizes.tuning()) is none
   for at in 0..text.size {
-    end = at + text[at..].find_or_end('\n') + 1
-    damaged = match damage {
-      :cut_short => copy text[..at]
-      :remove_line => concat([text[..at], text[end..]])
-      :repeat_line => concat([text[..end], text[at..]])
-      :set_byte(byte) => concat([text[..at], [byte], text[at + 1..]])
-      :add(piece) => concat([text[..at], piece.text, text[at..]])
-    }
-
+    damaged = damage.done_to(text, at)
     if rebuilt(before, damaged, sizes.tuning()) is some(made) {
       expect made == after.bytes and patch.apply(before, damaged) == made
     }
