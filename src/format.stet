@@ -118,6 +118,13 @@ pub spec fn header_of(line: [u8]) -> Progress? {
   Progress { old_line, new_line, old_left, new_left }
 }
 
+// A number may have any number of leading zeros. But one more in a run of this many never changes
+// what a header means, since a number that has them anywhere else is too large.
+pub const many_zeros = "0000000000000000000"
+
+// A header has no more bytes than this, apart from its zeros.
+pub const max_header_signs = 100
+
 // How many lines come before a range, and how many it has.
 pub spec fn range_of(text: [u8]) -> (Int, Int)? {
   opaque

@@ -89,13 +89,16 @@ fn apply(old_name: Input, report_name: Input, out: Path?) -> u8 {
   claim never uses files except [files.read, io.save_or_print, try_saving]
 
   // A report is only refused if nothing has been written.
-  claim before rebuild.mix_up(_, _, _) {
+  claim before patch.check(_, _, _) {
     try_printing returned false and try_saving never returned true and try_saving never failed _
   }
 
-  claim before apply_in_memory(_, _, _, _) {
+  claim before apply_in_memory(_, _, _) {
     try_printing returned false and try_saving never returned true and try_saving never failed _
   }
+
+  // The files are never read into memory for a report that's damaged.
+  claim before Source.into_bytes(_) { patch.check returned _ }
 
   if out is not none and source.are_same(report_name.path(), out) {
     fail Trouble { message: "--out would overwrite the report" }
@@ -105,16 +108,16 @@ fn apply(old_name: Input, report_name: Input, out: Path?) -> u8 {
   is_done = (out is some(path) and try_saving(old_file, report_file, path))
     or try_printing(old_file, report_file, out)
   if is_done { return exit_ok }
-  if rebuild.mix_up(old_file, report_file, Tuning {}) is some(problem) {
-    fail refused(report_name.text(), 1, problem)
+  {
+    patch.check(old_file, report_file, Tuning {})
+
+    // The report is sound, but it isn't as diff would write it.
+    apply_in_memory(old_file.into_bytes(), report_file.into_bytes(), out)
+  } catch patch.Refusal { problem, line } {
+    fail Trouble { message: "{report_name.text()}:{line}: {problem.message}" }
   }
 
-  apply_in_memory(old_file.into_bytes(), report_file.into_bytes(), report_name.text(), out)
   exit_ok
-}
-
-fn refused(report_name: Str, line: Int, problem: patch.Problem) -> Trouble {
-  Trouble { message: "{report_name}:{line}: {problem.message}" }
 }
 
 // Fills a temporary file while the report is checked. Returns false if that was thrown away.
@@ -167,7 +170,7 @@ fn try_printing(old_file: Source, report_file: Source, out: Path?) -> Bool {
   true
 }
 
-fn apply_in_memory(old_bytes: [u8], report_bytes: [u8], report_name: Str, out: Path?) {
+fn apply_in_memory(take old_bytes: List<u8>, take report_bytes: List<u8>, out: Path?) {
   claim never panics
 
   // A refused report writes nothing, and an accepted one writes just its result.
@@ -180,11 +183,7 @@ fn apply_in_memory(old_bytes: [u8], report_bytes: [u8], report_name: Str, out: P
   claim never uses Stdout except [io.save_or_print]
   claim never uses io.save_or_print except [write_whole]
 
-  new_bytes = patch.apply(old_bytes, report_bytes) catch refusal {
-    fail refused(report_name, refusal.line_number(report_bytes), refusal.problem)
-  }
-
-  write_whole(new_bytes, out)
+  write_whole(patch.apply(old_bytes, report_bytes), out)
 }
 
 fn write_whole(bytes: [u8], out: Path?) { io.save_or_print(out, write => write(bytes)) }

@@ -1,9 +1,15 @@
-// Applies a report to the old file. It's strict: every hunk has to fit exactly where it says.
-import ./checksum
+// Applies a report to the old file, from start to end, or says what's wrong with it. It's strict:
+// every hunk has to fit exactly where it says.
+//
+// Damage can make a line of any length, so this works with lines' positions, and doesn't hold them.
+import ./checksum { Sums }
 import ./format { Progress, after_line, followed, made_by }
 import ./lines { end_from, start_of }
-import ./newlines
 import ./report
+import ./scanning { Scanned }
+import ./source { Source, Window }
+import ./streaming
+import ./tuning { Tuning }
 
 pub table Problem | message: LogLine {
   not_a_report    | "this isn't a report from giantdiff"
@@ -16,16 +22,30 @@ pub table Problem | message: LogLine {
   wrong_result    | "the result doesn't have this checksum, so the report is damaged or cut short"
 }
 
-// `at` is the position in the report of the line that has the problem.
-pub data Refusal { problem: Problem, at: Size }
+// `line` is the report's line that has the problem, counting from 1.
+pub data Refusal { problem: Problem, line: Int }
 
-// Returns the number of that line, counting from 1.
-pub fn Refusal.line_number(self, report_bytes: [u8]) -> Int {
-  report_bytes.first_items(@at).count(byte => byte == '\n') + 1
+// Fails as `apply` would, without holding either input or the new file.
+pub fn check(old_file: Source, report_file: Source, tuning: Tuning) {
+  claim never panics
+
+  // It never stands in the way of a report that means something.
+  claim if fails Refusal and old_file.is_held() and report_file.is_held() {
+    format.rebuilt(old_file.bytes(), report_file.bytes()) is none
+  }
+
+  proof format.read_checksum(checksum.old_prefix, old_file.bytes(), report_file.bytes())
+  check_start(report_file)
+
+  // No file has more batches than bytes, so this scans all of it.
+  var old_lines = Scanned.new(old_file)
+  old_lines.read_more(old_file.size(), tuning)
+  old_checksum = old_lines.checksum_line(checksum.old_prefix)
+  _ = go_through(old_file, old_checksum, report_file, Made.summed(), tuning)
 }
 
 // Returns the new file.
-pub fn apply(old_bytes: [u8], report_bytes: [u8]) -> List<u8> {
+pub fn apply(take old_bytes: List<u8>, take report_bytes: List<u8>) -> List<u8> {
   claim never panics
 
   // It accepts just the reports that the format does, and gives what they mean.
@@ -39,100 +59,228 @@ pub fn apply(old_bytes: [u8], report_bytes: [u8]) -> List<u8> {
   }
 
   proof format.read_checksum(checksum.old_prefix, old_bytes, report_bytes)
-  if not report_bytes.starts_with(checksum.old_prefix) {
-    fail Refusal { problem: :not_a_report, at: 0 }
-  }
-
-  var reader = Reader { bytes: report_bytes }
-  if reader.next_line() != checksum.line(checksum.old_prefix, old_bytes).bytes {
-    fail reader.refusal(:wrong_old_file)
-  }
-
-  new_checksum = reader.next_line()
-  wrong_result = reader.refusal(:wrong_result)
-  new_bytes = apply_hunks(old_bytes, edit reader)
-  proof format.read_checksums(report_bytes, old_bytes, new_bytes)
-  if new_checksum != checksum.line(checksum.new_prefix, new_bytes).bytes { fail wrong_result }
-  new_bytes
+  old_checksum = checksum.line(checksum.old_prefix, old_bytes)
+  (old_file, report_file) = (Source.held(old_bytes), Source.held(report_bytes))
+  check_start(report_file)
+  made = go_through(old_file, old_checksum, report_file, Made {}, Tuning {})
+  take made.kept
 }
 
-fn apply_hunks(old_bytes: [u8], edit reader: Reader) -> List<u8> {
-  claim succeeds
-    == (format.hunks_in((old reader).rest()) is some(hunks)
-      and made_by(old_bytes, hunks, Progress {}) is not none)
-  claim if succeeds and format.hunks_in((old reader).rest()) is some(hunks) {
-    made_by(old_bytes, hunks, Progress {}) == some(result)
+fn check_start(report_file: Source) {
+  claim if report_file.is_held() {
+    succeeds == report_file.bytes().starts_with(checksum.old_prefix)
   }
 
-  if reader.is_at_end() { return copy old_bytes }
-  reader.skip_names()
-  spec whole = made_by(old_bytes, reader.rest(), Progress {})
-  var files = Files { before: proof_only(old_bytes), old_rest: old_bytes }
-  while not reader.is_at_end() {
-    invariant files.before == old_bytes
-      and files.outcome(reader.rest(), files.between_hunks()) == whole
-
-    files.apply_hunk(edit reader)
+  var window = Window.new(report_file)
+  if not streaming.has_at(edit window, 0, checksum.old_prefix) {
+    fail Refusal { problem: :not_a_report, line: 1 }
   }
-
-  files.new_bytes.extend(files.old_rest)
-  take files.new_bytes
 }
 
-// `line_at` is where the latest line starts, and `at` is where the next one does.
-type Reader { bytes: [u8], line_at: Size = 0, at: Size = 0 } where at <= bytes.size
+// Adds the whole new file to `made`, and returns that.
+fn go_through(
+  old_file: Source,
+  old_checksum: [u8],
+  report_file: Source,
+  take made: Made,
+  tuning: Tuning,
+) -> Made {
+  spec before = old_file.bytes()
+  spec text = report_file.bytes()
+  spec are_known = old_file.is_held() and report_file.is_held()
+  proved require made.bytes.is_empty()
+  proved require if are_known {
+    old_checksum == checksum.line_for(checksum.old_prefix, before)
+  }
 
-fn Reader.rest(self) -> [u8] { @bytes[@at..] }
+  claim never panics
+  claim if succeeds { result.is_kept() == made.is_kept() }
+  claim if are_known and fails { format.rebuilt(before, text) is none }
+  claim if are_known and succeeds and made.is_kept() {
+    format.rebuilt(before, text) == some(result.bytes)
+  }
 
-fn Reader.is_at_end(self) -> Bool { @at == @bytes.size }
+  proof format.read_checksum(checksum.old_prefix, before, text)
+  var reader = Reader { window: Window.new(report_file, tuning.chunk_bytes) }
+  reader.next_line()
+  if not reader.line_starts_with(old_checksum) { fail reader.refusal(:wrong_old_file) }
+  reader.next_line()
+  (new_checksum_at, wrong_result) = (reader.line_at, reader.refusal(:wrong_result))
 
-fn Reader.refusal(self, problem: Problem) -> Refusal { Refusal { problem, at: @line_at } }
+  var files = Files { window: Window.new(old_file, tuning.chunk_bytes), made }
+  files.apply_hunks(edit reader)
+  proof format.read_checksums(text, before, files.made.bytes)
+  proof if are_known {
+    format.read_checksum(checksum.new_prefix, files.made.bytes, text[new_checksum_at..])
+  }
 
-// Returns the next line, with its LF.
-fn Reader.next_line(edit self) -> [u8] {
+  if files.made.checksum_line() is some(line)
+      and not streaming.has_at(edit reader.window, new_checksum_at, line) {
+    fail wrong_result
+  }
+
+  take files.made
+}
+
+// What's been made of the new file. It's only `kept` if there are no `sums`.
+type Made { bytes: ProofOnly<List<u8>> = proof_only([]), sums: Sums? = none, kept: List<u8> = [] }
+  claim if @sums is some(sums) { sums.has_seen(@bytes) } else { @kept == @bytes }
+
+fn Made.summed() -> Made { Made { sums: Sums.of_whole_file() } }
+
+spec fn Made.is_kept(self) -> Bool { @sums is none }
+
+inline fn Made.add(edit self, text: [u8]) {
+  claim @bytes == old @bytes + text and @is_kept() == (old self).is_kept()
+
+  if edit @sums is some(sums) { sums.add(text) } else { @kept.extend(text) }
+  @bytes = proof_only(@bytes + text)
+}
+
+// Adds an input's bytes in `at..end`.
+fn Made.add_stretch(edit self, edit window: Window, at: Size, end: Size) {
+  spec input = old window.source
+  require at <= end <= window.source.size()
+  claim never panics
+  claim identical(window.source, input) and @is_kept() == (old self).is_kept()
+  claim if input.is_held() { succeeds and @bytes == old @bytes + input.bytes()[at..end] }
+
+  var next = at
+  while next < end {
+    invariant identical(window.source, input) and @is_kept() == (old self).is_kept()
+    invariant at <= next <= end
+    invariant if input.is_held() { @bytes == old @bytes + input.bytes()[at..next] }
+
+    text = streaming.start_of_stretch(edit window, next, end)
+    @add(text)
+    next += text.size
+  }
+}
+
+// Returns none if more was made than sums can count, which is more than any file can have.
+fn Made.checksum_line(self) -> Text? {
+  claim if result is some(line) {
+    line == checksum.line_for(checksum.new_prefix, @bytes)
+  } else {
+    not @is_kept()
+  }
+
+  sums = @sums else return checksum.line(checksum.new_prefix, @kept)
+  if sums.at == sums.end { return none }
+  pieces = sums.finish()
+  proof checksum.sums_give_line(checksum.new_prefix, pieces, @bytes)
+  checksum.line_of_sums(checksum.new_prefix, sums.at, pieces)
+}
+
+// `line_at` is where the latest line starts, and `at` is where the next one does. `lines` counts
+// those before `at`.
+type Reader { window: Window, line_at: Size = 0, at: Size = 0, lines: Size = 0 }
+  claim max(@line_at, @lines) <= @at <= @window.source.size()
+
+spec fn Reader.is_known(self) -> Bool { @window.source.is_held() }
+
+spec fn Reader.rest(self) -> [u8] {
+  if @is_known() { @window.source.bytes()[@at..] } else { [] }
+}
+
+spec fn Reader.is_of_same(self, other: Reader) -> Bool {
+  identical(@window.source, other.window.source)
+}
+
+fn Reader.is_at_end(self) -> Bool { @at == @window.source.size() }
+
+// For a problem with the latest line.
+fn Reader.refusal(self, problem: Problem) -> Refusal { Refusal { problem, line: @lines } }
+
+inline fn Reader.next_line(edit self) {
   spec text = (old self).rest()
-  claim succeeds == (after_line(text) is not none)
-  claim if succeeds {
-    result == text[..end_from(text, 0)] and @rest() == text[end_from(text, 0)..]
-  }
+  claim @is_of_same(old self)
+  claim if succeeds { old @at == @line_at < @at }
+  claim if @is_known() { succeeds == (after_line(text) is not none) }
+  claim if @is_known() and succeeds { @at == @line_at + end_from(text, 0) }
 
-  @line_at = @at
-  rest = @bytes[@at..]
-  end = rest.find('\n') else fail @refusal(:cut_short)
-  @at += end + 1
-  rest[..end + 1]
+  end = streaming.after_line(edit @window, @at)
+    else fail Refusal { problem: :cut_short, line: @lines + 1 }
+  (@line_at, @at, @lines) = (@at, end, @lines + 1)
+}
+
+inline fn Reader.line_starts_with(edit self, text: [u8]) -> Bool {
+  streaming.has_at(edit @window, @line_at, text)
 }
 
 // The hunks have a moved block's lines, so the list of moves is only for people to read.
 fn Reader.skip_names(edit self) {
   spec hunks = format.after_names((old self).rest())
-  claim hunks == if succeeds { some(@rest()) } else { none }
-
-  while @rest().starts_with(report.moved_prefix) {
-    invariant format.after_names(@rest()) == hunks
-
-    _ = @next_line()
+  claim never panics
+  claim @is_of_same(old self)
+  claim if @is_known() {
+    hunks == if succeeds { some(@rest()) } else { none }
   }
 
-  if not @next_line().starts_with("--- ") { fail @refusal(:not_a_report) }
-  if not @next_line().starts_with("+++ ") { fail @refusal(:not_a_report) }
+  while streaming.has_at(edit @window, @at, report.moved_prefix) {
+    invariant @is_of_same(old self)
+    invariant if @is_known() { format.after_names(@rest()) == hunks }
+
+    @next_line()
+  }
+
+  @next_line()
+  if not @line_starts_with("--- ") { fail @refusal(:not_a_report) }
+  @next_line()
+  if not @line_starts_with("+++ ") { fail @refusal(:not_a_report) }
 }
 
-// Returns the mark on a hunk's next line, and the line as it is in its file.
-fn Reader.next_marked_line(edit self) -> (u8, [u8]) {
+// A hunk's line, whose `number` is its place in the report. As it is in its file, it's the report's
+// bytes in `at..end`.
+type Marked { mark: u8, number: Size, at: Size, end: Size, has_lf: Bool }
+
+fn Marked.refusal(self, problem: Problem) -> Refusal { Refusal { problem, line: @number } }
+
+fn Reader.next_marked_line(edit self) -> Marked {
   spec text = (old self).rest()
-  claim succeeds == (format.first_marked_line(text) is not none)
-  claim if succeeds and format.first_marked_line(text) is some((line, size)) {
-    result.0 == text[0] and result.1 == line and @rest() == text[size..]
+  claim never panics
+  claim @is_of_same(old self)
+  claim if succeeds { result.at <= result.end <= @at }
+  claim if @is_known() { succeeds == (format.first_marked_line(text) is not none) }
+  claim if @is_known() and succeeds and format.first_marked_line(text) is some((line, size)) {
+    result.mark == text[0]
+      and @window.source.bytes()[result.at..result.end] == line
+      and result.has_lf == line.ends_with("\n")
+      and (line.is_empty() or lines.is_line(line))
+      and @rest() == text[size..]
   }
 
-  claim if succeeds { result.1.is_empty() or lines.is_line(result.1) }
+  proof lines.end_is_first(text, 0)
+  @next_line()
+  if @at - @line_at < 2 { fail @refusal(:bad_line) }
+  mark = @window.read(@line_at, @line_at + 1)[0]
+  line = Marked { mark, number: @lines, at: @line_at + 1, end: @at, has_lf: true }
+  if not streaming.has_at(edit @window, @at, report.no_newline_mark) { return line }
+  (@at, @lines) = (@at + report.no_newline_mark.size, @lines + 1)
+  Marked { ..line, end: line.end - 1, has_lf: false }
+}
 
-  line = @next_line()
-  if line.size < 2 { fail @refusal(:bad_line) }
-  if not @rest().starts_with(report.no_newline_mark) { return (line[0], line[1..]) }
-  @at += report.no_newline_mark.size
-  (line[0], line[1..line.size - 1])
+// Reads a hunk's header, and gives up as soon as the line is too long for one.
+fn Reader.next_header(edit self) -> (Range, Range) {
+  spec text = (old self).rest()
+  spec line = text[..end_from(text, 0)]
+  claim never panics
+  claim @is_of_same(old self)
+  claim if @is_known() and succeeds { @rest() == text[line.size..] }
+  claim if @is_known() {
+    format.header_of(line) == if succeeds { some(start_of_hunk(result.0, result.1)) } else { none }
+  }
+
+  @next_line()
+  var header = List<u8>(), others: Size = 0
+  for at in @line_at..@at {
+    byte = @window.read(at, at + 1)[0]
+    if byte != '0' or not header.ends_with(format.many_zeros) { header.push(byte) }
+    others += Int(byte != '0')
+    if others > format.max_header_signs { fail @refusal(:bad_header) }
+  }
+
+  parse_hunk_header(header) else fail @refusal(:bad_header)
 }
 
 // `size` lines, the first of which has `at` lines before it.
@@ -162,15 +310,28 @@ pub spec fn start_of_hunk(before: Range, after: Range) -> Progress {
   Progress { old_line: before.at, new_line: after.at, old_left: before.size, new_left: after.size }
 }
 
-// What's left of the old file and what's been made of the new one, with the lines done in each.
+// How far the old file has been used and what's been made of the new one, with the lines done in
+// each.
 type Files {
-  before: ProofOnly<List<u8>>,
-  old_rest: [u8],
-  new_bytes: List<u8> = [],
+  window: Window,
+  made: Made,
+  old_at: Size = 0,
   old_lines: Size = 0,
   new_lines: Size = 0,
 }
-  claim @old_rest == @before[start_of(@before, @old_lines)..]
+  claim @old_at <= @window.source.size()
+  claim if @window.source.is_held() { @old_at == start_of(@window.source.bytes(), @old_lines) }
+
+spec fn Files.before(self) -> [u8] { @window.source.bytes() }
+
+// Nothing is claimed of what the inputs contain unless they're held.
+spec fn Files.are_known(self, reader: Reader) -> Bool {
+  @window.source.is_held() and reader.is_known()
+}
+
+spec fn Files.are_of_same(self, other: Files) -> Bool {
+  identical(@window.source, other.window.source) and @made.is_kept() == other.made.is_kept()
+}
 
 spec fn Files.between_hunks(self) -> Progress {
   Progress { old_line: @old_lines, new_line: @new_lines }
@@ -178,34 +339,72 @@ spec fn Files.between_hunks(self) -> Progress {
 
 // The whole new file, if `hunks` is the rest of the report.
 spec fn Files.outcome(self, hunks: [u8], now: Progress) -> [u8]? {
-  followed(@new_bytes, made_by(@before, hunks, now))
+  followed(@made.bytes, made_by(@before(), hunks, now))
 }
 
 spec fn Files.in_hunk(self, old_end: Int, new_end: Int) -> Progress {
   Progress { ..@between_hunks(), old_left: old_end - @old_lines, new_left: new_end - @new_lines }
 }
 
+// Goes through all that follows the checksums.
+fn Files.apply_hunks(edit self, edit reader: Reader) {
+  from constants
+  spec hunks = format.hunks_in((old reader).rest())
+  spec whole = if hunks is some(text) {
+    made_by((old self).before(), text, Progress {})
+  } else {
+    none
+  }
+
+  proved require @made.bytes.is_empty() and @between_hunks() == Progress {}
+  claim never panics
+  claim @are_of_same(old self) and reader.is_of_same(old reader)
+  claim if @are_known(reader) {
+    whole == if succeeds { some(@made.bytes) } else { none }
+  }
+
+  if not reader.is_at_end() { reader.skip_names() }
+  while not reader.is_at_end() {
+    invariant @are_of_same(old self) and reader.is_of_same(old reader)
+    invariant if @are_known(reader) { @outcome(reader.rest(), @between_hunks()) == whole }
+
+    @apply_hunk(edit reader)
+  }
+
+  proof format.read_end(@before(), @between_hunks())
+  @made.add_stretch(edit @window, @old_at, @window.source.size())
+}
+
 fn Files.apply_hunk(edit self, edit reader: Reader) {
   from constants
   spec whole = (old self).outcome((old reader).rest(), (old self).between_hunks())
   proved require not reader.is_at_end()
-  claim @before == old @before
-  claim whole == if succeeds { @outcome(reader.rest(), @between_hunks()) } else { none }
+  claim never panics
+  claim @are_of_same(old self) and reader.is_of_same(old reader)
+  claim if @are_known(reader) {
+    whole == if succeeds { @outcome(reader.rest(), @between_hunks()) } else { none }
+  }
 
-  proof format.read_header(@before, reader.rest(), @between_hunks())
-  (old_range, new_range) =
-    parse_hunk_header(reader.next_line()) else fail reader.refusal(:bad_header)
+  proof if reader.is_known() {
+    format.read_header(@before(), reader.rest(), @between_hunks())
+  }
+
+  (old_range, new_range) = reader.next_header()
   unchanged = old_range.at - @old_lines
   if unchanged < 0 or new_range.at - @new_lines != unchanged { fail reader.refusal(:misplaced) }
-  proof lines.skip_lines(@before, @old_lines, @before.size, unchanged)
-  size = newlines.size_of(@old_rest, unchanged) else fail reader.refusal(:misplaced)
-  @new_bytes.extend(@old_rest[..size])
-  (@old_rest, @old_lines, @new_lines) = (@old_rest[size..], old_range.at, new_range.at)
+  if unchanged > 0 {
+    proof lines.start_is_after_ends(@before(), @old_lines)
+    end = streaming.after_lines(edit @window, @old_at, unchanged)
+      else fail reader.refusal(:misplaced)
+    @made.add_stretch(edit @window, @old_at, end)
+    (@old_at, @old_lines, @new_lines) = (end, old_range.at, new_range.at)
+  }
 
   (old_end, new_end) = (old_range.at + old_range.size, new_range.at + new_range.size)
   while @old_lines < old_end or @new_lines < new_end {
-    invariant @before == old @before and @old_lines <= old_end and @new_lines <= new_end
-    invariant @outcome(reader.rest(), @in_hunk(old_end, new_end)) == whole
+    invariant @are_of_same(old self) and reader.is_of_same(old reader)
+    invariant @old_lines <= old_end and @new_lines <= new_end
+    invariant if @are_known(reader) { @outcome(reader.rest(), @in_hunk(old_end, new_end)) == whole }
 
     @apply_line(edit reader, old_end, new_end)
   }
@@ -218,31 +417,51 @@ fn Files.apply_line(edit self, edit reader: Reader, old_end: Size, new_end: Size
   proved require @old_lines <= old_end
     and @new_lines <= new_end
     and @in_hunk(old_end, new_end).is_in_hunk()
-  claim @before == old @before and @old_lines <= old_end and @new_lines <= new_end
-  claim whole == if succeeds { @outcome(reader.rest(), @in_hunk(old_end, new_end)) } else { none }
-
-  proof format.read_line(@before, reader.rest(), @in_hunk(old_end, new_end))
-  (mark, line) = reader.next_marked_line()
-  if mark is not (' ' | '-' | '+') { fail reader.refusal(:bad_line) }
-  if mark != '+' {
-    if @old_lines == old_end { fail reader.refusal(:bad_line) }
-    proof lines.line_shape(@before, @old_lines)
-    rest = without_line(@old_rest, line) else fail reader.refusal(:does_not_fit)
-    proof lines.line_is(@before, @old_lines, line)
-    (@old_rest, @old_lines) = (rest, @old_lines + 1)
+  claim never panics
+  claim @are_of_same(old self) and reader.is_of_same(old reader)
+  claim @old_lines <= old_end and @new_lines <= new_end
+  claim if @are_known(reader) {
+    whole == if succeeds { @outcome(reader.rest(), @in_hunk(old_end, new_end)) } else { none }
   }
 
-  if mark != '-' {
-    if @new_lines == new_end { fail reader.refusal(:bad_line) }
+  proof format.read_line(@before(), reader.rest(), @in_hunk(old_end, new_end))
+  line = reader.next_marked_line()
+  if line.mark is not (' ' | '-' | '+') { fail line.refusal(:bad_line) }
+  if line.mark != '+' {
+    if @old_lines == old_end { fail line.refusal(:bad_line) }
+    if not @pass_old_line(edit reader.window, line) { fail line.refusal(:does_not_fit) }
+  }
+
+  if line.mark != '-' {
+    if @new_lines == new_end { fail line.refusal(:bad_line) }
     @new_lines += 1
-    @new_bytes.extend(line)
+    @made.add_stretch(edit reader.window, line.at, line.end)
   }
 }
 
-// Returns what follows the first line of `bytes`, or none if that isn't `line`.
-fn without_line(bytes: [u8], line: [u8]) -> [u8]? {
-  from bytes
+// Moves past the old file's next line, or returns false if that isn't this line of the report.
+fn Files.pass_old_line(edit self, edit text: Window, line: Marked) -> Bool {
+  from constants
+  spec are_known = (old self).window.source.is_held() and (old text).source.is_held()
+  spec wanted = (old text).source.bytes().slice(line.at, line.end) else []
+  proved require line.at <= line.end <= text.source.size() and @old_lines < 1 << 56
+  proved require if are_known {
+    line.has_lf == wanted.ends_with("\n") and (wanted.is_empty() or lines.is_line(wanted))
+  }
 
-  rest = try bytes.strip_prefix(line)
-  if line.ends_with("\n") or rest.is_empty() { rest } else { none }
+  claim never panics
+  claim identical(@window.source, old @window.source) and identical(text.source, old text.source)
+  claim identical(@made, old @made) and @new_lines == old @new_lines
+  claim @old_lines == old @old_lines + Int(succeeds and result)
+  claim if are_known {
+    succeeds and result == (wanted == lines.line_of(@before(), old @old_lines))
+  }
+
+  proof lines.line_shape(@before(), @old_lines)
+  (size, left) = (line.end - line.at, @window.source.size() - @old_at)
+  if size > left or (size < left and not line.has_lf) { return false }
+  if not streaming.agree(edit text, line.at, edit @window, @old_at, size) { return false }
+  proof if are_known { lines.line_is(@before(), @old_lines, wanted) }
+  (@old_at, @old_lines) = (@old_at + size, @old_lines + 1)
+  true
 }

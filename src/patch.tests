@@ -1,8 +1,8 @@
 import system { Disk, FakeDisk, Fs }
 import unix { FileControl, FileInfo }
-import ./plain { Edits }
-import ./plain_diff { Piece, joined }
-import ./plain_patch { Damage, Outcome }
+import ./plain { Edits, SmallSizes }
+import ./plain_diff { Pair, Piece, joined }
+import ./plain_patch { Damage }
 import ./reports
 
 with Fs, Disk, FileInfo, FileControl = FakeDisk.new()
@@ -24,7 +24,7 @@ test "the same for a longer file, with moved blocks" (edits: Edits, context: u8)
   before = List.filled_by(400, i => i % 350)
   old_text = before.map(line => "{line}\n").join("")
   new_text = plain.edited(before, edits).map(line => "{line}\n").join("")
-  expect apply(old_text, report_of(old_text, new_text, context % 5)) == new_text.bytes
+  expect apply(old_text.bytes, report_of(old_text, new_text, context % 5)) == new_text.bytes
 }
 
 // Returns the problem, and its line counted from the first hunk's header.
@@ -35,8 +35,8 @@ fn refusal_of(hunks: Str) -> (Problem, Int)? {
     "--- a\n+++ b\n",
     hunks,
   ])
-  _ = apply("a\nb\nc\n", report_bytes) catch refusal {
-    return (refusal.problem, refusal.line_number(report_bytes) - 4)
+  _ = apply("a\nb\nc\n", report_bytes) catch Refusal { problem, line } {
+    return (problem, line - 4)
   }
 
   none
@@ -61,7 +61,7 @@ test "a hunk that's malformed or doesn't fit is refused, at its line" {
 
 test "something else isn't taken for a report" {
   text = each("", "hello\n", "--- a\n+++ b\n@@ -1 +1 @@\n-a\n+b\n")
-  expect apply("a\n", text) fails Refusal { problem: :not_a_report, at: 0 }
+  expect apply("a\n", text.bytes) fails Refusal { problem: :not_a_report, line: 1 }
 }
 
 const sample_old = "1\n2\n3\n4\n5\n6\n7\n8\n9"
@@ -69,9 +69,9 @@ const sample_new = "0\n1\n2\n3\n4\n5\n6\n7\n8\nnine"
 
 test "an old file that differs far from any change is refused" {
   report_bytes = report_of(sample_old, sample_new, context: 1)
-  expect apply(sample_old.replace("5", "x"), report_bytes) fails Refusal {
+  expect apply(sample_old.replace("5", "x").bytes, report_bytes) fails Refusal {
     problem: :wrong_old_file,
-    at: 0,
+    line: 1,
   }
 }
 
@@ -92,14 +92,42 @@ test "a damaged byte never gives a wrong file" (byte: u8) {
   }
 }
 
-fn outcome(before: [u8], text: [u8]) -> Outcome {
-  :made(apply(before, text) catch e { return :refused(e.problem, e.line_number(text)) })
+// Checking and applying both have to agree with the plain version.
+fn expect_plain_outcome(before: [u8], text: [u8], tuning: Tuning) {
+  (old_file, report_file) = (Source.held(copy before), Source.held(copy text))
+  match plain_patch.outcome(before, text) {
+    :made(after) => {
+      check(old_file, report_file, tuning)
+      expect apply(before, text) == after
+    }
+    :refused(problem, line) => {
+      var refusals = List<Refusal>()
+      check(old_file, report_file, tuning) catch Refusal(e) { refusals.push(e) }
+      _ = apply(before, text) catch Refusal(e) { refusals.push(e) }
+      expect refusals == [Refusal { problem, line }; 2]
+    }
+  }
 }
 
-test "any damage gets the plain version's words and line" (damage: Damage) {
+test "any damage gets the plain version's words and line" (damage: Damage, sizes: SmallSizes) {
   text = report_of(sample_old, "5\n6\n7\n1\n2\n3\n4\n8\nnine", context: each(0, 1))
   for at in 0..text.size {
-    damaged = damage.done_to(text, at)
-    expect outcome(sample_old, damaged) == plain_patch.outcome(sample_old, damaged)
+    expect_plain_outcome(sample_old, damage.done_to(text, at), sizes.tuning())
+  }
+}
+
+test "so does a mix-up" (sizes: SmallSizes) {
+  text = report_of("a\nb\nc\n", "a\nx\nc\n")
+  for before in ["a\nb\nc\n", "a\nx\nc\n", "a\n", ""] {
+    for size in 0..=text.size { expect_plain_outcome(before, text[..size], sizes.tuning()) }
+  }
+}
+
+test "so does damage to a longer report" (pair: Pair, damage: Damage, sizes: SmallSizes) {
+  (before, after) = pair.files()
+  text = report_of(before, after)
+  expect_plain_outcome(before, text, sizes.tuning())
+  for at in 0..text.size by text.size / 9 {
+    expect_plain_outcome(before, damage.done_to(text, at), sizes.tuning())
   }
 }

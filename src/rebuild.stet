@@ -1,7 +1,7 @@
 // Applies a report on all cores, without holding any of the files.
 //
 // What this accepts, `patch.apply` accepts too, with the same result. It fails with `Unfit` for
-// anything else, and leaves `patch.apply` to say what's wrong.
+// anything else, and leaves `patch.check` to say what's wrong.
 part proofs/rebuild
 
 import cores
@@ -13,7 +13,6 @@ import ./cuts { Cut, Cutter, Part, Unfit, are_chained }
 import ./format
 import ./lines
 import ./parts { Texts }
-import ./patch { Problem }
 import ./report
 import ./scanning { Excerpt, Scanned }
 import ./sent { Sent, joined }
@@ -455,32 +454,6 @@ fn PartText.apply(self) -> List<u8> {
   claim if succeeds { @texts.lead(@part.start, result, @part.end) }
 
   parts.apply(@part, @old_text.text(), @hunks, @ends_report, @texts)
-}
-
-// A checksum's line is shorter than this.
-const max_checksum_line = 128
-
-// Says what's wrong if the files were mixed up, which `patch.apply` would have to hold them to do.
-pub fn mix_up(old_file: Source, report_file: Source, tuning: Tuning) -> Problem? {
-  claim never panics
-
-  // It never stands in the way of a report that means something.
-  claim if succeeds and result is not none and old_file.is_held() and report_file.is_held() {
-    format.rebuilt(old_file.bytes(), report_file.bytes()) is none
-  }
-
-  start = report_file.read(0, min(report_file.size(), max_checksum_line))
-  if not start.starts_with(checksum.old_prefix) { return :not_a_report }
-  if not start.has('\n') { return none }
-
-  // No file has more batches than bytes, so this scans all of it.
-  var old_lines = Scanned.new(old_file)
-  old_lines.read_more(old_file.size(), tuning)
-  if start.starts_with(old_lines.checksum_line(checksum.old_prefix)) {
-    none
-  } else {
-    :wrong_old_file
-  }
 }
 
 // The lines before a report's first hunk, which take up `size` bytes.

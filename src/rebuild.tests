@@ -3,6 +3,7 @@ import unix { FileControl, FileInfo }
 import ./plain { SmallSizes }
 import ./plain_diff { Pair, Piece }
 import ./plain_patch { Damage }
+import ./patch
 
 with Fs, Disk, FileInfo, FileControl = FakeDisk.new()
 
@@ -50,7 +51,7 @@ test "a damaged report is only accepted if the plain version accepts it" (
   for at in 0..text.size {
     damaged = damage.done_to(text, at)
     if rebuilt(before, damaged, sizes.tuning()) is some(made) {
-      expect made == after.bytes and patch.apply(before, damaged) == made
+      expect made == after.bytes and patch.apply(before.bytes, damaged) == made
     }
   }
 }
@@ -62,19 +63,4 @@ test "nothing wrong is written if the old file changes after the check" {
   checked = check(old_file, report_file, Tuning {})
   io.open_to_write("old").write_at(0, "z")
   expect checked.write_here(_ => panic("it was written")) fails Unfit {}
-}
-
-test "a mix-up gets the words that applying in memory would give it" (sizes: SmallSizes) {
-  text = plain_diff.report("a\nb\nc\n", "a\nx\nc\n")
-  for before in ["a\nb\nc\n", "a\nx\nc\n", "a\n", ""] {
-    for size in 0..=text.size {
-      var expected: Problem? = none
-      _ = patch.apply(before, text[..size]) catch refusal {
-        if refusal.at == 0 and refusal.problem is not :cut_short { expected = refusal.problem }
-      }
-
-      (old_file, report_file) = (Source.held(copy before.bytes), Source.held(copy text[..size]))
-      expect mix_up(old_file, report_file, sizes.tuning()) == expected
-    }
-  }
 }

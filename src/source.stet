@@ -166,7 +166,7 @@ pub fn Window.new(source: Source, min_read: Size = 0) -> Window { Window { sourc
 // Makes sure that it has the bytes in `at..end`.
 pub inline fn Window.reach(edit self, at: Int, end: Int) {
   claim identical(@source, old @source)
-  claim if succeeds { @at <= at and end <= @end }
+  claim if succeeds { @at <= at and end <= @end } else { not @source.is_held() }
 
   if at < @at or @end < end { @load(at, end) }
 }
@@ -189,7 +189,7 @@ fn Window.load(edit self, at: Int, end: Int) {
   claim never panics
   claim never uses files except [files.read]
   claim identical(@source, old @source)
-  claim if succeeds { @at == at and end <= @end }
+  claim if succeeds { @at == at and end <= @end } else { not @source.is_held() }
   claim every contents: List<u8> {
     if succeeds and @source.holds(contents) { @buffer[..@end - @at] == contents[@at..@end] }
   }
