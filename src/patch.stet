@@ -230,6 +230,20 @@ fn Reader.skip_names(edit self) {
   if not @line_starts_with("+++ ") { fail @refusal(:not_a_report) }
 }
 
+// Returns where the first hunk starts, if the checksums end at `at`.
+pub fn after_names(file: Source, at: Size) -> Size {
+  require 2 <= at <= file.size()
+  claim never panics
+  claim if succeeds { result <= file.size() }
+  claim if succeeds and file.is_held() {
+    format.after_names(file.bytes()[at..]) == some(file.bytes()[result..])
+  }
+
+  var reader = Reader { window: Window.new(file, 1 << 12), at, lines: 2 }
+  reader.skip_names()
+  reader.at
+}
+
 // A hunk's line, whose `number` is its place in the report. As it is in its file, it's the report's
 // bytes in `at..end`.
 type Marked { mark: u8, number: Size, at: Size, end: Size, has_lf: Bool }

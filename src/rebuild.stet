@@ -13,7 +13,7 @@ import ./cuts { Cut, Cutter, Part, Unfit, are_chained }
 import ./format
 import ./lines
 import ./parts { Texts }
-import ./report
+import ./patch { Refusal }
 import ./scanning { Excerpt, Scanned }
 import ./sent { Sent, joined }
 import ./source { Source, Window }
@@ -322,6 +322,7 @@ type Inputs {
   cutter: Cutter,
   tuning: Tuning,
   rounds: Size = 0,
+  is_vetted: Bool,
 }
   claim @heading.is_of(@report_file)
 
@@ -338,10 +339,33 @@ fn Inputs.new(old_file: Source, report_file: Source, tuning: Tuning) -> Inputs {
 
   claim never panics
 
+  is_vetted = has_long_line(report_file, tuning.unchecked_bytes)
+  if is_vetted { vet(old_file, report_file, tuning) }
   heading = read_heading(report_file)
   if not heading.old_line.starts_with("{checksum.old_prefix}{old_file.size()} ") { fail Unfit {} }
   cutter = Cutter.new(report_file, heading.size, tuning.job_bytes)
-  Inputs { old_lines: Scanned.new(old_file), report_file, heading, cutter, tuning }
+  Inputs { old_lines: Scanned.new(old_file), report_file, heading, cutter, tuning, is_vetted }
+}
+
+// Lines and parts are held whole, and damage can make one as large as a file. So the slower
+// `patch.check` has to pass before an oversized one is read.
+fn vet(old_file: Source, report_file: Source, tuning: Tuning) {
+  claim never panics
+
+  patch.check(old_file, report_file, tuning) catch Refusal(_) { fail Unfit {} }
+}
+
+// Whether one of the file's stretches of this size has no LF. That usually takes a short read each.
+fn has_long_line(file: Source, bytes: Size) -> Bool {
+  require bytes > 0
+  claim never panics
+
+  var window = Window.new(file)
+  for end in bytes + 1..file.size() by bytes {
+    if scanning.first_line_start(edit window, end - bytes, end) == end { return true }
+  }
+
+  false
 }
 
 // Looks through more of both files, and returns the parts that can now be applied.
@@ -363,7 +387,23 @@ fn Inputs.next_round(edit self) -> List<Part>? {
   part_lines = @old_lines.lines_in(@tuning.job_bytes)
   @cutter.skim(@round_bytes(@report_file), part_lines)
   @rounds += 1
-  @cutter.take_parts(@old_lines.count(), part_lines)
+  round = @cutter.take_parts(@old_lines.count(), part_lines)
+  if not @is_vetted and round.any(part => @is_oversized(part)) {
+    vet(@old_lines.source, @report_file, @tuning)
+    @is_vetted = true
+  }
+
+  round
+}
+
+// A few long lines of the old file are no sign of damage, since any report's parts would have them.
+fn Inputs.is_oversized(self, part: Part) -> Bool {
+  claim never panics
+
+  (first, end, limit) = (part.start.old_line, part.end.old_line, @tuning.unchecked_bytes)
+  part.end.report_at - part.start.report_at > limit
+    or (first + @old_lines.lines_in(limit) < end <= @old_lines.count()
+      and @old_lines.bytes_in(first, end) > limit)
 }
 
 fn Inputs.round_bytes(self, file: Source) -> Size {
@@ -476,29 +516,11 @@ fn read_heading(file: Source) -> Heading {
   var window = Window.new(file), at: Size = 0
   old_line = next_line(edit window, edit at)
   new_line = next_line(edit window, edit at)
-  if at < file.size() { skip_names(edit window, edit at) }
+  if at < file.size() {
+    at = patch.after_names(file, at) catch Refusal(_) { fail Unfit {} }
+  }
+
   Heading { old_line, new_line, size: at }
-}
-
-fn skip_names(edit window: Window, edit at: Size) {
-  spec file = old window.source
-  require at <= window.source.size()
-  claim never panics
-  claim at <= file.size()
-  claim if succeeds and file.is_held() {
-    format.after_names(file.bytes()[old at..]) == some(file.bytes()[at..])
-  }
-
-  loop {
-    invariant if file.is_held() {
-      format.after_names(file.bytes()[at..]) == format.after_names(file.bytes()[old at..])
-    }
-
-    line = next_line(edit window, edit at)
-    if line.starts_with(report.moved_prefix) { continue }
-    if line.starts_with("--- ") and next_line(edit window, edit at).starts_with("+++ ") { return }
-    fail Unfit {}
-  }
 }
 
 fn next_line(edit window: Window, edit at: Size) -> List<u8> {

@@ -3,7 +3,6 @@ import unix { FileControl, FileInfo }
 import ./plain { SmallSizes }
 import ./plain_diff { Pair, Piece }
 import ./plain_patch { Damage }
-import ./patch
 
 with Fs, Disk, FileInfo, FileControl = FakeDisk.new()
 
@@ -52,6 +51,9 @@ test "a damaged report is only accepted if the plain version accepts it" (
     damaged = damage.done_to(text, at)
     if rebuilt(before, damaged, sizes.tuning()) is some(made) {
       expect made == after.bytes and patch.apply(before.bytes, damaged) == made
+    } else {
+      // Harmless damage mustn't be left to apply in memory.
+      expect plain_patch.outcome(before, damaged) is :refused(_, _)
     }
   }
 }
@@ -63,4 +65,14 @@ test "nothing wrong is written if the old file changes after the check" {
   checked = check(old_file, report_file, Tuning {})
   io.open_to_write("old").write_at(0, "z")
   expect checked.write_here(_ => panic("it was written")) fails Unfit {}
+}
+
+test "a sound report is applied in parts, however oversized they or its lines are" (
+  pair: Pair,
+  limit: u8,
+  sizes: SmallSizes,
+) {
+  (before, after) = pair.files()
+  tuning = Tuning { ..sizes.tuning(), unchecked_bytes: 1 + 3 * Int(limit) }
+  expect rebuilt(before, plain_diff.report(before, after), tuning) == after
 }

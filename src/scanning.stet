@@ -399,6 +399,16 @@ pub fn Scanned.lines_in(self, bytes: Size) -> Size {
   max(bytes / (line_size + 1), 1)
 }
 
+// Returns about how many bytes these lines take up, without reading them.
+pub fn Scanned.bytes_in(self, first: Int, end: Int) -> Int {
+  require 0 <= first < end <= @count()
+  claim never panics
+
+  var place = Place {}
+  (at, limit, _) = @locate(first, end, edit place)
+  limit - at
+}
+
 pub fn Scanned.checksum_line(self, prefix: Str) -> Text {
   claim if @source.is_held() and @is_complete() {
     result == checksum.line_for(prefix, @source.bytes())
