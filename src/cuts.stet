@@ -193,8 +193,13 @@ pub fn parse_header(line: [u8], report_at: Size) -> Cut {
   }
 }
 
-// Returns the next parts that need no more than the old file's first `known_lines`.
-pub fn Cutter.take_parts(edit self, known_lines: Size, part_lines: Size) -> List<Part> {
+// Returns the next parts that need no more than the old file's first `known_lines`. One that
+// starts at an old line should have about `part_lines(line)` of them.
+pub fn Cutter.take_parts(
+  edit self,
+  known_lines: Size,
+  part_lines: pure fn(Size) -> Size,
+) -> List<Part> {
   claim if succeeds { are_chained(result, old @taken, @taken) }
   claim never panics
 
@@ -203,7 +208,7 @@ pub fn Cutter.take_parts(edit self, known_lines: Size, part_lines: Size) -> List
     stop = first
     @cut_kept_lines(stop, known_lines, part_lines, edit parts)
     if stop.cut.old_line > known_lines { return parts }
-    if stop.cut.old_line - @taken.old_line >= part_lines
+    if stop.cut.old_line - @taken.old_line >= part_lines(@taken.old_line)
         or 2 * (stop.cut.report_at - @taken.report_at) >= @part_bytes {
       @cut_at(stop.cut, edit parts)
     }
@@ -231,17 +236,17 @@ fn Cutter.cut_kept_lines(
   edit self,
   stop: Stop,
   known_lines: Size,
-  part_lines: Size,
+  part_lines: pure fn(Size) -> Size,
   edit parts: List<Part>,
 ) {
   spec start = (old parts).first()?.start else old @taken
   proved require are_chained(parts, start, @taken)
   claim are_chained(parts, start, @taken)
 
-  var line = max(@taken.old_line + part_lines, stop.kept_from)
+  var line = max(@taken.old_line + part_lines(@taken.old_line), stop.kept_from)
   while line < min(stop.cut.old_line, known_lines) {
     @cut_at(stop.cut.moved_to(line), edit parts)
-    line += part_lines
+    line += part_lines(line)
   }
 }
 

@@ -28,7 +28,7 @@ test "a report's parts make the new file, however small they are" (
   var cutter = Cutter.new(input, 0, 3 * Int(part_bytes) + 1), made = List<u8>()
   cutter.skim(hunks.size, Int(part_lines) + 1)
   lines = before.split_inclusive('\n')
-  for part in cutter.take_parts(lines.size, Int(part_lines) + 1) {
+  for part in cutter.take_parts(lines.size, _ => Int(part_lines) + 1) {
     (start, end) = (part.start, part.end)
     old_text = concat(lines[start.old_line..end.old_line])
     ends_report = end.report_at == hunks.size

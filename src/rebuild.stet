@@ -387,7 +387,10 @@ fn Inputs.next_round(edit self) -> List<Part>? {
   part_lines = @old_lines.lines_in(@tuning.job_bytes)
   @cutter.skim(@round_bytes(@report_file), part_lines)
   @rounds += 1
-  round = @cutter.take_parts(@old_lines.count(), part_lines)
+  round = @cutter.take_parts(@old_lines.count(), first => {
+    @old_lines.lines_fitting(first, part_lines, @tuning.unchecked_bytes / 2)
+  })
+
   if not @is_vetted and round.any(part => @is_oversized(part)) {
     vet(@old_lines.source, @report_file, @tuning)
     @is_vetted = true
@@ -396,14 +399,13 @@ fn Inputs.next_round(edit self) -> List<Part>? {
   round
 }
 
-// A few long lines of the old file are no sign of damage, since any report's parts would have them.
+// One long line of the old file is no sign of damage, since any report would have a part with it.
 fn Inputs.is_oversized(self, part: Part) -> Bool {
   claim never panics
 
-  (first, end, limit) = (part.start.old_line, part.end.old_line, @tuning.unchecked_bytes)
-  part.end.report_at - part.start.report_at > limit
-    or (first + @old_lines.lines_in(limit) < end <= @old_lines.count()
-      and @old_lines.bytes_in(first, end) > limit)
+  count = max(part.end.old_line - part.start.old_line, 0)
+  part.end.report_at - part.start.report_at > @tuning.unchecked_bytes
+    or @old_lines.lines_fitting(part.start.old_line, count, @tuning.unchecked_bytes) < count
 }
 
 fn Inputs.round_bytes(self, file: Source) -> Size {

@@ -399,14 +399,19 @@ pub fn Scanned.lines_in(self, bytes: Size) -> Size {
   max(bytes / (line_size + 1), 1)
 }
 
-// Returns about how many bytes these lines take up, without reading them.
-pub fn Scanned.bytes_in(self, first: Int, end: Int) -> Int {
-  require 0 <= first < end <= @count()
+// Halves `count` until that many lines from `first` take up no more than about `bytes`, or it's 1.
+// Only the lines that have been scanned take up any.
+pub fn Scanned.lines_fitting(self, first: Size, count: Size, bytes: Size) -> Size {
   claim never panics
 
-  var place = Place {}
-  (at, limit, _) = @locate(first, end, edit place)
-  limit - at
+  var fitting = count, place = Place {}
+  while fitting > 1 and first < @count() {
+    (at, limit, _) = @locate(first, min(first + fitting, @count()), edit place)
+    if limit - at <= bytes { break }
+    fitting /= 2
+  }
+
+  fitting
 }
 
 pub fn Scanned.checksum_line(self, prefix: Str) -> Text {

@@ -18,10 +18,14 @@ WRONG_RESULT = "the result doesn't have this checksum, so the report is damaged 
 
 
 def make_report(width, is_edited):
-    """Returns the peak memory for each way to apply it."""
     rows = range(FILE_BYTES // width)
     write_rows("old", rows, width)
     write_rows("new", (-1 - i if is_edited(i) else i for i in rows), width)
+    return apply_undamaged()
+
+
+def apply_undamaged():
+    """Returns the peak memory for each way to apply the report from old to new."""
     assert run(["diff", "old", "new"], "report").code == 1
     applied = [run(["apply", "old", "report"] + options) for options in WAYS]
     assert all(ended.code == 0 for ended in applied)
@@ -67,8 +71,8 @@ def report_lines():
         yield from file
 
 
-def part(at=0, end=1 << 56):
-    with open("report", "rb") as file:
+def part(at=0, end=1 << 56, name="report"):
+    with open(name, "rb") as file:
         file.seek(at)
         while piece := file.read(min(MB, end - file.tell())):
             yield piece
@@ -138,3 +142,12 @@ try_all_damage(["@", "-", "+"], peaks)
 # If its lines have lost their ends, a little of it stands for much of the old file.
 save_bad(line[:-1][:72] + b"\n" for line in report_lines())
 expect("trimmed lines", peaks, (6, DOES_NOT_FIT))
+
+# Long lines among short ones are taken a few at a time, even once the report has lost their hunk.
+write_rows("new", range(1_000_000), 16)
+write_rows("long", range(1000), 100_000)
+save_bad(part(name="new"), part(name="long"))
+os.replace("bad", "old")
+peaks = apply_undamaged()
+save_bad(part(0, last_of_each_kind()["@"][1]))
+expect("a lost hunk of long lines", peaks, (2, WRONG_RESULT))
