@@ -1,5 +1,5 @@
-// What a report means, for claims to use. None of this runs.
-part proofs/format
+// What a report means, for claims to use. None of this runs, though code uses its constants.
+part proofs/format, proofs/headers
 
 import ./checksum
 import ./lines { end_from, ends_before, line_of, start_of, text_of }

@@ -89,7 +89,7 @@ fn apply(old_name: Input, report_name: Input, out: Path?) -> u8 {
   claim never uses files except [files.read, io.save_or_print, try_saving]
 
   // A report is only refused if nothing has been written.
-  claim before patch.check(_, _, _) {
+  claim before refused(_, _) {
     try_printing returned false and try_saving never returned true and try_saving never failed _
   }
 
@@ -113,11 +113,15 @@ fn apply(old_name: Input, report_name: Input, out: Path?) -> u8 {
 
     // The report is sound, but it isn't as diff would write it.
     apply_in_memory(old_file.into_bytes(), report_file.into_bytes(), out)
-  } catch patch.Refusal { problem, line } {
-    fail Trouble { message: "{report_name.text()}:{line}: {problem.message}" }
+  } catch patch.Refusal(refusal) {
+    fail refused(report_name.text(), refusal)
   }
 
   exit_ok
+}
+
+fn refused(report_name: Str, refusal: patch.Refusal) -> Trouble {
+  Trouble { message: "{report_name}:{refusal.line}: {refusal.problem.message}" }
 }
 
 // Fills a temporary file while the report is checked. Returns false if that was thrown away.

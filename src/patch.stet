@@ -107,7 +107,12 @@ fn go_through(
   reader.next_line()
   (new_checksum_at, wrong_result) = (reader.line_at, reader.refusal(:wrong_result))
 
-  var files = Files { window: Window.new(old_file, tuning.chunk_bytes), made }
+  var files = Files {
+    are_known: proof_only(are_known),
+    window: Window.new(old_file, tuning.chunk_bytes),
+    made,
+  }
+
   files.apply_hunks(edit reader)
   proof format.read_checksums(text, before, files.made.bytes)
   proof if are_known {
@@ -274,7 +279,8 @@ fn Reader.next_marked_line(edit self) -> Marked {
   Marked { ..line, end: line.end - 1, has_lf: false }
 }
 
-// Reads a hunk's header, and gives up as soon as the line is too long for one.
+// Reads a hunk's header. It drops the zeros that make no difference, and gives up as soon as
+// there's too much else, so it never holds a long line.
 fn Reader.next_header(edit self) -> (Range, Range) {
   spec text = (old self).rest()
   spec line = text[..end_from(text, 0)]
@@ -286,12 +292,27 @@ fn Reader.next_header(edit self) -> (Range, Range) {
   }
 
   @next_line()
-  var header = List<u8>(), others: Size = 0
+  var header = List<u8>(), signs: Size = 0
+  proof format.header_has_few_signs(line)
   for at in @line_at..@at {
+    invariant @is_of_same(old self) and signs <= format.max_header_signs
+    invariant if @is_known() {
+      signs == format.signs_in(line[..at - @line_at])
+        and format.header_of(header + line[at - @line_at..]) == format.header_of(line)
+    }
+
     byte = @window.read(at, at + 1)[0]
-    if byte != '0' or not header.ends_with(format.many_zeros) { header.push(byte) }
-    others += Int(byte != '0')
-    if others > format.max_header_signs { fail @refusal(:bad_header) }
+    spec rest = line.last_items(@at - at - 1)
+    prove if @is_known() { line[at - @line_at..] == [byte] + rest }
+    if byte != '0' or not header.ends_with(format.many_zeros) {
+      header.push(byte)
+    } else {
+      proof format.padding_keeps_header(header + rest, header.size)
+      prove format.padded(header + rest, header.size) == header + ([byte] + rest)
+    }
+
+    signs += Int(byte != '0')
+    if signs > format.max_header_signs { fail @refusal(:bad_header) }
   }
 
   parse_hunk_header(header) else fail @refusal(:bad_header)
@@ -325,8 +346,9 @@ pub spec fn start_of_hunk(before: Range, after: Range) -> Progress {
 }
 
 // How far the old file has been used and what's been made of the new one, with the lines done in
-// each.
+// each. Nothing is claimed of their contents unless both inputs are held, and so `are_known`.
 type Files {
+  are_known: ProofOnly<Bool>,
   window: Window,
   made: Made,
   old_at: Size = 0,
@@ -334,17 +356,16 @@ type Files {
   new_lines: Size = 0,
 }
   claim @old_at <= @window.source.size()
-  claim if @window.source.is_held() { @old_at == start_of(@window.source.bytes(), @old_lines) }
+  claim if @are_known {
+    @window.source.is_held() and @old_at == start_of(@window.source.bytes(), @old_lines)
+  }
 
 spec fn Files.before(self) -> [u8] { @window.source.bytes() }
 
-// Nothing is claimed of what the inputs contain unless they're held.
-spec fn Files.are_known(self, reader: Reader) -> Bool {
-  @window.source.is_held() and reader.is_known()
-}
-
 spec fn Files.are_of_same(self, other: Files) -> Bool {
-  identical(@window.source, other.window.source) and @made.is_kept() == other.made.is_kept()
+  @are_known == other.are_known
+    and identical(@window.source, other.window.source)
+    and @made.is_kept() == other.made.is_kept()
 }
 
 spec fn Files.between_hunks(self) -> Progress {
@@ -370,17 +391,18 @@ fn Files.apply_hunks(edit self, edit reader: Reader) {
     none
   }
 
+  proved require if @are_known { reader.is_known() }
   proved require @made.bytes.is_empty() and @between_hunks() == Progress {}
   claim never panics
   claim @are_of_same(old self) and reader.is_of_same(old reader)
-  claim if @are_known(reader) {
+  claim if @are_known {
     whole == if succeeds { some(@made.bytes) } else { none }
   }
 
   if not reader.is_at_end() { reader.skip_names() }
   while not reader.is_at_end() {
     invariant @are_of_same(old self) and reader.is_of_same(old reader)
-    invariant if @are_known(reader) { @outcome(reader.rest(), @between_hunks()) == whole }
+    invariant if @are_known { @outcome(reader.rest(), @between_hunks()) == whole }
 
     @apply_hunk(edit reader)
   }
@@ -392,10 +414,11 @@ fn Files.apply_hunks(edit self, edit reader: Reader) {
 fn Files.apply_hunk(edit self, edit reader: Reader) {
   from constants
   spec whole = (old self).outcome((old reader).rest(), (old self).between_hunks())
+  proved require if @are_known { reader.is_known() }
   proved require not reader.is_at_end()
   claim never panics
   claim @are_of_same(old self) and reader.is_of_same(old reader)
-  claim if @are_known(reader) {
+  claim if @are_known {
     whole == if succeeds { @outcome(reader.rest(), @between_hunks()) } else { none }
   }
 
@@ -418,7 +441,7 @@ fn Files.apply_hunk(edit self, edit reader: Reader) {
   while @old_lines < old_end or @new_lines < new_end {
     invariant @are_of_same(old self) and reader.is_of_same(old reader)
     invariant @old_lines <= old_end and @new_lines <= new_end
-    invariant if @are_known(reader) { @outcome(reader.rest(), @in_hunk(old_end, new_end)) == whole }
+    invariant if @are_known { @outcome(reader.rest(), @in_hunk(old_end, new_end)) == whole }
 
     @apply_line(edit reader, old_end, new_end)
   }
@@ -428,13 +451,14 @@ fn Files.apply_hunk(edit self, edit reader: Reader) {
 fn Files.apply_line(edit self, edit reader: Reader, old_end: Size, new_end: Size) {
   from constants
   spec whole = (old self).outcome((old reader).rest(), (old self).in_hunk(old_end, new_end))
+  proved require if @are_known { reader.is_known() }
   proved require @old_lines <= old_end
     and @new_lines <= new_end
     and @in_hunk(old_end, new_end).is_in_hunk()
   claim never panics
   claim @are_of_same(old self) and reader.is_of_same(old reader)
   claim @old_lines <= old_end and @new_lines <= new_end
-  claim if @are_known(reader) {
+  claim if @are_known {
     whole == if succeeds { @outcome(reader.rest(), @in_hunk(old_end, new_end)) } else { none }
   }
 
@@ -456,18 +480,19 @@ fn Files.apply_line(edit self, edit reader: Reader, old_end: Size, new_end: Size
 // Moves past the old file's next line, or returns false if that isn't this line of the report.
 fn Files.pass_old_line(edit self, edit text: Window, line: Marked) -> Bool {
   from constants
-  spec are_known = (old self).window.source.is_held() and (old text).source.is_held()
   spec wanted = (old text).source.bytes().slice(line.at, line.end) else []
   proved require line.at <= line.end <= text.source.size() and @old_lines < 1 << 56
-  proved require if are_known {
-    line.has_lf == wanted.ends_with("\n") and (wanted.is_empty() or lines.is_line(wanted))
+  proved require if @are_known {
+    text.source.is_held()
+      and line.has_lf == wanted.ends_with("\n")
+      and (wanted.is_empty() or lines.is_line(wanted))
   }
 
   claim never panics
-  claim identical(@window.source, old @window.source) and identical(text.source, old text.source)
+  claim @are_of_same(old self) and identical(text.source, old text.source)
   claim identical(@made, old @made) and @new_lines == old @new_lines
   claim @old_lines == old @old_lines + Int(succeeds and result)
-  claim if are_known {
+  claim if @are_known {
     succeeds and result == (wanted == lines.line_of(@before(), old @old_lines))
   }
 
@@ -475,7 +500,7 @@ fn Files.pass_old_line(edit self, edit text: Window, line: Marked) -> Bool {
   (size, left) = (line.end - line.at, @window.source.size() - @old_at)
   if size > left or (size < left and not line.has_lf) { return false }
   if not streaming.agree(edit text, line.at, edit @window, @old_at, size) { return false }
-  proof if are_known { lines.line_is(@before(), @old_lines, wanted) }
+  proof if @are_known { lines.line_is(@before(), @old_lines, wanted) }
   (@old_at, @old_lines) = (@old_at + size, @old_lines + 1)
   true
 }
