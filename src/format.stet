@@ -26,6 +26,7 @@ pub spec fn hunks_in(body: [u8]) -> [u8]? {
 
 pub spec fn after_names(text: [u8]) -> [u8]? {
   decreases text.size
+  claim if result is some(rest) { rest.size <= text.size }
 
   rest = try after_line(text)
   if text.starts_with(moved_prefix) { return after_names(rest) }

@@ -34,6 +34,12 @@ pub fn check(old_file: Source, report_file: Source, tuning: Tuning) {
     format.rebuilt(old_file.bytes(), report_file.bytes()) is none
   }
 
+  // And it passes no other, unless the two have as many bytes as any file can.
+  claim if succeeds and old_file.is_held() and report_file.is_held() {
+    format.rebuilt(old_file.bytes(), report_file.bytes()) is not none
+      or old_file.size() + report_file.size() >= 1 << 56
+  }
+
   proof format.read_checksum(checksum.old_prefix, old_file.bytes(), report_file.bytes())
   check_start(report_file)
 
@@ -41,7 +47,7 @@ pub fn check(old_file: Source, report_file: Source, tuning: Tuning) {
   var old_lines = Scanned.new(old_file)
   old_lines.read_more(old_file.size(), tuning)
   old_checksum = old_lines.checksum_line(checksum.old_prefix)
-  _ = go_through(old_file, old_checksum, report_file, Made.summed(), tuning)
+  _ = go_through(old_file, old_checksum, report_file, tuning, keeps: false)
 }
 
 // Returns the new file.
@@ -62,8 +68,7 @@ pub fn apply(take old_bytes: List<u8>, take report_bytes: List<u8>) -> List<u8> 
   old_checksum = checksum.line(checksum.old_prefix, old_bytes)
   (old_file, report_file) = (Source.held(old_bytes), Source.held(report_bytes))
   check_start(report_file)
-  made = go_through(old_file, old_checksum, report_file, Made {}, Tuning {})
-  take made.kept
+  go_through(old_file, old_checksum, report_file, Tuning {}, keeps: true)
 }
 
 fn check_start(report_file: Source) {
@@ -77,27 +82,24 @@ fn check_start(report_file: Source) {
   }
 }
 
-// Adds the whole new file to `made`, and returns that.
+// Returns the new file if it `keeps` it, and otherwise nothing.
 fn go_through(
   old_file: Source,
   old_checksum: [u8],
   report_file: Source,
-  take made: Made,
   tuning: Tuning,
-) -> Made {
+  keeps: Bool,
+) -> List<u8> {
   spec before = old_file.bytes()
   spec text = report_file.bytes()
-  spec are_known = old_file.is_held() and report_file.is_held()
-  proved require made.bytes.is_empty()
-  proved require if are_known {
-    old_checksum == checksum.line_for(checksum.old_prefix, before)
-  }
-
+  spec are_known = old_file.is_held()
+    and report_file.is_held()
+    and old_checksum == checksum.line_for(checksum.old_prefix, before)
   claim never panics
-  claim if succeeds { result.is_kept() == made.is_kept() }
   claim if are_known and fails { format.rebuilt(before, text) is none }
-  claim if are_known and succeeds and made.is_kept() {
-    format.rebuilt(before, text) == some(result.bytes)
+  claim if are_known and succeeds and keeps { format.rebuilt(before, text) == some(result) }
+  claim if are_known and succeeds and before.size + text.size < 1 << 56 {
+    format.rebuilt(before, text) is not none
   }
 
   proof format.read_checksum(checksum.old_prefix, before, text)
@@ -108,12 +110,14 @@ fn go_through(
   (new_checksum_at, wrong_result) = (reader.line_at, reader.refusal(:wrong_result))
 
   var files = Files {
-    are_known: proof_only(are_known),
+    are_known: proof_only(old_file.is_held() and report_file.is_held()),
     window: Window.new(old_file, tuning.chunk_bytes),
-    made,
+    made: if keeps { Made {} } else { Made { sums: Sums.of_whole_file() } },
   }
 
+  spec body = reader.rest()
   files.apply_hunks(edit reader)
+  proof format.makes_little(before, format.hunks_in(body) else [], Progress {})
   proof format.read_checksums(text, before, files.made.bytes)
   proof if are_known {
     format.read_checksum(checksum.new_prefix, files.made.bytes, text[new_checksum_at..])
@@ -124,14 +128,16 @@ fn go_through(
     fail wrong_result
   }
 
-  take files.made
+  take files.made.kept
 }
 
 // What's been made of the new file. It's only `kept` if there are no `sums`.
 type Made { bytes: ProofOnly<List<u8>> = proof_only([]), sums: Sums? = none, kept: List<u8> = [] }
-  claim if @sums is some(sums) { sums.has_seen(@bytes) } else { @kept == @bytes }
-
-fn Made.summed() -> Made { Made { sums: Sums.of_whole_file() } }
+  claim if @sums is some(sums) {
+    sums.has_seen(@bytes) and sums.at <= @bytes.size and sums.end == 1 << 56
+  } else {
+    @kept == @bytes
+  }
 
 spec fn Made.is_kept(self) -> Bool { @sums is none }
 
@@ -167,7 +173,7 @@ fn Made.checksum_line(self) -> Text? {
   claim if result is some(line) {
     line == checksum.line_for(checksum.new_prefix, @bytes)
   } else {
-    not @is_kept()
+    not @is_kept() and @bytes.size >= 1 << 56
   }
 
   sums = @sums else return checksum.line(checksum.new_prefix, @kept)

@@ -29,6 +29,26 @@ pub proof fn read_end(before: [u8], now: Progress) {
     == if now.is_in_hunk() { none } else { some(before[start_of(before, now.old_line)..]) }
 }
 
+// Each byte that's made uses up one of the old file or the report.
+pub proof fn makes_little(before: [u8], hunks: [u8], now: Progress) {
+  decreases hunks.size
+  claim if made_by(before, hunks, now) is some(made) {
+    made.size <= before.size - start_of(before, now.old_line) + hunks.size
+  }
+
+  if hunks.is_empty() { return }
+  if now.is_in_hunk() {
+    read_line(before, hunks, now)
+    if first_marked_line(hunks) is some((_, size)) {
+      makes_little(before, hunks[size..], now.after(hunks[0]))
+    }
+  } else {
+    read_header(before, hunks, now)
+    size = end_from(hunks, 0)
+    if header_of(hunks[..size]) is some(next) { makes_little(before, hunks[size..], next) }
+  }
+}
+
 // A checksum's line has just one LF, at its end.
 pub proof fn read_checksum(prefix: [u8], bytes: [u8], text: [u8]) {
   spec line = checksum.line_for(prefix, bytes)
