@@ -1,13 +1,12 @@
 #!/usr/bin/env python3
 # Gives apply the wrong giant files. It has to say so without holding them in memory.
 import os
-import subprocess
 
-PROGRAM = os.environ["PROGRAM"]
+from measuring import MB, run
+
 MEGABYTES = 256
 
 
-# A child's peak memory starts at its parent's, so this process has to stay small.
 def write_rows(name, last):
     with open(name, "wb") as file:
         for i in range(MEGABYTES):
@@ -16,21 +15,15 @@ def write_rows(name, last):
 
 
 def expect_refusal(arguments, message):
-    with open("printed", "wb") as printed, open("errors", "wb") as errors:
-        command = [PROGRAM, "apply", "--threads", "2"] + arguments
-        # A Popen that's dropped reaps a child that has ended, so it has to outlive the wait.
-        process = subprocess.Popen(command, stdout=printed, stderr=errors)
-        _, status, usage = os.wait4(process.pid, 0)
-    with open("errors") as errors:
-        assert errors.read() == f"giantdiff: {arguments[1]}:1: {message}\n", arguments
-    assert os.waitstatus_to_exitcode(status) == 2 and os.path.getsize("printed") == 0, arguments
-    assert usage.ru_maxrss < MEGABYTES * 1024 // 2, (arguments, f"{usage.ru_maxrss} KB")
+    ended = run(["apply"] + arguments)
+    assert ended.errors == f"giantdiff: {arguments[1]}:1: {message}\n", arguments
+    assert ended.code == 2 and os.path.getsize("printed") == 0, arguments
+    assert ended.peak_bytes < MEGABYTES * MB // 2, (arguments, ended)
 
 
 write_rows("old", b"a\n")
 write_rows("new", b"bb\n")
-with open("report", "wb") as file:
-    assert subprocess.run([PROGRAM, "diff", "old", "new"], stdout=file).returncode == 1
+assert run(["diff", "old", "new"], "report").code == 1
 
 write_rows("same_size", b"c\n")
 for options in [[], ["--out", "saved"]]:
