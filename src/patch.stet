@@ -40,7 +40,6 @@ pub fn check(old_file: Source, report_file: Source, tuning: Tuning) {
       or old_file.size() + report_file.size() >= 1 << 56
   }
 
-  proof format.read_checksum(checksum.old_prefix, old_file.bytes(), report_file.bytes())
   check_start(report_file)
 
   // No file has more batches than bytes, so this scans all of it.
@@ -64,7 +63,6 @@ pub fn apply(take old_bytes: List<u8>, take report_bytes: List<u8>) -> List<u8> 
     report_bytes.starts_with(old_line) and report_bytes[old_line.size..].starts_with(new_line)
   }
 
-  proof format.read_checksum(checksum.old_prefix, old_bytes, report_bytes)
   old_checksum = checksum.line(checksum.old_prefix, old_bytes)
   (old_file, report_file) = (Source.held(old_bytes), Source.held(report_bytes))
   check_start(report_file)
@@ -118,11 +116,9 @@ fn go_through(
   spec body = reader.rest()
   files.apply_hunks(edit reader)
   proof format.makes_little(before, format.hunks_in(body) else [], Progress {})
-  proof format.read_checksums(text, before, files.made.bytes)
-  proof if are_known {
-    format.read_checksum(checksum.new_prefix, files.made.bytes, text[new_checksum_at..])
-  }
 
+  // A checksum's line has just one LF, so a line that starts with it is that line.
+  proof format.read_checksums(text, before, files.made.bytes)
   if files.made.checksum_line() is some(line)
       and not streaming.has_at(edit reader.window, new_checksum_at, line) {
     fail wrong_result
@@ -158,10 +154,6 @@ fn Made.add_stretch(edit self, edit window: Window, at: Size, end: Size) {
 
   var next = at
   while next < end {
-    invariant identical(window.source, input) and @is_kept() == (old self).is_kept()
-    invariant at <= next <= end
-    invariant if input.is_held() { @bytes == old @bytes + input.bytes()[at..next] }
-
     text = streaming.start_of_stretch(edit window, next, end)
     @add(text)
     next += text.size
@@ -178,9 +170,7 @@ fn Made.checksum_line(self) -> Text? {
 
   sums = @sums else return checksum.line(checksum.new_prefix, @kept)
   if sums.at == sums.end { return none }
-  pieces = sums.finish()
-  proof checksum.sums_give_line(checksum.new_prefix, pieces, @bytes)
-  checksum.line_of_sums(checksum.new_prefix, sums.at, pieces)
+  checksum.line_of_sums(checksum.new_prefix, sums.at, sums.finish())
 }
 
 // `line_at` is where the latest line starts, and `at` is where the next one does. `lines` counts
@@ -301,7 +291,6 @@ fn Reader.next_header(edit self) -> (Range, Range) {
   var header = List<u8>(), signs: Size = 0
   proof format.header_has_few_signs(line)
   for at in @line_at..@at {
-    invariant @is_of_same(old self) and signs <= format.max_header_signs
     invariant if @is_known() {
       signs == format.signs_in(line[..at - @line_at])
         and format.header_of(header + line[at - @line_at..]) == format.header_of(line)
@@ -309,12 +298,10 @@ fn Reader.next_header(edit self) -> (Range, Range) {
 
     byte = @window.read(at, at + 1)[0]
     spec rest = line.last_items(@at - at - 1)
-    prove if @is_known() { line[at - @line_at..] == [byte] + rest }
     if byte != '0' or not header.ends_with(format.many_zeros) {
       header.push(byte)
     } else {
       proof format.padding_keeps_header(header + rest, header.size)
-      prove format.padded(header + rest, header.size) == header + ([byte] + rest)
     }
 
     signs += Int(byte != '0')
@@ -407,13 +394,11 @@ fn Files.apply_hunks(edit self, edit reader: Reader) {
 
   if not reader.is_at_end() { reader.skip_names() }
   while not reader.is_at_end() {
-    invariant @are_of_same(old self) and reader.is_of_same(old reader)
     invariant if @are_known { @outcome(reader.rest(), @between_hunks()) == whole }
 
     @apply_hunk(edit reader)
   }
 
-  proof format.read_end(@before(), @between_hunks())
   @made.add_stretch(edit @window, @old_at, @window.source.size())
 }
 
@@ -445,8 +430,6 @@ fn Files.apply_hunk(edit self, edit reader: Reader) {
 
   (old_end, new_end) = (old_range.at + old_range.size, new_range.at + new_range.size)
   while @old_lines < old_end or @new_lines < new_end {
-    invariant @are_of_same(old self) and reader.is_of_same(old reader)
-    invariant @old_lines <= old_end and @new_lines <= new_end
     invariant if @are_known { @outcome(reader.rest(), @in_hunk(old_end, new_end)) == whole }
 
     @apply_line(edit reader, old_end, new_end)
@@ -506,7 +489,6 @@ fn Files.pass_old_line(edit self, edit text: Window, line: Marked) -> Bool {
   (size, left) = (line.end - line.at, @window.source.size() - @old_at)
   if size > left or (size < left and not line.has_lf) { return false }
   if not streaming.agree(edit text, line.at, edit @window, @old_at, size) { return false }
-  proof if @are_known { lines.line_is(@before(), @old_lines, wanted) }
   (@old_at, @old_lines) = (@old_at + size, @old_lines + 1)
   true
 }

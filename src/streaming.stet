@@ -43,10 +43,7 @@ pub inline fn after_line(edit window: Window, at: Size) -> Size? {
     }
 
     text = start_of_stretch(edit window, next, window.source.size())
-    if text.find('\n') is some(found) {
-      proof if input.is_held() { lines.end_is(input.bytes()[at..], 0, next + found + 1 - at) }
-      return next + found + 1
-    }
+    if text.find('\n') is some(found) { return next + found + 1 }
 
     next += text.size
   }
@@ -102,11 +99,6 @@ pub fn agree(edit a: Window, a_at: Size, edit b: Window, b_at: Size, size: Size)
 
   var done: Size = 0
   while done < size {
-    invariant identical(a.source, first) and identical(b.source, second) and done <= size
-    invariant if first.is_held() and second.is_held() {
-      first.bytes()[a_at..a_at + done] == second.bytes()[b_at..b_at + done]
-    }
-
     text = start_of_stretch(edit a, a_at + done, a_at + size)
     if not has_at(edit b, b_at + done, text) { return false }
     done += text.size

@@ -38,12 +38,10 @@ pub proof fn makes_little(before: [u8], hunks: [u8], now: Progress) {
 
   if hunks.is_empty() { return }
   if now.is_in_hunk() {
-    read_line(before, hunks, now)
     if first_marked_line(hunks) is some((_, size)) {
       makes_little(before, hunks[size..], now.after(hunks[0]))
     }
   } else {
-    read_header(before, hunks, now)
     size = end_from(hunks, 0)
     if header_of(hunks[..size]) is some(next) { makes_little(before, hunks[size..], next) }
   }

@@ -10,6 +10,7 @@ spec fn ten_to(power: Int) -> Int {
   if power <= 0 { 1 } else { 10 * ten_to(power - 1) }
 }
 
+// Both of format.stet's constants come from this: a number has at most 19 digits that count.
 proof fn ten_to_19_is_too_large() {
   claim ten_to(19) > 0x7fff_ffff_ffff_ffff by { unfold ten_to(19) 20 }
 }
@@ -20,7 +21,6 @@ proof fn signs_raise_value(digits: [u8], count: Int) {
   claim value_of_digits(digits, 10) >= ten_to(count)
 
   earlier = digits[..digits.size - 1]
-  prove signs_in(digits) == signs_in(earlier) + Int(digits[digits.size - 1] != '0')
   if signs_in(earlier) > 0 { signs_raise_value(earlier, max(count - 1, 0)) }
 }
 
@@ -36,10 +36,7 @@ proof fn range_has_few_signs(text: [u8]) {
 
   (first, size) = text.cut(',')
   number_has_few_signs(first)
-  if size is some(digits) {
-    number_has_few_signs(digits)
-    prove text == first + [','] + digits
-  }
+  if size is some(digits) { number_has_few_signs(digits) }
 }
 
 pub proof fn header_has_few_signs(line: [u8]) {
@@ -50,7 +47,6 @@ pub proof fn header_has_few_signs(line: [u8]) {
     new_range = (rest else [])[1..]
     range_has_few_signs(old_range)
     range_has_few_signs(new_range)
-    prove line == "@@ -" + old_range + " +" + new_range + " @@\n"
   }
 }
 
@@ -64,6 +60,7 @@ pub spec fn has_zeros_before(text: [u8], at: Int) -> Bool {
   many_zeros.size <= at <= text.size and every k in at - many_zeros.size..at { text[k] == '0' }
 }
 
+// A run of zeros either leads a number, or makes it large.
 proof fn zeros_raise_value(digits: [u8], count: Int) {
   require 0 <= count <= digits.size,
     every k in digits.size - count..digits.size { digits[k] == '0' }
@@ -83,10 +80,8 @@ proof fn padding_keeps_value(digits: [u8], at: Int) {
 
   if at == digits.size {
     zeros_raise_value(digits, 19)
-    prove padded(digits, at)[..digits.size] == digits
   } else {
     padding_keeps_value(digits[..digits.size - 1], at)
-    prove padded(digits, at)[..digits.size] == padded(digits[..digits.size - 1], at)
   }
 }
 
@@ -144,7 +139,6 @@ pub proof fn padding_keeps_header(line: [u8], at: Int) {
       padding_keeps_range(old_range, at - 4)
     } else if rest is some(second) and second.starts_with("+") {
       place = at - old_range.size - 6
-      prove padded(second, place + 1)[1..] == padded(second[1..], place)
       padding_keeps_range(second[1..], place)
     }
   }
