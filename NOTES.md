@@ -1,21 +1,7 @@
 # Notes
 
 ## Open questions about the spec
-- **A lone unique line can mislead.** The spec keeps the longest in-order set of unique lines as
-  anchors, whatever lies between them. If a file is nearly all repeated lines, and its only unique
-  line moves from the top to the bottom, that line is the anchor and all the rest is reported as
-  changed (and as moved). The report is still right, but long. We follow the spec.
-- **Should files that are the same print nothing?** They print their two checksum lines, unlike in
-  other diffs. Otherwise the empty output of a run that was killed would apply as "no changes".
-- **How much memory may it take?** The spec gives no limit. diff takes several times the files' size
-  if their rows repeat far apart, even when they're the same, and apply holds the old file to say
-  where a report is damaged. Both can run out on files that are otherwise easy. The first could use
-  less by reading more slowly, and the second by not giving a line number. README.md has figures.
-- **Should diff stop for a file that's appended to while it runs?** It goes on, so that a growing log
-  can be compared. The price is that it can miss a rewrite that's undone before diff checks what it
-  read, if the file has also grown or its time was put back. The report may then be wrong, and apply
-  refuses it. Stopping at any change would close that. Either way, diff can't see a write that the
-  system doesn't record in the file's times, such as one through a memory map.
+None.
 
 ## Rules that must always hold
 1. Applying the report to the old file gives me the new file, byte for byte.
@@ -25,12 +11,20 @@
 5. A block that's pointed out as moved was removed at one place and added, unchanged, at the other.
 6. A damaged report, or the wrong old file, never gives me a wrong new file. If it's refused, nothing
    is written.
+7. Neither repeated rows nor a damaged report makes a command hold a giant file in memory. Refusing a
+   report takes about the memory that applying the undamaged one does.
 
 ## Other rules
 - A line ends at an LF. A CR, or a missing last LF, is a difference. Any bytes are compared as
   lines, and are printed as they are, so there's no special case for binary files.
 - A report needn't be the shortest possible. Anchors come first, and only a gap of up to 256 lines
   is sure to get the fewest changes.
+- A lone unique line is an anchor, even where that makes the report long. If it moves from the top
+  to the bottom of a file of repeated lines, all the rest is reported as changed, and as moved.
+- Files that are the same print their two checksum lines. So the empty output of a run that was
+  killed never applies as "no changes".
+- Memory may grow with the number of lines and with the longest line, and standard input and pipes
+  may be held whole. If it runs out, the exit code is 102.
 - A moved block has at least three lines, and no line is in two blocks. A block that was edited as
   it moved is listed as its unchanged parts. Its lines are also in the hunks, as removed and added.
 - Line numbers count from 1, and a moved block's range includes both ends.
@@ -42,6 +36,10 @@
   may exit with 2 after some of its output, which is right as far as it goes. What's appended to it
   meanwhile is ignored, as is a new name or mode. diff takes any other write as a rewrite, even
   `touch` or one that leaves the same bytes.
+- diff goes on when an input is appended to. So it may miss a rewrite that's undone before it checks
+  what it read, if the file has also grown or its time was put back. It also can't see a write that
+  leaves the file's times alone, such as one through a memory map. The report may then be wrong, and
+  apply refuses it.
 - One pipe can't be both inputs, under any names.
 - `--out` can't be the report that's being applied.
 - A file name with a space, a quote, a backslash or a control character is quoted as in C.

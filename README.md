@@ -52,15 +52,16 @@ read it in batches, and go back for the lines that they need.
 | source.stet, scanning.stet | Read a file on all cores, for its checksum and a small index of its lines |
 | hashed.stet | Hashes lines in parallel, and sorts the hashes into shards |
 | following.stet | Compares the new file with the old one as it's read, so that only the lines that differ need a hash |
-| pairing.stet, labels.stet, matching.stet | Find the lines that share a hash, and work out which occur once in each file |
+| pairing.stet, matching.stet | Find the lines that share a hash, and work out which occur once in each file |
+| suspects.stet | Compares repeated lines with their first copies, and holds only some of those at a time |
 | anchoring.stet, chain.stet | Keep the longest set of those that stays in order, as anchors |
-| gaps.stet, anchors.stet | Hand the gaps between anchors to threads, biggest first, and divide large ones again. Where no line is unique, they use unique windows of 32 lines |
+| gaps.stet, anchors.stet, labels.stet | Hand the gaps between anchors to threads, biggest first, and divide large ones again. Where no line is unique, they use unique windows of 32 lines |
 | myers.stet | Finds the fewest changes in a small gap, and few in one that can't be divided |
 | moves.stet | Matches removed blocks with added ones |
 | verify.stet | Compares any unchanged or moved lines whose bytes haven't been compared yet |
 | report.stet | Writes the report, on all cores |
 | cuts.stet, parts.stet, rebuild.stet | Apply a report in parts, on all cores |
-| patch.stet | Applies a report in memory. It only runs if that failed for the right old file, and says what's wrong |
+| patch.stet, streaming.stet | Go through a report from start to end, to say what's wrong with it. They hold no file, and no long line |
 | lines.stet, sides.stet, format.stet, sent.stet | Say what a line, equal lines, a report and the output are, for the claims. Their lemmas are in proofs/ |
 
 These times are for files of twenty million lines, on four cores, with the files already in the page
@@ -74,11 +75,28 @@ cache and the output going to a file. `slow/exports.py` makes the files and meas
 | The rows shuffled | 1.6 s, 400 MB | 1.2 s, 39 MB | 1.2 s, 72 MB |
 | JSON of 270 MB, with one line in a hundred edited, and such blocks | 0.26 s, 170 MB | 0.13 s, 22 MB | 0.14 s, 46 MB |
 
-Some files cost more. Lines that repeat far apart are held to be compared, so five million rows drawn
-from 100,000 take diff 1.1 s and 1.4 GB. A stretch with no unique lines takes 25 to 110 bytes a line,
-however short they are. A line is always held whole, on one core, and so may be a stretch of lines
-that are far longer than the file's average. And to say where a report is damaged, apply holds the
-old file, the report and the result.
+## Limits
+
+Memory grows with the number of lines and with the longest line. Rows that repeat cost diff more for
+each line, but their length hardly matters. These files have twenty million rows too:
+
+| The files | Each one's size | diff | With rows five times as long |
+|-|-|-|-|
+| Rows drawn from 100,000, with a hundred edits | 1.2 GB | 2.1 s, 790 MB | 4.6 s, 780 MB |
+| The first of those, and itself | 1.2 GB | 2.0 s, 780 MB | 7.6 s, 780 MB |
+| Ten million rows twice over, and itself | 1.4 GB | 1.1 s, 430 MB | 3.9 s, 480 MB |
+
+- **diff** takes 6 to 10 bytes for each line of both files if they're unique, and about 20 if they
+  repeat at random. A stretch with no unique lines takes about 30 if it has hundreds of edits, and up
+  to 110 if most of it differs. That's however short the lines are, so it can be more than the files.
+- If many different rows repeat in no order, diff reads them in many rounds. That's slow for files
+  that don't fit in the page cache.
+- **apply** takes about as much memory to refuse a damaged report as to apply the undamaged one, and
+  up to three times as long. A sound report gets that slower check too, if it has a line of megabytes,
+  or hunks among lines that are far longer than the file's average.
+- **What's held whole** is standard input or a pipe, and a line, on each core that reads one. diff may
+  also hold a stretch of lines that are far longer than the file's average. And apply holds all three
+  files for a report that's sound but hand-made, such as one that adds an empty line with no LF.
 
 ## What's proved, and what isn't
 
@@ -106,14 +124,17 @@ only tested.
 - What it prints or saves is what the report means, and the report has the checksums of that and of
   the old file. The checksum is made from XXH64, so it catches accidents and not forgery.
 - Applying in memory accepts every report that means something, so it turns any report from diff into
-  the new file. The check for mixed-up files, which comes before it, turns no such report down. That
-  applying in parts accepts those too is only tested, but if it succeeds, it gives the same file.
+  the new file. That applying in parts accepts those too is only tested, but if it succeeds, it gives
+  the same file.
+- The check for damage passes every report that means something, and no other, for files of under
+  2^56 bytes in all. Which message and line number a refusal gives is only tested.
 
 These hold whatever the inputs are, even if they change while they're read:
 - What it saves has the checksum that it read from the report. So does what it checks before it
   prints, and each part that it prints has the XXH64 of the part that was checked.
 - It prints nothing and replaces no file until the report has been accepted, so a refused report
   leaves no output.
+- It only falls back on applying in memory once the check for damage has passed.
 - No report or old file makes it panic, though it can run out of memory. That's proved of all the
   reading, applying and hashing, and of printing. It leaves out the few lines that join those up in
   `main.apply`, and for `--out` in `try_saving` and `rebuild.draft`, where the prover can't follow
@@ -134,10 +155,13 @@ moves listed, would meet all those about the report.
 - The anchors occur once in each file, even if every line has the same hash, and a small gap gets
   the fewest changes. Two lines that only share a hash don't change the report.
 - No three lines that moved together are left unlisted.
-- A report from diff is applied in parts, and one that's turned down there is tried in memory.
+- A report from diff is applied in parts, even after harmless damage. A refusal has the message and
+  the line number of a slow, plain version's.
 - An input that's rewritten at any of a command's file operations gives a right result or exit code
   2, and one that's appended to doesn't stop diff. For diff, that includes a rewrite that keeps the
   file's time, and one that's undone at any later read. NOTES.md says what it can still miss.
 - Two pipes are read in whatever order they're filled, on any number of threads.
-- apply refuses the wrong old file, or a file that isn't a report, without holding either.
+- All that's said here of memory. test/repeated.py bounds diff's for rows that repeat in several ways.
+  test/damaged.py bounds apply's for several kinds of damage at each kind of line, and test/refused.py
+  for the wrong old file, or a file that isn't a report.
 - `--out` leaves the old contents or the new ones, after a kill, a power cut or a failing disk.
