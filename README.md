@@ -88,12 +88,12 @@ each line, but their length hardly matters. These files have twenty million rows
 
 - **diff** takes 6 to 10 bytes for each line of both files if they're unique, and about 20 if they
   repeat at random. A stretch with no unique lines takes about 30 if it has hundreds of edits, and up
-  to 110 if most of it differs. That's however short the lines are, so it can be more than the files.
+  to 125 if most of it differs. That's however short the lines are, so it can be more than the files.
 - If many different rows repeat in no order, diff reads them in many rounds. That's slow for files
   that don't fit in the page cache.
 - **apply** takes about as much memory to refuse a damaged report as to apply the undamaged one, and
-  up to three times as long. A sound report gets that slower check too, if it has a line of megabytes,
-  or hunks among lines that are far longer than the file's average.
+  up to about three times as long. A sound report gets that slower check too, if it has a line of
+  megabytes, or hunks among lines that are far longer than the file's average.
 - **What's held whole** is standard input or a pipe, and a line, on each core that reads one. diff may
   also hold a stretch of lines that are far longer than the file's average. And apply holds all three
   files for a report that's sound but hand-made, such as one that adds an empty line with no LF.
