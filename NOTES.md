@@ -13,6 +13,10 @@ None.
    is written.
 7. Neither repeated rows nor a damaged report makes a command hold a giant file in memory. Refusing a
    report takes about the memory that applying the undamaged one does.
+8. rows counts every row exactly once, as removed, added, changed or the same. No difference in a
+   compared column goes unreported and none is invented, whatever the hashes are.
+9. Reordering a file's rows or columns never changes the counts that rows gives.
+10. The thread count never changes what rows prints, or its refusal.
 
 ## Other rules
 - A line ends at an LF. A CR, or a missing last LF, is a difference. Any bytes are compared as
@@ -45,3 +49,20 @@ None.
 - A file name with a space, a quote, a backslash or a control character is quoted as in C.
 - A checksum is the XXH64 of the XXH64s (8 bytes each, little-endian) of a file's pieces of 1 MiB.
 - A reader that closes the output pipe ends the program with 141.
+
+## Other rules of rows
+- Files of twenty million rows, shuffled or full of copies, take seconds. They take less memory than
+  one file's size at 75 bytes a row, and about the same with longer rows or an unclosed quote. Memory
+  may grow with the longest row.
+- What's said above of diff's inputs, when they're pipes or are rewritten, goes for rows too.
+- A CR that isn't followed by an LF is an ordinary byte, even at the end of the file. So after a
+  closing quote, it's refused as text.
+- Empty lines before the header are skipped too, and all skipped lines count toward line numbers. A
+  line of spaces isn't empty. In a file with one column, an empty value has to be written as `""`.
+- Names are compared as bytes, so case and spaces matter, and a name may be empty. Control characters
+  are the bytes 0 to 31 and 127. Bytes above those are printed as they are.
+- With no key and no compared column, any two rows agree, so only the number of rows can differ.
+- A name may be ignored twice. An ignored column is still read, and shown in removed and added rows.
+- If there's more than one reason to refuse, it gives the first of: the delimiter, the headers, the
+  names in `--key` and `--ignore`, a malformed row, and a repeated key. Within each, the old file
+  comes before the new one, and an earlier row before a later one.
