@@ -1,0 +1,78 @@
+// Matches two files' columns by name, and compares a pair of rows by them.
+import ./fields { Fields, shown }
+import ./refusals { Refusal }
+
+pub type Name = List<u8>
+
+// The names that were given with --key and --ignore.
+pub data Choices { keys: List<Name> = [], ignored: List<Name> = [] }
+
+// A column that's in both files, and its position in each.
+pub data Shared { name: Name, old_at: Size, new_at: Size }
+
+// Rows match if they agree in `keys`. Unless some were chosen, those are all that are compared.
+pub data Columns {
+  removed: List<Name>,
+  added: List<Name>,
+  compared: List<Shared>,
+  keys: List<Shared>,
+  has_chosen_keys: Bool,
+}
+
+// A file's name, and those of its columns, which are all different.
+pub data Header { file_name: Text, names: List<Name> }
+
+pub fn Columns.new(before: Header, after: Header, choices: Choices) -> Columns {
+  (old_places, new_places) = (places_of(before.names), places_of(after.names))
+  ignored = Set.of(choices.ignored)
+  var keys = List<Shared>()
+  for k, name in choices.keys {
+    if choices.keys[..k].has(name) { fail bad_key(name, "is given twice") }
+    if ignored.has(name) { fail bad_key(name, "is also ignored") }
+    old_at = old_places.get(name) else fail bad_key(name, "isn't a column of {before.file_name}")
+    new_at = new_places.get(name) else fail bad_key(name, "isn't a column of {after.file_name}")
+    keys.push(Shared { name, old_at, new_at })
+  }
+
+  for name in choices.ignored {
+    if not old_places.has(name) and not new_places.has(name) {
+      fail Refusal { message: "--ignore {shown(name)} isn't a column of either file" }
+    }
+  }
+
+  var compared = List<Shared>()
+  for new_at, name in after.names {
+    if not ignored.has(name) and old_places.get(name) is some(old_at) {
+      compared.push(Shared { name, old_at, new_at })
+    }
+  }
+
+  Columns {
+    removed: before.names.filter(name => not ignored.has(name) and not new_places.has(name)),
+    added: after.names.filter(name => not ignored.has(name) and not old_places.has(name)),
+    keys: if keys.is_empty() { compared } else { keys },
+    compared,
+    has_chosen_keys: not choices.keys.is_empty(),
+  }
+}
+
+fn places_of(names: [Name]) -> Map<Name, Size> {
+  var places = Map<Name, Size>()
+  for at, name in names { places[name] = at }
+  places
+}
+
+fn bad_key(name: Name, problem: Str) -> Refusal {
+  Refusal { message: "--key {shown(name)} {problem}" }
+}
+
+pub inline fn Shared.differs(self, old_row: Fields, new_row: Fields) -> Bool {
+  old_row.value(@old_at) != new_row.value(@new_at)
+}
+
+pub type Likeness = same | changed | unrelated
+
+pub fn Columns.likeness(self, old_row: Fields, new_row: Fields) -> Likeness {
+  if not @compared.any(column => column.differs(old_row, new_row)) { return :same }
+  if @keys.any(column => column.differs(old_row, new_row)) { :unrelated } else { :changed }
+}
