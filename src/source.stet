@@ -144,6 +144,12 @@ pub fn Source.check_unchanged(self, sums: [u64], at: Int, end: Int) {
   }
 }
 
+// The failure for a caller that has read the same bytes twice, and seen them differ.
+pub fn Source.has_changed(self) -> io.Error {
+  :on_disk(disk) = self else panic("bytes that are held can't change")
+  disk.file.error(:changed)
+}
+
 // One thread's view of a source. The buffer starts with the file's bytes from `at` up to `end`.
 pub type Window {
   pub readonly source: read Source,

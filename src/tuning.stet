@@ -8,6 +8,7 @@ pub data Tuning {
   min_presumed: Size = 4,                     // a shard with fewer pairs has them compared at once
   threads: Positive = 1,                      // how many gaps are solved at once
   seed: u64 = 1,                              // for the hashes of lines
+  key_hash_mask: u64 = u64.max_value(),       // the bits that are kept of the hash of a row's key
 }
 
 pub fn Tuning.presuming_nothing(self) -> Tuning { Tuning { ..self, min_presumed: 1 << 56 } }

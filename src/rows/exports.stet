@@ -1,0 +1,187 @@
+// Reads a CSV file's header, checks its rows, and keeps just enough to find any of them again.
+// Rows count from 0, and the header isn't one.
+import cores
+import io
+import ../hashing { LineHasher }
+import ../lists
+import ../source { Window }
+import ../tuning { Tuning }
+import ./columns { Header, Name }
+import ./fields { Delimiter, Fields, shown }
+import ./refusals { Refusal }
+import ./sections { Sections }
+
+// A file whose header has been read. The cuts are of what follows it, which starts at `line`.
+pub type Opened {
+  pub readonly header: Header,
+  sections: read Sections,
+  delimiter: Delimiter,
+  cuts: List<Size>,
+  line: Int,
+}
+
+pub fn open(file_name: Str, found: Sections, delimiter: Delimiter) -> Opened {
+  from found
+
+  var line = 1, row = Fields.new()
+  for k in 1..found.cuts.size {
+    text = found.file.source.read(found.cuts[k - 1], found.cuts[k])
+    var at: Size = 0
+    line += fields.skip_empty_lines(text, edit at)
+    if at == text.size { continue }
+    end = row.read(text, at, delimiter) catch _ { fail found.file.source.has_changed() }
+    header = Header { file_name, names: row.values() }
+    if repeated(header.names) is some(name) {
+      fail refusals.at_line(file_name, line, "the header repeats the name {shown(name)}")
+    }
+
+    cuts = [found.cuts[k - 1] + end] + found.cuts[k..]
+    return Opened { header, sections: found, delimiter, cuts, line: line + row.lines }
+  }
+
+  if found.problem is some(problem) { fail refusals.at_line(file_name, line, problem.message) }
+  fail Refusal { message: "{file_name} has no header" }
+}
+
+fn repeated(names: [Name]) -> Name? {
+  var seen = Set<Name>()
+  for name in names {
+    if not seen.add(name) { return name }
+  }
+
+  none
+}
+
+// `key_columns` has the positions of the values that rows are matched by. Section k has the rows in
+// `firsts[k]..firsts[k + 1]`, and starts at `first_lines[k]`.
+pub type Export {
+  file: read Opened,
+  key_columns: List<Size>,
+  hasher: LineHasher,
+  places: List<List<Place>> = [],
+  pub readonly firsts: List<Int> = [0],
+  first_lines: List<Int> = [],
+}
+
+// Where a row starts in its section. `mark` is a hash of its bytes, and any empty lines after it.
+// A row that's read again has to have the same one. The file's checksum would show that too, but
+// checking that after each few rows, if they're from all over the file, would take hours.
+type Place { at: u32, line: u32, mark: u32 }
+
+// Also returns the hash of each row's key.
+pub fn index(file: Opened, take key_columns: List<Size>, tuning: Tuning) -> (Export, List<u64>) {
+  from file
+
+  var export = Export { file, key_columns, hasher: LineHasher.new(tuning.seed | 1) }
+  sections = List.filled_by(file.cuts.size - 1, k => k)
+  found = cores.map(sections, k => export.read_section(k, tuning.key_hash_mask))
+  file.sections.file.check_unchanged()
+
+  hashes = lists.joined(found.map(section => section.hashes[..]), u64(0))
+  var line = file.line
+  for section in take found {
+    export.first_lines.push(line)
+    line += section.lines
+    if section.problem is some(problem) { fail refusals.at_line(export.name(), line, problem) }
+    export.firsts.push(export.count() + section.places.size)
+    export.places.push(take section.places)
+  }
+
+  if file.sections.problem is some(problem) {
+    fail refusals.at_line(export.name(), line, problem.message)
+  }
+
+  (export, hashes)
+}
+
+// A section's rows and how many lines they take up, as far as the first that has a problem.
+type Section {
+  places: List<Place> = [],
+  hashes: List<u64> = [],
+  lines: Int = 0,
+  problem: Text? = none,
+}
+
+simd fn Export.read_section(self, k: Int, hash_mask: u64) -> Section {
+  source = @file.sections.file.source
+  text = source.read(@file.cuts[k], @file.cuts[k + 1])
+  var section = Section {}, row = Fields.new(), key = List<u8>(), at: Size = 0
+  section.lines = fields.skip_empty_lines(text, edit at)
+  while at < text.size {
+    start = at
+    at = row.read(text, start, @file.delimiter) catch _ { fail source.has_changed() }
+    if row.count() != @file.header.names.size {
+      counted = row.count().with_noun("field", "fields")
+      section.problem = "the row has {counted}, but the header has {@file.header.names.size}"
+      break
+    }
+
+    empty_lines = fields.skip_empty_lines(text, edit at)
+    mark = u32.wrap(@hasher.of_line(text, start, at))
+    section.places.push(Place { at: u32(start), line: u32(section.lines), mark })
+    section.lines += row.lines + empty_lines
+    @make_key(row, edit key)
+    section.hashes.push(@hasher.of(key) & hash_mask)
+  }
+
+  section.places.shrink_to_fit()
+  section.hashes.shrink_to_fit()
+  section
+}
+
+// Two rows get the same bytes only if each of their key's values agrees.
+inline fn Export.make_key(self, row: Fields, edit key: List<u8>) {
+  key.clear()
+  for column in @key_columns {
+    key.put_le64(u64(row.value(column).size))
+    key.extend(row.value(column))
+  }
+}
+
+pub fn Export.name(self) -> Str { @file.header.file_name }
+
+pub fn Export.count(self) -> Int { @firsts[@firsts.size - 1] }
+
+// A row's line, and its bytes in the file.
+pub data Location { line: Int, at: Int, end: Int, mark: u32 }
+
+pub inline fn Export.locate(self, row: Int) -> Location {
+  k = @firsts.partition_point(first => first <= row) - 1
+  (start, place) = (@file.cuts[k], @places[k][row - @firsts[k]])
+  next = @places[k].get(row - @firsts[k] + 1)
+  Location {
+    line: @first_lines[k] + place.line,
+    at: start + place.at,
+    end: if next is some(after) { start + after.at } else { @file.cuts[k + 1] },
+    mark: place.mark,
+  }
+}
+
+// Has the values and the line of the row that it read last. It's quickest if the rows go up.
+pub type RowReader {
+  export: read Export,
+  window: Window,
+  pub readonly row: Fields = Fields.new(),
+  pub readonly line: Int = 0,
+}
+
+pub fn Export.reader(self) -> RowReader {
+  RowReader { export: self, window: Window.new(@file.sections.file.source) }
+}
+
+// Fails if the row is no longer the one that was indexed.
+pub simd fn RowReader.read(edit self, row: Int) fails io.Error {
+  source = @export.file.sections.file.source
+  Location { line, at, end, mark } = @export.locate(row)
+  text = @window.reaching(at, end)
+  if u32.wrap(@export.hasher.of_line(text, 0, end - at)) != mark { fail source.has_changed() }
+  _ = @row.read(text, 0, @export.file.delimiter) catch _ { fail source.has_changed() }
+  @line = line
+}
+
+pub fn RowReader.key_of(edit self, row: Int) -> List<u8> {
+  @read(row)
+  var key = List<u8>()
+  @export.make_key(@row, edit key)
+  key
+}
