@@ -1,0 +1,114 @@
+// Finds each new row's partner, which is the old row with the same key.
+//
+// Rows that share a hash are paired first with first, and each pair's bytes are then compared. If
+// all of a group's pairs have the same keys, that's how their keys would have paired them too. Any
+// other group is paired again, by its keys' bytes.
+import cores
+import ../tuning { Tuning }
+import ./columns { Columns, Likeness }
+import ./exports { Export, Opened }
+import ./groups { Group, Groups }
+import ./outcomes { Outcome }
+import ./refusals
+
+pub data Matched { before: Export, after: Export, columns: Columns, outcome: Outcome }
+
+pub fn find(old_file: Opened, new_file: Opened, take by: Columns, tuning: Tuning) -> Matched {
+  from old_file, new_file
+
+  (before, old_hashes) = exports.index(old_file, by.keys.map(key => key.old_at), tuning)
+  (after, new_hashes) = exports.index(new_file, by.keys.map(key => key.new_at), tuning)
+  max_rows = max(old_hashes.size, new_hashes.size)
+  (olds, news) = (Groups.new(old_hashes, max_rows), Groups.new(new_hashes, max_rows))
+  if by.has_chosen_keys {
+    refuse_repeated_key(before, olds)
+    refuse_repeated_key(after, news)
+  }
+
+  outcome = Files { before, after, columns: by }.pair(olds, news)
+  Matched { before, after, columns: by, outcome }
+}
+
+// Fails at the first row whose key an earlier one has. The groups come in no useful order, so even
+// if all of them repeat a key, few have to be read.
+fn refuse_repeated_key(export: Export, all: Groups) {
+  var reader = export.reader(), first = 0, second = export.count()
+  all.each(group => {
+    if group.size() == 1 or group.row(1) > second { return }
+    var seen = Map<List<u8>, Int>()
+    for k in 0..group.size() {
+      row = group.row(k)
+      if row > second { break }
+      earliest = seen.get_or_insert(reader.key_of(row), row)
+      if earliest != row { (first, second) = (earliest, row) }
+    }
+  })
+
+  if second == export.count() { return }
+  message = "the row has the same key as the one at line {export.locate(first).line}"
+  fail refusals.at_line(export.name(), export.locate(second).line, message)
+}
+
+const no_row = -1
+
+type Files { before: read Export, after: read Export, columns: read Columns }
+
+fn Files.pair(self, olds: Groups, news: Groups) -> Outcome {
+  var partners = List.filled(@after.count(), no_row)
+  groups.each_shared(olds, news, (old_group, new_group) => {
+    for k in 0..min(old_group.size(), new_group.size()) {
+      partners[new_group.row(k)] = old_group.row(k)
+    }
+  })
+
+  var likenesses = @compare_all(partners)
+  groups.each_shared(olds, news, (old_group, new_group) => {
+    pairs = min(old_group.size(), new_group.size())
+    if any k in 0..pairs { likenesses[new_group.row(k)] is :unrelated } {
+      @pair_by_bytes(old_group, new_group, edit partners, edit likenesses)
+    }
+  })
+
+  Outcome.new(@before.count(), partners, likenesses)
+}
+
+// Compares each new row with its partner, a section on each core.
+fn Files.compare_all(self, partners: [Int]) -> List<Likeness> {
+  sections = List.filled_by(@after.firsts.size - 1, k => (@after.firsts[k], @after.firsts[k + 1]))
+  cores
+    .map(sections, ((first, end)) => {
+      var old_reader = @before.reader(), new_reader = @after.reader()
+      var likenesses = List.filled(end - first, Likeness.unrelated)
+      for row in first..end {
+        if partners[row] == no_row { continue }
+        old_reader.read(partners[row])
+        new_reader.read(row)
+        likenesses[row - first] = @columns.likeness(old_reader.row, new_reader.row)
+      }
+
+      likenesses
+    })
+    .flatten()
+}
+
+fn Files.pair_by_bytes(
+  self,
+  olds: Group,
+  news: Group,
+  edit partners: [Int],
+  edit likenesses: [Likeness],
+) {
+  var old_reader = @before.reader(), new_reader = @after.reader()
+  var unpaired = Map<List<u8>, Deque<Int>>()
+  for row in olds.rows() {
+    unpaired.get_or_insert(old_reader.key_of(row), Deque()).push_back(row)
+  }
+
+  for row in news.rows() {
+    (partners[row], likenesses[row]) = (no_row, :unrelated)
+    edit copies = unpaired.get(new_reader.key_of(row)) else continue
+    partners[row] = copies.pop_front() else continue
+    old_reader.read(partners[row])
+    likenesses[row] = @columns.likeness(old_reader.row, new_reader.row)
+  }
+}

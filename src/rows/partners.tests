@@ -1,0 +1,59 @@
+import system { Disk, FakeDisk, Fs }
+import unix { FileControl, FileInfo }
+import ../source { Source }
+import ./columns { Choices }
+import ./refusals { Refusal }
+import ./sections
+
+with Fs, Disk, FileInfo, FileControl = FakeDisk.new()
+
+type Id = Int where 0 <= it < 12
+type Ids = List<Id> where it.size <= 30
+
+// With a mask of 0, all hashes are equal.
+const hash_masks: List<u64> = [0, 1, 7, u64.max_value()]
+
+// Returns each new row's partner, if it has one.
+fn partners_of(before: [Id], after: [Id], keys: [Str], tuning: Tuning) -> List<Int?> {
+  files =
+    [before, after].map(ids => Source.held(concat(["id\n", ids.map(id => "{id}\n").join("")])))
+  found = files.map(file => sections.find(file, ',', tuning))
+  (old_file, new_file) = (exports.open("old", found[0], ','), exports.open("new", found[1], ','))
+  choices = Choices { keys: keys.map(key => copy key.bytes) }
+  matched = find(old_file, new_file, Columns.new(old_file.header, new_file.header, choices), tuning)
+  List.filled_by(after.size, row => {
+    if matched.outcome.likenesses[row] is :same {
+      some(matched.outcome.partners[row])
+    } else {
+      none
+    }
+  })
+}
+
+test "copies pair off first with first, whatever the hashes are" (before: Ids, after: Ids) {
+  right = List.filled_by(after.size, row => {
+    copies = List.filled_by(before.size, k => k).filter(k => before[k] == after[row])
+    copies.get(after[..row].count(id => id == after[row])).map(k => Int(k))
+  })
+
+  for key_hash_mask in hash_masks {
+    expect partners_of(before, after, [], Tuning { key_hash_mask, batch_bytes: 9 }) == right
+  }
+}
+
+test "the first repeated key is refused, whatever the hashes are" (ids: Ids, seed: u64) {
+  second = List.filled_by(ids.size, k => k).first_where(k => ids[..k].has(ids[k]))
+  for key_hash_mask in hash_masks {
+    tuning = Tuning { key_hash_mask, seed, batch_bytes: 9 }
+    row = second else {
+      expect partners_of(ids, ids, ["id"], tuning) == List.filled_by(ids.size, k => some(k))
+      continue
+    }
+
+    first = try ids.find(ids[row])
+    problem = "{row + 2}: the row has the same key as the one at line {first + 2}"
+    (in_old, in_new) = ("old:{problem}", "new:{problem}")
+    expect partners_of(ids, [1, 1], ["id"], tuning) fails Refusal { message: in_old }
+    expect partners_of([], ids, ["id"], tuning) fails Refusal { message: in_new }
+  }
+}
