@@ -1,5 +1,6 @@
 // giantdiff diff OLD NEW
 // giantdiff apply OLD REPORT
+// giantdiff rows OLD NEW
 //
 // Reads the command line, and prints or saves the result. No other module writes.
 import cli
@@ -12,6 +13,10 @@ import ./cuts { Unfit }
 import ./patch
 import ./rebuild
 import ./report
+import ./rows/columns { Choices }
+import ./rows/fields
+import ./rows/refusals
+import ./rows/rows
 import ./source { Source }
 import ./tuning { Tuning }
 
@@ -22,8 +27,9 @@ data Options {
 }
 
 type Command =
-  | diff(old: Input, new: Input, DiffOptions)       // print the changes from OLD to NEW
+  | diff(old: Input, new: Input, DiffOptions)  // print the changes from OLD to NEW
   | apply(old: Input, report: Input, ApplyOptions)  // make NEW from OLD and what diff printed
+  | rows(old: Input, new: Input, RowsOptions)  // compare two CSV files row by row, in any order
 
 type Input = cli.FileOrDash
 
@@ -35,11 +41,22 @@ data ApplyOptions {
   out: cli.File?,  // save NEW to this file, which may be OLD, and don't print it
 }
 
+data RowsOptions {
+  keys: List<Text>,       // match rows by this column, and any others that are given
+  ignored: List<Text>,    // don't compare this column
+  delimiter: Text = ",",  // what separates fields: tab, or one character
+  summary: Bool,          // print only the lines that start with #
+}
+
 type Threads = Int where it >= 1
 
 Options is cli.Cli { threads as "-j --threads N", command as "COMMAND" }
 DiffOptions is cli.Cli { context as "-U --context N" }
 ApplyOptions is cli.Cli { out as "-o --out FILE" }
+
+RowsOptions is cli.Cli {
+  keys as "--key NAME", ignored as "--ignore NAME", delimiter as "--delimiter C"
+}
 
 const exit_ok: u8 = 0
 const exit_different: u8 = 1
@@ -64,10 +81,14 @@ fn open_both(first: Input, second: Input) -> (Source, Source) {
   source.open_both(first.path(), second.path())
 }
 
+fn tuning_for(old_file: Source) -> Tuning {
+  if old_file.size() >= min_huge_file { cores.use_huge_pages() }
+  Tuning { threads: cores.count(), seed: u64(Random.below(Int.max_value())) | 1 }
+}
+
 fn diff(old_name: Input, new_name: Input, options: DiffOptions) -> u8 {
   (old_file, new_file) = open_both(old_name, new_name)
-  if old_file.size() >= min_huge_file { cores.use_huge_pages() }
-  tuning = Tuning { threads: cores.count(), seed: u64(Random.below(Int.max_value())) | 1 }
+  tuning = tuning_for(old_file)
   compared = Comparison.new(old_file, new_file, tuning)
   layout = report.Options {
     old_name: system.raw_name_bytes(old_name.text()),
@@ -79,6 +100,31 @@ fn diff(old_name: Input, new_name: Input, options: DiffOptions) -> u8 {
   compared.before.check_unchanged()
   compared.after.check_unchanged()
   if compared.changes.is_empty() { exit_ok } else { exit_different }
+}
+
+fn compare_rows(old_name: Input, new_name: Input, options: RowsOptions) -> u8 {
+  given = system.raw_name_bytes(options.delimiter)
+  delimiter = fields.parse_delimiter(given) else {
+    rule = "tab, or one ASCII character other than a quote, CR or LF"
+    fail Trouble { message: "--delimiter {fields.shown(given)} isn't {rule}" }
+  }
+
+  (old_file, new_file) = open_both(old_name, new_name)
+  wanted = rows.Options {
+    old_name: old_name.text(),
+    new_name: new_name.text(),
+    delimiter,
+    choices: Choices {
+      keys: options.keys.map(name => system.raw_name_bytes(name)),
+      ignored: options.ignored.map(name => system.raw_name_bytes(name)),
+    },
+    is_summary: options.summary,
+  }
+
+  tuning = tuning_for(old_file)
+  (_, differ) =
+    rows.compare(old_file, new_file, wanted, tuning, false, (edit _, text) => print(text))
+  if differ { exit_different } else { exit_ok }
 }
 
 fn apply(old_name: Input, report_name: Input, out: Path?) -> u8 {
@@ -202,6 +248,7 @@ fn run(command: Command) -> u8 {
   match command {
     :diff(old_file, new_file, options) => diff(old_file, new_file, options)
     :apply(old_file, report_file, options) => apply(old_file, report_file, options.out?.path())
+    :rows(old_file, new_file, options) => compare_rows(old_file, new_file, options)
   }
 }
 
@@ -211,8 +258,8 @@ fn main() -> u8 {
   run(options.command) catch e {
     match e {
       io.Error(error) => io.report(exit_trouble, "giantdiff: {error}")
-      Trouble(trouble) =>
-        io.report(exit_trouble, "giantdiff: {system.unquoted_line(trouble.message)}")
+      Trouble { message } | refusals.Refusal { message } =>
+        io.report(exit_trouble, "giantdiff: {system.unquoted_line(message)}")
     }
   }
 }

@@ -136,6 +136,128 @@ test "whatever fails, applying in place leaves the old file or the new one" with
   })
 }
 
+// Runs rows on the files old and new, with these contents.
+fn expect_rows(before: Str, after: Str, options: Str, right: CommandResult) {
+  with_tool(() => {
+    write_file("old", before)
+    write_file("new", after)
+    expect run_command("rows old new {options}") == right
+    expect run_command("rows - new {options} -j1", input: before).stdout == right.stdout
+  })
+}
+
+fn differences(lines: [Str]) -> CommandResult {
+  CommandResult { exit_code: 1, stdout: "{lines.join("\n")}\n" }
+}
+
+test "rows lists the columns and rows that differ" with scenarios {
+  expect_rows(
+    "id,name,status,fax\n1,Ann,open,111\n2,Bob,open,555\n3,Cy,open,333\n4,Di,paid,444\n",
+    "id,name,status,phone\n3,Cy,on hold,30\n4,Di,paid,40\n1,Ann,open,10\n9,Zed,open,\n",
+    "--key id",
+    differences([
+      "# column removed: fax",
+      "# column added: phone",
+      "- old 3: 2,Bob,open,555",
+      "~ old 4 new 2: id=3",
+      `  status: open -> "on hold"`,
+      `+ new 5: 9,Zed,open,""`,
+      "# 1 removed, 1 added, 1 changed, 2 same",
+    ]),
+  )
+}
+
+test "order, quoting, line ends and ignored columns are no difference" with scenarios {
+  expect_rows(
+    "id,qty,exported\n1,7,2027-01-05\n2,8,2027-01-05\n",
+    "\u{feff}'qty','exported','id','batch'\r\n'8','2027-01-06','2','b1'\r\n\r\n'7','2027-01-06','1','b1'".replace(
+      "'",
+      "\"",
+    ),
+    "--key id --ignore exported --ignore batch",
+    CommandResult { stdout: "# 0 removed, 0 added, 0 changed, 2 same\n" },
+  )
+}
+
+test "a key may have several columns, and a value several lines" with scenarios {
+  expect_rows(
+    "region,id,note,unit price\n1,12,\"two\nlines\",7\n11,2,5\" disk,3\nnorth,2,\"a,b\",4\n",
+    "region,id,unit price,note\n11,2,3,\"5\"\" disk\"\nsouth,2,1,c:\\tmp\n"
+      + "1,12,7.0,\"two\r\nlines\"\nnorth,2,4,\"say \"\"a=b\"\"\"\n",
+    "--key id --key region",
+    differences([
+      `+ new 3: south,2,1,"c:\\tmp"`,
+      "~ old 2 new 4: id=12,region=1",
+      `  "unit price": 7 -> 7.0`,
+      `  note: "two\nlines" -> "two\r\nlines"`,
+      "~ old 5 new 6: id=2,region=north",
+      `  note: "a,b" -> "say \"a=b\""`,
+      "# 0 removed, 1 added, 2 changed, 1 same",
+    ]),
+  )
+}
+
+test "without a key, copies pair off first with first" with scenarios {
+  expect_rows(
+    "item\tqty\tday\nnut\t1\tmon\nbolt\t2,5\tmon\nnut\t1\tmon\nnut\t1\tmon\n",
+    "item\tqty\tday\nbolt\t2,5\ttue\nnut\t1\ttue\nbolt\t2,5\ttue\nnut\t1\ttue\n",
+    "--delimiter tab --ignore day",
+    differences([
+      "- old 5: nut,1,mon",
+      `+ new 4: bolt,"2,5",tue`,
+      "# 1 removed, 1 added, 0 changed, 3 same",
+    ]),
+  )
+}
+
+test "a summary has only the columns and the counts" with scenarios {
+  expect_rows(
+    "id;qty\n1;5\n2;6\n3;7\n",
+    "id;qty;vat rate\n3;7;0\n2;9;0\n4;1;0\n5;1;0\n",
+    "--key id --delimiter ; --summary",
+    differences([`# column added: "vat rate"`, "# 1 removed, 2 added, 1 changed, 1 same"]),
+  )
+}
+
+test "rows names what it refuses, and prints nothing else" with scenarios {
+  (before, after, options, message) = each(
+    (
+      "id,qty\n1,5\n2,6\n",
+      "id,qty\n1,9\n2,6\n\"1\",5\n",
+      "--key id",
+      "new:4: the row has the same key as the one at line 2",
+    ),
+    (
+      "id,note\n1,\"a\nb\"\n2,\"open\n3,c\n",
+      "id,note\n1,a\n",
+      "--key id",
+      "old:4: a quote is never closed",
+    ),
+    (
+      "id,exported\n1,mon\n",
+      "id,exported\n1,tue\n",
+      "--key id --ignore exproted",
+      "--ignore exproted isn't a column of either file",
+    ),
+    ("a\n", "", "", "new has no header"),
+    (
+      "a\n",
+      "a\n",
+      "--delimiter ::",
+      "--delimiter :: isn't tab, or one ASCII character other than a quote, CR or LF",
+    ),
+  )
+  expect_rows(before, after, options, trouble(message))
+}
+
+test "what rows prints isn't a report" with scenarios {
+  with_tool(() => {
+    write_file("listing", run_command("rows old {each("old", "new")}").stdout)
+    expect run_command("apply old listing")
+      == trouble("listing:1: this isn't a report from giantdiff")
+  })
+}
+
 // Enough to be read from the disk more than once, and not held.
 fn rows(every_tenth: Str) -> Text {
   List

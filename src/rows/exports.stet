@@ -157,6 +157,11 @@ pub inline fn Export.locate(self, row: Int) -> Location {
   }
 }
 
+pub fn Export.size_of(self, row: Int) -> Int {
+  location = @locate(row)
+  location.end - location.at
+}
+
 // Has the values and the line of the row that it read last. It's quickest if the rows go up.
 pub type RowReader {
   export: read Export,

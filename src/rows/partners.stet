@@ -13,6 +13,11 @@ import ./refusals
 
 pub data Matched { before: Export, after: Export, columns: Columns, outcome: Outcome }
 
+pub fn Matched.has_difference(self) -> Bool {
+  counts = @outcome.counts()
+  @columns.removed.size + @columns.added.size + counts.removed + counts.added + counts.changed > 0
+}
+
 pub fn find(old_file: Opened, new_file: Opened, take by: Columns, tuning: Tuning) -> Matched {
   from old_file, new_file
 
