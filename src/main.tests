@@ -260,9 +260,13 @@ test "what rows prints isn't a report" with scenarios {
 
 // Enough to be read from the disk more than once, and not held.
 fn rows(every_tenth: Str) -> Text {
-  List
-    .filled_by(700, i => "{i},{"x".repeat(90)},{if i % 10 == 0 { every_tenth } else { "open" }}\n")
-    .join("")
+  "id,filler,state\n"
+    + List
+      .filled_by(
+        700,
+        i => "{i},{"x".repeat(90)},{if i % 10 == 0 { every_tenth } else { "open" }}\n",
+      )
+      .join("")
 }
 
 type Rewrite = appended | edited | longer | shorter | more_lines
@@ -323,6 +327,19 @@ test "diff gives a right report or trouble, whenever an input is rewritten" with
       expect right.any(report => report.stdout.starts_with(result.stdout))
     } else {
       expect right.has(result)
+    }
+  }))
+}
+
+test "so does rows, and it only refuses what one version has" with scenarios {
+  set_time_limit(120s)
+  (name, rewrite) = (each("old", "new"), each(Rewrite.all))
+  with_tool(() => with_rewrite("rows old new --key id", name, rewrite, (result, right) => {
+    expect right[0].stdout.ends_with("# 0 removed, 0 added, 70 changed, 630 same\n")
+    if not right.has(result) {
+      expect rewrite is not :appended and result.exit_code == 2
+      expect result.stderr == "giantdiff: \"{name}\": it has changed since it was read\n"
+      expect right.any(listing => listing.stdout.starts_with(result.stdout))
     }
   }))
 }

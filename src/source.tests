@@ -5,6 +5,10 @@ import tasks
 import unix { FileControl, FileInfo }
 import ./plain_diff
 import ./reports
+import ./rows/columns { Choices }
+import ./rows/plain_rows
+import ./rows/refusals { Refusal }
+import ./rows/rows as by_row
 import ./tuning { Tuning }
 
 with Fs, Disk, FileInfo, FileControl = FakeDisk.new()
@@ -59,20 +63,51 @@ fn rows(state: Str) -> Text {
   List.filled_by(60, i => "{i},{"x".repeat(90)},{if i == 7 { state } else { "open" }}\n").join("")
 }
 
+// The first line is the header, so the first column's name is 0.
+const by_number = Choices { keys: [['0']] }
+
+// Returns what the rows command prints, or its refusal.
+fn listing(old_file: Source, new_file: Source, tuning: Tuning) -> List<u8> {
+  options = by_row.Options {
+    old_name: "a",
+    new_name: "b",
+    delimiter: ',',
+    choices: by_number,
+    is_summary: false,
+  }
+
+  by_row.compare(
+    old_file,
+    new_file,
+    options,
+    tuning,
+    List<u8>(),
+    (edit all, text) => all.extend(text),
+  ).0 catch Refusal(refusal) {
+    copy refusal.message.bytes
+  }
+}
+
 // Returns the report, or none if diff says that a file has changed. Also returns how often it read.
-fn diff_during(name: Path, steps: [Step], tuning: Tuning) -> (List<u8>?, Int) {
+fn diff_during(
+  name: Path,
+  steps: [Step],
+  tuning: Tuning,
+  by_rows: Bool = false,
+) -> (List<u8>?, Int) {
   Fs.write_file("a", rows("late"))
   Fs.write_file("b", rows("paid"))
   (old_file, new_file, target) = (on_disk("a"), on_disk("b"), io.open_to_write(name))
   _ = tasks.sleep(1s)
   with Reads = Counter {} {
     with Disk = Meddler { target, steps } {
-      text: List<u8>? = reports.of_sources(
-        old_file,
-        new_file,
-        3,
-        tuning,
-      ) catch io.Error { reason: :changed, .. } {
+      text: List<u8>? = {
+        if by_rows {
+          listing(old_file, new_file, tuning)
+        } else {
+          reports.of_sources(old_file, new_file, 3, tuning)
+        }
+      } catch io.Error { reason: :changed, .. } {
         none
       }
 
@@ -117,5 +152,40 @@ test "a file that's only appended to, or whose details change, still gets its re
   for first in 0..diff_during("./{name}", [], small_sizes).1 {
     expect diff_during("./{name}", [(first, action)], small_sizes).0
       == plain_diff.report(rows("late"), rows("paid"))
+  }
+}
+
+fn right_listing(before: Str, after: Str) -> List<u8> {
+  if [before, after].has("\"bad") {
+    return concat([if before == "\"bad" { "a" } else { "b" }, ":8: a quote is never closed"])
+  }
+
+  lines = plain_rows.compare(rows(before), rows(after), by_number.keys, []).0
+  concat([lines.join("\n"), "\n"])
+}
+
+test "what rows prints or refuses is of one version too" {
+  (name, state) = each(("a", "late"), ("b", "paid"))
+  other = each("late", "paid", "\n\n\n\n", "\"bad")
+  (before, after) = if name == "a" { (other, "paid") } else { ("late", other) }
+  right = [right_listing("late", "paid"), right_listing(before, after)]
+  sizes = Tuning { ..small_sizes, batch_bytes: 4000, chunk_bytes: 4000 }
+  reads = diff_during("./{name}", [], sizes, by_rows: true).1
+  for first in 0..reads {
+    var all: List<List<Step>> = [[(first, :write(other))], [(first, :write_keeping_time(other))]]
+    for later in first + 1..reads { all.push([(first, :write(other)), (later, :write(state))]) }
+    for steps in all {
+      if diff_during("./{name}", steps, sizes, by_rows: true).0 is some(text) {
+        expect right.has(text)
+      }
+    }
+  }
+}
+
+test "and rows goes on too, if a file is only appended to or its details change" {
+  (name, action) = (each("a", "b"), each(Action.append, Action.set_mode))
+  for first in 0..diff_during("./{name}", [], small_sizes, by_rows: true).1 {
+    expect diff_during("./{name}", [(first, action)], small_sizes, by_rows: true).0
+      == right_listing("late", "paid")
   }
 }
