@@ -169,7 +169,7 @@ test "what rows prints or refuses is of one version too" {
   other = each("late", "paid", "\n\n\n\n", "\"bad")
   (before, after) = if name == "a" { (other, "paid") } else { ("late", other) }
   right = [right_listing("late", "paid"), right_listing(before, after)]
-  sizes = Tuning { ..small_sizes, batch_bytes: 4000, chunk_bytes: 4000 }
+  sizes = Tuning { batch_bytes: 4000, chunk_bytes: 4000, job_bytes: 4000 }
   reads = diff_during("./{name}", [], sizes, by_rows: true).1
   for first in 0..reads {
     var all: List<List<Step>> = [[(first, :write(other))], [(first, :write_keeping_time(other))]]

@@ -162,26 +162,37 @@ pub fn Export.size_of(self, row: Int) -> Int {
   location.end - location.at
 }
 
-// Has the values and the line of the row that it read last. It's quickest if the rows go up.
-pub type RowReader {
-  export: read Export,
-  window: Window,
-  pub readonly row: Fields = Fields.new(),
-  pub readonly line: Int = 0,
+// Splits the row that `text` starts with, which came from a reader.
+pub inline fn Export.split(self, text: [u8], edit row: Fields) {
+  _ = row.read(text, 0, @file.delimiter) catch _ { fail @file.sections.file.source.has_changed() }
 }
+
+// Has the values of the row that it read last. It's quickest if the rows go up.
+pub type RowReader { export: read Export, window: Window, pub readonly row: Fields = Fields.new() }
 
 pub fn Export.reader(self) -> RowReader {
   RowReader { export: self, window: Window.new(@file.sections.file.source) }
 }
 
-// Fails if the row is no longer the one that was indexed.
-pub simd fn RowReader.read(edit self, row: Int) fails io.Error {
-  source = @export.file.sections.file.source
-  Location { line, at, end, mark } = @export.locate(row)
-  text = @window.reaching(at, end)
-  if u32.wrap(@export.hasher.of_line(text, 0, end - at)) != mark { fail source.has_changed() }
-  _ = @row.read(text, 0, @export.file.delimiter) catch _ { fail source.has_changed() }
-  @line = line
+// Has the window read the row, and fails if it's no longer the one that was indexed.
+simd fn RowReader.load(edit self, row: Int) -> Location {
+  location = @export.locate(row)
+  text = @window.reaching(location.at, location.end)
+  if u32.wrap(@export.hasher.of_line(text, 0, location.end - location.at)) != location.mark {
+    fail @window.source.has_changed()
+  }
+
+  location
+}
+
+pub fn RowReader.text(edit self, row: Int) -> edit [u8] fails io.Error {
+  Location { at, end, .. } = @load(row)
+  @window.from(at)[..end - at]
+}
+
+pub fn RowReader.read(edit self, row: Int) {
+  at = @load(row).at
+  @export.split(@window.from(at), edit @row)
 }
 
 pub fn RowReader.key_of(edit self, row: Int) -> List<u8> {

@@ -22,7 +22,7 @@ test "any row can be read again, with the line where it starts" {
     var reader = export.reader()
     for (row, line, values) in [(2, 12, "3|c"), (0, 6, "1|a\n\nb"), (1, 9, "2|")] {
       reader.read(row)
-      expect reader.line == line and reader.row.values().join("|") == values.bytes
+      expect export.locate(row).line == line and reader.row.values().join("|") == values.bytes
     }
   })
 }

@@ -2,10 +2,10 @@
 import cores
 import io
 import ../tuning { Tuning }
-import ./columns { Name }
-import ./exports { RowReader }
-import ./fields { show }
+import ./columns { Columns, Name }
+import ./fields { Fields, show }
 import ./partners { Matched }
+import ./rounds { Job }
 
 // Passes the text to `add` in pieces, which are made on all cores.
 pub fn write<S: Owned>(
@@ -18,13 +18,8 @@ pub fn write<S: Owned>(
   add(edit output, column_lines("removed", matched.columns.removed))
   add(edit output, column_lines("added", matched.columns.added))
   if not is_summary {
-    output = cores.fold(
-      jobs(matched, tuning),
-      :in_order,
-      output,
-      job => job.text(matched),
-      (edit to, take text) => add(edit to, text),
-    )
+    output = write_removed(matched, tuning, output, add)
+    output = write_new_rows(matched, tuning, output, add)
   }
 
   all = matched.outcome.counts()
@@ -46,102 +41,120 @@ fn column_lines(verb: Str, names: [Name]) -> List<u8> {
   text
 }
 
-// Lists those of one file's rows in `first..end` that aren't the same.
-type Job { side: Side, first: Int, end: Int }
-
-type Side = old_rows | new_rows
-
 // About what's printed for a row, apart from its names and values.
 const row_overhead = 32
 
-fn jobs(matched: Matched, tuning: Tuning) -> List<Job> {
-  Matched { before, after, outcome, .. } = matched
-  names_size = matched.columns.compared.sum(column => column.name.size)
-  removed = cut(:old_rows, before.count(), tuning, row => {
+fn write_removed<S: Owned>(
+  matched: Matched,
+  tuning: Tuning,
+  take output: S,
+  add: concurrent fn(edit S, [u8]) fails io.Error,
+) -> S {
+  Matched { before, outcome, .. } = matched
+  jobs = rounds.jobs(before, tuning, row => {
     if outcome.is_kept[row] { 0 } else { row_overhead + before.size_of(row) }
   })
 
-  removed + cut(:new_rows, after.count(), tuning, row => match outcome.likenesses[row] {
-    :same => 0
-    :unrelated => row_overhead + after.size_of(row)
-    :changed =>
-      row_overhead + names_size + before.size_of(outcome.partners[row]) + after.size_of(row)
-  })
+  cores.fold(
+    jobs,
+    :in_order,
+    output,
+    job => removed_text(matched, job),
+    (edit to, take text) => add(edit to, text),
+  )
 }
 
-// Cuts the rows into jobs that each print about `job_bytes`, or less.
-fn cut(side: Side, count: Int, tuning: Tuning, printed_size: fn(Int) -> Int) -> List<Job> {
-  var all = List<Job>(), first = 0, bytes = 0
-  for row in 0..count {
-    bytes += printed_size(row)
-    if bytes >= tuning.job_bytes or row + 1 == count {
-      all.push(Job { side, first, end: row + 1 })
-      (first, bytes) = (row + 1, 0)
-    }
-  }
-
-  all
-}
-
-fn Job.text(self, matched: Matched) -> List<u8> {
-  var old_reader = matched.before.reader(), new_reader = matched.after.reader(), text = List<u8>()
-  for row in @first..@end {
-    if @side is :old_rows {
-      if matched.outcome.is_kept[row] { continue }
-      old_reader.read(row)
-      add_whole_row(edit text, "- old ", old_reader)
-      continue
-    }
-
-    match matched.outcome.likenesses[row] {
-      :same => {}
-      :unrelated => {
-        new_reader.read(row)
-        add_whole_row(edit text, "+ new ", new_reader)
-      }
-      :changed => {
-        old_reader.read(matched.outcome.partners[row])
-        new_reader.read(row)
-        add_changed_row(edit text, matched.columns, old_reader, new_reader)
-      }
-    }
+fn removed_text(matched: Matched, job: Job) -> List<u8> {
+  var reader = matched.before.reader(), text = List<u8>()
+  for row in job.first..job.end {
+    if matched.outcome.is_kept[row] { continue }
+    reader.read(row)
+    add_whole_row(edit text, "- old ", matched.before.locate(row).line, reader.row)
   }
 
   text
 }
 
-fn add_whole_row(edit text: List<u8>, prefix: Str, reader: RowReader) {
+// Writes the changed and added rows.
+fn write_new_rows<S: Owned>(
+  matched: Matched,
+  tuning: Tuning,
+  take output: S,
+  add: concurrent fn(edit S, [u8]) fails io.Error,
+) -> S {
+  Matched { before, after, outcome, .. } = matched
+  names_size = matched.columns.compared.sum(column => column.name.size)
+  jobs = rounds.jobs(after, tuning, row => match outcome.likenesses[row] {
+    :same => 0
+    :unrelated => row_overhead + after.size_of(row)
+    :changed => row_overhead
+      + after.size_of(row)
+      + names_size
+      + rounds.held_size(before, outcome.partners[row])
+  })
+
+  rounds.fold(
+    before,
+    jobs,
+    tuning,
+    row => if outcome.likenesses[row] is :changed { outcome.partners[row] } else { none },
+    output,
+    (job, held) => new_text(matched, job, held),
+    (edit to, take text) => add(edit to, text),
+  )
+}
+
+fn new_text(matched: Matched, job: Job, held: [[u8]]) -> List<u8> {
+  Matched { before, after, outcome, .. } = matched
+  var old_row = Fields.new(), reader = after.reader(), text = List<u8>()
+  for row in job.first..job.end {
+    if outcome.likenesses[row] is :same { continue }
+    reader.read(row)
+    if outcome.likenesses[row] is :unrelated {
+      add_whole_row(edit text, "+ new ", after.locate(row).line, reader.row)
+      continue
+    }
+
+    before.split(held[row - job.first], edit old_row)
+    text.extend("~ old ")
+    text.extend_number(before.locate(outcome.partners[row]).line, 10)
+    text.extend(" new ")
+    text.extend_number(after.locate(row).line, 10)
+    add_changes(edit text, matched.columns, old_row, reader.row)
+  }
+
+  text
+}
+
+fn add_whole_row(edit text: List<u8>, prefix: Str, line: Int, row: Fields) {
   text.extend(prefix)
-  text.extend_number(reader.line, 10)
-  for column in 0..reader.row.count() {
+  text.extend_number(line, 10)
+  for column in 0..row.count() {
     text.extend(if column == 0 { ": " } else { "," })
-    show(edit text, reader.row.value(column))
+    show(edit text, row.value(column))
   }
 
   text.push('\n')
 }
 
-fn add_changed_row(edit text: List<u8>, by: columns.Columns, before: RowReader, after: RowReader) {
-  text.extend("~ old ")
-  text.extend_number(before.line, 10)
-  text.extend(" new ")
-  text.extend_number(after.line, 10)
+// Adds a changed row's key, and then a line for each column that differs.
+fn add_changes(edit text: List<u8>, by: Columns, old_row: Fields, new_row: Fields) {
   for k, key in by.keys {
     text.extend(if k == 0 { ": " } else { "," })
     show(edit text, key.name)
     text.push('=')
-    show(edit text, after.row.value(key.new_at))
+    show(edit text, new_row.value(key.new_at))
   }
 
   text.push('\n')
   for column in by.compared {
-    if not column.differs(before.row, after.row) { continue }
+    if not column.differs(old_row, new_row) { continue }
     text.extend("  ")
     show(edit text, column.name)
     text.extend(": ")
-    show(edit text, before.row.value(column.old_at))
+    show(edit text, old_row.value(column.old_at))
     text.extend(" -> ")
-    show(edit text, after.row.value(column.new_at))
+    show(edit text, new_row.value(column.new_at))
     text.push('\n')
   }
 }

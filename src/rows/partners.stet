@@ -3,13 +3,14 @@
 // Rows that share a hash are paired first with first, and each pair's bytes are then compared. If
 // all of a group's pairs have the same keys, that's how their keys would have paired them too. Any
 // other group is paired again, by its keys' bytes.
-import cores
 import ../tuning { Tuning }
 import ./columns { Columns, Likeness }
 import ./exports { Export, Opened }
 import ./groups { Group, Groups }
 import ./outcomes { Outcome }
+import ./fields { Fields }
 import ./refusals
+import ./rounds { Job }
 
 pub data Matched { before: Export, after: Export, columns: Columns, outcome: Outcome }
 
@@ -30,7 +31,7 @@ pub fn find(old_file: Opened, new_file: Opened, take by: Columns, tuning: Tuning
     refuse_repeated_key(after, news)
   }
 
-  outcome = Files { before, after, columns: by }.pair(olds, news)
+  outcome = Files { before, after, columns: by }.pair(olds, news, tuning)
   Matched { before, after, columns: by, outcome }
 }
 
@@ -58,7 +59,7 @@ const no_row = -1
 
 type Files { before: read Export, after: read Export, columns: read Columns }
 
-fn Files.pair(self, olds: Groups, news: Groups) -> Outcome {
+fn Files.pair(self, olds: Groups, news: Groups, tuning: Tuning) -> Outcome {
   var partners = List.filled(@after.count(), no_row)
   groups.each_shared(olds, news, (old_group, new_group) => {
     for k in 0..min(old_group.size(), new_group.size()) {
@@ -66,7 +67,7 @@ fn Files.pair(self, olds: Groups, news: Groups) -> Outcome {
     }
   })
 
-  var likenesses = @compare_all(partners)
+  var likenesses = @compare_all(partners, tuning)
   groups.each_shared(olds, news, (old_group, new_group) => {
     pairs = min(old_group.size(), new_group.size())
     if any k in 0..pairs { likenesses[new_group.row(k)] is :unrelated } {
@@ -77,23 +78,34 @@ fn Files.pair(self, olds: Groups, news: Groups) -> Outcome {
   Outcome.new(@before.count(), partners, likenesses)
 }
 
-// Compares each new row with its partner, a section on each core.
-fn Files.compare_all(self, partners: [Int]) -> List<Likeness> {
-  sections = List.filled_by(@after.firsts.size - 1, k => (@after.firsts[k], @after.firsts[k + 1]))
-  cores
-    .map(sections, ((first, end)) => {
-      var old_reader = @before.reader(), new_reader = @after.reader()
-      var likenesses = List.filled(end - first, Likeness.unrelated)
-      for row in first..end {
-        if partners[row] == no_row { continue }
-        old_reader.read(partners[row])
-        new_reader.read(row)
-        likenesses[row - first] = @columns.likeness(old_reader.row, new_reader.row)
-      }
+// Compares each new row with its partner, on all cores.
+fn Files.compare_all(self, partners: [Int], tuning: Tuning) -> List<Likeness> {
+  jobs = rounds.jobs(@after, tuning, row => {
+    if partners[row] == no_row { 0 } else { rounds.held_size(@before, partners[row]) }
+  })
 
-      likenesses
-    })
-    .flatten()
+  rounds.fold(
+    @before,
+    jobs,
+    tuning,
+    row => if partners[row] == no_row { none } else { partners[row] },
+    List<Likeness>(),
+    (job, held) => @compare(job, partners, held),
+    (edit all, take found) => all.extend(found),
+  )
+}
+
+fn Files.compare(self, job: Job, partners: [Int], held: [[u8]]) -> List<Likeness> {
+  var old_row = Fields.new(), new_reader = @after.reader()
+  var likenesses = List.filled(job.end - job.first, Likeness.unrelated)
+  for row in job.first..job.end {
+    if partners[row] == no_row { continue }
+    @before.split(held[row - job.first], edit old_row)
+    new_reader.read(row)
+    likenesses[row - job.first] = @columns.likeness(old_row, new_reader.row)
+  }
+
+  likenesses
 }
 
 fn Files.pair_by_bytes(
