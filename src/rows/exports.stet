@@ -3,9 +3,8 @@
 import cores
 import io
 import ../hashing { LineHasher }
-import ../lists
 import ../source { Window }
-import ../tuning { Tuning }
+import ../tuning { Tuning, batch_bits, max_batch_bytes }
 import ./columns { Header, Name }
 import ./fields { Delimiter, Fields, shown }
 import ./refusals { Refusal }
@@ -63,23 +62,45 @@ pub type Export {
   first_lines: List<Int> = [],
 }
 
-// Where a row starts in its section. `mark` is a hash of its bytes, and any empty lines after it.
-// A row that's read again has to have the same one. The file's checksum would show that too, but
-// checking that after each few rows, if they're from all over the file, would take hours.
-type Place { at: u32, line: u32, mark: u32 }
+// A row's position and line in its section, and above those its *mark*, which is a hash of its
+// bytes and any empty lines after them. A row that's read again has to have the same mark. The
+// file's checksum would show a change too, but to check that after each few rows would take too
+// long.
+type Place { bits: u64 }
+
+const mark_shift = 2 * batch_bits
+
+inline fn Place.new(at: Int, line: Int, hash: u64) -> Place {
+  require 0 <= line <= at < max_batch_bytes
+
+  Place { bits: u64(at) | (u64(line) << batch_bits) | ((hash >> mark_shift) << mark_shift) }
+}
+
+inline fn Place.at(self) -> Int { Int(@bits % max_batch_bytes) }
+
+inline fn Place.line(self) -> Int { Int((@bits >> batch_bits) % max_batch_bytes) }
+
+inline fn Place.is_marked_by(self, hash: u64) -> Bool { @bits >> mark_shift == hash >> mark_shift }
 
 // Also returns the hash of each row's key.
 pub fn index(file: Opened, take key_columns: List<Size>, tuning: Tuning) -> (Export, List<u64>) {
   from file
 
   var export = Export { file, key_columns, hasher: LineHasher.new(tuning.seed | 1) }
-  sections = List.filled_by(file.cuts.size - 1, k => k)
-  found = cores.map(sections, k => export.read_section(k, tuning.key_hash_mask))
-  file.sections.file.check_unchanged()
+  (sections, hashes) = cores.fold(
+    List.filled_by(file.cuts.size - 1, k => k),
+    :in_order,
+    (List<Section>(), List<u64>()),
+    k => export.read_section(k, tuning.key_hash_mask),
+    (edit all, take section) => {
+      all.1.append(section.hashes.take())
+      all.0.push(section)
+    },
+  )
 
-  hashes = lists.joined(found.map(section => section.hashes[..]), u64(0))
+  file.sections.file.check_unchanged()
   var line = file.line
-  for section in take found {
+  for section in take sections {
     export.first_lines.push(line)
     line += section.lines
     if section.problem is some(problem) { fail refusals.at_line(export.name(), line, problem) }
@@ -109,6 +130,7 @@ simd fn Export.read_section(self, k: Int, hash_mask: u64) -> Section {
   section.lines = fields.skip_empty_lines(text, edit at)
   while at < text.size {
     start = at
+    if start >= max_batch_bytes { fail source.has_changed() }
     at = row.read(text, start, @file.delimiter) catch _ { fail source.has_changed() }
     if row.count() != @file.header.names.size {
       counted = row.count().with_noun("field", "fields")
@@ -117,15 +139,13 @@ simd fn Export.read_section(self, k: Int, hash_mask: u64) -> Section {
     }
 
     empty_lines = fields.skip_empty_lines(text, edit at)
-    mark = u32.wrap(@hasher.of_line(text, start, at))
-    section.places.push(Place { at: u32(start), line: u32(section.lines), mark })
+    section.places.push(Place.new(start, section.lines, @hasher.of_line(text, start, at)))
     section.lines += row.lines + empty_lines
     @make_key(row, edit key)
     section.hashes.push(@hasher.of(key) & hash_mask)
   }
 
   section.places.shrink_to_fit()
-  section.hashes.shrink_to_fit()
   section
 }
 
@@ -143,17 +163,17 @@ pub fn Export.name(self) -> Str { @file.header.file_name }
 pub fn Export.count(self) -> Int { @firsts[@firsts.size - 1] }
 
 // A row's line, and its bytes in the file.
-pub data Location { line: Int, at: Int, end: Int, mark: u32 }
+pub type Location { pub line: Int, at: Int, end: Int, place: Place }
 
 pub inline fn Export.locate(self, row: Int) -> Location {
   k = @firsts.partition_point(first => first <= row) - 1
   (start, place) = (@file.cuts[k], @places[k][row - @firsts[k]])
   next = @places[k].get(row - @firsts[k] + 1)
   Location {
-    line: @first_lines[k] + place.line,
-    at: start + place.at,
-    end: if next is some(after) { start + after.at } else { @file.cuts[k + 1] },
-    mark: place.mark,
+    line: @first_lines[k] + place.line(),
+    at: start + place.at(),
+    end: if next is some(after) { start + after.at() } else { @file.cuts[k + 1] },
+    place,
   }
 }
 
@@ -178,7 +198,7 @@ pub fn Export.reader(self) -> RowReader {
 simd fn RowReader.load(edit self, row: Int) -> Location {
   location = @export.locate(row)
   text = @window.reaching(location.at, location.end)
-  if u32.wrap(@export.hasher.of_line(text, 0, location.end - location.at)) != location.mark {
+  if not location.place.is_marked_by(@export.hasher.of_line(text, 0, location.end - location.at)) {
     fail @window.source.has_changed()
   }
 
