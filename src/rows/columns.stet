@@ -23,6 +23,37 @@ pub data Columns {
 pub data Header { file_name: Text, names: List<Name> }
 
 pub fn Columns.new(before: Header, after: Header, choices: Choices) -> Columns {
+  // The columns that are compared are just those that are in both files and aren't ignored.
+  claim if succeeds {
+    every column in result.compared {
+      column.is_in(before, after) and not choices.ignored.has(column.name)
+    }
+  }
+
+  claim if succeeds {
+    every name in after.names {
+      if before.names.has(name) and not choices.ignored.has(name) {
+        any column in result.compared { column.name == name }
+      }
+    }
+  }
+
+  // Any other column that isn't ignored is a difference.
+  claim every name: Name {
+    if succeeds {
+      result.removed.has(name) == is_only_in(name, before, after, choices)
+        and result.added.has(name) == is_only_in(name, after, before, choices)
+    }
+  }
+
+  // Rows are matched by the keys that were given, or else by all that's compared.
+  claim if succeeds and choices.keys.is_empty() { result.keys == result.compared }
+  claim if succeeds and not choices.keys.is_empty() {
+    result.keys.size == choices.keys.size and every k, key in result.keys {
+      key.name == choices.keys[k] and key.is_in(before, after) and not choices.ignored.has(key.name)
+    }
+  }
+
   (old_places, new_places) = (places_of(before.names), places_of(after.names))
   ignored = Set.of(choices.ignored)
   var keys = List<Shared>()
@@ -56,7 +87,21 @@ pub fn Columns.new(before: Header, after: Header, choices: Choices) -> Columns {
   }
 }
 
+spec fn Shared.is_in(self, before: Header, after: Header) -> Bool {
+  @old_at < before.names.size
+    and before.names[@old_at] == @name
+    and @new_at < after.names.size
+    and after.names[@new_at] == @name
+}
+
+spec fn is_only_in(name: Name, own: Header, other: Header, choices: Choices) -> Bool {
+  own.names.has(name) and not other.names.has(name) and not choices.ignored.has(name)
+}
+
 fn places_of(names: [Name]) -> Map<Name, Size> {
+  claim every name: Name { result.has(name) == names.has(name) }
+  claim every name, at in result { at < names.size and names[at] == name }
+
   var places = Map<Name, Size>()
   for at, name in names { places[name] = at }
   places
@@ -73,6 +118,15 @@ pub inline fn Shared.differs(self, old_row: Fields, new_row: Fields) -> Bool {
 pub type Likeness = same | changed | unrelated
 
 pub fn Columns.likeness(self, old_row: Fields, new_row: Fields) -> Likeness {
+  // Two rows are only called the same if all their compared bytes agree, and then always are.
+  claim (result is :same) == agree(@compared, old_row, new_row)
+  claim (result is :changed)
+    == (agree(@keys, old_row, new_row) and not agree(@compared, old_row, new_row))
+
   if not @compared.any(column => column.differs(old_row, new_row)) { return :same }
   if @keys.any(column => column.differs(old_row, new_row)) { :unrelated } else { :changed }
+}
+
+spec fn agree(columns: [Shared], old_row: Fields, new_row: Fields) -> Bool {
+  every column in columns { old_row.value(column.old_at) == new_row.value(column.new_at) }
 }

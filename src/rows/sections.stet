@@ -17,6 +17,7 @@ const byte_order_mark = "\u{feff}"
 
 pub fn find(source: Source, delimiter: Delimiter, tuning: Tuning) -> Sections {
   from source
+  claim if succeeds { result.file.covers(source) }
 
   var file = Scanned.new(source)
   starts = file.unread(tuning)
@@ -31,6 +32,8 @@ pub fn find(source: Source, delimiter: Delimiter, tuning: Tuning) -> Sections {
     (batch, outside, inside)
   })
 
+  spec scans = found
+  prove every k, scan in scans { scanning.is_batch_at(scan.0, source, starts[k], tuning) }
   var cuts = List<Size>(), state = State.outside, last_start: Size = 0
   for (batch, outside, inside) in take found {
     if state is not :broken {
