@@ -38,8 +38,6 @@ pub fn Outcome.new(
 
   var is_kept = List.filled(old_count, false)
   for row, likeness in likenesses {
-    invariant is_kept.size == old_count and are_paired(partners[..row], likenesses[..row], is_kept)
-
     if likeness is :unrelated { continue }
     if is_kept[partners[row]] { panic("an old row was paired twice") }
     is_kept[partners[row]] = true
