@@ -48,10 +48,11 @@ for path, contents in [("old", OLD), ("new", NEW)]:
     with open(path, "wb") as file:
         file.write(contents)
 REPORT = run(["diff", "old", "new"])[1]
+LISTING = b"# column removed: open\n# column added: paid\n# 0 removed, 0 added, 0 changed, 29999 same\n"
 
 # One writer fills a pipe before it opens the other. Pipes still give just what files do.
 for command, ways, order, threads in itertools.product(
-    ["diff", "apply"], itertools.product(WAYS, WAYS), [[0, 1], [1, 0]], ["1", "4"]
+    ["diff", "apply", "rows"], itertools.product(WAYS, WAYS), [[0, 1], [1, 0]], ["1", "4"]
 ):
     if all(way in ["-", "/dev/stdin"] for way in ways):
         continue
@@ -60,6 +61,8 @@ for command, ways, order, threads in itertools.product(
     if command == "diff":
         heading = "--- {}\n+++ {}\n".format(*names).encode()
         inputs, right = [OLD, NEW], (1, REPORT.replace(b"--- old\n+++ new\n", heading), b"")
+    elif command == "rows":
+        inputs, right = [OLD, NEW], (1, LISTING, b"")
     else:
         inputs, right = [OLD, REPORT], (0, NEW, b"")
 
@@ -73,7 +76,7 @@ for command, ways, order, threads in itertools.product(
 # A pipe can only be read once, so it's refused as both inputs, under any two of its names.
 REFUSED = (2, b"", b"giantdiff: the two inputs are one pipe, which can only be read once\n")
 os.symlink("pipe", "link")
-for command, way in itertools.product(["diff", "apply"], ["named", "-"]):
+for command, way in itertools.product(["diff", "apply", "rows"], ["named", "-"]):
     pipe = Pipe(way, "pipe")
     if way == "named":
         names = ["pipe", "./pipe", "link"]

@@ -1,5 +1,7 @@
 #!/usr/bin/env python3
 # Changes an input while the built program waits for its output to be read.
+import functools
+import itertools
 import os
 import signal
 import subprocess
@@ -10,7 +12,8 @@ MORE = b"one more\n"
 
 def rows(every_tenth):
     states = [every_tenth] + [b"open"] * 9
-    return b"".join(b"%d,customer-%d,%s\n" % (i, i, states[i % 10]) for i in range(1_000_000))
+    lines = (b"%d,customer-%d,%s\n" % (i, i, states[i % 10]) for i in range(1_000_000))
+    return b"id,name,state\n" + b"".join(lines)
 
 
 def write_in_place(name, contents):
@@ -35,14 +38,14 @@ def replace(name, contents):
     os.replace("next", name)
 
 
-def diff_during(name, rewrites, write=write_in_place, at_once=False):
+def run_during(arguments, name, rewrites, write=write_in_place, at_once=False):
     """Each rewrite follows a megabyte of the report. Returns the exit code and the report.
 
-    With `at_once`, diff is stopped meanwhile, so it never sees one that's half done.
+    With `at_once`, the program is stopped meanwhile, so it never sees one that's half done.
     """
     write_in_place("old", FILES["old"])
     write_in_place("new", FILES["new"])
-    command = [PROGRAM, "diff", "old", "new", "--threads", "2"]
+    command = [PROGRAM, *arguments, "old", "new", "--threads", "2"]
     with subprocess.Popen(command, stdout=subprocess.PIPE, stderr=subprocess.PIPE) as process:
         report = b""
         for contents in rewrites:
@@ -59,10 +62,12 @@ def diff_during(name, rewrites, write=write_in_place, at_once=False):
 
 FILES = {"old": rows(b"open"), "new": rows(b"paid")}
 VOID = rows(b"void")
-code, right = diff_during("new", [])
-assert code == 1 and right.count(b"paid") == 100_000
 
-for name, contents in FILES.items():
+for arguments, (name, contents) in itertools.product([["diff"], ["rows", "--key=id"]], FILES.items()):
+    diff_during = functools.partial(run_during, arguments)
+    code, right = diff_during(name, [])
+    assert code == 1 and right.count(b"paid") == 100_000
+
     assert diff_during(name, [MORE, MORE], append) == (1, right), name
     assert diff_during(name, [contents + MORE, contents + 2 * MORE], at_once=True) == (1, right)
     assert diff_during(name, [VOID], replace) == (1, right), name
