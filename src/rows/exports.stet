@@ -29,11 +29,11 @@ pub fn open(file_name: Str, found: Sections, delimiter: Delimiter) -> Opened {
     line += fields.skip_empty_lines(text, edit at)
     if at == text.size { continue }
     end = row.read(text, at, delimiter) catch _ { fail found.file.source.has_changed() }
-    header = Header { file_name, names: row.values() }
-    if repeated(header.names) is some(name) {
+    if repeated_value(row) is some(name) {
       fail refusals.at_line(file_name, line, "the header repeats the name {shown(name)}")
     }
 
+    header = Header { file_name, names: row.values() }
     cuts = [found.cuts[k - 1] + end] + found.cuts[k..]
     return Opened { header, sections: found, delimiter, cuts, line: line + row.lines }
   }
@@ -42,10 +42,10 @@ pub fn open(file_name: Str, found: Sections, delimiter: Delimiter) -> Opened {
   fail Refusal { message: "{file_name} has no header" }
 }
 
-fn repeated(names: [Name]) -> Name? {
+fn repeated_value(row: Fields) -> Name? {
   var seen = Set<Name>()
-  for name in names {
-    if not seen.add(name) { return name }
+  for column in 0..row.count() {
+    if not seen.add(copy row.value(column)) { return copy row.value(column) }
   }
 
   none

@@ -6,9 +6,9 @@
 import ../tuning { Tuning }
 import ./columns { Columns, Likeness }
 import ./exports { Export, Opened }
+import ./fields { Fields }
 import ./groups { Group, Groups }
 import ./outcomes { Outcome }
-import ./fields { Fields }
 import ./refusals
 import ./rounds { Job }
 
