@@ -54,7 +54,9 @@ None.
 - Files of twenty million rows, shuffled or full of copies, take seconds. They take less memory than
   one file's size at 75 bytes a row, and about the same with longer rows or an unclosed quote. Memory
   may grow with the longest row.
-- What's said above of diff's inputs, when they're pipes or are rewritten, goes for rows too.
+- What's said above of diff's inputs, when they're pipes or are rewritten, goes for rows too. If a row
+  is rewritten after rows has checked it, there's one chance in a million that it's printed as it now
+  is, before the exit with 2.
 - A CR that isn't followed by an LF is an ordinary byte, even at the end of the file. So after a
   closing quote, it's refused as text.
 - Empty lines before the header are skipped too, and all skipped lines count toward line numbers. A
@@ -64,5 +66,5 @@ None.
 - With no key and no compared column, any two rows agree, so only the number of rows can differ.
 - A name may be ignored twice. An ignored column is still read, and shown in removed and added rows.
 - If there's more than one reason to refuse, it gives the first of: the delimiter, the headers, the
-  names in `--key` and `--ignore`, a malformed row, and a repeated key. Within each, the old file
-  comes before the new one, and an earlier row before a later one.
+  names in `--key` and `--ignore`, a malformed row, and a repeated key. Among headers, rows or
+  keys, the old file comes before the new one, and an earlier row before a later one.

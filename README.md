@@ -1,7 +1,7 @@
 # giantdiff
 
 Compares two files of millions of lines, on all cores. It prints a unified diff, lists the blocks
-that moved, and can apply its own report.
+that moved, and can apply its own report. It can also compare two CSV exports row by row, by key.
 
     stet build -o giantdiff
 
@@ -35,16 +35,51 @@ report.txt then has this, which `patch` can read too:
 |-|-|-|
 | `-U N`, `--context N` | diff | Shows N unchanged lines around each change, in place of 3 |
 | `-o FILE`, `--out FILE` | apply | Saves the new file, all or nothing, and doesn't print it. FILE may be the old file |
-| `-j N`, `--threads N` | both | Uses at most N threads |
+| `--key NAME` | rows | Matches rows by this column, and any others that are given |
+| `--ignore NAME` | rows | Doesn't compare this column. It may be repeated |
+| `--delimiter C` | rows | Separates fields by `tab`, or one ASCII character other than a quote, CR or LF, in place of a comma |
+| `--summary` | rows | Prints only the lines that start with `#` |
+| `-j N`, `--threads N` | all | Uses at most N threads |
 
-One of the two inputs may be `-`, for standard input. The exit code is 1 if diff finds a difference,
-102 if memory runs out, 2 for any other trouble, and otherwise 0. Files that are the same get just
-the two checksum lines. With those, apply refuses the wrong old file, and a report that's damaged,
-cut short or empty.
+One of the two inputs may be `-`, for standard input. The exit code is 1 if diff or rows finds a
+difference, 102 if memory runs out, 2 for any other trouble, and otherwise 0. From diff, files that
+are the same get just the two checksum lines. With those, apply refuses the wrong old file, and a
+report that's damaged, cut short or empty.
+
+## Comparing exports row by row
+
+    printf '%s\n' id,name,status,fax 1,Ann,open,111 2,Bob,open,555 3,Cy,open,333 > old.csv
+    printf '%s\n' id,name,status,phone '3,Cy,on hold,30' 1,Ann,open,10 9,Zed,open, > new.csv
+    ./giantdiff rows old.csv new.csv --key id
+
+That prints this, which isn't a report, so apply refuses it:
+
+    # column removed: fax
+    # column added: phone
+    - old 3: 2,Bob,open,555
+    ~ old 4 new 2: id=3
+      status: open -> "on hold"
+    + new 4: 9,Zed,open,""
+    # 1 removed, 1 added, 1 changed, 1 same
+
+- **Reading.** The first row names the columns. Rows end at LF, CRLF or the file's end, and empty
+  lines and a leading UTF-8 byte order mark are skipped. A field that starts with `"` is quoted, and
+  may hold delimiters, line breaks and doubled quotes. Elsewhere a quote is ordinary. Values are equal
+  if their bytes agree after unquoting, so `"7"` equals `7`, but `7.0` doesn't.
+- **Matching.** Columns match by name, in any order. One that's in just one file is a single
+  difference, unless it's ignored. Rows match if all their key columns agree, wherever they lie.
+  Without `--key`, all compared columns must agree, and copies pair off first with first.
+- **Output.** What was removed comes in the old file's order, and what was changed or added in the new
+  one's. The numbers are the lines where rows start. A name or value is in quotes, with escapes as in
+  C, if it's empty or has a space, comma, `=`, quote, backslash or control character.
+- **Refusals** print nothing on standard output. They name a bad delimiter, a file with no header, a
+  key that's missing from either file, given twice or also ignored, and an ignored name that's in
+  neither. They give `FILE:LINE:` for a header that repeats a name, a row with too many or too few
+  fields, an unclosed quote, text after a closing quote, and a key that occurs twice in a file.
 
 ## How it works
 
-Neither command holds a large file in memory, unless it comes from standard input or a pipe. They
+No command holds a large file in memory, unless it comes from standard input or a pipe. They
 read it in batches, and go back for the lines that they need.
 
 | File in src/ | What it does |
@@ -63,6 +98,12 @@ read it in batches, and go back for the lines that they need.
 | cuts.stet, parts.stet, rebuild.stet | Apply a report in parts, on all cores |
 | patch.stet, streaming.stet | Go through a report from start to end, to say what's wrong with it. They hold no file, and no long line |
 | lines.stet, sides.stet, format.stet, sent.stet | Say what a line, equal lines, a report and the output are, for the claims. Their lemmas are in proofs/ |
+| rows/rows.stet | Runs the stages below, for rows |
+| rows/sections.stet, rows/fields.stet | Cut a CSV file into sections of whole rows, on all cores, and split a row into its values |
+| rows/columns.stet, rows/exports.stet | Match the columns, check each row, and keep its place and the hash of its key |
+| rows/groups.stet, rows/partners.stet | Pair rows by those hashes, compare each pair's bytes, and pair again where keys only shared a hash |
+| rows/rounds.stet | Reads the old rows that many new ones need in one sweep, and holds only those |
+| rows/outcomes.stet, rows/listing.stet | Count the rows, and write those that differ |
 
 These times are for files of twenty million lines, on four cores, with the files already in the page
 cache and the output going to a file. `slow/exports.py` makes the files and measures them.
@@ -74,6 +115,17 @@ cache and the output going to a file. `slow/exports.py` makes the files and meas
 | One row in ten edited, and such blocks | 0.66 s, 270 MB | 0.78 s, 35 MB | 0.78 s, 73 MB |
 | The rows shuffled | 1.6 s, 400 MB | 1.2 s, 39 MB | 1.2 s, 72 MB |
 | JSON of 270 MB, with one line in a hundred edited, and such blocks | 0.26 s, 170 MB | 0.13 s, 22 MB | 0.14 s, 46 MB |
+
+These are for rows, on twenty million rows of 75 bytes, which is 1,430 MB a file. They're on two
+threads, and `slow/rows.sh` measures them. Four take about two thirds as long.
+
+| The files | rows |
+|-|-|
+| Shuffled, with a hundred rows changed | 14 s, 1,000 MB |
+| The same, with rows five times as long | 33 s, 1,090 MB |
+| Shuffled, with every row changed | 27 s, 1,000 MB |
+| Shuffled copies of a thousand rows, with no key | 9 s, 1,000 MB |
+| An unclosed quote near the top of the new file | 2 s, 340 MB |
 
 ## Limits
 
@@ -94,6 +146,10 @@ each line, but their length hardly matters. These files have twenty million rows
 - **apply** takes about as much memory to refuse a damaged report as to apply the undamaged one, and
   up to about three times as long. A sound report gets that slower check too, if it has a line of
   megabytes, or hunks among lines that are far longer than the file's average.
+- **rows** takes about 26 bytes for each row of both files, however short the rows are. It reads a
+  shuffled old file in many rounds, which is slow if that doesn't fit in the page cache. It holds a row
+  whole, in two or three copies. So a stray quote is only costly if one far below it happens to close
+  it properly, as `24",` does, since all that lies between them is then one value.
 - **What's held whole** is standard input or a pipe, and a line, on each core that reads one. diff may
   also hold a stretch of lines that are far longer than the file's average. And apply holds all three
   files for a report that's sound but hand-made, such as one that adds an empty line with no LF.
@@ -140,6 +196,17 @@ These hold whatever the inputs are, even if they change while they're read:
   `main.apply`, and for `--out` in `try_saving` and `rebuild.draft`, where the prover can't follow
   a write that runs beside other work. Those have no index or arithmetic.
 
+**Proved of rows.**
+- If it accepts the names, it compares just the columns that are in both headers and aren't ignored,
+  and finds just the others that aren't ignored to be removed or added. It matches rows by the keys
+  that were given, or else by all the compared columns.
+- Given two rows' values, it calls them the same just if all their compared bytes agree, and changed
+  just if their keys agree but something else that's compared doesn't. No hash has a part in that.
+- Each old row is counted once, as removed, changed or the same, and each new one as added, changed or
+  the same. That rests on a check on every run, which panics if an old row is paired twice.
+
+Reading the rows, finding which to compare, refusing and printing are only tested.
+
 The proofs about output end where the bytes are passed to `Sent.pass` or `write_whole`. That no
 other bytes are added, and that main.stet gives these functions the right files, their bytes to the
 output and the right exit code, is only tested. The proofs also rely on Stet's libraries to do as
@@ -157,11 +224,16 @@ moves listed, would meet all those about the report.
 - No three lines that moved together are left unlisted.
 - A report from diff is applied in parts, even after harmless damage. A refusal has the message and
   the line number of a slow, plain version's.
+- What rows prints is the same as a slow, plain version's, however the work is cut up, and even if
+  every key has the same hash. Reordering rows or columns changes no count. Its reading of CSV is the
+  plain version's for every text of up to seven bytes, each an `a`, comma, quote, CR or LF. The built
+  program prints and refuses the same on one thread and on all.
 - An input that's rewritten at any of a command's file operations gives a right result or exit code
-  2, and one that's appended to doesn't stop diff. For diff, that includes a rewrite that keeps the
-  file's time, and one that's undone at any later read. NOTES.md says what it can still miss.
+  2, and one that's appended to doesn't stop diff or rows. For those two, that includes a rewrite
+  that keeps the file's time, and one that's undone at any later read. NOTES.md says what they can
+  still miss.
 - Two pipes are read in whatever order they're filled, on any number of threads.
 - All that's said here of memory. test/repeated.py bounds diff's for rows that repeat in several ways.
   test/damaged.py bounds apply's for several kinds of damage at each kind of line, and test/refused.py
-  for the wrong old file, or a file that isn't a report.
+  for the wrong old file, or a file that isn't a report. test/rows.py bounds that of rows.
 - `--out` leaves the old contents or the new ones, after a kill, a power cut or a failing disk.
