@@ -79,8 +79,8 @@ That prints this, which isn't a report, so apply refuses it:
 
 ## How it works
 
-No command holds a large file in memory, unless it comes from standard input or a pipe. They
-read it in batches, and go back for the lines that they need.
+No command holds a large file in memory, unless it comes from standard input or a pipe. Each reads it
+in batches, and goes back for the lines that it needs.
 
 | File in src/ | What it does |
 |-|-|
