@@ -1,7 +1,10 @@
 # Notes
 
 ## Open questions about the spec
-None.
+- With `--allow-repeats`, which rows "would serve equally well"? Pairing all of a key's rows first
+  with first would break rule 9, so a row that's the same serves better than one that isn't. Among
+  those that aren't, we take all to serve equally well, however many columns differ. Should a closer
+  row be preferred? That would change no count, but would be slow when many rows share a key.
 
 ## Rules that must always hold
 1. Applying the report to the old file gives me the new file, byte for byte.
@@ -17,6 +20,8 @@ None.
    compared column goes unreported and none is invented, whatever the hashes are.
 9. Reordering a file's rows or columns never changes the counts that rows gives.
 10. The thread count never changes what rows prints, or its refusal.
+11. Rows whose keys differ are never paired, and no key has both a removed row and an added one.
+12. If no key repeats, `--allow-repeats` changes nothing in the output or the exit code.
 
 ## Other rules
 - A line ends at an LF. A CR, or a missing last LF, is a difference. Any bytes are compared as
@@ -51,9 +56,11 @@ None.
 - A reader that closes the output pipe ends the program with 141.
 
 ## Other rules of rows
-- Files of twenty million rows, shuffled or full of copies, take seconds. They take less memory than
-  one file's size at 75 bytes a row, and about the same with longer rows or an unclosed quote. Memory
-  may grow with the longest row.
+- Files of twenty million rows, shuffled or full of copies, take seconds, however many rows share a
+  key. They take less memory than one file's size at 75 bytes a row, and about the same with longer
+  rows or an unclosed quote. Memory may grow with the longest row.
+- With `--allow-repeats`, rows that are the same pair off first with first, and then so do the rest of
+  each key's rows. An ignored column has no part in that. An empty value is a key like any other.
 - What's said above of diff's inputs, when they're pipes or are rewritten, goes for rows too. If a row
   is rewritten after rows has checked it, there's one chance in a million that it's printed as it now
   is, before the exit with 2.
@@ -65,6 +72,7 @@ None.
   are the bytes 0 to 31 and 127. Bytes above those are printed as they are.
 - With no key and no compared column, any two rows agree, so only the number of rows can differ.
 - A name may be ignored twice. An ignored column is still read, and shown in removed and added rows.
-- If there's more than one reason to refuse, it gives the first of: the delimiter, the headers, the
-  names in `--key` and `--ignore`, a malformed row, and a repeated key. Among headers, rows or
-  keys, the old file comes before the new one, and an earlier row before a later one.
+- If there's more than one reason to refuse, it gives the first of: the delimiter, `--allow-repeats`
+  without `--key`, the headers, the names in `--key` and `--ignore`, a malformed row, and a repeated
+  key, unless those are allowed. Among headers, rows or keys, the old file comes before the new one,
+  and an earlier row before a later one.
