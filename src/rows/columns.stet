@@ -87,6 +87,11 @@ pub fn Columns.new(before: Header, after: Header, choices: Choices) -> Columns {
   }
 }
 
+// The key's positions in each file.
+pub fn Columns.old_key(self) -> List<Size> { @keys.map(key => key.old_at) }
+
+pub fn Columns.new_key(self) -> List<Size> { @keys.map(key => key.new_at) }
+
 spec fn Shared.is_in(self, before: Header, after: Header) -> Bool {
   @old_at < before.names.size
     and before.names[@old_at] == @name

@@ -51,11 +51,9 @@ fn repeated_value(row: Fields) -> Name? {
   none
 }
 
-// `key_columns` has the positions of the values that rows are matched by. Section k has the rows in
-// `firsts[k]..firsts[k + 1]`, and starts at `first_lines[k]`.
+// Section k has the rows in `firsts[k]..firsts[k + 1]`, and starts at `first_lines[k]`.
 pub type Export {
   file: read Opened,
-  key_columns: List<Size>,
   hasher: LineHasher,
   places: List<List<Place>> = [],
   pub readonly firsts: List<Int> = [0],
@@ -82,16 +80,16 @@ inline fn Place.line(self) -> Int { Int((@bits >> batch_bits) % max_batch_bytes)
 
 inline fn Place.is_marked_by(self, hash: u64) -> Bool { @bits >> mark_shift == hash >> mark_shift }
 
-// Also returns the hash of each row's key.
-pub fn index(file: Opened, take key_columns: List<Size>, tuning: Tuning) -> (Export, List<u64>) {
+// Also returns the hash of each row's key, which is its values at the positions in `key_columns`.
+pub fn index(file: Opened, key_columns: [Size], tuning: Tuning) -> (Export, List<u64>) {
   from file
 
-  var export = Export { file, key_columns, hasher: LineHasher.new(tuning.seed | 1) }
+  var export = Export { file, hasher: LineHasher.new(tuning.seed | 1) }
   (sections, hashes) = cores.fold(
     List.filled_by(file.cuts.size - 1, k => k),
     :in_order,
     (List<Section>(), List<u64>()),
-    k => export.read_section(k, tuning.key_hash_mask),
+    k => export.read_section(k, key_columns, tuning.key_hash_mask),
     (edit all, take section) => {
       all.1.append(section.hashes.take())
       all.0.push(section)
@@ -123,7 +121,7 @@ type Section {
   problem: Text? = none,
 }
 
-simd fn Export.read_section(self, k: Int, hash_mask: u64) -> Section {
+simd fn Export.read_section(self, k: Int, key_columns: [Size], hash_mask: u64) -> Section {
   source = @file.sections.file.source
   text = source.read(@file.cuts[k], @file.cuts[k + 1])
   var section = Section {}, row = Fields.new(), key = List<u8>(), at: Size = 0
@@ -141,7 +139,7 @@ simd fn Export.read_section(self, k: Int, hash_mask: u64) -> Section {
     empty_lines = fields.skip_empty_lines(text, edit at)
     section.places.push(Place.new(start, section.lines, @hasher.of_line(text, start, at)))
     section.lines += row.lines + empty_lines
-    @make_key(row, edit key)
+    make_key(row, key_columns, edit key)
     section.hashes.push(@hasher.of(key) & hash_mask)
   }
 
@@ -150,9 +148,9 @@ simd fn Export.read_section(self, k: Int, hash_mask: u64) -> Section {
 }
 
 // Two rows get the same bytes only if each of their key's values agrees.
-inline fn Export.make_key(self, row: Fields, edit key: List<u8>) {
+inline fn make_key(row: Fields, key_columns: [Size], edit key: List<u8>) {
   key.clear()
-  for column in @key_columns {
+  for column in key_columns {
     key.put_le64(u64(row.value(column).size))
     key.extend(row.value(column))
   }
@@ -215,9 +213,35 @@ pub fn RowReader.read(edit self, row: Int) {
   @export.split(@window.from(at), edit @row)
 }
 
-pub fn RowReader.key_of(edit self, row: Int) -> List<u8> {
+pub fn RowReader.key_of(edit self, row: Int, key_columns: [Size]) -> List<u8> {
   @read(row)
   var key = List<u8>()
-  @export.make_key(@row, edit key)
+  make_key(@row, key_columns, edit key)
   key
+}
+
+// Reads the wanted rows again, on all cores, and hashes them by another key. The others get 0.
+pub fn Export.hash_keys(
+  self,
+  key_columns: [Size],
+  tuning: Tuning,
+  is_wanted: concurrent fn(Int) -> Bool,
+) -> List<u64> {
+  cores.fold(
+    List.filled_by(@places.size, k => k),
+    :in_order,
+    List<u64>(),
+    k => {
+      var reader = @reader(), key = List<u8>(), hashes = List.filled(@places[k].size, u64(0))
+      for row in @firsts[k]..@firsts[k + 1] {
+        if not is_wanted(row) { continue }
+        reader.read(row)
+        make_key(reader.row, key_columns, edit key)
+        hashes[row - @firsts[k]] = @hasher.of(key) & tuning.key_hash_mask
+      }
+
+      hashes
+    },
+    (edit all, take hashes) => all.append(hashes),
+  )
 }

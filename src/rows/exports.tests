@@ -8,7 +8,7 @@ fn with_export(file: Source, keys: [Size], batch_bytes: Int, visit: fn(Export, [
   tuning = Tuning { batch_bytes }
   found = sections.find(file, ',', tuning)
   opened = open("f", found, ',')
-  (export, hashes) = index(opened, copy keys, tuning)
+  (export, hashes) = index(opened, keys, tuning)
   visit(export, hashes)
 }
 
@@ -30,9 +30,20 @@ test "any row can be read again, with the line where it starts" {
 test "keys are the same just if each of their values is" {
   with_export(held("a,b,c\n1,12,x\n11,2,x\n\"1\",12,y\n"), [0, 1], 100, (export, hashes) => {
     var reader = export.reader()
-    keys = [0, 1, 2].map(row => reader.key_of(row))
+    keys = [0, 1, 2].map(row => reader.key_of(row, [0, 1]))
     expect keys[0] == keys[2] and keys[0] != keys[1]
     expect hashes[0] == hashes[2] and hashes[0] != hashes[1]
+  })
+}
+
+test "some rows can be hashed again by another key" {
+  text = "a,b\n1,x\n2,y\n\n3,\"x\"\n4,x\n5,\n"
+  batch_bytes = each(1, 9, 100)
+  with_export(held(text), [0], batch_bytes, (export, _) => {
+    found = export.hash_keys([1], Tuning {}, row => row != 3)
+    with_export(held(text), [1], batch_bytes, (_, right) => {
+      expect found == [right[0], right[1], right[0], 0, right[4]]
+    })
   })
 }
 

@@ -11,6 +11,24 @@ type RowBits = Int where 0 <= it <= 57
 pub fn Groups.new(take hashes: List<u64>, max_rows: Size) -> Groups {
   require hashes.size <= max_rows
 
+  Groups.unsorted(hashes, max_rows).sorted()
+}
+
+// The same, but it leaves out the rows that aren't wanted.
+pub fn Groups.of_some(
+  take hashes: List<u64>,
+  max_rows: Size,
+  is_wanted: fn(Int) -> Bool,
+) -> Groups {
+  require hashes.size <= max_rows
+
+  var all = Groups.unsorted(hashes, max_rows)
+  row_bits = all.row_bits
+  all.entries.retain(entry => is_wanted(row_of(entry, row_bits)))
+  all.sorted()
+}
+
+fn Groups.unsorted(take hashes: List<u64>, max_rows: Size) -> Groups {
   row_bits: RowBits = u64(max_rows).bit_width()
   hashes.parallel_chunks(1 << 16, (first, edit part) => {
     for i, edit entry in part {
@@ -18,16 +36,23 @@ pub fn Groups.new(take hashes: List<u64>, max_rows: Size) -> Groups {
     }
   })
 
-  parallel.sort_by_int(edit hashes, entry => Int(entry >> row_bits))
   Groups { entries: hashes, row_bits }
 }
+
+fn Groups.sorted(take self) -> Groups {
+  row_bits = @row_bits
+  parallel.sort_by_int(edit @entries, entry => Int(entry >> row_bits))
+  self
+}
+
+inline fn row_of(entry: u64, row_bits: RowBits) -> Int { Int(entry & ((u64(1) << row_bits) - 1)) }
 
 // Some rows that share a hash, in the file's order.
 pub type Group { entries: [u64], row_bits: RowBits }
 
 pub inline fn Group.size(self) -> Size { @entries.size }
 
-pub inline fn Group.row(self, k: Int) -> Int { Int(@entries[k] & ((u64(1) << @row_bits) - 1)) }
+pub inline fn Group.row(self, k: Int) -> Int { row_of(@entries[k], @row_bits) }
 
 pub fn Group.rows(self) -> List<Int> { List.filled_by(@size(), k => @row(k)) }
 

@@ -14,6 +14,17 @@ test "a group has all the rows with its hash, in order" (hashes: List<Hash>) {
   expect found == List.filled_by(6, hash => rows_with(hashes, hash)).filter(rows => rows.size > 0)
 }
 
+test "rows that aren't wanted are in no group, and the rest keep their numbers" (
+  rows: List<(Hash, Bool)>,
+) {
+  hashes: List<Hash> = rows.map(row => row.0)
+  var found = List<List<Int>>()
+  wanted = Groups.of_some(hashes.map(hash => u64(hash)), rows.size, row => rows[row].1)
+  wanted.each(group => found.push(group.rows()))
+  all = List.filled_by(6, hash => rows_with(hashes, hash).filter(row => rows[row].1))
+  expect found == all.filter(group => group.size > 0)
+}
+
 test "each hash that's in both files is visited once" (before: List<Hash>, after: List<Hash>) {
   max_rows = max(before.size, after.size)
   var found = List<(List<Int>, List<Int>)>()

@@ -22,13 +22,13 @@ pub fn Matched.has_difference(self) -> Bool {
 pub fn find(old_file: Opened, new_file: Opened, take by: Columns, tuning: Tuning) -> Matched {
   from old_file, new_file
 
-  (before, old_hashes) = exports.index(old_file, by.keys.map(key => key.old_at), tuning)
-  (after, new_hashes) = exports.index(new_file, by.keys.map(key => key.new_at), tuning)
+  (before, old_hashes) = exports.index(old_file, by.old_key(), tuning)
+  (after, new_hashes) = exports.index(new_file, by.new_key(), tuning)
   max_rows = max(old_hashes.size, new_hashes.size)
   (olds, news) = (Groups.new(old_hashes, max_rows), Groups.new(new_hashes, max_rows))
   if by.has_chosen_keys {
-    refuse_repeated_key(before, olds)
-    refuse_repeated_key(after, news)
+    refuse_repeated_key(before, by.old_key(), olds)
+    refuse_repeated_key(after, by.new_key(), news)
   }
 
   outcome = Files { before, after, columns: by }.pair(olds, news, tuning)
@@ -37,7 +37,7 @@ pub fn find(old_file: Opened, new_file: Opened, take by: Columns, tuning: Tuning
 
 // Fails at the first row whose key an earlier one has. The groups come in no useful order, so even
 // if all of them repeat a key, few have to be read.
-fn refuse_repeated_key(export: Export, all: Groups) {
+fn refuse_repeated_key(export: Export, key_columns: [Size], all: Groups) {
   var reader = export.reader(), first = 0, second = export.count()
   all.each(group => {
     if group.size() == 1 or group.row(1) > second { return }
@@ -45,7 +45,7 @@ fn refuse_repeated_key(export: Export, all: Groups) {
     for k in 0..group.size() {
       row = group.row(k)
       if row > second { break }
-      earliest = seen.get_or_insert(reader.key_of(row), row)
+      earliest = seen.get_or_insert(reader.key_of(row, key_columns), row)
       if earliest != row { (first, second) = (earliest, row) }
     }
   })
@@ -116,14 +116,15 @@ fn Files.pair_by_bytes(
   edit likenesses: [Likeness],
 ) {
   var old_reader = @before.reader(), new_reader = @after.reader()
+  (old_key, new_key) = (@columns.old_key(), @columns.new_key())
   var unpaired = Map<List<u8>, Deque<Int>>()
   for row in olds.rows() {
-    unpaired.get_or_insert(old_reader.key_of(row), Deque()).push_back(row)
+    unpaired.get_or_insert(old_reader.key_of(row, old_key), Deque()).push_back(row)
   }
 
   for row in news.rows() {
     (partners[row], likenesses[row]) = (no_row, :unrelated)
-    edit copies = unpaired.get(new_reader.key_of(row)) else continue
+    edit copies = unpaired.get(new_reader.key_of(row, new_key)) else continue
     partners[row] = copies.pop_front() else continue
     old_reader.read(partners[row])
     likenesses[row] = @columns.likeness(old_reader.row, new_reader.row)
