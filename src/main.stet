@@ -118,6 +118,7 @@ fn compare_rows(old_name: Input, new_name: Input, options: RowsOptions) -> u8 {
       keys: options.keys.map(name => system.raw_name_bytes(name)),
       ignored: options.ignored.map(name => system.raw_name_bytes(name)),
     },
+    allows_repeats: false,
     is_summary: options.summary,
   }
 

@@ -67,12 +67,13 @@ fn rows(state: Str) -> Text {
 const by_number = Choices { keys: [['0']] }
 
 // Returns what the rows command prints, or its refusal.
-fn listing(old_file: Source, new_file: Source, tuning: Tuning) -> List<u8> {
+fn listing(old_file: Source, new_file: Source, allows_repeats: Bool, tuning: Tuning) -> List<u8> {
   options = by_row.Options {
     old_name: "a",
     new_name: "b",
     delimiter: ',',
     choices: by_number,
+    allows_repeats,
     is_summary: false,
   }
 
@@ -94,6 +95,7 @@ fn diff_during(
   steps: [Step],
   tuning: Tuning,
   by_rows: Bool = false,
+  allows_repeats: Bool = false,
 ) -> (List<u8>?, Int) {
   Fs.write_file("a", rows("late"))
   Fs.write_file("b", rows("paid"))
@@ -103,7 +105,7 @@ fn diff_during(
     with Disk = Meddler { target, steps } {
       text: List<u8>? = {
         if by_rows {
-          listing(old_file, new_file, tuning)
+          listing(old_file, new_file, allows_repeats, tuning)
         } else {
           reports.of_sources(old_file, new_file, 3, tuning)
         }
@@ -155,6 +157,15 @@ test "a file that's only appended to, or whose details change, still gets its re
   }
 }
 
+fn rows_during(
+  name: Path,
+  steps: [Step],
+  tuning: Tuning,
+  allows_repeats: Bool,
+) -> (List<u8>?, Int) {
+  diff_during(name, steps, tuning, by_rows: true, allows_repeats: allows_repeats)
+}
+
 fn right_listing(before: Str, after: Str) -> List<u8> {
   if [before, after].has("\"bad") {
     return concat([if before == "\"bad" { "a" } else { "b" }, ":8: a quote is never closed"])
@@ -169,13 +180,14 @@ test "what rows prints or refuses is of one version too" {
   other = each("late", "paid", "\n\n\n\n", "\"bad")
   (before, after) = if name == "a" { (other, "paid") } else { ("late", other) }
   right = [right_listing("late", "paid"), right_listing(before, after)]
+  allows_repeats = each(false, true)
   sizes = Tuning { batch_bytes: 4000, chunk_bytes: 4000, job_bytes: 4000 }
-  reads = diff_during("./{name}", [], sizes, by_rows: true).1
+  reads = rows_during("./{name}", [], sizes, allows_repeats).1
   for first in 0..reads {
     var all: List<List<Step>> = [[(first, :write(other))], [(first, :write_keeping_time(other))]]
     for later in first + 1..reads { all.push([(first, :write(other)), (later, :write(state))]) }
     for steps in all {
-      if diff_during("./{name}", steps, sizes, by_rows: true).0 is some(text) {
+      if rows_during("./{name}", steps, sizes, allows_repeats).0 is some(text) {
         expect right.has(text)
       }
     }
@@ -184,8 +196,9 @@ test "what rows prints or refuses is of one version too" {
 
 test "and rows goes on too, if a file is only appended to or its details change" {
   (name, action) = (each("a", "b"), each(Action.append, Action.set_mode))
-  for first in 0..diff_during("./{name}", [], small_sizes, by_rows: true).1 {
-    expect diff_during("./{name}", [(first, action)], small_sizes, by_rows: true).0
+  allows_repeats = each(false, true)
+  for first in 0..rows_during("./{name}", [], small_sizes, allows_repeats).1 {
+    expect rows_during("./{name}", [(first, action)], small_sizes, allows_repeats).0
       == right_listing("late", "paid")
   }
 }

@@ -87,6 +87,11 @@ pub fn Columns.new(before: Header, after: Header, choices: Choices) -> Columns {
   }
 }
 
+// The same columns, as if no key had been chosen.
+pub fn Columns.without_keys(self) -> Columns {
+  Columns { ..self, keys: @compared, has_chosen_keys: false }
+}
+
 // The key's positions in each file.
 pub fn Columns.old_key(self) -> List<Size> { @keys.map(key => key.old_at) }
 

@@ -20,7 +20,8 @@ fn partners_of(before: [Id], after: [Id], keys: [Str], tuning: Tuning) -> List<I
   found = files.map(file => sections.find(file, ',', tuning))
   (old_file, new_file) = (exports.open("old", found[0], ','), exports.open("new", found[1], ','))
   choices = Choices { keys: keys.map(key => copy key.bytes) }
-  matched = find(old_file, new_file, Columns.new(old_file.header, new_file.header, choices), tuning)
+  matched =
+    find(old_file, new_file, Columns.new(old_file.header, new_file.header, choices), false, tuning)
   List.filled_by(after.size, row => {
     if matched.outcome.likenesses[row] is :same {
       some(matched.outcome.partners[row])
@@ -55,5 +56,38 @@ test "the first repeated key is refused, whatever the hashes are" (ids: Ids, see
     (in_old, in_new) = ("old:{problem}", "new:{problem}")
     expect partners_of(ids, [1, 1], ["id"], tuning) fails Refusal { message: in_old }
     expect partners_of([], ids, ["id"], tuning) fails Refusal { message: in_new }
+  }
+}
+
+type Digit = Int where 0 <= it < 4
+type Row { id: Digit, qty: Digit }
+type Rows = List<Row> where it.size <= 30
+
+fn outcome_with_repeats(before: [Row], after: [Row], tuning: Tuning) -> Outcome {
+  files = [before, after].map(rows => {
+    Source.held(concat(["id,qty\n", rows.map(row => "{row.id},{row.qty}\n").join("")]))
+  })
+
+  found = files.map(file => sections.find(file, ',', tuning))
+  (old_file, new_file) = (exports.open("old", found[0], ','), exports.open("new", found[1], ','))
+  by = Columns.new(old_file.header, new_file.header, Choices { keys: [copy "id".bytes] })
+  find(old_file, new_file, by, true, tuning).outcome
+}
+
+test "no pair has two keys, and no key has both a removed row and an added one" (
+  before: Rows,
+  after: Rows,
+  seed: u64,
+) {
+  for key_hash_mask in hash_masks {
+    outcome = outcome_with_repeats(before, after, Tuning { key_hash_mask, seed, batch_bytes: 9 })
+    for j, row in after {
+      if outcome.likenesses[j] is :unrelated {
+        for i, other in before { expect outcome.is_kept[i] or other.id != row.id }
+      } else {
+        expect before[outcome.partners[j]].id == row.id
+        expect (before[outcome.partners[j]] == row) == (outcome.likenesses[j] is :same)
+      }
+    }
   }
 }

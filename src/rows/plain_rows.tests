@@ -1,5 +1,5 @@
 // A slow and obvious version of the rows command, from the ticket's words. It shares no code with
-// the real one, and only takes files and names that aren't refused.
+// the real one, and only takes files and names that aren't refused. So any key may repeat.
 import ./plain_csv { Row }
 
 type Table { names: List<List<u8>>, rows: List<Row> }
@@ -48,17 +48,28 @@ pub fn compare(
 
   compared = after.names.filter(name => before.names.has(name) and not ignored.has(name))
   matched_by = if keys.is_empty() { compared[..] } else { keys }
-  var left = copy before.rows, new_lines = List<Text>(), added = 0, changed = 0, same = 0
-  for row in after.rows {
-    place = left.find_where(other => {
-      matched_by.all(name => before.value(other, name) == after.value(row, name))
-    }) else {
+
+  // A row that's the same serves best, and then any with the same key. The earlier goes first.
+  var left = copy before.rows, partners: List<Row?> = after.rows.map(_ => none)
+  for names in [compared[..], matched_by] {
+    for k, row in after.rows {
+      if partners[k] is not none { continue }
+      place = left.find_where(other => {
+        names.all(name => before.value(other, name) == after.value(row, name))
+      }) else continue
+
+      partners[k] = left.remove(place)
+    }
+  }
+
+  var new_lines = List<Text>(), added = 0, changed = 0, same = 0
+  for k, row in after.rows {
+    partner = partners[k] else {
       new_lines.push("+ new {row.line}: {row.values.map(value => printed(value)).join(",")}")
       added += 1
       continue
     }
 
-    partner = left.remove(place)
     differing = compared.filter(name => before.value(partner, name) != after.value(row, name))
     if differing.is_empty() {
       same += 1

@@ -16,6 +16,7 @@ pub data Options {
   new_name: Text,
   delimiter: Delimiter,
   choices: Choices,
+  allows_repeats: Bool,
   is_summary: Bool,
 }
 
@@ -34,7 +35,7 @@ pub fn compare<S: Owned>(
     old_file = exports.open(options.old_name, before, options.delimiter)
     new_file = exports.open(options.new_name, after, options.delimiter)
     by = Columns.new(old_file.header, new_file.header, options.choices)
-    matched = partners.find(old_file, new_file, by, tuning)
+    matched = partners.find(old_file, new_file, by, options.allows_repeats, tuning)
     written = listing.write(matched, options.is_summary, tuning, output, add)
     before.file.check_unchanged()
     after.file.check_unchanged()

@@ -65,7 +65,8 @@ type Case { before: Table, after: Table, choices: Choices }
 
 fn names_of(columns: [Int]) -> List<List<u8>> { columns.map(k => copy all_names[k].bytes) }
 
-fn Case.draw(edit rng: Rng) -> Case {
+// Keys only repeat if that's allowed.
+fn Case.draw(edit rng: Rng, allows_repeats: Bool) -> Case {
   kinds = 1 + rng.below(all_values.size)
   var before = Table { columns: [], rows: [] }, after = Table { columns: [], rows: [] }
   for _ in 0..rng.below(25) {
@@ -87,7 +88,7 @@ fn Case.draw(edit rng: Rng) -> Case {
     }
   }
 
-  if not keys.is_empty() {
+  if not keys.is_empty() and not allows_repeats {
     for is_old in [true, false] {
       var seen = Set<List<Text>>()
       edit table = if is_old { before } else { after }
@@ -114,11 +115,20 @@ fn run(
   before: [u8],
   after: [u8],
   choices: Choices,
+  allows_repeats: Bool,
   is_summary: Bool,
   tuning: Tuning,
 ) -> (List<u8>, Bool) {
   Fs.write_file("old", before)
-  options = Options { old_name: "old", new_name: "new", delimiter: ',', choices, is_summary }
+  options = Options {
+    old_name: "old",
+    new_name: "new",
+    delimiter: ',',
+    choices,
+    allows_repeats,
+    is_summary,
+  }
+
   (old_source, new_source) = (source.on_disk("old"), Source.held(copy after))
   compare(old_source, new_source, options, tuning, List<u8>(), (edit all, text) => all.extend(text))
 }
@@ -129,30 +139,55 @@ test "the output is the plain version's, whatever the hashes are and however the
   seed: u64,
 ) {
   var rng = random.new(seed)
+  allows_repeats = each(false, true)
   for _ in 0..5 {
-    Case { before, after, choices } = Case.draw(edit rng)
+    Case { before, after, choices } = Case.draw(edit rng, allows_repeats)
     (old_file, new_file) = (before.file(edit rng), after.file(edit rng))
     (lines, differ) = plain_rows.compare(old_file, new_file, choices.keys, choices.ignored)
-    expect run(old_file, new_file, choices, false, draw_tuning(edit rng)) == (joined(lines), differ)
-    expect run(old_file, new_file, choices, true, draw_tuning(edit rng))
+    expect run(old_file, new_file, choices, allows_repeats, false, draw_tuning(edit rng))
+      == (joined(lines), differ)
+    expect run(old_file, new_file, choices, allows_repeats, true, draw_tuning(edit rng))
       == (joined(lines.filter(line => line.starts_with("#"))), differ)
   }
 }
 
 // Returns the numbers of rows that were removed, added, changed and the same.
-fn counts(before: Table, after: Table, choices: Choices, edit rng: Rng) -> List<Int> {
+fn counts(
+  before: Table,
+  after: Table,
+  choices: Choices,
+  allows_repeats: Bool,
+  edit rng: Rng,
+) -> List<Int> {
   (old_file, new_file) = (before.file(edit rng), after.file(edit rng))
-  text = run(old_file, new_file, choices, true, draw_tuning(edit rng)).0
+  text = run(old_file, new_file, choices, allows_repeats, true, draw_tuning(edit rng)).0
   (_, some(last_line)) = text.cut_last('#') else panic("the counts are always printed")
   last_line.words().filter_map(word => word.to_int())
 }
 
 test "each row is counted once, and the order of rows and columns changes no count" (seed: u64) {
   var rng = random.new(seed)
-  Case { before, after, choices } = Case.draw(edit rng)
-  found = counts(before, after, choices, edit rng)
+  allows_repeats = each(false, true)
+  Case { before, after, choices } = Case.draw(edit rng, allows_repeats)
+  found = counts(before, after, choices, allows_repeats, edit rng)
   [removed, added, changed, same] = found else panic("there are four counts")
   expect removed + changed + same == before.rows.size and added + changed + same == after.rows.size
-  expect counts(before.shuffled(edit rng), after.shuffled(edit rng), choices, edit rng) == found
-  expect counts(after, before, choices, edit rng) == [added, removed, changed, same]
+  expect counts(
+    before.shuffled(edit rng),
+    after.shuffled(edit rng),
+    choices,
+    allows_repeats,
+    edit rng,
+  ) == found
+  expect counts(after, before, choices, allows_repeats, edit rng) == [added, removed, changed, same]
+}
+
+test "if no key repeats, allowing repeats changes nothing" (seed: u64) {
+  var rng = random.new(seed)
+  for _ in 0..5 {
+    Case { before, after, choices } = Case.draw(edit rng, allows_repeats: false)
+    (old_file, new_file) = (before.file(edit rng), after.file(edit rng))
+    expect run(old_file, new_file, choices, true, false, draw_tuning(edit rng))
+      == run(old_file, new_file, choices, false, false, draw_tuning(edit rng))
+  }
 }
