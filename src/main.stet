@@ -43,6 +43,7 @@ data ApplyOptions {
 
 data RowsOptions {
   keys: List<Text>,       // match rows by this column, and any others that are given
+  allow_repeats: Bool,    // let a key occur more than once, and pair off its rows
   ignored: List<Text>,    // don't compare this column
   delimiter: Text = ",",  // what separates fields: tab, or one character
   summary: Bool,          // print only the lines that start with #
@@ -109,6 +110,10 @@ fn compare_rows(old_name: Input, new_name: Input, options: RowsOptions) -> u8 {
     fail Trouble { message: "--delimiter {fields.shown(given)} isn't {rule}" }
   }
 
+  if options.allow_repeats and options.keys.is_empty() {
+    fail Trouble { message: "--allow-repeats needs --key" }
+  }
+
   (old_file, new_file) = open_both(old_name, new_name)
   wanted = rows.Options {
     old_name: old_name.text(),
@@ -118,7 +123,7 @@ fn compare_rows(old_name: Input, new_name: Input, options: RowsOptions) -> u8 {
       keys: options.keys.map(name => system.raw_name_bytes(name)),
       ignored: options.ignored.map(name => system.raw_name_bytes(name)),
     },
-    allows_repeats: false,
+    allows_repeats: options.allow_repeats,
     is_summary: options.summary,
   }
 

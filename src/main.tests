@@ -219,14 +219,120 @@ test "a summary has only the columns and the counts" with scenarios {
   )
 }
 
+test "a row that's written twice is the same once, and added once" with scenarios {
+  expect_rows(
+    "id,name,status\n1,Ann,open\n2,Bob,open\n3,Cy,open\n",
+    "id,name,status\n2,Bob,open\n1,Ann,paid\n3,Cy,open\n2,Bob,open\n",
+    "--key id --allow-repeats",
+    differences([
+      "~ old 2 new 3: id=1",
+      "  status: open -> paid",
+      "+ new 5: 2,Bob,open",
+      "# 0 removed, 1 added, 1 changed, 2 same",
+    ]),
+  )
+}
+
+test "of rows that serve equally well, the earlier is paired" with scenarios {
+  expect_rows(
+    "id,qty\n7,5\n8,1\n7,5\n7,5\n",
+    "id,qty\n8,1\n7,6\n",
+    "--key id --allow-repeats",
+    differences([
+      "- old 4: 7,5",
+      "- old 5: 7,5",
+      "~ old 2 new 3: id=7",
+      "  qty: 5 -> 6",
+      "# 2 removed, 0 added, 1 changed, 1 same",
+    ]),
+  )
+}
+
+test "a row that's the same serves better than an earlier one that isn't" with scenarios {
+  expect_rows(
+    "id,qty\n7,1\n7,2\n7,3\n7,4\n",
+    "id,qty\n7,9\n7,3\n7,1\n",
+    "--key id --allow-repeats",
+    differences([
+      "- old 5: 7,4",
+      "~ old 3 new 2: id=7",
+      "  qty: 2 -> 9",
+      "# 1 removed, 0 added, 1 changed, 2 same",
+    ]),
+  )
+}
+
+test "an empty value is a key like any other" with scenarios {
+  expect_rows(
+    "region,id,name\nn,,Ann\ns,1,Bob\nn,,Cy\n",
+    "id,region,name\n1,s,Bob\n,s,Di\n\"\",s,Ed\n",
+    "--key region --key id --allow-repeats",
+    differences([
+      `- old 2: n,"",Ann`,
+      `- old 4: n,"",Cy`,
+      `+ new 3: "",s,Di`,
+      `+ new 4: "",s,Ed`,
+      "# 2 removed, 2 added, 0 changed, 1 same",
+    ]),
+  )
+}
+
+test "repeats are no difference, if both files have them" with scenarios {
+  expect_rows(
+    "id,qty,day\n1,5,mon\n1,5,tue\n2,6,mon\n",
+    "id,qty,day\n2,6,wed\n1,5,wed\n\"1\",5,wed\n",
+    "--key id --ignore day --allow-repeats",
+    CommandResult { stdout: "# 0 removed, 0 added, 0 changed, 3 same\n" },
+  )
+}
+
+test "a summary counts each of a key's rows" with scenarios {
+  expect_rows(
+    "id;qty\n1;5\n1;5\n2;6\n2;6\n",
+    "id;qty;vat\n1;9;0\n1;9;0\n1;9;0\n2;6;0\n",
+    "--key id --delimiter ; --summary --allow-repeats",
+    differences(["# column added: vat", "# 1 removed, 1 added, 2 changed, 1 same"]),
+  )
+}
+
+test "that --allow-repeats has a key is checked just after the delimiter" with scenarios {
+  with_tool(() => {
+    expect run_command("rows old new --allow-repeats --delimiter ::").stderr
+      .starts_with("giantdiff: --delimiter ::")
+    for inputs in ["old missing", "- -"] {
+      expect run_command("rows {inputs} --allow-repeats") == trouble("--allow-repeats needs --key")
+    }
+  })
+}
+
+test "the help has --allow-repeats" with scenarios {
+  with_tool(() => {
+    expect run_command("rows --help").stdout.contains("--allow-repeats")
+  })
+}
+
 test "rows names what it refuses, and prints nothing else" with scenarios {
   (before, after, options, message) = each(
     (
       "id,qty\n1,5\n2,6\n",
       "id,qty\n1,9\n2,6\n\"1\",5\n",
       "--key id",
-      "new:4: the row has the same key as the one at line 2",
+      "new:4: the row has the same key as the one at line 2 (--allow-repeats accepts that)",
     ),
+    (
+      "id,qty\n1,5\n2,6\n",
+      "id,qty\n1,5\n2,6\n2,6\n",
+      "--key id",
+      "new:4: the row has the same key as the one at line 3 (--allow-repeats accepts that)",
+    ),
+    ("id,qty\n1,5\n", "id,qty\n1,5\n1,5\n", "--allow-repeats", "--allow-repeats needs --key"),
+    (
+      "id,qty\n1,5\n1,5\n2\n",
+      "id,qty\n1,5\n",
+      "--key id --allow-repeats",
+      "old:4: the row has 1 field, but the header has 2",
+    ),
+    ("a\n", "a\n", "--key b --allow-repeats", "--key b isn't a column of old"),
     (
       "id,note\n1,\"a\nb\"\n2,\"open\n3,c\n",
       "id,note\n1,a\n",

@@ -84,7 +84,8 @@ with open("new", "ab") as file:
 expect_refusal("one that a later field closes", "new:2: there's text after a closing quote")
 
 write("new", (i % (ROWS // 2) for i in range(ROWS)))
-expect_refusal("each key twice", f"new:{ROWS // 2 + 2}: the row has the same key as the one at line 2")
+REPEATED = "the row has the same key as the one at line 2 (--allow-repeats accepts that)"
+expect_refusal("each key twice", f"new:{ROWS // 2 + 2}: {REPEATED}")
 expect_same_on_any_threads(KEYED)
 
 # Each row's second line would be a row, if it weren't for the first.

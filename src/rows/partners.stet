@@ -68,7 +68,8 @@ fn refuse_repeated_key(export: Export, key_columns: [Size], all: Groups) {
   })
 
   if second == export.count() { return }
-  message = "the row has the same key as the one at line {export.locate(first).line}"
+  problem = "the row has the same key as the one at line {export.locate(first).line}"
+  message = "{problem} (--allow-repeats accepts that)"
   fail refusals.at_line(export.name(), export.locate(second).line, message)
 }
 

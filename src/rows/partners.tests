@@ -53,6 +53,7 @@ test "the first repeated key is refused, whatever the hashes are" (ids: Ids, see
 
     first = try ids.find(ids[row])
     problem = "{row + 2}: the row has the same key as the one at line {first + 2}"
+      + " (--allow-repeats accepts that)"
     (in_old, in_new) = ("old:{problem}", "new:{problem}")
     expect partners_of(ids, [1, 1], ["id"], tuning) fails Refusal { message: in_old }
     expect partners_of([], ids, ["id"], tuning) fails Refusal { message: in_new }
