@@ -13,6 +13,7 @@ from measuring import MB, run
 ROWS = int(sys.argv[1]) if len(sys.argv) > 1 else 2_000_000
 EDITED = range(7, ROWS, ROWS // 100)
 KEYED = ["--key", "id", "--ignore", "day"]
+ONE_KEY = ["--key", "note", "--allow-repeats"]
 
 
 def write(name, numbers, width=75, day=b"mon", edited=(), top=b"", note=b"%s"):
@@ -51,6 +52,25 @@ def changes(places, change, lines_per_row=1):
     yield f"# 0 removed, 0 added, {len(places)} changed, {ROWS - len(places)} same"
 
 
+def changes_of_one_key(old_places, new_places, change):
+    """The rows at these places have no copy in the other file, so they pair off in order."""
+    for old, new in zip(old_places, new_places):
+        yield f"~ old {old + 2} new {new + 2}: note={'x' * 53}"
+        if old != shuffled(new):
+            yield f"  id: {old:011} -> {shuffled(new):011}"
+        yield f"  {change}"
+    yield f"# 0 removed, 0 added, {len(new_places)} changed, {ROWS - len(new_places)} same"
+
+
+def changes_of_copies(kinds):
+    """Every row has changed, so each id's rows pair off in order. `kinds` has to divide ROWS."""
+    for place in range(ROWS):
+        number = shuffled(place) % kinds
+        yield f"~ old {place // kinds * kinds + number + 2} new {place + 2}: id={number:011}"
+        yield "  day: mon -> tue"
+    yield f"# 0 removed, 0 added, {ROWS} changed, 0 same"
+
+
 def expect_refusal(name, message):
     expect(name, KEYED, 2, errors=f"giantdiff: {message}\n")
 
@@ -72,8 +92,14 @@ for width in [375, 75]:
     peaks[width] = expect(f"shuffled, {width} bytes", KEYED, 1, changes(EDITED, "state: open -> paid"))
 assert peaks[375] < 1.25 * peaks[75], peaks
 
+expect("no repeats to allow", KEYED + ["--allow-repeats"], 1, changes(EDITED, "state: open -> paid"))
+lines = changes_of_one_key(sorted(map(shuffled, EDITED)), EDITED, "state: open -> paid")
+expect("one key", ONE_KEY + ["--ignore", "day"], 1, lines)
+
 write("new", map(shuffled, range(ROWS)), day=b"tue")
 expect("every row changed", ["--key", "id"], 1, changes(range(ROWS), "day: mon -> tue"))
+lines = changes_of_one_key(range(ROWS), range(ROWS), "day: mon -> tue")
+expect("one key, and every row changed", ONE_KEY, 1, lines)
 expect("no row matched", ["--summary"], 1, [f"# {ROWS} removed, {ROWS} added, 0 changed, 0 same"])
 expect_same_on_any_threads(["--key", "id"])
 
@@ -100,3 +126,8 @@ for kinds in [1, 1000, ROWS // 2]:
     row = f"{0:011},{'x' * 53},mon"
     lines = [f"- old {ROWS - kinds + 2}: {row},open", f"+ new 2: {row},paid"]
     expect(f"copies of {kinds}", [], 1, lines + [f"# 1 removed, 1 added, 0 changed, {ROWS - 1} same"])
+
+    write("new", (shuffled(i) % kinds for i in range(ROWS)), day=b"tue")
+    options = ["--key", "id", "--allow-repeats"]
+    expect(f"copies of {kinds}, all changed", options, 1, changes_of_copies(kinds))
+expect_same_on_any_threads(options)
