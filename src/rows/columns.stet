@@ -54,10 +54,15 @@ pub fn Columns.new(before: Header, after: Header, choices: Choices) -> Columns {
     }
   }
 
+  // A key is compared too, so rows that are the same have the same key.
+  claim if succeeds { result.compares_keys() }
+
   (old_places, new_places) = (places_of(before.names), places_of(after.names))
   ignored = Set.of(choices.ignored)
   var keys = List<Shared>()
   for k, name in choices.keys {
+    invariant every key in keys { old_places.get(key.name) == key.old_at }
+
     if choices.keys[..k].has(name) { fail bad_key(name, "is given twice") }
     if ignored.has(name) { fail bad_key(name, "is also ignored") }
     old_at = old_places.get(name) else fail bad_key(name, "isn't a column of {before.file_name}")
@@ -73,6 +78,8 @@ pub fn Columns.new(before: Header, after: Header, choices: Choices) -> Columns {
 
   var compared = List<Shared>()
   for new_at, name in after.names {
+    invariant every key in keys { key.new_at >= new_at or compared.has(key) }
+
     if not ignored.has(name) and old_places.get(name) is some(old_at) {
       compared.push(Shared { name, old_at, new_at })
     }
@@ -89,6 +96,8 @@ pub fn Columns.new(before: Header, after: Header, choices: Choices) -> Columns {
 
 // The same columns, as if no key had been chosen.
 pub fn Columns.without_keys(self) -> Columns {
+  claim result.compared == @compared and result.keys == @compared
+
   Columns { ..self, keys: @compared, has_chosen_keys: false }
 }
 
@@ -96,6 +105,10 @@ pub fn Columns.without_keys(self) -> Columns {
 pub fn Columns.old_key(self) -> List<Size> { @keys.map(key => key.old_at) }
 
 pub fn Columns.new_key(self) -> List<Size> { @keys.map(key => key.new_at) }
+
+spec fn Columns.compares_keys(self) -> Bool {
+  every key in @keys { @compared.has(key) }
+}
 
 spec fn Shared.is_in(self, before: Header, after: Header) -> Bool {
   @old_at < before.names.size
@@ -132,6 +145,9 @@ pub fn Columns.likeness(self, old_row: Fields, new_row: Fields) -> Likeness {
   claim (result is :same) == agree(@compared, old_row, new_row)
   claim (result is :changed)
     == (agree(@keys, old_row, new_row) and not agree(@compared, old_row, new_row))
+
+  // Rows whose keys differ are never a pair.
+  claim if @compares_keys() and result is not :unrelated { agree(@keys, old_row, new_row) }
 
   if not @compared.any(column => column.differs(old_row, new_row)) { return :same }
   if @keys.any(column => column.differs(old_row, new_row)) { :unrelated } else { :changed }
