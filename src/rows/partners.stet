@@ -97,7 +97,11 @@ fn Files.pair(self, take olds: Groups, take news: Groups, edit pairs: Pairs, tun
     }
   })
 
-  pairs.likenesses = @compare_all(pairs, tuning)
+  found = @compare_all(pairs, tuning)
+  for row, edit likeness in pairs.likenesses {
+    if likeness is :unrelated { likeness = found[row] }
+  }
+
   groups.each_shared(olds, news, (old_group, new_group) => {
     count = min(old_group.size(), new_group.size())
     if any k in 0..count { pairs.likenesses[new_group.row(k)] is :unrelated } {
@@ -129,7 +133,7 @@ fn Files.group(
   Groups.of_some(hashes, max(@before.count(), @after.count()), is_wanted)
 }
 
-// Compares each new row with its proposed partner, on all cores. The others keep their likenesses.
+// Compares each new row with its proposed partner, on all cores.
 fn Files.compare_all(self, pairs: Pairs, tuning: Tuning) -> List<Likeness> {
   jobs = rounds.jobs(@after, tuning, row => {
     if pairs.proposed(row) is some(partner) { rounds.held_size(@before, partner) } else { 0 }
@@ -148,7 +152,7 @@ fn Files.compare_all(self, pairs: Pairs, tuning: Tuning) -> List<Likeness> {
 
 fn Files.compare(self, job: Job, pairs: Pairs, held: [[u8]]) -> List<Likeness> {
   var old_row = Fields.new(), new_reader = @after.reader()
-  var likenesses = copy pairs.likenesses[job.first..job.end]
+  var likenesses = List.filled(job.end - job.first, Likeness.unrelated)
   for row in job.first..job.end {
     if pairs.proposed(row) is none { continue }
     @before.split(held[row - job.first], edit old_row)
