@@ -36,6 +36,7 @@ report.txt then has this, which `patch` can read too:
 | `-U N`, `--context N` | diff | Shows N unchanged lines around each change, in place of 3 |
 | `-o FILE`, `--out FILE` | apply | Saves the new file, all or nothing, and doesn't print it. FILE may be the old file |
 | `--key NAME` | rows | Matches rows by this column, and any others that are given |
+| `--allow-repeats` | rows | Lets a key occur any number of times, in either file. It needs `--key` |
 | `--ignore NAME` | rows | Doesn't compare this column. It may be repeated |
 | `--delimiter C` | rows | Separates fields by `tab`, or one ASCII character other than a quote, CR or LF, in place of a comma |
 | `--summary` | rows | Prints only the lines that start with `#` |
@@ -69,13 +70,18 @@ That prints this, which isn't a report, so apply refuses it:
 - **Matching.** Columns match by name, in any order. One that's in just one file is a single
   difference, unless it's ignored. Rows match if all their key columns agree, wherever they lie.
   Without `--key`, all compared columns must agree, and copies pair off first with first.
+- **Repeated keys** are refused, unless `--allow-repeats` is given. Then a key's rows pair off, one
+  old with one new, until a file has none left. Rows that are the same go first, and then the rest,
+  each first with first. Those left over are removed or added, so a row that's in the new file twice
+  and the old one once is one same and one added. An empty value is a key like any other.
 - **Output.** What was removed comes in the old file's order, and what was changed or added in the new
   one's. The numbers are the lines where rows start. A name or value is in quotes, with escapes as in
   C, if it's empty or has a space, comma, `=`, quote, backslash or control character.
-- **Refusals** print nothing on standard output. They name a bad delimiter, a file with no header, a
-  key that's missing from either file, given twice or also ignored, and an ignored name that's in
-  neither. They give `FILE:LINE:` for a header that repeats a name, a row with too many or too few
-  fields, an unclosed quote, text after a closing quote, and a key that occurs twice in a file.
+- **Refusals** print nothing on standard output. They name a bad delimiter, `--allow-repeats` without
+  `--key`, a file with no header, a key that's missing from either file, given twice or also ignored,
+  and an ignored name that's in neither. They give `FILE:LINE:` for a header that repeats a name, a
+  row with too many or too few fields, an unclosed quote, text after a closing quote, and a key that
+  occurs twice in a file, if that isn't allowed.
 
 ## How it works
 
@@ -101,7 +107,7 @@ in batches, and goes back for the lines that it needs.
 | rows/rows.stet | Runs the stages below, for rows |
 | rows/sections.stet, rows/fields.stet | Cut a CSV file into sections of whole rows, on all cores, and split a row into its values |
 | rows/columns.stet, rows/exports.stet | Match the columns, check each row, and keep its place and the hash of its key |
-| rows/groups.stet, rows/partners.stet | Pair rows by those hashes, compare each pair's bytes, and pair again where keys only shared a hash |
+| rows/groups.stet, rows/partners.stet | Pair rows by those hashes, compare each pair's bytes, and pair again where keys only shared a hash. If keys may repeat, they pair whole rows first, and then the rest by key |
 | rows/rounds.stet | Reads the old rows that many new ones need in one sweep, and holds only those |
 | rows/outcomes.stet, rows/listing.stet | Count the rows, and write those that differ |
 
@@ -125,6 +131,8 @@ threads, and `slow/rows.sh` measures them. Four take about two thirds as long.
 | The same, with rows five times as long | 33 s, 1,090 MB |
 | Shuffled, with every row changed | 27 s, 1,000 MB |
 | Shuffled copies of a thousand rows, with no key | 9 s, 1,000 MB |
+| `--allow-repeats`, shuffled, with one key for all rows and a hundred changed | 11 s, 1,020 MB |
+| `--allow-repeats`, shuffled, with each key twice and every row changed | 25 s, 1,020 MB |
 | An unclosed quote near the top of the new file | 2 s, 340 MB |
 
 ## Limits
@@ -146,7 +154,7 @@ each line, but their length hardly matters. These files have twenty million rows
 - **apply** takes about as much memory to refuse a damaged report as to apply the undamaged one, and
   up to about three times as long. A sound report gets that slower check too, if it has a line of
   megabytes, or hunks among lines that are far longer than the file's average.
-- **rows** takes about 26 bytes for each row of both files, however short the rows are. It reads a
+- **rows** takes about 27 bytes for each row of both files, however short the rows are. It reads a
   shuffled old file in many rounds, which is slow if that doesn't fit in the page cache. It holds a row
   whole, in two or three copies. So a stray quote is only costly if one far below it happens to close
   it properly, as `24",` does, since all that lies between them is then one value.
@@ -202,10 +210,13 @@ These hold whatever the inputs are, even if they change while they're read:
   that were given, or else by all the compared columns.
 - Given two rows' values, it calls them the same just if all their compared bytes agree, and changed
   just if their keys agree but something else that's compared doesn't. No hash has a part in that.
+- The key columns are among those that are compared, so two rows that differ in one of them are never
+  called the same or changed.
 - Each old row is counted once, as removed, changed or the same, and each new one as added, changed or
   the same. That rests on a check on every run, which panics if an old row is paired twice.
 
-Reading the rows, finding which to compare, refusing and printing are only tested.
+Reading the rows, finding which to compare, refusing and printing are only tested. So is how the two
+passes of `--allow-repeats` are put together.
 
 The proofs about output end where the bytes are passed to `Sent.pass` or `write_whole`. That no
 other bytes are added, and that main.stet gives these functions the right files, their bytes to the
@@ -228,6 +239,8 @@ moves listed, would meet all those about the report.
   every key has the same hash. Reordering rows or columns changes no count. Its reading of CSV is the
   plain version's for every text of up to seven bytes, each an `a`, comma, quote, CR or LF. The built
   program prints and refuses the same on one thread and on all.
+- All that goes for `--allow-repeats` too. With it, no pair has two keys, and no key has both a removed
+  row and an added one. If no key repeats, it changes nothing.
 - An input that's rewritten at any of a command's file operations gives a right result or exit code
   2, and one that's appended to doesn't stop diff or rows. For those two, that includes a rewrite
   that keeps the file's time, and one that's undone at any later read. NOTES.md says what they can
