@@ -165,19 +165,24 @@ each line, but their length hardly matters. These files have twenty million rows
 ## What's proved, and what isn't
 
 A proof can't know that a file stays as it is. So the proofs about what the inputs contain are of
-inputs that are held in memory, of any size. A large file on disk goes through the same code, apart
-from the three functions in source.stet that fetch its bytes. Those are proved to give the same bytes,
-as long as the file doesn't change.
+inputs that are held in memory, of any size. A file of over 64 KiB stays on disk, and goes through the
+same code, apart from the three functions in source.stet that fetch its bytes. Those are proved to
+give the same bytes, as long as the file doesn't change. Opening it and taking its size are only
+tested.
+
+Below, a report is *sound* if its hunks fit the old file, and it has the checksums of that file and of
+the result. format.stet defines that, and the result, for both diff and apply.
 
 **Proved of diff.**
-- The report turns the old file into the new one, byte for byte, and has both files' checksums.
-  format.stet says what a report means, and the same definition is used for apply.
+- The report is sound, and turns the old file into the new one, byte for byte.
 - Every line outside the changes agrees with its old line in all its bytes, whatever their hashes
-  are. So if it finds no changes, the files are the same.
+  are. So if it finds no changes, the files are the same. That it finds none whenever they're the
+  same is only tested.
 - Each moved block has at least three lines, was removed at one place and added, unchanged, at the
   other, and shares no line with another. Printing its line numbers is only tested.
-- Of the blocks of unique lines that it's given, chain.stet chooses a set that's in order, and no set
-  that's in order has more lines. Finding those blocks is only tested.
+- The blocks of unique lines that it chooses as anchors stay in order, and no other choice that does
+  has more lines. Finding the blocks, and leaving the anchors unchanged in the report, are only
+  tested.
 
 The first three rest on a check that's made on every run, in verify.stet. It's proved that the check
 is enough, including the lines that it passes over as already compared. If it fails, diff starts
@@ -185,17 +190,17 @@ again, trusting no hash, and panics if it fails again. That diff always gets as 
 only tested.
 
 **Proved of apply.**
-- What it prints or saves is what the report means, and the report has the checksums of that and of
-  the old file. The checksum is made from XXH64, so it catches accidents and not forgery.
-- Applying in memory accepts every report that means something, so it turns any report from diff into
-  the new file. That applying in parts accepts those too is only tested, but if it succeeds, it gives
-  the same file.
-- The check for damage passes every report that means something, and no other, for files of under
-  2^56 bytes in all. Which message and line number a refusal gives is only tested.
+- What it prints or saves is the result of a sound report. The checksums are made from XXH64, so they
+  catch accidents and not forgery.
+- It usually applies a report in parts, and falls back on applying it in memory. The fallback accepts
+  every sound report, and so any from diff. Both ways give the same file. That diff's reports don't
+  need the fallback is only tested.
+- The check for damage passes every sound report, and no other, for files of under 2^56 bytes in all.
+  Which message and line number a refusal gives is only tested.
 
 These hold whatever the inputs are, even if they change while they're read:
-- What it saves has the checksum that it read from the report. So does what it checks before it
-  prints, and each part that it prints has the XXH64 of the part that was checked.
+- What it saves has the checksum that it read from the report. To print, it makes the file twice. The
+  first has that checksum, and each part that's printed has the same XXH64 as it had then.
 - It prints nothing and replaces no file until the report has been accepted, so a refused report
   leaves no output.
 - It only falls back on applying in memory once the check for damage has passed.
@@ -204,19 +209,21 @@ These hold whatever the inputs are, even if they change while they're read:
   `main.apply`, and for `--out` in `try_saving` and `rebuild.draft`, where the prover can't follow
   a write that runs beside other work. Those have no index or arithmetic.
 
-**Proved of rows.**
-- If it accepts the names, it compares just the columns that are in both headers and aren't ignored,
-  and finds just the others that aren't ignored to be removed or added. It matches rows by the keys
-  that were given, or else by all the compared columns.
-- Given two rows' values, it calls them the same just if all their compared bytes agree, and changed
-  just if their keys agree but something else that's compared doesn't. No hash has a part in that.
-- The key columns are among those that are compared, so two rows that differ in one of them are never
-  called the same or changed.
-- Each old row is counted once, as removed, changed or the same, and each new one as added, changed or
-  the same. That rests on a check on every run, which panics if an old row is paired twice.
+**Proved of rows.** Three of its steps are proved, each by itself.
+- Choosing the columns. Those to compare are just the ones that are in both headers and aren't
+  ignored. Any other that isn't ignored is removed or added. The key is the columns that were given,
+  or else all those to compare, and a key column is always compared.
+- Judging two rows, given their values. They're the same just if all their compared bytes agree, and
+  changed just if their keys agree but something else that's compared doesn't. So two rows whose keys
+  differ are judged to be neither. No hash has a part in that.
+- Counting. Each old row that was read is counted once, as removed, changed or the same, and each new
+  one as added, changed or the same. That rests on a check on every run, which panics if an old row
+  is paired twice.
 
-Reading the rows, finding which to compare, refusing and printing are only tested. So is how the two
-passes of `--allow-repeats` are put together.
+All the rest of rows is only tested, with or without `--allow-repeats`: reading the rows, matching
+them by key, giving each pair its own verdict, refusing and printing. So it isn't proved that the
+output misses no difference and invents none. A version that paired no rows, and listed them all as
+removed and added, would meet every claim.
 
 The proofs about output end where the bytes are passed to `Sent.pass` or `write_whole`. That no
 other bytes are added, and that main.stet gives these functions the right files, their bytes to the
