@@ -1,5 +1,58 @@
 # Reviews
 
+## 2027-01-07, a second review, at 94c51bc
+The code is as it was at the review below, and this one looked where that didn't. No new bug was
+found. Times are of `stet build`'s program, on four cores.
+
+### Gaps for the owner to decide
+README.md or NOTES.md allows each of these, but they could hurt a user. The worst is first.
+1. **rows can pass two different exports as the same, if their lines end in CR alone.** This prints
+   "0 removed, 0 added, 0 changed, 0 same" and exits with 0, though two amounts have been swapped:
+
+       printf 'id,pay,x\r1,10,a\r2,99,b\r' > old.csv
+       printf 'id,pay,x\r1,99,a\r2,10,b\r' > new.csv
+       giantdiff rows old.csv new.csv --key id
+
+   By the rules, each file is just a header, and columns may come in any order. It takes values that
+   only change places, and no value that occurs twice. Two such files of 125 MB also took 2,090 MB,
+   which is more than README.md's "two or three copies" of a row. Should such a header be refused?
+2. **If lines repeat, a small change can be reported as most of the file.** Each report is right, and
+   applies. NOTES.md says that a report needn't be the shortest, but its one example is a unique line
+   that moves. No unique line moves in these. The counts are of removed and added lines.
+   - A rolling log of states loses its first 1,000 lines and gains 1,000 at the end. diff gives
+     2,424,888 lines and 23,810 moved blocks, and GNU diff 2,000 lines. With 100, diff gives 200.
+
+         python3 -c 'import random as r; r.seed(1)
+         for _ in range(20000): print(end=r.choice(["up\n","down\n","idle\n"]) * r.randint(1,200))' > all
+         head -n -1000 all > old; tail -n +1001 all > new
+
+   - Every line occurs twice, and one copy moves. diff gives 3,999,976 lines, and GNU diff 2.
+
+         seq 1000000 | sed p > old; { sed 11d old; echo 6; } > new
+
+   - A log of twenty million lines has each id twice, a few lines apart. With a thousand edits and
+     one moved block of 5,000 lines, diff gives 23.7 million lines in 15 s, where about 11,000 would do.
+3. **A stretch of long lines can take diff more memory than both files.** Each file had thirty million
+   short lines and then 1,500 changed lines of 1 MB, as a database dump might, and so 1,760 MB. diff
+   took 5,890 MB. README.md says that it "may hold" such a stretch, but this is about two copies of both.
+
+### What else was tried
+- Sizes past 32 bits: files and pipes of 4.5 GB for all three commands, and single lines of 2.3 and
+  4.4 GB for diff and apply. All were right. A pair of 4,400 million empty lines used up the machine's
+  24 GB and printed nothing, so line numbers past 32 bits remain untried.
+- diff's time, and a round trip by apply, on some 35 pairs of twenty million lines. They had periodic,
+  sparse and drifting values, shuffled records and regular permutations. The slowest was shuffled
+  records of an id and five repeated lines, at 27 s. Shuffled JSON took 15 s, or 36 s with `-j1`.
+- Six runs on 120 million lines that nearly all differ, where some should share a hash by chance. All
+  gave the same report.
+- `--out` to links, devices, pipes, descriptors, a name of 255 bytes and the report under other names.
+  It keeps the owner, mode and extended attributes, and a private file is private while it's filled.
+  Two runs at once leave one whole result. Too little memory or file size leaves the target as it was.
+- Reports of 109 MB that were converted, compressed, doubled, reversed, or ended in zeros. Each was
+  refused with no output, in under 20 MB.
+- Standard streams that are sockets or don't block, and stopping and resuming a run. Key and file
+  names that look like options or aren't UTF-8, every delimiter, a million columns, and huge `-U` and `-j`.
+
 ## 2027-01-07, at 34b43b9
 One bug was found, and it's in diff's speed. No wrong report or count was found, apart from the gaps
 that are listed after it. Times are of `stet build`'s program, on four cores.
