@@ -356,6 +356,17 @@ test "rows names what it refuses, and prints nothing else" with scenarios {
   expect_rows(before, after, options, trouble(message))
 }
 
+test "rows refuses files that leave it nothing to compare" with scenarios {
+  nothing = "there's no column to compare, since the files share none that isn't ignored"
+  (before, after, options, message) = each(
+    ("ID,Name\n1,a\n", "id,name\n2,b\n", "", nothing),
+    ("day,a\nmon,1\ntue\n", "day,b\nwed,2\n", "--ignore day", nothing),
+    ("a\n", "b\n", "--key a", "--key a isn't a column of new"),
+    ("a\n", "b\n", "--ignore c", "--ignore c isn't a column of either file"),
+  )
+  expect_rows(before, after, options, trouble(message))
+}
+
 test "what rows prints isn't a report" with scenarios {
   with_tool(() => {
     write_file("listing", run_command("rows old {each("old", "new")}").stdout)
