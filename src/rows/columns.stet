@@ -11,13 +11,14 @@ pub data Choices { keys: List<Name> = [], ignored: List<Name> = [] }
 pub data Shared { name: Name, old_at: Size, new_at: Size }
 
 // Rows match if they agree in `keys`. Unless some were chosen, those are all that are compared.
-pub data Columns {
-  removed: List<Name>,
-  added: List<Name>,
-  compared: List<Shared>,
-  keys: List<Shared>,
-  has_chosen_keys: Bool,
+pub type Columns {
+  pub readonly removed: List<Name>,
+  pub readonly added: List<Name>,
+  pub readonly compared: List<Shared>,
+  pub readonly keys: List<Shared>,
+  pub readonly has_chosen_keys: Bool,
 }
+  claim not @compared.is_empty()
 
 // A file's name, and those of its columns, which are all different.
 pub data Header { file_name: Text, names: List<Name> }
@@ -145,6 +146,11 @@ pub fn Columns.likeness(self, old_row: Fields, new_row: Fields) -> Likeness {
   claim (result is :same) == agree(@compared, old_row, new_row)
   claim (result is :changed)
     == (agree(@keys, old_row, new_row) and not agree(@compared, old_row, new_row))
+
+  // They're never called the same without comparing a column.
+  claim if result is :same {
+    any column in @compared { old_row.value(column.old_at) == new_row.value(column.new_at) }
+  }
 
   // Rows whose keys differ are never a pair.
   claim if @compares_keys() and result is not :unrelated { agree(@keys, old_row, new_row) }
