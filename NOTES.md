@@ -22,6 +22,7 @@
 10. The thread count never changes what rows prints, or its refusal.
 11. Rows whose keys differ are never paired, and no key has both a removed row and an added one.
 12. If no key repeats, `--allow-repeats` changes nothing in the output or the exit code.
+13. rows never calls two rows the same without comparing a column.
 
 ## Other rules
 - A line ends at an LF. A CR, or a missing last LF, is a difference. Any bytes are compared as
@@ -70,9 +71,8 @@
   line of spaces isn't empty. In a file with one column, an empty value has to be written as `""`.
 - Names are compared as bytes, so case and spaces matter, and a name may be empty. Control characters
   are the bytes 0 to 31 and 127. Bytes above those are printed as they are.
-- With no key and no compared column, any two rows agree, so only the number of rows can differ.
 - A name may be ignored twice. An ignored column is still read, and shown in removed and added rows.
 - If there's more than one reason to refuse, it gives the first of: the delimiter, `--allow-repeats`
-  without `--key`, the headers, the names in `--key` and `--ignore`, a malformed row, and a repeated
-  key, unless those are allowed. Among headers, rows or keys, the old file comes before the new one,
-  and an earlier row before a later one.
+  without `--key`, the headers, the names in `--key` and `--ignore`, no column to compare, a
+  malformed row, and a repeated key, unless those are allowed. Among headers, rows or keys, the old
+  file comes before the new one, and an earlier row before a later one.

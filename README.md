@@ -79,9 +79,10 @@ That prints this, which isn't a report, so apply refuses it:
   C, if it's empty or has a space, comma, `=`, quote, backslash or control character.
 - **Refusals** print nothing on standard output. They name a bad delimiter, `--allow-repeats` without
   `--key`, a file with no header, a key that's missing from either file, given twice or also ignored,
-  and an ignored name that's in neither. They give `FILE:LINE:` for a header that repeats a name, a
-  row with too many or too few fields, an unclosed quote, text after a closing quote, and a key that
-  occurs twice in a file, if that isn't allowed.
+  an ignored name that's in neither, and files with no column to compare, because they share none
+  that isn't ignored. They give `FILE:LINE:` for a header that repeats a name, a row with too many or
+  too few fields, an unclosed quote, text after a closing quote, and a key that occurs twice in a
+  file, if that isn't allowed.
 
 ## How it works
 
@@ -212,7 +213,8 @@ These hold whatever the inputs are, even if they change while they're read:
 **Proved of rows.** Three of its steps are proved, each by itself.
 - Choosing the columns. Those to compare are just the ones that are in both headers and aren't
   ignored. Any other that isn't ignored is removed or added. The key is the columns that were given,
-  or else all those to compare, and a key column is always compared.
+  or else all those to compare, and a key column is always compared. There's always at least one to
+  compare, so rows are never judged the same without comparing a column.
 - Judging two rows, given their values. They're the same just if all their compared bytes agree, and
   changed just if their keys agree but something else that's compared doesn't. So two rows whose keys
   differ are judged to be neither. No hash has a part in that.

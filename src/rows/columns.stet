@@ -86,6 +86,12 @@ pub fn Columns.new(before: Header, after: Header, choices: Choices) -> Columns {
     }
   }
 
+  if compared.is_empty() {
+    fail Refusal {
+      message: "there's no column to compare, since the files share none that isn't ignored",
+    }
+  }
+
   Columns {
     removed: before.names.filter(name => not ignored.has(name) and not new_places.has(name)),
     added: after.names.filter(name => not ignored.has(name) and not old_places.has(name)),

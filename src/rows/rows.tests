@@ -100,6 +100,29 @@ fn Case.draw(edit rng: Rng, allows_repeats: Bool) -> Case {
   Case { before, after: after.shuffled(edit rng), choices }
 }
 
+fn Case.has_column_to_compare(self) -> Bool {
+  names_of(@before.columns.filter(column => @after.columns.has(column)))
+    .any(name => not @choices.ignored.has(name))
+}
+
+// Draws a case that isn't refused. Any that it passes over has to be.
+fn Case.draw_accepted(edit rng: Rng, allows_repeats: Bool) -> Case {
+  loop {
+    case = Case.draw(edit rng, allows_repeats)
+    if case.has_column_to_compare() { return case }
+    (old_file, new_file) = (case.before.file(edit rng), case.after.file(edit rng))
+    message = "there's no column to compare, since the files share none that isn't ignored"
+    expect run(
+      old_file,
+      new_file,
+      case.choices,
+      allows_repeats,
+      false,
+      draw_tuning(edit rng),
+    ) fails Refusal { message }
+  }
+}
+
 // With a mask of 0, all hashes are equal.
 fn draw_tuning(edit rng: Rng) -> Tuning {
   Tuning {
@@ -141,7 +164,7 @@ test "the output is the plain version's, whatever the hashes are and however the
   var rng = random.new(seed)
   allows_repeats = each(false, true)
   for _ in 0..5 {
-    Case { before, after, choices } = Case.draw(edit rng, allows_repeats)
+    Case { before, after, choices } = Case.draw_accepted(edit rng, allows_repeats)
     (old_file, new_file) = (before.file(edit rng), after.file(edit rng))
     (lines, differ) = plain_rows.compare(old_file, new_file, choices.keys, choices.ignored)
     expect run(old_file, new_file, choices, allows_repeats, false, draw_tuning(edit rng))
@@ -168,7 +191,7 @@ fn counts(
 test "each row is counted once, and the order of rows and columns changes no count" (seed: u64) {
   var rng = random.new(seed)
   allows_repeats = each(false, true)
-  Case { before, after, choices } = Case.draw(edit rng, allows_repeats)
+  Case { before, after, choices } = Case.draw_accepted(edit rng, allows_repeats)
   found = counts(before, after, choices, allows_repeats, edit rng)
   [removed, added, changed, same] = found else panic("there are four counts")
   expect removed + changed + same == before.rows.size and added + changed + same == after.rows.size
@@ -185,7 +208,7 @@ test "each row is counted once, and the order of rows and columns changes no cou
 test "if no key repeats, allowing repeats changes nothing" (seed: u64) {
   var rng = random.new(seed)
   for _ in 0..5 {
-    Case { before, after, choices } = Case.draw(edit rng, allows_repeats: false)
+    Case { before, after, choices } = Case.draw_accepted(edit rng, allows_repeats: false)
     (old_file, new_file) = (before.file(edit rng), after.file(edit rng))
     expect run(old_file, new_file, choices, true, false, draw_tuning(edit rng))
       == run(old_file, new_file, choices, false, false, draw_tuning(edit rng))
