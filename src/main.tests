@@ -356,6 +356,30 @@ test "rows names what it refuses, and prints nothing else" with scenarios {
   expect_rows(before, after, options, trouble(message))
 }
 
+test "rows refuses a file whose lines end in CR alone" with scenarios {
+  problem = "the header has a CR that no LF follows, but lines have to end in LF or CRLF"
+  (before, after, options, message) = each(
+    ("id,pay,x\r1,10,a\r2,99,b\r", "id,pay,x\r1,99,a\r2,10,b\r", "--key id", "old:1: {problem}"),
+    ("id,pay,x\n1,5,a\n2,5,b\n", "\nid,pay,x\r1,5,a\r2,5,b\r", "", "new:2: {problem}"),
+    ("id\n1,2\n", "\u{feff}\r\n\"i\nd\"\r\"1\"\r", "--key b", "new:2: {problem}"),
+    ("a,a\n", "a\r1\r", "", "old:1: the header repeats the name a"),
+  )
+  expect_rows(before, after, options, trouble(message))
+}
+
+test "any other CR is part of a name or a value" with scenarios {
+  expect_rows(
+    "id,\"a\rb\",pay\r\r\n1,x\ry,5\r\r\n2,z,7\r\r\n",
+    "id,\"a\rb\",pay\r\r\n2,z,7\r\r\n1,x\rw,5\r\r\n",
+    "--key id",
+    differences([
+      "~ old 2 new 3: id=1",
+      `  "a\rb": "x\ry" -> "x\rw"`,
+      "# 0 removed, 0 added, 1 changed, 1 same",
+    ]),
+  )
+}
+
 test "rows refuses files that leave it nothing to compare" with scenarios {
   nothing = "there's no column to compare, since the files share none that isn't ignored"
   (before, after, options, message) = each(
