@@ -1,7 +1,8 @@
 // A slow and obvious reader of CSV, a byte at a time, which shares no code with the real one.
 
-// `line` counts from 1, and `at` is the row's position in the file.
-pub data Row { at: Int, line: Int, values: List<List<u8>> }
+// `line` counts from 1, and `at` is the row's position in the file. A lone CR is one outside quotes
+// that's followed by any byte but CR or LF.
+pub data Row { at: Int, line: Int, values: List<List<u8>>, has_lone_cr: Bool = false }
 
 // The rows before the first whose quotes are wrong, and then that row and what's wrong with it.
 pub data Parsed { rows: List<Row>, broken: (Row, Text)? }
@@ -21,6 +22,11 @@ pub fn parse(file: [u8], delimiter: u8) -> Parsed {
 
     if byte == '\n' { line += 1 }
     if state is :between_rows { continue }
+    if state is not :quoted and byte == '\r' {
+      next = file[at..].first_where(other => other != '\r')
+      if next is not none and next != '\n' { row.has_lone_cr = true }
+    }
+
     if state is :quoted {
       if byte == '"' { state = :after_quote } else { value.push(byte) }
     } else if byte == delimiter or byte == '\n' {

@@ -1,6 +1,7 @@
 import random { Rng }
 import system { Disk, FakeDisk, Fs }
 import unix { FileControl, FileInfo }
+import ./plain_csv
 import ./plain_rows
 
 with Fs, Disk, FileInfo, FileControl = FakeDisk.new()
@@ -213,4 +214,20 @@ test "if no key repeats, allowing repeats changes nothing" (seed: u64) {
     expect run(old_file, new_file, choices, true, false, draw_tuning(edit rng))
       == run(old_file, new_file, choices, false, false, draw_tuning(edit rng))
   }
+}
+
+test "a header is refused for a CR just if it has a lone one, however the file is cut up" {
+  set_time_limit(120s)
+  (start, chunk_bytes) = each(("", 1), ("\u{feff}", 2), ("\r\n", 100))
+  plain_csv.each_short_text(6, text => {
+    file = concat([start, text])
+    parsed = plain_csv.parse(file, ',')
+    header = parsed.rows.first() else parsed.broken?.0 else return
+    var message = ""
+    _ = run("a\n", file, Choices {}, false, true, Tuning { chunk_bytes }) catch Refusal(refusal) {
+      message = refusal.message
+    }
+
+    expect message.starts_with("new:{header.line}: the header has a CR") == header.has_lone_cr
+  })
 }
