@@ -65,8 +65,11 @@
 - What's said above of diff's inputs, when they're pipes or are rewritten, goes for rows too. If a row
   is rewritten after rows has checked it, there's one chance in a million that it's printed as it now
   is, before the exit with 2.
-- A CR that isn't followed by an LF is an ordinary byte, even at the end of the file. So after a
-  closing quote, it's refused as text.
+- A header is refused if a CR outside quotes is followed by any byte but CR or LF. That's given at the
+  line where the header starts, ahead of a repeated name, and of bad quotes that don't come before
+  it. It takes little memory however large the file is, unless that's standard input or a pipe.
+- Any other CR that isn't followed by an LF is an ordinary byte, even at the end of the file. So after
+  a closing quote, it's refused as text.
 - Empty lines before the header are skipped too, and all skipped lines count toward line numbers. A
   line of spaces isn't empty. In a file with one column, an empty value has to be written as `""`.
 - Names are compared as bytes, so case and spaces matter, and a name may be empty. Control characters

@@ -82,7 +82,8 @@ That prints this, which isn't a report, so apply refuses it:
   an ignored name that's in neither, and files with no column to compare, because they share none
   that isn't ignored. They give `FILE:LINE:` for a header that repeats a name, a row with too many or
   too few fields, an unclosed quote, text after a closing quote, and a key that occurs twice in a
-  file, if that isn't allowed.
+  file, if that isn't allowed. So they do for a file whose lines end in CR alone, which is told by a
+  header with a CR outside quotes that's followed by any byte but CR or LF.
 
 ## How it works
 
@@ -106,6 +107,7 @@ in batches, and goes back for the lines that it needs.
 | patch.stet, streaming.stet | Go through a report from start to end, to say what's wrong with it. They hold no file, and no long line |
 | lines.stet, sides.stet, format.stet, sent.stet | Say what a line, equal lines, a report and the output are, for the claims. Their lemmas are in proofs/ |
 | rows/rows.stet | Runs the stages below, for rows |
+| rows/line_ends.stet | Refuses a file whose lines end in CR alone, before any stage holds it as one line |
 | rows/sections.stet, rows/fields.stet | Cut a CSV file into sections of whole rows, on all cores, and split a row into its values |
 | rows/columns.stet, rows/exports.stet | Match the columns, check each row, and keep its place and the hash of its key |
 | rows/groups.stet, rows/partners.stet | Pair rows by those hashes, compare each pair's bytes, and pair again where keys only shared a hash. If keys may repeat, they pair whole rows first, and then the rest by key |

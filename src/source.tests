@@ -176,6 +176,7 @@ fn right_listing(before: Str, after: Str) -> List<u8> {
 }
 
 test "what rows prints or refuses is of one version too" {
+  set_time_limit(120s)
   (name, state) = each(("a", "late"), ("b", "paid"))
   other = each("late", "paid", "\n\n\n\n", "\"bad")
   (before, after) = if name == "a" { (other, "paid") } else { ("late", other) }

@@ -3,25 +3,43 @@
 import cores
 import io
 import ../hashing { LineHasher }
-import ../source { Window }
+import ../source { Source, Window }
 import ../tuning { Tuning, batch_bits, max_batch_bytes }
 import ./columns { Header, Name }
 import ./fields { Delimiter, Fields, shown }
+import ./line_ends
 import ./refusals { Refusal }
 import ./sections { Sections }
 
 // A file whose header has been read. The cuts are of what follows it, which starts at `line`.
 pub type Opened {
   pub readonly header: Header,
-  sections: read Sections,
+  sections: Sections,
   delimiter: Delimiter,
   cuts: List<Size>,
   line: Int,
 }
 
-pub fn open(file_name: Str, found: Sections, delimiter: Delimiter) -> Opened {
-  from found
+pub fn open(file_name: Str, source: Source, delimiter: Delimiter, tuning: Tuning) -> Opened {
+  from source
 
+  line_ends.check(file_name, source, delimiter, tuning)
+  found = sections.find(source, delimiter, tuning)
+  (header, cuts, line) = read_header(file_name, found, delimiter) catch Refusal(refusal) {
+    // A file that's being rewritten may only seem to be at fault.
+    found.file.check_unchanged()
+    fail refusal
+  }
+
+  // Later checks only show that the file is as it was scanned, and it may have changed before that.
+  line_ends.check(file_name, source, delimiter, tuning)
+  Opened { header, sections: found, delimiter, cuts, line }
+}
+
+pub fn Opened.check_unchanged(self) { @sections.file.check_unchanged() }
+
+// Also returns the cuts of what follows the header, and the line where that starts.
+fn read_header(file_name: Str, found: Sections, delimiter: Delimiter) -> (Header, List<Size>, Int) {
   var line = 1, row = Fields.new()
   for k in 1..found.cuts.size {
     text = found.file.source.read(found.cuts[k - 1], found.cuts[k])
@@ -35,7 +53,7 @@ pub fn open(file_name: Str, found: Sections, delimiter: Delimiter) -> Opened {
 
     header = Header { file_name, names: row.values() }
     cuts = [found.cuts[k - 1] + end] + found.cuts[k..]
-    return Opened { header, sections: found, delimiter, cuts, line: line + row.lines }
+    return (header, cuts, line + row.lines)
   }
 
   if found.problem is some(problem) { fail refusals.at_line(file_name, line, problem.message) }
@@ -96,7 +114,7 @@ pub fn index(file: Opened, key_columns: [Size], tuning: Tuning) -> (Export, List
     },
   )
 
-  file.sections.file.check_unchanged()
+  file.check_unchanged()
   var line = file.line
   for section in take sections {
     export.first_lines.push(line)

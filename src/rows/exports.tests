@@ -6,8 +6,7 @@ with Fs, Disk, FileInfo, FileControl = FakeDisk.new()
 
 fn with_export(file: Source, keys: [Size], batch_bytes: Int, visit: fn(Export, [u64])) {
   tuning = Tuning { batch_bytes }
-  found = sections.find(file, ',', tuning)
-  opened = open("f", found, ',')
+  opened = open("f", file, ',', tuning)
   (export, hashes) = index(opened, keys, tuning)
   visit(export, hashes)
 }

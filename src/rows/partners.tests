@@ -3,7 +3,6 @@ import unix { FileControl, FileInfo }
 import ../source { Source }
 import ./columns { Choices }
 import ./refusals { Refusal }
-import ./sections
 
 with Fs, Disk, FileInfo, FileControl = FakeDisk.new()
 
@@ -17,8 +16,8 @@ const hash_masks: List<u64> = [0, 1, 7, u64.max_value()]
 fn partners_of(before: [Id], after: [Id], keys: [Str], tuning: Tuning) -> List<Int?> {
   files =
     [before, after].map(ids => Source.held(concat(["id\n", ids.map(id => "{id}\n").join("")])))
-  found = files.map(file => sections.find(file, ',', tuning))
-  (old_file, new_file) = (exports.open("old", found[0], ','), exports.open("new", found[1], ','))
+  old_file = exports.open("old", files[0], ',', tuning)
+  new_file = exports.open("new", files[1], ',', tuning)
   choices = Choices { keys: keys.map(key => copy key.bytes) }
   matched =
     find(old_file, new_file, Columns.new(old_file.header, new_file.header, choices), false, tuning)
@@ -69,8 +68,8 @@ fn outcome_with_repeats(before: [Row], after: [Row], tuning: Tuning) -> Outcome 
     Source.held(concat(["id,qty\n", rows.map(row => "{row.id},{row.qty}\n").join("")]))
   })
 
-  found = files.map(file => sections.find(file, ',', tuning))
-  (old_file, new_file) = (exports.open("old", found[0], ','), exports.open("new", found[1], ','))
+  old_file = exports.open("old", files[0], ',', tuning)
+  new_file = exports.open("new", files[1], ',', tuning)
   by = Columns.new(old_file.header, new_file.header, Choices { keys: [copy "id".bytes] })
   find(old_file, new_file, by, true, tuning).outcome
 }

@@ -13,7 +13,7 @@ import ./fields { Delimiter, Malformed }
 // a `problem`, it's with the quotes of the row at the last cut.
 pub data Sections { file: Scanned, cuts: List<Size>, problem: Malformed? }
 
-const byte_order_mark = "\u{feff}"
+pub const byte_order_mark = "\u{feff}"
 
 pub fn find(source: Source, delimiter: Delimiter, tuning: Tuning) -> Sections {
   from source
