@@ -1,4 +1,4 @@
-# Runs the built program for the scripts that look at its memory.
+# Runs the built program for the scripts that look at its memory or time.
 #
 # A child's peak memory starts at its parent's, so those scripts have to stay small.
 import collections
@@ -6,7 +6,7 @@ import itertools
 import os
 import subprocess
 
-Ended = collections.namedtuple("Ended", "code errors peak_bytes")
+Ended = collections.namedtuple("Ended", "code errors peak_bytes cpu_seconds")
 MB = 1 << 20
 
 
@@ -18,7 +18,8 @@ def run(arguments, output="printed"):
         process = subprocess.Popen(command, stdout=printed, stderr=errors)
         _, status, usage = os.wait4(process.pid, 0)
     with open("errors") as errors:
-        return Ended(os.waitstatus_to_exitcode(status), errors.read(), usage.ru_maxrss * 1024)
+        code, seconds = os.waitstatus_to_exitcode(status), usage.ru_utime + usage.ru_stime
+        return Ended(code, errors.read(), usage.ru_maxrss * 1024, seconds)
 
 
 def write_rows(name, numbers, width):
