@@ -3,7 +3,7 @@ import unix { FileControl, FileInfo }
 import ./plain { SmallSizes }
 import ./plain_diff { Pair }
 import ./reports
-import ./source
+import ./source { Source }
 
 with Fs, Disk, FileInfo, FileControl = FakeDisk.new()
 
@@ -52,6 +52,30 @@ test "a moved block is listed before the hunks" {
 test "a long report comes in pieces, and none is lost" {
   line = "{"x".repeat(999)}\n"
   expect hunks_of("", line.repeat(600)) == "@@ -0,0 +1,600 @@\n{"+{line}".repeat(600)}"
+}
+
+table Shape   | lines: Int | width: Int {
+  empty       | 0          | 1
+  many_short  | 3000       | 1
+  some_medium | 200        | 90
+  a_few_long  | 12         | 2000
+  one_giant   | 1          | 30_000
+}
+
+fn Shape.file(self, letter: Str) -> List<u8> {
+  "{letter.repeat(@width)}\n".repeat(@lines).into_bytes()
+}
+
+// Each piece costs some reads and a write however small it is, and is held whole however large.
+test "a report's pieces are of about the size that's wanted, however long each file's lines are" {
+  (old_shape, new_shape, job_bytes) = (each(Shape.all), each(Shape.all), each(100, 5000))
+  (before, after) = (Source.held(old_shape.file("a")), Source.held(new_shape.file("b")))
+  tuning = Tuning { job_bytes }
+  options = Options { old_name: [], new_name: [], context: 3 }
+  compared = Comparison.new(before, after, tuning)
+  sizes = write(compared, options, tuning, List<Int>(), (edit all, text) => all.push(text.size)).0
+  expect sizes.size <= 3 + 2 * sizes.sum() / job_bytes
+  expect sizes[1..].all(size => size <= 2 * job_bytes + max(old_shape.width, new_shape.width))
 }
 
 test "an unusual name is quoted" {
