@@ -169,29 +169,43 @@ const skipped_per_row = 16
 fn Hunks.jobs(self, tuning: Tuning) -> List<(Place, Place)> {
   claim @layout().are_jobs(result, Place { change: @all.size, row: 0 })
 
-  most_rows =
-    min(@compared.before.lines_in(tuning.job_bytes), @compared.after.lines_in(tuning.job_bytes))
-  var jobs = List<(Place, Place)>(), start = Place { change: 0, row: 0 }, room = most_rows
+  // One file's lines may be far longer than the other's, so each row counts as one of its own file.
+  most_old_rows = @compared.before.lines_in(tuning.job_bytes)
+  old_size = tuning.job_bytes.ceil_div(most_old_rows)
+  new_size = tuning.job_bytes.ceil_div(@compared.after.lines_in(tuning.job_bytes))
+  var jobs = List<(Place, Place)>(), start = Place { change: 0, row: 0 }
+  var room: Size = tuning.job_bytes
   spec layout = @layout()
   for k, change in @all {
-    invariant layout.are_jobs(jobs, start) and room >= 0 and (k > 0 or jobs.is_empty())
+    invariant layout.are_jobs(jobs, start) and (k > 0 or jobs.is_empty())
     invariant (not layout.files.are_known or layout.has(start))
       and (start.change < k or start == Place { change: 0, row: 0 })
 
-    if change.old_at - @all[start.change].old_end > skipped_per_row * most_rows { room = 0 }
-    count = @rows(k).count
-    while room < count {
-      invariant layout.are_jobs(jobs, start)
-        and room >= 0
-        and (not layout.files.are_known or layout.has(start))
-      invariant start.change < k or (start.change == k and start.row <= room)
+    if change.old_at - @all[start.change].old_end > skipped_per_row * most_old_rows { room = 0 }
+    rows = @rows(k)
+    (added_row, below_row) = (rows.above + change.removed(), rows.count - rows.below)
+    var row = 0
+    while row < rows.count {
+      invariant layout.are_jobs(jobs, start) and (not layout.files.are_known or layout.has(start))
+      invariant row >= 0 and (start.change < k or (start.change == k and start.row <= row))
 
-      end = Place { change: k, row: room }
-      jobs.push((replace(edit start, end), end))
-      room += most_rows
+      (limit, size) = if row < added_row {
+        (added_row, old_size)
+      } else if row < below_row {
+        (below_row, new_size)
+      } else {
+        (rows.count, old_size)
+      }
+
+      if room < size {
+        end = Place { change: k, row }
+        jobs.push((replace(edit start, end), end))
+        room = tuning.job_bytes
+      }
+
+      taken = min(limit - row, room / size)
+      (row, room) = (row + taken, room - taken * size)
     }
-
-    room -= count
   }
 
   if not @all.is_empty() { jobs.push((start, Place { change: @all.size, row: 0 })) }
