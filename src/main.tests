@@ -1,4 +1,6 @@
 // These tests run the real main on a simulated machine.
+import file_details
+import io
 import sim
 import server/scenarios {
   CommandResult, check_all_or_nothing, read_file, run_command, start_command, write_file,
@@ -503,4 +505,76 @@ test "so does apply --out, which then leaves the file as it was" with scenarios 
     expect result.exit_code is 0 | 2 and result.stdout == ""
     expect read_file("out") == if result.exit_code == 0 { rows("paid") } else { "as it was" }
   }))
+}
+
+// What another program does to the file t.
+type Meddling = append | edit_row | edit_keeping_time | replace | remove
+
+fn Meddling.run(self, text: Str) {
+  edited = text.replace("open", "void")
+  match self {
+    :append => io.append_lines("t", "one more\n")
+    :edit_row => io.open_to_write("t").write_at(0, edited)
+    :edit_keeping_time => {
+      file = io.open_to_write("t")
+      modified = file.stat().modified
+      file.write_at(0, edited)
+      file_details.set_metadata(file, modified: modified)
+    }
+    :replace => io.save("t", edited)
+    :remove => io.remove("t")
+  }
+}
+
+// How apply ends, for a write that comes before it opens t, after that, or after its last check.
+type Ending = refused_as_before | changed | write_lost
+
+// Applies the report to t in place, and meddles at one of its file operations. Returns none if t
+// had been replaced by then.
+fn apply_meddled(text: Str, meddling: Meddling, operation: Int) -> Ending? {
+  command = "apply t report --out t"
+  write_file("t", text)
+  (result, some((is_replaced, left))) = sim.pause_at_file_operation(
+    operation,
+    1m,
+    () => run_command(command),
+    _ => {
+      if read_file("t") != text { return (true, read_file("t")) }
+      scenarios.wait(1s)
+      meddling.run(text) catch _ { panic("the disk is sound") }
+      (false, read_file("t"))
+    },
+  ) else panic("the file is never replaced")
+  expect io.list_names(".").all(name => not name.starts_with("."))
+  if result.exit_code == 0 {
+    expect read_file("t") == read_file("new")
+    return if is_replaced { none } else { Ending.write_lost }
+  }
+
+  expect result.exit_code == 2 and read_file("t") == left
+  if result == trouble("\"t\": it has changed since it was read") { return Ending.changed }
+  expect result == run_command(command)
+  Ending.refused_as_before
+}
+
+// A save ends with a sync and a rename of its own, which no check of ours can follow.
+const operations_after_check = 2
+
+test "applying in place loses no write, unless that comes after its last check" with scenarios {
+  set_time_limit(120s)
+  (meddling, size) = (each(Meddling.all), each(500, 100_000))
+  text = "{rows("late").first_bytes(size).cut_last('\n').0}\n"
+  with_tool(() => {
+    write_file("t", text)
+    write_file("new", "{text}last\n")
+    made = run_command("diff t new").stdout
+
+    // One that adds an empty line with no LF is only applied in memory.
+    by_hand = "{made.replace(",4 @@", ",5 @@")}+\n{report.no_newline_mark}"
+    write_file("report", each(made, by_hand))
+    var endings = List<Ending>()
+    while apply_meddled(text, meddling, endings.size + 1) is some(ending) { endings.push(ending) }
+    expect endings.count(ending => ending is :write_lost) <= operations_after_check
+    expect endings.has(:changed) and endings.map(ending => Int(ending)).is_sorted()
+  })
 }
