@@ -23,6 +23,7 @@
 11. Rows whose keys differ are never paired, and no key has both a removed row and an added one.
 12. If no key repeats, `--allow-repeats` changes nothing in the output or the exit code.
 13. rows never calls two rows the same without comparing a column.
+14. Applying in place never discards what another program wrote before apply's last check.
 
 ## Other rules
 - A line ends at an LF. A CR, or a missing last LF, is a difference. Any bytes are compared as
@@ -46,6 +47,10 @@
   may exit with 2 after some of its output, which is right as far as it goes. What's appended to it
   meanwhile is ignored, as is a new name or mode. diff takes any other write as a rewrite, even
   `touch` or one that leaves the same bytes.
+- Applying in place is stricter. Any write is a change, even an append or `touch`, and so is replacing
+  or removing either of the two names that were given. A new mode, owner or link isn't, though the new
+  file gets the mode and owner that the old one had when the save began. If the report would also be
+  refused, the message is that the file has changed, even for one of those.
 - diff goes on when an input is appended to. So it may miss a rewrite that's undone before it checks
   what it read, if the file has also grown or its time was put back. It also can't see a write that
   leaves the file's times alone, such as one through a memory map. The report may then be wrong, and

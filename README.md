@@ -47,6 +47,18 @@ difference, 102 if memory runs out, 2 for any other trouble, and otherwise 0. Fr
 are the same get just the two checksum lines. With those, apply refuses the wrong old file, and a
 report that's damaged, cut short or empty.
 
+## Applying in place
+
+If `--out` is the old file, under any name or as standard input, apply checks it once the new file is
+on the disk, just before it replaces it. If it has been appended to, rewritten, replaced or removed
+since apply opened it, apply says that it has changed and exits with 2. The file is then as the other
+program left it, and no hidden file remains. These can still be missed, and lost:
+- A write in the moment between that check and the rename, even one by another apply.
+- A later write by a program that still has the old file open, as a logger may.
+- In a file of over 64 KiB, a write that changes neither its size nor its times, after apply has read
+  that part. One through a memory map can be like that, or one within a tick of the disk's clock.
+- Any write, if the old file comes through a pipe, as in `cat t | giantdiff apply - report --out t`.
+
 ## Comparing exports row by row
 
     printf '%s\n' id,name,status,fax 1,Ann,open,111 2,Bob,open,555 3,Cy,open,333 > old.csv
@@ -104,6 +116,7 @@ in batches, and goes back for the lines that it needs.
 | verify.stet | Compares any unchanged or moved lines whose bytes haven't been compared yet |
 | report.stet | Writes the report, on all cores |
 | cuts.stet, parts.stet, rebuild.stet | Apply a report in parts, on all cores |
+| target.stet | Checks that nobody has written to an old file that's about to be replaced |
 | patch.stet, streaming.stet | Go through a report from start to end, to say what's wrong with it. They hold no file, and no long line |
 | lines.stet, sides.stet, format.stet, sent.stet | Say what a line, equal lines, a report and the output are, for the claims. Their lemmas are in proofs/ |
 | rows/rows.stet | Runs the stages below, for rows |
@@ -206,6 +219,8 @@ These hold whatever the inputs are, even if they change while they're read:
   first has that checksum, and each part that's printed has the same XXH64 as it had then.
 - It prints nothing and replaces no file until the report has been accepted, so a refused report
   leaves no output.
+- If it has found that `--out` is the old file, it only replaces that after syncing the new one and
+  passing its last check. Finding that, and that the check notices a write, are only tested.
 - It only falls back on applying in memory once the check for damage has passed.
 - No report or old file makes it panic, though it can run out of memory. That's proved of all the
   reading, applying and hashing, and of printing. It leaves out the few lines that join those up in
@@ -256,6 +271,8 @@ moves listed, would meet all those about the report.
   2, and one that's appended to doesn't stop diff or rows. For those two, that includes a rewrite
   that keeps the file's time, and one that's undone at any later read. NOTES.md says what they can
   still miss.
+- Applying in place loses no append, edit, replacement or removal, at any of its file operations
+  before the save's own last sync and rename. That includes an edit that keeps the file's time.
 - Two pipes are read in whatever order they're filled, on any number of threads.
 - All that's said here of memory. test/repeated.py bounds diff's for rows that repeat in several ways.
   test/damaged.py bounds apply's for several kinds of damage at each kind of line, and test/refused.py

@@ -18,6 +18,7 @@ import ./rows/fields
 import ./rows/refusals
 import ./rows/rows
 import ./source { Source }
+import ./target { Target }
 import ./tuning { Tuning }
 
 // Compares very large files. Exits with 1 if they differ, and with 2 for any trouble.
@@ -136,9 +137,9 @@ fn compare_rows(old_name: Input, new_name: Input, options: RowsOptions) -> u8 {
 fn apply(old_name: Input, report_name: Input, out: Path?) -> u8 {
   // Nothing is printed, or replaces a file, until the report has been accepted.
   claim before print(_) { rebuild.check returned _ }
-  claim before io.save_or_print(_, _) { rebuild.check returned _ or patch.apply returned _ }
-  claim never uses Stdout except [print, io.save_or_print]
-  claim never uses files except [files.read, io.save_or_print, try_saving]
+  claim before save_or_print(_, _) { rebuild.check returned _ or patch.apply returned _ }
+  claim never uses Stdout except [print, save_or_print]
+  claim never uses files except [files.read, save_or_print, try_saving]
 
   // A report is only refused if nothing has been written.
   claim before refused(_, _) {
@@ -156,16 +157,19 @@ fn apply(old_name: Input, report_name: Input, out: Path?) -> u8 {
     fail Trouble { message: "--out would overwrite the report" }
   }
 
+  var to = Target.new(out, old_name.path())
   (old_file, report_file) = open_both(old_name, report_name)
-  is_done = (out is some(path) and try_saving(old_file, report_file, path))
-    or try_printing(old_file, report_file, out)
+  to.note_opened(report_file)
+  is_done = try_saving(old_file, report_file, to) or try_printing(old_file, report_file, to)
   if is_done { return exit_ok }
   {
     patch.check(old_file, report_file, Tuning {})
 
     // The report is sound, but it isn't as diff would write it.
-    apply_in_memory(old_file.into_bytes(), report_file.into_bytes(), out)
+    apply_in_memory(old_file.into_bytes(), report_file.into_bytes(), to)
   } catch patch.Refusal(refusal) {
+    // If the old file has changed, the report may only seem to be at fault.
+    to.check_untouched()
     fail refused(report_name.text(), refusal)
   }
 
@@ -177,17 +181,26 @@ fn refused(report_name: Str, refusal: patch.Refusal) -> Trouble {
 }
 
 // Fills a temporary file while the report is checked. Returns false if that was thrown away.
-fn try_saving(old_file: Source, report_file: Source, path: Path) -> Bool {
+fn try_saving(old_file: Source, report_file: Source, to: Target) -> Bool {
   claim not file_changes.save_by_writer returned _ or rebuild.draft returned _
-  claim never uses files except [files.read, file_changes.save_by_writer, file_changes.Writer.add]
+  claim not file_changes.save_by_writer returned _ or make_last_check(to: to) returned _
+  claim never uses files except [
+    files.read,
+    file_changes.save_by_writer,
+    file_changes.Writer.add,
+    file_changes.Writer.sync,
+  ]
   claim if succeeds { result == file_changes.save_by_writer returned _ }
 
+  path = to.path else return false
   var is_accepted = false
   {
     if io.stat(path) is some(stat) and stat.kind is not :file { return false }
     file_changes.save_by_writer(path, (edit writer) => {
       // The save only replaces the file if this succeeds.
-      claim if succeeds { rebuild.draft returned _ }
+      claim if succeeds {
+        rebuild.draft returned _ and make_last_check(to: to) returned _
+      }
 
       _ = rebuild.draft(old_file, report_file, Tuning {}, made => {
         claim if succeeds {
@@ -198,6 +211,7 @@ fn try_saving(old_file: Source, report_file: Source, path: Path) -> Bool {
       })
 
       is_accepted = true
+      make_last_check(to, edit writer)
     })
   } catch e {
     if is_accepted and e is io.Error(error) { fail error }
@@ -207,17 +221,43 @@ fn try_saving(old_file: Source, report_file: Source, path: Path) -> Bool {
   true
 }
 
+// Ends the filling of a save. The sync may take seconds, so it mustn't be left until after the
+// check.
+fn make_last_check(to: Target, edit writer: file_changes.Writer) {
+  claim before Target.check_unwritten(_) { file_changes.Writer.sync returned _ }
+  claim if succeeds and to.in_place() is not none { Target.check_unwritten(to) returned _ }
+
+  if to.in_place() is none { return }
+  writer.sync()
+  to.check_unwritten()
+}
+
+// The old file is only replaced after the last check.
+fn save_or_print<E>(to: Target, fill: fn(fn([u8]) fails io.Error) fails E | io.Error) {
+  claim before io.save_or_print(out, _) { out == to.path and to.in_place() is none }
+  claim not file_changes.save_by_writer returned _ or make_last_check(to: to) returned _
+
+  path = to.in_place() else return io.save_or_print(to.path, fill)
+  if not source.is_file(path) { fail io.error(path, :changed) }
+  file_changes.save_by_writer(path, (edit writer) => {
+    claim if succeeds { make_last_check(to: to) returned _ }
+
+    fill(bytes => writer.add(bytes))
+    make_last_check(to, edit writer)
+  })
+}
+
 // What's printed can't be taken back, so the report is checked first. Returns false if it's unfit.
-fn try_printing(old_file: Source, report_file: Source, out: Path?) -> Bool {
-  claim if succeeds and not result { print never called and io.save_or_print never called }
+fn try_printing(old_file: Source, report_file: Source, to: Target) -> Bool {
+  claim if succeeds and not result { print never called and save_or_print never called }
   claim never panics
 
   checked = rebuild.check(old_file, report_file, Tuning {}) catch Unfit(_) { return false }
   {
-    if out is none {
+    if to.path is none {
       _ = checked.write(false, (edit _, made) => print(made))
     } else {
-      io.save_or_print(out, write => { _ = checked.write_here(write) })
+      save_or_print(to, write => { _ = checked.write_here(write) })
     }
   } catch Unfit(_) {
     fail Trouble { message: "an input changed while it was being read" }
@@ -226,23 +266,23 @@ fn try_printing(old_file: Source, report_file: Source, out: Path?) -> Bool {
   true
 }
 
-fn apply_in_memory(take old_bytes: List<u8>, take report_bytes: List<u8>, out: Path?) {
+fn apply_in_memory(take old_bytes: List<u8>, take report_bytes: List<u8>, to: Target) {
   claim never panics
 
   // A refused report writes nothing, and an accepted one writes just its result.
-  claim before io.save_or_print(_, _) { patch.apply returned _ }
-  claim before write_whole(bytes, to) {
-    to == out and any patch.apply(_, _) returned made { made == bytes }
+  claim before save_or_print(_, _) { patch.apply returned _ }
+  claim before write_whole(bytes, given) {
+    given == to and any patch.apply(_, _) returned made { made == bytes }
   }
 
-  claim never uses files except [files.read, io.save_or_print]
-  claim never uses Stdout except [io.save_or_print]
-  claim never uses io.save_or_print except [write_whole]
+  claim never uses files except [files.read, save_or_print]
+  claim never uses Stdout except [save_or_print]
+  claim never uses save_or_print except [write_whole]
 
-  write_whole(patch.apply(old_bytes, report_bytes), out)
+  write_whole(patch.apply(old_bytes, report_bytes), to)
 }
 
-fn write_whole(bytes: [u8], out: Path?) { io.save_or_print(out, write => write(bytes)) }
+fn write_whole(bytes: [u8], to: Target) { save_or_print(to, write => write(bytes)) }
 
 fn print(bytes: [u8]) {
   claim if succeeds { io.printed() == bytes }

@@ -5,11 +5,12 @@ import file_details
 import io
 import system { FileTime }
 import tasks
+import unix { Metadata }
 import xxh
 import ./checksum { piece_size }
 
 // Smaller files are read whole. That includes those in /proc and /sys, whose sizes are wrong.
-const max_held_bytes = 1 << 16
+pub const max_held_bytes = 1 << 16
 
 pub type Source = held(List<u8>) | on_disk(DiskFile)
 
@@ -18,11 +19,21 @@ pub type Source = held(List<u8>) | on_disk(DiskFile)
 type DiskFile { file: io.File, opened_as: Stamp, size: Size, ending: List<u8> }
 
 // A writer can put `modified` back, but not `changed`. A new name or mode moves that one too.
-type Stamp { size: Int, modified: FileTime, changed: FileTime }
+pub data Stamp { identity: (Int, Int), size: Int, modified: FileTime, changed: FileTime }
 
-fn Stamp.of(file: io.File) -> Stamp {
-  now = file_details.metadata_of(file)
-  Stamp { size: now.size, modified: now.modified, changed: now.changed }
+fn Stamp.new(now: Metadata) -> Stamp {
+  identity = (now.device, now.inode)
+  Stamp { identity, size: now.size, modified: now.modified, changed: now.changed }
+}
+
+fn Stamp.of(file: io.File) -> Stamp { Stamp.new(file_details.metadata_of(file)) }
+
+pub fn stamp_of(path: Path?) -> Stamp? {
+  Stamp.new(try file_details.metadata(path else "/dev/stdin", follow: true))
+}
+
+pub fn Stamp.differs_only_in_details(self, other: Stamp) -> Bool {
+  Stamp { ..self, changed: other.changed } == other
 }
 
 const ending_bytes = 1 << 12
@@ -45,6 +56,8 @@ pub fn is_pipe(path: Path?) -> Bool { stat_of(path)?.kind is some(:pipe | :socke
 pub fn are_same(first: Path?, second: Path?) -> Bool {
   stat_of(first) is some(a) and stat_of(second) is some(b) and a.is_same_file(b)
 }
+
+pub fn is_file(path: Path?) -> Bool { stat_of(path)?.kind is some(:file) }
 
 fn stat_of(path: Path?) -> io.Stat? { io.stat(path else "/dev/stdin") }
 
