@@ -58,6 +58,21 @@ test "a lone unique line is an anchor, even if that makes the report long" with 
   })
 }
 
+test "one copy of a repeated line can move without making the report long" with scenarios {
+  with_tool(() => {
+    rest = List.filled_by(99, i => "{i + 2}\n{i + 2}\n").join("")
+    write_file("old", "X\n1\n1\nX\n{rest}")
+    write_file("new", "X\n1\n1\n{rest}X\n")
+    lines = [
+      "# old file: 588 bytes, checksum ffc36da698e19a68\n",
+      "# new file: 588 bytes, checksum 5f276b45b82b2398\n",
+      "--- old\n+++ new\n@@ -3,3 +3,2 @@\n 1\n-X\n 2\n@@ -202 +201,2 @@\n 100\n+X\n",
+    ]
+    expect run_command("diff old new -U 1")
+      == CommandResult { exit_code: 1, stdout: lines.join("") }
+  })
+}
+
 test "either file can be standard input, but not both" with scenarios {
   with_tool(() => {
     expect run_command("diff - new -U0 -j2", input: "a\nc\n").stdout
