@@ -60,6 +60,76 @@ test "a file with no unique line is divided at unique windows" {
   expect lines_changed(before, after) == 2000
 }
 
+type Repeats =
+  | side_by_side
+  | a_few_apart
+  | twice_over
+  | at_random
+  | rare_marks
+  | streaks
+  | long_streaks
+  | cycle
+
+fn Repeats.file(self, count: Int, edit rng: random.Rng) -> List<Int> {
+  lines = List.filled_by(count, i => match self {
+    :side_by_side => [i / 2]
+    :a_few_apart => [(i / 2 - i % 2 * 3).floor_mod(count / 2)]
+    :twice_over => [i % (count / 2)]
+    :at_random => [rng.below(2)]
+    :rare_marks => [Int(rng.below(30) == 0)]
+    :streaks => List.filled(if i % 20 == 0 { 1 + rng.below(40) } else { 0 }, rng.below(3))
+    :long_streaks => List.filled(if i % 70 == 0 { 40 + rng.below(60) } else { 0 }, rng.below(3))
+    :cycle => [i % 7]
+  })
+
+  lines.flatten()
+}
+
+// Moves, removes or edits some lines. Returns how many removed and added lines would do.
+fn change_a_little(edit lines: List<Int>, most: Int, edit rng: random.Rng) -> Int {
+  size = [1, 1 + rng.below(most)][rng.below(2)]
+  at = [rng.below(20), rng.below(lines.size - size)][rng.below(2)]
+  kind = rng.below(3)
+  if kind == 0 {
+    for _ in 0..size { lines[rng.below(lines.size)] = -1 }
+    return 2 * size
+  }
+
+  block = copy lines[at..at + size]
+  lines.remove_range(at, at + size)
+  if kind == 1 { return size }
+  to = [lines.size, rng.below(lines.size)][rng.below(2)]
+  lines.replace_range(to, to, block)
+  2 * size
+}
+
+// All of each file is taken as one gap, since a line that's unique in it may make a report long.
+fn changes_in_gap(before: [Int], after: [Int]) -> List<Change> {
+  found = solve(before, after, [Change.whole(before.size, after.size)], 1, 1)
+  plain.expect_to_rebuild(before, after, found)
+  found
+}
+
+test "a few changes get at most twice their lines, however the lines repeat" (
+  repeats: Repeats,
+  seed: u64,
+) {
+  var rng = random.new(seed), enough = 0
+  before = repeats.file(3000, edit rng)
+  var after = copy before
+  for _ in 0..=rng.below(3) { enough += change_a_little(edit after, 40, edit rng) }
+  expect changes_in_gap(before, after).sum(change => change.size()) <= 2 * enough
+}
+
+test "so do more than a search could find" {
+  set_time_limit(120s)
+  var rng = random.new(each(0..12)), enough = 0
+  before = each(Repeats.all).file(30_000, edit rng)
+  var after = copy before
+  for _ in 0..3 { enough += change_a_little(edit after, 600, edit rng) }
+  expect changes_in_gap(before, after).sum(change => change.size()) <= 2 * enough
+}
+
 test "counting never hides a unique line, and is exact for labels that are close" (
   olds: Short,
   news: Short,
