@@ -29,7 +29,8 @@
 - A line ends at an LF. A CR, or a missing last LF, is a difference. Any bytes are compared as
   lines, and are printed as they are, so there's no special case for binary files.
 - A report needn't be the shortest possible. Anchors come first, and only a gap of up to 256 lines
-  is sure to get the fewest changes.
+  is sure to get the fewest changes. But where lines repeat, a small change gets at most about twice
+  the lines that would do, and in seconds, apart from the cases that README.md lists.
 - A lone unique line is an anchor, even where that makes the report long. If it moves from the top
   to the bottom of a file of repeated lines, all the rest is reported as changed, and as moved.
 - Files that are the same print their two checksum lines. So the empty output of a run that was

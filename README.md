@@ -110,8 +110,8 @@ in batches, and goes back for the lines that it needs.
 | pairing.stet, matching.stet | Find the lines that share a hash, and work out which occur once in each file |
 | suspects.stet | Compares repeated lines with their first copies, and holds only some of those at a time |
 | anchoring.stet, chain.stet | Keep the longest set of those that stays in order, as anchors |
-| gaps.stet, anchors.stet, labels.stet | Hand the gaps between anchors to threads, biggest first, and divide large ones again. Where no line is unique, they use unique windows of 32 lines |
-| myers.stet | Finds the fewest changes in a small gap, and few in one that can't be divided |
+| gaps.stet, anchors.stet, labels.stet | Hand the gaps between anchors to threads, biggest first, and divide large ones again, at lines or windows of 32 lines that are unique within them. They search first, and don't use those that would pull the sides out of line |
+| myers.stet | Finds the fewest changes in a gap that needs few, and few in one that can't be divided |
 | moves.stet | Matches removed blocks with added ones |
 | verify.stet | Compares any unchanged or moved lines whose bytes haven't been compared yet |
 | report.stet | Writes the report, on all cores |
@@ -150,6 +150,19 @@ threads, and `slow/rows.sh` measures them. Four take about two thirds as long.
 | `--allow-repeats`, shuffled, with one key for all rows and a hundred changed | 11 s, 1,020 MB |
 | `--allow-repeats`, shuffled, with each key twice and every row changed | 25 s, 1,020 MB |
 | An unclosed quote near the top of the new file | 2 s, 340 MB |
+
+## When a report can be long
+
+A report needn't be the shortest. A small change usually gets a short one even if every line repeats,
+but in these cases it can still be shown as much of the file:
+- A line that occurs once in each file moves past many that repeat. It's an anchor even if it's the
+  only one, so the others are what's shown as moved.
+- A stretch has hardly any line, or run of 32 lines, that occurs just once on each side. It may be a
+  cycle, or three copies of one export, or have an edit every few lines. If a block of over about a
+  hundred lines also moves there, or the stretch is shifted that far, only a search can follow it.
+  That finds up to 256 removed and added lines, or 4,000 in files of two million lines and 12,000 in
+  twenty million. It may give up sooner if one line or a short cycle goes on and on.
+- Such a stretch has more than 256 changes, and a line or block that's unique nearby moves across it.
 
 ## Limits
 
@@ -258,6 +271,9 @@ moves listed, would meet all those about the report.
   program gives the same report on 1, 3 and all threads.
 - The anchors occur once in each file, even if every line has the same hash, and a small gap gets
   the fewest changes. Two lines that only share a hash don't change the report.
+- A few moves, removals and edits get at most twice their lines, in eight kinds of file whose lines
+  repeat. test/small_changes.py tries three kinds at twenty million lines.
+- One file's long lines don't slow the printing of the other's short ones.
 - No three lines that moved together are left unlisted.
 - A report from diff is applied in parts, even after harmless damage. A refusal has the message and
   the line number of a slow, plain version's.

@@ -17,6 +17,11 @@ pub fn Change.added(self) -> Int { @new_end - @new_at }
 
 pub fn Change.size(self) -> Int { @removed() + @added() }
 
+pub fn Change.shorter_side(self) -> Int { min(@removed(), @added()) }
+
+// How many more lines one side has than the other. No search can do with fewer edits than that.
+pub fn Change.surplus(self) -> Int { (@removed() - @added()).abs() }
+
 pub fn Change.moved_to(self, old_at: Int, new_at: Int) -> Change {
   Change { old_at, old_end: old_at + @removed(), new_at, new_end: new_at + @added() }
 }

@@ -16,11 +16,13 @@ const max_small_gap = myers.max_edits
 // two kinds of line. Such a window's first line is then an anchor.
 const window_lines = 32
 
-// Windows that are sparser than this probably match by chance, and would pull the sides out of
-// line.
-const max_lines_per_window = 16
+// Some of a gap's lines are *dense* if there's one for this many on its shorter side.
+const dense_share = 16
 
-// A file can be made so that each division peels off one line. This keeps the time linear.
+// A search for e edits tries e * e / 2 ways. This many keep its time and memory linear.
+const ways_per_line = 2
+
+// A file can be made so that each division peels off only a little. This keeps the time linear.
 const max_divisions = 16
 
 // Small gaps are too quick to hand out one by one, so a job has this many lines of them.
@@ -140,25 +142,47 @@ fn Files.trimmed(self, gap: Change) -> Change {
   }
 }
 
+// A line that's unique only within a gap may be any of its copies, and a window may match by
+// chance. So a search comes first, and it goes further if such anchors are sparse.
 fn Files.divide(self, gap: Change, divisions: Int) -> Outcome {
-  if gap.size() <= max_small_gap or gap.removed() == 0 or gap.added() == 0 { return @search([gap]) }
-  may_divide = divisions < max_divisions
-  if may_divide and @may_have_unique_line(gap) {
-    runs = anchors.find(@label_windows(gap, 1), gap.removed())
-    if not runs.is_empty() { return :divided(jobs_for(between(runs, gap), divisions + 1)) }
+  if gap.size() <= max_small_gap or gap.shorter_side() == 0 { return @search([gap]) }
+  if myers.fewest_changes(@before, @after, gap, myers.max_edits) is some(found) {
+    return :solved(found)
   }
 
-  // No line is unique. If the changes are few, they can be found without windows.
-  if myers.fewest_changes(@before, @after, gap) is some(found) { return :solved(found) }
-  shorter_side = min(gap.removed(), gap.added())
-  if may_divide and shorter_side >= window_lines {
-    runs = anchors.find(@label_windows(gap, window_lines), gap.removed() - window_lines + 1)
-    if runs.sum(run => run.size) * max_lines_per_window >= shorter_side {
-      return :divided(jobs_for(between(runs, gap), divisions + 1))
+  runs = if divisions < max_divisions { @anchors_in(gap) } else { List<Run>() }
+  more_edits = (ways_per_line * 2 * gap.size()).isqrt()
+  if not is_dense(lines_in(runs), gap) and more_edits > myers.max_edits {
+    if myers.fewest_changes(@before, @after, gap, more_edits) is some(found) {
+      return :solved(found)
     }
   }
 
+  parts = between(runs, gap)
+  if @should_divide(gap, parts) { return :divided(jobs_for(parts, divisions + 1)) }
   :solved(search_shared_lines(@label_windows(gap, 1), gap))
+}
+
+// Anchors the gap by its unique lines. If those are sparse, unique windows may give more.
+fn Files.anchors_in(self, gap: Change) -> List<Run> {
+  var lines = List<Run>()
+  if @may_have_unique_line(gap) { lines = anchors.find(@label_windows(gap, 1), gap.removed()) }
+  if is_dense(lines_in(lines), gap) or gap.shorter_side() < window_lines { return lines }
+  windows = anchors.find(@label_wide_windows(gap), gap.removed() - window_lines + 1)
+  if lines_in(windows) > lines_in(lines) { windows } else { lines }
+}
+
+fn lines_in(runs: [Run]) -> Int { runs.sum(run => run.size) }
+
+fn is_dense(lines: Int, gap: Change) -> Bool { lines * dense_share >= gap.shorter_side() }
+
+// Anchors are no help if they leave nearly all of the gap in one part. And they would pull its
+// sides out of line, if a quick search needs fewer edits than it takes just to even out the parts'
+// sides.
+fn Files.should_divide(self, gap: Change, parts: [Change]) -> Bool {
+  largest = parts.max_by(part => part.size())?.size() else 0
+  is_dense(gap.size() - largest, gap)
+    and not myers.finds_fewer(@before, @after, gap, parts.sum(part => part.surplus()))
 }
 
 // Labeling a giant gap takes more memory than anything else. If its lines are all repeated, a count
@@ -186,6 +210,35 @@ fn Files.label_windows(self, gap: Change, width: Int) -> List<Int> {
     i => if i < old_count { before[i..][..width] } else { after[i - old_count..][..width] },
     window => hashing.of_labels(window, @seed),
   )
+}
+
+// A *streak* is one line over and over, for at least a window. Windows among streaks are all much
+// alike, but the streaks' lengths aren't. So those become part of their lines' labels.
+fn Files.label_wide_windows(self, gap: Change) -> List<Int> {
+  sides = [@before[gap.old_at..gap.old_end], @after[gap.new_at..gap.new_end]]
+  streaks = sides.map(lines => streaks_in(lines))
+  if streaks.all(found => found.is_empty()) { return @label_windows(gap, window_lines) }
+  var marked = sides.map(lines => lines.map(label => label * gap.size()))
+  for side, found in streaks {
+    for (at, end) in found {
+      for edit label in marked[side][at..end] { label += end - at }
+    }
+  }
+
+  files = Files { before: marked[0], after: marked[1], seed: @seed }
+  files.label_windows(gap.moved_to(0, 0), window_lines)
+}
+
+// Returns where each starts and ends.
+fn streaks_in(lines: [Int]) -> List<(Int, Int)> {
+  var found = List<(Int, Int)>(), start = 0
+  for end in 1..=lines.size {
+    if lines.get(end) == lines[start] { continue }
+    if end - start >= window_lines { found.push((start, end)) }
+    start = end
+  }
+
+  found
 }
 
 // Solves a large gap that can't be divided. A line that's only on one side is sure to be a change,

@@ -158,6 +158,25 @@ test "nor does one among more changes than a round can find" {
   expect lines_changed(before, after) <= 2 * 202
 }
 
+test "nor does a line that's only unique once the gap is trimmed" {
+  // There are too many changes for one round, and no unique window.
+  cycle = List.filled_by(20_000, i => i % 3)
+  edited = List.filled_by(20_000, i => if i % 50 == 25 { -1 } else { i % 3 })
+  expect lines_changed([9, 8, 9, 8, 8] + cycle, [9, 8, 8, 8] + edited + [9]) == 2 * 400 + 2
+}
+
+test "a larger gap is searched further, if it has no anchors" {
+  set_time_limit(120s)
+  cycle = List.filled_by(20_150, i => i % 999)
+  expect lines_changed(cycle[..20_000], cycle[150..]) == 300
+}
+
+test "streaks are told apart by their lengths" {
+  var rng = random.new(1)
+  log = Repeats.long_streaks.file(12_000, edit rng)
+  expect lines_changed(log[..log.size - 500], log[500..]) == 1000
+}
+
 test "lines that are only on one side don't hide those that are on both" {
   before = List.filled_by(4000, i => if i % 400 == 7 { 0 } else { i + 1 })
   after = List.filled_by(1000, i => if i % 100 == 50 { 0 } else { -i - 1 })
@@ -173,6 +192,13 @@ test "a file that peels off one anchor at a time stops being divided" {
   }
 
   expect lines_changed(before, after) == 4 * 300
+}
+
+test "so does any gap, in the end" {
+  before = counting(0, 1000)
+  files = Files { before, after: before[300..] + before[..300], seed: 1 }
+  expect files.divide(Change.whole(1000, 1000), max_divisions - 1) is :divided(_)
+  expect files.divide(Change.whole(1000, 1000), max_divisions) is :solved(_)
 }
 
 test "small gaps are bundled, without mixing up their order" {
@@ -191,10 +217,12 @@ test "the biggest gap is taken first" {
 
 test "the changes are the same whichever thread finishes first" (edits: Edits, threads: u8) {
   // Each section is a large gap, and is divided again.
-  section = counting(0, 200)
+  section = counting(0, 300)
   before = List.filled_by(6, k => [1000 + k] + section).flatten()
-  after =
-    plain.edited(List.filled_by(6, k => [1000 + k] + section[9..] + section[..9]).flatten(), edits)
+  after = plain.edited(
+    List.filled_by(6, k => [1000 + k] + section[140..] + section[..140]).flatten(),
+    edits,
+  )
   runs = anchors.find(plain.labels(before, after), before.size)
   files = Files { before, after, seed: 1 }
   var agenda = Agenda {}, running = List<Job>()

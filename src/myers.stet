@@ -5,7 +5,8 @@
 // way, and the next round starts from there.
 import ./changes { Change }
 
-// A round spends at most this many edits, so a gap with no more lines than this is solved exactly.
+// A usual round spends at most this many edits, so a gap with no more lines than this is solved
+// exactly.
 pub const max_edits = 256
 
 // A round's cost is the square of its edits, which is wasted on sides that have little in common.
@@ -47,10 +48,24 @@ pub fn Search.solve(edit self, before: [Int], after: [Int], gap: Change, edit fo
   changes.append(edit found, rest)
 }
 
-// Returns the fewest changes within `gap`, or none if one round can't find them.
-pub fn fewest_changes(before: [Int], after: [Int], gap: Change) -> List<Change>? {
+// Whether short rounds get through `gap` with fewer than `limit` edits.
+pub fn finds_fewer(before: [Int], after: [Int], gap: Change, limit: Int) -> Bool {
+  var search = Search.new(), rest = gap, edits = 0
+  while edits + rest.surplus() < limit {
+    if rest.shorter_side() == 0 { return true }
+    var found = List<Change>()
+    rest = search.round(before, after, rest, short_round_edits, edit found)
+    edits += found.sum(change => change.size())
+  }
+
+  false
+}
+
+// Returns the fewest changes within `gap`, or none if one round of `edit_limit` can't find them.
+pub fn fewest_changes(before: [Int], after: [Int], gap: Change, edit_limit: Int) -> List<Change>? {
+  if gap.surplus() > edit_limit { return none }
   var search = Search.new(), found = List<Change>()
-  rest = search.round(before, after, gap, max_edits, edit found)
+  rest = search.round(before, after, gap, edit_limit, edit found)
   if rest.size() == 0 { found } else { none }
 }
 
@@ -90,16 +105,19 @@ fn Search.explore(edit self, before: [Int], after: [Int], edit_limit: Int) -> Wa
   @reach.push(before.common_prefix(after).size)
   var best = Way { edits: 0, removals: 0 }, passed = 0
   var least_left = work_left(before.size - @reach[0], after.size - @reach[0])
+  free_passes = max(edit_limit, max_edits).pow(2)
+
+  // A way that has used up one side needs no more edits of that kind, so one that has more is
+  // worse. Going on with those could pass over the same lines again and again.
+  var most_removals = edit_limit, most_additions = edit_limit
   for edits in 1..=edit_limit {
-    if least_left == 0 or passed > max_edits * max_edits + max_passes * @reach[best.index()] {
-      break
-    }
+    if least_left == 0 or passed > free_passes + max_passes * @reach[best.index()] { break }
 
     for removals in 0..=edits {
       way = Way { edits, removals }
       (by_removing, by_adding) = @starts(way, before.size, after.size)
       start = max(by_removing, by_adding)
-      if start == unreachable {
+      if start == unreachable or removals > most_removals or edits - removals > most_additions {
         @reach.push(unreachable)
         continue
       }
@@ -108,6 +126,8 @@ fn Search.explore(edit self, before: [Int], after: [Int], edit_limit: Int) -> Wa
       while x < before.size and y < after.size and before[x] == after[y] { (x, y) = (x + 1, y + 1) }
       @reach.push(x)
       passed += x - start
+      if x == before.size { most_removals = removals }
+      if y == after.size { most_additions = edits - removals }
       left = work_left(before.size - x, after.size - y)
       if left < least_left { (best, least_left) = (way, left) }
     }

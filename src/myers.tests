@@ -47,3 +47,14 @@ test "a long stretch with nothing in common uses up the credit, and what follows
   after = List.filled(70_000, -2) + shared_tail
   expect lines_changed(before, after) == 140_000
 }
+
+test "a round isn't ended early by ways that can no longer win" {
+  // The best way uses up the new side with 100 edits to go. Others then lag far behind it.
+  cycle = List.filled_by(60_100, i => i % 999)
+  before = cycle[100..]
+  after = cycle[..20_000] + cycle[30_000..30_010] + cycle[20_000..30_000] + cycle[30_010..60_000]
+  for (old_lines, new_lines) in [(before, after), (after, before)] {
+    found = fewest_changes(old_lines, new_lines, Change.whole(60_000, 60_000), max_edits)
+    expect found.map(all => all.sum(change => change.size())) == 220
+  }
+}

@@ -83,29 +83,45 @@ fn in_gap(before: [Int], after: [Int], divisions: Int) -> Kept {
 fn in_trimmed_gap(before: [Int], after: [Int], divisions: Int) -> Kept {
   shorter = min(before.size, after.size)
   if before.size + after.size <= 256 or shorter == 0 { return searched(before, after) }
-  anchors = anchor_pairs(before, after)
-  if divisions < 16 and not anchors.is_empty() {
-    return divided_at(anchors, before, after, divisions + 1)
-  }
-
   first = round(before, after, 256)
   if first.end == (before.size, after.size) { return first.kept }
 
-  var numbers = Map<List<Int>, Int>()
-  windows =
-    anchor_pairs(numbered_windows(before, edit numbers), numbered_windows(after, edit numbers))
-  if divisions < 16 and 16 * windows.size >= shorter {
-    return divided_at(windows, before, after, divisions + 1)
+  var anchors = Kept(), numbers = Map<List<(Int, Int)>, Int>()
+  if divisions < 16 { anchors = anchor_pairs(before, after) }
+  if divisions < 16 and 16 * anchors.size < shorter {
+    windows =
+      anchor_pairs(numbered_windows(before, edit numbers), numbered_windows(after, edit numbers))
+    if windows.size > anchors.size { anchors = windows }
+  }
+
+  if 16 * anchors.size < shorter {
+    longer = round(before, after, max((4 * (before.size + after.size)).isqrt(), 256))
+    if longer.end == (before.size, after.size) { return longer.kept }
+  }
+
+  var largest = 0, forced = 0
+  for part in changes_around(anchors, before.size, after.size) {
+    (olds, news) = (part.old_end - part.old_at, part.new_end - part.new_at)
+    (largest, forced) = (max(largest, olds + news), forced + (olds - news).abs())
+  }
+
+  if 16 * (before.size + after.size - largest) >= shorter and quick_edits(before, after) >= forced {
+    return divided_at(anchors, before, after, divisions + 1)
   }
 
   (olds, news) = (places_in_both(before, after), places_in_both(after, before))
   searched(olds.map(i => before[i]), news.map(j => after[j])).map(((i, j)) => (olds[i], news[j]))
 }
 
-fn numbered_windows(lines: [Int], edit numbers: Map<List<Int>, Int>) -> List<Int> {
+// A line in a streak of 32 or more is only like one in a streak of the same length.
+fn numbered_windows(lines: [Int], edit numbers: Map<List<(Int, Int)>, Int>) -> List<Int> {
+  marked = lines.chunks_by(line => line).flat_map(streak => {
+    streak.map(line => (line, if streak.size >= 32 { Int(streak.size) } else { 0 }))
+  })
+
   List.filled_by(
     max(lines.size - 31, 0),
-    i => numbers.get_or_insert(copy lines[i..i + 32], numbers.size),
+    i => numbers.get_or_insert(copy marked[i..i + 32], numbers.size),
   )
 }
 
@@ -127,6 +143,17 @@ pub fn searched(before: [Int], after: [Int]) -> Kept {
   kept
 }
 
+// Returns how many edits a search makes if all its rounds are short.
+fn quick_edits(before: [Int], after: [Int]) -> Int {
+  var kept = 0, x = 0, y = 0
+  while x < before.size and y < after.size {
+    next = round(before[x..], after[y..], 24)
+    (kept, x, y) = (kept + next.kept.size, x + next.end.0, y + next.end.1)
+  }
+
+  before.size + after.size - 2 * kept
+}
+
 type Round { kept: Kept, end: (Int, Int), cost: Int }
 
 // A way through both sides. After its last edit, it keeps `kept` lines and reaches `x` and `y`.
@@ -143,8 +170,12 @@ fn slide(before: [Int], after: [Int], x: Int, y: Int, earlier: Int?) -> Path {
 fn round(before: [Int], after: [Int], most_edits: Int) -> Round {
   var paths: List<Path> = [slide(before, after, 0, 0, none)], row: List<Int?> = [0]
   var best = 0, passed = 0, cost = 1
+
+  // The removals of each way that has used up the old side, and the additions of each for the new.
+  var enough = [List<Int>(), List<Int>()]
   for edits in 1..=most_edits {
-    if score(paths[best], before, after) == 0 or passed > 256 * 256 + 16 * paths[best].x { break }
+    if score(paths[best], before, after) == 0 { break }
+    if passed > max(most_edits, 256).pow(2) + 16 * paths[best].x { break }
     var next = List<Int?>()
     for removals in 0..=edits {
       var path: Path? = none, start = -1
@@ -156,8 +187,14 @@ fn round(before: [Int], after: [Int], most_edits: Int) -> Round {
         path = slide(before, after, paths[k].x + 1, paths[k].y, k)
       }
 
+      if enough[0].any(n => n < removals) or enough[1].any(n => n < edits - removals) {
+        path = none
+      }
+
       next.push(path.map(_ => paths.size))
       found = path else continue
+      if found.x == before.size { enough[0].push_unique(removals) }
+      if found.y == after.size { enough[1].push_unique(edits - removals) }
       if score(found, before, after) < score(paths[best], before, after) { best = paths.size }
       passed += found.kept
       paths.push(found)
