@@ -113,6 +113,17 @@ test "apply prints the new file, or saves it" with scenarios {
   })
 }
 
+test "it saves over an old file that nobody has changed, under another name" with scenarios {
+  with_tool(() => {
+    write_file("new", "a\nB\nc\nd\n")
+    save_report()
+    expect run_command("apply old report --out ./old") == CommandResult {}
+    sum = "8 bytes, checksum 26323c0a3be2cc9f\n"
+    expect run_command("diff old new")
+      == CommandResult { stdout: "# old file: {sum}# new file: {sum}" }
+  })
+}
+
 test "a refused report writes nothing" with scenarios {
   with_tool(() => {
     save_report()
