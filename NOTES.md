@@ -1,10 +1,7 @@
 # Notes
 
 ## Open questions about the spec
-- With `--allow-repeats`, which rows "would serve equally well"? Pairing all of a key's rows first
-  with first would break rule 9, so a row that's the same serves better than one that isn't. Among
-  those that aren't, we take all to serve equally well, however many columns differ. Should a closer
-  row be preferred? That would change no count, but would be slow when many rows share a key.
+None.
 
 ## Rules that must always hold
 1. Applying the report to the old file gives me the new file, byte for byte.
@@ -67,7 +64,8 @@
   key. They take less memory than one file's size at 75 bytes a row, and about the same with longer
   rows or an unclosed quote. Memory may grow with the longest row.
 - With `--allow-repeats`, rows that are the same pair off first with first, and then so do the rest of
-  each key's rows. An ignored column has no part in that. An empty value is a key like any other.
+  each key's rows. A closer row isn't preferred, and an ignored column has no part in that. An empty
+  value is a key like any other.
 - What's said above of diff's inputs, when they're pipes or are rewritten, goes for rows too. If a row
   is rewritten after rows has checked it, there's one chance in a million that it's printed as it now
   is, before the exit with 2.

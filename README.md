@@ -86,6 +86,8 @@ That prints this, which isn't a report, so apply refuses it:
   old with one new, until a file has none left. Rows that are the same go first, and then the rest,
   each first with first. Those left over are removed or added, so a row that's in the new file twice
   and the old one once is one same and one added. An empty value is a key like any other.
+  A closer row isn't preferred, so **unrelated rows that share a key can be shown as a change** from
+  one to the other. That's likely if many keys are empty. Another `--key` that tells them apart helps.
 - **Output.** What was removed comes in the old file's order, and what was changed or added in the new
   one's. The numbers are the lines where rows start. A name or value is in quotes, with escapes as in
   C, if it's empty or has a space, comma, `=`, quote, backslash or control character.
