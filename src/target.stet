@@ -18,6 +18,8 @@ pub type Target {
 
 // This has to come before the inputs are opened.
 pub fn Target.new(path: Path?, old_path: Path?) -> Target {
+  claim never panics
+
   was = if path is none { none } else { source.stamp_of(path) }
   Target { path, old_path, was, is_old_file: is_same_file(path, old_path) }
 }
@@ -30,6 +32,8 @@ fn is_same_file(path: Path?, old_path: Path?) -> Bool {
 const start_bytes = 1 << 7
 
 pub fn Target.note_opened(edit self, report_file: Source) {
+  claim never panics
+
   // The file may have been replaced just as its two names were compared.
   @is_old_file = @is_old_file or is_same_file(@path, @old_path)
   if @is_old_file {
@@ -44,6 +48,8 @@ pub fn Target.in_place(self) -> Path? {
 
 // Fails if it's the old file, and anything at all has been done to that.
 pub fn Target.check_untouched(self) {
+  claim never panics
+
   path = @in_place() else return
   if source.stamp_of(path) != @was or source.stamp_of(@old_path) != @was {
     fail io.error(path, :changed)
