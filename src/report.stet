@@ -183,6 +183,14 @@ fn Hunks.jobs(self, tuning: Tuning) -> List<(Place, Place)> {
 
     if change.old_at - @all[start.change].old_end > skipped_per_row * most_old_rows { room = 0 }
     rows = @rows(k)
+
+    // There may be millions of changes, and most fit whole.
+    bytes = (rows.count - change.added()) * old_size + change.added() * new_size
+    if bytes <= room {
+      room -= bytes
+      continue
+    }
+
     (added_row, below_row) = (rows.above + change.removed(), rows.count - rows.below)
     var row = 0
     while row < rows.count {
