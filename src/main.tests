@@ -73,6 +73,24 @@ test "one copy of a repeated line can move without making the report long" with 
   })
 }
 
+test "a block that's edited as it moves is listed as its unchanged parts" with scenarios {
+  with_tool(() => {
+    numbers = "1\n2\n3\n4\n5\n6\n7\n8\n"
+    write_file("old", "a\nb\nc\nd\ne\nf\ng\n{numbers}")
+    write_file("new", "{numbers}a\nb\nc\nD\ne\nf\ng\n")
+    lines = [
+      "# old file: 30 bytes, checksum 742a8e1b938cb512\n",
+      "# new file: 30 bytes, checksum 62bc5c117711d71c\n",
+      "# moved 3 lines: old 1-3 to new 9-11\n",
+      "# moved 3 lines: old 5-7 to new 13-15\n",
+      "--- old\n+++ new\n@@ -1,8 +1 @@\n-a\n-b\n-c\n-d\n-e\n-f\n-g\n 1\n",
+      "@@ -15 +8,8 @@\n 8\n+a\n+b\n+c\n+D\n+e\n+f\n+g\n",
+    ]
+    expect run_command("diff old new --context 1 --threads 1")
+      == CommandResult { exit_code: 1, stdout: lines.join("") }
+  })
+}
+
 test "either file can be standard input, but not both" with scenarios {
   with_tool(() => {
     expect run_command("diff - new -U0 -j2", input: "a\nc\n").stdout
@@ -121,6 +139,44 @@ test "it saves over an old file that nobody has changed, under another name" wit
     sum = "8 bytes, checksum 26323c0a3be2cc9f\n"
     expect run_command("diff old new")
       == CommandResult { stdout: "# old file: {sum}# new file: {sum}" }
+  })
+}
+
+test "a CR, a missing last LF and a name with a space survive the round trip" with scenarios {
+  with_tool(() => {
+    write_file("last night", "a\r\nb\nc\nd\n")
+    lines = [
+      "# old file: 9 bytes, checksum 54b83155a2012752\n",
+      "# new file: 7 bytes, checksum 75cadfdf1f26001b\n",
+      "--- \"last night\"\n+++ -\n@@ -1 +1 @@\n-a\r\n+a\n",
+      "@@ -4 +4 @@\n-d\n+d\n\\ No newline at end of file\n",
+    ]
+    expect run_command("diff 'last night' - -U 0", input: "a\nb\nc\nd")
+      == CommandResult { exit_code: 1, stdout: lines.join("") }
+    expect run_command("apply 'last night' -", input: lines.join(""))
+      == CommandResult { stdout: "a\nb\nc\nd" }
+  })
+}
+
+test "a hand-made report is applied in place once, and is refused after that" with scenarios {
+  new_sum = "6 bytes, checksum 7048a1dcd9d42bad\n"
+  by_hand = "# old file: 6 bytes, checksum b846b6ecc8b5b125\n# new file: {new_sum}"
+    + "--- t\n+++ new\n@@ -2,2 +2,3 @@\n-b\n+B\n c\n+\n\\ No newline at end of file\n"
+  with_tool(() => {
+    write_file("t", "a\nb\nc\n")
+    write_file("new", "a\nB\nc\n")
+    write_file("report", by_hand)
+    for (out, right) in [
+      ("t", CommandResult {}),
+      ("t", trouble("report:1: the report was made from a different old file")),
+      ("./report", trouble("--out would overwrite the report")),
+    ] {
+      expect run_command("apply t report --out {out}") == right
+      expect read_file("t") == "a\nB\nc\n" and read_file("report") == by_hand
+    }
+
+    expect run_command("diff t new")
+      == CommandResult { stdout: "# old file: {new_sum}# new file: {new_sum}" }
   })
 }
 
@@ -286,6 +342,20 @@ test "a row that's the same serves better than an earlier one that isn't" with s
       "~ old 3 new 2: id=7",
       "  qty: 2 -> 9",
       "# 1 removed, 0 added, 1 changed, 2 same",
+    ]),
+  )
+}
+
+test "a repeated key's rows pair off across reordered columns" with scenarios {
+  expect_rows(
+    "id,note\n7,a\n7,b\n7,c\n",
+    "note,id\n\"x\ty\u{1b}\",7\na,7\n",
+    "--key id --allow-repeats",
+    differences([
+      "- old 4: 7,c",
+      "~ old 3 new 2: id=7",
+      `  note: b -> "x\ty\033"`,
+      "# 1 removed, 0 added, 1 changed, 1 same",
     ]),
   )
 }
