@@ -138,8 +138,19 @@ fn apply(old_name: Input, report_name: Input, out: Path?) -> u8 {
   // Nothing is printed, or replaces a file, until the report has been accepted.
   claim before print(_) { rebuild.check returned _ }
   claim before save_or_print(_, _) { rebuild.check returned _ or patch.apply returned _ }
-  claim never uses Stdout except [print, save_or_print]
-  claim never uses files except [files.read, save_or_print, try_saving]
+
+  // A file is only written by an all-or-nothing save. A function that's listed here is let off with
+  // all that it does, so none of ours may be.
+  claim never uses files except [
+    files.read,
+    io.save_or_print,
+    file_changes.save_by_writer,
+    file_changes.Writer.add,
+    file_changes.Writer.sync,
+  ]
+  claim never uses Stdout except [print, io.save_or_print]
+  claim never uses io.save_or_print except [save_or_print]
+  claim never uses file_changes.save_by_writer except [save_or_print, try_saving]
 
   // A report is only refused if nothing has been written.
   claim before refused(_, _) {
