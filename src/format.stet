@@ -3,7 +3,11 @@ part proofs/format, proofs/headers
 
 import ./checksum
 import ./lines { end_from, ends_before, line_of, start_of, text_of }
-import ./report { moved_prefix, no_newline_mark }
+
+// Follows a line that has no LF in its file, and is given one in the report.
+pub const no_newline_mark = "\\ No newline at end of file\n"
+
+pub const moved_prefix = "# moved "
 
 // The file that a report turns the old one into, or none if it has to be refused.
 pub spec fn rebuilt(before: [u8], text: [u8]) -> [u8]? {

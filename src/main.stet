@@ -8,17 +8,17 @@ import cores
 import file_changes
 import io
 import system
+import ./apply/cuts { Unfit }
+import ./apply/patch
+import ./apply/rebuild
+import ./apply/target { Target }
 import ./comparison { Comparison }
-import ./cuts { Unfit }
-import ./patch
-import ./rebuild
 import ./report
 import ./rows/columns { Choices }
 import ./rows/fields
 import ./rows/refusals
 import ./rows/rows
 import ./source { Source }
-import ./target { Target }
 import ./tuning { Tuning }
 
 // Compares very large files. Exits with 1 if they differ, and with 2 for any trouble.

@@ -5,6 +5,7 @@ import sim
 import server/scenarios {
   CommandResult, check_all_or_nothing, read_file, run_command, start_command, write_file,
 }
+import ./format
 
 fn with_tool(scene: fn()) {
   files = [("old", "a\nb\nc\n"), ("new", "a\nx\nc\n")]
@@ -666,7 +667,7 @@ test "applying in place loses no write, unless that comes after its last check" 
     made = run_command("diff t new").stdout
 
     // One that adds an empty line with no LF is only applied in memory.
-    by_hand = "{made.replace(",4 @@", ",5 @@")}+\n{report.no_newline_mark}"
+    by_hand = "{made.replace(",4 @@", ",5 @@")}+\n{format.no_newline_mark}"
     write_file("report", each(made, by_hand))
     var endings = List<Ending>()
     while apply_meddled(text, meddling, endings.size + 1) is some(ending) { endings.push(ending) }

@@ -16,11 +16,6 @@ import ./sent { Sent, joined }
 import ./sides { Sides }
 import ./tuning { Tuning }
 
-// Follows a line that has no LF in its file, and is given one in the report.
-pub const no_newline_mark = "\\ No newline at end of file\n"
-
-pub const moved_prefix = "# moved "
-
 // `context` is how many unchanged lines to show on each side of a change.
 pub data Options { old_name: List<u8>, new_name: List<u8>, context: Size }
 
@@ -88,11 +83,11 @@ fn moves_and_names(moved: [Run], options: Options) -> List<u8> {
 }
 
 fn moved_line(block: Run) -> Text {
-  claim is_whole_line(result, moved_prefix)
+  claim is_whole_line(result, format.moved_prefix)
 
   from_lines = "{block.old_at + 1}-{block.old_end()}"
   to_lines = "{block.new_at + 1}-{block.new_end()}"
-  "{moved_prefix}{block.size} lines: old {from_lines} to new {to_lines}\n"
+  "{format.moved_prefix}{block.size} lines: old {from_lines} to new {to_lines}\n"
 }
 
 fn name_line(prefix: [u8], name: [u8]) -> List<u8> {
@@ -448,7 +443,7 @@ inline fn add_lines(
     line = loaded[at..newlines.line_end(loaded, at)]
     text.push(mark)
     text.extend(line)
-    if not line.ends_with("\n") { text.extend("\n{no_newline_mark}") }
+    if not line.ends_with("\n") { text.extend("\n{format.no_newline_mark}") }
     at += line.size
     proof if trail.is_sure {
       here = after_rows(now, mark, done)

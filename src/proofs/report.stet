@@ -419,7 +419,7 @@ proof fn pass_line(line: [u8], rest: [u8]) {
 }
 
 proof fn pass_over_move(text: [u8], line: [u8]) {
-  require is_passed_over(text), is_whole_line(line, moved_prefix)
+  require is_passed_over(text), is_whole_line(line, format.moved_prefix)
   claim is_passed_over(text + line)
 
   prove every rest: Rest {
@@ -427,7 +427,8 @@ proof fn pass_over_move(text: [u8], line: [u8]) {
   } by {
     more = Rest { bytes: line + rest.bytes }
     pass_line(line, rest.bytes)
-    prove text + line + rest.bytes == text + more.bytes and more.bytes.starts_with(moved_prefix)
+    prove text + line + rest.bytes == text + more.bytes
+      and more.bytes.starts_with(format.moved_prefix)
   }
 }
 

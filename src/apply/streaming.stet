@@ -1,8 +1,8 @@
 // Looks through stretches of an input of any length, and only holds a little of them at a time.
 import io
-import ./lines { end_from, ends_before, start_of }
-import ./newlines
-import ./source { Window }
+import ../lines { end_from, ends_before, start_of }
+import ../newlines
+import ../source { Window }
 
 // Returns the first few of the bytes in `at..end`.
 pub inline fn start_of_stretch(edit window: Window, at: Int, end: Int) -> edit [u8] fails io.Error {

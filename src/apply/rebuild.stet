@@ -8,16 +8,16 @@ import cores
 import io
 import parallel
 import xxh
-import ./checksum { Sums }
+import ../checksum { Sums }
+import ../format
+import ../lines
+import ../scanning { Excerpt, Scanned }
+import ../sent { Sent, joined }
+import ../source { Source, Window }
+import ../tuning { Tuning }
 import ./cuts { Cut, Cutter, Part, Unfit, are_chained }
-import ./format
-import ./lines
 import ./parts { Texts }
 import ./patch { Refusal }
-import ./scanning { Excerpt, Scanned }
-import ./sent { Sent, joined }
-import ./source { Source, Window }
-import ./tuning { Tuning }
 
 // The first round reads this share of each input, and each later round twice as much as the last.
 // So the disk soon has something to write, and stays busy while the next round is read.

@@ -2,14 +2,13 @@
 // every hunk has to fit exactly where it says.
 //
 // Damage can make a line of any length, so this works with lines' positions, and doesn't hold them.
-import ./checksum { Sums }
-import ./format { Progress, after_line, followed, made_by }
-import ./lines { end_from, start_of }
-import ./report
-import ./scanning { Scanned }
-import ./source { Source, Window }
+import ../checksum { Sums }
+import ../format { Progress, after_line, followed, made_by }
+import ../lines { end_from, start_of }
+import ../scanning { Scanned }
+import ../source { Source, Window }
+import ../tuning { Tuning }
 import ./streaming
-import ./tuning { Tuning }
 
 pub table Problem | message: LogLine {
   not_a_report    | "this isn't a report from giantdiff"
@@ -218,7 +217,7 @@ fn Reader.skip_names(edit self) {
     hunks == if succeeds { some(@rest()) } else { none }
   }
 
-  while streaming.has_at(edit @window, @at, report.moved_prefix) {
+  while streaming.has_at(edit @window, @at, format.moved_prefix) {
     invariant @is_of_same(old self)
     invariant if @is_known() { format.after_names(@rest()) == hunks }
 
@@ -270,8 +269,8 @@ fn Reader.next_marked_line(edit self) -> Marked {
   if @at - @line_at < 2 { fail @refusal(:bad_line) }
   mark = @window.read(@line_at, @line_at + 1)[0]
   line = Marked { mark, number: @lines, at: @line_at + 1, end: @at, has_lf: true }
-  if not streaming.has_at(edit @window, @at, report.no_newline_mark) { return line }
-  (@at, @lines) = (@at + report.no_newline_mark.size, @lines + 1)
+  if not streaming.has_at(edit @window, @at, format.no_newline_mark) { return line }
+  (@at, @lines) = (@at + format.no_newline_mark.size, @lines + 1)
   Marked { ..line, end: line.end - 1, has_lf: false }
 }
 

@@ -2,13 +2,12 @@
 // too, and make the same bytes.
 part proofs/parts
 
+import ../format { Progress, marked }
+import ../lines { end_from, ends_before, start_of, text_of }
+import ../newlines
+import ../sent { joined }
+import ../source { Source }
 import ./cuts { Cut, Part, Unfit, are_chained }
-import ./format { Progress, marked }
-import ./lines { end_from, ends_before, start_of, text_of }
-import ./newlines
-import ./report
-import ./sent { joined }
-import ./source { Source }
 
 // The old file and the report. Nothing is claimed of them unless `are_known`.
 pub spec data Texts { are_known: Bool, before: List<u8>, report: List<u8> }
@@ -144,8 +143,8 @@ inline fn next_marked_line(hunks: [u8], edit at: Size) -> (u8, [u8]) {
   var end = newlines.line_end(hunks, at)
   if mark is not (' ' | '-' | '+') or hunks[end - 1] != '\n' { fail Unfit {} }
   at = end
-  if hunks.get(at) == '\\' and hunks[at..].starts_with(report.no_newline_mark) {
-    (at, end) = (at + report.no_newline_mark.size, end - 1)
+  if hunks.get(at) == '\\' and hunks[at..].starts_with(format.no_newline_mark) {
+    (at, end) = (at + format.no_newline_mark.size, end - 1)
     if end == start + 1 { fail Unfit {} }
   }
 

@@ -1,9 +1,9 @@
 import system { Disk, FakeDisk, Fs }
 import unix { FileControl, FileInfo }
-import ./plain { Edits, SmallSizes }
-import ./plain_diff { Pair, Piece, joined }
+import ../plain { Edits, SmallSizes }
+import ../plain_diff { Pair, Piece, joined }
+import ../reports
 import ./plain_patch { Damage }
-import ./reports
 
 with Fs, Disk, FileInfo, FileControl = FakeDisk.new()
 

@@ -1,10 +1,10 @@
 // Where apply puts the new file. If that's in place of the old file, saving it would discard
 // whatever another program has written there meanwhile, so this looks for such a write.
 import io
-import ./checksum
-import ./scanning { Scanned }
-import ./source { Source, Stamp }
-import ./tuning { Tuning }
+import ../checksum
+import ../scanning { Scanned }
+import ../source { Source, Stamp }
+import ../tuning { Tuning }
 
 // No `path` means standard output, and no `old_path` standard input. `was` is from before the
 // inputs were opened. `report_start` begins with the old file's checksum, if the report is sound.

@@ -3,11 +3,11 @@
 // It only skims the report, so a cut is a guess. Applying a part checks that it leads exactly from
 // its first cut to its second.
 import cores
-import ./format { Progress }
-import ./newlines
+import ../format { Progress }
+import ../newlines
+import ../scanning
+import ../source { Source, Window }
 import ./patch
-import ./scanning
-import ./source { Source, Window }
 
 // The report is damaged or isn't for this old file, or at least it isn't as diff would write it.
 pub data Unfit {}

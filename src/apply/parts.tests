@@ -1,7 +1,7 @@
 import system { Disk, FakeDisk, Fs }
 import unix { FileControl, FileInfo }
+import ../plain_diff { Pair }
 import ./cuts { Cutter }
-import ./plain_diff { Pair }
 
 with Fs, Disk, FileInfo, FileControl = FakeDisk.new()
 

@@ -1,7 +1,7 @@
 // A plain version of apply, which works a line at a time and in memory. It says what's wrong with a
 // report, and where. It calls none of the real code.
+import ../plain_diff { Piece, checksum_line }
 import ./patch { Problem }
-import ./plain_diff { Piece, checksum_line }
 
 pub type Outcome = made(List<u8>) | refused(Problem, line: Int)
 
