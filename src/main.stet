@@ -12,8 +12,8 @@ import ./apply/cuts { Unfit }
 import ./apply/patch
 import ./apply/rebuild
 import ./apply/target { Target }
-import ./comparison { Comparison }
-import ./report
+import ./diff/comparison { Comparison }
+import ./diff/report
 import ./rows/columns { Choices }
 import ./rows/fields
 import ./rows/refusals

@@ -1,5 +1,5 @@
 // Slow and obvious versions, which the tests compare the real code with.
-import ./changes { Change }
+import ./diff/changes { Change }
 import ./tuning { Tuning }
 
 // Few enough lines for a test to take quadratic time.

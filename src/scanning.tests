@@ -1,7 +1,7 @@
 import system { Disk, FakeDisk, Fs }
 import unix { FileControl, FileInfo }
+import ./diff/plain_diff
 import ./plain { SmallSizes }
-import ./plain_diff
 
 with Fs, Disk, FileInfo, FileControl = FakeDisk.new()
 

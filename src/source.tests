@@ -3,8 +3,8 @@ import io
 import system { Disk, FakeDisk, Fs, OpenFile }
 import tasks
 import unix { FileControl, FileInfo }
-import ./plain_diff
-import ./reports
+import ./diff/plain_diff
+import ./diff/real_diff
 import ./rows/columns { Choices }
 import ./rows/plain_rows
 import ./rows/refusals { Refusal }
@@ -107,7 +107,7 @@ fn diff_during(
         if by_rows {
           listing(old_file, new_file, allows_repeats, tuning)
         } else {
-          reports.of_sources(old_file, new_file, 3, tuning)
+          real_diff.of_sources(old_file, new_file, 3, tuning)
         }
       } catch io.Error { reason: :changed, .. } {
         none

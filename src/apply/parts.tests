@@ -1,6 +1,6 @@
 import system { Disk, FakeDisk, Fs }
 import unix { FileControl, FileInfo }
-import ../plain_diff { Pair }
+import ../diff/plain_diff { Pair }
 import ./cuts { Cutter }
 
 with Fs, Disk, FileInfo, FileControl = FakeDisk.new()

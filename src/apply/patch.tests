@@ -1,14 +1,14 @@
 import system { Disk, FakeDisk, Fs }
 import unix { FileControl, FileInfo }
+import ../diff/plain_diff { Pair, Piece, joined }
+import ../diff/real_diff
 import ../plain { Edits, SmallSizes }
-import ../plain_diff { Pair, Piece, joined }
-import ../reports
 import ./plain_patch { Damage }
 
 with Fs, Disk, FileInfo, FileControl = FakeDisk.new()
 
 fn report_of(before: [u8], after: [u8], context: Size = 3) -> List<u8> {
-  reports.of(before, after, context, new_name: "b\n@@")
+  real_diff.of(before, after, context, new_name: "b\n@@")
 }
 
 test "applying a report gives the new file" (before: List<Piece>, after: List<Piece>, context: u8) {

@@ -1,6 +1,6 @@
 // A plain version of apply, which works a line at a time and in memory. It says what's wrong with a
 // report, and where. It calls none of the real code.
-import ../plain_diff { Piece, checksum_line }
+import ../diff/plain_diff { Piece, checksum_line }
 import ./patch { Problem }
 
 pub type Outcome = made(List<u8>) | refused(Problem, line: Int)

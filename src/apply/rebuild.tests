@@ -1,7 +1,7 @@
 import system { Disk, FakeDisk, Fs }
 import unix { FileControl, FileInfo }
+import ../diff/plain_diff { Pair, Piece }
 import ../plain { SmallSizes }
-import ../plain_diff { Pair, Piece }
 import ./plain_patch { Damage }
 
 with Fs, Disk, FileInfo, FileControl = FakeDisk.new()

@@ -1,6 +1,6 @@
 part proofs/changes
 
-import ./lines { line_count, text_of }
+import ../lines { line_count, text_of }
 import ./sides { Sides }
 
 // The old lines in `old_at..old_end` are replaced by the new lines in `new_at..new_end`. Positions

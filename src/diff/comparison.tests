@@ -3,7 +3,7 @@ import system { Disk, FakeDisk, Fs }
 import unix { FileControl, FileInfo }
 import ./plain_diff
 import ./plain_gaps
-import ./reports
+import ./real_diff
 
 with Fs, Disk, FileInfo, FileControl = FakeDisk.new()
 
@@ -22,7 +22,7 @@ test "two lines that only share a hash are either compared, or make no differenc
     (old_at, new_at) = (rng.below(before.size), rng.below(after.size))
     before.insert(old_at, 100)
     after.insert(new_at, 100)
-    (old_file, new_file) = (reports.file_of(before), reports.file_of(after))
+    (old_file, new_file) = (real_diff.file_of(before), real_diff.file_of(after))
     found = Comparison.new(old_file, new_file, Tuning {})
     is_kept = not found.changes.any(change => change.old_at <= old_at < change.old_end)
     if is_kept or found.moved.any(block => block.old_at <= old_at < block.old_end()) { continue }

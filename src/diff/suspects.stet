@@ -4,11 +4,11 @@
 // some of the originals, and reads their suspects in order, a batch on each core.
 import cores
 import parallel
-import ./bits { Bits, Ranked }
-import ./newlines
-import ./scanning { Scanned }
+import ../bits { Bits, Ranked }
+import ../newlines
+import ../scanning { Scanned }
+import ../tuning { Tuning }
 import ./spans { no_line }
-import ./tuning { Tuning }
 
 // A batch's suspects. `lines` counts from its start, and `partners` has an old line for each.
 pub data Suspects { lines: Ranked = Ranked.of([]), partners: List<Int> = [] }

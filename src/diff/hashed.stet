@@ -6,12 +6,12 @@
 import cores
 import masks
 import cpu/simd512
-import ./bits { Bits }
-import ./hashing { LineHasher, Words }
-import ./newlines
-import ./scanning { Scanned }
-import ./source { Source }
-import ./tuning { Tuning, batch_bits }
+import ../bits { Bits }
+import ../hashing { LineHasher, Words }
+import ../newlines
+import ../scanning { Scanned }
+import ../source { Source }
+import ../tuning { Tuning, batch_bits }
 
 pub const shard_count = 1 << 9
 

@@ -4,10 +4,10 @@
 // comparing every line of a shuffled file would take longer than all the rest. Any other line that
 // has an earlier old line's hash is a *suspect*, whose bytes have to be compared.
 import parallel
-import ./bits { Bits, Ranked }
+import ../bits { Bits, Ranked }
+import ../tuning { batch_bits }
 import ./hashed { Hashed, shard_count }
 import ./suspects { Suspects }
-import ./tuning { batch_bits }
 
 // A pair is an entry that has the first old line with its hash in place of a key. A suspect's also
 // has this bit.

@@ -1,8 +1,8 @@
 // Runs the real diff on bytes, for the tests.
+import ../source { Source }
+import ../tuning { Tuning }
 import ./comparison { Comparison }
 import ./report
-import ./source { Source }
-import ./tuning { Tuning }
 
 pub fn of(
   before: [u8],

@@ -1,4 +1,4 @@
-import ./hashing
+import ../hashing
 
 table Word | text: Str {
   empty    | ""

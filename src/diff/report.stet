@@ -4,17 +4,17 @@ part proofs/report
 
 import cores
 import io
+import ../checksum
+import ../format { Progress }
+import ../lines { end_from, line_count, line_of, start_of, text_of }
+import ../newlines
+import ../scanning { LineReader }
+import ../sent { Sent, joined }
+import ../tuning { Tuning }
 import ./anchors { Run }
 import ./changes { Change, new_after, old_after }
-import ./checksum
 import ./comparison { Comparison }
-import ./format { Progress }
-import ./lines { end_from, line_count, line_of, start_of, text_of }
-import ./newlines
-import ./scanning { LineReader }
-import ./sent { Sent, joined }
 import ./sides { Sides }
-import ./tuning { Tuning }
 
 // `context` is how many unchanged lines to show on each side of a change.
 pub data Options { old_name: List<u8>, new_name: List<u8>, context: Size }

@@ -1,7 +1,7 @@
 import io
 import system { Disk, FakeDisk, Fs }
 import unix { FileControl, FileInfo }
-import ./plain { SmallSizes }
+import ../plain { SmallSizes }
 import ./plain_diff { Pair }
 
 with Fs, Disk, FileInfo, FileControl = FakeDisk.new()

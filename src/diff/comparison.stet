@@ -1,14 +1,14 @@
 // Compares two files, by running each stage in turn.
+import ../lines
+import ../scanning { Scanned }
+import ../source { Source }
+import ../tuning { Tuning }
 import ./anchoring
 import ./anchors { Run }
 import ./changes { Change }
-import ./lines
 import ./matching
 import ./moves
-import ./scanning { Scanned }
 import ./sides { Sides }
-import ./source { Source }
-import ./tuning { Tuning }
 import ./verify
 
 // The changes are in order, with at least one unchanged line between any two. The moved blocks are

@@ -3,9 +3,9 @@
 // What happens to a gap depends only on its lines, and the answers are put in order at the end. So
 // it doesn't matter how many threads there are, or which finishes first.
 import parallel
+import ../hashing
 import ./anchors { Run }
 import ./changes { Change }
-import ./hashing
 import ./labels
 import ./myers
 

@@ -6,12 +6,12 @@
 // If an added window has a line that isn't repeated, that line says where it would have been
 // removed. Only the *common* windows, whose lines are all repeated, have to be searched for.
 import parallel
+import ../bits { Bits }
+import ../hashing
+import ../lists
 import ./anchors { Run }
-import ./bits { Bits }
 import ./changes { Change }
-import ./hashing
 import ./labels
-import ./lists
 import ./matching { Labeler, Matching }
 import ./spans { no_line }
 

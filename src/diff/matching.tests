@@ -1,6 +1,6 @@
 import system { Disk, FakeDisk, Fs }
 import unix { FileControl, FileInfo }
-import ./plain { SmallSizes }
+import ../plain { SmallSizes }
 import ./plain_diff { Pair }
 
 with Fs, Disk, FileInfo, FileControl = FakeDisk.new()

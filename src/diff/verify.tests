@@ -1,8 +1,8 @@
 import system { Disk, FakeDisk, Fs }
 import unix { FileControl, FileInfo }
-import ./reports
-import ./source { Source }
-import ./tuning { Tuning }
+import ../source { Source }
+import ../tuning { Tuning }
+import ./real_diff
 
 with Fs, Disk, FileInfo, FileControl = FakeDisk.new()
 
@@ -17,8 +17,8 @@ fn confirms(old_file: Source, new_file: Source, all: [Change], moved: [Run]) -> 
 
 // Each letter is a line.
 fn rebuilds(before: Str, after: Str, all: [Change], moved: [Run] = []) -> Bool {
-  old_file = reports.file_of(before.bytes.map(c => Int(c)))
-  confirms(old_file, reports.file_of(after.bytes.map(c => Int(c))), all, moved)
+  old_file = real_diff.file_of(before.bytes.map(c => Int(c)))
+  confirms(old_file, real_diff.file_of(after.bytes.map(c => Int(c))), all, moved)
 }
 
 test "right changes pass, and wrong ones don't" {
@@ -58,9 +58,9 @@ test "it has to be long enough, removed, added, and apart from the others" {
 test "one byte is noticed anywhere in a long stretch" {
   // The first 20 lines are a change, which makes the follower lose its place.
   size = 2 * piece_lines + 1
-  old_file = reports.file_of(List.filled(size, 0))
+  old_file = real_diff.file_of(List.filled(size, 0))
   var after = List.filled(20, 2) + List.filled(size, 0)
-  expect confirms(old_file, reports.file_of(after), [change(0, 0, 0, 20)], [])
+  expect confirms(old_file, real_diff.file_of(after), [change(0, 0, 0, 20)], [])
   after[20 + each(0, piece_lines - 1, piece_lines, 2 * piece_lines)] = 1
-  expect not confirms(old_file, reports.file_of(after), [change(0, 0, 0, 20)], [])
+  expect not confirms(old_file, real_diff.file_of(after), [change(0, 0, 0, 20)], [])
 }

@@ -4,14 +4,14 @@
 // It makes no difference to the report which equal lines are found here.
 import masks
 import cpu/simd512
+import ../lines { ends_before, is_at_line, is_boundary, line_count, lines_before, start_of }
+import ../newlines
+import ../scanning { Batch, LineReader, Scanned, Scanner }
+import ../source { Source, Window }
+import ../tuning { Tuning }
 import ./hashed { Collector, Hashed }
-import ./lines { ends_before, is_at_line, is_boundary, line_count, lines_before, start_of }
-import ./newlines
-import ./scanning { Batch, LineReader, Scanned, Scanner }
 import ./sides
-import ./source { Source, Window }
 import ./spans { Origin, Spans }
-import ./tuning { Tuning }
 
 // The old lines that are in the first few shards, by hash. They let a follower find its place.
 pub type Landmarks { shards: Int, lines: Map<Int, Int> }

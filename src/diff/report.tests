@@ -1,14 +1,14 @@
 import system { Disk, FakeDisk, Fs }
 import unix { FileControl, FileInfo }
-import ./plain { SmallSizes }
+import ../plain { SmallSizes }
+import ../source { Source }
 import ./plain_diff { Pair }
-import ./reports
-import ./source { Source }
+import ./real_diff
 
 with Fs, Disk, FileInfo, FileControl = FakeDisk.new()
 
 fn report_of(before: [u8], after: [u8], context: Size) -> Text {
-  reports.of(before, after, context).utf8_lossy()
+  real_diff.of(before, after, context).utf8_lossy()
 }
 
 fn hunks_of(before: Str, after: Str, context: Size = 3) -> Text {
@@ -86,8 +86,8 @@ test "an unusual name is quoted" {
 test "the report is the plain version's" (pair: Pair, context: u8, sizes: SmallSizes) {
   (before, after) = pair.files()
   expected = plain_diff.report(before, after, context % 5)
-  expect reports.of(before, after, context % 5) == expected
-  expect reports.of(before, after, context % 5, sizes.tuning()) == expected
+  expect real_diff.of(before, after, context % 5) == expected
+  expect real_diff.of(before, after, context % 5, sizes.tuning()) == expected
 }
 
 test "so is one of files on disk, for any seed, whatever order the threads go in" (
@@ -101,11 +101,11 @@ test "so is one of files on disk, for any seed, whatever order the threads go in
   tuning = Tuning { ..sizes.tuning(), seed, threads: 3 }
   expected = plain_diff.report(before, after)
   simulate(only: [], () => {
-    expect reports.of_sources(source.on_disk("a"), source.on_disk("b"), 3, tuning) == expected
+    expect real_diff.of_sources(source.on_disk("a"), source.on_disk("b"), 3, tuning) == expected
   })
 }
 
 test "two lines that only share a hash don't stay presumed equal" {
   tuning = Tuning { seed: 0, min_presumed: 0 }
-  expect reports.of("a\n", "b\n", 3, tuning) == plain_diff.report("a\n", "b\n")
+  expect real_diff.of("a\n", "b\n", 3, tuning) == plain_diff.report("a\n", "b\n")
 }

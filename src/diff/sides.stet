@@ -1,6 +1,6 @@
 // What it means for two files to have the same lines, for claims to use. None of this runs.
-import ./lines { line_of, text_of }
-import ./source { Source }
+import ../lines { line_of, text_of }
+import ../source { Source }
 
 // The old file and the new one. Nothing is claimed of their lines unless `are_known`.
 pub spec data Sides { are_known: Bool, before: List<u8>, after: List<u8> }

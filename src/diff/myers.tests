@@ -1,5 +1,5 @@
 import random
-import ./plain { Short }
+import ../plain { Short }
 import ./plain_gaps
 
 // Returns how many lines the search removes or adds, once it has checked its changes.

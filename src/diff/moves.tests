@@ -1,16 +1,16 @@
 import random
 import system { Disk, FakeDisk, Fs }
 import unix { FileControl, FileInfo }
-import ./plain { Edits }
+import ../plain { Edits }
+import ../tuning { Tuning }
 import ./plain_diff
 import ./plain_gaps
-import ./reports
-import ./tuning { Tuning }
+import ./real_diff
 
 with Fs, Disk, FileInfo, FileControl = FakeDisk.new()
 
 fn moves_among(before: [Int], after: [Int], all: [Change], seed: u64) -> List<Run> {
-  (old_file, new_file) = (reports.file_of(before), reports.file_of(after))
+  (old_file, new_file) = (real_diff.file_of(before), real_diff.file_of(after))
   find(matching.read(old_file, new_file, Tuning { seed }.presuming_nothing()).0, all, seed)
 }
 

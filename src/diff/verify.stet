@@ -6,13 +6,13 @@
 part proofs/verify
 
 import cores
+import ../scanning { Scanned }
 import ./anchors { Run }
 import ./changes {
   Change, are_in_order, follows, is_kept, keep_only_equal_lines, new_after, old_after,
 }
 import ./matching { Matching }
 import ./moves { min_block }
-import ./scanning { Scanned }
 import ./sides { Sides }
 import ./spans { Spans }
 

@@ -1,10 +1,10 @@
 import system { Disk, FakeDisk, Fs }
 import unix { FileControl, FileInfo }
-import ./plain { SmallSizes }
+import ../plain { SmallSizes }
+import ../source { Source }
 import ./plain_diff { Pair }
 import ./plain_gaps
-import ./reports
-import ./source { Source }
+import ./real_diff
 
 with Fs, Disk, FileInfo, FileControl = FakeDisk.new()
 
@@ -21,7 +21,7 @@ test "the changes are the plain version's" (pair: Pair, sizes: SmallSizes) {
 test "so are those of a gap whose labels take several chunks" {
   before = List.filled_by(2 * chunk_labels + 9, i => if i == 50 { 7 } else { i * i % 11 % 3 })
   after = [1] + before[..5000] + before[5003..]
-  (old_file, new_file) = (reports.file_of(before), reports.file_of(after))
+  (old_file, new_file) = (real_diff.file_of(before), real_diff.file_of(after))
   found = find_changes(matching.read(old_file, new_file, Tuning {}).0, Tuning {})
   expect found == plain_gaps.changes_between(before, after)
 }

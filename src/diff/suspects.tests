@@ -1,8 +1,8 @@
 import system { Disk, FakeDisk, Fs }
 import unix { FileControl, FileInfo }
-import ./plain { Short }
-import ./reports
-import ./source { Source }
+import ../plain { Short }
+import ../source { Source }
+import ./real_diff
 
 with Fs, Disk, FileInfo, FileControl = FakeDisk.new()
 
@@ -23,7 +23,7 @@ test "a suspect's partner is its first copy, however many lines share a hash" (
 ) {
   (tuning, hash_count) = (Tuning { batch_bytes: batch_bytes % 20 + 1 }, Int(hashes % 30) + 1)
   sides = [olds.map(line => Int(line % 30)), news.map(line => Int(line % 40))]
-  (old_file, new_file) = (reports.file_of(sides[0]), reports.file_of(sides[1]))
+  (old_file, new_file) = (real_diff.file_of(sides[0]), real_diff.file_of(sides[1]))
   files = [scanned(old_file, tuning), scanned(new_file, tuning)]
   var all = List<Suspects>(), originals = Bits.new(olds.size), expected = List<Int>()
   for side, file in files {

@@ -2,9 +2,9 @@
 // right reports is printed. It calls none of the real code.
 import random
 import xxh
+import ../plain
 import ./anchors { Run }
 import ./changes { Change }
-import ./plain
 import ./plain_gaps
 
 pub fn checksum_line(prefix: Str, bytes: [u8]) -> Text {

@@ -1,9 +1,9 @@
 // Describes a batch of the new file as spans of lines, most of which equal spans of the old file.
+import ../lines { lines_before }
+import ../source { Source }
+import ../tuning { batch_bits }
 import ./anchors { Run }
-import ./lines { lines_before }
 import ./sides { Sides }
-import ./source { Source }
-import ./tuning { batch_bits }
 
 // The partner, and the label, of a new line that isn't in the old file.
 pub const no_line = -1

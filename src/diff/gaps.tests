@@ -1,6 +1,6 @@
 import random
 import sim
-import ./plain { Edits, Short }
+import ../plain { Edits, Short }
 import ./plain_gaps
 
 fn checked_changes(before: [Int], after: [Int], seed: u64 = 1, threads: Int = 1) -> List<Change> {

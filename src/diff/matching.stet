@@ -1,17 +1,17 @@
 // Works out which lines of two files are equal, without holding either file.
 import cores
 import parallel
+import ../bits { Bits, Ranked }
+import ../scanning { Numbering, Scanned }
+import ../source { Source }
+import ../tuning { Tuning }
 import ./anchors { Run }
-import ./bits { Bits, Ranked }
 import ./following { Landmarks }
 import ./hashed { Copies, Hashed }
 import ./pairing
-import ./scanning { Numbering, Scanned }
 import ./sides { Sides }
-import ./source { Source }
 import ./spans { Origin, Spans, no_line }
 import ./suspects { Suspects }
-import ./tuning { Tuning }
 
 // `spans` covers the new file, a batch at a time. A line there is unmatched only if no old line
 // equals it. `repeated` has the old lines that occur twice or more in either file, and `unique`

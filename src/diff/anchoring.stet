@@ -1,13 +1,13 @@
 // Finds the changes between two matched files: chooses the anchors, and has their gaps solved.
 import parallel
+import ../bits { Bits }
+import ../lists { running_totals }
+import ../tuning { Tuning }
 import ./anchors { Run }
-import ./bits { Bits }
 import ./chain
 import ./changes { Change }
 import ./gaps
-import ./lists { running_totals }
 import ./matching { Matching }
-import ./tuning { Tuning }
 
 // Returns the changes, in order.
 pub fn find_changes(lines: Matching, tuning: Tuning) -> List<Change> {
