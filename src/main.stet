@@ -11,7 +11,7 @@ import system
 import ./apply/cuts { Unfit }
 import ./apply/patch
 import ./apply/rebuild
-import ./apply/target { Target }
+import ./apply/target { OldFile, Target }
 import ./diff/comparison { Comparison }
 import ./diff/report
 import ./rows/columns { Choices }
@@ -19,6 +19,8 @@ import ./rows/fields
 import ./rows/refusals
 import ./rows/rows
 import ./source { Source }
+import ./stdout { print }
+import ./trouble { Trouble }
 import ./tuning { Tuning }
 
 // Compares very large files. Exits with 1 if they differ, and with 2 for any trouble.
@@ -67,29 +69,13 @@ const exit_trouble: u8 = 2
 // For smaller files, huge pages would only take time to clear.
 const min_huge_file = 1 << 26
 
-type Trouble { message: Text }
-
-fn open_both(first: Input, second: Input) -> (Source, Source) {
-  claim never panics
-
-  if first.path() is none and second.path() is none {
-    fail Trouble { message: "only one file can be standard input" }
-  }
-
-  if source.is_pipe(first.path()) and source.are_same(first.path(), second.path()) {
-    fail Trouble { message: "the two inputs are one pipe, which can only be read once" }
-  }
-
-  source.open_both(first.path(), second.path())
-}
-
 fn tuning_for(old_file: Source) -> Tuning {
   if old_file.size() >= min_huge_file { cores.use_huge_pages() }
   Tuning { threads: cores.count(), seed: u64(Random.below(Int.max_value())) | 1 }
 }
 
 fn diff(old_name: Input, new_name: Input, options: DiffOptions) -> u8 {
-  (old_file, new_file) = open_both(old_name, new_name)
+  (old_file, new_file) = source.open_both(old_name.path(), new_name.path())
   tuning = tuning_for(old_file)
   compared = Comparison.new(old_file, new_file, tuning)
   layout = report.Options {
@@ -115,7 +101,7 @@ fn compare_rows(old_name: Input, new_name: Input, options: RowsOptions) -> u8 {
     fail Trouble { message: "--allow-repeats needs --key" }
   }
 
-  (old_file, new_file) = open_both(old_name, new_name)
+  (old_file, new_file) = source.open_both(old_name.path(), new_name.path())
   wanted = rows.Options {
     old_name: old_name.text(),
     new_name: new_name.text(),
@@ -164,13 +150,7 @@ fn apply(old_name: Input, report_name: Input, out: Path?) -> u8 {
   // The files are never read into memory for a report that's damaged.
   claim before Source.into_bytes(_) { patch.check returned _ }
 
-  if out is not none and source.are_same(report_name.path(), out) {
-    fail Trouble { message: "--out would overwrite the report" }
-  }
-
-  var to = Target.new(out, old_name.path())
-  (old_file, report_file) = open_both(old_name, report_name)
-  to.note_opened(report_file)
+  (old_file, report_file, to) = target.open(old_name.path(), report_name.path(), out)
   is_done = try_saving(old_file, report_file, to) or try_printing(old_file, report_file, to)
   if is_done { return exit_ok }
   {
@@ -180,7 +160,7 @@ fn apply(old_name: Input, report_name: Input, out: Path?) -> u8 {
     apply_in_memory(old_file.into_bytes(), report_file.into_bytes(), to)
   } catch patch.Refusal(refusal) {
     // If the old file has changed, the report may only seem to be at fault.
-    to.check_untouched()
+    if to is :in_place(replaced) and replaced.was_touched() { fail replaced.has_changed() }
     fail refused(report_name.text(), refusal)
   }
 
@@ -203,7 +183,7 @@ fn try_saving(old_file: Source, report_file: Source, to: Target) -> Bool {
   ]
   claim if succeeds { result == file_changes.save_by_writer returned _ }
 
-  path = to.path else return false
+  path = to.path() else return false
   var is_accepted = false
   {
     if io.stat(path) is some(stat) and stat.kind is not :file { return false }
@@ -235,22 +215,22 @@ fn try_saving(old_file: Source, report_file: Source, to: Target) -> Bool {
 // Ends the filling of a save. The sync may take seconds, so it mustn't be left until after the
 // check.
 fn make_last_check(to: Target, edit writer: file_changes.Writer) {
-  claim before Target.check_unwritten(_) { file_changes.Writer.sync returned _ }
-  claim if succeeds and to.in_place() is not none { Target.check_unwritten(to) returned _ }
+  claim before OldFile.check_replaceable(_) { file_changes.Writer.sync returned _ }
+  claim if succeeds and to is :in_place(old_file) { OldFile.check_replaceable(old_file) returned _ }
 
-  if to.in_place() is none { return }
+  :in_place(old_file) = to else return
   writer.sync()
-  to.check_unwritten()
+  old_file.check_replaceable()
 }
 
 // The old file is only replaced after the last check.
 fn save_or_print<E>(to: Target, fill: fn(fn([u8]) fails io.Error) fails E | io.Error) {
-  claim before io.save_or_print(out, _) { out == to.path and to.in_place() is none }
+  claim before io.save_or_print(out, _) { out == to.path() and to is not :in_place(_) }
   claim not file_changes.save_by_writer returned _ or make_last_check(to: to) returned _
 
-  path = to.in_place() else return io.save_or_print(to.path, fill)
-  if not source.is_file(path) { fail io.error(path, :changed) }
-  file_changes.save_by_writer(path, (edit writer) => {
+  :in_place(old_file) = to else return io.save_or_print(to.path(), fill)
+  if not source.is_file(old_file.path) { fail old_file.has_changed() }
+  file_changes.save_by_writer(old_file.path, (edit writer) => {
     claim if succeeds { make_last_check(to: to) returned _ }
 
     fill(bytes => writer.add(bytes))
@@ -265,7 +245,7 @@ fn try_printing(old_file: Source, report_file: Source, to: Target) -> Bool {
 
   checked = rebuild.check(old_file, report_file, Tuning {}) catch Unfit(_) { return false }
   {
-    if to.path is none {
+    if to is :printed {
       _ = checked.write(false, (edit _, made) => print(made))
     } else {
       save_or_print(to, write => { _ = checked.write_here(write) })
@@ -294,12 +274,6 @@ fn apply_in_memory(take old_bytes: List<u8>, take report_bytes: List<u8>, to: Ta
 }
 
 fn write_whole(bytes: [u8], to: Target) { save_or_print(to, write => write(bytes)) }
-
-fn print(bytes: [u8]) {
-  claim if succeeds { io.printed() == bytes }
-
-  io.with_stdout(add => add(bytes))
-}
 
 fn run(command: Command) -> u8 {
   match command {

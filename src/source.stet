@@ -8,6 +8,7 @@ import tasks
 import unix { Metadata }
 import xxh
 import ./checksum { piece_size }
+import ./trouble { Trouble }
 
 // Smaller files are read whole. That includes those in /proc and /sys, whose sizes are wrong.
 pub const max_held_bytes = 1 << 16
@@ -40,6 +41,16 @@ const ending_bytes = 1 << 12
 
 // No path means standard input.
 pub fn open_both(first: Path?, second: Path?) -> (Source, Source) {
+  claim never panics
+
+  if first is none and second is none {
+    fail Trouble { message: "only one file can be standard input" }
+  }
+
+  if is_pipe(first) and are_same(first, second) {
+    fail Trouble { message: "the two inputs are one pipe, which can only be read once" }
+  }
+
   // One program may be writing both streams, so neither can wait for the other, even on one thread.
   if is_stream(first) and is_stream(second) {
     return tasks.all(() => open(first), () => open(second))
@@ -50,7 +61,7 @@ pub fn open_both(first: Path?, second: Path?) -> (Source, Source) {
 
 fn is_stream(path: Path?) -> Bool { path is none or is_pipe(path) }
 
-pub fn is_pipe(path: Path?) -> Bool { stat_of(path)?.kind is some(:pipe | :socket) }
+fn is_pipe(path: Path?) -> Bool { stat_of(path)?.kind is some(:pipe | :socket) }
 
 // Whether they're one file or pipe, however each is named.
 pub fn are_same(first: Path?, second: Path?) -> Bool {

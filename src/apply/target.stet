@@ -4,87 +4,96 @@ import io
 import ../checksum
 import ../scanning { Scanned }
 import ../source { Source, Stamp }
+import ../trouble { Trouble }
 import ../tuning { Tuning }
 
-// No `path` means standard output, and no `old_path` standard input. `was` is from before the
-// inputs were opened. `report_start` begins with the old file's checksum, if the report is sound.
-pub type Target {
-  pub readonly path: Path?,
-  old_path: Path?,
-  was: Stamp?,
-  is_old_file: Bool,
-  report_start: List<u8> = [],
+pub type Target = printed | elsewhere(Path) | in_place(OldFile)
+
+// Returns none for standard output.
+pub fn Target.path(self) -> Path? {
+  match self {
+    :printed => none
+    :elsewhere(path) => path
+    :in_place(old_file) => old_file.path
+  }
 }
 
-// This has to come before the inputs are opened.
-pub fn Target.new(path: Path?, old_path: Path?) -> Target {
-  claim never panics
-
-  was = if path is none { none } else { source.stamp_of(path) }
-  Target { path, old_path, was, is_old_file: is_same_file(path, old_path) }
-}
-
-fn is_same_file(path: Path?, old_path: Path?) -> Bool {
-  path is not none and source.are_same(path, old_path) and source.is_file(path)
-}
+// The old file, which --out names as `path`. It's read from `input_path`, or else standard input.
+// `was` is from before it was opened. `report_start` begins with its checksum, if the report is
+// sound.
+pub type OldFile { pub readonly path: Path, input_path: Path?, was: Stamp?, report_start: List<u8> }
 
 // More than a checksum's line.
 const start_bytes = 1 << 7
 
-pub fn Target.note_opened(edit self, report_file: Source) {
+// Opens the old file and the report, and also returns where `out` leads. That has to be looked at
+// first, or a write could slip in between opening the old file and taking its stamp.
+pub fn open(old_path: Path?, report_path: Path?, out: Path?) -> (Source, Source, Target) {
   claim never panics
 
-  // The file may have been replaced just as its two names were compared.
-  @is_old_file = @is_old_file or is_same_file(@path, @old_path)
-  if @is_old_file {
-    @report_start = report_file.read(0, min(start_bytes, report_file.size()))
+  path = out else {
+    (old_file, report_file) = source.open_both(old_path, report_path)
+    return (old_file, report_file, :printed)
   }
+
+  if source.are_same(report_path, path) {
+    fail Trouble { message: "--out would overwrite the report" }
+  }
+
+  (was, was_old_file) = (source.stamp_of(path), is_same_file(path, old_path))
+  (old_file, report_file) = source.open_both(old_path, report_path)
+
+  // The file may have been replaced just as its two names were compared, so that's done again.
+  if not was_old_file and not is_same_file(path, old_path) {
+    return (old_file, report_file, :elsewhere(path))
+  }
+
+  report_start = report_file.read(0, min(start_bytes, report_file.size()))
+  (old_file, report_file, :in_place(OldFile { path, input_path: old_path, was, report_start }))
 }
 
-// Returns its path, if it's the old file.
-pub fn Target.in_place(self) -> Path? {
-  if @is_old_file { @path } else { none }
+fn is_same_file(path: Path, old_path: Path?) -> Bool {
+  source.are_same(path, old_path) and source.is_file(path)
 }
 
-// Fails if it's the old file, and anything at all has been done to that.
-pub fn Target.check_untouched(self) {
+// The failure for a caller that has seen it change.
+pub fn OldFile.has_changed(self) -> io.Error { io.error(@path, :changed) }
+
+// Whether anything at all has been done to it, even if that's only a new mode or link.
+pub fn OldFile.was_touched(self) -> Bool {
   claim never panics
 
-  path = @in_place() else return
-  if source.stamp_of(path) != @was or source.stamp_of(@old_path) != @was {
-    fail io.error(path, :changed)
-  }
+  source.stamp_of(@path) != @was or source.stamp_of(@input_path) != @was
 }
 
 // If its details keep changing while it's read, we can't tell that its bytes don't.
 const max_looks = 4
 
-// Fails if it's the old file, and that has been written to, replaced or removed. This is for once
-// the report has been accepted.
+// Fails if it has been written to, replaced or removed. This goes by the report's checksum, so it's
+// for once the report has been accepted.
 //
 // A write that puts the file's time back looks like a new mode or name, so only the bytes can tell.
 // One within a tick of the last may not show at all, so a file is also read if that costs little.
-pub fn Target.check_unwritten(self) {
+pub fn OldFile.check_replaceable(self) {
   claim never panics
 
-  path = @in_place() else return
-  was = @was else fail io.error(path, :changed)
+  was = @was else fail @has_changed()
   var known: Stamp? = if was.size > source.max_held_bytes { was } else { none }
   for _ in 0..max_looks {
-    (some(named), some(now)) = (source.stamp_of(@old_path), source.stamp_of(path)) else break
+    (some(named), some(now)) = (source.stamp_of(@input_path), source.stamp_of(@path)) else break
     if not named.differs_only_in_details(was) or not now.differs_only_in_details(was) { break }
     if known == now { return }
-    if not @has_old_bytes(path) { break }
+    if not @has_old_bytes() { break }
     known = now
   }
 
-  fail io.error(path, :changed)
+  fail @has_changed()
 }
 
-fn Target.has_old_bytes(self, path: Path) -> Bool {
+fn OldFile.has_old_bytes(self) -> Bool {
   claim never panics
 
-  file = source.on_disk(path) catch io.Error { reason: :missing, .. } { return false }
+  file = source.on_disk(@path) catch io.Error { reason: :missing, .. } { return false }
   var scanned = Scanned.new(file)
   scanned.read_more(file.size(), Tuning {})
   @report_start.starts_with(scanned.checksum_line(checksum.old_prefix))
