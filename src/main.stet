@@ -2,16 +2,13 @@
 // giantdiff apply OLD REPORT
 // giantdiff rows OLD NEW
 //
-// Reads the command line, and prints or saves the result. No other module writes.
+// Reads the command line, runs the command, and chooses the exit code.
 import cli
 import cores
-import file_changes
 import io
 import system
-import ./apply/cuts { Unfit }
+import ./apply/apply
 import ./apply/patch
-import ./apply/rebuild
-import ./apply/target { OldFile, Target }
 import ./diff/comparison { Comparison }
 import ./diff/report
 import ./rows/columns { Choices }
@@ -120,165 +117,18 @@ fn compare_rows(old_name: Input, new_name: Input, options: RowsOptions) -> u8 {
   if differ { exit_different } else { exit_ok }
 }
 
-fn apply(old_name: Input, report_name: Input, out: Path?) -> u8 {
-  // Nothing is printed, or replaces a file, until the report has been accepted.
-  claim before print(_) { rebuild.check returned _ }
-  claim before save_or_print(_, _) { rebuild.check returned _ or patch.apply returned _ }
-
-  // A file is only written by an all-or-nothing save. A function that's listed here is let off with
-  // all that it does, so none of ours may be.
-  claim never uses files except [
-    files.read,
-    io.save_or_print,
-    file_changes.save_by_writer,
-    file_changes.Writer.add,
-    file_changes.Writer.sync,
-  ]
-  claim never uses Stdout except [print, io.save_or_print]
-  claim never uses io.save_or_print except [save_or_print]
-  claim never uses file_changes.save_by_writer except [save_or_print, try_saving]
-
-  // A report is only refused if nothing has been written.
-  claim before refused(_, _) {
-    try_printing returned false and try_saving never returned true and try_saving never failed _
-  }
-
-  claim before apply_in_memory(_, _, _) {
-    try_printing returned false and try_saving never returned true and try_saving never failed _
-  }
-
-  // The files are never read into memory for a report that's damaged.
-  claim before Source.into_bytes(_) { patch.check returned _ }
-
-  (old_file, report_file, to) = target.open(old_name.path(), report_name.path(), out)
-  is_done = try_saving(old_file, report_file, to) or try_printing(old_file, report_file, to)
-  if is_done { return exit_ok }
-  {
-    patch.check(old_file, report_file, Tuning {})
-
-    // The report is sound, but it isn't as diff would write it.
-    apply_in_memory(old_file.into_bytes(), report_file.into_bytes(), to)
-  } catch patch.Refusal(refusal) {
-    // If the old file has changed, the report may only seem to be at fault.
-    if to is :in_place(replaced) and replaced.was_touched() { fail replaced.has_changed() }
-    fail refused(report_name.text(), refusal)
+fn apply_report(old_name: Input, report_name: Input, options: ApplyOptions) -> u8 {
+  apply.run(old_name.path(), report_name.path(), options.out?.path()) catch patch.Refusal(refusal) {
+    fail Trouble { message: "{report_name.text()}:{refusal.line}: {refusal.problem.message}" }
   }
 
   exit_ok
 }
 
-fn refused(report_name: Str, refusal: patch.Refusal) -> Trouble {
-  Trouble { message: "{report_name}:{refusal.line}: {refusal.problem.message}" }
-}
-
-// Fills a temporary file while the report is checked. Returns false if that was thrown away.
-fn try_saving(old_file: Source, report_file: Source, to: Target) -> Bool {
-  claim not file_changes.save_by_writer returned _ or rebuild.draft returned _
-  claim not file_changes.save_by_writer returned _ or make_last_check(to: to) returned _
-  claim never uses files except [
-    files.read,
-    file_changes.save_by_writer,
-    file_changes.Writer.add,
-    file_changes.Writer.sync,
-  ]
-  claim if succeeds { result == file_changes.save_by_writer returned _ }
-
-  path = to.path() else return false
-  var is_accepted = false
-  {
-    if io.stat(path) is some(stat) and stat.kind is not :file { return false }
-    file_changes.save_by_writer(path, (edit writer) => {
-      // The save only replaces the file if this succeeds.
-      claim if succeeds {
-        rebuild.draft returned _ and make_last_check(to: to) returned _
-      }
-
-      _ = rebuild.draft(old_file, report_file, Tuning {}, made => {
-        claim if succeeds {
-          file_changes.Writer.add(data: made) returned _ and file_changes.Writer.add.calls.size == 1
-        }
-
-        writer.add(made)
-      })
-
-      is_accepted = true
-      make_last_check(to, edit writer)
-    })
-  } catch e {
-    if is_accepted and e is io.Error(error) { fail error }
-    return false
-  }
-
-  true
-}
-
-// Ends the filling of a save. The sync may take seconds, so it mustn't be left until after the
-// check.
-fn make_last_check(to: Target, edit writer: file_changes.Writer) {
-  claim before OldFile.check_replaceable(_) { file_changes.Writer.sync returned _ }
-  claim if succeeds and to is :in_place(old_file) { OldFile.check_replaceable(old_file) returned _ }
-
-  :in_place(old_file) = to else return
-  writer.sync()
-  old_file.check_replaceable()
-}
-
-// The old file is only replaced after the last check.
-fn save_or_print<E>(to: Target, fill: fn(fn([u8]) fails io.Error) fails E | io.Error) {
-  claim before io.save_or_print(out, _) { out == to.path() and to is not :in_place(_) }
-  claim not file_changes.save_by_writer returned _ or make_last_check(to: to) returned _
-
-  :in_place(old_file) = to else return io.save_or_print(to.path(), fill)
-  if not source.is_file(old_file.path) { fail old_file.has_changed() }
-  file_changes.save_by_writer(old_file.path, (edit writer) => {
-    claim if succeeds { make_last_check(to: to) returned _ }
-
-    fill(bytes => writer.add(bytes))
-    make_last_check(to, edit writer)
-  })
-}
-
-// What's printed can't be taken back, so the report is checked first. Returns false if it's unfit.
-fn try_printing(old_file: Source, report_file: Source, to: Target) -> Bool {
-  claim if succeeds and not result { print never called and save_or_print never called }
-  claim never panics
-
-  checked = rebuild.check(old_file, report_file, Tuning {}) catch Unfit(_) { return false }
-  {
-    if to is :printed {
-      _ = checked.write(false, (edit _, made) => print(made))
-    } else {
-      save_or_print(to, write => { _ = checked.write_here(write) })
-    }
-  } catch Unfit(_) {
-    fail Trouble { message: "an input changed while it was being read" }
-  }
-
-  true
-}
-
-fn apply_in_memory(take old_bytes: List<u8>, take report_bytes: List<u8>, to: Target) {
-  claim never panics
-
-  // A refused report writes nothing, and an accepted one writes just its result.
-  claim before save_or_print(_, _) { patch.apply returned _ }
-  claim before write_whole(bytes, given) {
-    given == to and any patch.apply(_, _) returned made { made == bytes }
-  }
-
-  claim never uses files except [files.read, save_or_print]
-  claim never uses Stdout except [save_or_print]
-  claim never uses save_or_print except [write_whole]
-
-  write_whole(patch.apply(old_bytes, report_bytes), to)
-}
-
-fn write_whole(bytes: [u8], to: Target) { save_or_print(to, write => write(bytes)) }
-
 fn run(command: Command) -> u8 {
   match command {
     :diff(old_file, new_file, options) => diff(old_file, new_file, options)
-    :apply(old_file, report_file, options) => apply(old_file, report_file, options.out?.path())
+    :apply(old_file, report_file, options) => apply_report(old_file, report_file, options)
     :rows(old_file, new_file, options) => compare_rows(old_file, new_file, options)
   }
 }
