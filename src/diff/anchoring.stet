@@ -3,11 +3,11 @@ import parallel
 import ../bits { Bits }
 import ../lists { running_totals }
 import ../tuning { Tuning }
-import ./anchors { Run }
 import ./chain
 import ./changes { Change }
 import ./gaps
 import ./matching { Matching }
+import ./runs { Run }
 
 // Returns the changes, in order.
 pub fn find_changes(lines: Matching, tuning: Tuning) -> List<Change> {

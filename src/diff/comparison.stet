@@ -4,10 +4,10 @@ import ../scanning { Scanned }
 import ../source { Source }
 import ../tuning { Tuning }
 import ./anchoring
-import ./anchors { Run }
 import ./changes { Change }
 import ./matching
 import ./moves
+import ./runs { Run }
 import ./sides { Sides }
 import ./verify
 

@@ -4,10 +4,11 @@
 // it doesn't matter how many threads there are, or which finishes first.
 import parallel
 import ../hashing
-import ./anchors { Run }
+import ./anchors
 import ./changes { Change }
 import ./labels
 import ./myers
+import ./runs { Run }
 
 // A gap with more lines than this is divided again, at lines that are unique within it.
 const max_small_gap = myers.max_edits

@@ -5,10 +5,10 @@ import ../bits { Bits, Ranked }
 import ../scanning { Numbering, Scanned }
 import ../source { Source }
 import ../tuning { Tuning }
-import ./anchors { Run }
 import ./following { Landmarks }
 import ./hashed { Copies, Hashed }
 import ./pairing
+import ./runs { Run }
 import ./sides { Sides }
 import ./spans { Origin, Spans, no_line }
 import ./suspects { Suspects }

@@ -9,10 +9,10 @@ import parallel
 import ../bits { Bits }
 import ../hashing
 import ../lists
-import ./anchors { Run }
 import ./changes { Change }
 import ./labels
 import ./matching { Labeler, Matching }
+import ./runs { Run, append_run }
 import ./spans { no_line }
 
 // Fewer lines than this often match by chance.
@@ -93,7 +93,7 @@ inline fn Added.add(
     if not labeler.are_equal(old_at + k, partners[k]) { return }
   }
 
-  anchors.append(edit @seeds, Run { old_at, new_at: at, size: 1 })
+  append_run(edit @seeds, Run { old_at, new_at: at, size: 1 })
 }
 
 // Returns the common windows that start in a batch of the old file.

@@ -3,9 +3,9 @@
 import random
 import xxh
 import ../plain
-import ./anchors { Run }
 import ./changes { Change }
 import ./plain_gaps
+import ./runs { Run }
 
 pub fn checksum_line(prefix: Str, bytes: [u8]) -> Text {
   var sums = List<u8>()

@@ -11,9 +11,9 @@ import ../newlines
 import ../scanning { LineReader }
 import ../sent { Sent, joined }
 import ../tuning { Tuning }
-import ./anchors { Run }
 import ./changes { Change, new_after, old_after }
 import ./comparison { Comparison }
+import ./runs { Run }
 import ./sides { Sides }
 
 // `context` is how many unchanged lines to show on each side of a change.

@@ -2,7 +2,7 @@
 import ../lines { lines_before }
 import ../source { Source }
 import ../tuning { batch_bits }
-import ./anchors { Run }
+import ./runs { Run }
 import ./sides { Sides }
 
 // The partner, and the label, of a new line that isn't in the old file.

@@ -7,12 +7,12 @@ part proofs/verify
 
 import cores
 import ../scanning { Scanned }
-import ./anchors { Run }
 import ./changes {
   Change, are_in_order, follows, is_kept, keep_only_equal_lines, new_after, old_after,
 }
 import ./matching { Matching }
 import ./moves { min_block }
+import ./runs { Run, append_run }
 import ./sides { Sides }
 import ./spans { Spans }
 
@@ -227,7 +227,7 @@ inline fn add_run(edit runs: List<Run>, run: Run, files: ProofOnly<Sides>) {
   require run.size > 0, runs.is_empty() or runs[runs.size - 1].size > 0
   claim if all_agree(files, runs) { all_agree(files, old runs) and agrees(files, run) }
 
-  anchors.append(edit runs, run)
+  append_run(edit runs, run)
 }
 
 fn Files.are_equal(self, runs: [Run]) -> Bool {
