@@ -3,22 +3,17 @@
 // What happens to a gap depends only on its lines, and the answers are put in order at the end. So
 // it doesn't matter how many threads there are, or which finishes first.
 import parallel
-import ../hashing
-import ./anchors
+import ./gap_anchors { GapLines }
 import ./changes { Change }
-import ./labels
 import ./myers
 import ./runs { Run }
 
 // A gap with more lines than this is divided again, at lines that are unique within it.
 const max_small_gap = myers.max_edits
 
-// Where every line is repeated, this many in a row are usually still unique, even if there are only
-// two kinds of line. Such a window's first line is then an anchor.
-const window_lines = 32
-
-// Some of a gap's lines are *dense* if there's one for this many on its shorter side.
-const dense_share = 16
+// A division has to take at least one line out of the gap's largest part, for this many on its
+// shorter side.
+const lines_per_line_gained = 16
 
 // A search for e edits tries e * e / 2 ways. This many keep its time and memory linear.
 const ways_per_line = 2
@@ -130,9 +125,14 @@ fn Files.search(self, gaps: [Change]) -> Outcome {
   :solved(found)
 }
 
+fn Files.lines_of(self, gap: Change) -> GapLines {
+  (before, after) = (@before[gap.old_at..gap.old_end], @after[gap.new_at..gap.new_end])
+  GapLines { before, after, seed: @seed }
+}
+
 // Returns the gap without the lines that both sides start or end with.
 fn Files.trimmed(self, gap: Change) -> Change {
-  (before, after) = (@before[gap.old_at..gap.old_end], @after[gap.new_at..gap.new_end])
+  GapLines { before, after, .. } = @lines_of(gap)
   head = before.common_prefix(after).size
   tail = before[head..].common_suffix(after[head..]).size
   Change {
@@ -143,7 +143,7 @@ fn Files.trimmed(self, gap: Change) -> Change {
   }
 }
 
-// A line that's unique only within a gap may be any of its copies, and a window may match by
+// A line that's unique only within a gap may be any of its copies, and a passage may match by
 // chance. So a search comes first, and it goes further if such anchors are sparse.
 fn Files.divide(self, gap: Change, divisions: Int) -> Outcome {
   if gap.size() <= max_small_gap or gap.shorter_side() == 0 { return @search([gap]) }
@@ -151,9 +151,10 @@ fn Files.divide(self, gap: Change, divisions: Int) -> Outcome {
     return :solved(found)
   }
 
-  runs = if divisions < max_divisions { @anchors_in(gap) } else { List<Run>() }
+  lines = @lines_of(gap)
+  runs = if divisions < max_divisions { lines.anchors() } else { List<Run>() }
   more_edits = (ways_per_line * 2 * gap.size()).isqrt()
-  if not is_dense(lines_in(runs), gap) and more_edits > myers.max_edits {
+  if not lines.has_dense(runs) and more_edits > myers.max_edits {
     if myers.fewest_changes(@before, @after, gap, more_edits) is some(found) {
       return :solved(found)
     }
@@ -161,85 +162,16 @@ fn Files.divide(self, gap: Change, divisions: Int) -> Outcome {
 
   parts = between(runs, gap)
   if @should_divide(gap, parts) { return :divided(jobs_for(parts, divisions + 1)) }
-  :solved(search_shared_lines(@label_windows(gap, 1), gap))
+  :solved(search_shared_lines(lines.label_lines(), gap))
 }
-
-// Anchors the gap by its unique lines. If those are sparse, unique windows may give more.
-fn Files.anchors_in(self, gap: Change) -> List<Run> {
-  var lines = List<Run>()
-  if @may_have_unique_line(gap) { lines = anchors.find(@label_windows(gap, 1), gap.removed()) }
-  if is_dense(lines_in(lines), gap) or gap.shorter_side() < window_lines { return lines }
-  windows = anchors.find(@label_wide_windows(gap), gap.removed() - window_lines + 1)
-  if lines_in(windows) > lines_in(lines) { windows } else { lines }
-}
-
-fn lines_in(runs: [Run]) -> Int { runs.sum(run => run.size) }
-
-fn is_dense(lines: Int, gap: Change) -> Bool { lines * dense_share >= gap.shorter_side() }
 
 // Anchors are no help if they leave nearly all of the gap in one part. And they would pull its
 // sides out of line, if a quick search needs fewer edits than it takes just to even out the parts'
 // sides.
 fn Files.should_divide(self, gap: Change, parts: [Change]) -> Bool {
   largest = parts.max_by(part => part.size())?.size() else 0
-  is_dense(gap.size() - largest, gap)
+  (gap.size() - largest) * lines_per_line_gained >= gap.shorter_side()
     and not myers.finds_fewer(@before, @after, gap, parts.sum(part => part.surplus()))
-}
-
-// Labeling a giant gap takes more memory than anything else. If its lines are all repeated, a count
-// can show that with much less, unless their labels are too far apart for a table.
-fn Files.may_have_unique_line(self, gap: Change) -> Bool {
-  sides = [@before[gap.old_at..gap.old_end], @after[gap.new_at..gap.new_end]]
-  (some(lowest), some(highest)) = (sides[0].min(), sides[0].max()) else return false
-  if highest - lowest >= gap.size() { return true }
-  var counts = List.filled(highest - lowest + 1, [u8(0); 2])
-  for side, lines in sides {
-    for label in lines {
-      if edit counts.get(label - lowest) is some(count) { count[side] = min(count[side] + 1, 2) }
-    }
-  }
-
-  counts.has([1, 1])
-}
-
-// Labels each window of `width` lines in the gap, as if its two sides were whole files.
-fn Files.label_windows(self, gap: Change, width: Int) -> List<Int> {
-  (old_count, new_count) = (gap.removed() - width + 1, gap.added() - width + 1)
-  (before, after) = (@before[gap.old_at..], @after[gap.new_at..])
-  labels.assign(
-    old_count + new_count,
-    i => if i < old_count { before[i..][..width] } else { after[i - old_count..][..width] },
-    window => hashing.of_labels(window, @seed),
-  )
-}
-
-// A *streak* is one line over and over, for at least a window. Windows among streaks are all much
-// alike, but the streaks' lengths aren't. So those become part of their lines' labels.
-fn Files.label_wide_windows(self, gap: Change) -> List<Int> {
-  sides = [@before[gap.old_at..gap.old_end], @after[gap.new_at..gap.new_end]]
-  streaks = sides.map(lines => streaks_in(lines))
-  if streaks.all(found => found.is_empty()) { return @label_windows(gap, window_lines) }
-  var marked = sides.map(lines => lines.map(label => label * gap.size()))
-  for side, found in streaks {
-    for (at, end) in found {
-      for edit label in marked[side][at..end] { label += end - at }
-    }
-  }
-
-  files = Files { before: marked[0], after: marked[1], seed: @seed }
-  files.label_windows(gap.moved_to(0, 0), window_lines)
-}
-
-// Returns where each starts and ends.
-fn streaks_in(lines: [Int]) -> List<(Int, Int)> {
-  var found = List<(Int, Int)>(), start = 0
-  for end in 1..=lines.size {
-    if lines.get(end) == lines[start] { continue }
-    if end - start >= window_lines { found.push((start, end)) }
-    start = end
-  }
-
-  found
 }
 
 // Solves a large gap that can't be divided. A line that's only on one side is sure to be a change,

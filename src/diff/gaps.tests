@@ -4,7 +4,7 @@ import ../plain { Edits, Short }
 import ./plain_gaps
 
 fn checked_changes(before: [Int], after: [Int], seed: u64 = 1, threads: Int = 1) -> List<Change> {
-  runs = anchors.find(plain.labels(before, after), before.size)
+  runs = gap_anchors.longest_in_order(plain.labels(before, after), before.size)
   found = solve(before, after, between(runs, Change.whole(before.size, after.size)), seed, threads)
   plain.expect_to_rebuild(before, after, found)
   expect found == plain_gaps.changes_between(before, after)
@@ -39,7 +39,7 @@ test "they rebuild a longer one, keep every anchor, and don't depend on the seed
   after = plain.edited(before, edits)
   found = checked_changes(before, after)
   expect checked_changes(before, after, seed, threads: 4) == found
-  for run in anchors.find(plain.labels(before, after), before.size) {
+  for run in gap_anchors.longest_in_order(plain.labels(before, after), before.size) {
     expect found.all(change => change.old_end <= run.old_at or run.old_end() <= change.old_at)
   }
 }
@@ -52,7 +52,7 @@ test "a large gap is divided at lines that are unique within it" {
   expect lines_changed(half + [-1] + half, edited_half + [-1] + edited_half) == 2 * (800 + 1000)
 }
 
-test "a file with no unique line is divided at unique windows" {
+test "a file with no unique line is divided at unique passages" {
   var rng = random.new(1)
   kinds = each(2, 50)
   before = List.filled_by(8000, _ => rng.below(kinds))
@@ -130,19 +130,7 @@ test "so do more than a search could find" {
   expect changes_in_gap(before, after).sum(change => change.size()) <= 2 * enough
 }
 
-test "counting never hides a unique line, and is exact for labels that are close" (
-  olds: Short,
-  news: Short,
-) {
-  (before, after) = (olds.map(line => Int(line) % 12 + 3), news.map(line => Int(line) % 18 - 1))
-  gap = Change.whole(before.size, after.size)
-  has_one = not plain_gaps.anchor_pairs(before, after).is_empty()
-  if has_one or gap.size() >= 12 {
-    expect Files { before, after, seed: 1 }.may_have_unique_line(gap) == has_one
-  }
-}
-
-test "a lone unique window doesn't mislead it" {
+test "a lone unique passage doesn't mislead it" {
   pattern = [1, 2, 3].repeat(500)
   before = [1, 2, 3].repeat(20) + [2, 2] + pattern
   after = pattern + [2, 2] + [1, 2, 3].repeat(20)
@@ -159,7 +147,7 @@ test "nor does one among more changes than a round can find" {
 }
 
 test "nor does a line that's only unique once the gap is trimmed" {
-  // There are too many changes for one round, and no unique window.
+  // There are too many changes for one round, and no unique passage.
   cycle = List.filled_by(20_000, i => i % 3)
   edited = List.filled_by(20_000, i => if i % 50 == 25 { -1 } else { i % 3 })
   expect lines_changed([9, 8, 9, 8, 8] + cycle, [9, 8, 8, 8] + edited + [9]) == 2 * 400 + 2
@@ -223,7 +211,7 @@ test "the changes are the same whichever thread finishes first" (edits: Edits, t
     List.filled_by(6, k => [1000 + k] + section[140..] + section[..140]).flatten(),
     edits,
   )
-  runs = anchors.find(plain.labels(before, after), before.size)
+  runs = gap_anchors.longest_in_order(plain.labels(before, after), before.size)
   files = Files { before, after, seed: 1 }
   var agenda = Agenda {}, running = List<Job>()
   agenda.record(:divided(jobs_for(between(runs, Change.whole(before.size, after.size)), 0)))

@@ -89,9 +89,9 @@ fn in_trimmed_gap(before: [Int], after: [Int], divisions: Int) -> Kept {
   var anchors = Kept(), numbers = Map<List<(Int, Int)>, Int>()
   if divisions < 16 { anchors = anchor_pairs(before, after) }
   if divisions < 16 and 16 * anchors.size < shorter {
-    windows =
-      anchor_pairs(numbered_windows(before, edit numbers), numbered_windows(after, edit numbers))
-    if windows.size > anchors.size { anchors = windows }
+    passages =
+      anchor_pairs(numbered_passages(before, edit numbers), numbered_passages(after, edit numbers))
+    if passages.size > anchors.size { anchors = passages }
   }
 
   if 16 * anchors.size < shorter {
@@ -114,7 +114,7 @@ fn in_trimmed_gap(before: [Int], after: [Int], divisions: Int) -> Kept {
 }
 
 // A line in a streak of 32 or more is only like one in a streak of the same length.
-fn numbered_windows(lines: [Int], edit numbers: Map<List<(Int, Int)>, Int>) -> List<Int> {
+fn numbered_passages(lines: [Int], edit numbers: Map<List<(Int, Int)>, Int>) -> List<Int> {
   marked = lines.chunks_by(line => line).flat_map(streak => {
     streak.map(line => (line, if streak.size >= 32 { Int(streak.size) } else { 0 }))
   })

@@ -1,10 +1,11 @@
+import ../plain
 import ./plain_gaps
 
 // Returns the old and new position of each anchor.
 fn anchor_pairs(before: [u8], after: [u8]) -> List<(Int, Int)> {
   both = concat([before, after])
   labels = both.map(line => both.find(line) else panic("it's in the list"))
-  find(labels, before.size).flat_map(run => {
+  longest_in_order(labels, before.size).flat_map(run => {
     List.filled_by(run.size, i => (run.old_at + i, run.new_at + i))
   })
 }
@@ -69,4 +70,14 @@ test "the same, when blocks of unique lines have moved" (moves: List<(u8, u8, u8
   }
 
   expect_best_anchors(before, after)
+}
+
+test "counting never hides a unique line, and is exact for labels that are close" (
+  olds: plain.Short,
+  news: plain.Short,
+) {
+  (before, after) = (olds.map(line => Int(line) % 12 + 3), news.map(line => Int(line) % 18 - 1))
+  gap = GapLines { before, after, seed: 1 }
+  has_one = not plain_gaps.anchor_pairs(before, after).is_empty()
+  if has_one or gap.size() >= 12 { expect gap.may_have_unique_line() == has_one }
 }
