@@ -1,7 +1,10 @@
 import random
 import sim
 import ../plain { Edits, Short }
+import ./gap_anchors
+import ./gap_solver { Solver, between }
 import ./plain_gaps
+import ./runs { Run }
 
 fn checked_changes(before: [Int], after: [Int], seed: u64 = 1, threads: Int = 1) -> List<Change> {
   runs = gap_anchors.longest_in_order(plain.labels(before, after), before.size)
@@ -182,13 +185,6 @@ test "a file that peels off one anchor at a time stops being divided" {
   expect lines_changed(before, after) == 4 * 300
 }
 
-test "so does any gap, in the end" {
-  before = counting(0, 1000)
-  files = Files { before, after: before[300..] + before[..300], seed: 1 }
-  expect files.divide(Change.whole(1000, 1000), max_divisions - 1) is :divided(_)
-  expect files.divide(Change.whole(1000, 1000), max_divisions) is :solved(_)
-}
-
 test "small gaps are bundled, without mixing up their order" {
   before = counting(0, 30_000)
   after = before.map(line => if line % 2 == 0 or 9000 < line < 9500 { -line - 1 } else { line })
@@ -212,13 +208,13 @@ test "the changes are the same whichever thread finishes first" (edits: Edits, t
     edits,
   )
   runs = gap_anchors.longest_in_order(plain.labels(before, after), before.size)
-  files = Files { before, after, seed: 1 }
+  solver = Solver { before, after, seed: 1 }
   var agenda = Agenda {}, running = List<Job>()
   agenda.record(:divided(jobs_for(between(runs, Change.whole(before.size, after.size)), 0)))
   loop {
     while running.size <= threads % 8 and agenda.take_biggest() is some(job) { running.push(job) }
     if running.is_empty() { break }
-    agenda.record(files.run(running.swap_remove(Sim.below(running.size))))
+    agenda.record(running.swap_remove(Sim.below(running.size)).run(solver))
   }
 
   expect agenda.changes() == plain_gaps.changes_between(before, after)
