@@ -17,3 +17,20 @@ pub fn joined<T: Plain>(parts: [[T]], zero: T) -> List<T> {
 }
 
 expect joined(["ab".bytes, "".bytes, "c".bytes], u8(0)) == "abc".bytes
+
+// Returns the first halves of some pairs, and then the second halves.
+pub fn unzip<A: Copy + Owned, B: Copy + Owned>(take pairs: List<(A, B)>) -> (List<A>, List<B>) {
+  spec all = old pairs
+  claim result.0.size == result.1.size == all.size
+  claim every k, pair in all {
+    identical(result.0[k], pair.0) and identical(result.1[k], pair.1)
+  }
+
+  var firsts = List<A>(), seconds = List<B>()
+  for (first, second) in take pairs {
+    firsts.push(first)
+    seconds.push(second)
+  }
+
+  (firsts, seconds)
+}

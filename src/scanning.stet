@@ -61,20 +61,21 @@ pub spec fn Batch.is_scan_of(self, source: Source) -> Bool {
     }
 }
 
-// Reads the batch at `from_byte`, and passes its text to `visit` in chunks of whole lines.
-pub fn scan(
+// Reads the batch at `from_byte`. `look` may go through its text first, and returns what it found.
+fn scan<R>(
   source: Source,
   from_byte: Size,
   tuning: Tuning,
-  visit: fn([u8]) fails io.Error,
-) -> Batch {
+  look: fn(edit Scanner) -> R fails io.Error,
+) -> (Batch, R) {
   require from_byte <= source.size()
-  claim if succeeds { is_batch_at(result, source, from_byte, tuning) }
+  claim if succeeds { is_batch_at(result.0, source, from_byte, tuning) }
 
   var scanner = Scanner.new(source, from_byte, tuning)
-  while scanner.advance() { visit(scanner.text()) }
+  found = look(edit scanner)
+  while scanner.advance() {}
 
-  scanner.finish()
+  (scanner.finish(), found)
 }
 
 pub spec fn is_batch_at(batch: Batch, source: Source, from_byte: Int, tuning: Tuning) -> Bool {
@@ -344,7 +345,7 @@ pub spec fn Scanned.covers(self, source: Source) -> Bool {
   identical(@source, source) and @is_complete()
 }
 
-pub fn Scanned.push(edit self, take batch: Batch) {
+fn Scanned.push(edit self, take batch: Batch) {
   require batch.from_byte == @scanned_to
   proved require batch.is_scan_of(@source)
   claim identical(@source, old @source) and @scanned_to == batch.limit
@@ -373,22 +374,86 @@ pub spec fn are_batch_starts(starts: [Size], at: Int, size: Int, tuning: Tuning)
   }
 }
 
+// Adds the next batches, and returns what else was found in each. This is for a caller whose claims
+// are about those findings, and any other can use `scan_all_with`.
+pub fn Scanned.push_all<R: Copy + Owned>(
+  edit self,
+  take scans: List<(Batch, R)>,
+  starts: ProofOnly<List<Size>>,
+  tuning: ProofOnly<Tuning>,
+) -> List<R> {
+  spec all = old scans
+  spec done = (old self).lines.batches()
+  proved require are_batch_starts(starts, @scanned_to, @source.size(), tuning)
+  proved require scans.size <= starts.size
+    and every k, (batch, _) in scans { is_batch_at(batch, @source, starts[k], tuning) }
+  claim never panics
+  claim identical(@source, old @source) and @count() >= old @count()
+  claim @scanned_to == (starts.get(all.size) else @source.size())
+  claim result.size == all.size and @lines.batches() == done + all.size
+  claim every k, found in result { identical(found, all[k].1) }
+  claim if @source.is_held() {
+    every k in 0..all.size {
+      @lines.firsts[done + k] == lines_before(@source.bytes(), starts[k])
+    }
+  }
+
+  var findings = List<R>()
+  for k, (batch, found) in take scans {
+    invariant @scanned_to == (starts.get(k) else @source.size())
+
+    @push(batch)
+    findings.push(found)
+  }
+
+  findings
+}
+
+// Scans the next batches on all cores, or all the rest if there's no `count`.
+fn Scanned.scan_next<R: Copy + Owned>(
+  edit self,
+  count: Int?,
+  tuning: Tuning,
+  look: concurrent fn(edit Scanner) -> R fails io.Error,
+) -> List<R> {
+  claim identical(@source, old @source) and @count() >= old @count()
+  claim if succeeds and count is none { @is_complete() }
+
+  starts = @unread(tuning)
+  next = starts.first_items(count else starts.size)
+  scans = cores.map(next, at => scan(@source, at, tuning, look))
+  prove every k, (batch, _) in scans { is_batch_at(batch, @source, starts[k], tuning) }
+  @push_all(scans, proof_only(starts), proof_only(tuning))
+}
+
 pub fn Scanned.read_more(edit self, batches: Int, tuning: Tuning) {
   require batches >= 0
   claim never panics
   claim identical(@source, old @source) and @count() >= old @count()
-  claim if succeeds and batches >= @source.size() { @is_complete() }
 
-  all = @unread(tuning)
-  starts = all.first_items(batches)
-  found = cores.map(starts, at => scan(@source, at, tuning, _ => {}))
-  spec scans = found
-  prove every k, batch in scans { is_batch_at(batch, @source, all[k], tuning) }
-  for k, batch in take found {
-    invariant @scanned_to == (all.get(k) else @source.size())
+  _ = @scan_next(batches, tuning, (edit _) => false)
+}
 
-    @push(batch)
-  }
+pub fn scan_all(source: Source, tuning: Tuning) -> Scanned {
+  from source
+  claim never panics
+  claim if succeeds { result.covers(source) }
+
+  scan_all_with(source, tuning, (edit _) => false).0
+}
+
+// Also has `look` go through each batch, and returns what it found in each.
+pub fn scan_all_with<R: Copy + Owned>(
+  source: Source,
+  tuning: Tuning,
+  look: concurrent fn(edit Scanner) -> R fails io.Error,
+) -> (Scanned, List<R>) {
+  from source, look
+  claim if succeeds { result.0.covers(source) }
+
+  var file = Scanned.new(source)
+  findings = file.scan_next(none, tuning, look)
+  (file, findings)
 }
 
 // Returns about how many lines take up `bytes`, and at least 1.

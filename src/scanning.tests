@@ -11,13 +11,15 @@ fn saved(bytes: [u8]) -> Source {
 }
 
 fn expect_to_find_lines(input: Source, bytes: [u8], tuning: Tuning) {
-  var file = Scanned.new(input), visited = List<u8>()
-  for k in file.unread(tuning) {
-    file.push(scan(input, k, tuning, text => visited.extend(text)))
-  }
+  (file, texts) = scan_all_with(input, tuning, (edit scanner) => {
+    var visited = List<u8>()
+    while scanner.advance() { visited.extend(scanner.text()) }
+
+    visited
+  })
 
   lines = bytes.split_inclusive('\n')
-  expect visited == bytes and file.count() == lines.size
+  expect texts.flatten() == bytes and file.count() == lines.size
   expect file.checksum_line("") == plain_diff.checksum_line("", bytes)
   var reader = file.reader()
   for i in 0..lines.size {
@@ -53,19 +55,17 @@ test "lines and the checksum's pieces can be longer than a batch" {
 
 test "a file that shrinks while it's read is refused" {
   input = saved("a\nb\n")
-  var file = Scanned.new(input)
-  file.read_more(1, Tuning {})
+  file = scan_all(input, Tuning {})
   file.check_unchanged()
   io.open_to_write("file").resize(2)
-  expect scan(input, 0, Tuning {}, _ => {}) fails io.Error { reason: :changed, .. }
+  expect scan(input, 0, Tuning {}, (edit _) => false) fails io.Error { reason: :changed, .. }
   expect file.check_unchanged() fails io.Error { reason: :changed, .. }
 }
 
 test "a file that has grown is only accepted if it starts as it did" {
   size = checksum.piece_size + 9002
   input = saved("ab\n".repeat(size / 3))
-  var file = Scanned.new(input)
-  file.read_more(1, Tuning {})
+  file = scan_all(input, Tuning {})
   writer = io.open_to_write("file")
   writer.add("more\n")
   file.check_unchanged()

@@ -5,7 +5,7 @@
 import ../checksum { Sums }
 import ../format { Progress, after_line, followed, made_by }
 import ../lines { end_from, start_of }
-import ../scanning { Scanned }
+import ../scanning
 import ../source { Source, Window }
 import ../tuning { Tuning }
 import ./streaming
@@ -40,11 +40,7 @@ pub fn check(old_file: Source, report_file: Source, tuning: Tuning) {
   }
 
   check_start(report_file)
-
-  // No file has more batches than bytes, so this scans all of it.
-  var old_lines = Scanned.new(old_file)
-  old_lines.read_more(old_file.size(), tuning)
-  old_checksum = old_lines.checksum_line(checksum.old_prefix)
+  old_checksum = scanning.scan_all(old_file, tuning).checksum_line(checksum.old_prefix)
   _ = go_through(old_file, old_checksum, report_file, tuning, keeps: false)
 }
 

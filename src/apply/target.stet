@@ -2,7 +2,7 @@
 // whatever another program has written there meanwhile, so this looks for such a write.
 import io
 import ../checksum
-import ../scanning { Scanned }
+import ../scanning
 import ../source { Source, Stamp }
 import ../trouble { Trouble }
 import ../tuning { Tuning }
@@ -94,7 +94,5 @@ fn OldFile.has_old_bytes(self) -> Bool {
   claim never panics
 
   file = source.on_disk(@path) catch io.Error { reason: :missing, .. } { return false }
-  var scanned = Scanned.new(file)
-  scanned.read_more(file.size(), Tuning {})
-  @report_start.starts_with(scanned.checksum_line(checksum.old_prefix))
+  @report_start.starts_with(scanning.scan_all(file, Tuning {}).checksum_line(checksum.old_prefix))
 }

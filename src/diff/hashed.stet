@@ -3,7 +3,6 @@
 //
 // A line that keeps coming up in the batch, such as a closing brace, becomes a *common line*. Its
 // later copies are compared with it at once, and go in no shard.
-import cores
 import masks
 import cpu/simd512
 import ../bits { Bits }
@@ -61,22 +60,12 @@ pub fn read_file(source: Source, tuning: Tuning) -> (Scanned, List<Hashed>) {
   from source
   claim if succeeds { result.0.covers(source) }
 
-  var file = Scanned.new(source), batches = List<Hashed>()
-  starts = file.unread(tuning)
-  found = cores.map(starts, at => {
-    var collector = Collector.new(tuning.seed, at / tuning.batch_bytes)
-    batch = scanning.scan(source, at, tuning, text => collector.add_all(text))
-    (batch, collector.finish())
+  scanning.scan_all_with(source, tuning, (edit scanner) => {
+    var collector = Collector.new(tuning.seed, scanner.batch.from_byte / tuning.batch_bytes)
+    while scanner.advance() { collector.add_all(scanner.text()) }
+
+    collector.finish()
   })
-
-  spec scans = found
-  prove every k, scan in scans { scanning.is_batch_at(scan.0, source, starts[k], tuning) }
-  for (batch, lines) in take found {
-    file.push(batch)
-    batches.push(lines)
-  }
-
-  (file, batches)
 }
 
 const max_common_lines = 1 << 13

@@ -2,6 +2,7 @@
 import cores
 import parallel
 import ../bits { Bits, Ranked }
+import ../lists
 import ../scanning { Numbering, Scanned }
 import ../source { Source }
 import ../tuning { Tuning }
@@ -77,7 +78,7 @@ pub fn read(old_file: Source, new_file: Source, tuning: Tuning) -> (Matching, Sc
 }
 
 // The new file, after following. Its hashed lines are those in unmatched spans.
-type Followed { file: Scanned, spans: List<Spans> = [], unmatched: List<Hashed> = [] }
+type Followed { file: Scanned, spans: List<Spans>, unmatched: List<Hashed> }
 
 fn follow(new_file: Source, before: Scanned, old_batches: [Hashed], tuning: Tuning) -> Followed {
   from new_file
@@ -87,25 +88,17 @@ fn follow(new_file: Source, before: Scanned, old_batches: [Hashed], tuning: Tuni
   }
 
   landmarks = Landmarks.new(before, old_batches, tuning.landmark_shards)
-  var followed = Followed { file: Scanned.new(new_file) }
-  starts = followed.file.unread(tuning)
-  found = cores.map(starts, at => following.through_batch(before, landmarks, new_file, at, tuning))
-  spec scans = found
+  var file = Scanned.new(new_file)
+  starts = file.unread(tuning)
+  scans = cores.map(starts, at => following.through_batch(before, landmarks, new_file, at, tuning))
   prove every k, scan in scans {
     scanning.is_batch_at(scan.0, new_file, starts[k], tuning)
       and scan.1.0.origin == Origin.of(before.source, new_file, starts[k])
   }
 
-  for (batch, (spans, unmatched)) in take found {
-    // A follower is told its first line by its first byte. Counting the lines gives the same one.
-    invariant are_spans_of(followed.spans, files, followed.file)
-
-    followed.file.push(batch)
-    followed.spans.push(spans)
-    followed.unmatched.push(unmatched)
-  }
-
-  followed
+  found = file.push_all(scans, proof_only(starts), proof_only(tuning))
+  (spans, unmatched) = lists.unzip(found)
+  Followed { file, spans, unmatched }
 }
 
 fn take_suspects(edit batches: [Hashed]) -> List<Suspects> {

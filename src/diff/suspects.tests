@@ -1,18 +1,9 @@
 import system { Disk, FakeDisk, Fs }
 import unix { FileControl, FileInfo }
 import ../plain { Short }
-import ../source { Source }
 import ./real_diff
 
 with Fs, Disk, FileInfo, FileControl = FakeDisk.new()
-
-fn scanned(source: Source, tuning: Tuning) -> Scanned {
-  from source
-
-  var file = Scanned.new(source)
-  file.read_more(source.size(), tuning)
-  file
-}
 
 // The batches have a few lines each, so there are many rounds, and any of them may have strays.
 test "a suspect's partner is its first copy, however many lines share a hash" (
@@ -24,7 +15,7 @@ test "a suspect's partner is its first copy, however many lines share a hash" (
   (tuning, hash_count) = (Tuning { batch_bytes: batch_bytes % 20 + 1 }, Int(hashes % 30) + 1)
   sides = [olds.map(line => Int(line % 30)), news.map(line => Int(line % 40))]
   (old_file, new_file) = (real_diff.file_of(sides[0]), real_diff.file_of(sides[1]))
-  files = [scanned(old_file, tuning), scanned(new_file, tuning)]
+  files = [scanning.scan_all(old_file, tuning), scanning.scan_all(new_file, tuning)]
   var all = List<Suspects>(), originals = Bits.new(olds.size), expected = List<Int>()
   for side, file in files {
     for k in 0..file.lines.batches() {

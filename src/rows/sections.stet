@@ -3,7 +3,6 @@
 // A line either starts outside quotes, or goes on with a quoted value. Which it is depends on all
 // the lines before it. So each batch is gone through both ways, and they're then joined up in
 // order. No row is held, so a quote that's never closed costs no memory.
-import cores
 import ../scanning { Scanned }
 import ../source { Source }
 import ../tuning { Tuning }
@@ -19,34 +18,28 @@ pub fn find(source: Source, delimiter: Delimiter, tuning: Tuning) -> Sections {
   from source
   claim if succeeds { result.file.covers(source) }
 
-  var file = Scanned.new(source)
-  starts = file.unread(tuning)
-  found = cores.map(starts, at => {
+  (file, walks) = scanning.scan_all_with(source, tuning, (edit scanner) => {
     var outside = Walk { state: :outside }, inside = Walk { state: :inside }
-    batch = scanning.scan(source, at, tuning, text => {
-      has_mark = at + outside.size == 0 and text.starts_with(byte_order_mark)
+    while scanner.advance() {
+      text = scanner.text()
+      has_mark = scanner.batch.start + outside.size == 0 and text.starts_with(byte_order_mark)
       outside.add(text, if has_mark { byte_order_mark.size } else { 0 }, delimiter)
       inside.add(text, 0, delimiter)
-    })
-
-    (batch, outside, inside)
-  })
-
-  spec scans = found
-  prove every k, scan in scans { scanning.is_batch_at(scan.0, source, starts[k], tuning) }
-  var cuts = List<Size>(), state = State.outside, last_start: Size = 0
-  for (batch, outside, inside) in take found {
-    if state is not :broken {
-      walk = if state is :outside { outside } else { inside }
-      if walk.first_start is some(first) {
-        cuts.push(batch.start + first)
-        last_start = batch.start + walk.last_start
-      }
-
-      state = walk.state
     }
 
-    file.push(batch)
+    (scanner.batch.start, outside, inside)
+  })
+
+  var cuts = List<Size>(), state = State.outside, last_start: Size = 0
+  for (start, outside, inside) in walks {
+    if state is :broken { break }
+    walk = if state is :outside { outside } else { inside }
+    if walk.first_start is some(first) {
+      cuts.push(start + first)
+      last_start = start + walk.last_start
+    }
+
+    state = walk.state
   }
 
   cuts.push(if state is :outside { source.size() } else { last_start })
