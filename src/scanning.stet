@@ -8,9 +8,7 @@ import cores
 import io
 import masks
 import ./checksum
-import ./lines {
-  ends_before, is_boundary, is_line_start, line_count, lines_before, start_of, text_of,
-}
+import ./lines { ends_before, is_boundary, is_line_start, line_count, lines_before, start_of }
 import ./newlines
 import ./source { Source, Window }
 import ./tuning { Tuning, max_batch_bytes }
@@ -317,7 +315,7 @@ pub type Scanned {
   pub readonly scanned_to: Size = 0,
   pub readonly lines: Numbering = Numbering {},
   batches: List<Batch> = [],
-  sums: List<u64> = [],
+  pub readonly sums: List<u64> = [],
 }
   claim @lines.batches() == @batches.size and @lines.count() <= @scanned_to <= @source.size()
   claim every k, batch in @batches {
@@ -469,9 +467,9 @@ pub fn Scanned.lines_in(self, bytes: Size) -> Size {
 pub fn Scanned.lines_fitting(self, first: Size, count: Size, bytes: Size) -> Size {
   claim never panics
 
-  var fitting = count, place = Place {}
+  var fitting = count, bookmark = Bookmark {}
   while fitting > 1 and first < @count() {
-    (at, limit, _) = @locate(first, min(first + fitting, @count()), edit place)
+    (at, limit, _) = @locate(first, min(first + fitting, @count()), edit bookmark)
     if limit - at <= bytes { break }
     fitting /= 2
   }
@@ -490,133 +488,20 @@ pub fn Scanned.checksum_line(self, prefix: Str) -> Text {
 // Fails unless the file still starts with the bytes that were scanned, which has to be all of it.
 pub fn Scanned.check_unchanged(self) { @source.check_unchanged(@sums, 0, @source.size()) }
 
-// Reads lines by their positions. It's quickest if those go up.
-pub type LineReader { pub readonly file: read Scanned, window: Window, place: Place = Place {} }
-  claim identical(@window.source, @file.source)
+// Where the last line was found, which is where the search for the next one starts.
+pub type Bookmark { batch: Size = 0, cell: Size = 0 }
 
-// Where the last line was found.
-type Place { batch: Size = 0, cell: Size = 0 }
-
-pub fn Scanned.reader(self) -> LineReader { LineReader { file: self, window: Window.new(@source) } }
-
-// Returns text that starts with the lines in `first..end`, and may go on after them.
-pub fn LineReader.reaching(edit self, first: Int, end: Int) -> edit [u8] fails io.Error {
-  at = @load(first, end)
-  @window.from(at)
-}
-
-pub fn LineReader.text(edit self, first: Int, end: Int) -> edit [u8] fails io.Error {
-  (at, size) = @load_exactly(first, end)
-  @window.from(at)[..size]
-}
-
-// Has the window read the lines, and returns where they start.
-simd fn LineReader.load(edit self, first: Int, end: Int) -> Size {
-  spec bytes = (old @file).source.bytes()
-  claim identical(@file, old @file)
-  claim if succeeds { @window.at <= result <= @window.end }
-  claim if succeeds and @file.source.is_held() and first < end {
-    result == start_of(bytes, first) and start_of(bytes, end) <= @window.end
-  }
-
-  if first == end { return @window.at }
-  (start, limit, skipped) = @file.locate(first, end, edit @place)
-  text = @window.reaching(start, limit)
-  proof if @file.source.is_held() and first < end {
-    lines.start_in_slice(bytes, start, @window.end, skipped)
-  }
-
-  start + size_of_lines(text, skipped)
-}
-
-// The same, and also returns their size.
-fn LineReader.load_exactly(edit self, first: Int, end: Int) -> (Size, Size) {
-  spec bytes = (old @file).source.bytes()
-  require 0 <= first <= end
-  claim identical(@file, old @file)
-  claim if succeeds { @window.at <= result.0 <= @window.end - result.1 }
-  claim if succeeds and @file.source.is_held() {
-    @window.from(result.0)[..result.1] == text_of(bytes, first, end)
-  }
-
-  claim if succeeds and @file.source.is_held() and first < end {
-    result.0 + result.1 == start_of(bytes, end)
-  }
-
-  at = @load(first, end)
-  text = @window.from(at)
-  proof if @file.source.is_held() and first < end {
-    lines.start_in_lines(bytes, first, @window.end, end - first)
-  }
-
-  (at, size_of_lines(text, end - first))
-}
-
-// Returns the position in the file of the byte after a line.
-pub fn LineReader.end_of(edit self, line: Int) -> Size {
-  claim identical(@file, old @file)
-  claim if succeeds and @file.source.is_held() {
-    result == start_of(@file.source.bytes(), line + 1)
-  }
-
-  (at, size) = @load_exactly(line, line + 1)
-  at + size
-}
-
-// Fails if the lines that it has read may not be those that were scanned.
-pub fn LineReader.check_unchanged(self) { @window.check_unchanged(@file.sums) }
-
-// Some lines' text, within the bytes that were read for it.
-pub type Excerpt { bytes: List<u8> = [], start: Size = 0, end: Size = 0 }
-  where start <= end <= bytes.size
-
-pub fn Excerpt.text(self) -> [u8] { @bytes[@start..@end] }
-
-// Returns none if the file has changed so much that the lines can't be found.
-pub fn Scanned.excerpt(self, first: Int, end: Int) -> Excerpt? {
-  require 0 <= first <= end <= @count()
-  claim never panics
-  claim if succeeds and @source.is_held() {
-    result is some(found) and found.text() == text_of(@source.bytes(), first, end)
-  }
-
-  if first == end { return Excerpt {} }
-  var place = Place {}
-  (at, limit, skipped) = @locate(first, end, edit place)
-  (last_at, _, before_last) = @locate(end - 1, end, edit place)
-  if limit < max(at, last_at) { return none }
-  bytes = @source.read(at, limit)
-  start = size_of_lines(bytes, skipped)
-
-  // Counting from the last line's cell saves a pass over all the others.
-  (counted, left) = if at <= last_at {
-    (last_at - at, before_last + 1)
-  } else {
-    (0, skipped + end - first)
-  }
-
-  size = counted + size_of_lines(bytes[counted..], left)
-  proof if @source.is_held() {
-    lines.start_in_slice(@source.bytes(), at, limit, skipped)
-    prove bytes[counted..] == @source.bytes()[at + counted..limit]
-    lines.start_in_slice(@source.bytes(), at + counted, limit, left)
-  }
-
-  Excerpt { bytes, start: min(start, size), end: size }
-}
-
-// Lines are only missing if the file has changed, which `check_unchanged` then reports.
-inline fn size_of_lines(text: [u8], count: Int) -> Size {
-  claim count < 0 or result == start_of(text, count)
-
-  proof lines.start_by_ends(text, count, text.size)
-  newlines.size_of(text, count) else text.size
-}
+pub fn Bookmark.new() -> Bookmark { Bookmark {} }
 
 // Returns a range of bytes that has these lines, and how many LFs it has before them.
-inline fn Scanned.locate(self, first: Int, end: Int, edit place: Place) -> (Size, Size, Size) {
+pub inline fn Scanned.locate(
+  self,
+  first: Int,
+  end: Int,
+  edit bookmark: Bookmark,
+) -> (Size, Size, Size) {
   spec bytes = @source.bytes()
-  claim place.batch < @batches.size and max(result.0, result.1) <= @source.size()
+  claim bookmark.batch < @batches.size and max(result.0, result.1) <= @source.size()
   claim if @source.is_held() {
     ends_before(bytes, result.0) + result.2 == first
       and (result.2 > 0 or is_line_start(bytes, result.0))
@@ -624,43 +509,43 @@ inline fn Scanned.locate(self, first: Int, end: Int, edit place: Place) -> (Size
       and start_of(bytes, end) <= result.1
   }
 
-  (start, skipped) = @cell_before(first, edit place)
-  (start, @end_of_cell_with(end - 1, edit place), skipped)
+  (start, skipped) = @cell_before(first, edit bookmark)
+  (start, @end_of_cell_with(end - 1, edit bookmark), skipped)
 }
 
 // Returns where the last cell starts that has no part of the line, and how many LFs come between.
-inline fn Scanned.cell_before(self, line: Int, edit place: Place) -> (Size, Size) {
+inline fn Scanned.cell_before(self, line: Int, edit bookmark: Bookmark) -> (Size, Size) {
   spec bytes = @source.bytes()
-  claim place.batch < @batches.size and result.0 <= @source.size()
+  claim bookmark.batch < @batches.size and result.0 <= @source.size()
   claim if @source.is_held() {
     ends_before(bytes, result.0) + result.1 == line
       and (result.1 > 0 or is_line_start(bytes, result.0))
       and result.0 <= start_of(bytes, line)
   }
 
-  position = @lines.seek(line, edit place.batch)
-  batch = @batches[place.batch]
-  place.cell = cell_reaching(batch.cells, position, place.cell)
-  start = batch.start + place.cell * cell_bytes
+  position = @lines.seek(line, edit bookmark.batch)
+  batch = @batches[bookmark.batch]
+  bookmark.cell = cell_reaching(batch.cells, position, bookmark.cell)
+  start = batch.start + bookmark.cell * cell_bytes
   proof if @source.is_held() {
     unfold batch.indexes(bytes)
     lines.start_by_ends(bytes, line, start)
     lines.start_at_boundary(bytes, batch.start)
   }
 
-  (start, position - Int(batch.cells.get(place.cell - 1) else 0))
+  (start, position - Int(batch.cells.get(bookmark.cell - 1) else 0))
 }
 
 // Returns the end of the cell where the line ends.
-inline fn Scanned.end_of_cell_with(self, line: Int, edit place: Place) -> Size {
+inline fn Scanned.end_of_cell_with(self, line: Int, edit bookmark: Bookmark) -> Size {
   spec bytes = @source.bytes()
-  claim place.batch < @batches.size and result <= @source.size()
+  claim bookmark.batch < @batches.size and result <= @source.size()
   claim if @source.is_held() { start_of(bytes, line + 1) <= result }
 
-  position = @lines.seek(line, edit place.batch)
-  batch = @batches[place.batch]
-  place.cell = cell_reaching(batch.cells, position + 1, place.cell)
-  end = min(batch.start + (place.cell + 1) * cell_bytes, batch.end)
+  position = @lines.seek(line, edit bookmark.batch)
+  batch = @batches[bookmark.batch]
+  bookmark.cell = cell_reaching(batch.cells, position + 1, bookmark.cell)
+  end = min(batch.start + (bookmark.cell + 1) * cell_bytes, batch.end)
   proof if @source.is_held() {
     unfold batch.indexes(bytes)
     lines.start_by_ends(bytes, line + 1, end)

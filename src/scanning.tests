@@ -2,6 +2,7 @@ import system { Disk, FakeDisk, Fs }
 import unix { FileControl, FileInfo }
 import ./diff/plain_diff
 import ./plain { SmallSizes }
+import ./rereading { LineReader }
 
 with Fs, Disk, FileInfo, FileControl = FakeDisk.new()
 
@@ -21,7 +22,7 @@ fn expect_to_find_lines(input: Source, bytes: [u8], tuning: Tuning) {
   lines = bytes.split_inclusive('\n')
   expect texts.flatten() == bytes and file.count() == lines.size
   expect file.checksum_line("") == plain_diff.checksum_line("", bytes)
-  var reader = file.reader()
+  var reader = LineReader.new(file)
   for i in 0..lines.size {
     first = i * 7 % lines.size
     end = min(first + 1 + i % 40, lines.size)

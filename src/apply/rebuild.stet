@@ -11,7 +11,8 @@ import xxh
 import ../checksum { Sums }
 import ../format
 import ../lines
-import ../scanning { Excerpt, Scanned }
+import ../rereading { Excerpt }
+import ../scanning { Scanned }
 import ../sent { Sent, joined }
 import ../source { Source, Window }
 import ../tuning { Tuning }
@@ -485,7 +486,7 @@ fn Inputs.read(self, part: Part) -> PartText {
   if not start.report_at <= end.report_at <= @report_file.size() { fail Unfit {} }
   PartText {
     part,
-    old_text: @old_lines.excerpt(start.old_line, end.old_line) else fail Unfit {},
+    old_text: rereading.excerpt(@old_lines, start.old_line, end.old_line) else fail Unfit {},
     hunks: @report_file.read(start.report_at, end.report_at),
     ends_report: end.report_at == @report_file.size(),
     texts: proof_only(@texts()),

@@ -6,7 +6,8 @@ import masks
 import cpu/simd512
 import ../lines { ends_before, is_at_line, is_boundary, line_count, lines_before, start_of }
 import ../newlines
-import ../scanning { Batch, LineReader, Scanned, Scanner }
+import ../rereading { LineReader }
+import ../scanning { Batch, Scanned, Scanner }
 import ../source { Source, Window }
 import ../tuning { Tuning }
 import ./hashed { Collector, Hashed }
@@ -73,7 +74,7 @@ fn Follower.new(
 
   Follower {
     landmarks,
-    reader: before.reader(),
+    reader: LineReader.new(before),
     window: Window.new(before.source, tuning.chunk_bytes),
     old_size: before.source.size(),
     old_count: before.count(),

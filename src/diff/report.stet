@@ -8,7 +8,7 @@ import ../checksum
 import ../format { Progress }
 import ../lines { end_from, line_count, line_of, start_of, text_of }
 import ../newlines
-import ../scanning { LineReader }
+import ../rereading { LineReader }
 import ../sent { Sent, joined }
 import ../tuning { Tuning }
 import ./changes { Change, new_after, old_after }
@@ -220,7 +220,9 @@ simd fn Hunks.text(self, start: Place, end: Place, tuning: Tuning) -> List<u8> {
   spec is_sure = layout.files.are_known and layout.is_job((start, end))
   claim if succeeds and layout.is_job((start, end)) { layout.is_text_of((start, end), result) }
 
-  var text = List<u8>(), before = @compared.before.reader(), after = @compared.after.reader()
+  var text = List<u8>()
+  var before = LineReader.new(@compared.before)
+  var after = LineReader.new(@compared.after)
   text.reserve(tuning.job_bytes + tuning.job_bytes / 4)
   spec origin = layout.at(start.change, start.row)
   spec var now = start

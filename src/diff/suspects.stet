@@ -6,6 +6,7 @@ import cores
 import parallel
 import ../bits { Bits, Ranked }
 import ../newlines
+import ../rereading { LineReader }
 import ../scanning { Scanned }
 import ../tuning { Tuning }
 import ./spans { no_line }
@@ -52,7 +53,7 @@ pub fn settle(
 
   // All of a stray's copies are strays too, and they're listed in order, with the old ones first.
   var first_copies = Map<List<u8>, Int>()
-  var old_reader = before.reader(), new_reader = after.reader()
+  var old_reader = LineReader.new(before), new_reader = LineReader.new(after)
   for Stray { batch, index, line } in strays {
     all[batch].partners[index] = if batch < before.lines.batches() {
       first_copies.get_or_insert(copy old_reader.text(line, line + 1), line)
@@ -160,7 +161,7 @@ const run_bytes = 1 << 17
 
 // Visits some rising lines of one batch, each with its index in `lines`.
 inline fn each_line(file: Scanned, lines: [Int], visit: fn(Int, [u8])) {
-  var reader = file.reader(), done = 0
+  var reader = LineReader.new(file), done = 0
   most = file.lines_in(run_bytes)
   while done < lines.size {
     var count = 1, at: Size = 0

@@ -6,6 +6,7 @@
 part proofs/verify
 
 import cores
+import ../rereading { LineReader }
 import ../scanning { Scanned }
 import ./changes {
   Change, are_in_order, follows, is_kept, keep_only_equal_lines, new_after, old_after,
@@ -234,7 +235,7 @@ fn Files.are_equal(self, runs: [Run]) -> Bool {
   spec files = Sides.of(@before.source, @after.source)
   claim if succeeds and result { all_agree(files, runs) }
 
-  var before = @before.reader(), after = @after.reader()
+  var before = LineReader.new(@before), after = LineReader.new(@after)
   for run in runs {
     shift = run.old_at - run.new_at
     for at in run.new_at..run.new_end() by piece_lines {
