@@ -121,7 +121,7 @@ pub fn Sums.starting_in(at: Size, end: Size, size: Size) -> Sums {
 }
 
 // For a file whose size isn't known yet. One that reaches `end` may have been longer.
-pub fn Sums.of_whole_file() -> Sums { Sums { at: 0, end: 1 << 56 } }
+pub fn Sums.of_whole_file() -> Sums { Sums { at: 0, end: Size.largest() } }
 
 // Whether it has had all of a file so far, which is these bytes, or else has reached its end.
 pub spec fn Sums.has_seen(self, bytes: [u8]) -> Bool {

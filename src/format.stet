@@ -138,7 +138,7 @@ pub spec fn range_of(text: [u8]) -> (Int, Int)? {
   number = try first.parse_digits(10)
   size = if size_digits is some(digits) { try digits.parse_digits(10) } else { 1 }
   at = if size == 0 { number } else { number - 1 }
-  if 0 <= at <= (1 << 56) - size { (at, size) } else { none }
+  if 0 <= at <= Size.largest() - size { (at, size) } else { none }
 }
 
 // `start` and then `rest`, if there is one.

@@ -262,7 +262,7 @@ fn whole_lines(chunk: [u8], room: Size, ends_file: Bool) -> Size {
 simd fn Batch.add(edit self, text: [u8]) {
   spec done = old @end - old @start
   proved require @start <= @end and @cells.size == (@end - @start) / cell_bytes
-  require text.size <= (1 << 56) - @end
+  require text.size <= Size.largest() - @end
   proved require @count + line_count(text) <= max_batch_bytes
   claim never panics
   claim @is_after_add(old self, text)

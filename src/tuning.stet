@@ -11,7 +11,7 @@ pub data Tuning {
   key_hash_mask: u64 = u64.max_value(),       // the bits that are kept of the hash of a row's key
 }
 
-pub fn Tuning.presuming_nothing(self) -> Tuning { Tuning { ..self, min_presumed: 1 << 56 } }
+pub fn Tuning.presuming_nothing(self) -> Tuning { Tuning { ..self, min_presumed: Size.largest() } }
 
 pub const batch_bits = 22
 pub const max_batch_bytes = 1 << batch_bits

@@ -19,10 +19,7 @@ pub data Cut {
   new_line: Size,
   old_left: Size = 0,
   new_left: Size = 0,
-} where old_line + old_left <= max_lines and new_line + new_left <= max_lines
-
-// No file has more.
-const max_lines = 1 << 56
+} where old_line + old_left <= Size.largest() and new_line + new_left <= Size.largest()
 
 pub spec fn Cut.progress(self) -> Progress {
   Progress { old_line: @old_line, new_line: @new_line, old_left: @old_left, new_left: @new_left }
@@ -132,7 +129,7 @@ fn outline(report: Source, from_byte: Size, limit: Size, part_lines: Size) -> Ou
 }
 
 simd fn outline_text(text: [u8], start: Size, part_lines: Size) -> Outline {
-  require 0 < text.size <= (1 << 56) - start
+  require 0 < text.size <= Size.largest() - start
   claim never panics
   claim if succeeds { result.end == start + text.size }
 
@@ -228,7 +225,10 @@ pub fn Cutter.take_parts(
 // Returns the cut at another line between the same two hunks.
 fn Cut.moved_to(self, old_line: Size) -> Cut {
   new_line = @new_line + old_line - @old_line
-  if new_line < 0 or max(old_line + @old_left, new_line + @new_left) > max_lines { fail Unfit {} }
+  if new_line < 0 or max(old_line + @old_left, new_line + @new_left) > Size.largest() {
+    fail Unfit {}
+  }
+
   Cut { ..self, old_line, new_line }
 }
 

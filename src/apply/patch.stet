@@ -36,7 +36,7 @@ pub fn check(old_file: Source, report_file: Source, tuning: Tuning) {
   // And it passes no other, unless the two have as many bytes as any file can.
   claim if succeeds and old_file.is_held() and report_file.is_held() {
     format.rebuilt(old_file.bytes(), report_file.bytes()) is not none
-      or old_file.size() + report_file.size() >= 1 << 56
+      or old_file.size() + report_file.size() >= Size.largest()
   }
 
   check_start(report_file)
@@ -91,7 +91,7 @@ fn go_through(
   claim never panics
   claim if are_known and fails { format.rebuilt(before, text) is none }
   claim if are_known and succeeds and keeps { format.rebuilt(before, text) == some(result) }
-  claim if are_known and succeeds and before.size + text.size < 1 << 56 {
+  claim if are_known and succeeds and before.size + text.size < Size.largest() {
     format.rebuilt(before, text) is not none
   }
 
@@ -125,7 +125,7 @@ fn go_through(
 // What's been made of the new file. It's only `kept` if there are no `sums`.
 type Made { bytes: ProofOnly<List<u8>> = proof_only([]), sums: Sums? = none, kept: List<u8> = [] }
   claim if @sums is some(sums) {
-    sums.has_seen(@bytes) and sums.at <= @bytes.size and sums.end == 1 << 56
+    sums.has_seen(@bytes) and sums.at <= @bytes.size and sums.end == Size.largest()
   } else {
     @kept == @bytes
   }
@@ -160,7 +160,7 @@ fn Made.checksum_line(self) -> Text? {
   claim if result is some(line) {
     line == checksum.line_for(checksum.new_prefix, @bytes)
   } else {
-    not @is_kept() and @bytes.size >= 1 << 56
+    not @is_kept() and @bytes.size >= Size.largest()
   }
 
   sums = @sums else return checksum.line(checksum.new_prefix, @kept)
@@ -307,7 +307,7 @@ fn Reader.next_header(edit self) -> (Range, Range) {
 }
 
 // `size` lines, the first of which has `at` lines before it.
-pub data Range { at: Size, size: Size } where at + size <= 1 << 56
+pub data Range { at: Size, size: Size } where at + size <= Size.largest()
 
 fn parse_range(text: [u8]) -> Range? {
   claim format.range_of(text)
@@ -317,7 +317,7 @@ fn parse_range(text: [u8]) -> Range? {
   number = try first.parse_digits(10)
   size = if size_digits is some(digits) { try digits.parse_digits(10) } else { 1 }
   at = if size == 0 { number } else { number - 1 }
-  if 0 <= at <= (1 << 56) - size { Range { at, size } } else { none }
+  if 0 <= at <= Size.largest() - size { Range { at, size } } else { none }
 }
 
 pub fn parse_hunk_header(line: [u8]) -> (Range, Range)? {
@@ -465,7 +465,7 @@ fn Files.apply_line(edit self, edit reader: Reader, old_end: Size, new_end: Size
 fn Files.pass_old_line(edit self, edit text: Window, line: Marked) -> Bool {
   from constants
   spec wanted = (old text).source.bytes().slice(line.at, line.end) else []
-  proved require line.at <= line.end <= text.source.size() and @old_lines < 1 << 56
+  proved require line.at <= line.end <= text.source.size() and @old_lines < Size.largest()
   proved require if @are_known {
     text.source.is_held()
       and line.has_lf == wanted.ends_with("\n")

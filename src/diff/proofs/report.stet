@@ -15,7 +15,7 @@ spec fn Hunks.layout(self) -> Layout {
 spec fn Layout.is_right(self) -> Bool {
   changes.are_right(@files, @all)
     and @context >= 0
-    and max(line_count(@files.before), line_count(@files.after)) <= 1 << 56
+    and max(line_count(@files.before), line_count(@files.after)) <= Size.largest()
 }
 
 spec fn Layout.change(self, k: Int) -> Change { @all.get(k) else Change.whole(0, 0) }
@@ -311,7 +311,7 @@ spec fn header_text(hunk: Progress) -> [u8] {
 proof fn range_reads_back(at: Int, size: Int) {
   spec text = range_text(at, size)
 
-  require 0 <= at, 0 <= size, at + size <= 1 << 56
+  require 0 <= at, 0 <= size, at + size <= Size.largest()
 
   claim format.range_of(text) == some((at, size))
   claim every byte in text { byte != ' ' and byte != '\n' }
@@ -323,7 +323,7 @@ proof fn header_reads_back(hunk: Progress) {
   spec text = header_text(hunk)
 
   require min(min(hunk.old_line, hunk.old_left), min(hunk.new_line, hunk.new_left)) >= 0
-  require max(hunk.old_line + hunk.old_left, hunk.new_line + hunk.new_left) <= 1 << 56
+  require max(hunk.old_line + hunk.old_left, hunk.new_line + hunk.new_left) <= Size.largest()
 
   claim format.header_of(text) == some(hunk) and lines.is_line(text)
 
