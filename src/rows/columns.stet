@@ -145,7 +145,7 @@ pub inline fn Shared.differs(self, old_row: Fields, new_row: Fields) -> Bool {
   old_row.value(@old_at) != new_row.value(@new_at)
 }
 
-pub type Likeness = same | changed | unrelated
+pub type Likeness = same | changed | keys_differ
 
 pub fn Columns.likeness(self, old_row: Fields, new_row: Fields) -> Likeness {
   // Two rows are only called the same if all their compared bytes agree, and then always are.
@@ -159,10 +159,10 @@ pub fn Columns.likeness(self, old_row: Fields, new_row: Fields) -> Likeness {
   }
 
   // Rows whose keys differ are never a pair.
-  claim if @compares_keys() and result is not :unrelated { agree(@keys, old_row, new_row) }
+  claim if @compares_keys() and result is not :keys_differ { agree(@keys, old_row, new_row) }
 
   if not @compared.any(column => column.differs(old_row, new_row)) { return :same }
-  if @keys.any(column => column.differs(old_row, new_row)) { :unrelated } else { :changed }
+  if @keys.any(column => column.differs(old_row, new_row)) { :keys_differ } else { :changed }
 }
 
 spec fn agree(columns: [Shared], old_row: Fields, new_row: Fields) -> Bool {

@@ -42,8 +42,8 @@ test "rows are related if their keys agree, and without keys only if all that's 
   unkeyed = columns_of("id qty day", "day qty id", "", "day")
   (new_row, with_key, without) = each(
     ("tue,\"7\",1", Likeness.same, Likeness.same),
-    ("mon,7.0,1", Likeness.changed, Likeness.unrelated),
-    ("mon,7,2", Likeness.unrelated, Likeness.unrelated),
+    ("mon,7.0,1", Likeness.changed, Likeness.keys_differ),
+    ("mon,7,2", Likeness.keys_differ, Likeness.keys_differ),
   )
   expect keyed.likeness(row("1,7,mon"), row(new_row)) == with_key
   expect unkeyed.likeness(row("1,7,mon"), row(new_row)) == without

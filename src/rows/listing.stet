@@ -84,9 +84,9 @@ fn write_new_rows<S: Owned>(
 ) -> S {
   Matched { before, after, outcome, .. } = matched
   names_size = matched.columns.compared.sum(column => column.name.size)
-  jobs = rounds.jobs(after, tuning, row => match outcome.likenesses[row] {
+  jobs = rounds.jobs(after, tuning, row => match outcome.fates[row] {
     :same => 0
-    :unrelated => row_overhead + after.size_of(row)
+    :added => row_overhead + after.size_of(row)
     :changed => row_overhead
       + after.size_of(row)
       + names_size
@@ -97,7 +97,7 @@ fn write_new_rows<S: Owned>(
     before,
     jobs,
     tuning,
-    row => if outcome.likenesses[row] is :changed { outcome.partners[row] } else { none },
+    row => if outcome.fates[row] is :changed { outcome.partners[row] } else { none },
     output,
     (job, held) => new_text(matched, job, held),
     (edit to, take text) => add(edit to, text),
@@ -108,9 +108,9 @@ fn new_text(matched: Matched, job: Job, held: [[u8]]) -> List<u8> {
   Matched { before, after, outcome, .. } = matched
   var old_row = Fields.new(), reader = after.reader(), text = List<u8>()
   for row in job.first..job.end {
-    if outcome.likenesses[row] is :same { continue }
+    if outcome.fates[row] is :same { continue }
     reader.read(row)
-    if outcome.likenesses[row] is :unrelated {
+    if outcome.fates[row] is :added {
       add_whole_row(edit text, "+ new ", after.locate(row).line, reader.row)
       continue
     }

@@ -8,11 +8,11 @@
 // that are left. By key alone, the order of a key's rows would decide how many are the same.
 import ../bits { Bits }
 import ../tuning { Tuning }
-import ./columns { Columns, Likeness }
+import ./columns { Columns }
 import ./exports { Export, Opened }
 import ./fields { Fields }
 import ./groups { Group, Groups }
-import ./outcomes { Outcome }
+import ./outcomes { Fate, Outcome, fate_of }
 import ./refusals
 import ./rounds { Job }
 
@@ -48,7 +48,7 @@ pub fn find(
     Files { before, after, columns: by }.pair_rest(edit pairs, tuning)
   }
 
-  outcome = Outcome.new(before.count(), take pairs.partners, take pairs.likenesses)
+  outcome = Outcome.new(before.count(), take pairs.partners, take pairs.fates)
   Matched { before, after, columns: by, outcome }
 }
 
@@ -75,37 +75,36 @@ fn refuse_repeated_key(export: Export, key_columns: [Size], all: Groups) {
 
 const no_row = -1
 
-// Each new row's partner, and how alike they are. They're unrelated until they've been compared.
-type Pairs { partners: List<Int>, likenesses: List<Likeness> }
+// Each new row's fate so far, and its partner unless it's added.
+type Pairs { partners: List<Int>, fates: List<Fate> }
 
 fn Pairs.new(count: Size) -> Pairs {
-  Pairs { partners: List.filled(count, no_row), likenesses: List.filled(count, Likeness.unrelated) }
+  Pairs { partners: List.filled(count, no_row), fates: List.filled(count, Fate.added) }
 }
 
-// A row's partner, if they haven't been compared yet.
-inline fn Pairs.proposed(self, row: Int) -> Int? {
-  if @partners[row] != no_row and @likenesses[row] is :unrelated { @partners[row] } else { none }
-}
+inline fn Pairs.has_partner(self, row: Int) -> Bool { @fates[row] is not :added }
 
 type Files { before: read Export, after: read Export, columns: read Columns }
 
 // Pairs the rows that are in these groups, none of which has a partner yet.
 fn Files.pair(self, take olds: Groups, take news: Groups, edit pairs: Pairs, tuning: Tuning) {
+  var proposed = Bits.new(@after.count())
   groups.each_shared(olds, news, (old_group, new_group) => {
     for k in 0..min(old_group.size(), new_group.size()) {
       pairs.partners[new_group.row(k)] = old_group.row(k)
+      proposed.add(new_group.row(k))
     }
   })
 
-  found = @compare_all(pairs, tuning)
-  for row, edit likeness in pairs.likenesses {
-    if likeness is :unrelated { likeness = found[row] }
+  found = @compare_all(proposed, pairs.partners, tuning)
+  for row, edit fate in pairs.fates {
+    if proposed.has(row) { fate = found[row] }
   }
 
   groups.each_shared(olds, news, (old_group, new_group) => {
     count = min(old_group.size(), new_group.size())
-    if any k in 0..count { pairs.likenesses[new_group.row(k)] is :unrelated } {
-      @pair_by_bytes(old_group, new_group, edit pairs.partners, edit pairs.likenesses)
+    if any k in 0..count { not pairs.has_partner(new_group.row(k)) } {
+      @pair_by_bytes(old_group, new_group, edit pairs)
     }
   })
 }
@@ -113,12 +112,12 @@ fn Files.pair(self, take olds: Groups, take news: Groups, edit pairs: Pairs, tun
 // Pairs the rows that have no partner yet.
 fn Files.pair_rest(self, edit pairs: Pairs, tuning: Tuning) {
   var taken = Bits.new(@before.count())
-  for partner in pairs.partners {
-    if partner != no_row { taken.add(partner) }
+  for row, partner in pairs.partners {
+    if pairs.has_partner(row) { taken.add(partner) }
   }
 
   olds = @group(@before, @columns.old_key(), tuning, row => not taken.has(row))
-  news = @group(@after, @columns.new_key(), tuning, row => pairs.partners[row] == no_row)
+  news = @group(@after, @columns.new_key(), tuning, row => not pairs.has_partner(row))
   @pair(olds, news, edit pairs, tuning)
 }
 
@@ -133,43 +132,37 @@ fn Files.group(
   Groups.of_some(hashes, max(@before.count(), @after.count()), is_wanted)
 }
 
-// Compares each new row with its proposed partner, on all cores.
-fn Files.compare_all(self, pairs: Pairs, tuning: Tuning) -> List<Likeness> {
+// Compares each `proposed` new row with its old one, on all cores.
+fn Files.compare_all(self, proposed: Bits, partners: [Int], tuning: Tuning) -> List<Fate> {
   jobs = rounds.jobs(@after, tuning, row => {
-    if pairs.proposed(row) is some(partner) { rounds.held_size(@before, partner) } else { 0 }
+    if proposed.has(row) { rounds.held_size(@before, partners[row]) } else { 0 }
   })
 
   rounds.fold(
     @before,
     jobs,
     tuning,
-    row => pairs.proposed(row),
-    List<Likeness>(),
-    (job, held) => @compare(job, pairs, held),
+    row => if proposed.has(row) { partners[row] } else { none },
+    List<Fate>(),
+    (job, held) => @compare(job, proposed, held),
     (edit all, take found) => all.extend(found),
   )
 }
 
-fn Files.compare(self, job: Job, pairs: Pairs, held: [[u8]]) -> List<Likeness> {
+fn Files.compare(self, job: Job, proposed: Bits, held: [[u8]]) -> List<Fate> {
   var old_row = Fields.new(), new_reader = @after.reader()
-  var likenesses = List.filled(job.end - job.first, Likeness.unrelated)
+  var fates = List.filled(job.end - job.first, Fate.added)
   for row in job.first..job.end {
-    if pairs.proposed(row) is none { continue }
+    if not proposed.has(row) { continue }
     @before.split(held[row - job.first], edit old_row)
     new_reader.read(row)
-    likenesses[row - job.first] = @columns.likeness(old_row, new_reader.row)
+    fates[row - job.first] = fate_of(@columns.likeness(old_row, new_reader.row))
   }
 
-  likenesses
+  fates
 }
 
-fn Files.pair_by_bytes(
-  self,
-  olds: Group,
-  news: Group,
-  edit partners: [Int],
-  edit likenesses: [Likeness],
-) {
+fn Files.pair_by_bytes(self, olds: Group, news: Group, edit pairs: Pairs) {
   var old_reader = @before.reader(), new_reader = @after.reader()
   (old_key, new_key) = (@columns.old_key(), @columns.new_key())
   var unpaired = Map<List<u8>, Deque<Int>>()
@@ -178,10 +171,10 @@ fn Files.pair_by_bytes(
   }
 
   for row in news.rows() {
-    (partners[row], likenesses[row]) = (no_row, :unrelated)
+    (pairs.partners[row], pairs.fates[row]) = (no_row, :added)
     edit copies = unpaired.get(new_reader.key_of(row, new_key)) else continue
-    partners[row] = copies.pop_front() else continue
-    old_reader.read(partners[row])
-    likenesses[row] = @columns.likeness(old_reader.row, new_reader.row)
+    pairs.partners[row] = copies.pop_front() else continue
+    old_reader.read(pairs.partners[row])
+    pairs.fates[row] = fate_of(@columns.likeness(old_reader.row, new_reader.row))
   }
 }

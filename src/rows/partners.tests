@@ -22,11 +22,7 @@ fn partners_of(before: [Id], after: [Id], keys: [Str], tuning: Tuning) -> List<I
   matched =
     find(old_file, new_file, Columns.new(old_file.header, new_file.header, choices), false, tuning)
   List.filled_by(after.size, row => {
-    if matched.outcome.likenesses[row] is :same {
-      some(matched.outcome.partners[row])
-    } else {
-      none
-    }
+    if matched.outcome.fates[row] is :same { some(matched.outcome.partners[row]) } else { none }
   })
 }
 
@@ -82,11 +78,11 @@ test "no pair has two keys, and no key has both a removed row and an added one" 
   for key_hash_mask in hash_masks {
     outcome = outcome_with_repeats(before, after, Tuning { key_hash_mask, seed, batch_bytes: 9 })
     for j, row in after {
-      if outcome.likenesses[j] is :unrelated {
+      if outcome.fates[j] is :added {
         for i, other in before { expect outcome.is_kept[i] or other.id != row.id }
       } else {
         expect before[outcome.partners[j]].id == row.id
-        expect (before[outcome.partners[j]] == row) == (outcome.likenesses[j] is :same)
+        expect (before[outcome.partners[j]] == row) == (outcome.fates[j] is :same)
       }
     }
   }
