@@ -7,6 +7,7 @@ import ../source { Source, Window }
 import ../tuning { Tuning, batch_bits, max_batch_bytes }
 import ./columns { Header, Name }
 import ./fields { Delimiter, Fields, shown }
+import ./keys { KeyHasher }
 import ./line_ends
 import ./refusals { Refusal }
 import ./sections { Sections }
@@ -107,7 +108,7 @@ pub fn index(file: Opened, key_columns: [Size], tuning: Tuning) -> (Export, List
     List.filled_by(file.cuts.size - 1, k => k),
     :in_order,
     (List<Section>(), List<u64>()),
-    k => export.read_section(k, key_columns, tuning.key_hash_mask),
+    k => export.read_section(k, KeyHasher.new(key_columns, tuning)),
     (edit all, take section) => {
       all.1.append(section.hashes.take())
       all.0.push(section)
@@ -139,10 +140,10 @@ type Section {
   problem: Text? = none,
 }
 
-simd fn Export.read_section(self, k: Int, key_columns: [Size], hash_mask: u64) -> Section {
+simd fn Export.read_section(self, k: Int, take by_key: KeyHasher) -> Section {
   source = @file.sections.file.source
   text = source.read(@file.cuts[k], @file.cuts[k + 1])
-  var section = Section {}, row = Fields.new(), key = List<u8>(), at: Size = 0
+  var section = Section {}, row = Fields.new(), at: Size = 0
   section.lines = fields.skip_empty_lines(text, edit at)
   while at < text.size {
     start = at
@@ -157,21 +158,11 @@ simd fn Export.read_section(self, k: Int, key_columns: [Size], hash_mask: u64) -
     empty_lines = fields.skip_empty_lines(text, edit at)
     section.places.push(Place.new(start, section.lines, @hasher.of_line(text, start, at)))
     section.lines += row.lines + empty_lines
-    make_key(row, key_columns, edit key)
-    section.hashes.push(@hasher.of(key) & hash_mask)
+    section.hashes.push(by_key.of(row))
   }
 
   section.places.shrink_to_fit()
   section
-}
-
-// Two rows get the same bytes only if each of their key's values agrees.
-inline fn make_key(row: Fields, key_columns: [Size], edit key: List<u8>) {
-  key.clear()
-  for column in key_columns {
-    key.put_le64(u64(row.value(column).size))
-    key.extend(row.value(column))
-  }
 }
 
 pub fn Export.name(self) -> Str { @file.header.file_name }
@@ -233,13 +224,12 @@ pub fn RowReader.read(edit self, row: Int) {
 
 pub fn RowReader.key_of(edit self, row: Int, key_columns: [Size]) -> List<u8> {
   @read(row)
-  var key = List<u8>()
-  make_key(@row, key_columns, edit key)
-  key
+  keys.key_of(@row, key_columns)
 }
 
-// Reads the wanted rows again, on all cores, and hashes them by another key. The others get 0.
-pub fn Export.hash_keys(
+// Returns the hashes that `index` would for another key, but 0 for rows that aren't wanted. Having
+// `index` keep both would take 8 bytes more for every row, and often only a few are wanted.
+pub fn Export.hash_again(
   self,
   key_columns: [Size],
   tuning: Tuning,
@@ -250,12 +240,12 @@ pub fn Export.hash_keys(
     :in_order,
     List<u64>(),
     k => {
-      var reader = @reader(), key = List<u8>(), hashes = List.filled(@places[k].size, u64(0))
+      var reader = @reader(), by_key = KeyHasher.new(key_columns, tuning)
+      var hashes = List.filled(@places[k].size, u64(0))
       for row in @firsts[k]..@firsts[k + 1] {
         if not is_wanted(row) { continue }
         reader.read(row)
-        make_key(reader.row, key_columns, edit key)
-        hashes[row - @firsts[k]] = @hasher.of(key) & tuning.key_hash_mask
+        hashes[row - @firsts[k]] = by_key.of(reader.row)
       }
 
       hashes

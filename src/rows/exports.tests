@@ -39,7 +39,7 @@ test "some rows can be hashed again by another key" {
   text = "a,b\n1,x\n2,y\n\n3,\"x\"\n4,x\n5,\n"
   batch_bytes = each(1, 9, 100)
   with_export(held(text), [0], batch_bytes, (export, _) => {
-    found = export.hash_keys([1], Tuning {}, row => row != 3)
+    found = export.hash_again([1], Tuning {}, row => row != 3)
     with_export(held(text), [1], batch_bytes, (_, right) => {
       expect found == [right[0], right[1], right[0], 0, right[4]]
     })

@@ -7,42 +7,22 @@ pub type Groups { entries: List<u64>, row_bits: RowBits }
 
 type RowBits = Int where 0 <= it <= 57
 
-// Two files' groups can only be compared if they have the same `max_rows`.
-pub fn Groups.new(take hashes: List<u64>, max_rows: Size) -> Groups {
+// Groups the rows that are wanted. Two files' groups can only be compared if they have the same
+// `max_rows`.
+pub fn Groups.new(take hashes: List<u64>, max_rows: Size, is_wanted: fn(Int) -> Bool) -> Groups {
   require hashes.size <= max_rows
 
-  Groups.unsorted(hashes, max_rows).sorted()
-}
-
-// The same, but it leaves out the rows that aren't wanted.
-pub fn Groups.of_some(
-  take hashes: List<u64>,
-  max_rows: Size,
-  is_wanted: fn(Int) -> Bool,
-) -> Groups {
-  require hashes.size <= max_rows
-
-  var all = Groups.unsorted(hashes, max_rows)
-  row_bits = all.row_bits
-  all.entries.retain(entry => is_wanted(row_of(entry, row_bits)))
-  all.sorted()
-}
-
-fn Groups.unsorted(take hashes: List<u64>, max_rows: Size) -> Groups {
   row_bits: RowBits = u64(max_rows).bit_width()
-  hashes.parallel_chunks(1 << 16, (first, edit part) => {
+  var entries = hashes
+  entries.parallel_chunks(1 << 16, (first, edit part) => {
     for i, edit entry in part {
       entry = ((entry <<% row_bits) & (u64.max_value() >> 1)) | u64(first + i)
     }
   })
 
-  Groups { entries: hashes, row_bits }
-}
-
-fn Groups.sorted(take self) -> Groups {
-  row_bits = @row_bits
-  parallel.sort_by_int(edit @entries, entry => Int(entry >> row_bits))
-  self
+  entries.retain(entry => is_wanted(row_of(entry, row_bits)))
+  parallel.sort_by_int(edit entries, entry => Int(entry >> row_bits))
+  Groups { entries, row_bits }
 }
 
 inline fn row_of(entry: u64, row_bits: RowBits) -> Int { Int(entry & ((u64(1) << row_bits) - 1)) }

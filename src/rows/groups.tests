@@ -5,7 +5,7 @@ fn rows_with(hashes: [Hash], hash: Int) -> List<Int> {
 }
 
 fn groups_of(hashes: [Hash], max_rows: Size) -> Groups {
-  Groups.new(hashes.map(hash => u64(hash)), max_rows)
+  Groups.new(hashes.map(hash => u64(hash)), max_rows, _ => true)
 }
 
 test "a group has all the rows with its hash, in order" (hashes: List<Hash>) {
@@ -19,7 +19,7 @@ test "rows that aren't wanted are in no group, and the rest keep their numbers" 
 ) {
   hashes: List<Hash> = rows.map(row => row.0)
   var found = List<List<Int>>()
-  wanted = Groups.of_some(hashes.map(hash => u64(hash)), rows.size, row => rows[row].1)
+  wanted = Groups.new(hashes.map(hash => u64(hash)), rows.size, row => rows[row].1)
   wanted.each(group => found.push(group.rows()))
   all = List.filled_by(6, hash => rows_with(hashes, hash).filter(row => rows[row].1))
   expect found == all.filter(group => group.size > 0)

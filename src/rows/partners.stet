@@ -36,7 +36,8 @@ pub fn find(
   (before, old_hashes) = exports.index(old_file, first_by.old_key(), tuning)
   (after, new_hashes) = exports.index(new_file, first_by.new_key(), tuning)
   max_rows = max(old_hashes.size, new_hashes.size)
-  (olds, news) = (Groups.new(old_hashes, max_rows), Groups.new(new_hashes, max_rows))
+  (olds, news) =
+    (Groups.new(old_hashes, max_rows, _ => true), Groups.new(new_hashes, max_rows, _ => true))
   if first_by.has_chosen_keys {
     refuse_repeated_key(before, first_by.old_key(), olds)
     refuse_repeated_key(after, first_by.new_key(), news)
@@ -128,8 +129,8 @@ fn Files.group(
   tuning: Tuning,
   is_wanted: concurrent fn(Int) -> Bool,
 ) -> Groups {
-  hashes = export.hash_keys(key_columns, tuning, is_wanted)
-  Groups.of_some(hashes, max(@before.count(), @after.count()), is_wanted)
+  hashes = export.hash_again(key_columns, tuning, is_wanted)
+  Groups.new(hashes, max(@before.count(), @after.count()), is_wanted)
 }
 
 // Compares each `proposed` new row with its old one, on all cores.
