@@ -16,7 +16,6 @@ pub type Columns {
   pub readonly added: List<Name>,
   pub readonly compared: List<Shared>,
   pub readonly keys: List<Shared>,
-  pub readonly has_chosen_keys: Bool,
 }
   claim not @compared.is_empty()
 
@@ -97,7 +96,6 @@ pub fn Columns.new(before: Header, after: Header, choices: Choices) -> Columns {
     added: after.names.filter(name => not ignored.has(name) and not old_places.has(name)),
     keys: if keys.is_empty() { compared } else { keys },
     compared,
-    has_chosen_keys: not choices.keys.is_empty(),
   }
 }
 
@@ -105,7 +103,7 @@ pub fn Columns.new(before: Header, after: Header, choices: Choices) -> Columns {
 pub fn Columns.without_keys(self) -> Columns {
   claim result.compared == @compared and result.keys == @compared
 
-  Columns { ..self, keys: @compared, has_chosen_keys: false }
+  Columns { ..self, keys: @compared }
 }
 
 // The key's positions in each file.

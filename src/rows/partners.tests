@@ -19,8 +19,9 @@ fn partners_of(before: [Id], after: [Id], keys: [Str], tuning: Tuning) -> List<I
   old_file = exports.open("old", files[0], ',', tuning)
   new_file = exports.open("new", files[1], ',', tuning)
   choices = Choices { keys: keys.map(key => copy key.bytes) }
+  by = Columns.new(old_file.header, new_file.header, choices)
   matched =
-    find(old_file, new_file, Columns.new(old_file.header, new_file.header, choices), false, tuning)
+    find(old_file, new_file, by, if keys.is_empty() { :no_key } else { :unique_key }, tuning)
   List.filled_by(after.size, row => {
     if matched.outcome.fates[row] is :same { some(matched.outcome.partners[row]) } else { none }
   })
@@ -67,7 +68,7 @@ fn outcome_with_repeats(before: [Row], after: [Row], tuning: Tuning) -> Outcome 
   old_file = exports.open("old", files[0], ',', tuning)
   new_file = exports.open("new", files[1], ',', tuning)
   by = Columns.new(old_file.header, new_file.header, Choices { keys: [copy "id".bytes] })
-  find(old_file, new_file, by, true, tuning).outcome
+  find(old_file, new_file, by, :repeating_key, tuning).outcome
 }
 
 test "no pair has two keys, and no key has both a removed row and an added one" (

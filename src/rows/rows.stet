@@ -6,7 +6,7 @@ import ./columns { Choices, Columns }
 import ./exports
 import ./fields { Delimiter }
 import ./listing
-import ./partners
+import ./partners { Keying }
 import ./refusals { Refusal }
 
 // The files' names are only for refusals.
@@ -17,6 +17,11 @@ pub data Options {
   choices: Choices,
   allows_repeats: Bool,
   is_summary: Bool,
+}
+
+fn Options.keying(self) -> Keying {
+  if @choices.keys.is_empty() { return :no_key }
+  if @allows_repeats { :repeating_key } else { :unique_key }
 }
 
 // Passes the output to `add` in pieces, and also returns whether the files differ.
@@ -32,7 +37,7 @@ pub fn compare<S: Owned>(
   new_file = exports.open(options.new_name, new_source, options.delimiter, tuning)
   {
     by = Columns.new(old_file.header, new_file.header, options.choices)
-    matched = partners.find(old_file, new_file, by, options.allows_repeats, tuning)
+    matched = partners.find(old_file, new_file, by, options.keying(), tuning)
     written = listing.write(matched, options.is_summary, tuning, output, add)
     old_file.check_unchanged()
     new_file.check_unchanged()
