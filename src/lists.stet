@@ -9,14 +9,14 @@ pub fn running_totals<T>(items: [T], size: fn(T) -> Int) -> List<Int> {
 }
 
 // Like `flatten`, on all cores. The result is first filled with `zero`.
-pub fn joined<T: Plain>(parts: [[T]], zero: T) -> List<T> {
+pub fn flattened<T: Plain>(parts: [[T]], zero: T) -> List<T> {
   starts = running_totals(parts, part => part.size)
   var all = List.filled(starts[parts.size], zero)
   parallel.parts(edit all, starts, (k, edit part) => part.copy_from(parts[k]))
   all
 }
 
-expect joined(["ab".bytes, "".bytes, "c".bytes], u8(0)) == "abc".bytes
+expect flattened(["ab".bytes, "".bytes, "c".bytes], u8(0)) == "abc".bytes
 
 // Returns the first halves of some pairs, and then the second halves.
 pub fn unzip<A: Copy + Owned, B: Copy + Owned>(take pairs: List<(A, B)>) -> (List<A>, List<B>) {

@@ -6,9 +6,9 @@ pub type Sent { pub readonly pieces: ProofOnly<List<List<u8>>> = proof_only([]) 
 
 pub fn Sent.new() -> Sent { Sent {} }
 
-pub spec fn Sent.bytes(self) -> [u8] { joined(@pieces) }
+pub spec fn Sent.bytes(self) -> [u8] { concatenated(@pieces) }
 
-pub spec fn joined(pieces: [List<u8>]) -> [u8] { pieces.flat_map(piece => piece) }
+pub spec fn concatenated(pieces: [List<u8>]) -> [u8] { pieces.flat_map(piece => piece) }
 
 // All output has to go through here, or claims won't see it.
 pub inline fn Sent.pass(edit self, piece: [u8], add: fn([u8]) fails io.Error) {

@@ -5,7 +5,7 @@ part proofs/parts
 import ../format { Progress, marked }
 import ../lines { end_from, ends_before, start_of, text_of }
 import ../newlines
-import ../sent { joined }
+import ../sent { concatenated }
 import ../source { Source }
 import ./cuts { Cut, Part, Unfit, are_chained }
 

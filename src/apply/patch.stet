@@ -102,24 +102,24 @@ fn go_through(
   reader.next_line()
   (new_checksum_at, wrong_result) = (reader.line_at, reader.refusal(:wrong_result))
 
-  var files = Files {
+  var patcher = Patcher {
     are_known: proof_only(old_file.is_held() and report_file.is_held()),
     window: Window.new(old_file, tuning.chunk_bytes),
     made: if keeps { Made {} } else { Made { sums: Sums.of_whole_file() } },
   }
 
   spec body = reader.rest()
-  files.apply_hunks(edit reader)
+  patcher.apply_hunks(edit reader)
   proof format.makes_little(before, format.hunks_in(body) else [], Progress {})
 
   // A checksum's line has just one LF, so a line that starts with it is that line.
-  proof format.read_checksums(text, before, files.made.bytes)
-  if files.made.checksum_line() is some(line)
+  proof format.read_checksums(text, before, patcher.made.bytes)
+  if patcher.made.checksum_line() is some(line)
       and not streaming.has_at(edit reader.window, new_checksum_at, line) {
     fail wrong_result
   }
 
-  take files.made.kept
+  take patcher.made.kept
 }
 
 // What's been made of the new file. It's only `kept` if there are no `sums`.
@@ -335,7 +335,7 @@ pub spec fn start_of_hunk(before: Range, after: Range) -> Progress {
 
 // How far the old file has been used and what's been made of the new one, with the lines done in
 // each. Nothing is claimed of their contents unless both inputs are held, and so `are_known`.
-type Files {
+type Patcher {
   are_known: ProofOnly<Bool>,
   window: Window,
   made: Made,
@@ -348,29 +348,29 @@ type Files {
     @window.source.is_held() and @old_at == start_of(@window.source.bytes(), @old_lines)
   }
 
-spec fn Files.before(self) -> [u8] { @window.source.bytes() }
+spec fn Patcher.before(self) -> [u8] { @window.source.bytes() }
 
-spec fn Files.are_of_same(self, other: Files) -> Bool {
+spec fn Patcher.are_of_same(self, other: Patcher) -> Bool {
   @are_known == other.are_known
     and identical(@window.source, other.window.source)
     and @made.is_kept() == other.made.is_kept()
 }
 
-spec fn Files.between_hunks(self) -> Progress {
+spec fn Patcher.between_hunks(self) -> Progress {
   Progress { old_line: @old_lines, new_line: @new_lines }
 }
 
 // The whole new file, if `hunks` is the rest of the report.
-spec fn Files.outcome(self, hunks: [u8], now: Progress) -> [u8]? {
+spec fn Patcher.outcome(self, hunks: [u8], now: Progress) -> [u8]? {
   followed(@made.bytes, made_by(@before(), hunks, now))
 }
 
-spec fn Files.in_hunk(self, old_end: Int, new_end: Int) -> Progress {
+spec fn Patcher.in_hunk(self, old_end: Int, new_end: Int) -> Progress {
   Progress { ..@between_hunks(), old_left: old_end - @old_lines, new_left: new_end - @new_lines }
 }
 
 // Goes through all that follows the checksums.
-fn Files.apply_hunks(edit self, edit reader: Reader) {
+fn Patcher.apply_hunks(edit self, edit reader: Reader) {
   from constants
   spec hunks = format.hunks_in((old reader).rest())
   spec whole = if hunks is some(text) {
@@ -397,7 +397,7 @@ fn Files.apply_hunks(edit self, edit reader: Reader) {
   @made.add_stretch(edit @window, @old_at, @window.source.size())
 }
 
-fn Files.apply_hunk(edit self, edit reader: Reader) {
+fn Patcher.apply_hunk(edit self, edit reader: Reader) {
   from constants
   spec whole = (old self).outcome((old reader).rest(), (old self).between_hunks())
   proved require if @are_known { reader.is_known() }
@@ -432,7 +432,7 @@ fn Files.apply_hunk(edit self, edit reader: Reader) {
 }
 
 // The hunk ends at these lines.
-fn Files.apply_line(edit self, edit reader: Reader, old_end: Size, new_end: Size) {
+fn Patcher.apply_line(edit self, edit reader: Reader, old_end: Size, new_end: Size) {
   from constants
   spec whole = (old self).outcome((old reader).rest(), (old self).in_hunk(old_end, new_end))
   proved require if @are_known { reader.is_known() }
@@ -462,7 +462,7 @@ fn Files.apply_line(edit self, edit reader: Reader, old_end: Size, new_end: Size
 }
 
 // Moves past the old file's next line, or returns false if that isn't this line of the report.
-fn Files.pass_old_line(edit self, edit text: Window, line: Marked) -> Bool {
+fn Patcher.pass_old_line(edit self, edit text: Window, line: Marked) -> Bool {
   from constants
   spec wanted = (old text).source.bytes().slice(line.at, line.end) else []
   proved require line.at <= line.end <= text.source.size() and @old_lines < Size.largest()

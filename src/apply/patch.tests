@@ -1,6 +1,6 @@
 import system { Disk, FakeDisk, Fs }
 import unix { FileControl, FileInfo }
-import ../diff/plain_diff { Pair, Piece, joined }
+import ../diff/plain_diff { Pair, Piece, bytes_of }
 import ../diff/real_diff
 import ../plain { Edits, SmallSizes }
 import ./plain_patch { Damage }
@@ -12,7 +12,7 @@ fn report_of(before: [u8], after: [u8], context: Size = 3) -> List<u8> {
 }
 
 test "applying a report gives the new file" (before: List<Piece>, after: List<Piece>, context: u8) {
-  (old_bytes, new_bytes) = (joined(before), joined(after))
+  (old_bytes, new_bytes) = (bytes_of(before), bytes_of(after))
   expect apply(old_bytes, report_of(old_bytes, new_bytes, context % 5)) == new_bytes
 }
 

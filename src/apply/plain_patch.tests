@@ -37,16 +37,16 @@ fn applied(before: [u8], text: [u8]) -> List<u8> {
     insist(name.starts_with("+++ "), :not_a_report, report.done)
   }
 
-  var files = Files { olds: before.split_inclusive('\n') }
-  while report.done < report.all.size { files.apply_hunk(edit report) }
-  made = files.news.flatten() + concat(files.olds[files.used..])
+  var patcher = PlainPatcher { olds: before.split_inclusive('\n') }
+  while report.done < report.all.size { patcher.apply_hunk(edit report) }
+  made = patcher.news.flatten() + concat(patcher.olds[patcher.used..])
   insist(new_checksum == checksum_line("# new file: ", made).bytes, :wrong_result, 2)
   made
 }
 
-type Files { olds: List<[u8]>, used: Int = 0, news: List<List<u8>> = [] }
+type PlainPatcher { olds: List<[u8]>, used: Int = 0, news: List<List<u8>> = [] }
 
-fn Files.apply_hunk(edit self, edit report: Lines) {
+fn PlainPatcher.apply_hunk(edit self, edit report: Lines) {
   from constants
 
   header = report.next()

@@ -13,7 +13,7 @@ import ../format
 import ../lines
 import ../rereading { Excerpt }
 import ../scanning { Scanned }
-import ../sent { Sent, joined }
+import ../sent { Sent, concatenated }
 import ../source { Source, Window }
 import ../tuning { Tuning }
 import ./cuts { Cut, Cutter, Part, Unfit, are_chained }
@@ -55,11 +55,11 @@ pub fn draft(
     while done < round.size {
       invariant texts.lead(
         start,
-        joined(output.sent.pieces + made),
+        concatenated(output.sent.pieces + made),
         round.get(done)?.start else end,
       )
 
-      spec (so_far, first) = (joined(output.sent.pieces + made), done)
+      spec (so_far, first) = (concatenated(output.sent.pieces + made), done)
       group = inputs.read_group(round, edit done)
       made = output.add_while_applying(made, group, add)
       proof parts.lead_through(
@@ -134,7 +134,7 @@ fn pass_all(edit sent: Sent, pieces: [List<u8>], add: nonblocking fn([u8]) fails
 fn apply_while_hashing(texts: [PartText], earlier: [List<u8>], edit sums: Sums) -> List<List<u8>> {
   claim if succeeds { are_made_from(texts, result) }
   claim never panics
-  claim if succeeds { sums.is_after_add(old sums, joined(earlier)) }
+  claim if succeeds { sums.is_after_add(old sums, concatenated(earlier)) }
 
   parallel.both_complete(
     () => parallel.map(texts, text => text.apply()),
@@ -143,10 +143,10 @@ fn apply_while_hashing(texts: [PartText], earlier: [List<u8>], edit sums: Sums) 
 }
 
 fn hash_all(edit sums: Sums, pieces: [List<u8>]) {
-  claim sums.is_after_add(old sums, joined(pieces))
+  claim sums.is_after_add(old sums, concatenated(pieces))
 
   for k, piece in pieces {
-    invariant sums.is_after_add(old sums, joined(pieces[..k]))
+    invariant sums.is_after_add(old sums, concatenated(pieces[..k]))
 
     sums.add(piece)
   }
@@ -162,7 +162,7 @@ pub type Checked {
 }
   claim @parts.size == @hashes.size and are_hashes(@hashes, @made)
   claim are_chained(@parts, @inputs.heading.start(), @inputs.cutter.taken)
-  claim @inputs.only_lead_to(joined(@made))
+  claim @inputs.only_lead_to(concatenated(@made))
 
 spec fn are_hashes(hashes: [u64], pieces: [List<u8>]) -> Bool {
   hashes.size == pieces.size and every k, piece in pieces { xxh.xxh64_spec(piece, 0) == hashes[k] }
@@ -174,7 +174,7 @@ type Tally {
   made: ProofOnly<List<List<u8>>> = proof_only([]),
   sums: Sums = Sums.of_whole_file(),
 }
-  claim are_hashes(@hashes, @made) and @sums.has_seen(joined(@made))
+  claim are_hashes(@hashes, @made) and @sums.has_seen(concatenated(@made))
 
 type Made { hash: u64, bytes: List<u8> }
   claim @hash == xxh.xxh64_spec(@bytes, 0)
@@ -191,7 +191,10 @@ fn Tally.add(edit self, made: Made) {
 pub fn check(old_file: Source, report_file: Source, tuning: Tuning) -> Checked {
   from old_file, report_file
   claim never panics
-  claim if succeeds { is_accepted(old_file, report_file, joined(result.made)) }
+  claim if succeeds {
+    is_accepted(old_file, report_file, concatenated(result.made))
+  }
+
   claim if succeeds { result.inputs.are(old_file, report_file) }
 
   var inputs = Inputs.new(old_file, report_file, tuning), all = List<Part>(), tally = Tally {}
@@ -234,7 +237,8 @@ fn Inputs.tally(self, round: [Part], take tally: Tally) -> Tally {
 // Whether these pieces are those that were checked. Unless the inputs are held, it only says that
 // each has the same hash.
 spec fn Checked.is_same_as(self, pieces: [List<u8>]) -> Bool {
-  are_hashes(@hashes, pieces) and (not @inputs.texts().are_known or joined(pieces) == joined(@made))
+  are_hashes(@hashes, pieces)
+    and (not @inputs.texts().are_known or concatenated(pieces) == concatenated(@made))
 }
 
 // Makes the new file again. A part that comes out differently isn't passed on.

@@ -35,7 +35,7 @@ test "so is one whose lines look like a report's own" (
   context: u8,
   sizes: SmallSizes,
 ) {
-  (old_bytes, new_bytes) = (plain_diff.joined(before), plain_diff.joined(after))
+  (old_bytes, new_bytes) = (plain_diff.bytes_of(before), plain_diff.bytes_of(after))
   text = plain_diff.report(old_bytes, new_bytes, context % 5)
   expect rebuilt(old_bytes, text, sizes.tuning()) == new_bytes
 }

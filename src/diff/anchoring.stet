@@ -12,10 +12,10 @@ import ./runs { Run }
 // Returns the changes, in order.
 pub fn find_changes(lines: Matching, tuning: Tuning) -> List<Change> {
   batches = gaps_between_anchors(lines)
-  hard = joined(parallel.map(batches, all => all.filter(gap => needs_search(lines, gap))))
+  hard = all_changes(parallel.map(batches, all => all.filter(gap => needs_search(lines, gap))))
   solved = solve(lines, hard, tuning)
-  if hard.is_empty() { return joined(batches) }
-  joined(parallel.map(batches, all => with_solutions(lines, all, solved)))
+  if hard.is_empty() { return all_changes(batches) }
+  all_changes(parallel.map(batches, all => with_solutions(lines, all, solved)))
 }
 
 // Returns a span from its first unique line to its last, or none if it has no such line.
@@ -171,6 +171,6 @@ fn with_solutions(lines: Matching, all: [Change], solved: [Change]) -> List<Chan
   found
 }
 
-fn joined(batches: [List<Change>]) -> List<Change> {
-  lists.joined(batches.map(batch => batch[..]), Change.whole(0, 0))
+fn all_changes(batches: [List<Change>]) -> List<Change> {
+  lists.flattened(batches.map(batch => batch[..]), Change.whole(0, 0))
 }

@@ -63,7 +63,7 @@ pub fn Comparison.new(old_file: Source, new_file: Source, tuning: Tuning) -> Com
 
 fn attempt(old_file: Source, new_file: Source, tuning: Tuning) -> Comparison? {
   from old_file, new_file
-  claim if succeeds and result is not none { verify.Files.confirm returned true }
+  claim if succeeds and result is not none { verify.Checker.confirm returned true }
   claim if succeeds and result is some(found) {
     found.before.covers(old_file) and found.after.covers(new_file)
   }
@@ -71,7 +71,7 @@ fn attempt(old_file: Source, new_file: Source, tuning: Tuning) -> Comparison? {
   (matched, before, after) = matching.read(old_file, new_file, tuning)
   changes = anchoring.find_changes(matched, tuning)
   moved = moves.find(matched, changes, tuning.seed)
-  is_right = verify.Files { lines: matched, before, after }.confirm(changes, moved)
+  is_right = verify.Checker { lines: matched, before, after }.confirm(changes, moved)
   before.check_unchanged()
   after.check_unchanged()
   if is_right { Comparison { before, after, changes, moved } } else { none }

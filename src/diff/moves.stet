@@ -1,10 +1,10 @@
 // Finds blocks of lines that were removed at one place and added at another.
 //
-// A window is `min_block` changed lines in a row. A removed window that equals an added one is the
-// seed of a block, which grows in both directions over changed lines that no other block has.
+// A *triple* is `min_block` changed lines in a row. A removed triple that equals an added one is
+// the seed of a block, which grows in both directions over changed lines that no other block has.
 //
-// If an added window has a line that isn't repeated, that line says where it would have been
-// removed. Only the *common* windows, whose lines are all repeated, have to be searched for.
+// If an added triple has a line that isn't repeated, that line says where it would have been
+// removed. Only the *common* triples, whose lines are all repeated, have to be searched for.
 import parallel
 import ../bits { Bits }
 import ../hashing
@@ -18,22 +18,22 @@ import ./spans { no_line }
 // Fewer lines than this often match by chance.
 pub const min_block = 3
 
-const no_window = -1
+const no_triple = -1
 
 // Returns the blocks in the old file's order. No line is in two of them.
 pub fn find(lines: Matching, all: [Change], seed: u64) -> List<Run> {
   large = parallel.filter(all, change => max(change.removed(), change.added()) >= min_block)
-  added = parallel.filled_by(lines.after.batches(), k => added_windows(lines, large, k))
-  removed = parallel.filled_by(lines.before.batches(), k => removed_windows(lines, large, k))
-  var common = CommonWindows.new(removed, added, seed), blocks = Blocks.new(lines, large)
+  added = parallel.filled_by(lines.after.batches(), k => added_triples(lines, large, k))
+  removed = parallel.filled_by(lines.before.batches(), k => removed_triples(lines, large, k))
+  var common = CommonTriples.new(removed, added, seed), blocks = Blocks.new(lines, large)
 
-  // A window that was removed several times could be matched to the wrong copy, which would break
+  // A triple that was removed several times could be matched to the wrong copy, which would break
   // up a longer block. So those wait for a second pass.
   var next = common.removed_count
   for batch in added {
     for run in batch.seeds {
-      while common.windows.get(next) is some(window) and window.at < run.new_at {
-        common.try_window(next, edit blocks, allows_repeats: false)
+      while common.triples.get(next) is some(triple) and triple.at < run.new_at {
+        common.try_triple(next, edit blocks, allows_repeats: false)
         next += 1
       }
 
@@ -41,21 +41,21 @@ pub fn find(lines: Matching, all: [Change], seed: u64) -> List<Run> {
     }
   }
 
-  for i in next..common.windows.size { common.try_window(i, edit blocks, allows_repeats: false) }
-  for i in common.removed_count..common.windows.size {
-    common.try_window(i, edit blocks, allows_repeats: true)
+  for i in next..common.triples.size { common.try_triple(i, edit blocks, allows_repeats: false) }
+  for i in common.removed_count..common.triples.size {
+    common.try_triple(i, edit blocks, allows_repeats: true)
   }
 
   blocks.found.sort_by_int(block => block.old_at)
   take blocks.found
 }
 
-type Window { at: Int, labels: [Int; min_block] }
+type Triple { at: Int, labels: [Int; min_block] }
 
-// A batch's added windows. Each of `seeds` is for `size` windows in a row that equal old ones.
-type Added { seeds: List<Run> = [], common: List<Window> = [] }
+// A batch's added triples. Each of `seeds` is for `size` triples in a row that equal old ones.
+type Added { seeds: List<Run> = [], common: List<Triple> = [] }
 
-fn added_windows(lines: Matching, all: [Change], batch: Int) -> Added {
+fn added_triples(lines: Matching, all: [Change], batch: Int) -> Added {
   (first, limit) = (lines.after.firsts[batch], lines.after.firsts[batch + 1])
   var found = Added {}, labeler = lines.labeler(), partners = List<Int>()
   for change in all[all.partition_point(each => each.new_end <= first)..] {
@@ -81,9 +81,9 @@ inline fn Added.add(
 ) {
   if partners.any(line => line == no_line) { return }
   single = partners.find_where(line => not lines.repeated.has(line)) else {
-    var window = Window { at, labels: partners }
-    for edit label in window.labels { label = labeler.label(label) }
-    @common.push(window)
+    var triple = Triple { at, labels: partners }
+    for edit label in triple.labels { label = labeler.label(label) }
+    @common.push(triple)
     return
   }
 
@@ -96,19 +96,19 @@ inline fn Added.add(
   append_run(edit @seeds, Run { old_at, new_at: at, size: 1 })
 }
 
-// Returns the common windows that start in a batch of the old file.
-fn removed_windows(lines: Matching, all: [Change], batch: Int) -> List<Window> {
+// Returns the common triples that start in a batch of the old file.
+fn removed_triples(lines: Matching, all: [Change], batch: Int) -> List<Triple> {
   (first, limit) = (lines.before.firsts[batch], lines.before.firsts[batch + 1])
-  var found = List<Window>(), labeler = lines.labeler()
+  var found = List<Triple>(), labeler = lines.labeler()
   for change in all[all.partition_point(each => each.old_end <= first)..] {
     if change.old_at >= limit { break }
     end = min(change.old_end - min_block + 1, limit)
     var at = lines.repeated.first_in(max(change.old_at, first), end)
     while at < end {
       if lines.repeated.count_in(at, at + min_block) == min_block {
-        var window = Window { at, labels: [0; min_block] }
-        for k in 0..min_block { window.labels[k] = labeler.label(at + k) }
-        found.push(window)
+        var triple = Triple { at, labels: [0; min_block] }
+        for k in 0..min_block { triple.labels[k] = labeler.label(at + k) }
+        found.push(triple)
       }
 
       at = lines.repeated.first_in(at + 1, end)
@@ -118,48 +118,48 @@ fn removed_windows(lines: Matching, all: [Change], batch: Int) -> List<Window> {
   found
 }
 
-// The removed windows and then the added ones. Each label has a chain of the removed windows that
+// The removed triples and then the added ones. Each label has a chain of the removed triples that
 // may still be free.
-type CommonWindows {
-  windows: List<Window>,
+type CommonTriples {
+  triples: List<Triple>,
   removed_count: Size,
   labels: List<Int>,
   first_copy: List<Int>,
   next_copy: List<Int>,
 }
 
-fn CommonWindows.new(removed: [List<Window>], added: [Added], seed: u64) -> CommonWindows {
+fn CommonTriples.new(removed: [List<Triple>], added: [Added], seed: u64) -> CommonTriples {
   removed_count = removed.sum(batch => batch.size)
-  windows = lists.joined(
+  triples = lists.flattened(
     removed.map(batch => batch[..]) + added.map(batch => batch.common[..]),
-    Window { at: 0, labels: [0; min_block] },
+    Triple { at: 0, labels: [0; min_block] },
   )
-  window_labels = labels.assign(
-    windows.size,
-    i => windows[i].labels[..],
-    window => hashing.of_labels(window, seed),
+  triple_labels = labels.assign(
+    triples.size,
+    i => triples[i].labels[..],
+    triple => hashing.of_labels(triple, seed),
   )
-  var first_copy = List.filled(removed_count, no_window)
-  var next_copy = List.filled(removed_count, no_window)
-  for i in reverse 0..removed_count { next_copy[i] = replace(edit first_copy[window_labels[i]], i) }
-  CommonWindows { windows, removed_count, labels: window_labels, first_copy, next_copy }
+  var first_copy = List.filled(removed_count, no_triple)
+  var next_copy = List.filled(removed_count, no_triple)
+  for i in reverse 0..removed_count { next_copy[i] = replace(edit first_copy[triple_labels[i]], i) }
+  CommonTriples { triples, removed_count, labels: triple_labels, first_copy, next_copy }
 }
 
-inline fn CommonWindows.try_window(
+inline fn CommonTriples.try_triple(
   edit self,
   added: Int,
   edit blocks: Blocks,
   allows_repeats: Bool,
 ) {
-  (label, at) = (@labels[added], @windows[added].at)
-  if not is_window_in(blocks.free_new, at) or label >= @removed_count { return }
-  if not allows_repeats and @next_copy[label] != no_window { return }
+  (label, at) = (@labels[added], @triples[added].at)
+  if not is_triple_in(blocks.free_new, at) or label >= @removed_count { return }
+  if not allows_repeats and @next_copy[label] != no_triple { return }
   edit removed = @first_copy[label]
-  while removed != no_window and not is_window_in(blocks.free_old, @windows[removed].at) {
+  while removed != no_triple and not is_triple_in(blocks.free_old, @triples[removed].at) {
     removed = @next_copy[removed]
   }
 
-  if removed != no_window { blocks.grow_from(@windows[removed].at, at) }
+  if removed != no_triple { blocks.grow_from(@triples[removed].at, at) }
 }
 
 // A line is free if it's changed and isn't in a block yet. `span` is the last one that was needed.
@@ -181,12 +181,12 @@ fn Blocks.new(lines: Matching, all: [Change]) -> Blocks {
   Blocks { labeler: lines.labeler(), free_old, free_new }
 }
 
-inline fn is_window_in(free: Bits, at: Int) -> Bool {
+inline fn is_triple_in(free: Bits, at: Int) -> Bool {
   free.has(at) and free.count_in(at, at + min_block) == min_block
 }
 
 inline fn Blocks.try_seed(edit self, removed: Int, added: Int) {
-  if is_window_in(@free_new, added) and is_window_in(@free_old, removed) {
+  if is_triple_in(@free_new, added) and is_triple_in(@free_old, removed) {
     @grow_from(removed, added)
   }
 }

@@ -171,4 +171,4 @@ pub table Piece | text: Str {
   no_newline    | "\\ No newline at end of file\n"
 }
 
-pub fn joined(pieces: [Piece]) -> List<u8> { pieces.flat_map(piece => copy piece.text.bytes) }
+pub fn bytes_of(pieces: [Piece]) -> List<u8> { pieces.flat_map(piece => copy piece.text.bytes) }

@@ -9,7 +9,7 @@ import ../format { Progress }
 import ../lines { end_from, line_count, line_of, start_of, text_of }
 import ../newlines
 import ../rereading { LineReader }
-import ../sent { Sent, joined }
+import ../sent { Sent, concatenated }
 import ../tuning { Tuning }
 import ./changes { Change, new_after, old_after }
 import ./comparison { Comparison }
@@ -51,9 +51,9 @@ pub fn write<S: Owned>(
   written = hunks.write(jobs, tuning, (output, sent), add)
   spec texts = written.1.pieces[1..]
   proof if files.are_known {
-    go_through(hunks.layout(), jobs, texts, Place { change: compared.changes.size, row: 0 })
-    hunks_make_new_file(hunks.layout(), joined(texts))
-    report_makes_new_file(files, names, Rest { bytes: joined(texts) })
+    go_through(hunks.layout(), jobs, texts, RowAt { change: compared.changes.size, row: 0 })
+    hunks_make_new_file(hunks.layout(), concatenated(texts))
+    report_makes_new_file(files, names, Rest { bytes: concatenated(texts) })
     prove written.1.pieces == [sums + names] + texts
   }
 
@@ -102,7 +102,7 @@ type Hunks { compared: read Comparison, all: [Change], context: Size }
 
 fn Hunks.write<S: Owned>(
   self,
-  jobs: [(Place, Place)],
+  jobs: [(RowAt, RowAt)],
   tuning: Tuning,
   take output: (S, Sent),
   add: concurrent fn(edit S, [u8]) fails io.Error,
@@ -155,26 +155,26 @@ inline fn Hunks.rows(self, k: Int) -> Rows {
   Rows { above, below, count: above + change.size() + below }
 }
 
-type Place { change: Int, row: Int }
+type RowAt { change: Int, row: Int }
 
 // A job passes over at most this many unchanged lines for each row that it could have.
 const skipped_per_row = 16
 
 // Returns where each job starts and ends.
-fn Hunks.jobs(self, tuning: Tuning) -> List<(Place, Place)> {
-  claim @layout().are_jobs(result, Place { change: @all.size, row: 0 })
+fn Hunks.jobs(self, tuning: Tuning) -> List<(RowAt, RowAt)> {
+  claim @layout().are_jobs(result, RowAt { change: @all.size, row: 0 })
 
   // One file's lines may be far longer than the other's, so each row counts as one of its own file.
   most_old_rows = @compared.before.lines_in(tuning.job_bytes)
   old_size = tuning.job_bytes.ceil_div(most_old_rows)
   new_size = tuning.job_bytes.ceil_div(@compared.after.lines_in(tuning.job_bytes))
-  var jobs = List<(Place, Place)>(), start = Place { change: 0, row: 0 }
+  var jobs = List<(RowAt, RowAt)>(), start = RowAt { change: 0, row: 0 }
   var room: Size = tuning.job_bytes
   spec layout = @layout()
   for k, change in @all {
     invariant layout.are_jobs(jobs, start) and (k > 0 or jobs.is_empty())
     invariant (not layout.files.are_known or layout.has(start))
-      and (start.change < k or start == Place { change: 0, row: 0 })
+      and (start.change < k or start == RowAt { change: 0, row: 0 })
 
     if change.old_at - @all[start.change].old_end > skipped_per_row * most_old_rows { room = 0 }
     rows = @rows(k)
@@ -201,7 +201,7 @@ fn Hunks.jobs(self, tuning: Tuning) -> List<(Place, Place)> {
       }
 
       if room < size {
-        end = Place { change: k, row }
+        end = RowAt { change: k, row }
         jobs.push((replace(edit start, end), end))
         room = tuning.job_bytes
       }
@@ -211,11 +211,11 @@ fn Hunks.jobs(self, tuning: Tuning) -> List<(Place, Place)> {
     }
   }
 
-  if not @all.is_empty() { jobs.push((start, Place { change: @all.size, row: 0 })) }
+  if not @all.is_empty() { jobs.push((start, RowAt { change: @all.size, row: 0 })) }
   jobs
 }
 
-simd fn Hunks.text(self, start: Place, end: Place, tuning: Tuning) -> List<u8> {
+simd fn Hunks.text(self, start: RowAt, end: RowAt, tuning: Tuning) -> List<u8> {
   spec layout = @layout()
   spec is_sure = layout.files.are_known and layout.is_job((start, end))
   claim if succeeds and layout.is_job((start, end)) { layout.is_text_of((start, end), result) }
@@ -236,7 +236,7 @@ simd fn Hunks.text(self, start: Place, end: Place, tuning: Tuning) -> List<u8> {
           } else if k > end.change {
             end
           } else {
-            Place { change: k, row: 0 }
+            RowAt { change: k, row: 0 }
           }
     }
 
@@ -271,7 +271,7 @@ simd fn Hunks.text(self, start: Place, end: Place, tuning: Tuning) -> List<u8> {
       last,
       proof_only(Trail { is_sure, files: layout.files, origin }),
     )
-    spec now = if k == end.change { end } else { Place { change: k + 1, row: 0 } }
+    spec now = if k == end.change { end } else { RowAt { change: k + 1, row: 0 } }
   }
 
   // Printing may wait for hours, so each job checks its own lines before they're passed on.

@@ -33,7 +33,7 @@ pub fn settle(
   edit all: [Suspects],
   tuning: Tuning,
 ) {
-  files = Files { before, after }
+  comparer = Comparer { before, after }
   round_bytes = max(
     min_round_batches * tuning.batch_bytes,
     round_bytes_per_suspect * all.sum(batch => batch.partners.size),
@@ -42,7 +42,7 @@ pub fn settle(
   while round.advance(before, round_bytes) {
     is_due = parallel.map(all, batch => batch.partners.any(line => round.has(line)))
     due = List.filled_by(all.size, k => k).filter(k => is_due[k])
-    strays.append(cores.map(due, k => files.strays_in(k, all[k], round)).flatten())
+    strays.append(cores.map(due, k => comparer.strays_in(k, all[k], round)).flatten())
   }
 
   if strays.is_empty() { return }
@@ -67,10 +67,10 @@ pub fn settle(
 // its batch's suspects, and `line` is its place in its file.
 type Stray { batch: Int, index: Int, line: Int }
 
-type Files { before: read Scanned, after: read Scanned }
+type Comparer { before: read Scanned, after: read Scanned }
 
 // Compares those of a batch's suspects whose originals are held.
-fn Files.strays_in(self, batch: Int, suspects: Suspects, round: Round) -> List<Stray> {
+fn Comparer.strays_in(self, batch: Int, suspects: Suspects, round: Round) -> List<Stray> {
   old_batches = @before.lines.batches()
   file = if batch < old_batches { @before } else { @after }
   first = file.lines.firsts[if batch < old_batches { batch } else { batch - old_batches }]

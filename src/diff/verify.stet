@@ -17,7 +17,7 @@ import ./runs { Run, append_run }
 import ./sides { Sides }
 import ./spans { Spans }
 
-pub data Files { lines: read Matching, before: read Scanned, after: read Scanned }
+pub data Checker { lines: read Matching, before: read Scanned, after: read Scanned }
 
 // Whether each block was removed at one place and added, unchanged, at the other, and no line is in
 // two of them.
@@ -47,7 +47,7 @@ spec fn share_new_lines(a: Run, b: Run) -> Bool {
 // How many lines are read at a time.
 const piece_lines = 1 << 11
 
-pub fn Files.confirm(self, all: [Change], moved: [Run]) -> Bool {
+pub fn Checker.confirm(self, all: [Change], moved: [Run]) -> Bool {
   spec files = Sides.of(@before.source, @after.source)
   proved require @lines.is_of(@before, @after)
   claim if succeeds and result {
@@ -122,7 +122,7 @@ fn are_apart(moved: [Run], blocks: [Run]) -> Bool {
   true
 }
 
-fn Files.confirm_batch(self, all: [Change], blocks: [Run], batch: Int) -> Bool {
+fn Checker.confirm_batch(self, all: [Change], blocks: [Run], batch: Int) -> Bool {
   spec files = Sides.of(@before.source, @after.source)
   require 0 <= batch < @after.lines.batches()
   proved require @lines.is_of(@before, @after)
@@ -231,7 +231,7 @@ inline fn add_run(edit runs: List<Run>, run: Run, files: ProofOnly<Sides>) {
   append_run(edit runs, run)
 }
 
-fn Files.are_equal(self, runs: [Run]) -> Bool {
+fn Checker.are_equal(self, runs: [Run]) -> Bool {
   spec files = Sides.of(@before.source, @after.source)
   claim if succeeds and result { all_agree(files, runs) }
 

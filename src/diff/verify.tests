@@ -12,7 +12,7 @@ fn change(old_at: Int, old_end: Int, new_at: Int, new_end: Int) -> Change {
 
 fn confirms(old_file: Source, new_file: Source, all: [Change], moved: [Run]) -> Bool {
   (lines, before, after) = matching.read(old_file, new_file, Tuning {})
-  Files { lines, before, after }.confirm(all, moved)
+  Checker { lines, before, after }.confirm(all, moved)
 }
 
 // Each letter is a line.

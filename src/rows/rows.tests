@@ -157,7 +157,7 @@ fn run(
   compare(old_source, new_source, options, tuning, List<u8>(), (edit all, text) => all.extend(text))
 }
 
-fn joined(lines: [Text]) -> List<u8> { concat([lines.join("\n"), "\n"]) }
+fn output_of(lines: [Text]) -> List<u8> { concat([lines.join("\n"), "\n"]) }
 
 test "the output is the plain version's, whatever the hashes are and however the work is cut up" (
   seed: u64,
@@ -169,9 +169,9 @@ test "the output is the plain version's, whatever the hashes are and however the
     (old_file, new_file) = (before.file(edit rng), after.file(edit rng))
     (lines, differ) = plain_rows.compare(old_file, new_file, choices.keys, choices.ignored)
     expect run(old_file, new_file, choices, allows_repeats, false, draw_tuning(edit rng))
-      == (joined(lines), differ)
+      == (output_of(lines), differ)
     expect run(old_file, new_file, choices, allows_repeats, true, draw_tuning(edit rng))
-      == (joined(lines.filter(line => line.starts_with("#"))), differ)
+      == (output_of(lines.filter(line => line.starts_with("#"))), differ)
   }
 }
 

@@ -163,10 +163,10 @@ pub proof fn lead_through(
     are_chained(parts, middle, end),
     texts.make(parts, pieces)
   decreases parts.size
-  claim texts.lead(start, made + joined(pieces), end)
+  claim texts.lead(start, made + concatenated(pieces), end)
 
   if texts.are_known and parts.last() is some(last) {
-    (count, so_far) = (parts.size - 1, made + joined(pieces[..parts.size - 1]))
+    (count, so_far) = (parts.size - 1, made + concatenated(pieces[..parts.size - 1]))
     lead_through(texts, start, made, middle, parts[..count], pieces[..count], last.start)
   }
 }

@@ -23,7 +23,7 @@ proof fn Inputs.lead_through(self, all: [Part], pieces: [List<u8>]) {
 
   require are_chained(all, start, @cutter.taken), @texts().make(all, pieces)
 
-  claim @lead(joined(pieces))
+  claim @lead(concatenated(pieces))
 
   parts.lead_through(@texts(), start, [], start, all, pieces, @cutter.taken)
 }

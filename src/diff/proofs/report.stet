@@ -80,12 +80,12 @@ spec fn Layout.at(self, k: Int, row: Int) -> Progress {
   }
 }
 
-spec fn Layout.has(self, place: Place) -> Bool {
+spec fn Layout.has(self, place: RowAt) -> Bool {
   0 <= place.change <= @all.size
     and (place.row == 0 or (place.change < @all.size and 0 < place.row < @row_count(place.change)))
 }
 
-spec fn Layout.is_job(self, job: (Place, Place)) -> Bool {
+spec fn Layout.is_job(self, job: (RowAt, RowAt)) -> Bool {
   (start, end) = job
   @has(start)
     and @has(end)
@@ -93,13 +93,13 @@ spec fn Layout.is_job(self, job: (Place, Place)) -> Bool {
 }
 
 // Whether the jobs follow one another, from the first hunk's header to `end`.
-spec fn Layout.are_jobs(self, jobs: [(Place, Place)], end: Place) -> Bool {
-  (jobs.first()?.0 else end) == Place { change: 0, row: 0 } and every k, job in jobs {
+spec fn Layout.are_jobs(self, jobs: [(RowAt, RowAt)], end: RowAt) -> Bool {
+  (jobs.first()?.0 else end) == RowAt { change: 0, row: 0 } and every k, job in jobs {
     (not @files.are_known or @is_job(job)) and job.1 == (jobs.get(k + 1)?.0 else end)
   }
 }
 
-spec fn Layout.is_text_of(self, job: (Place, Place), text: [u8]) -> Bool {
+spec fn Layout.is_text_of(self, job: (RowAt, RowAt), text: [u8]) -> Bool {
   goes(@files, text, @at(job.0.change, job.0.row), @at(job.1.change, job.1.row))
 }
 
@@ -362,18 +362,18 @@ proof fn go_by_header(layout: Layout, k: Int) {
   }
 }
 
-proof fn go_through(layout: Layout, jobs: [(Place, Place)], texts: [List<u8>], end: Place) {
+proof fn go_through(layout: Layout, jobs: [(RowAt, RowAt)], texts: [List<u8>], end: RowAt) {
   require layout.are_jobs(jobs, end), jobs.size == texts.size
   require every k, job in jobs { layout.is_text_of(job, texts[k]) }
   decreases jobs.size
-  claim goes(layout.files, joined(texts), layout.at(0, 0), layout.at(end.change, end.row))
+  claim goes(layout.files, concatenated(texts), layout.at(0, 0), layout.at(end.change, end.row))
 
   if jobs.last() is some((middle, _)) {
     count = jobs.size - 1
     go_through(layout, jobs[..count], texts[..count], middle)
     go_on(
       layout.files,
-      joined(texts[..count]),
+      concatenated(texts[..count]),
       layout.at(0, 0),
       layout.at(middle.change, middle.row),
       texts[count],
