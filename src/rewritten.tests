@@ -1,52 +1,38 @@
 // Changes an input at each of a command's file operations in turn.
-import file_details
 import io
 import sim
 import server/scenarios { CommandResult, read_file, run_command, write_file }
 import ./format
+import ./meddling { Meddling, export }
 import ./real_tool { trouble, with_tool }
 
 // Enough to be read from the disk more than once, and not held.
-fn rows(every_tenth: Str) -> Text {
-  "id,filler,state\n"
-    + List
-      .filled_by(
-        700,
-        i => "{i},{"x".repeat(90)},{if i % 10 == 0 { every_tenth } else { "open" }}\n",
-      )
-      .join("")
-}
+fn large_export(every_tenth: Str) -> Text { export(700, every_tenth, row => row % 10 == 0) }
 
-type Rewrite = appended | edited | longer | shorter | more_lines
-
-fn Rewrite.of(self, text: Str) -> Text {
+// Chooses each way to change a file that has this text. It may grow, shrink, or get more lines.
+fn each_rewrite(text: Str) -> Meddling {
   edited = text.replace("paid", "void").replace("late", "lost")
-  match self {
-    :appended => text + "one more\n"
-    :edited => edited
-    :longer => edited + "one more\n"
-    :shorter => edited.first_bytes(text.size / 2)
-    :more_lines => text.replace("x", "\n") + "one more\n"
-  }
+  each(
+    Meddling.append,
+    Meddling.rewrite(edited),
+    Meddling.rewrite(edited + "one more\n"),
+    Meddling.rewrite(edited.first_bytes(text.size / 2)),
+    Meddling.rewrite(text.replace("x", "\n") + "one more\n"),
+  )
 }
 
-// Runs a command on large files, and rewrites one of them in place at each of its file operations
-// in turn. `judge` gets the result, and what the command gives on just the first or second
+// Runs a command on large files, and rewrites one of them at each of its file operations in turn.
+// `judge` gets the rewrite, the result, and what the command gives on just the first or second
 // contents.
-fn with_rewrite(
-  command: Str,
-  name: Str,
-  rewrite: Rewrite,
-  judge: fn(CommandResult, [CommandResult]),
-) {
-  write_file("old", rows("late"))
-  write_file("new", rows("paid"))
+fn with_rewrites(command: Str, name: Str, judge: fn(Meddling, CommandResult, [CommandResult])) {
+  write_file("old", large_export("late"))
+  write_file("new", large_export("paid"))
 
   // With this much context, the report is large too.
   write_file("report", run_command("diff old new -U5").stdout)
   text = read_file(name) else panic("it was just written")
-  first = run_command(command)
-  write_file(name, rewrite.of(text))
+  (rewrite, first) = (each_rewrite(text), run_command(command))
+  rewrite.do_to("./{name}")
   second = run_command(command)
   for operation in 1..1000 {
     write_file(name, text)
@@ -57,10 +43,10 @@ fn with_rewrite(
       () => run_command(command),
       _ => {
         scenarios.wait(1s)
-        write_file(name, rewrite.of(text))
+        rewrite.do_to("./{name}")
       },
     ) else return
-    judge(result, [first, second])
+    judge(rewrite, result, [first, second])
   }
 
   panic("the command never ends")
@@ -68,9 +54,9 @@ fn with_rewrite(
 
 test "diff gives a right report or trouble, whenever an input is rewritten" with scenarios {
   set_time_limit(120s)
-  (name, rewrite) = (each("old", "new"), each(Rewrite.all))
-  with_tool(() => with_rewrite("diff old new", name, rewrite, (result, right) => {
-    if result.exit_code == 2 and rewrite is not :appended {
+  name = each("old", "new")
+  with_tool(() => with_rewrites("diff old new", name, (rewrite, result, right) => {
+    if result.exit_code == 2 and rewrite is not :append {
       expect result.stderr == "giantdiff: \"{name}\": it has changed since it was read\n"
       expect right.any(report => report.stdout.starts_with(result.stdout))
     } else {
@@ -81,11 +67,11 @@ test "diff gives a right report or trouble, whenever an input is rewritten" with
 
 test "so does rows, and it only refuses what one version has" with scenarios {
   set_time_limit(120s)
-  (name, rewrite) = (each("old", "new"), each(Rewrite.all))
-  with_tool(() => with_rewrite("rows old new --key id", name, rewrite, (result, right) => {
+  name = each("old", "new")
+  with_tool(() => with_rewrites("rows old new --key id", name, (rewrite, result, right) => {
     expect right[0].stdout.ends_with("# 0 removed, 0 added, 70 changed, 630 same\n")
     if not right.has(result) {
-      expect rewrite is not :appended and result.exit_code == 2
+      expect rewrite is not :append and result.exit_code == 2
       expect result.stderr == "giantdiff: \"{name}\": it has changed since it was read\n"
       expect right.any(listing => listing.stdout.starts_with(result.stdout))
     }
@@ -94,10 +80,10 @@ test "so does rows, and it only refuses what one version has" with scenarios {
 
 test "apply gives the new file or trouble, whenever an input is rewritten" with scenarios {
   set_time_limit(120s)
-  (name, rewrite) = (each("old", "report"), each(Rewrite.all))
-  with_tool(() => with_rewrite("apply old report", name, rewrite, (result, right) => {
-    expect right[0] == CommandResult { stdout: rows("paid") }
-    expect rewrite is not :appended or right.has(result)
+  name = each("old", "report")
+  with_tool(() => with_rewrites("apply old report", name, (rewrite, result, right) => {
+    expect right[0] == CommandResult { stdout: large_export("paid") }
+    expect rewrite is not :append or right.has(result)
     expect result == right[0]
       or (result.exit_code == 2 and right[0].stdout.starts_with(result.stdout))
   }))
@@ -105,30 +91,12 @@ test "apply gives the new file or trouble, whenever an input is rewritten" with 
 
 test "so does apply --out, which then leaves the file as it was" with scenarios {
   set_time_limit(120s)
-  (name, rewrite) = (each("old", "report"), each(Rewrite.all))
-  with_tool(() => with_rewrite("apply old report -o out", name, rewrite, (result, _) => {
+  name = each("old", "report")
+  with_tool(() => with_rewrites("apply old report -o out", name, (_, result, _) => {
     expect result.exit_code is 0 | 2 and result.stdout == ""
-    expect read_file("out") == if result.exit_code == 0 { rows("paid") } else { "as it was" }
+    expect read_file("out")
+      == if result.exit_code == 0 { large_export("paid") } else { "as it was" }
   }))
-}
-
-// What another program does to the file t.
-type Meddling = append | edit_row | edit_keeping_time | replace | remove
-
-fn Meddling.run(self, text: Str) {
-  edited = text.replace("open", "void")
-  match self {
-    :append => io.append_lines("t", "one more\n")
-    :edit_row => io.open_to_write("t").write_at(0, edited)
-    :edit_keeping_time => {
-      file = io.open_to_write("t")
-      modified = file.stat().modified
-      file.write_at(0, edited)
-      file_details.set_metadata(file, modified: modified)
-    }
-    :replace => io.save("t", edited)
-    :remove => io.remove("t")
-  }
 }
 
 // How apply ends, for a write that comes before it opens t, after that, or after its last check.
@@ -136,7 +104,7 @@ type Ending = refused_as_before | changed | write_lost
 
 // Applies the report to t in place, and meddles at one of its file operations. Returns none if t
 // had been replaced by then.
-fn apply_meddled(text: Str, meddling: Meddling, operation: Int) -> Ending? {
+fn apply_meddled(text: Str, change: Meddling, operation: Int) -> Ending? {
   command = "apply t report --out t"
   write_file("t", text)
   (result, some((is_replaced, left))) = sim.pause_at_file_operation(
@@ -146,7 +114,7 @@ fn apply_meddled(text: Str, meddling: Meddling, operation: Int) -> Ending? {
     _ => {
       if read_file("t") != text { return (true, read_file("t")) }
       scenarios.wait(1s)
-      meddling.run(text) catch _ { panic("the disk is sound") }
+      change.do_to("t")
       (false, read_file("t"))
     },
   ) else panic("the file is never replaced")
@@ -167,8 +135,16 @@ const operations_after_check = 2
 
 test "applying in place loses no write, unless that comes after its last check" with scenarios {
   set_time_limit(120s)
-  (meddling, size) = (each(Meddling.all), each(500, 100_000))
-  text = "{rows("late").first_bytes(size).cut_last('\n').0}\n"
+  size = each(500, 100_000)
+  text = "{large_export("late").first_bytes(size).cut_last('\n').0}\n"
+  edited = text.replace("open", "void")
+  change = each(
+    Meddling.append,
+    Meddling.rewrite(edited),
+    Meddling.rewrite_keeping_time(edited),
+    Meddling.replace(edited),
+    Meddling.remove,
+  )
   with_tool(() => {
     write_file("t", text)
     write_file("new", "{text}last\n")
@@ -178,7 +154,7 @@ test "applying in place loses no write, unless that comes after its last check" 
     by_hand = "{made.replace(",4 @@", ",5 @@")}+\n{format.no_newline_mark}"
     write_file("report", each(made, by_hand))
     var endings = List<Ending>()
-    while apply_meddled(text, meddling, endings.size + 1) is some(ending) { endings.push(ending) }
+    while apply_meddled(text, change, endings.size + 1) is some(ending) { endings.push(ending) }
     expect endings.count(ending => ending is :write_lost) <= operations_after_check
     expect endings.has(:changed) and endings.map(ending => Int(ending)).is_sorted()
   })
