@@ -1,4 +1,8 @@
-test "it agrees with a list of counts" (ranges: List<(u8, u8)>, asked: (u8, u8), mask: u64) {
+test "a set of bits agrees with a list of counts" (
+  ranges: List<(u8, u8)>,
+  asked: (u8, u8),
+  mask: u64,
+) {
   var bits = Bits.new(400), again = Bits.new(400), counts = List.filled(400, 0)
   bits.add_mask(asked.1, mask)
   for k in 0..64 { counts[Int(asked.1) + k] = Int((mask >> k) & 1) }

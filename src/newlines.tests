@@ -1,4 +1,7 @@
-test "they agree with splitting the bytes into lines" (lengths: List<u8>, tail: u8) {
+test "the searches for LFs agree with splitting the bytes into lines" (
+  lengths: List<u8>,
+  tail: u8,
+) {
   var bytes = List<u8>(), ends: List<Int> = [0]
   for length in lengths {
     bytes.grow_by(length, 'x')

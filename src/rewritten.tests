@@ -65,7 +65,7 @@ test "diff gives a right report or trouble, whenever an input is rewritten" with
   }))
 }
 
-test "so does rows, and it only refuses what one version has" with scenarios {
+test "rows gives one version's output or trouble, whenever an input is rewritten" with scenarios {
   set_time_limit(120s)
   name = each("old", "new")
   with_tool(() => with_rewrites("rows old new --key id", name, (rewrite, result, right) => {
@@ -89,7 +89,7 @@ test "apply gives the new file or trouble, whenever an input is rewritten" with 
   }))
 }
 
-test "so does apply --out, which then leaves the file as it was" with scenarios {
+test "apply --out saves the new file or nothing, whenever an input is rewritten" with scenarios {
   set_time_limit(120s)
   name = each("old", "report")
   with_tool(() => with_rewrites("apply old report -o out", name, (_, result, _) => {

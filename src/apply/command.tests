@@ -16,7 +16,7 @@ test "apply prints the new file, or saves it" with scenarios {
   })
 }
 
-test "it saves over an old file that nobody has changed, under another name" with scenarios {
+test "apply saves over an old file that nobody has changed, under another name" with scenarios {
   with_tool(() => {
     write_file("new", "a\nB\nc\nd\n")
     save_report()

@@ -16,11 +16,14 @@ test "applying a report gives the new file" (before: List<Piece>, after: List<Pi
   expect apply(old_bytes, report_of(old_bytes, new_bytes, context % 5)) == new_bytes
 }
 
-test "the same for any bytes" (before: List<u8>, after: List<u8>) {
+test "applying a report gives the new file, whatever its bytes are" (
+  before: List<u8>,
+  after: List<u8>,
+) {
   expect apply(before, report_of(before, after)) == after
 }
 
-test "the same for a longer file, with moved blocks" (edits: Edits, context: u8) {
+test "applying a report gives a longer file, with moved blocks" (edits: Edits, context: u8) {
   before = List.filled_by(400, i => i % 350)
   old_text = before.map(line => "{line}\n").join("")
   new_text = plain.edited(before, edits).map(line => "{line}\n").join("")
@@ -59,7 +62,7 @@ test "a hunk that's malformed or doesn't fit is refused, at its line" {
   expect refusal_of("@@ -2 +2 @@\n-b\n+x\n@@ -1 +1 @@\n-a\n+y\n") == (:misplaced, 4)
 }
 
-test "something else isn't taken for a report" {
+test "a file with no checksum at its start isn't taken for a report" {
   text = each("", "hello\n", "--- a\n+++ b\n@@ -1 +1 @@\n-a\n+b\n")
   expect apply("a\n", text.bytes) fails Refusal { problem: :not_a_report, line: 1 }
 }
@@ -116,14 +119,20 @@ test "any damage gets the plain version's words and line" (damage: Damage, sizes
   }
 }
 
-test "so does a mix-up" (sizes: SmallSizes) {
+test "a wrong old file or a cut report gets the plain version's words and line" (
+  sizes: SmallSizes,
+) {
   text = report_of("a\nb\nc\n", "a\nx\nc\n")
   for before in ["a\nb\nc\n", "a\nx\nc\n", "a\n", ""] {
     for size in 0..=text.size { expect_plain_outcome(before, text[..size], sizes.tuning()) }
   }
 }
 
-test "so does damage to a longer report" (pair: Pair, damage: Damage, sizes: SmallSizes) {
+test "damage to a longer report gets the plain version's words and line" (
+  pair: Pair,
+  damage: Damage,
+  sizes: SmallSizes,
+) {
   (before, after) = pair.files()
   text = report_of(before, after)
   expect_plain_outcome(before, text, sizes.tuning())

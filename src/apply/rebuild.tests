@@ -29,7 +29,7 @@ test "a report is drafted, or checked and then written" (
   expect written == after + after
 }
 
-test "so is one whose lines look like a report's own" (
+test "a report is drafted even if its files' lines look like a report's own" (
   before: List<Piece>,
   after: List<Piece>,
   context: u8,

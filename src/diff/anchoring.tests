@@ -18,7 +18,7 @@ test "the changes are the plain version's" (pair: Pair, sizes: SmallSizes) {
   expect found == plain_gaps.changes_between(before, after)
 }
 
-test "so are those of a gap whose labels take several chunks" {
+test "a gap whose labels take several chunks gets the plain version's changes" {
   before = List.filled_by(2 * chunk_labels + 9, i => if i == 50 { 7 } else { i * i % 11 % 3 })
   after = [1] + before[..5000] + before[5003..]
   (old_file, new_file) = (real_diff.file_of(before), real_diff.file_of(after))

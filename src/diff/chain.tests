@@ -1,6 +1,10 @@
 import random
 
-test "both ways give the same totals" (seed: u64, count: u16, longest_block: u8) {
+test "both ways of finding the longest chain give the same totals" (
+  seed: u64,
+  count: u16,
+  longest_block: u8,
+) {
   var rng = random.new(seed)
   var blocks =
     List.filled_by(count % 2000, i => block(300 * i, 1 + rng.below(Int(longest_block) + 1)))

@@ -35,7 +35,7 @@ test "the lines in a span are the old file's" (pair: Pair, sizes: SmallSizes) {
   _ = lines_hashed(before, after, sizes.tuning())
 }
 
-test "it keeps its place through an edit, and finds it again after a move" {
+test "a follower keeps its place through an edit, and finds it again after a move" {
   rows = List.filled_by(400, i => "{"x".repeat(70)}{i}\n")
   edited = rows[..50] + ["new\n"] + rows[53..]
   tuning = Tuning { landmark_shards: hashed.shard_count }
@@ -43,7 +43,7 @@ test "it keeps its place through an edit, and finds it again after a move" {
   expect lines_hashed(rows.join(""), (rows[200..] + rows[..200]).join(""), tuning) == 40
 }
 
-test "it stays within the old file's lines, even if that's rewritten with more" {
+test "a follower stays within the old file's lines, even if that's rewritten with more" {
   (tuning, new_file) = (Tuning {}, Source.held(List.filled(100, u8('\n'))))
   Fs.files["old"] = copy "{"x".repeat(99)}\n".bytes
   old_file = source.on_disk("old")

@@ -61,7 +61,9 @@ test "the anchors are unique, in order and as many as possible" (before: Short, 
   expect_best_anchors(before.map(line => line % 16), after.map(line => line % 16))
 }
 
-test "the same, when blocks of unique lines have moved" (moves: List<(u8, u8, u8)>) {
+test "the anchors are as many as possible when blocks of unique lines have moved" (
+  moves: List<(u8, u8, u8)>,
+) {
   before = List.filled_by(40, i => u8(i))
   var after = copy before
   for (a, b, c) in moves {

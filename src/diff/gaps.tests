@@ -32,7 +32,7 @@ table Variety | kinds: Int {
   nearly_all  | 1_000_000
 }
 
-test "they rebuild a longer one, keep every anchor, and don't depend on the seed" (
+test "the changes rebuild a longer file, keep every anchor, and don't depend on the seed" (
   variety: Variety,
   edits: Edits,
   seed: u64,
@@ -124,7 +124,7 @@ test "a few changes get at most twice their lines, however the lines repeat" (
   expect changes_in_gap(before, after).sum(change => change.size()) <= 2 * enough
 }
 
-test "so do more than a search could find" {
+test "more changes than a search could find still get at most twice their lines" {
   set_time_limit(120s)
   var rng = random.new(each(0..12)), enough = 0
   before = each(Repeats.all).file(30_000, edit rng)
@@ -133,14 +133,14 @@ test "so do more than a search could find" {
   expect changes_in_gap(before, after).sum(change => change.size()) <= 2 * enough
 }
 
-test "a lone unique passage doesn't mislead it" {
+test "a lone unique passage doesn't mislead a gap's division" {
   pattern = [1, 2, 3].repeat(500)
   before = [1, 2, 3].repeat(20) + [2, 2] + pattern
   after = pattern + [2, 2] + [1, 2, 3].repeat(20)
   expect lines_changed(before, after) == 4
 }
 
-test "nor does one among more changes than a round can find" {
+test "a lone unique passage doesn't mislead among more changes than a round can find" {
   // All but about 400 of the lines are zeros. The marker is the only other thing on both sides.
   var before = List.filled_by(20_000, i => Int(i % 100 == 50))
   var after = List.filled_by(20_000, i => 2 * Int(i % 100 == 50))
@@ -149,7 +149,7 @@ test "nor does one among more changes than a round can find" {
   expect lines_changed(before, after) <= 2 * 202
 }
 
-test "nor does a line that's only unique once the gap is trimmed" {
+test "a line that's only unique once the gap is trimmed doesn't mislead its division" {
   // There are too many changes for one round, and no unique passage.
   cycle = List.filled_by(20_000, i => i % 3)
   edited = List.filled_by(20_000, i => if i % 50 == 25 { -1 } else { i % 3 })

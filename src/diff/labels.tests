@@ -28,7 +28,7 @@ test "a label is the first equal item's position, however bad the hash is" (
   expect labels == words.map(word => words.find(word) else panic("it's in the list"))
 }
 
-test "more batches than there can be shards" {
+test "labels are right when there are more batches than there can be shards" {
   items = List.filled_by(5000, i => "{i % 1700}")
   labels = assign(items.size, i => items[i].bytes, bytes => hashing.LineHasher.new(7).of(bytes), 2)
   expect labels == List.filled_by(5000, i => i % 1700)

@@ -5,7 +5,7 @@ import ./plain_diff { Pair }
 
 with Fs, Disk, FileInfo, FileControl = FakeDisk.new()
 
-test "with nothing presumed, it's exact, even if all lines have one hash" (
+test "matching is exact with nothing presumed, even if all lines have one hash" (
   pair: Pair,
   sizes: SmallSizes,
 ) {

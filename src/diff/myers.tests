@@ -27,7 +27,7 @@ test "a gap that takes several rounds is still solved, and nearly as well" {
   expect fewest <= lines_changed(before, after) <= fewest * 11 / 10
 }
 
-test "it finds its way past a removed block that's longer than a round" {
+test "a search finds its way past a removed block that's longer than a round" {
   before = List.filled_by(3000, i => i)
   after = before[..100] + before[1100..2900] + [-5]
   expect lines_changed(before, after) == 1101

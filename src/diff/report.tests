@@ -90,7 +90,7 @@ test "the report is the plain version's" (pair: Pair, context: u8, sizes: SmallS
   expect real_diff.of(before, after, context % 5, sizes.tuning()) == expected
 }
 
-test "so is one of files on disk, for any seed, whatever order the threads go in" (
+test "a report of files on disk is the plain version's, for any seed or order of threads" (
   pair: Pair,
   sizes: SmallSizes,
   seed: u64,

@@ -41,7 +41,7 @@ test "a moved block has to be the same at both places" {
   expect not rebuilds("abcx", "yabd", [change(0, 4, 0, 4)], [block])
 }
 
-test "it has to be long enough, removed, added, and apart from the others" {
+test "a moved block has to be long enough, removed, added, and apart from the others" {
   all = [change(0, 7, 0, 7)]
   (low, high) = (Run { old_at: 0, new_at: 4, size: 3 }, Run { old_at: 3, new_at: 0, size: 3 })
   expect rebuilds("aaaaaaaaaa", "aaaaaaaaaa", all, [low, high])

@@ -175,7 +175,7 @@ test "a summary counts each of a key's rows" with scenarios {
   )
 }
 
-test "that --allow-repeats has a key is checked just after the delimiter" with scenarios {
+test "--allow-repeats without a key is refused just after a bad delimiter" with scenarios {
   with_tool(() => {
     expect run_command("rows old new --allow-repeats --delimiter ::").stderr
       .starts_with("giantdiff: --delimiter ::")
@@ -247,7 +247,7 @@ test "rows refuses a file whose lines end in CR alone" with scenarios {
   expect_rows(before, after, options, trouble(message))
 }
 
-test "any other CR is part of a name or a value" with scenarios {
+test "a CR that doesn't end a header's line is part of a name or a value" with scenarios {
   expect_rows(
     "id,\"a\rb\",pay\r\r\n1,x\ry,5\r\r\n2,z,7\r\r\n",
     "id,\"a\rb\",pay\r\r\n2,z,7\r\r\n1,x\rw,5\r\r\n",

@@ -28,7 +28,7 @@ test "every short text is read as the plain version reads it" {
   plain_csv.each_short_text(7, text => expect_plain_rows(text, ','))
 }
 
-test "so are values of any length, with any delimiter" {
+test "values of any length are read as the plain version reads them, with any delimiter" {
   for size in 0..140 {
     long = "x".repeat(size)
     text = "{long};\"{long}\"\"\n;{long}\";{long}\r\n{long},\";\"{long}\"\n\"{long}"

@@ -39,6 +39,10 @@ table Piece | text: Str {
   mark      | "\u{feff}"
 }
 
-test "so is a longer one, wherever its batches end" (pieces: List<Piece>, batch: u8, chunk: u8) {
+test "a longer text is cut between its rows, wherever its batches end" (
+  pieces: List<Piece>,
+  batch: u8,
+  chunk: u8,
+) {
   expect_whole_rows(pieces.map(piece => piece.text).join(""), 1 + batch % 40, 1 + Int(chunk))
 }
