@@ -1,45 +1,33 @@
 #!/usr/bin/env python3
 # Changes the old file while the built program applies a report to it in place, under any name.
+#
+# It needs `stet test --thorough` or `stet build`, since a development build warns of hard links.
 import itertools
 import os
 import pathlib
 import shutil
 import subprocess
 
+from meddling import append, replace, rewrite, rewrite_keeping_time
+
 PROGRAM = os.environ["PROGRAM"]
 T = pathlib.Path("files/t")
+MORE = b"one more\n"
 
 
-def append():
-    with open(T, "ab") as file:
-        file.write(b"one more\n")
+def remove(path, _):
+    os.remove(path)
 
 
-def edit():
-    with open(T, "r+b") as file:
-        file.write(b"#")
-
-
-def edit_keeping_time():
-    was = T.stat()
-    edit()
-    os.utime(T, ns=(was.st_atime_ns, was.st_mtime_ns))
-
-
-def replace():
-    shutil.copy2(T, "next")
-    os.replace("next", T)
-
-
-def set_mode():
-    T.chmod(0o600)
+def set_mode(path, _):
+    os.chmod(path, 0o600)
 
 
 def files():
     return {path.name: path.exists() and path.read_bytes() for path in T.parent.iterdir()}
 
 
-def apply_during(action, old, out):
+def apply_during(action, contents, old, out):
     """Returns the exit code, the message, and the files as the action left them."""
     shutil.rmtree("files", ignore_errors=True)
     os.mkdir("files")
@@ -52,7 +40,7 @@ def apply_during(action, old, out):
 
     # This waits until apply opens its report, which comes after it has looked at the old file.
     with open("pipe", "wb") as pipe:
-        action()
+        action(T, contents)
         left = files()
         pipe.write(REPORT)
     errors = process.communicate(timeout=60)[1].decode()
@@ -63,15 +51,18 @@ os.mkfifo("pipe")
 for count in [3, 300_000]:
     subprocess.run(f"seq {count} > old; sed 2d old > new", shell=True, check=True)
     REPORT = subprocess.run([PROGRAM, "diff", "old", "new"], stdout=subprocess.PIPE).stdout
-    NEW = pathlib.Path("new").read_bytes()
+    OLD, NEW = pathlib.Path("old").read_bytes(), pathlib.Path("new").read_bytes()
+    edited = b"#" + OLD[1:]
+    writes = [(append, MORE), (rewrite, edited), (rewrite_keeping_time, edited)]
+    writes += [(replace, OLD), (remove, None)]
     names = [("t", "t"), ("t", "./t"), ("soft", "t"), ("t", "soft"), ("t", "hard"), ("-", "t")]
-    for (old, out), action in itertools.product(names, [append, edit, edit_keeping_time, replace, T.unlink]):
-        code, errors, left = apply_during(action, old, out)
+    for (old, out), (action, contents) in itertools.product(names, writes):
+        code, errors, left = apply_during(action, contents, old, out)
         case = (count, old, out, action.__name__, code, errors)
         assert (code, errors) == (2, f'giantdiff: "{out}": it has changed since it was read\n'), case
         assert files() == left, case
 
     # A new mode isn't a write, and any other target is saved whatever happens to it.
     for old, out, action in [(*pair, set_mode) for pair in names] + [("../old", "t", append)]:
-        assert apply_during(action, old, out)[:2] == (0, ""), (count, old, out)
+        assert apply_during(action, MORE, old, out)[:2] == (0, ""), (count, old, out)
         assert files()[out.removeprefix("./")] == NEW, (count, old, out)

@@ -6,6 +6,8 @@ import os
 import signal
 import subprocess
 
+from meddling import append, replace, rewrite, rewrite_keeping_time
+
 PROGRAM = os.environ["PROGRAM"]
 MORE = b"one more\n"
 
@@ -16,35 +18,13 @@ def rows(every_tenth):
     return b"id,name,state\n" + b"".join(lines)
 
 
-def write_in_place(name, contents):
-    with open(os.open(name, os.O_WRONLY | os.O_CREAT), "wb") as file:
-        file.write(contents)
-        file.truncate()
-
-
-def write_keeping_time(name, contents):
-    was = os.stat(name)
-    write_in_place(name, contents)
-    os.utime(name, ns=(was.st_atime_ns, was.st_mtime_ns))
-
-
-def append(name, contents):
-    with open(name, "ab") as file:
-        file.write(contents)
-
-
-def replace(name, contents):
-    write_in_place("next", contents)
-    os.replace("next", name)
-
-
-def run_during(arguments, name, rewrites, write=write_in_place, at_once=False):
+def run_during(arguments, name, rewrites, write=rewrite, at_once=False):
     """Each rewrite follows a megabyte of the report. Returns the exit code and the report.
 
     With `at_once`, the program is stopped meanwhile, so it never sees one that's half done.
     """
-    write_in_place("old", FILES["old"])
-    write_in_place("new", FILES["new"])
+    rewrite("old", FILES["old"])
+    rewrite("new", FILES["new"])
     command = [PROGRAM, *arguments, "old", "new", "--threads", "2"]
     with subprocess.Popen(command, stdout=subprocess.PIPE, stderr=subprocess.PIPE) as process:
         report = b""
@@ -77,6 +57,5 @@ for arguments, (name, contents) in itertools.product([["diff"], ["rows", "--key=
         code, report = diff_during(name, rewrites)
         assert code == 2 and right.startswith(report), (name, len(rewrites), code)
 
-    # As `cp -p` would, from a file with the same time.
-    code, report = diff_during(name, [VOID], write_keeping_time, at_once=True)
+    code, report = diff_during(name, [VOID], rewrite_keeping_time, at_once=True)
     assert code == 2 and right.startswith(report), (name, code)
