@@ -1,9 +1,8 @@
 #!/usr/bin/env python3
 # Gives apply damaged reports. Refusing one has to take about the memory that applying it would.
-import filecmp
 import os
 
-from measuring import MB, run, write_rows
+from measuring import MB, are_same, run, write_rows
 
 FILE_BYTES = 128 * MB
 SPARE_BYTES = 24 * MB
@@ -43,8 +42,7 @@ def expect(name, peaks, refusal):
             assert os.path.getsize("printed") == 0 and not os.path.exists("saved"), name
         else:
             os.replace("saved" if options else "printed", "made")
-            filecmp.clear_cache()
-            assert ended.code == 0 and filecmp.cmp("new", "made", shallow=False), (name, ended)
+            assert ended.code == 0 and are_same("new", "made"), (name, ended)
         sizes = f"{ended.peak_bytes // MB} MB, and {peak // MB} MB undamaged"
         assert ended.peak_bytes < peak + SPARE_BYTES, (name, options, sizes)
 

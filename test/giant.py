@@ -1,16 +1,15 @@
 #!/usr/bin/env python3
-# Runs the built program on files of millions of lines. Only here does it use real threads.
+# Runs the built program on files of millions of lines. It uses all the cores.
 # To try another size, give the number of lines as an argument.
 import bisect
-import filecmp
 import os
 import random
 import shutil
 import subprocess
 import sys
-import time
 
-PROGRAM = os.environ["PROGRAM"]
+from measuring import are_same, lines_changed, round_trip, run
+
 LINES = int(sys.argv[1]) if len(sys.argv) > 1 else 2_000_000
 EDITS = 1000
 BLOCK = 20_000
@@ -31,12 +30,9 @@ def with_moved_block(lines):
     return lines[:100] + lines[100 + BLOCK : end] + lines[100 : 100 + BLOCK] + lines[end:]
 
 
-def run(arguments, output, exit_code):
-    start = time.monotonic()
-    with open(output, "wb") as file:
-        ended = subprocess.run([PROGRAM] + arguments, stdout=file, timeout=300)
-    assert ended.returncode == exit_code, (arguments, ended.returncode)
-    return time.monotonic() - start
+def apply(arguments):
+    """Returns the exit code."""
+    return run(["apply"] + arguments, threads=None).code
 
 
 def check(name, old, new, most_changed=None):
@@ -45,22 +41,14 @@ def check(name, old, new, most_changed=None):
         with open(path, "wb") as file:
             file.write(b"".join(lines))
 
-    diff_time = run(["diff", "old", "new"], "report", 1)
-    for threads in ["1", "3"]:
-        run(["diff", "old", "new", "--threads", threads], "again", 1)
-        assert filecmp.cmp("report", "again", shallow=False), f"{name}: {threads} threads differ"
-        filecmp.clear_cache()
-
-    apply_time = run(["apply", "old", "report"], "rebuilt", 0)
-    assert filecmp.cmp("new", "rebuilt", shallow=False), f"{name}: the new file wasn't rebuilt"
-    run(["apply", "old", "report", "--out", "saved"], "printed", 0)
-    assert filecmp.cmp("new", "saved", shallow=False), f"{name}: the new file wasn't saved"
-    with open("report", "rb") as file:
-        report = file.readlines()
-    changed = sum(line[0] in b"+-" for line in report) - 2
-    print(f"{name}: {changed} lines changed, diff {diff_time:.2f} s, apply {apply_time:.2f} s")
+    made, applied = round_trip(name, threads=None, other_threads=[1, 3])
+    assert apply(["old", "report", "--out", "saved"]) == 0, name
+    assert are_same("new", "saved"), f"{name}: the new file wasn't saved"
+    changed = lines_changed()
+    print(f"{name}: {changed} lines changed, diff {made.seconds:.2f} s, apply {applied.seconds:.2f} s")
     assert most_changed is None or changed <= most_changed, f"{name}: the report is too long"
-    return report
+    with open("report", "rb") as file:
+        return file.readlines()
 
 
 def new_row():
@@ -79,7 +67,7 @@ assert [line for line in report if line.startswith(b"# moved")] == [moved.encode
 # Someone else's program reads the report too.
 if shutil.which("patch"):
     subprocess.run(["patch", "--silent", "--fuzz=0", "-o", "patched", "old", "report"], check=True)
-    assert filecmp.cmp("new", "patched", shallow=False)
+    assert are_same("new", "patched")
 
 # Only the checksum can show this damage, so it's found after all of the new file has been made.
 last_added = max(i for i, line in enumerate(report) if line.startswith(b"+new"))
@@ -87,13 +75,13 @@ with open("damaged", "wb") as file:
     file.write(b"".join(report[:last_added] + [b"+other\n"] + report[last_added + 1 :]))
 names = sorted(os.listdir())
 for options in [[], ["--out", "saved"], ["--out", "unused"]]:
-    run(["apply", "old", "damaged"] + options, "printed", 2)
+    assert apply(["old", "damaged"] + options) == 2, options
     assert os.path.getsize("printed") == 0 and sorted(os.listdir()) == names
-    assert filecmp.cmp("new", "saved", shallow=False)
+    assert are_same("new", "saved")
 
 # The old file is still being read while its replacement is written.
-run(["apply", "old", "report", "--out", "old"], "printed", 0)
-assert filecmp.cmp("new", "old", shallow=False)
+assert apply(["old", "report", "--out", "old"]) == 0
+assert are_same("new", "old")
 
 check("many small gaps", rows, with_edits(rows, LINES // 10, new_row), 3 * (LINES // 10))
 

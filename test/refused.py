@@ -1,17 +1,17 @@
 #!/usr/bin/env python3
 # Gives apply the wrong giant files. It has to say so without holding them in memory.
 import os
+import shutil
 
-from measuring import MB, run
+from measuring import MB, run, write_rows
+from meddling import append
 
 MEGABYTES = 256
 
 
-def write_rows(name, last):
-    with open(name, "wb") as file:
-        for i in range(MEGABYTES):
-            file.write(b"%063d\n" % i * (1 << 14))
-        file.write(last)
+def write_ending_in(name, last):
+    shutil.copy("rows", name)
+    append(name, last)
 
 
 def expect_refusal(arguments, message):
@@ -21,11 +21,12 @@ def expect_refusal(arguments, message):
     assert ended.peak_bytes < MEGABYTES * MB // 2, (arguments, ended)
 
 
-write_rows("old", b"a\n")
-write_rows("new", b"bb\n")
+write_rows("rows", (i >> 14 for i in range(MEGABYTES << 14)), 64)
+write_ending_in("old", b"a\n")
+write_ending_in("new", b"bb\n")
 assert run(["diff", "old", "new"], "report").code == 1
 
-write_rows("same_size", b"c\n")
+write_ending_in("same_size", b"c\n")
 for options in [[], ["--out", "saved"]]:
     for old in ["new", "same_size", "report"]:
         expect_refusal([old, "report"] + options, "the report was made from a different old file")

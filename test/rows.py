@@ -1,14 +1,12 @@
 #!/usr/bin/env python3
 # Gives rows large exports. It has to find just what differs, without holding them in memory.
 # To try another size, give the number of rows as an argument. It has to be a multiple of 1000.
-import filecmp
 import itertools
 import os
 import subprocess
 import sys
-import time
 
-from measuring import MB, run
+from measuring import MB, are_same, run
 
 ROWS = int(sys.argv[1]) if len(sys.argv) > 1 else 2_000_000
 EDITED = range(7, ROWS, ROWS // 100)
@@ -33,9 +31,8 @@ def shuffled(place):
 
 def expect(name, options, code, lines=None, errors=""):
     """`lines` is all that it has to print. Returns the peak."""
-    start = time.monotonic()
     ended = run(["rows", "old", "new"] + options)
-    print(f"{name}: {time.monotonic() - start:.1f} s, {ended.peak_bytes // MB} MB", flush=True)
+    print(f"{name}: {ended.seconds:.1f} s, {ended.peak_bytes // MB} MB", flush=True)
     assert (ended.code, ended.errors) == (code, errors), (name, ended)
     assert ended.peak_bytes < 75 * ROWS, name
     with open("printed") as file:
@@ -82,7 +79,7 @@ def expect_same_on_any_threads(options):
             return subprocess.run(command, stdout=file, stderr=file).returncode
 
     assert ended("1", "printed") == ended("64", "again")
-    assert filecmp.cmp("printed", "again", shallow=False)
+    assert are_same("printed", "again")
 
 
 peaks = {}

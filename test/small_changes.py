@@ -1,11 +1,10 @@
 #!/usr/bin/env python3
 # Makes small changes to files of two and twenty million lines that repeat. Each report has to be
 # short, be the same on any number of threads, and apply.
-import filecmp
 import random
 import subprocess
 
-from measuring import run
+from measuring import lines_changed, round_trip
 
 
 def shell(command):
@@ -14,18 +13,10 @@ def shell(command):
 
 def check(name, enough):
     """`enough` is a number of removed and added lines that would do."""
-    ended = run(["diff", "old", "new"], "report")
-    assert (ended.code, ended.errors) == (1, ""), (name, ended)
-    with open("report", "rb") as file:
-        changed = sum(line[0] in b"+-" for line in file) - 2
-    print(f"{name}: {changed} lines changed, {ended.cpu_seconds:.1f} s", flush=True)
+    diff, _ = round_trip(name, other_threads=[1, 64])
+    changed = lines_changed()
+    print(f"{name}: {changed} lines changed, {diff.cpu_seconds:.1f} s", flush=True)
     assert changed <= 2 * enough, name
-
-    for threads in ["1", "64"]:
-        shell(f'"$PROGRAM" diff old new -j {threads} | cmp - report')
-    assert run(["apply", "old", "report"], "rebuilt").code == 0
-    filecmp.clear_cache()
-    assert filecmp.cmp("new", "rebuilt", shallow=False), name
 
 
 for ids in [1_000_000, 10_000_000]:
