@@ -25,7 +25,8 @@ None.
 - A line ends at an LF. A CR, or a missing last LF, is a difference. Any bytes are compared as
   lines, and are printed as they are, so there's no special case for binary files.
 - Only a gap between anchors of up to 256 lines is sure to get the fewest changes.
-- A block that was edited as it moved is listed as its unchanged parts.
+- A block that was edited as it moved is listed as its unchanged parts. A moved block's lines are also
+  in the hunks, as removed and added.
 - Line numbers count from 1, and a moved block's range includes both ends.
 - A file name with a space, a quote, a backslash or a control character is quoted as in C.
 - A checksum is the XXH64 of the XXH64s (8 bytes each, little-endian) of a file's pieces of 1 MiB.
@@ -33,7 +34,8 @@ None.
   check the file names or the list of moves, so damage to just those may be accepted.
 - `--out` can't be the report that's being applied, and one pipe can't be both inputs, under any names.
 - `--out` fills a hidden file beside its target while the report is checked, and removes it if the
-  report is refused. After a kill or Ctrl-C it stays, until the next `--out` to the same target.
+  report is refused or the old file has changed. After a kill or Ctrl-C it stays, until the next
+  `--out` to the same target.
 - A large input is read more than once. If it's rewritten meanwhile, even to be longer, the command
   may exit with 2 after some of its output, which is right as far as it goes. What's appended to it
   meanwhile is ignored, as is a new name or mode. diff and rows take any other write as a rewrite,
@@ -48,6 +50,15 @@ None.
 - A reader that closes the output pipe ends the program with 141.
 
 ## Other rules of rows
+- A row ends at an LF, a CRLF or the file's end. A field that starts with `"` is quoted, and may hold
+  delimiters, line breaks and doubled quotes. Elsewhere a quote is ordinary.
+- Empty lines and a leading UTF-8 byte order mark are skipped, and skipped lines count toward line
+  numbers. A line of spaces isn't empty. In a file with one column, an empty value is written as `""`.
+- A column that's in just one file is a single difference, unless it's ignored. Without `--key`,
+  copies of a row pair off first with first.
+- What was removed comes in the old file's order, and what was changed or added in the new one's. A
+  name or value is in quotes, with escapes as in C, if it's empty or has a space, comma, `=`, quote,
+  backslash or control character.
 - Files of twenty million rows, shuffled or full of copies, take seconds, however many rows share a
   key. They take less memory than one file's size at 75 bytes a row, and about the same with longer
   rows or a quote that's never closed.
@@ -60,10 +71,12 @@ None.
   it. It takes little memory however large the file is, unless that's standard input or a pipe.
 - Any other CR that isn't followed by an LF is an ordinary byte, even at the end of the file. So after
   a closing quote, it's refused as text.
-- Empty lines before the header are skipped too, and all skipped lines count toward line numbers. A
-  line of spaces isn't empty. In a file with one column, an empty value has to be written as `""`.
 - Names are compared as bytes, so case and spaces matter, and a name may be empty. Control characters
   are the bytes 0 to 31 and 127. Bytes above those are printed as they are.
+- It refuses a file with no header, a key that's missing from either file, given twice or also
+  ignored, and an ignored name that's in neither. It gives `FILE:LINE:` for a header that repeats a
+  name, a row with too many or too few fields, an unclosed quote, text after a closing quote, and a
+  repeated key. A refusal prints nothing on standard output.
 - If there's more than one reason to refuse, it gives the first of: the delimiter, `--allow-repeats`
   without `--key`, the headers, the names in `--key` and `--ignore`, no column to compare, a
   malformed row, and a repeated key, unless those are allowed. Among headers, rows or keys, the old
