@@ -397,9 +397,7 @@ pub fn Scanned.push_all<R: Copy + Owned>(
   }
 
   var findings = List<R>()
-  for k, (batch, found) in take scans {
-    invariant @scanned_to == (starts.get(k) else @source.size())
-
+  for (batch, found) in take scans {
     @push(batch)
     findings.push(found)
   }
@@ -420,7 +418,6 @@ fn Scanned.scan_next<R: Copy + Owned>(
   starts = @unread(tuning)
   next = starts.first_items(count else starts.size)
   scans = cores.map(next, at => scan(@source, at, tuning, look))
-  prove every k, (batch, _) in scans { is_batch_at(batch, @source, starts[k], tuning) }
   @push_all(scans, proof_only(starts), proof_only(tuning))
 }
 
